@@ -37,10 +37,19 @@ pub fn clock_text(minute: Int) -> Text {
 }
 
 // It includes its start and not its end, so one group can follow another with no gap.
-pub data Span { start: Time, end: Time } where start < end, "must end after it starts"
+pub data Span { start: Time, end: Time } where start < end
 
 pub Span is Shown {
   fn text(self) -> Text { "{@start}-{@end}" }
+}
+
+pub Span is FromText {
+  misfit = "must be a start and a later end, such as 09:00-23:00"
+
+  fn read(text: Str) -> Span? {
+    (start, end) = text.cut('-')
+    Span.between(Int(try Time.read(start)), Int(try Time.read(try end)))
+  }
 }
 
 // Returns none if it would be empty, or reach outside the day.
