@@ -1,0 +1,36 @@
+// Why a booking can't be made. Every case holds the room, gear or neighbor that's the cause, and
+// its text names it.
+import ./booking { Booking, Piece }
+import ./building { Name, People }
+import ./times { Minutes, Span }
+
+pub type Refusal =
+  | no_such_room(Name)
+  | too_small(room: Name, holds: People)
+  | closed(room: Name, hours: Span)
+  | room_taken(holder: Booking)
+  | no_such_piece(Piece)
+  | piece_listed_twice(Piece)
+  | piece_taken(Hold)
+
+// A booking that has a piece, and the time that the piece would need to move from or to it.
+pub data Hold { piece: Piece, holder: Booking, move_minutes: Minutes }
+
+pub Refusal is Shown {
+  fn text(self) -> Text {
+    match self {
+      :no_such_room(room) => "The building has no room called {room}."
+      :too_small(room, holds) => "{room} only holds {holds}."
+      :closed(room, hours) => "{room} is only open {hours}."
+      :room_taken(holder) => "{holder.room} is booked by {holder.group.name}, {holder.span}."
+      :no_such_piece(piece) => "The building has no {piece.label()}."
+      :piece_listed_twice(piece) => "{piece.label()} is listed twice."
+      :piece_taken(hold) => hold.sentence()
+    }
+  }
+}
+
+fn Hold.sentence(self) -> Text {
+  moving = if @move_minutes > 0 { " and takes {@move_minutes} min to move" } else { "" }
+  "{@piece.label()} is with {@holder.label()}{moving}."
+}

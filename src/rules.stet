@@ -1,0 +1,57 @@
+// The rules in NOTES.md, stated for the prover. They call none of the code that enforces them, so
+// that a slip there can't change them too.
+import ./booking { Booking, Piece }
+import ./building { Building }
+
+// The room exists, holds the group and is open, and each piece of gear exists and is listed once.
+pub spec fn fits(building: Building, booking: Booking) -> Bool {
+  fits_room(building, booking) and every piece in booking.gear {
+    is_owned(building, piece) and booking.gear.count(other => other == piece) <= 1
+  }
+}
+
+pub spec fn fits_room(building: Building, booking: Booking) -> Bool {
+  building.rooms.get(booking.room) is some(room)
+    and booking.group.people <= room.holds
+    and building.hours.start <= booking.span.start
+    and booking.span.end <= building.hours.end
+}
+
+pub spec fn is_owned(building: Building, piece: Piece) -> Bool {
+  building.gear.get(piece.kind) is some(gear) and 1 <= piece.number <= gear.count
+}
+
+// One of the two ends at least this many minutes before the other starts.
+spec fn are_apart(a: Booking, b: Booking, minutes: Int) -> Bool {
+  Int(a.span.end) + minutes <= Int(b.span.start) or Int(b.span.end) + minutes <= Int(a.span.start)
+}
+
+pub spec fn clash_over_room(a: Booking, b: Booking) -> Bool {
+  a.room == b.room and not are_apart(a, b, 0)
+}
+
+// A piece that stays in one room needs no time to move.
+pub spec fn clash_over_piece(building: Building, a: Booking, b: Booking, piece: Piece) -> Bool {
+  a.gear.has(piece)
+    and b.gear.has(piece)
+    and building.gear.get(piece.kind) is some(gear)
+    and not are_apart(a, b, if a.room == b.room { 0 } else { gear.move_minutes })
+}
+
+pub spec fn clash_over_gear(building: Building, a: Booking, b: Booking) -> Bool {
+  any piece in b.gear { clash_over_piece(building, a, b, piece) }
+}
+
+pub spec fn nothing_is_promised_twice(building: Building, bookings: [Booking]) -> Bool {
+  every j in 0..bookings.size {
+    every i in 0..j {
+      not clash_over_room(bookings[i], bookings[j])
+        and not clash_over_gear(building, bookings[i], bookings[j])
+    }
+  }
+}
+
+pub spec fn all_hold(building: Building, bookings: [Booking]) -> Bool {
+  (every booking in bookings { fits(building, booking) })
+    and nothing_is_promised_twice(building, bookings)
+}
