@@ -2,6 +2,7 @@
 // its text names it.
 import ./booking { Booking, Piece }
 import ./building { Name, People }
+import ./noise { Noise }
 import ./times { Minutes, Span }
 
 pub type Refusal =
@@ -12,6 +13,8 @@ pub type Refusal =
   | no_such_piece(Piece)
   | piece_listed_twice(Piece)
   | piece_taken(Hold)
+  | too_noisy(Noise)      // for the new group
+  | would_disturb(Noise)  // a group that's already booked
 
 // A booking that has a piece, and the time that the piece would need to move from or to it.
 pub data Hold { piece: Piece, holder: Booking, move_minutes: Minutes }
@@ -26,6 +29,8 @@ pub Refusal is Shown {
       :no_such_piece(piece) => "The building has no {piece.label()}."
       :piece_listed_twice(piece) => "{piece.label()} is listed twice."
       :piece_taken(hold) => hold.sentence()
+      :too_noisy(noise) => "{noise.listener.room} is too noisy: {noise_sentence(noise)}"
+      :would_disturb(noise) => "It would disturb {noise.listener.label()}: {noise_sentence(noise)}"
     }
   }
 }
@@ -33,4 +38,12 @@ pub Refusal is Shown {
 fn Hold.sentence(self) -> Text {
   moving = if @move_minutes > 0 { " and takes {@move_minutes} min to move" } else { "" }
   "{@piece.label()} is with {@holder.label()}{moving}."
+}
+
+fn noise_sentence(noise: Noise) -> Text {
+  level = noise.level() else panic("silence is within every limit")
+  sources =
+    noise.leaks.map(leak => "{leak.source.group.name} in {leak.source.room} ({leak.level} dB)")
+  limit = noise.listener.group.noise_limit
+  "{level} dB at {noise.time} against a limit of {limit}, from {sources.join(" and ")}."
 }

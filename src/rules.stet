@@ -1,7 +1,8 @@
-// The rules in NOTES.md, stated for the prover. They call none of the code that enforces them, so
-// that a slip there can't change them too.
+// The rules in NOTES.md, stated for the prover. Apart from `sound.share`, they call none of the
+// code that enforces them, so that a slip there can't change them too.
 import ./booking { Booking, Piece }
 import ./building { Building }
+import ./sound { Decibels }
 
 // The room exists, holds the group and is open, and each piece of gear exists and is listed once.
 pub spec fn fits(building: Building, booking: Booking) -> Bool {
@@ -51,7 +52,39 @@ pub spec fn nothing_is_promised_twice(building: Building, bookings: [Booking]) -
   }
 }
 
+spec fn wall_loss(building: Building, a: Text, b: Text) -> Decibels? {
+  if building.wall_losses.get(a) is some(row) and row.has(b) { return row.get(b) }
+  if building.wall_losses.get(b) is some(row) { row.get(a) } else { none }
+}
+
+// The share of the listener's noise limit that one other group uses in this minute.
+pub spec fn noise_from(building: Building, source: Booking, listener: Booking, minute: Int) -> Int {
+  if source.room != listener.room
+      and Int(source.span.start) <= minute < Int(source.span.end)
+      and wall_loss(building, source.room, listener.room) is some(loss) {
+    sound.share(source.group.loudness - loss, listener.group.noise_limit)
+  } else {
+    0
+  }
+}
+
+pub spec fn noise_at(
+  building: Building,
+  bookings: [Booking],
+  listener: Booking,
+  minute: Int,
+) -> Int {
+  bookings.sum(source => noise_from(building, source, listener, minute))
+}
+
+pub spec fn is_quiet_enough(building: Building, bookings: [Booking], listener: Booking) -> Bool {
+  every minute in Int(listener.span.start)..Int(listener.span.end) {
+    noise_at(building, bookings, listener, minute) <= sound.allowance
+  }
+}
+
 pub spec fn all_hold(building: Building, bookings: [Booking]) -> Bool {
   (every booking in bookings { fits(building, booking) })
     and nothing_is_promised_twice(building, bookings)
+    and every listener in bookings { is_quiet_enough(building, bookings, listener) }
 }

@@ -1,6 +1,7 @@
 // One day's bookings. `add` is the only way in, and it refuses whatever would break a rule.
 import ./booking { Booking, Piece }
 import ./building { Building }
+import ./noise { Noise }
 import ./refusal { Hold, Refusal }
 import ./rules
 
@@ -23,7 +24,7 @@ pub fn Schedule.add(edit self, booking: Booking) {
 pub fn Schedule.refusal(self, booking: Booking) -> Refusal? {
   claim (result is none) == rules.all_hold(@building, @bookings + [booking])
 
-  @room_refusal(booking) else @gear_refusal(booking)
+  @room_refusal(booking) else @gear_refusal(booking) else @noise_refusal(booking)
 }
 
 pub fn Schedule.room_refusal(self, booking: Booking) -> Refusal? {
@@ -68,4 +69,21 @@ pub fn Schedule.hold_on(self, piece: Piece, gear: building.Gear, wanted: Booking
   }
 
   none
+}
+
+fn Schedule.noise_refusal(self, booking: Booking) -> Refusal? {
+  claim (result is none) == every listener in @bookings + [booking] {
+    rules.is_quiet_enough(@building, @bookings + [booking], listener)
+  }
+
+  everyone = @bookings + [booking]
+  for neighbor in @bookings {
+    if not neighbor.span.overlaps(booking.span) { continue }
+    if noise.time_over_limit(@building, everyone, neighbor) is some(time) {
+      return :would_disturb(Noise.at(@building, everyone, neighbor, time))
+    }
+  }
+
+  time = try noise.time_over_limit(@building, everyone, booking)
+  :too_noisy(Noise.at(@building, everyone, booking, time))
 }

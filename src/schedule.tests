@@ -1,4 +1,4 @@
-import ./fixtures { band, booked, keyboard, schedule_of, trio }
+import ./fixtures { band, booked, drummer, keyboard, quartet, schedule_of, trio }
 
 // What the receptionist is told about the last of these bookings.
 fn answer(bookings: [Booking]) -> Text {
@@ -45,4 +45,30 @@ test "a piece has to exist, and can't count twice" {
     == "The building has no {missing.kind} #{missing.number}."
   expect answer([booked(band, "Studio A", "12-14", [keyboard, keyboard])])
     == "Keyboard #1 is listed twice."
+}
+
+test "a drummer and a quartet can't be side by side, whoever books first" {
+  drums = booked(drummer, "Studio A", "13-15")
+  strings = booked(quartet, "Studio B", "12-14")
+  expect answer([strings, drums])
+    == "It would disturb Elm Quartet (Studio B, 12:00-14:00): "
+      + "55 dB at 13:00 against a limit of 35, from Dana in Studio A (55 dB)."
+  expect answer([drums, strings])
+    == "Studio B is too noisy: "
+      + "55 dB at 13:00 against a limit of 35, from Dana in Studio A (55 dB)."
+}
+
+test "they can take turns, or be far enough apart to be exactly at the limit" {
+  drums = booked(drummer, "Studio A", "13-15")
+  expect answer([drums, booked(quartet, "Studio B", each("12-13", "15-16"))]) == "booked"
+  expect answer([drums, booked(quartet, "Studio C", "13-15")]) == "booked"
+}
+
+test "neighbors add up only while they play together" {
+  strings = booked(quartet, "Studio B", "12-16")
+  left = booked(trio, "Studio A", "12-14")
+  expect answer([strings, left, booked(trio, "Studio C", "14-16")]) == "booked"
+  expect answer([strings, left, booked(trio, "Studio C", "13:59-16")])
+    == "It would disturb Elm Quartet (Studio B, 12:00-16:00): 37 dB at 13:59 against a limit of 35, "
+      + "from Blue Trio in Studio A (33 dB) and Blue Trio in Studio C (33 dB)."
 }

@@ -1,7 +1,9 @@
 test "a share is the true share of the power, rounded up" {
-  for margin in 0..=max_decibels {
-    exact = 1_000_000.0 / F64(10).pow(F64(margin) / 10.0)
-    expect F64(share(-margin, 0)) == exact.ceil()
+  for limit in 0..=max_decibels {
+    for heard in -max_decibels..=limit {
+      exact = 1_000_000.0 / F64(10).pow(F64(limit - heard) / 10.0)
+      expect F64(share(heard, limit)) == exact.ceil()
+    }
   }
 }
 
