@@ -31,6 +31,11 @@ pub Building is Json
 // What a new desk starts with, for its owner to edit.
 pub const sample_json: [u8] = embed "sample_building.json"
 
+// The smallest is first.
+pub fn Building.rooms_by_size(self) -> List<Name> {
+  @rooms.entry_list().sorted_by(entry => entry.value.holds).map(entry => entry.key)
+}
+
 // Returns none if the table doesn't list the pair, which means that no sound gets through.
 pub fn Building.loss_between(self, room: Str, other: Str) -> Decibels? {
   @listed_loss(room, other) else @listed_loss(other, room)

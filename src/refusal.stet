@@ -35,7 +35,7 @@ pub Refusal is Shown {
   }
 }
 
-fn Hold.sentence(self) -> Text {
+pub fn Hold.sentence(self) -> Text {
   moving = if @move_minutes > 0 { " and takes {@move_minutes} min to move" } else { "" }
   "{@piece.label()} is with {@holder.label()}{moving}."
 }

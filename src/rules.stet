@@ -2,6 +2,8 @@
 // code that enforces them, so that a slip there can't change them too.
 import ./booking { Booking, Piece }
 import ./building { Building }
+import ./noise { Noise }
+import ./refusal { Refusal }
 import ./sound { Decibels }
 
 // The room exists, holds the group and is open, and each piece of gear exists and is listed once.
@@ -87,4 +89,36 @@ pub spec fn all_hold(building: Building, bookings: [Booking]) -> Bool {
   (every booking in bookings { fits(building, booking) })
     and nothing_is_promised_twice(building, bookings)
     and every listener in bookings { is_quiet_enough(building, bookings, listener) }
+}
+
+// What the refusal names really does stand in the way of the wanted booking.
+pub spec fn is_cause(
+  building: Building,
+  bookings: [Booking],
+  wanted: Booking,
+  reason: Refusal,
+) -> Bool {
+  match reason {
+    :no_such_room(room) => room == wanted.room and not building.rooms.has(room)
+    :too_small(room, holds) => room == wanted.room
+      and building.rooms.get(room)?.holds == holds
+      and holds < wanted.group.people
+    :closed(room, hours) => room == wanted.room
+      and hours == building.hours
+      and (wanted.span.start < hours.start or hours.end < wanted.span.end)
+    :room_taken(holder) => bookings.has(holder) and clash_over_room(holder, wanted)
+    :no_such_piece(piece) => wanted.gear.has(piece) and not is_owned(building, piece)
+    :piece_listed_twice(piece) => wanted.gear.count(other => other == piece) > 1
+    :piece_taken(hold) =>
+      bookings.has(hold.holder) and clash_over_piece(building, hold.holder, wanted, hold.piece)
+    :too_noisy(heard) =>
+      heard.listener == wanted and is_too_much(building, bookings + [wanted], heard)
+    :would_disturb(heard) =>
+      bookings.has(heard.listener) and is_too_much(building, bookings + [wanted], heard)
+  }
+}
+
+spec fn is_too_much(building: Building, bookings: [Booking], heard: Noise) -> Bool {
+  heard.listener.span.start <= heard.time < heard.listener.span.end
+    and noise_at(building, bookings, heard.listener, Int(heard.time)) > sound.allowance
 }

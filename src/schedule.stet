@@ -23,6 +23,7 @@ pub fn Schedule.add(edit self, booking: Booking) {
 // Returns the first reason that `add` would refuse this booking.
 pub fn Schedule.refusal(self, booking: Booking) -> Refusal? {
   claim (result is none) == rules.all_hold(@building, @bookings + [booking])
+  claim if result is some(reason) { rules.is_cause(@building, @bookings, booking, reason) }
 
   @room_refusal(booking) else @gear_refusal(booking) else @noise_refusal(booking)
 }
@@ -43,6 +44,7 @@ pub fn Schedule.room_refusal(self, booking: Booking) -> Refusal? {
 }
 
 fn Schedule.gear_refusal(self, booking: Booking) -> Refusal? {
+  claim if result is some(reason) { rules.is_cause(@building, @bookings, booking, reason) }
   claim (result is none) == every piece in booking.gear {
     rules.is_owned(@building, piece)
       and booking.gear.count(other => other == piece) <= 1
@@ -72,6 +74,7 @@ pub fn Schedule.hold_on(self, piece: Piece, gear: building.Gear, wanted: Booking
 }
 
 fn Schedule.noise_refusal(self, booking: Booking) -> Refusal? {
+  claim if result is some(reason) { rules.is_cause(@building, @bookings, booking, reason) }
   claim (result is none) == every listener in @bookings + [booking] {
     rules.is_quiet_enough(@building, @bookings + [booking], listener)
   }

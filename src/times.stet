@@ -58,6 +58,10 @@ pub fn Span.between(start: Int, end: Int) -> Span? {
   Span { start: try Time.of(start), end: try Time.of(end) }
 }
 
+pub fn Span.shifted(self, minutes: Int) -> Span? {
+  Span.between(Int(@start) + minutes, Int(@end) + minutes)
+}
+
 pub fn Span.length(self) -> Minutes { Int(@end) - Int(@start) }
 
 pub fn Span.covers(self, minute: Int) -> Bool { Int(@start) <= minute < Int(@end) }

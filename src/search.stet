@@ -1,0 +1,152 @@
+// Turns what a group asks for into bookings that it could have. The search only proposes them, and
+// the schedule decides.
+import ./booking { Booking, Group, Piece }
+import ./building { Gear, Name }
+import ./refusal { Hold, Refusal }
+import ./rules
+import ./schedule { Schedule }
+import ./times { Minutes, Span }
+
+// Other times are tried in steps of this many minutes from the preferred one.
+pub const step_minutes = 15
+
+// A group that has just walked in can be booked from this many minutes ago.
+const grace_minutes = 15
+
+// `gear` says how many pieces of each kind the group wants to borrow.
+pub data Request { group: Group, span: Span, gear: Map<Name, Size> = Map() }
+
+// Why a request can't have a room.
+pub type Obstacle =
+  | refused(Refusal)
+  | time_passed(room: Name, span: Span)
+  | too_few_owned(kind: Name, wanted: Size, owned: Size)
+  | too_few_free(kind: Name, wanted: Size, free: Size, holds: List<Hold>)
+  | too_late_to_move(kind: Name, move_minutes: Minutes)
+
+pub Obstacle is Shown {
+  fn text(self) -> Text {
+    match self {
+      :refused(reason) => "{reason}"
+      :time_passed(room, span) => "It's too late to book {room} from {span.start}."
+      :too_few_owned(kind, wanted, owned) =>
+        "{kind}: {wanted} wanted, but the building has {owned}."
+      :too_few_free(kind, wanted, free, holds) =>
+        "{kind}: {wanted} wanted, {free} free. " + holds.map(hold => hold.sentence()).join(" ")
+      :too_late_to_move(kind, move_minutes) =>
+        "{kind} takes {move_minutes} min to move, so it can't get there in time."
+    }
+  }
+}
+
+// Chooses gear for the request in one room, or fails with an Obstacle. `now` counts minutes from
+// the start of the schedule's day, so it's negative until that day comes.
+pub fn plan(day: Schedule, request: Request, room: Name, now: Int) -> Booking {
+  claim if succeeds { rules.all_hold(day.building, day.bookings + [result]) }
+  claim if succeeds {
+    result.group == request.group and result.room == room and result.span == request.span
+  }
+
+  if Int(request.span.start) + grace_minutes < now { fail Obstacle.time_passed(room, request.span) }
+  var planned = Booking { group: request.group, room, span: request.span, gear: [] }
+
+  // A room that can't be had is a better reason than any about its gear.
+  if day.room_refusal(planned) is some(reason) { fail Obstacle.refused(reason) }
+  for kind, wanted in request.gear {
+    planned.gear += choose_pieces(day, planned, kind, wanted, now)
+  }
+
+  if day.refusal(planned) is some(reason) { fail Obstacle.refused(reason) }
+  planned
+}
+
+fn choose_pieces(
+  day: Schedule,
+  planned: Booking,
+  kind: Name,
+  wanted: Size,
+  now: Int,
+) -> List<Piece> {
+  gear = day.building.gear.get(kind) else fail Obstacle.too_few_owned(kind, wanted, 0)
+  if wanted > gear.count { fail Obstacle.too_few_owned(kind, wanted, gear.count) }
+
+  var free = List<Piece>(), holds = List<Hold>()
+  for number in 1..=gear.count {
+    piece = Piece { kind, number }
+    if day.hold_on(piece, gear, planned) is some(hold) {
+      holds.push(hold)
+    } else {
+      free.push(piece)
+    }
+  }
+
+  if free.size < wanted { fail Obstacle.too_few_free(kind, wanted, free.size, holds) }
+  if Int(planned.span.start) - gear.move_minutes < now {
+    free.retain(piece => is_left_in_room(day, piece, planned, now))
+    if free.size < wanted { fail Obstacle.too_late_to_move(kind, gear.move_minutes) }
+  }
+
+  // Reusing a piece in one room saves the staff a trip, and leaves the others free to move.
+  free.sort_by(piece => minutes_from_use_in_room(day, piece, planned) else times.minutes_per_day)
+  free[..wanted].sorted_by(piece => piece.number)
+}
+
+// Whether a group that hasn't left yet has this piece in the same room beforehand.
+fn is_left_in_room(day: Schedule, piece: Piece, planned: Booking, now: Int) -> Bool {
+  day.bookings.any(other => {
+    other.room == planned.room
+      and other.gear.has(piece)
+      and now <= Int(other.span.end) <= Int(planned.span.start)
+  })
+}
+
+fn minutes_from_use_in_room(day: Schedule, piece: Piece, planned: Booking) -> Int? {
+  gaps = day.bookings.filter_map(other => {
+    if other.room == planned.room and other.gear.has(piece) {
+      some(other.span.gap_to(planned.span))
+    } else {
+      none
+    }
+  })
+
+  gaps.min()
+}
+
+pub data Refused { room: Name, obstacle: Obstacle }
+
+// `refused` has each room that can't be had at the preferred time. If another time that day works
+// for such a room, the nearest is among the offers.
+pub data Findings { offers: List<Booking>, refused: List<Refused> }
+
+// The offers nearest to the preferred time come first. Of those, the smallest room is first, which
+// keeps the large ones for large groups.
+pub fn find_rooms(day: Schedule, request: Request, now: Int) -> Findings {
+  claim every offer in result.offers { rules.all_hold(day.building, day.bookings + [offer]) }
+
+  var offers = List<Booking>(), refused = List<Refused>()
+  for room in day.building.rooms_by_size() {
+    offer = some(plan(day, request, room, now)) catch obstacle {
+      refused.push(Refused { room, obstacle })
+      at_nearest_time(day, request, room, now)
+    }
+
+    offers.push(offer else continue)
+  }
+
+  offers.sort_by(offer => (Int(offer.span.start) - Int(request.span.start)).abs())
+  Findings { offers, refused }
+}
+
+// Of two times that are equally near, it takes the later.
+fn at_nearest_time(day: Schedule, request: Request, room: Name, now: Int) -> Booking? {
+  var moved = copy request
+  for distance in step_minutes..times.minutes_per_day by step_minutes {
+    for shift in [distance, -distance] {
+      moved.span = request.span.shifted(shift) else continue
+      if Int(moved.span.start) < now { continue }
+      return plan(day, moved, room, now) catch _ { continue }
+    }
+  }
+
+  none
+}

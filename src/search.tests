@@ -1,0 +1,67 @@
+import ./fixtures { band, booked, drummer, keyboard, quartet, schedule_of, span_of, trio }
+
+const the_day_before = -600
+
+fn asking(group: Group, span: Str, gear: [(Name, Size)] = []) -> Request {
+  Request { group, span: span_of(span), gear: Map.of_pairs(gear) }
+}
+
+// The gear that the request gets, or else what the receptionist is told.
+fn outcome(day: Schedule, request: Request, room: Name, now: Int = the_day_before) -> Text {
+  planned = plan(day, request, room, now) catch obstacle { return "{obstacle}" }
+  planned.gear.map(piece => piece.label()).join(", ")
+}
+
+fn offered(findings: Findings) -> List<Text> {
+  findings.offers.map(offer => "{offer.room} {offer.span.start}")
+}
+
+test "the preferred time comes first in the smallest room, and other rooms at their nearest time" {
+  day = schedule_of([booked(drummer, "Studio A", "13-15")])
+  findings = find_rooms(day, asking(quartet, "13-14"), the_day_before)
+  expect offered(findings) == [
+    "Studio C 13:00", "Recital Room 13:00", "Studio B 12:00", "Studio A 12:00", "Live Room 12:00",
+  ]
+  expect findings.refused.map(entry => entry.room)
+    == ["Drum Booth", "Studio B", "Studio A", "Live Room"]
+}
+
+test "a time that has passed isn't offered" {
+  day = schedule_of([])
+  expect outcome(day, asking(band, "13-14"), "Studio A", 13 * 60 + 15) == ""
+  expect outcome(day, asking(band, "13-14"), "Studio A", 13 * 60 + 16)
+    == "It's too late to book Studio A from 13:00."
+  expect offered(find_rooms(day, asking(band, "13-14"), 13 * 60 + 16))[0] == "Studio B 13:30"
+  expect find_rooms(day, asking(band, "13-14"), 22 * 60 + 1).offers.is_empty()
+}
+
+test "a shortage names the gear and who has it" {
+  day = schedule_of([booked(band, "Studio A", "12-14", [keyboard])])
+  expect outcome(day, asking(trio, "18-19", [("Keyboard", 2)]), "Studio C")
+    == "Keyboard: 2 wanted, but the building has 1."
+  expect outcome(day, asking(trio, "18-19", [("Harp", 1)]), "Studio C")
+    == "Harp: 1 wanted, but the building has 0."
+  expect outcome(day, asking(trio, "14-15", [("Keyboard", 1)]), "Studio C")
+    == "Keyboard: 1 wanted, 0 free. "
+      + "Keyboard #1 is with The Amps (Studio A, 12:00-14:00) and takes 15 min to move."
+}
+
+test "gear that's in the room is used before any other" {
+  day = schedule_of([booked(band, "Studio A", "12-14", [Piece { kind: "Guitar amp", number: 2 }])])
+  expect outcome(day, asking(band, "14-15", [("Guitar amp", 1)]), "Studio A") == "Guitar amp #2"
+  expect outcome(day, asking(band, "14-15", [("Guitar amp", 2)]), "Studio C")
+    == "Guitar amp #1, Guitar amp #3"
+}
+
+test "at short notice, gear has to have time to get there or be there already" {
+  request = asking(trio, "14-15", [("Keyboard", 1)])
+  expect outcome(schedule_of([]), request, "Studio A", 13 * 60 + 45) == "Keyboard #1"
+  expect outcome(schedule_of([]), request, "Studio A", 13 * 60 + 46)
+    == "Keyboard takes 15 min to move, so it can't get there in time."
+
+  in_use = schedule_of([booked(band, "Studio A", "12-14", [keyboard])])
+  expect outcome(in_use, request, "Studio A", 13 * 60 + 59) == "Keyboard #1"
+
+  put_away = schedule_of([booked(band, "Studio A", "10-11", [keyboard])])
+  expect outcome(put_away, request, "Studio A", 13 * 60 + 59).contains("can't get there in time")
+}
