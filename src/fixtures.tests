@@ -2,6 +2,7 @@
 import ./booking { Booking, Group, Piece }
 import ./building { Building, Name }
 import ./schedule { Schedule }
+import ./search { Request }
 import ./times { Span }
 
 pub const drummer = Group { name: "Dana", people: 1, loudness: 105, noise_limit: 65 }
@@ -23,4 +24,30 @@ pub fn schedule_of(bookings: [Booking]) -> Schedule {
   var day = Schedule.new(sample_building())
   for each_booking in bookings { day.add(each_booking) }
   day
+}
+
+type Loudness = Int where 70 <= it <= 110
+type Limit = Int where 30 <= it <= 65
+type Fives = Int where 0 <= it <= 48
+type Few = Int where 0 <= it <= 2
+
+// A generated visitor to the desk. They all want the same afternoon, so that they often collide.
+pub data Caller {
+  people: Few,
+  loudness: Loudness,
+  noise_limit: Limit,
+  start: Fives,
+  length: Fives,
+  drum_kits: Few,
+  guitar_amps: Few,
+  choice: u8,  // which of the offers they take
+}
+
+pub fn Caller.request(self, name: Name) -> Request {
+  start = 12 * 60 + 5 * @start
+  Request {
+    group: Group { name, people: 2 + 4 * @people, loudness: @loudness, noise_limit: @noise_limit },
+    span: Span.between(start, start + 20 + 2 * @length) else panic("that's in the afternoon"),
+    gear: Map.of_pairs([("Drum kit", @drum_kits), ("Guitar amp", @guitar_amps)]),
+  }
 }

@@ -1,4 +1,4 @@
-import ./fixtures { band, booked, drummer, keyboard, quartet, schedule_of, span_of, trio }
+import ./fixtures { Caller, band, booked, drummer, keyboard, quartet, schedule_of, span_of, trio }
 
 const the_day_before = -600
 
@@ -64,4 +64,78 @@ test "at short notice, gear has to have time to get there or be there already" {
 
   put_away = schedule_of([booked(band, "Studio A", "10-11", [keyboard])])
   expect outcome(put_away, request, "Studio A", 13 * 60 + 59).contains("can't get there in time")
+}
+
+// The model follows the spec's words a minute at a time, with real numbers for the sound.
+
+fn model_is_in(booking: Booking, minute: Int, margin: Int = 0) -> Bool {
+  Int(booking.span.start) - margin <= minute < Int(booking.span.end) + margin
+}
+
+// The power that reaches the listener, where 1 is its limit.
+fn model_power(day: Schedule, playing: [Booking], listener: Booking) -> F64 {
+  var power = 0.0
+  for a, losses in day.building.wall_losses {
+    for b, loss in losses {
+      for source in playing {
+        if (source.room == a and listener.room == b) or (source.room == b and listener.room == a) {
+          power += F64(10)
+            .pow(F64(source.group.loudness - loss - listener.group.noise_limit) / 10.0)
+        }
+      }
+    }
+  }
+
+  power
+}
+
+fn model_allows(day: Schedule, request: Request, room: Name) -> Bool {
+  wanted = Booking { group: request.group, room, span: request.span, gear: [] }
+  if day.building.rooms.any((name, found) => name == room and found.holds < wanted.group.people) {
+    return false
+  }
+
+  var busy = Set<Piece>()
+  for minute in Int(wanted.span.start)..Int(wanted.span.end) {
+    others = day.bookings.filter(other => model_is_in(other, minute))
+    if others.any(other => other.room == room) { return false }
+    playing = others + [copy wanted]
+    if playing.any(listener => model_power(day, playing, listener) > 1.0) { return false }
+    for other in day.bookings {
+      for piece in other.gear {
+        moving = if other.room == room { 0 } else if piece.kind == "Drum kit" { 30 } else { 10 }
+        if model_is_in(other, minute, moving) { busy.add(piece) }
+      }
+    }
+  }
+
+  request.gear.all(
+    (kind, count) => count + busy.count(piece => piece.kind == kind)
+      <= if kind == "Drum kit" { 2 } else { 3 }
+  )
+}
+
+test "the rooms offered and refused are those of a plain model" (callers: [Caller; 10]) {
+  var day = schedule_of([])
+  for number, caller in callers {
+    request = caller.request("Group {number}")
+    findings = find_rooms(day, request, the_day_before)
+    for room, _ in day.building.rooms {
+      is_allowed = model_allows(day, request, room)
+      expect findings.offers.any(offer => offer.room == room and offer.span == request.span)
+        == is_allowed
+      expect findings.refused.any(entry => entry.room == room) == not is_allowed
+    }
+
+    for offer in findings.offers {
+      expect offer.span.length() == request.span.length()
+      for kind, count in request.gear {
+        expect offer.gear.count(piece => piece.kind == kind) == count
+      }
+    }
+
+    if not findings.offers.is_empty() {
+      day.add(findings.offers[caller.choice % findings.offers.size])
+    }
+  }
 }
