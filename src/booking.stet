@@ -11,6 +11,8 @@ pub data Piece { kind: Name, number: Int }
 
 pub fn Piece.label(self) -> Text { "{@kind} #{@number}" }
 
+pub fn labels(pieces: [Piece]) -> Text { pieces.map(piece => piece.label()).join(", ") }
+
 pub data Booking { group: Group, room: Name, span: Span, gear: List<Piece> }
 
 pub fn Booking.label(self) -> Text { "{@group.name} ({@room}, {@span})" }

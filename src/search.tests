@@ -9,7 +9,7 @@ fn asking(group: Group, span: Str, gear: [(Name, Size)] = []) -> Request {
 // The gear that the request gets, or else what the receptionist is told.
 fn outcome(day: Schedule, request: Request, room: Name, now: Int = the_day_before) -> Text {
   planned = plan(day, request, room, now) catch obstacle { return "{obstacle}" }
-  planned.gear.map(piece => piece.label()).join(", ")
+  booking.labels(planned.gear)
 }
 
 fn offered(findings: Findings) -> List<Text> {
