@@ -1,9 +1,12 @@
 // Groups and bookings in the sample building, for the other tests.
+import time { Date }
 import ./booking { Booking, Group, Piece }
 import ./building { Building, Name }
 import ./schedule { Schedule }
 import ./search { Request }
 import ./times { Span }
+
+pub const friday = Date { year: 2027, month: 1, day: 8 }
 
 pub const drummer = Group { name: "Dana", people: 1, loudness: 105, noise_limit: 65 }
 pub const band = Group { name: "The Amps", people: 4, loudness: 100, noise_limit: 60 }

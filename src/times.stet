@@ -1,4 +1,5 @@
 // Times of day as the clock on the wall shows them, and stretches of time within one day.
+import time { Date }
 
 pub const minutes_per_day = 1440
 
@@ -35,6 +36,10 @@ pub fn clock_text(minute: Int) -> Text {
   on_clock = if minute == minutes_per_day { minute } else { minute.floor_mod(minutes_per_day) }
   "{(on_clock / 60).zero_pad(2)}:{(on_clock % 60).zero_pad(2)}"
 }
+
+const weekdays: [Str; 7] = ["Mon", "Tue", "Wed", "Thu", "Fri", "Sat", "Sun"]
+
+pub fn date_text(date: Date) -> Text { "{weekdays[date.weekday() - 1]} {date}" }
 
 // It includes its start and not its end, so one group can follow another with no gap.
 pub data Span { start: Time, end: Time } where start < end

@@ -1,0 +1,64 @@
+// One date's saved bookings, checked against the building as it's described now.
+import time { Date }
+import ./booking { Booking }
+import ./building { Building }
+import ./refusal { Refusal }
+import ./schedule { Schedule }
+import ./setup
+import ./times
+
+// A saved booking that breaks a rule, which happens only after someone has edited the files.
+pub data Conflict { booking: Booking, reason: Refusal }
+
+pub Conflict is Shown {
+  fn text(self) -> Text {
+    "{@booking.label()} no longer fits. {@reason} Cancel a booking or correct building.json."
+  }
+}
+
+pub type Checked = valid(Schedule) | broken(Conflict)
+
+// A day with a conflict still lists its bookings, so that the desk can cancel one.
+pub type Day {
+  pub readonly date: Date,
+  pub readonly building: Building,
+  pub readonly bookings: List<Booking>,  // in order of their start
+  pub readonly checked: Checked,
+}
+
+pub fn Day.new(date: Date, building: Building, bookings: [Booking]) -> Day {
+  Day {
+    date,
+    building,
+    bookings: bookings.sorted_by(booked => booked.span.start),
+    checked: check(building, bookings),
+  }
+}
+
+fn check(building: Building, bookings: [Booking]) -> Checked {
+  var checked = Schedule.new(building)
+  for booked in bookings {
+    checked.add(booked) catch reason { return :broken(Conflict { booking: booked, reason }) }
+  }
+
+  :valid(checked)
+}
+
+// Fails with the Conflict if there is one.
+pub fn Day.schedule(self) -> Schedule {
+  match @checked {
+    :valid(checked) => checked
+    :broken(conflict) => fail conflict
+  }
+}
+
+// The setup list, as it's saved for printing.
+pub fn Day.setup_sheet(self) -> Text {
+  lines: List<Text> = match @checked {
+    :valid(_) if @bookings.is_empty() => ["Nothing is booked."]
+    :valid(checked) => setup.jobs(checked).map(job => "{times.clock_text(job.minute)}  {job.text}")
+    :broken(conflict) => ["Ask the front desk. {conflict}"]
+  }
+
+  "Setup list for {times.date_text(@date)}\n\n{lines.join("\n")}\n"
+}

@@ -1,0 +1,112 @@
+// The desk's folder. It holds building.json, and for each date a file in bookings/ and a list in
+// setup/. Several desks may share it, so a change is decided under a lock, from what the files hold
+// then and not from what's on the screen.
+import io
+import json { Json }
+import time { Date }
+import ./booking { Booking }
+import ./building { Building, Name }
+import ./day { Day }
+import ./search { Request }
+
+// The screen is frozen while this desk waits for another.
+const lock_wait = 5s
+
+data SavedDay { bookings: List<Booking> }
+SavedDay is Json { is_saved = true }
+
+pub type Trouble =
+  | bad_file(name: Text, reason: Text)
+  | setup_not_saved(reason: Text)
+  | already_canceled
+
+pub Trouble is Shown {
+  fn text(self) -> Text {
+    match self {
+      :bad_file(name, reason) => "{name} has a mistake: {reason}"
+      :setup_not_saved(reason) => "The bookings are saved, but the setup list isn't: {reason}"
+      :already_canceled => "That booking has already been canceled."
+    }
+  }
+}
+
+// Makes the folder if it's new, and returns whether it has just been given the sample building.
+pub fn prepare(folder: Path) -> Bool {
+  io.make_folders("{folder}/bookings")
+  io.make_folders("{folder}/setup")
+  if io.exists("{folder}/building.json") { return false }
+  io.save_new(
+    "{folder}/building.json",
+    building.sample_json,
+  ) catch io.Error { reason: :exists, .. } {
+    return false
+  }
+
+  true
+}
+
+pub fn read_day(folder: Path, date: Date) -> Day {
+  Day.new(date, read_building(folder), read_bookings(folder, date))
+}
+
+fn read_building(folder: Path) -> Building {
+  contents = io.read("{folder}/building.json")
+  Building.parse(contents) catch e { fail Trouble.bad_file("building.json", "{e}") }
+}
+
+fn read_bookings(folder: Path, date: Date) -> List<Booking> {
+  contents = io.read(bookings_path(folder, date)) catch io.Error { reason: :missing, .. } {
+    return []
+  }
+
+  saved = json.decode_saved<SavedDay>(contents) catch e {
+    fail Trouble.bad_file("bookings/{date}.json", "{e}")
+  }
+
+  saved.bookings
+}
+
+pub fn book(folder: Path, date: Date, request: Request, room: Name, now: Int) -> Booking {
+  _lock = io.lock("{folder}/", lock_wait)
+  var scheduled = read_day(folder, date).schedule()
+  planned = search.plan(scheduled, request, room, now)
+  scheduled.add(planned)
+  save_day(folder, date, scheduled.building, scheduled.bookings)
+  planned
+}
+
+pub fn cancel(folder: Path, date: Date, canceled: Booking) {
+  _lock = io.lock("{folder}/", lock_wait)
+  var bookings = read_bookings(folder, date)
+  _ = bookings.remove(bookings.find(canceled) else fail Trouble.already_canceled)
+  save_day(folder, date, read_building(folder), bookings)
+}
+
+// The bookings go first, because the setup list can be made again from them.
+fn save_day(folder: Path, date: Date, building: Building, bookings: [Booking]) {
+  io.save(bookings_path(folder, date), json.pretty(json.encode(SavedDay { bookings })) + "\n")
+  save_setup_list(folder, Day.new(date, building, bookings))
+}
+
+// Rewrites a setup list that a crash, a full disk or an edit to the files has left out of date.
+pub fn repair_setup_list(folder: Path, shown: Day) {
+  is_current = (io.read(setup_path(folder, shown.date))
+      == shown.setup_sheet().bytes) catch io.Error { reason: :missing, .. } {
+    shown.bookings.is_empty()
+  }
+
+  if is_current { return }
+
+  _lock = io.lock("{folder}/", lock_wait)
+  save_setup_list(folder, read_day(folder, shown.date))
+}
+
+fn save_setup_list(folder: Path, current: Day) {
+  io.save(setup_path(folder, current.date), current.setup_sheet()) catch e {
+    fail Trouble.setup_not_saved(e.unquoted())
+  }
+}
+
+fn bookings_path(folder: Path, date: Date) -> Path { "{folder}/bookings/{date}.json" }
+
+fn setup_path(folder: Path, date: Date) -> Path { "{folder}/setup/{date}.txt" }

@@ -1,0 +1,99 @@
+import sim
+import system { FakeDisk, FakeLog }
+import tasks
+import ./booking { Group }
+import ./fixtures { band, drummer, friday, quartet, span_of, trio }
+
+with Fs, Disk, FileInfo, FileControl = FakeDisk.new(), Log = FakeLog.new()
+
+const bookings_file = "desk/bookings/2027-01-08.json"
+const setup_file = "desk/setup/2027-01-08.txt"
+
+fn book_noon(group: Group, room: Name) -> Booking {
+  book("desk", friday, Request { group, span: span_of("12-13") }, room, 0)
+}
+
+fn names() -> List<Text> {
+  read_day("desk", friday).bookings.map(booked => "{booked.group.name}")
+}
+
+fn contents(path: Str) -> Text {
+  (Fs.files.get(path) else panic("{path} is missing")).utf8_lossy()
+}
+
+test "a booking is saved with its setup list, and canceling takes it off both" {
+  expect prepare("desk") and not prepare("desk")
+  booked = book_noon(band, "Studio A")
+  expect read_day("desk", friday).bookings == [booked]
+  expect contents(setup_file)
+    == "Setup list for Fri 2027-01-08\n\n"
+      + "12:00  Have Studio A ready for The Amps (4 people, until 13:00)\n"
+
+  cancel("desk", friday, booked)
+  expect names().is_empty() and contents(setup_file).ends_with("Nothing is booked.\n")
+  expect cancel("desk", friday, booked) fails Trouble.already_canceled
+}
+
+test "a damaged file is reported and left as it is" {
+  _ = prepare("desk")
+  io.save(bookings_file, "[")
+  expect book_noon(band, "Studio A") fails Trouble.bad_file("bookings/2027-01-08.json", _)
+  expect contents(bookings_file) == "["
+}
+
+test "if an edit to the building breaks a rule, the day takes no bookings until one is canceled" {
+  _ = prepare("desk")
+  drums = book_noon(drummer, "Studio A")
+  _ = book_noon(quartet, "Studio C")
+  io.save("desk/building.json", building.sample_json.replace(`"Studio C": 70`, `"Studio C": 60`))
+  expect book_noon(trio, "Recital Room") fails day.Conflict { .. }
+
+  repair_setup_list("desk", read_day("desk", friday))
+  expect contents(setup_file).contains("Elm Quartet (Studio C, 12:00-13:00) no longer fits.")
+
+  cancel("desk", friday, drums)
+  _ = book_noon(trio, "Recital Room")
+  expect names() == ["Elm Quartet", "Blue Trio"]
+}
+
+fn try_booking(group: Group, room: Name) -> Bool {
+  _ = book_noon(group, room) catch _ { return false }
+  Log.line("confirmed {group.name}")
+  true
+}
+
+test "desks that book at the same time neither clash nor lose a booking" {
+  _ = prepare("desk")
+  (first, second, third) = tasks.all(
+    () => try_booking(band, "Studio A"),
+    () => try_booking(drummer, "Studio A"),
+    () => try_booking(trio, "Recital Room"),
+  )
+
+  expect first != second and third
+  expect names().sorted() == ["Blue Trio", if first { "The Amps" } else { "Dana" }]
+}
+
+test "whatever fails, a confirmed booking is saved and on the setup list" {
+  _ = prepare("desk")
+  simulate(() => sim.with_crashes(() => {
+    _ = tasks.all(
+      () => try_booking(band, "Studio A"),
+      () => try_booking(drummer, "Studio A"),
+      () => try_booking(trio, "Recital Room"),
+    )
+  }))
+
+  Disk.restart(Sim.below(9))
+  saved = read_day("desk", friday)
+  expect saved.checked is :valid(_)
+  for name in ["The Amps", "Dana", "Blue Trio"] {
+    if Log.lines.any(line => line.contains(name)) {
+      expect names().has(name) and contents(setup_file).contains(name)
+    }
+  }
+
+  // A booking that was saved but never confirmed reaches the list too.
+  repair_setup_list("desk", saved)
+  for name in names() { expect contents(setup_file).contains(name) }
+}
