@@ -1,5 +1,6 @@
 // Times of day as the clock on the wall shows them, and stretches of time within one day.
 import time { Date }
+import zone { LocalTime }
 
 pub const minutes_per_day = 1440
 
@@ -40,6 +41,11 @@ pub fn clock_text(minute: Int) -> Text {
 const weekdays: [Str; 7] = ["Mon", "Tue", "Wed", "Thu", "Fri", "Sat", "Sun"]
 
 pub fn date_text(date: Date) -> Text { "{weekdays[date.weekday() - 1]} {date}" }
+
+// The minutes from the start of a date until now, which are negative if it's still to come.
+pub fn minutes_into(date: Date, now: LocalTime) -> Int {
+  time.days_between(date, now.date) * minutes_per_day + now.time.hour * 60 + now.time.minute
+}
 
 // It includes its start and not its end, so one group can follow another with no gap.
 pub data Span { start: Time, end: Time } where start < end
