@@ -3,6 +3,7 @@ import time { Date }
 import extra/term_ui as ui
 import ./app { App }
 import ./booking { Booking }
+import ./chart
 
 table Column | title: Str    | width: ui.Length {
   time       | "Time"        | :fixed(12)
@@ -13,9 +14,12 @@ table Column | title: Str    | width: ui.Length {
 }
 
 pub fn show(edit app: App, today: Date) {
-  ui.panel("Bookings", height: :fill, padding: (1, 0), () => {
+  ui.with_size((_, rows) => {
     :ready(day) = app.loaded else return
-    app.selected_booking = booking_table(day.bookings, app.selected_booking)
+    chart.show(day, rows / 2)
+    ui.panel("Bookings", height: :fill, padding: (1, 0), () => {
+      app.selected_booking = booking_table(day.bookings, app.selected_booking)
+    })
   })
 
   if ui.is_pressed(:left, help: "prev") { app.move_days(-1) }

@@ -75,3 +75,11 @@ test "a booking that an edit to the building has broken is named" {
   var desk = Desk.new()
   expect desk.press("").contains("The Amps (Studio A, 13:00-15:00) no longer fits.")
 }
+
+test "the chart draws a booking under its hours" {
+  book_at_another_desk(band, "Studio A", "13-16")
+  var desk = Desk.new()
+  screen = desk.press("")
+  expect screen.contains("              09  10  11   12  13  14   15  16  17")
+  expect screen.contains("Studio A      ·················▏The Amps    ······")
+}
