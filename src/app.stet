@@ -1,16 +1,27 @@
 // The state of the interface, and what the receptionist can do with it.
 import time { Date }
+import zone { LocalTime }
+import ./booking { Booking }
 import ./day { Day }
+import ./form { Form }
+import ./search { Findings, Request }
 import ./store
+import ./times
 
 pub type Loaded = ready(Day) | unreadable(Text)
 
 pub type Notice = done(Text) | problem(Text)
 
+pub type Screen = bookings | form(Form) | offers(Offers)
+
+// The form is kept for going back to.
+pub data Offers { form: Form, request: Request, findings: Findings, selected: Size = 0 }
+
 pub data App {
   folder: Path,
   date: Date,
   loaded: Loaded,
+  screen: Screen = :bookings,
   selected_booking: Size = 0,
   notice: Notice? = none,
 }
@@ -40,3 +51,65 @@ pub fn App.go_to(edit self, date: Date) {
 }
 
 pub fn App.move_days(edit self, days: Int) { @go_to(@date.plus_days(days) else return) }
+
+pub fn App.show(edit self, take screen: Screen) { (@screen, @notice) = (screen, none) }
+
+pub fn App.open_form(edit self, now: LocalTime) {
+  :ready(current) = @loaded else return
+  @show(:form(Form.new(current.building, @date, times.minutes_into(@date, now))))
+}
+
+// The day on the screen follows the form's date.
+pub fn App.edit_form(edit self, change: fn(edit Form)) {
+  :form(filled) = edit @screen else return
+  change(edit filled)
+  @notice = none
+  if filled.date() is some(date) and date != @date { @go_to(date) }
+}
+
+pub fn App.send_form(edit self, now: LocalTime) {
+  @find_rooms(now) catch e { @notice = :problem("{e}") }
+}
+
+fn App.find_rooms(edit self, now: LocalTime) {
+  :form(editing) = edit @screen else return
+  (date, request) = editing.send()
+  filled = copy editing
+  @go_to(date)
+  :ready(current) = @loaded else return
+  findings = search.find_rooms(current.schedule(), request, times.minutes_into(date, now))
+  @screen = :offers(Offers { form: filled, request, findings })
+}
+
+pub fn App.back_to_form(edit self) {
+  if @screen is :offers(offered) { @show(:form(offered.form)) }
+}
+
+pub fn App.selected_offer(self) -> Booking? {
+  :offers(offered) = @screen else return none
+  offered.findings.offers.get(offered.selected)
+}
+
+// An offer may have lapsed since it was shown. In that case the search is made again.
+pub fn App.book(edit self, now: LocalTime) {
+  :offers(offered) = @screen else return
+  offer = @selected_offer() else return
+  request = Request { ..offered.request, span: offer.span }
+  booked = store.book(@folder, @date, request, offer.room, times.minutes_into(@date, now)) catch e {
+    if e is store.Trouble(:setup_not_saved(_)) { return @finish(:problem("{e}")) }
+    @back_to_form()
+    @send_form(now)
+    @notice = :problem("Not confirmed. {e}")
+    return
+  }
+
+  @finish(:done("Booked {booked.label()}. The setup list is saved."))
+  if @loaded is :ready(current) and current.bookings.find(booked) is some(at) {
+    @selected_booking = at
+  }
+}
+
+fn App.finish(edit self, take notice: Notice) {
+  @refresh()
+  (@screen, @notice) = (:bookings, notice)
+}

@@ -6,6 +6,8 @@ import ./times { Span }
 // `noise_limit` is the most sound from other rooms that the group can rehearse with.
 pub data Group { name: Name, people: People, loudness: Decibels, noise_limit: Decibels }
 
+pub fn Group.headcount(self) -> Text { @people.with_noun("person", "people") }
+
 // One piece of gear. The pieces of a kind are numbered from 1.
 pub data Piece { kind: Name, number: Int }
 

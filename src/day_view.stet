@@ -1,5 +1,5 @@
 // The first screen, which shows one day's bookings.
-import time { Date }
+import zone { LocalTime }
 import extra/term_ui as ui
 import ./app { App }
 import ./booking { Booking }
@@ -13,7 +13,7 @@ table Column | title: Str    | width: ui.Length {
   gear       | "Gear"        | :fill
 }
 
-pub fn show(edit app: App, today: Date) {
+pub fn show(edit app: App, now: LocalTime) {
   ui.with_size((_, rows) => {
     :ready(day) = app.loaded else return
     chart.show(day, rows / 2)
@@ -22,9 +22,10 @@ pub fn show(edit app: App, today: Date) {
     })
   })
 
+  if ui.is_pressed(:char('n'), help: "new") { app.open_form(now) }
   if ui.is_pressed(:left, help: "prev") { app.move_days(-1) }
   if ui.is_pressed(:right, help: "next") { app.move_days(1) }
-  if ui.is_pressed(:char('t'), help: "today") { app.go_to(today) }
+  if ui.is_pressed(:char('t'), help: "today") { app.go_to(now.date) }
   if ui.is_pressed(:char('q'), help: "quit") { ui.quit() }
 }
 

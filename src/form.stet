@@ -34,7 +34,12 @@ pub type Form {
 
 // `now` counts minutes from the start of the date.
 pub fn Form.new(building: Building, date: Date, now: Int) -> Form {
-  start = max(now, Int(building.hours.start)).round_up(search.step_minutes)
+  start = if building.hours.covers(now) {
+    now.round_up(search.step_minutes)
+  } else {
+    Int(building.hours.start)
+  }
+
   var entries: List<Entry> = [
     Entry { field: :group, text: "" },
     Entry { field: :people, text: "4" },

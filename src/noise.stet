@@ -24,6 +24,16 @@ pub fn Noise.at(building: Building, bookings: [Booking], listener: Booking, time
 // The combined level in decibels, or none for silence.
 pub fn Noise.level(self) -> Int? { sound.combined(@leaks.map(leak => leak.level)) }
 
+// The most that the listener hears at any time, or none if it hears nobody.
+pub fn peak_level(building: Building, bookings: [Booking], listener: Booking) -> Int? {
+  levels = bookings.filter_map(source => {
+    if not source.span.overlaps(listener.span) { return none }
+    Noise.at(building, bookings, listener, max(source.span.start, listener.span.start)).level()
+  })
+
+  levels.max()
+}
+
 fn level_from(building: Building, source: Booking, listener: Booking, time: Time) -> Heard? {
   if not source.span.covers(Int(time)) or source.room == listener.room { return none }
   source.group.loudness - try building.loss_between(source.room, listener.room)

@@ -81,7 +81,7 @@ fn move_text(trip: Trip, pieces: [Piece]) -> Text {
 }
 
 fn ready_text(booked: Booking) -> Text {
-  people = booked.group.people.with_noun("person", "people")
+  people = booked.group.headcount()
   gear = if booked.gear.is_empty() { "" } else { " with {booking.labels(booked.gear)}" }
   "Have {booked.room} ready for {booked.group.name} ({people}, until {booked.span.end}){gear}"
 }

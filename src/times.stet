@@ -40,7 +40,9 @@ pub fn clock_text(minute: Int) -> Text {
 
 const weekdays: [Str; 7] = ["Mon", "Tue", "Wed", "Thu", "Fri", "Sat", "Sun"]
 
-pub fn date_text(date: Date) -> Text { "{weekdays[date.weekday() - 1]} {date}" }
+pub fn weekday_name(date: Date) -> Str { weekdays[date.weekday() - 1] }
+
+pub fn date_text(date: Date) -> Text { "{weekday_name(date)} {date}" }
 
 // The minutes from the start of a date until now, which are negative if it's still to come.
 pub fn minutes_into(date: Date, now: LocalTime) -> Int {

@@ -4,6 +4,8 @@ import extra/term_ui as ui
 import extra/tui { Style }
 import ./app { App }
 import ./day_view
+import ./form_view
+import ./offers_view
 import ./times
 
 const problem_style = Style { color: :red, bold: true }
@@ -20,7 +22,11 @@ pub fn show(edit app: App, now: LocalTime) {
     }
   }
 
-  day_view.show(edit app, now.date)
+  match app.screen {
+    :bookings => day_view.show(edit app, now)
+    :form(_) => form_view.show(edit app, now)
+    :offers(_) => offers_view.show(edit app, now)
+  }
 
   match app.notice {
     some(:done(message)) => ui.text(message, style: Style { color: :green })

@@ -4,14 +4,19 @@ import system { FakeDisk, FakeLog }
 import time
 import ./booking { Group }
 import ./building { Name }
-import ./fixtures { band, friday, span_of }
+import ./fixtures { band, drummer, friday, span_of }
 import ./search { Request }
 import ./store
 
 with Fs, Disk, FileInfo, FileControl = FakeDisk.new(), Log = FakeLog.new()
 
+const escape = "\x1b"
+const down = "\x1b[B"
 const left = "\x1b[D"
 const right = "\x1b[C"
+
+// Fills in the form for 13:00 to 14:00, with a keyboard.
+const quartet_form = "nElm Quartet\t4\t80\t35\t\t13\t60\t\t\t\t1"
 
 type Desk { app: App, session: ui.Session, now: LocalTime }
 
@@ -82,4 +87,68 @@ test "the chart draws a booking under its hours" {
   screen = desk.press("")
   expect screen.contains("              09  10  11   12  13  14   15  16  17")
   expect screen.contains("Studio A      ·················▏The Amps    ······")
+}
+
+test "the form offers rooms, explains the rest, and books the one that's chosen" {
+  book_at_another_desk(drummer, "Studio A", "13-15")
+  var desk = Desk.new()
+  expect desk.press(quartet_form).contains("80 dB, a string quartet")
+  offers = desk.press("\r").words().list().join(" ")
+  expect offers.contains("Studio C 13:00-14:00 as asked hears up to 35 dB")
+  expect offers.contains("Studio B 15:00-16:00 2 h later hears nobody")
+  expect offers.contains("Studio B is too noisy: 55 dB at 13:00")
+  expect desk.press(down + down + "\r").contains("Booked Elm Quartet (Studio B, 15:00-16:00).")
+  expect store.read_day("desk", friday).bookings == [
+    fixtures.booked(drummer, "Studio A", "13-15"),
+    fixtures.booked(fixtures.quartet, "Studio B", "15-16", [fixtures.keyboard]),
+  ]
+}
+
+test "the form's date decides which day is booked" {
+  var desk = Desk.new()
+  screen = desk.press("nAnn\t\t\t\t2027-03-01\r\r")
+  expect screen.contains("Mon 2027-03-01") and screen.contains("Booked Ann")
+  expect desk.press("t").contains("Nothing is booked.")
+}
+
+test "a wrong field is named, and going back keeps what was typed" {
+  var desk = Desk.new()
+  expect desk.press("n\r").contains("Group needs a name.")
+  expect desk.press("\x1b[200~Chœur\x1b[201~\t99\r").contains("No room suits them that day.")
+  form = desk.press("\r" + escape)
+  expect form.contains("New booking") and form.contains("Chœur")
+  expect desk.press(escape).contains("Nothing is booked.")
+}
+
+test "an offer that another desk has spoiled is refused, and the offers are renewed" {
+  var desk = Desk.new()
+  _ = desk.press(quartet_form + "\r")
+  book_at_another_desk(drummer, "Studio A", "13-15")
+  expect desk.press("\r").contains("Not confirmed. Studio B is too noisy")
+  expect desk.press("\r").contains("Booked Elm Quartet (Studio C, 13:00-14:00).")
+}
+
+test "an offer lapses once its gear can't be moved in time" {
+  var desk = Desk.new()
+  _ = desk.press(quartet_form + "\r")
+  _ = desk.wait(1h)
+  expect desk.press("\r").contains("Not confirmed. Keyboard takes 15 min to move")
+}
+
+test "a booking that can't be saved isn't confirmed, and can be tried again" {
+  var desk = Desk.new()
+  Fs.free_bytes = 0
+  expect desk.press(quartet_form + "\r\r").contains("Not confirmed.")
+  Fs.free_bytes = 1_000_000
+  expect desk.press("\r").contains("Booked Elm Quartet")
+}
+
+test "a setup list that can't be saved is reported, and is saved later" {
+  var desk = Desk.new()
+  io.make_folders("desk/setup/2027-01-08.txt")
+  expect desk.press(quartet_form + "\r\r")
+    .contains("The bookings are saved, but the setup list isn't")
+  io.remove("desk/setup/2027-01-08.txt")
+  _ = desk.wait(5s)
+  expect io.read_text("desk/setup/2027-01-08.txt").contains("Elm Quartet")
 }

@@ -1,0 +1,77 @@
+// The screen that offers rooms, and says why the others can't be had.
+import zone { LocalTime }
+import extra/term_ui as ui
+import extra/tui { Style }
+import ./app { App }
+import ./booking { Booking }
+import ./day { Day }
+import ./noise
+import ./search { Refused, Request }
+
+pub fn show(edit app: App, now: LocalTime) {
+  ui.with_size((_, rows) => {
+    :offers(offered) = edit app.screen else return
+    :ready(day) = app.loaded else return
+    offers = offered.findings.offers
+    ui.row(padding: (1, 0), () => ui.text(summary(offered.request)))
+    ui.panel(
+      "Offers",
+      height: :fixed(min(max(offers.size, 1) + 2, rows / 2)),
+      padding: (1, 0),
+      () => {
+        if offers.is_empty() { return ui.text("No room suits them that day.") }
+        offered.selected = ui.list("offers", offers.size, offered.selected, at => {
+          offer_row(day, offered.request, offers[at])
+        })
+      },
+    )
+
+    refusals(offered.request, offered.findings.refused)
+  })
+
+  if app.selected_offer() is not none and ui.is_pressed(:enter, help: "book it") { app.book(now) }
+  if ui.is_pressed(:escape, help: "change the form") { app.back_to_form() }
+}
+
+fn summary(request: Request) -> Text {
+  group = request.group
+  gear = request.gear.map((kind, count) => ", {count} × {kind}").join("")
+  "{group.name}: {group.headcount()} at {group.loudness} dB, limit {group.noise_limit} dB{gear}"
+}
+
+fn offer_row(day: Day, request: Request, offer: Booking) {
+  shift = Int(offer.span.start) - Int(request.span.start)
+  heard = noise.peak_level(day.building, day.bookings, offer)
+  ui.row(gap: 1, () => {
+    ui.label(offer.room, width: :fill)
+    ui.label("{offer.span}", width: :fixed(12))
+    ui.label(shift_text(shift), style: Style { bold: shift == 0 }, width: :fixed(22))
+    ui.label(
+      if heard is some(level) and level > 0 { "hears up to {level} dB" } else { "hears nobody" },
+      width: :fixed(20),
+    )
+  })
+}
+
+fn shift_text(shift: Int) -> Text {
+  if shift == 0 { return "as asked" }
+  (hours, minutes) = (shift.abs() / 60, shift.abs() % 60)
+  var text = ""
+  if hours > 0 { text.add("{hours} h ") }
+  if minutes > 0 { text.add("{minutes} min ") }
+  text + if shift > 0 { "later" } else { "earlier" }
+}
+
+// Tab moves here, for scrolling.
+fn refusals(request: Request, refused: [Refused]) {
+  if refused.is_empty() { return }
+  ui.panel("Refused for {request.span}", height: :fill, padding: (1, 0), () => {
+    ui.scroll_list("refusals", refused.size, at => {
+      entry = refused[at]
+      ui.row(gap: 1, () => {
+        ui.text(entry.room, style: Style { color: :yellow }, width: :fixed(13))
+        ui.text("{entry.obstacle}", width: :fill)
+      })
+    })
+  })
+}
