@@ -12,7 +12,7 @@ pub type Loaded = ready(Day) | unreadable(Text)
 
 pub type Notice = done(Text) | problem(Text)
 
-pub type Screen = bookings | form(Form) | offers(Offers)
+pub type Screen = bookings | form(Form) | offers(Offers) | canceling(Booking) | setup
 
 // The form is kept for going back to.
 pub data Offers { form: Form, request: Request, findings: Findings, selected: Size = 0 }
@@ -107,6 +107,18 @@ pub fn App.book(edit self, now: LocalTime) {
   if @loaded is :ready(current) and current.bookings.find(booked) is some(at) {
     @selected_booking = at
   }
+}
+
+// The screen holds the booking and not its row, since another desk may change the list meanwhile.
+pub fn App.ask_to_cancel(edit self) {
+  :ready(current) = @loaded else return
+  @show(:canceling(current.bookings.get(@selected_booking) else return))
+}
+
+pub fn App.cancel(edit self) {
+  :canceling(canceled) = @screen else return
+  store.cancel(@folder, @date, canceled) catch e { return @finish(:problem("{e}")) }
+  @finish(:done("Canceled {canceled.label()}."))
 }
 
 fn App.finish(edit self, take notice: Notice) {

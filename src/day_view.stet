@@ -1,9 +1,11 @@
-// The first screen, which shows one day's bookings.
+// The screens about one day: its bookings, canceling one, and its setup list.
 import zone { LocalTime }
 import extra/term_ui as ui
 import ./app { App }
 import ./booking { Booking }
 import ./chart
+import ./setup
+import ./times
 
 table Column | title: Str    | width: ui.Length {
   time       | "Time"        | :fixed(12)
@@ -14,6 +16,56 @@ table Column | title: Str    | width: ui.Length {
 }
 
 pub fn show(edit app: App, now: LocalTime) {
+  chart_and_table(edit app)
+  if ui.is_pressed(:char('n'), help: "new") { app.open_form(now) }
+  if ui.is_pressed(:char('x'), help: "cancel") { app.ask_to_cancel() }
+  if ui.is_pressed(:char('s'), help: "setup list") { app.show(:setup) }
+  shared_keys(edit app, now)
+}
+
+pub fn show_canceling(edit app: App, canceled: Booking) {
+  chart_and_table(edit app)
+  ui.dialog("cancel", "Cancel this booking?", () => {
+    ui.text(canceled.label())
+    if not canceled.gear.is_empty() {
+      ui.text("\nIf its gear is already out, tell the staff: {booking.labels(canceled.gear)}")
+    }
+
+    if ui.is_pressed(:char('y'), help: "cancel it") { app.cancel() }
+    if ui.is_pressed(:escape, help: "keep it") or ui.is_pressed(:char('n')) { app.show(:bookings) }
+  })
+}
+
+pub fn show_setup(edit app: App, now: LocalTime) {
+  ui.panel("Setup list", height: :fill, padding: (1, 0), () => {
+    :ready(day) = app.loaded else return
+    :valid(schedule) = day.checked else return
+    jobs = setup.jobs(schedule)
+    if jobs.is_empty() {
+      return ui.text("Nothing is booked.", style: ui.theme().muted)
+    }
+
+    ui.scroll_list("jobs", jobs.size, at => {
+      job = jobs[at]
+      ui.row(() => {
+        ui.label(times.clock_text(job.minute), width: :fixed(7))
+        ui.text(job.text, width: :fill)
+      })
+    })
+  })
+
+  if ui.is_pressed(:escape, help: "bookings") or ui.is_pressed(:char('s')) { app.show(:bookings) }
+  shared_keys(edit app, now)
+}
+
+fn shared_keys(edit app: App, now: LocalTime) {
+  if ui.is_pressed(:left, help: "prev day") { app.move_days(-1) }
+  if ui.is_pressed(:right, help: "next day") { app.move_days(1) }
+  if ui.is_pressed(:char('t'), help: "today") { app.go_to(now.date) }
+  if ui.is_pressed(:char('q'), help: "quit") { ui.quit() }
+}
+
+fn chart_and_table(edit app: App) {
   ui.with_size((_, rows) => {
     :ready(day) = app.loaded else return
     chart.show(day, rows / 2)
@@ -21,12 +73,6 @@ pub fn show(edit app: App, now: LocalTime) {
       app.selected_booking = booking_table(day.bookings, app.selected_booking)
     })
   })
-
-  if ui.is_pressed(:char('n'), help: "new") { app.open_form(now) }
-  if ui.is_pressed(:left, help: "prev") { app.move_days(-1) }
-  if ui.is_pressed(:right, help: "next") { app.move_days(1) }
-  if ui.is_pressed(:char('t'), help: "today") { app.go_to(now.date) }
-  if ui.is_pressed(:char('q'), help: "quit") { ui.quit() }
 }
 
 // Returns the row that's selected.

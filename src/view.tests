@@ -152,3 +152,50 @@ test "a setup list that can't be saved is reported, and is saved later" {
   _ = desk.wait(5s)
   expect io.read_text("desk/setup/2027-01-08.txt").contains("Elm Quartet")
 }
+
+test "s shows the setup list" {
+  var desk = Desk.new()
+  expect desk.press(quartet_form + "\r\rs")
+    .contains("12:45  Move Keyboard #1 from the store to Studio B by 13:00")
+  expect desk.press(escape).contains("Bookings")
+}
+
+test "canceling asks first, and cancels what it asked about even if the list has changed" {
+  book_at_another_desk(band, "Studio A", "13-15")
+  var desk = Desk.new()
+  expect desk.press("x" + escape).contains("The Amps (4)")
+  expect desk.press("x").contains("Cancel this booking?")
+  book_at_another_desk(drummer, "Studio A", "12-13")
+  _ = desk.wait(5s)
+  expect desk.press("y").contains("Canceled The Amps")
+  expect store.read_day("desk", friday).bookings.map(booked => booked.group) == [drummer]
+}
+
+const keys_to_try: [Str; 14] = [
+  quartet_form,
+  "nAl\r\r",
+  "\r",
+  "\t",
+  escape,
+  down,
+  left,
+  right,
+  "\x7f",
+  "9",
+  "x",
+  "y",
+  "s",
+  "t",
+]
+
+test "no keys on a screen of any size cause a panic or a conflict" (
+  choices: [u8; 12],
+  columns: u8,
+  rows: u8,
+) {
+  var desk = Desk.new((Int(columns), Int(rows) / 4))
+  for choice in choices {
+    _ = desk.press(keys_to_try[choice % keys_to_try.size])
+    expect desk.app.loaded is :ready(day) and day.checked is :valid(_)
+  }
+}

@@ -33,6 +33,12 @@ fn use_desk(folder: Path) {
   terminal = Exec.stream(child, :input) else panic("it has no terminal")
   var screen = tui.Pane.new(80, 24, 0)
   wait_for(terminal, edit screen, "Nothing is booked.")
+
+  // It books tomorrow, since today's hours may be over.
+  terminal.add("\x1b[CnElm Quartet\r".bytes)
+  wait_for(terminal, edit screen, "as asked")
+  terminal.add("\rs".bytes)
+  wait_for(terminal, edit screen, "Have Studio B ready for Elm Quartet")
   terminal.add("q".bytes)
 
   // Read to the end, since it can't end while the terminal's buffer is full.
