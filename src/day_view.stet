@@ -25,14 +25,15 @@ pub fn show(edit app: App, now: LocalTime) {
 
 pub fn show_canceling(edit app: App, canceled: Booking) {
   chart_and_table(edit app)
-  ui.dialog("cancel", "Cancel this booking?", () => {
+  ui.dialog("cancel", "Cancel this booking?", gap: 1, () => {
     ui.text(canceled.label())
     if not canceled.gear.is_empty() {
-      ui.text("\nIf its gear is already out, tell the staff: {booking.labels(canceled.gear)}")
+      ui.text("If its gear is already out, tell the staff: {booking.labels(canceled.gear)}")
     }
 
     if ui.is_pressed(:char('y'), help: "cancel it") { app.cancel() }
     if ui.is_pressed(:escape, help: "keep it") or ui.is_pressed(:char('n')) { app.show(:bookings) }
+    ui.key_help()
   })
 }
 

@@ -62,15 +62,21 @@ fn shift_text(shift: Int) -> Text {
   text + if shift > 0 { "later" } else { "earlier" }
 }
 
-// Tab moves here, for scrolling.
+// Rooms that have the same reason share an entry.
 fn refusals(request: Request, refused: [Refused]) {
   if refused.is_empty() { return }
+  var rooms_by_reason = Map<Text, List<Text>>()
+  for entry in refused {
+    rooms_by_reason.get_or_insert("{entry.obstacle}", []).push(entry.room)
+  }
+
+  entries = rooms_by_reason.entry_list()
   ui.panel("Refused for {request.span}", height: :fill, padding: (1, 0), () => {
-    ui.scroll_list("refusals", refused.size, at => {
-      entry = refused[at]
+    ui.scroll_list("refusals", entries.size, at => {
+      entry = entries[at]
       ui.row(gap: 1, () => {
-        ui.text(entry.room, style: Style { color: :yellow }, width: :fixed(13))
-        ui.text("{entry.obstacle}", width: :fill)
+        ui.text(entry.value.join("\n"), style: Style { color: :yellow }, width: :fixed(13))
+        ui.text(entry.key, width: :fill)
       })
     })
   })

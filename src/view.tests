@@ -104,6 +104,12 @@ test "the form offers rooms, explains the rest, and books the one that's chosen"
   ]
 }
 
+test "a reason that several rooms share is given once" {
+  book_at_another_desk(drummer, "Drum Booth", "13-15", [("Keyboard", 1)])
+  var desk = Desk.new()
+  expect desk.press(quartet_form + "\r").count("Keyboard: 1 wanted, 0 free.") == 1
+}
+
 test "the form's date decides which day is booked" {
   var desk = Desk.new()
   screen = desk.press("nAnn\t\t\t\t2027-03-01\r\r")
