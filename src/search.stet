@@ -70,8 +70,9 @@ fn choose_pieces(
   gear = day.building.gear.get(kind) else fail Obstacle.too_few_owned(kind, wanted, 0)
   if wanted > gear.count { fail Obstacle.too_few_owned(kind, wanted, gear.count) }
 
+  // The pieces past the last one that's lent today are all alike, so only a few need looking at.
   var free = List<Piece>(), holds = List<Hold>()
-  for number in 1..=gear.count {
+  for number in 1..=min(gear.count, last_number_lent(day, kind) + wanted) {
     piece = Piece { kind, number }
     if day.hold_on(piece, gear, planned) is some(hold) {
       holds.push(hold)
@@ -89,6 +90,17 @@ fn choose_pieces(
   // Reusing a piece in one room saves the staff a trip, and leaves the others free to move.
   free.sort_by(piece => minutes_from_use_in_room(day, piece, planned) else times.minutes_per_day)
   free[..wanted].sorted_by(piece => piece.number)
+}
+
+fn last_number_lent(day: Schedule, kind: Name) -> Int {
+  var last = 0
+  for other in day.bookings {
+    for piece in other.gear {
+      if piece.kind == kind { last = max(last, piece.number) }
+    }
+  }
+
+  last
 }
 
 // Whether a group that hasn't left yet has this piece in the same room beforehand.
