@@ -122,3 +122,9 @@ spec fn is_too_much(building: Building, bookings: [Booking], heard: Noise) -> Bo
   heard.listener.span.start <= heard.time < heard.listener.span.end
     and noise_at(building, bookings, heard.listener, Int(heard.time)) > sound.allowance
 }
+
+// So a cancellation needs no check.
+pub proof fn canceling_keeps_the_rules(building: Building, bookings: [Booking], at: Int) {
+  require all_hold(building, bookings), 0 <= at < bookings.size
+  claim all_hold(building, bookings.without(at))
+}

@@ -7,6 +7,7 @@ import time { Date }
 import ./booking { Booking }
 import ./building { Building, Name }
 import ./day { Day }
+import ./rules
 import ./search { Request }
 
 // The screen is frozen while this desk waits for another.
@@ -67,6 +68,9 @@ fn read_bookings(folder: Path, date: Date) -> List<Booking> {
 }
 
 pub fn book(folder: Path, date: Date, request: Request, room: Name, now: Int) -> Booking {
+  claim before save_day(_, _, described, saved) { rules.all_hold(described, saved) }
+  claim if succeeds { save_day returned _ }
+
   _lock = io.lock("{folder}/", lock_wait)
   var scheduled = read_day(folder, date).schedule()
   planned = search.plan(scheduled, request, room, now)
