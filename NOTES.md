@@ -13,3 +13,18 @@
 4. A group only gets a room that holds it, and gear that the building owns.
 5. Every refusal names the room, gear or neighbor that caused it.
 6. A booking that the desk has confirmed is never lost, and it's on the staff's setup list.
+
+## Other rules
+- A sound that's exactly at a group's limit is allowed. Levels on the screen are rounded up to a whole decibel.
+- One group can follow another in a room with no gap, and gear that stays in the room needs no moving time.
+- A booking keeps its room and its numbered pieces. They aren't swapped around to fit in a later request.
+- A booking can start up to 15 minutes ago, for a group that has walked in. Its gear still needs time to get there from now, unless the group before it in that room has the gear and hasn't left.
+- A refused room shows only its first reason. The room is checked first, then the gear, and then the noise.
+- Other times are tried on the same day, in steps of 15 minutes, and the later one wins a tie. Among offers that are equally near, the smallest room is first.
+- Gear starts and ends the day in the store. It goes back there between two bookings only if the gap is more than twice its moving time.
+- The building has to be closed each night for at least twice the longest moving time.
+- Times are those on the wall clock. A change of the clocks during opening hours isn't allowed for.
+- If an edit to the files makes a saved booking break a rule, that day names it and takes no new bookings until it's resolved. Canceling still works.
+- A file that can't be read is reported and never overwritten. The program doesn't start if that's building.json or today's bookings.
+- The day on the screen is read again every 5 seconds, and its setup list is rewritten if it's out of date.
+- A canceled booking's moves leave the setup list, so the desk has to tell the staff about any of its gear that's already out.
