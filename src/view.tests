@@ -177,6 +177,135 @@ test "canceling asks first, and cancels what it asked about even if the list has
   expect store.read_day("desk", friday).bookings.map(booked => booked.group) == [drummer]
 }
 
+// A desk that has just been started, at this time on Friday.
+fn Desk.at(clock: Str) -> Desk {
+  minute = Int(times.Time.read(clock) else panic("{clock} isn't a time"))
+  var desk = Desk.new((100, 24))
+  desk.now.time = time.TimeOfDay { hour: minute / 60, minute: minute % 60, second: 59, ms: 0 }
+  desk
+}
+
+// Sends the form for four people, and returns the screen of offers.
+fn Desk.ask(edit self, name: Str, start: Str, drum_kits: Int, minutes: Int = 60) -> Text {
+  @press("n{name}\t4\t90\t60\t\t{start}\t{minutes}\t{drum_kits}\r")
+}
+
+fn Desk.accept(edit self, room: Str) {
+  :offers(offered) = @app.screen else panic("there are no offers")
+  at = offered.findings.offers.find_where(offer => offer.room == room) else panic("no {room}")
+  expect @press(down.repeat(at) + "\r").contains("Booked")
+}
+
+// The moves on the saved setup list, which the screen has to show too.
+fn Desk.moves(edit self) -> List<Text> {
+  sheet = io.read_text("desk/setup/2027-01-08.txt")
+  saved: List<Text> = sheet.lines().filter(line => line.contains("Move")).map(line => "{line}")
+  screen = @press("s")
+  expect screen.count("Move") == saved.size and saved.all(line => screen.contains(line))
+  _ = @press(escape)
+  saved
+}
+
+const amps_fetch = "10:30  Move Drum kit #1 from the store to Studio A by 11:00"
+const amps_put_away = "13:00  Move Drum kit #1 from Studio A to the store"
+
+// The Amps have Studio A from 11:00 to 13:00 with Drum kit #1, which they booked that morning.
+fn desk_after_the_amps(clock: Str) -> Desk {
+  var morning = Desk.at("09:00")
+  _ = morning.ask("The Amps", "11:00", 1, minutes: 120)
+  morning.accept("Studio A")
+  expect morning.moves() == [amps_fetch, amps_put_away]
+  Desk.at(clock)
+}
+
+fn book_night_owls(clock: Str, room: Str, start: Str) -> Desk {
+  var desk = desk_after_the_amps(clock)
+  _ = desk.ask("Night Owls", start, 1)
+  desk.accept(room)
+  desk
+}
+
+test "gear that has been put away is fetched again" {
+  room = each("Studio A", "Studio C")
+  var desk = book_night_owls(each("13:01", "13:30"), room, "14:00")
+  expect desk.moves() == [
+    amps_fetch,
+    amps_put_away,
+    "13:30  Move Drum kit #1 from the store to {room} by 14:00",
+    "15:00  Move Drum kit #1 from {room} to the store",
+  ]
+}
+
+test "if a piece is still on its way to the store, another is lent" {
+  var desk = book_night_owls("13:15", "Studio C", "13:45")
+  expect desk.moves() == [
+    amps_fetch,
+    amps_put_away,
+    "13:15  Move Drum kit #2 from the store to Studio C by 13:45",
+    "14:45  Move Drum kit #2 from Studio C to the store",
+  ]
+}
+
+test "if too few pieces can arrive, the gear is named and the nearest time is offered" {
+  var desk = desk_after_the_amps("13:15")
+  screen = desk.ask("Night Owls", "13:45", 2)
+  expect screen.contains("Refused for 13:45-14:45") and screen.contains("Drum kit takes 30 min")
+  :offers(offered) = desk.app.screen else panic("there are no offers")
+  for room in ["Studio A", "Studio B", "Studio C", "Live Room", "Recital Room"] {
+    expect offered.findings.refused.any(
+      entry => entry.room == room and "{entry.obstacle}".contains("Drum kit")
+    )
+    expect offered.findings.offers.any(
+      offer => offer.room == room and offer.span == span_of("14-15")
+    )
+  }
+
+  desk.accept("Studio C")
+  expect desk.moves() == [
+    amps_fetch,
+    amps_put_away,
+    "13:30  Move Drum kit #1, Drum kit #2 from the store to Studio C by 14:00",
+    "15:00  Move Drum kit #1, Drum kit #2 from Studio C to the store",
+  ]
+}
+
+test "a move can still be dropped in its own minute" {
+  var desk = book_night_owls("13:00", "Studio A", "13:30")
+  expect desk.moves() == [amps_fetch, "14:30  Move Drum kit #1 from Studio A to the store"]
+}
+
+test "a move can still be sent elsewhere in its own minute" {
+  var desk = book_night_owls("13:00", "Studio C", "13:30")
+  expect desk.moves() == [
+    amps_fetch,
+    "13:00  Move Drum kit #1 from Studio A to Studio C by 13:30",
+    "14:30  Move Drum kit #1 from Studio C to the store",
+  ]
+}
+
+test "begun moves outlast a restart, another booking and its cancellation, at every desk" {
+  _ = book_night_owls("13:30", "Studio A", "14:00")
+  expected: List<Text> = [
+    amps_fetch,
+    amps_put_away,
+    "13:30  Move Drum kit #1 from the store to Studio A by 14:00",
+    "15:00  Move Drum kit #1 from Studio A to the store",
+  ]
+
+  var desk = Desk.at("13:40"), second = Desk.at("13:40")
+  expect desk.moves() == expected and second.moves() == expected
+
+  drum_kits = each(0, 1)
+  _ = desk.ask("Blue Trio", "18:00", drum_kits)
+  desk.accept("Live Room")
+  expect second.wait(5s).contains("Blue Trio")
+  expect desk.moves()[..4] == expected and second.moves().size == 4 + 2 * drum_kits
+
+  expect desk.press("xy").contains("Canceled Blue Trio")
+  expect not second.wait(5s).contains("Blue Trio")
+  expect desk.moves() == expected and second.moves() == expected
+}
+
 const keys_to_try: [Str; 14] = [
   quartet_form,
   "nAl\r\r",
