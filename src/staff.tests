@@ -1,0 +1,189 @@
+// Bookings are made and canceled while the day goes by. These tests know only what the staff know,
+// which is the text of the saved setup list, and follow each piece of gear through it.
+import io
+import random
+import system { FakeDisk }
+import ./booking { Booking, Piece }
+import ./building { Name }
+import ./fixtures { band, friday }
+import ./search { Obstacle, Request }
+import ./store
+import ./times { Span, Time }
+
+with Fs, Disk, FileInfo, FileControl = FakeDisk.new()
+
+// Moves and bookings take a few minutes, so that they often meet at the very minute.
+const small_building = `
+  {
+    "hours": "09:00-23:00",
+    "rooms": { "A": { "holds": 4 }, "B": { "holds": 4 }, "C": { "holds": 4 } },
+    "wall_losses": {},
+    "gear": {
+      "Kit": { "count": 2, "move_minutes": 4 },
+      "Amp": { "count": 2, "move_minutes": 1 },
+      "Cable": { "count": 1, "move_minutes": 0 }
+    }
+  }
+  `
+
+const rooms: List<Name> = ["A", "B", "C"]
+
+data Kind { name: Name, count: Int, move_minutes: Int }
+
+const kinds: List<Kind> = [
+  Kind { name: "Kit", count: 2, move_minutes: 4 },
+  Kind { name: "Amp", count: 2, move_minutes: 1 },
+  Kind { name: "Cable", count: 1, move_minutes: 0 },
+]
+
+fn Kind.pieces(self) -> List<Piece> {
+  List.filled_by(@count, at => Piece { kind: @name, number: at + 1 })
+}
+
+// A line such as "13:00  Move Kit #1, Amp #2 from A to B by 13:04".
+data Line { text: Text, minute: Int, pieces: Text, from: Text, to: Text }
+
+fn Line.parse(text: Str) -> Line? {
+  (clock, some(rest)) = text.cut_text("  Move ") else return none
+  (pieces, some(places)) = rest.cut_text(" from ") else return none
+  (from, some(target)) = places.cut_text(" to ") else return none
+  Line { text, minute: Int(try Time.read(clock)), pieces, from, to: target.cut_text(" by ").0 }
+}
+
+fn Line.carries(self, piece: Piece) -> Bool { @pieces.contains(piece.label()) }
+
+fn listed_moves() -> List<Line> {
+  sheet = io.read_text("desk/setup/2027-01-08.txt") catch io.Error { reason: :missing, .. } { "" }
+  moves = sheet.lines().filter_map(text => Line.parse(text))
+  expect moves.size == sheet.count("Move")
+  moves
+}
+
+fn begun(moves: [Line], now: Int) -> List<Line> { moves.filter(line => line.minute < now) }
+
+// Makes these moves of a piece, and returns where it ends up and when it gets there.
+fn follow(moves: [Line], kind: Kind, piece: Piece) -> (Text, Int) {
+  var place = "the store", arrival = 0
+  for line in moves.filter(each_line => each_line.carries(piece)) {
+    expect line.from == place and line.minute >= arrival
+    (place, arrival) = (line.to, line.minute + kind.move_minutes)
+  }
+
+  (place, arrival)
+}
+
+fn check_gear_is_on_time(moves: [Line], bookings: [Booking]) {
+  for kind in kinds {
+    for piece in kind.pieces() {
+      expect follow(moves, kind, piece).0 == "the store"
+      for user in bookings.filter(booked => booked.gear.has(piece)) {
+        (place, arrival) = follow(begun(moves, Int(user.span.end)), kind, piece)
+        expect place == user.room and arrival <= Int(user.span.start)
+      }
+    }
+  }
+}
+
+// No other group needs the piece, and staff who go on from the begun moves can have it there.
+fn can_lend(
+  moves: [Line],
+  bookings: [Booking],
+  kind: Kind,
+  piece: Piece,
+  wanted: Booking,
+  now: Int,
+) -> Bool {
+  (start, end) = (Int(wanted.span.start), Int(wanted.span.end))
+  for user in bookings.filter(booked => booked.gear.has(piece)) {
+    moving = if user.room == wanted.room { 0 } else { kind.move_minutes }
+    if Int(user.span.end) + moving > start and end + moving > Int(user.span.start) { return false }
+  }
+
+  (place, arrival) = follow(begun(moves, now), kind, piece)
+  if place == wanted.room { return arrival <= start }
+  start - kind.move_minutes >= now and start - kind.move_minutes >= arrival
+}
+
+fn check_booking(request: Request, room: Name, now: Int) {
+  (moves, bookings) = (listed_moves(), store.read_day("desk", friday).bookings)
+  wanted = Booking { group: request.group, room, span: request.span, gear: [] }
+  if bookings.any(other => other.room == room and other.span.overlaps(request.span)) { return }
+
+  lacking = kinds.filter(kind => {
+    can_come = kind.pieces().count(piece => can_lend(moves, bookings, kind, piece, wanted, now))
+    request.gear.get(kind.name) is some(count) and can_come < count
+  })
+
+  _ = store.book("desk", friday, request, room, now) catch Obstacle(obstacle) {
+    expect lacking.any(kind => "{obstacle}".contains(kind.name))
+    return
+  }
+
+  expect begun(listed_moves(), now).map(line => line.text)
+    == begun(moves, now).map(line => line.text)
+  expect lacking.is_empty()
+}
+
+// Only the moves to and from the canceled booking change, and none is left that serves nobody.
+fn check_canceling(canceled: Booking) {
+  before = listed_moves()
+  store.cancel("desk", friday, canceled)
+  (after, bookings) = (listed_moves(), store.read_day("desk", friday).bookings)
+  for kind in kinds {
+    for piece in kind.pieces() {
+      expect other_moves(after, kind, piece, canceled) == other_moves(before, kind, piece, canceled)
+      for line in after.filter(
+        each_line => each_line.carries(piece) and each_line.to != "the store"
+      ) {
+        next_user = bookings.first_where(
+          booked => booked.gear.has(piece) and Int(booked.span.start) >= line.minute
+        )
+        expect next_user?.room == line.to
+      }
+    }
+  }
+}
+
+// A piece's moves that can't have anything to do with the canceled booking.
+fn other_moves(moves: [Line], kind: Kind, piece: Piece, canceled: Booking) -> List<Text> {
+  round_trip = 2 * kind.move_minutes
+  (first, last) = (Int(canceled.span.start) - round_trip, Int(canceled.span.end) + round_trip)
+  moves
+    .filter(
+      line => line.carries(piece)
+        and not (canceled.gear.has(piece) and first <= line.minute <= last)
+    )
+    .map(line => "{line.minute} {line.from} {line.to}")
+}
+
+fn draw_request(edit rng: random.Rng, now: Int) -> Request {
+  start = now - 3 + rng.below(18)  // Some groups have walked in.
+  var gear = Map<Name, Size>()
+  for kind in kinds {
+    if rng.below(3) > 0 {
+      gear[kind.name] = if rng.below(4) == 0 { kind.count } else { 1 }
+    }
+  }
+
+  span = Span.between(start, start + 1 + rng.below(3)) else panic("that's within the day")
+  Request { group: band, span, gear }
+}
+
+test "whenever a booking is made, begun moves stay, and it gets gear exactly if that can come" (
+  seed: u64,
+) {
+  _ = store.prepare("desk")
+  io.save("desk/building.json", small_building)
+  var rng = random.new(seed), now = 12 * 60
+  for _ in 0..60 {
+    now += rng.below(3)
+    bookings = store.read_day("desk", friday).bookings
+    if rng.below(10) == 0 and rng.choice(bookings.last_items(4)) is some(canceled) {
+      check_canceling(canceled)
+    } else {
+      check_booking(draw_request(edit rng, now), rooms[rng.below(rooms.size)], now)
+    }
+
+    check_gear_is_on_time(listed_moves(), store.read_day("desk", friday).bookings)
+  }
+}
