@@ -10,7 +10,7 @@ A full-screen form for the front desk. Enter a group's size, loudness, noise lim
 | In the folder | What it has |
 |-|-|
 | building.json | The hours, rooms, wall losses and gear. Edit it to match your building |
-| bookings/DATE.json | One day's bookings |
+| bookings/DATE.json | One day's bookings, each with the moves that had already taken its gear from the group before |
 | setup/DATE.txt | That day's setup list, ready to print |
 
 ## Keys
@@ -52,7 +52,7 @@ Making a booking only ever saves a day on which those hold, and taking a booking
 - Turning decibels into power, which the noise proof relies on. It's compared with floating point for every level and limit.
 - The search: choosing pieces, allowing for short notice, and finding and ordering other times. The rooms that it offers at the preferred time are compared with a minute-by-minute model.
 - The wording of refusals, with the levels and the list of noisy neighbors.
-- The setup list, which a test follows piece by piece through generated days.
+- The setup list, which tests follow piece by piece through generated days, with bookings made and canceled as the day goes by. They check that gear is on time, that a new booking leaves the moves that have begun alone, and that gear is refused only if too few pieces can come.
 - That one day's moves of gear end before the next day's begin. This is checked whenever building.json is read.
 - Reading and saving the files, with several desks at once, crashes and a failing disk.
 - The form and the screens.

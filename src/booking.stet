@@ -15,6 +15,31 @@ pub fn Piece.label(self) -> Text { "{@kind} #{@number}" }
 
 pub fn labels(pieces: [Piece]) -> Text { pieces.map(piece => piece.label()).join(", ") }
 
-pub data Booking { group: Group, room: Name, span: Span, gear: List<Piece> }
+pub type Place = store | room(Name)
+
+pub fn Place.label(self) -> Text {
+  match self {
+    :store => "the store"
+    :room(name) => name
+  }
+}
+
+// Times here are minutes since midnight, and may fall outside the opening hours.
+pub data Trip { from: Place, to: Place, start: Int, due: Int }
+
+// In the minute that it's listed for, a trip can still change.
+pub fn Trip.has_begun(self, now: Int) -> Bool { @start < now }
+
+pub data Move { piece: Piece, trip: Trip }
+
+pub data Booking {
+  group: Group,
+  room: Name,
+  span: Span,
+  gear: List<Piece>,
+  // How each piece left the group that has it before this one, if it had left when this booking was
+  // made. The setup list keeps these moves as they are, and works out all the others.
+  begun_moves: List<Move> = [],
+}
 
 pub fn Booking.label(self) -> Text { "{@group.name} ({@room}, {@span})" }

@@ -5,6 +5,7 @@ import ./building { Gear, Name }
 import ./refusal { Hold, Refusal }
 import ./rules
 import ./schedule { Schedule }
+import ./setup
 import ./times { Minutes, Span }
 
 // Other times are tried in steps of this many minutes from the preferred one.
@@ -56,6 +57,7 @@ pub fn plan(day: Schedule, request: Request, room: Name, now: Int) -> Booking {
     planned.gear += choose_pieces(day, planned, kind, wanted, now)
   }
 
+  planned.begun_moves = setup.begun_moves(day, planned, now)
   if day.refusal(planned) is some(reason) { fail Obstacle.refused(reason) }
   planned
 }
@@ -82,8 +84,10 @@ fn choose_pieces(
   }
 
   if free.size < wanted { fail Obstacle.too_few_free(kind, wanted, free.size, holds) }
-  if Int(planned.span.start) - gear.move_minutes < now {
-    free.retain(piece => is_left_in_room(day, piece, planned, now))
+
+  // With more notice, any piece has time to finish one move and make another.
+  if Int(planned.span.start) - 2 * gear.move_minutes < now {
+    free.retain(piece => setup.can_arrive(day, piece, planned, now))
     if free.size < wanted { fail Obstacle.too_late_to_move(kind, gear.move_minutes) }
   }
 
@@ -101,15 +105,6 @@ fn last_number_lent(day: Schedule, kind: Name) -> Int {
   }
 
   last
-}
-
-// Whether a group that hasn't left yet has this piece in the same room beforehand.
-fn is_left_in_room(day: Schedule, piece: Piece, planned: Booking, now: Int) -> Bool {
-  day.bookings.any(other => {
-    other.room == planned.room
-      and other.gear.has(piece)
-      and now <= Int(other.span.end) <= Int(planned.span.start)
-  })
 }
 
 fn minutes_from_use_in_room(day: Schedule, piece: Piece, planned: Booking) -> Int? {

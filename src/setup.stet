@@ -1,20 +1,7 @@
 // The staff's list for a day: what to carry where, and who to get each room ready for.
-import ./booking { Booking, Piece }
-import ./building { Name }
+import ./booking { Booking, Move, Piece, Place, Trip }
 import ./schedule { Schedule }
 import ./times { clock_text }
-
-type Place = store | room(Name)
-
-fn Place.label(self) -> Text {
-  match self {
-    :store => "the store"
-    :room(name) => name
-  }
-}
-
-// Times here are minutes since midnight, and may fall outside the opening hours.
-data Trip { from: Place, to: Place, start: Int, due: Int }
 
 pub data Job { minute: Int, text: Text }
 
@@ -39,8 +26,7 @@ fn loads(day: Schedule) -> Map<Trip, List<Piece>> {
 
   var carried = Map<Trip, List<Piece>>()
   for piece, bookings in users {
-    gear = day.building.gear.get(piece.kind) else panic("a schedule only lends gear that's owned")
-    for trip in route(bookings, gear.move_minutes) {
+    for trip in route(piece, bookings, moving_time(day, piece)) {
       carried.get_or_insert(trip, []).push(copy piece)
     }
   }
@@ -48,31 +34,74 @@ fn loads(day: Schedule) -> Map<Trip, List<Piece>> {
   carried
 }
 
-// One piece's trips, given its bookings in order. It starts and ends the day in the store, and goes
-// back there between two bookings if there's time to spare.
-fn route(bookings: [Booking], move_minutes: Int) -> List<Trip> {
-  var trips = List<Trip>()
+// One piece's trips, given its bookings in order. It starts and ends the day in the store.
+fn route(piece: Piece, bookings: [Booking], move_minutes: Int) -> List<Trip> {
+  var trips = List<Trip>(), place = Place.store
   for at, booked in bookings {
     here = Place.room(booked.room)
-    (start, end) = (Int(booked.span.start), Int(booked.span.end))
-    if not (bookings.get(at - 1) is some(previous)
-        and goes_direct(previous, booked, move_minutes)) {
-      trips.push(Trip { from: :store, to: here, start: start - move_minutes, due: start })
+    start = Int(booked.span.start)
+    if place != here {
+      trips.push(Trip { from: place, to: here, start: start - move_minutes, due: start })
     }
 
-    if bookings.get(at + 1) is some(next) and goes_direct(booked, next, move_minutes) {
-      if next.room == booked.room { continue }
-      trips.push(Trip { from: here, to: :room(next.room), start: end, due: Int(next.span.start) })
-    } else {
-      trips.push(Trip { from: here, to: :store, start: end, due: end + move_minutes })
+    place = here
+    if departure(piece, bookings, at, move_minutes) is some(trip) {
+      place = trip.to
+      trips.push(trip)
     }
   }
 
   trips
 }
 
-fn goes_direct(first: Booking, second: Booking, move_minutes: Int) -> Bool {
-  first.span.gap_to(second.span) <= 2 * move_minutes
+// The trip that takes a piece away after one of its bookings, or none if it stays for the next. It
+// goes back to the store if there's time to spare, or if it had set off before the next was made.
+fn departure(piece: Piece, bookings: [Booking], at: Int, move_minutes: Int) -> Trip? {
+  booked = bookings[at]
+  (here, end) = (Place.room(booked.room), Int(booked.span.end))
+  put_away = Trip { from: here, to: :store, start: end, due: end + move_minutes }
+  next = bookings.get(at + 1) else return put_away
+
+  // A move that belonged to a booking which has since been canceled doesn't match.
+  for move in next.begun_moves {
+    if move.piece == piece and move.trip.from == here and move.trip.start == end {
+      return move.trip
+    }
+  }
+
+  if booked.span.gap_to(next.span) > 2 * move_minutes { return put_away }
+  if next.room == booked.room { return none }
+  Trip { from: here, to: :room(next.room), start: end, due: Int(next.span.start) }
+}
+
+fn bookings_of(day: Schedule, piece: Piece) -> List<Booking> {
+  day.bookings.filter(booked => booked.gear.has(piece)).sorted_by(booked => booked.span.start)
+}
+
+// Whether the staff can have a piece in the planned room by the start, once they've finished its
+// begun moves. It doesn't ask whether another group needs the piece.
+pub fn can_arrive(day: Schedule, piece: Piece, planned: Booking, now: Int) -> Bool {
+  (start, move_minutes) = (Int(planned.span.start), moving_time(day, piece))
+  trips = route(piece, bookings_of(day, piece), move_minutes)
+  last = trips.last_where(trip => trip.has_begun(now)) else return now + move_minutes <= start
+  arrival = last.start + move_minutes
+  if last.to == :room(planned.room) { return arrival <= start }
+  max(now, arrival) + move_minutes <= start
+}
+
+// The moves that the planned booking has to be saved with, or else it could rewrite them.
+pub fn begun_moves(day: Schedule, planned: Booking, now: Int) -> List<Move> {
+  planned.gear.filter_map(piece => {
+    bookings = bookings_of(day, piece)
+    previous = try bookings.find_last_where(booked => booked.span.end <= planned.span.start)
+    trip = try departure(piece, bookings, previous, moving_time(day, piece))
+    if trip.has_begun(now) { some(Move { piece, trip }) } else { none }
+  })
+}
+
+fn moving_time(day: Schedule, piece: Piece) -> Int {
+  gear = day.building.gear.get(piece.kind) else panic("a schedule only lends gear that's owned")
+  gear.move_minutes
 }
 
 fn move_text(trip: Trip, pieces: [Piece]) -> Text {

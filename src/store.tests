@@ -34,6 +34,24 @@ test "a booking is saved with its setup list, and canceling takes it off both" {
   expect cancel("desk", friday, booked) fails Trouble.already_canceled
 }
 
+test "a day that was saved without its begun moves opens, and a new booking keeps them" {
+  _ = prepare("desk")
+  saved = `
+    {"bookings": [{
+      "group": {"name": "The Amps", "people": 4, "loudness": 90, "noise_limit": 60},
+      "room": "Studio A", "span": "11:00-13:00", "gear": [{"kind": "Drum kit", "number": 1}]
+    }]}
+    `
+  io.save(bookings_file, saved)
+
+  request = Request { group: trio, span: span_of("14-15"), gear: Map.of_pairs([("Drum kit", 1)]) }
+  _ = book("desk", friday, request, "Studio A", 13 * 60 + 30)
+  expect contents(setup_file).contains(
+    "13:00  Move Drum kit #1 from Studio A to the store\n"
+      + "13:30  Move Drum kit #1 from the store to Studio A by 14:00\n"
+  )
+}
+
 test "a damaged file is reported and left as it is" {
   _ = prepare("desk")
   io.save(bookings_file, "[")

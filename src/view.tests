@@ -283,6 +283,21 @@ test "a move can still be sent elsewhere in its own minute" {
   ]
 }
 
+test "a piece on its way to a room can be lent there once it arrives, and its line stays" {
+  _ = desk_after_the_amps("09:00")
+  book_at_another_desk(fixtures.trio, "Studio C", "14-15", [("Drum kit", 2)])
+  var desk = Desk.at("13:10")
+  before = desk.moves()
+  expect before.has("13:00  Move Drum kit #1 from Studio A to Studio C by 14:00")
+
+  too_soon = desk.ask("Early Birds", "13:29", 1, minutes: 15)
+  expect too_soon.contains("Refused for 13:29") and not too_soon.contains("as asked")
+  _ = desk.press(escape + escape)
+  _ = desk.ask("Early Birds", "13:30", 1, minutes: 15)
+  desk.accept("Studio C")
+  expect desk.moves() == before
+}
+
 test "begun moves outlast a restart, another booking and its cancellation, at every desk" {
   _ = book_night_owls("13:30", "Studio A", "14:00")
   expected: List<Text> = [
