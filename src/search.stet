@@ -1,6 +1,6 @@
 // Turns what a group asks for into bookings that it could have. The search only proposes them, and
 // the schedule decides.
-import ./booking { Booking, Group, Piece }
+import ./booking { Booking, Group, Move, Piece }
 import ./building { Gear, Name }
 import ./refusal { Hold, Refusal }
 import ./rules
@@ -23,7 +23,7 @@ pub type Obstacle =
   | time_passed(room: Name, span: Span)
   | too_few_owned(kind: Name, wanted: Size, owned: Size)
   | too_few_free(kind: Name, wanted: Size, free: Size, holds: List<Hold>)
-  | too_late_to_move(kind: Name, move_minutes: Minutes)
+  | too_late_to_move(kind: Name, move_minutes: Minutes, under_way: List<Move>)
 
 pub Obstacle is Shown {
   fn text(self) -> Text {
@@ -34,10 +34,16 @@ pub Obstacle is Shown {
         "{kind}: {wanted} wanted, but the building has {owned}."
       :too_few_free(kind, wanted, free, holds) =>
         "{kind}: {wanted} wanted, {free} free. " + holds.map(hold => hold.sentence()).join(" ")
-      :too_late_to_move(kind, move_minutes) =>
+      :too_late_to_move(kind, move_minutes, under_way) =>
         "{kind} takes {move_minutes} min to move, so it can't get there in time."
+          + under_way.map(move => " {under_way_sentence(move, move_minutes)}").join("")
     }
   }
+}
+
+fn under_way_sentence(move: Move, move_minutes: Minutes) -> Text {
+  arrival = times.clock_text(move.trip.start + move_minutes)
+  "{move.piece.label()} is on its way to {move.trip.to.label()} until {arrival}."
 }
 
 // Chooses gear for the request in one room, or fails with an Obstacle. `now` counts minutes from
@@ -87,8 +93,13 @@ fn choose_pieces(
 
   // With more notice, any piece has time to finish one move and make another.
   if Int(planned.span.start) - 2 * gear.move_minutes < now {
-    free.retain(piece => setup.can_arrive(day, piece, planned, now))
-    if free.size < wanted { fail Obstacle.too_late_to_move(kind, gear.move_minutes) }
+    late = free.filter(piece => not setup.can_arrive(day, piece, planned, now))
+    if free.size - late.size < wanted {
+      under_way = late.filter_map(piece => setup.move_under_way(day, piece, now))
+      fail Obstacle.too_late_to_move(kind, gear.move_minutes, under_way)
+    }
+
+    free.retain(piece => not late.has(piece))
   }
 
   // Reusing a piece in one room saves the staff a trip, and leaves the others free to move.

@@ -66,6 +66,15 @@ test "at short notice, gear has to have time to get there or be there already" {
   expect outcome(put_away, request, "Studio A", 13 * 60 + 59).contains("can't get there in time")
 }
 
+test "a refusal says which piece is still on its way, and until when" {
+  day = schedule_of([booked(band, "Studio A", "12-14", [keyboard])])
+  request = asking(trio, "14:20-15", [("Keyboard", 1)])
+  too_late = "Keyboard takes 15 min to move, so it can't get there in time."
+  expect outcome(day, request, each("Studio A", "Studio C"), 14 * 60 + each(1, 14))
+    == "{too_late} Keyboard #1 is on its way to the store until 14:15."
+  expect outcome(day, request, "Studio A", 14 * 60 + 15) == too_late
+}
+
 // The model follows the spec's words a minute at a time, with real numbers for the sound.
 
 fn model_is_in(booking: Booking, minute: Int, margin: Int = 0) -> Bool {

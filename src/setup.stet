@@ -78,12 +78,22 @@ fn bookings_of(day: Schedule, piece: Piece) -> List<Booking> {
   day.bookings.filter(booked => booked.gear.has(piece)).sorted_by(booked => booked.span.start)
 }
 
+fn last_begun_trip(day: Schedule, piece: Piece, now: Int) -> Trip? {
+  trips = route(piece, bookings_of(day, piece), moving_time(day, piece))
+  trips.last_where(trip => trip.has_begun(now))
+}
+
+// The move that the staff are making with this piece, if any.
+pub fn move_under_way(day: Schedule, piece: Piece, now: Int) -> Move? {
+  trip = try last_begun_trip(day, piece, now)
+  if now < trip.start + moving_time(day, piece) { some(Move { piece, trip }) } else { none }
+}
+
 // Whether the staff can have a piece in the planned room by the start, once they've finished its
 // begun moves. It doesn't ask whether another group needs the piece.
 pub fn can_arrive(day: Schedule, piece: Piece, planned: Booking, now: Int) -> Bool {
   (start, move_minutes) = (Int(planned.span.start), moving_time(day, piece))
-  trips = route(piece, bookings_of(day, piece), move_minutes)
-  last = trips.last_where(trip => trip.has_begun(now)) else return now + move_minutes <= start
+  last = last_begun_trip(day, piece, now) else return now + move_minutes <= start
   arrival = last.start + move_minutes
   if last.to == :room(planned.room) { return arrival <= start }
   max(now, arrival) + move_minutes <= start
