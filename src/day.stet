@@ -25,6 +25,7 @@ pub type Day {
   pub readonly bookings: List<Booking>,  // in order of their start
   pub readonly checked: Checked,
 }
+  claim if @checked is :valid(scheduled) { is_permutation(scheduled.bookings, @bookings) }
 
 pub fn Day.new(date: Date, building: Building, bookings: [Booking]) -> Day {
   Day {
@@ -36,8 +37,14 @@ pub fn Day.new(date: Date, building: Building, bookings: [Booking]) -> Day {
 }
 
 fn check(building: Building, bookings: [Booking]) -> Checked {
+  claim if result is :valid(scheduled) {
+    scheduled.bookings == bookings and identical(scheduled.building, building)
+  }
+
   var checked = Schedule.new(building)
-  for booked in bookings {
+  for at, booked in bookings {
+    invariant checked.bookings == bookings[..at] and identical(checked.building, building)
+
     checked.add(booked) catch reason { return :broken(Conflict { booking: booked, reason }) }
   }
 

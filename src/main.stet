@@ -10,7 +10,19 @@ import terminal
 import zone { Zone }
 import extra/term_ui as ui
 import ./app { App }
+import ./store
 import ./view
+
+// Only booking and canceling save a day, so their claims cover every change to one.
+claim never uses store.save_day except [store.book, store.cancel]
+
+claim never uses files except [
+  files.read,
+  io.lock,
+  store.prepare,
+  store.save_day,
+  store.save_setup_list,
+]
 
 // Books rehearsal rooms. FOLDER holds the building's description, the bookings and the setup lists,
 // and starts with a sample building if it's new.

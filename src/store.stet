@@ -56,6 +56,13 @@ fn read_building(folder: Path) -> Building {
 }
 
 fn read_bookings(folder: Path, date: Date) -> List<Booking> {
+  // A file that's there but can't be read is never taken for an empty day.
+  claim if succeeds {
+    every io.read(_, _) failed problem { problem.reason is :missing }
+  }
+
+  claim if succeeds { json.decode_saved<SavedDay> never failed }
+
   contents = io.read(bookings_path(folder, date)) catch io.Error { reason: :missing, .. } {
     return []
   }
@@ -69,7 +76,24 @@ fn read_bookings(folder: Path, date: Date) -> List<Booking> {
 
 pub fn book(folder: Path, date: Date, request: Request, room: Name, now: Int) -> Booking {
   claim before save_day(_, _, described, saved) { rules.all_hold(described, saved) }
-  claim if succeeds { save_day returned _ }
+
+  // It saves all that the day had, and the new booking.
+  claim before save_day(into, day_saved, described, saved) {
+    into == folder
+      and day_saved == date
+      and last read_building(folder) returned current
+      and identical(described, current)
+      and last read_bookings(folder, date) returned others
+      and last search.plan returned added
+      and saved == others + [added]
+  }
+
+  claim if succeeds {
+    any save_day(_, _, _, saved) returned _ { saved.last() == result }
+  }
+
+  claim before read_bookings(_, _) { io.lock returned _ }
+  claim never uses files except [files.read, io.lock, save_day]
 
   _lock = io.lock("{folder}/", lock_wait)
   var scheduled = read_day(folder, date).schedule()
@@ -80,6 +104,18 @@ pub fn book(folder: Path, date: Date, request: Request, room: Name, now: Int) ->
 }
 
 pub fn cancel(folder: Path, date: Date, canceled: Booking) {
+  // It saves all that the day had, but for that one booking.
+  claim before save_day(into, day_saved, _, saved) {
+    into == folder
+      and day_saved == date
+      and last read_bookings(folder, date) returned had
+      and any at in 0..had.size { had[at] == canceled and saved == had.without(at) }
+  }
+
+  claim if succeeds { save_day returned _ }
+  claim before read_bookings(_, _) { io.lock returned _ }
+  claim never uses files except [files.read, io.lock, save_day]
+
   _lock = io.lock("{folder}/", lock_wait)
   var bookings = read_bookings(folder, date)
   _ = bookings.remove(bookings.find(canceled) else fail Trouble.already_canceled)
@@ -88,8 +124,26 @@ pub fn cancel(folder: Path, date: Date, canceled: Booking) {
 
 // The bookings go first, because the setup list can be made again from them.
 fn save_day(folder: Path, date: Date, building: Building, bookings: [Booking]) {
-  io.save(bookings_path(folder, date), json.pretty(json.encode(SavedDay { bookings })) + "\n")
+  claim before save_setup_list(_, _) {
+    any io.save(path, contents, is_durable) returned _ {
+      path == bookings_path(folder, date)
+        and is_durable
+        and contents == bookings_text(bookings).bytes
+    }
+  }
+
+  claim before save_setup_list(into, listed) {
+    into == folder and listed.date == date and is_permutation(listed.bookings, bookings)
+  }
+
+  claim if succeeds { save_setup_list returned _ }
+
+  io.save(bookings_path(folder, date), bookings_text(bookings))
   save_setup_list(folder, Day.new(date, building, bookings))
+}
+
+fn bookings_text(bookings: [Booking]) -> Text {
+  json.pretty(json.encode(SavedDay { bookings })) + "\n"
 }
 
 // Rewrites a setup list that a crash, a full disk or an edit to the files has left out of date.
@@ -106,6 +160,15 @@ pub fn repair_setup_list(folder: Path, shown: Day) {
 }
 
 fn save_setup_list(folder: Path, current: Day) {
+  claim before io.save(path, contents, is_durable) {
+    path == setup_path(folder, current.date)
+      and contents == current.setup_sheet().bytes
+      and is_durable
+  }
+
+  claim if succeeds { io.save returned _ }
+  claim never uses files except [io.save]
+
   io.save(setup_path(folder, current.date), current.setup_sheet()) catch e {
     fail Trouble.setup_not_saved(e.unquoted())
   }

@@ -52,6 +52,12 @@ test "a day that was saved without its begun moves opens, and a new booking keep
   )
 }
 
+test "any bookings that are saved read back the same" (bookings: [Booking; 3]) {
+  _ = prepare("desk")
+  save_day("desk", friday, fixtures.sample_building(), bookings)
+  expect read_bookings("desk", friday) == bookings
+}
+
 test "a damaged file is reported and left as it is" {
   _ = prepare("desk")
   io.save(bookings_file, "[")
