@@ -121,3 +121,83 @@ test "whatever fails, a confirmed booking is saved and on the setup list" {
   repair_setup_list("desk", saved)
   for name in names() { expect contents(setup_file).contains(name) }
 }
+
+fn try_canceling(canceled: Booking) -> Bool {
+  cancel("desk", friday, canceled) catch _ { return false }
+  Log.line("canceled {canceled.group.name}")
+  true
+}
+
+fn was_told(word: Str) -> Bool { Log.lines.any(line => line.contains(word)) }
+
+test "canceling leaves the group's other bookings, and the same one on another day" {
+  _ = prepare("desk")
+  saturday = Date { ..friday, day: 9 }
+  noon = book_noon(trio, "Studio A")
+  next_door = book_noon(trio, "Studio C")
+  later = book("desk", friday, Request { group: trio, span: span_of("13-14") }, "Studio A", 0)
+  _ = book("desk", saturday, Request { group: trio, span: noon.span }, "Studio A", 0)
+
+  cancel("desk", friday, noon)
+  expect read_day("desk", friday).bookings == [next_door, later]
+  expect read_day("desk", saturday).bookings == [noon]
+}
+
+test "desks that cancel, book and repair the list at the same time undo none of each other's work" {
+  _ = prepare("desk")
+  amps = book_noon(band, "Studio A")
+  out_of_date = read_day("desk", friday)
+  _ = book_noon(quartet, "Studio C")
+  done = simulate(only: [], () => tasks.map_index(4, desk => {
+    _ = tasks.sleep(1ms * Sim.below(3))
+    match desk {
+      0 | 1 => try_canceling(amps)
+      2 => try_booking(trio, "Recital Room")
+      else => {
+        repair_setup_list("desk", out_of_date)
+        true
+      }
+    }
+  }))
+
+  expect done[0] != done[1] and done[2]
+  expect names() == ["Elm Quartet", "Blue Trio"]
+  expect contents(setup_file) == read_day("desk", friday).setup_sheet()
+}
+
+// The Amps were being canceled when the power failed, and the quartet wasn't.
+fn check_canceling_was_safe() {
+  Disk.restart(Sim.below(9))
+  expect names().has("Elm Quartet") and contents(setup_file).contains("Elm Quartet")
+  if was_told("canceled") {
+    expect not names().has("The Amps") and not contents(setup_file).contains("The Amps")
+  }
+
+  // A booking never leaves the list before it leaves the day.
+  if names().has("The Amps") { expect contents(setup_file).contains("The Amps") }
+}
+
+test "whatever fails, canceling takes out that booking or nothing" {
+  _ = prepare("desk")
+  amps = book_noon(band, "Studio A")
+  _ = book_noon(quartet, "Studio C")
+  simulate(() => sim.with_crashes(() => { _ = try_canceling(amps) }))
+  check_canceling_was_safe()
+
+  repair_setup_list("desk", read_day("desk", friday))
+  expect contents(setup_file).contains("The Amps") == names().has("The Amps")
+}
+
+test "whatever fails, canceling doesn't lose a booking that another desk confirms meanwhile" {
+  _ = prepare("desk")
+  amps = book_noon(band, "Studio A")
+  _ = book_noon(quartet, "Studio C")
+  simulate(() => sim.with_crashes(() => {
+    _ = tasks.all(() => try_canceling(amps), () => try_booking(trio, "Recital Room"))
+  }))
+
+  check_canceling_was_safe()
+  if was_told("confirmed") {
+    expect names().has("Blue Trio") and contents(setup_file).contains("Blue Trio")
+  }
+}
