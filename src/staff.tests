@@ -12,29 +12,46 @@ import ./times { Span, Time }
 
 with Fs, Disk, FileInfo, FileControl = FakeDisk.new()
 
-// Moves and bookings take a few minutes, so that they often meet at the very minute.
-const small_building = `
-  {
-    "hours": "09:00-23:00",
-    "rooms": { "A": { "holds": 4 }, "B": { "holds": 4 }, "C": { "holds": 4 } },
-    "wall_losses": {},
-    "gear": {
-      "Kit": { "count": 2, "move_minutes": 4 },
-      "Amp": { "count": 2, "move_minutes": 1 },
-      "Cable": { "count": 1, "move_minutes": 0 }
-    }
-  }
-  `
-
-const rooms: List<Name> = ["A", "B", "C"]
-
 data Kind { name: Name, count: Int, move_minutes: Int }
 
-const kinds: List<Kind> = [
-  Kind { name: "Kit", count: 2, move_minutes: 4 },
-  Kind { name: "Amp", count: 2, move_minutes: 1 },
-  Kind { name: "Cable", count: 1, move_minutes: 0 },
-]
+// A building, and how its day goes. The last three are the most minutes that pass between two
+// visitors, that a group books ahead, and that it stays.
+data Site { rooms: List<Name>, kinds: List<Kind>, pause: Int, notice: Int, length: Int }
+
+// Moves and bookings take a few minutes, so that they often meet at the very minute.
+const small_site = Site {
+  rooms: ["A", "B", "C"],
+  kinds: [
+    Kind { name: "Kit", count: 2, move_minutes: 4 },
+    Kind { name: "Amp", count: 2, move_minutes: 1 },
+    Kind { name: "Cable", count: 1, move_minutes: 0 },
+  ],
+  pause: 2,
+  notice: 14,
+  length: 3,
+}
+
+fn Site.draw(edit rng: random.Rng) -> Site {
+  slowest = [2, 6, 30][rng.below(3)]
+  rooms: List<Name> = List.filled_by(1 + rng.below(5), at => "Room {at}")
+  kinds = List.filled_by(1 + rng.below(3), at => Kind {
+    name: "Gear {at}",
+    count: [0, 1, 1, 2, 3, 4, 5, 11][rng.below(8)],
+    move_minutes: rng.below(slowest + 1),
+  })
+
+  Site { rooms, kinds, pause: 1 + slowest / 5, notice: 4 * slowest, length: 1 + rng.below(slowest) }
+}
+
+fn Site.building_json(self) -> Text {
+  rooms = @rooms.map(room => "\"{room}\": \{\"holds\": 4}").join(", ")
+  gear = @kinds
+    .map(
+      kind => "\"{kind.name}\": \{\"count\": {kind.count}, \"move_minutes\": {kind.move_minutes}}"
+    )
+    .join(", ")
+  `{"hours": "09:00-23:00", "wall_losses": {}, "rooms": {` + rooms + `}, "gear": {` + gear + "}}"
+}
 
 fn Kind.pieces(self) -> List<Piece> {
   List.filled_by(@count, at => Piece { kind: @name, number: at + 1 })
@@ -50,7 +67,7 @@ fn Line.parse(text: Str) -> Line? {
   Line { text, minute: Int(try Time.read(clock)), pieces, from, to: target.cut_text(" by ").0 }
 }
 
-fn Line.carries(self, piece: Piece) -> Bool { @pieces.contains(piece.label()) }
+fn Line.carries(self, piece: Piece) -> Bool { "{@pieces},".contains("{piece.label()},") }
 
 fn listed_moves() -> List<Line> {
   sheet = io.read_text("desk/setup/2027-01-08.txt") catch io.Error { reason: :missing, .. } { "" }
@@ -72,7 +89,7 @@ fn follow(moves: [Line], kind: Kind, piece: Piece) -> (Text, Int) {
   (place, arrival)
 }
 
-fn check_gear_is_on_time(moves: [Line], bookings: [Booking]) {
+fn check_gear_is_on_time(kinds: [Kind], moves: [Line], bookings: [Booking]) {
   for kind in kinds {
     for piece in kind.pieces() {
       expect follow(moves, kind, piece).0 == "the store"
@@ -104,7 +121,7 @@ fn can_lend(
   start - kind.move_minutes >= now and start - kind.move_minutes >= arrival
 }
 
-fn check_booking(request: Request, room: Name, now: Int) {
+fn check_booking(kinds: [Kind], request: Request, room: Name, now: Int) {
   (moves, bookings) = (listed_moves(), store.read_day("desk", friday).bookings)
   wanted = Booking { group: request.group, room, span: request.span, gear: [] }
   if bookings.any(other => other.room == room and other.span.overlaps(request.span)) { return }
@@ -125,7 +142,7 @@ fn check_booking(request: Request, room: Name, now: Int) {
 }
 
 // Only the moves to and from the canceled booking change, and none is left that serves nobody.
-fn check_canceling(canceled: Booking) {
+fn check_canceling(kinds: [Kind], canceled: Booking) {
   before = listed_moves()
   store.cancel("desk", friday, canceled)
   (after, bookings) = (listed_moves(), store.read_day("desk", friday).bookings)
@@ -156,34 +173,50 @@ fn other_moves(moves: [Line], kind: Kind, piece: Piece, canceled: Booking) -> Li
     .map(line => "{line.minute} {line.from} {line.to}")
 }
 
-fn draw_request(edit rng: random.Rng, now: Int) -> Request {
-  start = now - 3 + rng.below(18)  // Some groups have walked in.
+fn Site.draw_request(self, edit rng: random.Rng, now: Int) -> Request {
+  walked_in = min(@notice / 4, 15)
+  start = now - walked_in + rng.below(walked_in + @notice + 1)
   var gear = Map<Name, Size>()
-  for kind in kinds {
+  for kind in @kinds {
     if rng.below(3) > 0 {
-      gear[kind.name] = if rng.below(4) == 0 { kind.count } else { 1 }
+      gear[kind.name] = match rng.below(4) {
+        0 => kind.count
+        1 => 1 + rng.below(max(kind.count - 1, 1))
+        else => 1
+      }
     }
   }
 
-  span = Span.between(start, start + 1 + rng.below(3)) else panic("that's within the day")
+  span = Span.between(start, start + 1 + rng.below(@length)) else panic("that's within the day")
   Request { group: band, span, gear }
+}
+
+fn Site.check_day(self, edit rng: random.Rng) {
+  _ = store.prepare("desk")
+  io.save("desk/building.json", @building_json())
+  var now = 12 * 60
+  for _ in 0..60 {
+    now += rng.below(@pause + 1)
+    bookings = store.read_day("desk", friday).bookings
+    if rng.below(10) == 0 and rng.choice(bookings.last_items(4)) is some(canceled) {
+      check_canceling(@kinds, canceled)
+    } else {
+      check_booking(@kinds, @draw_request(edit rng, now), @rooms[rng.below(@rooms.size)], now)
+    }
+
+    check_gear_is_on_time(@kinds, listed_moves(), store.read_day("desk", friday).bookings)
+  }
 }
 
 test "whenever a booking is made, begun moves stay, and it gets gear exactly if that can come" (
   seed: u64,
 ) {
-  _ = store.prepare("desk")
-  io.save("desk/building.json", small_building)
-  var rng = random.new(seed), now = 12 * 60
-  for _ in 0..60 {
-    now += rng.below(3)
-    bookings = store.read_day("desk", friday).bookings
-    if rng.below(10) == 0 and rng.choice(bookings.last_items(4)) is some(canceled) {
-      check_canceling(canceled)
-    } else {
-      check_booking(draw_request(edit rng, now), rooms[rng.below(rooms.size)], now)
-    }
+  var rng = random.new(seed)
+  small_site.check_day(edit rng)
+}
 
-    check_gear_is_on_time(listed_moves(), store.read_day("desk", friday).bookings)
-  }
+test "the same holds in drawn buildings, with other rooms, counts and moving times" (seed: u64) {
+  var rng = random.new(seed)
+  site = Site.draw(edit rng)
+  site.check_day(edit rng)
 }
