@@ -75,6 +75,7 @@ fn choose_pieces(
   wanted: Size,
   now: Int,
 ) -> List<Piece> {
+  if wanted == 0 { return [] }
   gear = day.building.gear.get(kind) else fail Obstacle.too_few_owned(kind, wanted, 0)
   if wanted > gear.count { fail Obstacle.too_few_owned(kind, wanted, gear.count) }
 

@@ -1,3 +1,5 @@
+import random
+import ./building { Building, Room }
 import ./fixtures { Caller, band, booked, drummer, keyboard, quartet, schedule_of, span_of, trio }
 
 const the_day_before = -600
@@ -44,6 +46,10 @@ test "a shortage names the gear and who has it" {
   expect outcome(day, asking(trio, "14-15", [("Keyboard", 1)]), "Studio C")
     == "Keyboard: 1 wanted, 0 free. "
       + "Keyboard #1 is with The Amps (Studio A, 12:00-14:00) and takes 15 min to move."
+}
+
+test "asking for none of a kind is no reason to refuse, even if the building has none" {
+  expect outcome(schedule_of([]), asking(trio, "18-19", [("Harp", 0)]), "Studio C") == ""
 }
 
 test "gear that's in the room is used before any other" {
@@ -106,13 +112,14 @@ fn model_allows(day: Schedule, request: Request, room: Name) -> Bool {
 
   var busy = Set<Piece>()
   for minute in Int(wanted.span.start)..Int(wanted.span.end) {
+    if not Int(day.building.hours.start) <= minute < Int(day.building.hours.end) { return false }
     others = day.bookings.filter(other => model_is_in(other, minute))
     if others.any(other => other.room == room) { return false }
     playing = others + [copy wanted]
     if playing.any(listener => model_power(day, playing, listener) > 1.0) { return false }
     for other in day.bookings {
       for piece in other.gear {
-        moving = if other.room == room { 0 } else if piece.kind == "Drum kit" { 30 } else { 10 }
+        moving = if other.room == room { 0 } else { day.building.gear[piece.kind].move_minutes }
         if model_is_in(other, minute, moving) { busy.add(piece) }
       }
     }
@@ -120,31 +127,118 @@ fn model_allows(day: Schedule, request: Request, room: Name) -> Bool {
 
   request.gear.all(
     (kind, count) => count + busy.count(piece => piece.kind == kind)
-      <= if kind == "Drum kit" { 2 } else { 3 }
+      <= (day.building.gear.get(kind)?.count else 0)
   )
+}
+
+// Goes through every minute of the day, and keeps the nearest start that works.
+fn model_start(day: Schedule, request: Request, room: Name, now: Int) -> Int? {
+  (preferred, length) = (Int(request.span.start), Int(request.span.end) - Int(request.span.start))
+  var best: Int? = none
+  for start in 0..=24 * 60 - length {
+    if (start - preferred) % 15 != 0 { continue }
+    if start < if start == preferred { now - 15 } else { now } { continue }
+    if best is some(earlier) and (earlier - preferred).abs() < (start - preferred).abs() {
+      continue
+    }
+
+    span = Span { start: times.Time(start), end: times.Time(start + length) }
+    if model_allows(day, Request { ..request, span }, room) { best = start }
+  }
+
+  best
+}
+
+// Compares the search with the model, and books one of the offers.
+fn check_search(edit day: Schedule, request: Request, now: Int, choice: Int) {
+  preferred = Int(request.span.start)
+  var offers = List<(Int, Int, Int, Text)>(), refused = List<(Int, Int, Name)>()
+  for position, entry in day.building.rooms.entry_list() {
+    (room, holds) = (entry.key, entry.value.holds)
+    found = model_start(day, request, room, now)
+    if found != preferred { refused.push((holds, position, room)) }
+    if found is some(start) {
+      offers.push(((start - preferred).abs(), holds, position, "{room} {times.Time(start)}"))
+    }
+  }
+
+  findings = find_rooms(day, request, now)
+  expect offered(findings) == offers.sorted().map(offer => offer.3)
+  expect findings.refused.map(entry => entry.room) == refused.sorted().map(entry => entry.2)
+  for offer in findings.offers {
+    expect offer.span.length() == request.span.length()
+    expect offer.gear.all(piece => request.gear.has(piece.kind))
+    for kind, count in request.gear {
+      expect offer.gear.count(piece => piece.kind == kind) == count
+    }
+  }
+
+  if not findings.offers.is_empty() { day.add(findings.offers[choice % findings.offers.size]) }
 }
 
 test "the rooms offered and refused are those of a plain model" (callers: [Caller; 10]) {
   var day = schedule_of([])
   for number, caller in callers {
-    request = caller.request("Group {number}")
-    findings = find_rooms(day, request, the_day_before)
-    for room, _ in day.building.rooms {
-      is_allowed = model_allows(day, request, room)
-      expect findings.offers.any(offer => offer.room == room and offer.span == request.span)
-        == is_allowed
-      expect findings.refused.any(entry => entry.room == room) == not is_allowed
+    check_search(edit day, caller.request("Group {number}"), the_day_before, caller.choice)
+  }
+}
+
+// It's open for a few hours, so that it fills up, and sometimes from or until midnight.
+fn draw_building(edit rng: random.Rng) -> Building {
+  length = 60 + rng.below(180)
+  opening = [0, 24 * 60 - length, rng.below(20 * 60)][rng.below(3)]
+  hours = Span.between(opening, opening + length) else panic("that's within the day")
+  var drawn = Building { hours, rooms: Map(), wall_losses: Map(), gear: Map() }
+  for number in 0..1 + rng.below(5) {
+    drawn.rooms["Room {number}"] = Room { holds: 2 + rng.below(3) }
+    for other in 0..number {
+      if rng.below(4) == 0 { continue }
+      (from, to) = if rng.below(2) == 0 { (number, other) } else { (other, number) }
+      drawn.wall_losses.get_or_insert("Room {from}", Map())["Room {to}"] = 45 + rng.below(10)
+    }
+  }
+
+  for number in 0..1 + rng.below(3) {
+    drawn.gear["Gear {number}"] = Gear { count: rng.below(7), move_minutes: rng.below(31) }
+  }
+
+  drawn
+}
+
+// It may be outside the hours, or for gear that the building doesn't have.
+fn draw_request(edit rng: random.Rng, hours: Span, name: Name) -> Request {
+  length = 1 + rng.below(45)
+  start = (Int(hours.start) - 30 + rng.below(hours.length() + 45)).clamp(0, 24 * 60 - length)
+  var gear = Map<Name, Size>()
+  for number in 0..3 {
+    if rng.below(2 + 3 * number) == 0 { gear["Gear {number}"] = rng.below(4) }
+  }
+
+  Request {
+    group: Group {
+      name,
+      people: 1 + rng.below(3),
+      loudness: 90 + rng.below(10),
+      noise_limit: 43 + rng.below(10),
+    },
+    span: Span.between(start, start + length) else panic("that's within the day"),
+    gear,
+  }
+}
+
+test "in drawn buildings, the offers, their times and their order are the model's" (seed: u64) {
+  var rng = random.new(seed)
+  var day = Schedule.new(draw_building(edit rng))
+  hours = day.building.hours
+  for number in 0..12 {
+    var request = draw_request(edit rng, hours, "Group {number}"), now = the_day_before
+
+    // The model knows nothing of gear at short notice, which staff.tests follows.
+    if rng.below(4) == 0 {
+      request.gear.clear()
+      now = Int(request.span.start) - 30 + rng.below(60)
     }
 
-    for offer in findings.offers {
-      expect offer.span.length() == request.span.length()
-      for kind, count in request.gear {
-        expect offer.gear.count(piece => piece.kind == kind) == count
-      }
-    }
-
-    if not findings.offers.is_empty() {
-      day.add(findings.offers[caller.choice % findings.offers.size])
-    }
+    check_search(edit day, request, now, rng.below(60))
   }
 }
