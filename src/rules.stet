@@ -1,16 +1,19 @@
 // The rules in NOTES.md, stated for the prover. Apart from `sound.share`, they call none of the
 // code that enforces them, so that a slip there can't change them too.
-import ./booking { Booking, Piece }
+import ./booking { Booking, Move, Piece }
 import ./building { Building }
 import ./noise { Noise }
 import ./refusal { Refusal }
 import ./sound { Decibels }
 
-// The room exists, holds the group and is open, and each piece of gear exists and is listed once.
+// The room exists, holds the group and is open. Each piece of gear exists and is listed once, and
+// can get there after any move that had begun.
 pub spec fn fits(building: Building, booking: Booking) -> Bool {
-  fits_room(building, booking) and every piece in booking.gear {
-    is_owned(building, piece) and booking.gear.count(other => other == piece) <= 1
-  }
+  fits_room(building, booking)
+    and (every begun in booking.begun_moves { not is_late(building, booking, begun) })
+    and every piece in booking.gear {
+      is_owned(building, piece) and booking.gear.count(other => other == piece) <= 1
+    }
 }
 
 pub spec fn fits_room(building: Building, booking: Booking) -> Bool {
@@ -22,6 +25,13 @@ pub spec fn fits_room(building: Building, booking: Booking) -> Bool {
 
 pub spec fn is_owned(building: Building, piece: Piece) -> Bool {
   building.gear.get(piece.kind) is some(gear) and 1 <= piece.number <= gear.count
+}
+
+// A piece that had left for some other place needs a second move.
+pub spec fn is_late(building: Building, booking: Booking, begun: Move) -> Bool {
+  gear = building.gear.get(begun.piece.kind) else return false
+  second_move = if begun.trip.to == :room(booking.room) { 0 } else { gear.move_minutes }
+  begun.trip.start + gear.move_minutes + second_move > Int(booking.span.start)
 }
 
 // One of the two ends at least this many minutes before the other starts.
@@ -111,6 +121,7 @@ pub spec fn is_cause(
     :piece_listed_twice(piece) => wanted.gear.count(other => other == piece) > 1
     :piece_taken(hold) =>
       bookings.has(hold.holder) and clash_over_piece(building, hold.holder, wanted, hold.piece)
+    :piece_late(begun, _) => wanted.begun_moves.has(begun) and is_late(building, wanted, begun)
     :too_noisy(heard) =>
       heard.listener == wanted and is_too_much(building, bookings + [wanted], heard)
     :would_disturb(heard) =>

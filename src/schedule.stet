@@ -25,7 +25,10 @@ pub fn Schedule.refusal(self, booking: Booking) -> Refusal? {
   claim (result is none) == rules.all_hold(@building, @bookings + [booking])
   claim if result is some(reason) { rules.is_cause(@building, @bookings, booking, reason) }
 
-  @room_refusal(booking) else @gear_refusal(booking) else @noise_refusal(booking)
+  @room_refusal(booking)
+    else @gear_refusal(booking)
+    else @move_refusal(booking)
+    else @noise_refusal(booking)
 }
 
 pub fn Schedule.room_refusal(self, booking: Booking) -> Refusal? {
@@ -67,6 +70,23 @@ pub fn Schedule.hold_on(self, piece: Piece, gear: building.Gear, wanted: Booking
     move_minutes = if holder.room == wanted.room { 0 } else { gear.move_minutes }
     if holder.span.gap_to(wanted.span) < move_minutes and holder.gear.has(piece) {
       return Hold { piece, holder, move_minutes }
+    }
+  }
+
+  none
+}
+
+// The search allows for the moves that have begun, so this only refuses after an edit to the files.
+fn Schedule.move_refusal(self, booking: Booking) -> Refusal? {
+  claim if result is some(reason) { rules.is_cause(@building, @bookings, booking, reason) }
+  claim (result is none)
+    == every begun in booking.begun_moves { not rules.is_late(@building, booking, begun) }
+
+  for begun in booking.begun_moves {
+    gear = @building.gear.get(begun.piece.kind) else continue
+    moves = if begun.trip.to == :room(booking.room) { 1 } else { 2 }
+    if begun.trip.start > Int(booking.span.start) - moves * gear.move_minutes {
+      return :piece_late(begun, gear.move_minutes)
     }
   }
 

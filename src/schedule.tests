@@ -39,6 +39,15 @@ test "gear that stays in its room needs no time to move" {
   expect answer([first, booked(trio, "Studio A", "14-15", [keyboard])]) == "booked"
 }
 
+test "a piece has to finish its begun move, and then come from where that ends" {
+  (to, last_start) = each((booking.Place.store, 11 * 60 + 30), (:room("Studio A"), 11 * 60 + 45))
+  start = each(last_start, last_start + 1, Int.max_value())
+  trip = booking.Trip { from: :room("Studio C"), to, start, due: start }
+  var wanted = booked(band, "Studio A", "12-14", [keyboard])
+  wanted.begun_moves = [booking.Move { piece: keyboard, trip }]
+  expect answer([wanted]).ends_with(if start == last_start { "booked" } else { "would be late." })
+}
+
 test "a piece has to exist, and can't count twice" {
   missing = Piece { kind: each("Keyboard", "Harp"), number: each(0, 2) }
   expect answer([booked(band, "Studio A", "12-14", [missing])])

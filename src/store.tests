@@ -80,6 +80,24 @@ test "if an edit to the building breaks a rule, the day takes no bookings until 
   expect names() == ["Elm Quartet", "Blue Trio"]
 }
 
+test "if an edit to a moving time would make a begun move late, the day says so" {
+  _ = prepare("desk")
+  kit = Request { group: band, span: span_of("11-13"), gear: Map.of_pairs([("Drum kit", 1)]) }
+  _ = book("desk", friday, kit, "Studio A", 0)
+  late = book("desk", friday, Request { ..kit, span: span_of("14-15") }, "Studio A", 13 * 60 + 1)
+  io.save(
+    "desk/building.json",
+    building.sample_json.replace(`"move_minutes": 30`, `"move_minutes": 31`),
+  )
+  expect read_day("desk", friday).setup_sheet().lines()[2..].join("\n")
+    == "Ask the front desk. The Amps (Studio A, 14:00-15:00) no longer fits. "
+      + "Drum kit #1 left for the store at 13:00 and takes 31 min to move, so it would be late. "
+      + "Cancel a booking or correct building.json."
+
+  cancel("desk", friday, late)
+  expect read_day("desk", friday).checked is :valid(_)
+}
+
 fn try_booking(group: Group, room: Name) -> Bool {
   _ = book_noon(group, room) catch _ { return false }
   Log.line("confirmed {group.name}")
