@@ -1,12 +1,24 @@
 // The staff's list for a day: what to carry where, and who to get each room ready for.
 import ./booking { Booking, Move, Piece, Place, Trip }
+import ./move_rules
 import ./schedule { Schedule }
-import ./times { clock_text }
+import ./times { Minutes, clock_text }
 
 pub data Job { minute: Int, text: Text }
 
 // In order of time. A move comes before a room's setup in the same minute.
 pub fn jobs(day: Schedule) -> List<Job> {
+  claim every booked in day.bookings {
+    result.has(Job { minute: Int(booked.span.start), text: ready_text(booked) })
+  }
+
+  claim every trip, pieces in loads(day) {
+    result.has(Job { minute: trip.start, text: move_text(trip, pieces) })
+  }
+
+  claim result.size == day.bookings.size + loads(day).size
+  claim every at in 1..result.size { result[at - 1].minute <= result[at].minute }
+
   var listed =
     loads(day).map((trip, pieces) => Job { minute: trip.start, text: move_text(trip, pieces) })
   for booked in day.bookings {
@@ -19,25 +31,85 @@ pub fn jobs(day: Schedule) -> List<Job> {
 
 // The pieces to carry on each trip.
 fn loads(day: Schedule) -> Map<Trip, List<Piece>> {
-  var users = Map<Piece, List<Booking>>()
-  for booked in day.bookings.sorted_by(each_booking => each_booking.span.start) {
-    for piece in booked.gear { users.get_or_insert(piece, []).push(copy booked) }
+  claim every trip: Trip {
+    every piece: Piece { carries(result, trip, piece) == is_due(day, trip, piece) }
   }
 
   var carried = Map<Trip, List<Piece>>()
-  for piece, bookings in users {
-    for trip in route(piece, bookings, moving_time(day, piece)) {
-      carried.get_or_insert(trip, []).push(copy piece)
+  pieces = pieces_lent(day)
+  for at, piece in pieces {
+    invariant every trip: Trip {
+      every other: Piece {
+        carries(carried, trip, other) == (pieces[..at].has(other) and is_due(day, trip, other))
+      }
     }
+
+    load(edit carried, piece, trips_of(day, piece))
+  }
+
+  prove every piece: Piece {
+    pieces.has(piece) or move_rules.trips(day.building, day.bookings, piece).is_empty()
+  } by {
+    move_rules.idle_piece_stays(day.building, day.bookings, piece)
   }
 
   carried
 }
 
+spec fn carries(carried: Map<Trip, List<Piece>>, trip: Trip, piece: Piece) -> Bool {
+  carried.get(trip) is some(pieces) and pieces.has(piece)
+}
+
+spec fn is_due(day: Schedule, trip: Trip, piece: Piece) -> Bool {
+  move_rules.trips(day.building, day.bookings, piece).has(trip)
+}
+
+fn load(edit carried: Map<Trip, List<Piece>>, piece: Piece, trips: [Trip]) {
+  claim every trip: Trip {
+    every other: Piece {
+      carries(carried, trip, other)
+        == (carries(old carried, trip, other) or (other == piece and trips.has(trip)))
+    }
+  }
+
+  for trip in trips { carried.get_or_insert(trip, []).push(copy piece) }
+}
+
+// In order of their first use.
+fn pieces_lent(day: Schedule) -> List<Piece> {
+  claim every booked in day.bookings {
+    every piece in booked.gear { result.has(piece) }
+  }
+
+  var lent = Set<Piece>()
+  in_order = day.bookings.sorted_by(booked => booked.span.start)
+  for at, booked in in_order {
+    invariant every earlier in in_order[..at] {
+      every piece in earlier.gear { lent.has(piece) }
+    }
+
+    lent.extend(booked.gear)
+  }
+
+  lent.keys()
+}
+
+fn trips_of(day: Schedule, piece: Piece) -> List<Trip> {
+  claim result == move_rules.trips(day.building, day.bookings, piece)
+
+  route(piece, bookings_of(day, piece), moving_time(day, piece))
+}
+
 // One piece's trips, given its bookings in order. It starts and ends the day in the store.
-fn route(piece: Piece, bookings: [Booking], move_minutes: Int) -> List<Trip> {
+fn route(piece: Piece, bookings: [Booking], move_minutes: Minutes) -> List<Trip> {
+  proved require move_rules.take_turns(piece, move_minutes, bookings)
+  claim result == move_rules.route(piece, move_minutes, bookings)
+
   var trips = List<Trip>(), place = Place.store
   for at, booked in bookings {
+    invariant trips + move_rules.fetching(move_minutes, place, bookings.get(at))
+      == move_rules.route_to(piece, move_minutes, bookings, at)
+
     here = Place.room(booked.room)
     start = Int(booked.span.start)
     if place != here {
@@ -56,7 +128,10 @@ fn route(piece: Piece, bookings: [Booking], move_minutes: Int) -> List<Trip> {
 
 // The trip that takes a piece away after one of its bookings, or none if it stays for the next. It
 // goes back to the store if there's time to spare, or if it had set off before the next was made.
-fn departure(piece: Piece, bookings: [Booking], at: Int, move_minutes: Int) -> Trip? {
+fn departure(piece: Piece, bookings: [Booking], at: Int, move_minutes: Minutes) -> Trip? {
+  proved require move_rules.take_turns(piece, move_minutes, bookings)
+  claim result == move_rules.leaving(piece, move_minutes, bookings[at], bookings.get(at + 1))
+
   booked = bookings[at]
   (here, end) = (Place.room(booked.room), Int(booked.span.end))
   put_away = Trip { from: here, to: :store, start: end, due: end + move_minutes }
@@ -75,12 +150,17 @@ fn departure(piece: Piece, bookings: [Booking], at: Int, move_minutes: Int) -> T
 }
 
 fn bookings_of(day: Schedule, piece: Piece) -> List<Booking> {
-  day.bookings.filter(booked => booked.gear.has(piece)).sorted_by(booked => booked.span.start)
+  claim result == move_rules.users(day.bookings, piece)
+  claim move_rules.take_turns(piece, move_rules.moving_time(day.building, piece), result)
+
+  found =
+    day.bookings.filter(booked => booked.gear.has(piece)).sorted_by(booked => booked.span.start)
+  proof move_rules.users_have_one_order(day.building, day.bookings, piece, found)
+  found
 }
 
 fn last_begun_trip(day: Schedule, piece: Piece, now: Int) -> Trip? {
-  trips = route(piece, bookings_of(day, piece), moving_time(day, piece))
-  trips.last_where(trip => trip.has_begun(now))
+  trips_of(day, piece).last_where(trip => trip.has_begun(now))
 }
 
 // The move that the staff are making with this piece, if any.
@@ -109,7 +189,7 @@ pub fn begun_moves(day: Schedule, planned: Booking, now: Int) -> List<Move> {
   })
 }
 
-fn moving_time(day: Schedule, piece: Piece) -> Int {
+fn moving_time(day: Schedule, piece: Piece) -> Minutes {
   gear = day.building.gear.get(piece.kind) else panic("a schedule only lends gear that's owned")
   gear.move_minutes
 }

@@ -52,6 +52,29 @@ pub proof fn users_take_turns(building: Building, bookings: [Booking], piece: Pi
   }
 }
 
+pub proof fn users_have_one_order(
+  building: Building,
+  bookings: [Booking],
+  piece: Piece,
+  found: [Booking],
+) {
+  require rules.all_hold(building, bookings)
+  require is_permutation(found, bookings.filter(user => user.gear.has(piece)))
+  require found.sorted((a, b) => a.span.start < b.span.start)
+  claim found == users(bookings, piece)
+  claim take_turns(piece, moving_time(building, piece), found)
+
+  users_are_those_with_the_piece(bookings, piece)
+  users_take_turns(building, bookings, piece)
+  permutation_sorted(found, users(bookings, piece), (a, b) => a.span.start < b.span.start)
+}
+
+pub proof fn idle_piece_stays(building: Building, bookings: [Booking], piece: Piece) {
+  claim bookings.any(user => user.gear.has(piece)) or trips(building, bookings, piece).is_empty()
+
+  users_are_those_with_the_piece(bookings, piece)
+}
+
 proof fn one_more_turn(piece: Piece, minutes: Minutes, turns: [Booking], user: Booking) {
   require take_turns(piece, minutes, turns), has_time_for_moves(piece, minutes, user)
   require every other in turns {
