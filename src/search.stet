@@ -5,6 +5,7 @@ import ./building { Gear, Name }
 import ./refusal { Hold, Refusal }
 import ./rules
 import ./schedule { Schedule }
+import ./search_rules
 import ./setup
 import ./times { Minutes, Span }
 
@@ -54,12 +55,19 @@ pub fn plan(day: Schedule, request: Request, room: Name, now: Int) -> Booking {
     result.group == request.group and result.room == room and result.span == request.span
   }
 
+  claim if succeeds { search_rules.has_gear_asked_for(request, result) }
+
   if Int(request.span.start) + grace_minutes < now { fail Obstacle.time_passed(room, request.span) }
   var planned = Booking { group: request.group, room, span: request.span, gear: [] }
 
   // A room that can't be had is a better reason than any about its gear.
   if day.room_refusal(planned) is some(reason) { fail Obstacle.refused(reason) }
   for kind, wanted in request.gear {
+    invariant every other: Name {
+      planned.gear.count(piece => piece.kind == other)
+        == if _rest.has(other) { 0 } else { request.gear.get(other) else 0 }
+    }
+
     planned.gear += choose_pieces(day, planned, kind, wanted, now)
   }
 
@@ -75,6 +83,10 @@ fn choose_pieces(
   wanted: Size,
   now: Int,
 ) -> List<Piece> {
+  claim if succeeds {
+    result.size == wanted and every piece in result { piece.kind == kind }
+  }
+
   if wanted == 0 { return [] }
   gear = day.building.gear.get(kind) else fail Obstacle.too_few_owned(kind, wanted, 0)
   if wanted > gear.count { fail Obstacle.too_few_owned(kind, wanted, gear.count) }
@@ -82,6 +94,8 @@ fn choose_pieces(
   // The pieces past the last one that's lent today are all alike, so only a few need looking at.
   var free = List<Piece>(), holds = List<Hold>()
   for number in 1..=min(gear.count, last_number_lent(day, kind) + wanted) {
+    invariant every piece in free { piece.kind == kind }
+
     piece = Piece { kind, number }
     if day.hold_on(piece, gear, planned) is some(hold) {
       holds.push(hold)

@@ -9,6 +9,7 @@ import ./building { Building, Name }
 import ./day { Day }
 import ./rules
 import ./search { Request }
+import ./search_rules
 
 // The screen is frozen while this desk waits for another.
 const lock_wait = 5s
@@ -90,6 +91,13 @@ pub fn book(folder: Path, date: Date, request: Request, room: Name, now: Int) ->
 
   claim if succeeds {
     any save_day(_, _, _, saved) returned _ { saved.last() == result }
+  }
+
+  claim if succeeds {
+    result.group == request.group
+      and result.room == room
+      and result.span == request.span
+      and search_rules.has_gear_asked_for(request, result)
   }
 
   claim before read_bookings(_, _) { io.lock returned _ }
