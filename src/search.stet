@@ -72,6 +72,7 @@ pub fn plan(day: Schedule, request: Request, room: Name, now: Int) -> Booking {
   }
 
   planned.begun_moves = setup.begun_moves(day, planned, now)
+  if setup.is_overdue(day, planned, now) { fail Obstacle.time_passed(room, request.span) }
   if day.refusal(planned) is some(reason) { fail Obstacle.refused(reason) }
   planned
 }

@@ -117,7 +117,7 @@ fn route(piece: Piece, bookings: [Booking], move_minutes: Minutes) -> List<Trip>
     }
 
     place = here
-    if departure(piece, bookings, at, move_minutes) is some(trip) {
+    if departure(piece, booked, bookings.get(at + 1), move_minutes) is some(trip) {
       place = trip.to
       trips.push(trip)
     }
@@ -128,14 +128,18 @@ fn route(piece: Piece, bookings: [Booking], move_minutes: Minutes) -> List<Trip>
 
 // The trip that takes a piece away after one of its bookings, or none if it stays for the next. It
 // goes back to the store if there's time to spare, or if it had set off before the next was made.
-fn departure(piece: Piece, bookings: [Booking], at: Int, move_minutes: Minutes) -> Trip? {
-  proved require move_rules.take_turns(piece, move_minutes, bookings)
-  claim result == move_rules.leaving(piece, move_minutes, bookings[at], bookings.get(at + 1))
+fn departure(
+  piece: Piece,
+  booked: Booking,
+  following: read Booking?,
+  move_minutes: Minutes,
+) -> Trip? {
+  proved require if following is some(next) { booked.span.start <= next.span.start }
+  claim result == move_rules.leaving(piece, move_minutes, booked, following)
 
-  booked = bookings[at]
   (here, end) = (Place.room(booked.room), Int(booked.span.end))
   put_away = Trip { from: here, to: :store, start: end, due: end + move_minutes }
-  next = bookings.get(at + 1) else return put_away
+  next = following else return put_away
 
   // A move that belonged to a booking which has since been canceled doesn't match.
   for move in next.begun_moves {
@@ -184,8 +188,18 @@ pub fn begun_moves(day: Schedule, planned: Booking, now: Int) -> List<Move> {
   planned.gear.filter_map(piece => {
     bookings = bookings_of(day, piece)
     previous = try bookings.find_last_where(booked => booked.span.end <= planned.span.start)
-    trip = try departure(piece, bookings, previous, moving_time(day, piece))
+    trip =
+      try departure(piece, bookings[previous], bookings.get(previous + 1), moving_time(day, piece))
     if trip.has_begun(now) { some(Move { piece, trip }) } else { none }
+  })
+}
+
+// Whether the booking is already over, and the staff would have had to take its gear away by now.
+pub fn is_overdue(day: Schedule, planned: Booking, now: Int) -> Bool {
+  Int(planned.span.end) < now and planned.gear.any(piece => {
+    bookings = bookings_of(day, piece)
+    next = bookings.first_where(booked => booked.span.start > planned.span.start)
+    departure(piece, planned, next, moving_time(day, piece)) is not none
   })
 }
 

@@ -80,15 +80,16 @@ test "if an edit to the building breaks a rule, the day takes no bookings until 
   expect names() == ["Elm Quartet", "Blue Trio"]
 }
 
+fn set_kit_moving_time(minutes: Int) {
+  io.save("desk/building.json", building.sample_json.replace(": 30 }", ": {minutes} }"))
+}
+
 test "if an edit to a moving time would make a begun move late, the day says so" {
   _ = prepare("desk")
   kit = Request { group: band, span: span_of("11-13"), gear: Map.of_pairs([("Drum kit", 1)]) }
   _ = book("desk", friday, kit, "Studio A", 0)
   late = book("desk", friday, Request { ..kit, span: span_of("14-15") }, "Studio A", 13 * 60 + 1)
-  io.save(
-    "desk/building.json",
-    building.sample_json.replace(`"move_minutes": 30`, `"move_minutes": 31`),
-  )
+  set_kit_moving_time(31)
   expect read_day("desk", friday).setup_sheet().lines()[2..].join("\n")
     == "Ask the front desk. The Amps (Studio A, 14:00-15:00) no longer fits. "
       + "Drum kit #1 left for the store at 13:00 and takes 31 min to move, so it would be late. "
@@ -96,6 +97,22 @@ test "if an edit to a moving time would make a begun move late, the day says so"
 
   cancel("desk", friday, late)
   expect read_day("desk", friday).checked is :valid(_)
+}
+
+test "after an edit to a moving time, a booking that's already over adds no move in the past" {
+  _ = prepare("desk")
+  kit = Request { group: band, span: span_of("11-13"), gear: Map.of_pairs([("Drum kit", 1)]) }
+  _ = book("desk", friday, kit, "Studio A", 0)
+  _ = book("desk", friday, Request { ..kit, span: span_of("14-15") }, "Studio C", 0)
+  _ = book("desk", friday, Request { ..kit, span: span_of("13:50-14") }, "Studio C", 13 * 60 + 10)
+  set_kit_moving_time(5)
+
+  // The kit is waiting in Studio C, and there'd now be time to put it away after a walk-in.
+  walk_in = Request { ..kit, span: span_of("13:20-13:30") }
+  end = Int(walk_in.span.end)
+  expect book("desk", friday, walk_in, "Studio C", end + 1) fails search.Obstacle.time_passed(_, _)
+  _ = book("desk", friday, walk_in, "Studio C", end)
+  expect contents(setup_file).contains("13:30  Move Drum kit #1 from Studio C to the store")
 }
 
 fn try_booking(group: Group, room: Name) -> Bool {
