@@ -1,11 +1,11 @@
 // The rules in NOTES.md about moving gear, stated for the prover. Each is about one piece, which
 // takes `minutes` to move. They call none of the code that makes the setup list.
-part proofs/on_time
+part proofs/on_time, proofs/begun
 
-import ./booking { Booking, Piece, Place, Trip }
-import ./building { Building }
+import ./booking { Booking, Move, Piece, Place, Trip }
+import ./building { Building, Name }
 import ./rules
-import ./times { Minutes }
+import ./times { Minutes, Span }
 
 // Rule 7. Staff can make a piece's trips one after another, and every group then has it on time.
 pub proof fn gear_is_on_time(building: Building, bookings: [Booking], piece: Piece) {
@@ -46,6 +46,72 @@ pub spec fn serves(listed: [Trip], minutes: Minutes, user: Booking) -> Bool {
   }
 }
 
+// Rule 8. With the new booking, a piece has just the same trips before `now` as it had without it.
+pub spec fn keeps_begun_trips(
+  building: Building,
+  bookings: [Booking],
+  added: Booking,
+  piece: Piece,
+  now: Int,
+) -> Bool {
+  opaque
+  every trip: Trip {
+    if trip.start < now {
+      trips(building, bookings, piece).has(trip)
+        == trips(building, bookings + [added], piece).has(trip)
+    }
+  }
+}
+
+// No group has the piece at that time, or too near it to move the piece between their rooms.
+pub spec fn is_free(
+  building: Building,
+  bookings: [Booking],
+  piece: Piece,
+  room: Name,
+  span: Span,
+) -> Bool {
+  opaque
+  every other in bookings { not holds(building, other, piece, room, span) }
+}
+
+pub spec fn holds(
+  building: Building,
+  holder: Booking,
+  piece: Piece,
+  room: Name,
+  span: Span,
+) -> Bool {
+  minutes = if holder.room == room { 0 } else { moving_time(building, piece) }
+  holder.gear.has(piece)
+    and Int(holder.span.end) + minutes > Int(span.start)
+    and Int(span.end) + minutes > Int(holder.span.start)
+}
+
+// Once it has finished its begun trips, the piece is in the room or can be brought there in time.
+pub spec fn is_within_reach(
+  building: Building,
+  bookings: [Booking],
+  piece: Piece,
+  room: Name,
+  span: Span,
+  now: Int,
+) -> Bool {
+  opaque
+  can_come(trips(building, bookings, piece), moving_time(building, piece), room, span, now)
+}
+
+spec fn can_come(listed: [Trip], minutes: Minutes, room: Name, span: Span, now: Int) -> Bool {
+  latest_start = Int(span.start) - minutes
+  last = last_begun(listed, now) else return now <= latest_start
+  if last.to == :room(room) { return last.start <= latest_start }
+  now <= latest_start and last.start + minutes <= latest_start
+}
+
+pub spec fn last_begun(listed: [Trip], now: Int) -> Trip? {
+  listed.last_where(trip => trip.start < now)
+}
+
 // The trips that the setup list should have for a piece, in order.
 pub spec fn trips(building: Building, bookings: [Booking], piece: Piece) -> [Trip] {
   route(piece, moving_time(building, piece), users(bookings, piece))
@@ -60,13 +126,13 @@ pub spec fn users(bookings: [Booking], piece: Piece) -> [Booking] {
   newest = bookings.last() else return []
   others = users(bookings[..bookings.size - 1], piece)
   if not newest.gear.has(piece) { return others }
-  at = turn_of(others, newest)
+  at = turn_of(others, newest.span)
   others[..at] + [newest] + others[at..]
 }
 
 // How many of these users come before a new one.
-pub spec fn turn_of(turns: [Booking], user: Booking) -> Int {
-  turns.find_where(other => other.span.start > user.span.start) else turns.size
+pub spec fn turn_of(turns: [Booking], span: Span) -> Int {
+  turns.find_where(other => other.span.start > span.start) else turns.size
 }
 
 pub spec fn route(piece: Piece, minutes: Minutes, turns: [Booking]) -> [Trip] {

@@ -81,7 +81,7 @@ proof fn one_more_turn(piece: Piece, minutes: Minutes, turns: [Booking], user: B
     can_follow(minutes, other, user) or can_follow(minutes, user, other)
   }
 
-  spec at = turn_of(turns, user)
+  spec at = turn_of(turns, user.span)
   claim take_turns(piece, minutes, turns[..at] + [user] + turns[at..])
 
   turn_is_between(piece, minutes, turns, user)
@@ -93,8 +93,8 @@ pub proof fn turn_is_between(piece: Piece, minutes: Minutes, turns: [Booking], u
     can_follow(minutes, other, user) or can_follow(minutes, user, other)
   }
 
-  claim every at in 0..turn_of(turns, user) { can_follow(minutes, turns[at], user) }
-  claim every at in turn_of(turns, user)..turns.size { can_follow(minutes, user, turns[at]) }
+  claim every at in 0..turn_of(turns, user.span) { can_follow(minutes, turns[at], user) }
+  claim every at in turn_of(turns, user.span)..turns.size { can_follow(minutes, user, turns[at]) }
 }
 
 spec fn place_of(user: Booking?) -> Place {
