@@ -2,6 +2,7 @@
 // the schedule decides.
 import ./booking { Booking, Group, Move, Piece }
 import ./building { Gear, Name }
+import ./move_rules
 import ./refusal { Hold, Refusal }
 import ./rules
 import ./schedule { Schedule }
@@ -56,6 +57,11 @@ pub fn plan(day: Schedule, request: Request, room: Name, now: Int) -> Booking {
   }
 
   claim if succeeds { search_rules.has_gear_asked_for(request, result) }
+  claim if succeeds {
+    every piece: Piece {
+      move_rules.keeps_begun_trips(day.building, day.bookings, result, piece, now)
+    }
+  }
 
   if Int(request.span.start) + grace_minutes < now { fail Obstacle.time_passed(room, request.span) }
   var planned = Booking { group: request.group, room, span: request.span, gear: [] }
@@ -68,11 +74,16 @@ pub fn plan(day: Schedule, request: Request, room: Name, now: Int) -> Booking {
         == if _rest.has(other) { 0 } else { request.gear.get(other) else 0 }
     }
 
+    invariant every piece in planned.gear {
+      search_rules.can_lend(day, piece, room, request.span, now)
+    }
+
     planned.gear += choose_pieces(day, planned, kind, wanted, now)
   }
 
   planned.begun_moves = setup.begun_moves(day, planned, now)
   if setup.is_overdue(day, planned, now) { fail Obstacle.time_passed(room, request.span) }
+  proof move_rules.all_begun_trips_stay(day.building, day.bookings, planned, now)
   if day.refusal(planned) is some(reason) { fail Obstacle.refused(reason) }
   planned
 }
@@ -88,6 +99,12 @@ fn choose_pieces(
     result.size == wanted and every piece in result { piece.kind == kind }
   }
 
+  claim if succeeds {
+    every piece in result {
+      search_rules.can_lend(day, piece, planned.room, planned.span, now)
+    }
+  }
+
   if wanted == 0 { return [] }
   gear = day.building.gear.get(kind) else fail Obstacle.too_few_owned(kind, wanted, 0)
   if wanted > gear.count { fail Obstacle.too_few_owned(kind, wanted, gear.count) }
@@ -95,7 +112,10 @@ fn choose_pieces(
   // The pieces past the last one that's lent today are all alike, so only a few need looking at.
   var free = List<Piece>(), holds = List<Hold>()
   for number in 1..=min(gear.count, last_number_lent(day, kind) + wanted) {
-    invariant every piece in free { piece.kind == kind }
+    invariant every piece in free {
+      piece.kind == kind
+        and move_rules.is_free(day.building, day.bookings, piece, planned.room, planned.span)
+    }
 
     piece = Piece { kind, number }
     if day.hold_on(piece, gear, planned) is some(hold) {
@@ -116,6 +136,10 @@ fn choose_pieces(
     }
 
     free.retain(piece => not late.has(piece))
+  }
+
+  prove every piece in free {
+    search_rules.can_lend(day, piece, planned.room, planned.span, now)
   }
 
   // Reusing a piece in one room saves the staff a trip, and leaves the others free to move.

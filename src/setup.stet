@@ -164,6 +164,8 @@ fn bookings_of(day: Schedule, piece: Piece) -> List<Booking> {
 }
 
 fn last_begun_trip(day: Schedule, piece: Piece, now: Int) -> Trip? {
+  claim result == move_rules.last_begun(move_rules.trips(day.building, day.bookings, piece), now)
+
   trips_of(day, piece).last_where(trip => trip.has_begun(now))
 }
 
@@ -176,6 +178,10 @@ pub fn move_under_way(day: Schedule, piece: Piece, now: Int) -> Move? {
 // Whether the staff can have a piece in the planned room by the start, once they've finished its
 // begun moves. It doesn't ask whether another group needs the piece.
 pub fn can_arrive(day: Schedule, piece: Piece, planned: Booking, now: Int) -> Bool {
+  claim result == move_rules.is_within_reach(
+    day.building, day.bookings, piece, planned.room, planned.span, now,
+  )
+
   (start, move_minutes) = (Int(planned.span.start), moving_time(day, piece))
   last = last_begun_trip(day, piece, now) else return now + move_minutes <= start
   arrival = last.start + move_minutes
@@ -185,22 +191,54 @@ pub fn can_arrive(day: Schedule, piece: Piece, planned: Booking, now: Int) -> Bo
 
 // The moves that the planned booking has to be saved with, or else it could rewrite them.
 pub fn begun_moves(day: Schedule, planned: Booking, now: Int) -> List<Move> {
-  planned.gear.filter_map(piece => {
-    bookings = bookings_of(day, piece)
-    previous = try bookings.find_last_where(booked => booked.span.end <= planned.span.start)
-    trip =
-      try departure(piece, bookings[previous], bookings.get(previous + 1), moving_time(day, piece))
-    if trip.has_begun(now) { some(Move { piece, trip }) } else { none }
+  proved require every piece in planned.gear {
+    move_rules.is_free(day.building, day.bookings, piece, planned.room, planned.span)
+  }
+
+  claim every move in result { planned.gear.has(move.piece) }
+  claim every piece in planned.gear {
+    move_rules.records(
+      result,
+      piece,
+      move_rules.trip_to_keep(day.building, day.bookings, piece, planned.span, now),
+    )
+  }
+
+  planned.gear.filter_map(piece => Move {
+    piece,
+    trip: try begun_departure(day, piece, planned, now),
   })
+}
+
+fn begun_departure(day: Schedule, piece: Piece, planned: Booking, now: Int) -> Trip? {
+  proved require move_rules.is_free(day.building, day.bookings, piece, planned.room, planned.span)
+  claim result == move_rules.trip_to_keep(day.building, day.bookings, piece, planned.span, now)
+
+  proof move_rules.free_piece_has_a_gap(day.building, day.bookings, piece, planned)
+  bookings = bookings_of(day, piece)
+  previous = try bookings.find_last_where(booked => booked.span.end <= planned.span.start)
+  prove previous + 1 == move_rules.turn_of(bookings, planned.span)
+  trip =
+    try departure(piece, bookings[previous], bookings.get(previous + 1), moving_time(day, piece))
+  if trip.has_begun(now) { trip } else { none }
 }
 
 // Whether the booking is already over, and the staff would have had to take its gear away by now.
 pub fn is_overdue(day: Schedule, planned: Booking, now: Int) -> Bool {
-  Int(planned.span.end) < now and planned.gear.any(piece => {
-    bookings = bookings_of(day, piece)
-    next = bookings.first_where(booked => booked.span.start > planned.span.start)
-    departure(piece, planned, next, moving_time(day, piece)) is not none
-  })
+  claim result
+    == (Int(planned.span.end) < now and any piece in planned.gear {
+      not move_rules.stays_after(day.building, day.bookings, piece, planned)
+    })
+
+  Int(planned.span.end) < now and planned.gear.any(piece => leaves_after(day, piece, planned))
+}
+
+fn leaves_after(day: Schedule, piece: Piece, planned: Booking) -> Bool {
+  claim result == not move_rules.stays_after(day.building, day.bookings, piece, planned)
+
+  bookings = bookings_of(day, piece)
+  next = bookings.first_where(booked => booked.span.start > planned.span.start)
+  departure(piece, planned, next, moving_time(day, piece)) is not none
 }
 
 fn moving_time(day: Schedule, piece: Piece) -> Minutes {

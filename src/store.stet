@@ -4,9 +4,10 @@
 import io
 import json { Json }
 import time { Date }
-import ./booking { Booking }
+import ./booking { Booking, Piece }
 import ./building { Building, Name }
 import ./day { Day }
+import ./move_rules
 import ./rules
 import ./search { Request }
 import ./search_rules
@@ -78,7 +79,7 @@ fn read_bookings(folder: Path, date: Date) -> List<Booking> {
 pub fn book(folder: Path, date: Date, request: Request, room: Name, now: Int) -> Booking {
   claim before save_day(_, _, described, saved) { rules.all_hold(described, saved) }
 
-  // It saves all that the day had, and the new booking.
+  // It saves all that the day had, and a new booking that leaves the begun moves alone.
   claim before save_day(into, day_saved, described, saved) {
     into == folder
       and day_saved == date
@@ -87,6 +88,9 @@ pub fn book(folder: Path, date: Date, request: Request, room: Name, now: Int) ->
       and last read_bookings(folder, date) returned others
       and last search.plan returned added
       and saved == others + [added]
+      and every piece: Piece {
+        move_rules.keeps_begun_trips(described, others, added, piece, now)
+      }
   }
 
   claim if succeeds {

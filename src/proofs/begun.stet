@@ -64,7 +64,37 @@ pub proof fn free_piece_has_a_gap(
   turn_is_between(piece, minutes, turns, added)
 }
 
-pub proof fn begun_trips_stay(
+pub proof fn all_begun_trips_stay(
+  building: Building,
+  bookings: [Booking],
+  added: Booking,
+  now: Int,
+) {
+  require rules.all_hold(building, bookings)
+  require every move in added.begun_moves { added.gear.has(move.piece) }
+  require every piece in added.gear {
+    is_free(building, bookings, piece, added.room, added.span)
+      and is_within_reach(building, bookings, piece, added.room, added.span, now)
+      and records(
+        added.begun_moves,
+        piece,
+        trip_to_keep(building, bookings, piece, added.span, now),
+      )
+      and (now <= Int(added.span.end) or stays_after(building, bookings, piece, added))
+  }
+
+  claim every piece: Piece { keeps_begun_trips(building, bookings, added, piece, now) }
+  claim every move in added.begun_moves { not rules.is_late(building, added, move) } by {
+    begun_trips_stay(building, bookings, added, move.piece, now)
+  }
+
+  other_pieces_stay(building, bookings, added, now)
+  prove every piece in added.gear { keeps_begun_trips(building, bookings, added, piece, now) } by {
+    begun_trips_stay(building, bookings, added, piece, now)
+  }
+}
+
+proof fn begun_trips_stay(
   building: Building,
   bookings: [Booking],
   added: Booking,
@@ -103,7 +133,7 @@ pub proof fn begun_trips_stay(
   }
 }
 
-pub proof fn other_pieces_stay(building: Building, bookings: [Booking], added: Booking, now: Int) {
+proof fn other_pieces_stay(building: Building, bookings: [Booking], added: Booking, now: Int) {
   claim every piece: Piece {
     added.gear.has(piece) or keeps_begun_trips(building, bookings, added, piece, now)
   } by {
