@@ -52,11 +52,8 @@ fn under_way_sentence(move: Move, move_minutes: Minutes) -> Text {
 // the start of the schedule's day, so it's negative until that day comes.
 pub fn plan(day: Schedule, request: Request, room: Name, now: Int) -> Booking {
   claim if succeeds { rules.all_hold(day.building, day.bookings + [result]) }
-  claim if succeeds {
-    result.group == request.group and result.room == room and result.span == request.span
-  }
-
-  claim if succeeds { search_rules.has_gear_asked_for(request, result) }
+  claim if succeeds { search_rules.is_as_asked(request, room, result) }
+  claim if fails obstacle { search_rules.is_cause(day, request, room, now, obstacle) }
   claim if succeeds {
     every piece: Piece {
       move_rules.keeps_begun_trips(day.building, day.bookings, result, piece, now)
@@ -68,24 +65,42 @@ pub fn plan(day: Schedule, request: Request, room: Name, now: Int) -> Booking {
 
   // A room that can't be had is a better reason than any about its gear.
   if day.room_refusal(planned) is some(reason) { fail Obstacle.refused(reason) }
-  for kind, wanted in request.gear {
-    invariant every other: Name {
-      planned.gear.count(piece => piece.kind == other)
-        == if _rest.has(other) { 0 } else { request.gear.get(other) else 0 }
-    }
-
-    invariant every piece in planned.gear {
-      search_rules.can_lend(day, piece, room, request.span, now)
-    }
-
-    planned.gear += choose_pieces(day, planned, kind, wanted, now)
-  }
-
+  planned.gear = choose_gear(day, request, planned, now)
   planned.begun_moves = setup.begun_moves(day, planned, now)
   if setup.is_overdue(day, planned, now) { fail Obstacle.time_passed(room, request.span) }
   proof move_rules.all_begun_trips_stay(day.building, day.bookings, planned, now)
   if day.refusal(planned) is some(reason) { fail Obstacle.refused(reason) }
   planned
+}
+
+fn choose_gear(day: Schedule, request: Request, planned: Booking, now: Int) -> List<Piece> {
+  spec room = planned.room
+  spec span = planned.span
+  claim if succeeds {
+    search_rules.is_gear_asked_for(request, result)
+      and search_rules.can_lend_all(day, result, room, span, now)
+  }
+
+  claim if fails obstacle {
+    any kind, wanted in request.gear {
+      search_rules.is_shortage(day, kind, wanted, room, span, now, obstacle)
+    }
+  }
+
+  var chosen = List<Piece>()
+  for kind, wanted in request.gear {
+    invariant search_rules.can_lend_all(day, chosen, room, span, now)
+    invariant every other: Name {
+      chosen.count(piece => piece.kind == other)
+        == if _rest.has(other) { 0 } else { request.gear.get(other) else 0 }
+    }
+
+    more = choose_pieces(day, planned, kind, wanted, now)
+    proof search_rules.kinds_add_up(day, chosen, more, kind, room, span, now)
+    chosen += more
+  }
+
+  chosen
 }
 
 fn choose_pieces(
@@ -95,14 +110,15 @@ fn choose_pieces(
   wanted: Size,
   now: Int,
 ) -> List<Piece> {
+  spec room = planned.room
+  spec span = planned.span
   claim if succeeds {
     result.size == wanted and every piece in result { piece.kind == kind }
   }
 
-  claim if succeeds {
-    every piece in result {
-      search_rules.can_lend(day, piece, planned.room, planned.span, now)
-    }
+  claim if succeeds { search_rules.can_lend_all(day, result, room, span, now) }
+  claim if fails obstacle {
+    search_rules.is_shortage(day, kind, wanted, room, span, now, obstacle)
   }
 
   if wanted == 0 { return [] }
@@ -110,14 +126,55 @@ fn choose_pieces(
   if wanted > gear.count { fail Obstacle.too_few_owned(kind, wanted, gear.count) }
 
   // The pieces past the last one that's lent today are all alike, so only a few need looking at.
+  last = last_number_lent(day, kind)
+  enough = min(gear.count, last + wanted)
+  proof search_rules.few_pieces_are_enough(day, kind, last, wanted, gear.count, room, span, now)
+
+  (free, holds) = free_and_held(day, planned, kind, gear, enough)
+  if free.size < wanted { fail Obstacle.too_few_free(kind, wanted, free.size, holds) }
+
+  in_time = within_reach(day, planned, free, gear.move_minutes, now)
+  prove in_time.size
+    == search_rules.count_lendable(day, search_rules.pieces(kind, enough), room, span, now)
+  if in_time.size < wanted {
+    under_way = moves_under_way(day, free.filter(piece => not in_time.has(piece)), now)
+    fail Obstacle.too_late_to_move(kind, gear.move_minutes, under_way)
+  }
+
+  handiest(day, planned, in_time, wanted)
+}
+
+// Looks at the pieces numbered from 1 to `count`.
+fn free_and_held(
+  day: Schedule,
+  planned: Booking,
+  kind: Name,
+  gear: Gear,
+  count: Size,
+) -> (List<Piece>, List<Hold>) {
+  proved require day.building.gear.get(kind) == gear
+
+  spec room = planned.room
+  spec span = planned.span
+  claim result.0 == search_rules.free_among(day, search_rules.pieces(kind, count), room, span)
+  claim result.1.map(hold => hold.piece)
+    == search_rules.taken_among(day, search_rules.pieces(kind, count), room, span)
+  claim every hold in result.1 { search_rules.is_held(day, hold, room, span) }
+  claim every piece in result.0 {
+    piece.kind == kind and 1 <= piece.number <= count and result.0.count_of(piece) <= 1
+  }
+
   var free = List<Piece>(), holds = List<Hold>()
-  for number in 1..=min(gear.count, last_number_lent(day, kind) + wanted) {
+  for at in 0..count {
+    invariant free == search_rules.free_among(day, search_rules.pieces(kind, at), room, span)
+    invariant holds.map(hold => hold.piece)
+      == search_rules.taken_among(day, search_rules.pieces(kind, at), room, span)
+    invariant every hold in holds { search_rules.is_held(day, hold, room, span) }
     invariant every piece in free {
-      piece.kind == kind
-        and move_rules.is_free(day.building, day.bookings, piece, planned.room, planned.span)
+      piece.kind == kind and 1 <= piece.number <= at and free.count_of(piece) <= 1
     }
 
-    piece = Piece { kind, number }
+    piece = Piece { kind, number: at + 1 }
     if day.hold_on(piece, gear, planned) is some(hold) {
       holds.push(hold)
     } else {
@@ -125,29 +182,48 @@ fn choose_pieces(
     }
   }
 
-  if free.size < wanted { fail Obstacle.too_few_free(kind, wanted, free.size, holds) }
+  (free, holds)
+}
 
-  // With more notice, any piece has time to finish one move and make another.
-  if Int(planned.span.start) - 2 * gear.move_minutes < now {
-    late = free.filter(piece => not setup.can_arrive(day, piece, planned, now))
-    if free.size - late.size < wanted {
-      under_way = late.filter_map(piece => setup.move_under_way(day, piece, now))
-      fail Obstacle.too_late_to_move(kind, gear.move_minutes, under_way)
-    }
+fn within_reach(
+  day: Schedule,
+  planned: Booking,
+  free: [Piece],
+  move_minutes: Minutes,
+  now: Int,
+) -> List<Piece> {
+  proved require every piece in free { move_rules.moving_time(day.building, piece) == move_minutes }
+  claim result == search_rules.reachable_among(day, free, planned.room, planned.span, now)
 
-    free.retain(piece => not late.has(piece))
+  // With this much notice, any piece has time to finish one move and make another.
+  if now <= Int(planned.span.start) - 2 * move_minutes { return free }
+  free.filter(piece => setup.can_arrive(day, piece, planned, now))
+}
+
+fn moves_under_way(day: Schedule, late: [Piece], now: Int) -> List<Move> {
+  claim every move in result {
+    late.has(move.piece) and search_rules.is_under_way(day, move, now)
   }
 
-  prove every piece in free {
-    search_rules.can_lend(day, piece, planned.room, planned.span, now)
+  late.filter_map(piece => setup.move_under_way(day, piece, now))
+}
+
+// Reusing a piece in one room saves the staff a trip, and leaves the others free to move.
+fn handiest(day: Schedule, planned: Booking, take free: List<Piece>, wanted: Size) -> List<Piece> {
+  require wanted <= free.size
+  claim result.size == wanted
+  claim every piece in result {
+    (old free).has(piece) and result.count_of(piece) <= (old free).count_of(piece)
   }
 
-  // Reusing a piece in one room saves the staff a trip, and leaves the others free to move.
   free.sort_by(piece => minutes_from_use_in_room(day, piece, planned) else times.minutes_per_day)
   free[..wanted].sorted_by(piece => piece.number)
 }
 
 fn last_number_lent(day: Schedule, kind: Name) -> Int {
+  claim search_rules.none_lent_above(day, kind, result)
+  claim 0 <= result <= (day.building.gear.get(kind)?.count else 0)
+
   var last = 0
   for other in day.bookings {
     for piece in other.gear {

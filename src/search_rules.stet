@@ -1,19 +1,143 @@
 // What the search owes a group, stated for the prover. None of it calls the search's code.
-import ./booking { Booking, Piece }
+part proofs/choosing
+
+import ./booking { Booking, Move, Piece }
 import ./building { Name }
 import ./move_rules
+import ./refusal { Hold }
+import ./rules
 import ./schedule { Schedule }
-import ./search { Request }
+import ./search { Obstacle, Request }
 import ./times { Span }
 
+pub spec fn is_as_asked(request: Request, room: Name, offer: Booking) -> Bool {
+  offer.group == request.group
+    and offer.room == room
+    and offer.span == request.span
+    and is_gear_asked_for(request, offer.gear)
+}
+
 // It has as many pieces of each kind as were asked for, and none of any other kind.
-pub spec fn has_gear_asked_for(request: Request, offer: Booking) -> Bool {
+pub spec fn is_gear_asked_for(request: Request, gear: [Piece]) -> Bool {
   every kind: Name {
-    offer.gear.count(piece => piece.kind == kind) == (request.gear.get(kind) else 0)
+    gear.count(piece => piece.kind == kind) == (request.gear.get(kind) else 0)
   }
 }
 
-pub spec fn can_lend(day: Schedule, piece: Piece, room: Name, span: Span, now: Int) -> Bool {
+pub spec fn can_lend_all(day: Schedule, gear: [Piece], room: Name, span: Span, now: Int) -> Bool {
+  opaque
+  every piece in gear {
+    rules.is_owned(day.building, piece)
+      and gear.count_of(piece) <= 1
+      and can_lend(day, piece, room, span, now)
+  }
+}
+
+spec fn can_lend(day: Schedule, piece: Piece, room: Name, span: Span, now: Int) -> Bool {
   move_rules.is_free(day.building, day.bookings, piece, room, span)
     and move_rules.is_within_reach(day.building, day.bookings, piece, room, span, now)
+}
+
+// What the obstacle names really does keep the request from having this room, and its counts are
+// right.
+pub spec fn is_cause(
+  day: Schedule,
+  request: Request,
+  room: Name,
+  now: Int,
+  obstacle: Obstacle,
+) -> Bool {
+  opaque
+  span = request.span
+  match obstacle {
+    // The search never blames a piece that it chose itself, since another might have done.
+    :refused(:no_such_piece(_) | :piece_listed_twice(_) | :piece_taken(_) | :piece_late(_, _)) =>
+      false
+    :refused(reason) => any wanted: Booking {
+      wanted.group == request.group
+        and wanted.room == room
+        and wanted.span == span
+        and rules.is_cause(day.building, day.bookings, wanted, reason)
+    }
+    :time_passed(named, passed) => named == room
+      and passed == span
+      and (Int(span.start) + 15 < now or (Int(span.end) < now and not request.gear.is_empty()))
+    :too_few_owned(_, _, _)
+      | :too_few_free(_, _, _, _)
+      | :too_late_to_move(_, _, _) => any kind, wanted in request.gear {
+        is_shortage(day, kind, wanted, room, span, now, obstacle)
+      }
+  }
+}
+
+pub spec fn is_shortage(
+  day: Schedule,
+  kind: Name,
+  wanted: Size,
+  room: Name,
+  span: Span,
+  now: Int,
+  obstacle: Obstacle,
+) -> Bool {
+  opaque
+  owned = pieces(kind, day.building.gear.get(kind)?.count else 0)
+  match obstacle {
+    :too_few_owned(named, asked, count) =>
+      named == kind and asked == wanted and count == owned.size and count < wanted
+    :too_few_free(named, asked, count, holds) => named == kind
+      and asked == wanted
+      and count == free_among(day, owned, room, span).size
+      and count < wanted <= owned.size
+      and holds.map(hold => hold.piece) == taken_among(day, owned, room, span)
+      and every hold in holds { is_held(day, hold, room, span) }
+    :too_late_to_move(named, minutes, under_way) => named == kind
+      and day.building.gear.get(kind)?.move_minutes == minutes
+      and count_lendable(day, owned, room, span, now)
+        < wanted
+        <= free_among(day, owned, room, span).size
+      and every move in under_way { move.piece.kind == kind and is_under_way(day, move, now) }
+    :refused(_) | :time_passed(_, _) => false
+  }
+}
+
+// Those numbered from 1 to `count`.
+pub spec fn pieces(kind: Name, count: Size) -> [Piece] {
+  claim result.size == count
+  claim every at, piece in result { piece.kind == kind and piece.number == at + 1 }
+
+  if count == 0 { [] } else { pieces(kind, count - 1) + [Piece { kind, number: count }] }
+}
+
+pub spec fn free_among(day: Schedule, among: [Piece], room: Name, span: Span) -> [Piece] {
+  among.filter(piece => move_rules.is_free(day.building, day.bookings, piece, room, span))
+}
+
+pub spec fn taken_among(day: Schedule, among: [Piece], room: Name, span: Span) -> [Piece] {
+  among.filter(piece => not move_rules.is_free(day.building, day.bookings, piece, room, span))
+}
+
+pub spec fn count_lendable(day: Schedule, among: [Piece], room: Name, span: Span, now: Int) -> Int {
+  reachable_among(day, free_among(day, among, room, span), room, span, now).size
+}
+
+pub spec fn reachable_among(
+  day: Schedule,
+  among: [Piece],
+  room: Name,
+  span: Span,
+  now: Int,
+) -> [Piece] {
+  among.filter(
+    piece => move_rules.is_within_reach(day.building, day.bookings, piece, room, span, now)
+  )
+}
+
+pub spec fn is_held(day: Schedule, hold: Hold, room: Name, span: Span) -> Bool {
+  day.bookings.has(hold.holder)
+    and move_rules.holds(day.building, hold.holder, hold.piece, room, span)
+}
+
+pub spec fn is_under_way(day: Schedule, move: Move, now: Int) -> Bool {
+  move_rules.trips(day.building, day.bookings, move.piece).has(move.trip)
+    and move.trip.start < now < move.trip.start + move_rules.moving_time(day.building, move.piece)
 }

@@ -97,12 +97,7 @@ pub fn book(folder: Path, date: Date, request: Request, room: Name, now: Int) ->
     any save_day(_, _, _, saved) returned _ { saved.last() == result }
   }
 
-  claim if succeeds {
-    result.group == request.group
-      and result.room == room
-      and result.span == request.span
-      and search_rules.has_gear_asked_for(request, result)
-  }
+  claim if succeeds { search_rules.is_as_asked(request, room, result) }
 
   claim before read_bookings(_, _) { io.lock returned _ }
   claim never uses files except [files.read, io.lock, save_day]

@@ -1,0 +1,83 @@
+// Lemmas about choosing pieces, chiefly why the search needn't look at all that the building owns.
+part of search_rules
+
+pub spec fn none_lent_above(day: Schedule, kind: Name, number: Int) -> Bool {
+  every booked in day.bookings {
+    every piece in booked.gear {
+      if piece.kind == kind { piece.number <= number }
+    }
+  }
+}
+
+// The pieces that nobody has booked are all free, and either all or none of them can come in time.
+proof fn idle_pieces_are_alike(
+  day: Schedule,
+  kind: Name,
+  last: Size,
+  count: Size,
+  room: Name,
+  span: Span,
+  now: Int,
+) {
+  require none_lent_above(day, kind, last), last <= count
+  decreases count
+
+  spec minutes = day.building.gear.get(kind)?.move_minutes else 0
+  claim free_among(day, pieces(kind, count), room, span).size
+    == free_among(day, pieces(kind, last), room, span).size + count - last
+  claim count_lendable(day, pieces(kind, count), room, span, now)
+    == count_lendable(day, pieces(kind, last), room, span, now)
+      + if now + minutes <= Int(span.start) { count - last } else { 0 }
+
+  if count > last {
+    idle_pieces_are_alike(day, kind, last, count - 1, room, span, now)
+    piece = Piece { kind, number: count }
+    move_rules.idle_piece_stays(day.building, day.bookings, piece)
+    prove move_rules.is_free(day.building, day.bookings, piece, room, span)
+    prove can_lend(day, piece, room, span, now) == (now + minutes <= Int(span.start))
+  }
+}
+
+// A shortage among the lent pieces and `wanted` more is the same shortage among all of them.
+pub proof fn few_pieces_are_enough(
+  day: Schedule,
+  kind: Name,
+  last: Size,
+  wanted: Size,
+  count: Size,
+  room: Name,
+  span: Span,
+  now: Int,
+) {
+  require none_lent_above(day, kind, last), last <= count
+
+  spec few = pieces(kind, min(count, last + wanted))
+  claim if free_among(day, few, room, span).size < wanted { count < last + wanted }
+  claim if count_lendable(day, few, room, span, now) < wanted {
+    count_lendable(day, pieces(kind, count), room, span, now) < wanted
+  }
+
+  claim free_among(day, few, room, span).size
+    <= free_among(day, pieces(kind, count), room, span).size
+
+  idle_pieces_are_alike(day, kind, last, min(count, last + wanted), room, span, now)
+  idle_pieces_are_alike(day, kind, last, count, room, span, now)
+}
+
+pub proof fn kinds_add_up(
+  day: Schedule,
+  chosen: [Piece],
+  more: [Piece],
+  kind: Name,
+  room: Name,
+  span: Span,
+  now: Int,
+) {
+  require can_lend_all(day, chosen, room, span, now), can_lend_all(day, more, room, span, now)
+  require chosen.count(piece => piece.kind == kind) == 0, every piece in more { piece.kind == kind }
+  claim can_lend_all(day, chosen + more, room, span, now)
+
+  prove every piece in chosen { piece.kind != kind }
+  prove every piece in chosen { more.count_of(piece) == 0 }
+  prove every piece in more { chosen.count_of(piece) == 0 }
+}
