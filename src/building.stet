@@ -33,6 +33,14 @@ pub const sample_json: [u8] = embed "sample_building.json"
 
 // The smallest is first.
 pub fn Building.rooms_by_size(self) -> List<Name> {
+  claim every room: Name { result.has(room) == @rooms.has(room) }
+  claim every j in 0..result.size {
+    every i in 0..j {
+      result[i] != result[j]
+        and (@rooms.get(result[i])?.holds else 0) <= (@rooms.get(result[j])?.holds else 0)
+    }
+  }
+
   @rooms.entry_list().sorted_by(entry => entry.value.holds).map(entry => entry.key)
 }
 

@@ -257,10 +257,51 @@ pub data Findings { offers: List<Booking>, refused: List<Refused> }
 pub fn find_rooms(day: Schedule, request: Request, now: Int) -> Findings {
   claim every offer in result.offers { rules.all_hold(day.building, day.bookings + [offer]) }
 
+  // Each room is either offered at the preferred time or refused, and never both.
+  claim every room, _ in day.building.rooms {
+    result.offers.count(offer => offer.room == room and offer.span == request.span)
+        + result.refused.count(entry => entry.room == room)
+      == 1
+  }
+
+  claim every entry in result.refused {
+    search_rules.is_cause(day, request, entry.room, now, entry.obstacle)
+  }
+
+  claim every offer in result.offers { search_rules.is_nearest(day, request, now, offer) }
+  claim every room, _ in day.building.rooms {
+    result.offers.any(offer => offer.room == room)
+      or search_rules.is_ruled_out_all_day(day, request, room, now)
+  }
+
+  claim search_rules.are_in_order(day, request.span, result.offers)
+
   var offers = List<Booking>(), refused = List<Refused>()
-  for room in day.building.rooms_by_size() {
+  rooms = day.building.rooms_by_size()
+  for at, room in rooms {
+    invariant every offer in offers { rules.all_hold(day.building, day.bookings + [offer]) }
+    invariant every name: Name {
+      offers.count(offer => offer.room == name and offer.span == request.span)
+          + refused.count(entry => entry.room == name)
+        == Int(rooms[..at].has(name))
+    }
+
+    invariant every entry in refused {
+      search_rules.is_cause(day, request, entry.room, now, entry.obstacle)
+    }
+
+    invariant every offer in offers { search_rules.is_nearest(day, request, now, offer) }
+    invariant every offer in offers { rooms[..at].has(offer.room) }
+    invariant every name in rooms[..at] {
+      offers.any(offer => offer.room == name)
+        or search_rules.is_ruled_out_all_day(day, request, name, now)
+    }
+
+    invariant search_rules.are_by_size(day, offers)
+
     offer = some(plan(day, request, room, now)) catch obstacle {
       refused.push(Refused { room, obstacle })
+      prove search_rules.is_ruled_out(day, request, room, request.span, now)
       at_nearest_time(day, request, room, now)
     }
 
@@ -273,14 +314,48 @@ pub fn find_rooms(day: Schedule, request: Request, now: Int) -> Findings {
 
 // Of two times that are equally near, it takes the later.
 fn at_nearest_time(day: Schedule, request: Request, room: Name, now: Int) -> Booking? {
-  var moved = copy request
-  for distance in step_minutes..times.minutes_per_day by step_minutes {
-    for shift in [distance, -distance] {
-      moved.span = request.span.shifted(shift) else continue
-      if Int(moved.span.start) < now { continue }
-      return plan(day, moved, room, now) catch _ { continue }
+  proved require search_rules.is_ruled_out(day, request, room, request.span, now)
+  claim if result is some(offer) {
+    offer.room == room
+      and offer.span != request.span
+      and rules.all_hold(day.building, day.bookings + [offer])
+  }
+
+  claim if result is some(offer) {
+    search_rules.is_nearest(day, request, now, offer)
+  } else {
+    search_rules.is_ruled_out_all_day(day, request, room, now)
+  }
+
+  for steps in 1..times.minutes_per_day / step_minutes {
+    invariant every span: Span {
+      if search_rules.is_tried(request.span, span, now)
+          and search_rules.distance(request.span, span) < steps * step_minutes {
+        search_rules.is_ruled_out(day, request, room, span, now)
+      }
     }
+
+    distance = steps * step_minutes
+    if plan_shifted(day, request, room, distance, now) is some(later) { return later }
+    if plan_shifted(day, request, room, -distance, now) is some(earlier) { return earlier }
   }
 
   none
+}
+
+fn plan_shifted(day: Schedule, request: Request, room: Name, shift: Int, now: Int) -> Booking? {
+  claim if result is some(offer) {
+    request.span.shifted(shift) == offer.span
+      and now <= Int(offer.span.start)
+      and search_rules.is_as_asked(Request { ..request, span: offer.span }, room, offer)
+      and rules.all_hold(day.building, day.bookings + [offer])
+  }
+
+  claim if result is none and request.span.shifted(shift) is some(span) and now <= Int(span.start) {
+    search_rules.is_ruled_out(day, request, room, span, now)
+  }
+
+  span = try request.span.shifted(shift)
+  if Int(span.start) < now { return none }
+  plan(day, Request { ..request, span }, room, now) catch _ { return none }
 }

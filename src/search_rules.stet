@@ -2,7 +2,7 @@
 part proofs/choosing
 
 import ./booking { Booking, Move, Piece }
-import ./building { Name }
+import ./building { Building, Name }
 import ./move_rules
 import ./refusal { Hold }
 import ./rules
@@ -140,4 +140,70 @@ pub spec fn is_held(day: Schedule, hold: Hold, room: Name, span: Span) -> Bool {
 pub spec fn is_under_way(day: Schedule, move: Move, now: Int) -> Bool {
   move_rules.trips(day.building, day.bookings, move.piece).has(move.trip)
     and move.trip.start < now < move.trip.start + move_rules.moving_time(day.building, move.piece)
+}
+
+// The offer is what was asked for, at a time that's tried, and every nearer such time is ruled out.
+pub spec fn is_nearest(day: Schedule, request: Request, now: Int, offer: Booking) -> Bool {
+  opaque
+  is_as_asked(Request { ..request, span: offer.span }, offer.room, offer)
+    and is_tried(request.span, offer.span, now)
+    and every span: Span {
+      if is_tried(request.span, span, now) and is_nearer(request.span, span, offer.span) {
+        is_ruled_out(day, request, offer.room, span, now)
+      }
+    }
+}
+
+pub spec fn is_ruled_out_all_day(day: Schedule, request: Request, room: Name, now: Int) -> Bool {
+  opaque
+  every span: Span {
+    if is_tried(request.span, span, now) { is_ruled_out(day, request, room, span, now) }
+  }
+}
+
+pub spec fn is_ruled_out(
+  day: Schedule,
+  request: Request,
+  room: Name,
+  span: Span,
+  now: Int,
+) -> Bool {
+  opaque
+  any obstacle: Obstacle {
+    is_cause(day, Request { ..request, span }, room, now, obstacle)
+  }
+}
+
+// The preferred time, or one that's as long, a multiple of 15 minutes away, and hasn't passed.
+pub spec fn is_tried(preferred: Span, span: Span, now: Int) -> Bool {
+  shift = Int(span.start) - Int(preferred.start)
+  Int(span.end) - Int(preferred.end) == shift
+    and shift % 15 == 0
+    and (shift == 0 or now <= Int(span.start))
+}
+
+// The later one wins a tie.
+spec fn is_nearer(preferred: Span, a: Span, b: Span) -> Bool {
+  distance(preferred, a) < distance(preferred, b)
+    or (distance(preferred, a) == distance(preferred, b) and a.start > b.start)
+}
+
+pub spec fn distance(preferred: Span, span: Span) -> Int {
+  max(Int(span.start) - Int(preferred.start), Int(preferred.start) - Int(span.start))
+}
+
+// The nearest is first, and of those that are equally near, the one in the smallest room.
+pub spec fn are_in_order(day: Schedule, preferred: Span, offers: [Booking]) -> Bool {
+  every j in 0..offers.size {
+    every i in 0..j {
+      (first, second) = (distance(preferred, offers[i].span), distance(preferred, offers[j].span))
+      first < second
+        or (first == second
+          and size_of(day.building, offers[i].room) <= size_of(day.building, offers[j].room))
+    }
+  }
+}
+
+pub spec fn size_of(building: Building, room: Name) -> Int {
+  building.rooms.get(room)?.holds else 0
 }

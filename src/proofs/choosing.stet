@@ -81,3 +81,11 @@ pub proof fn kinds_add_up(
   prove every piece in chosen { more.count_of(piece) == 0 }
   prove every piece in more { chosen.count_of(piece) == 0 }
 }
+
+pub spec fn are_by_size(day: Schedule, offers: [Booking]) -> Bool {
+  every j in 0..offers.size {
+    every i in 0..j {
+      size_of(day.building, offers[i].room) <= size_of(day.building, offers[j].room)
+    }
+  }
+}
