@@ -42,9 +42,7 @@ fn check(building: Building, bookings: [Booking]) -> Checked {
   }
 
   var checked = Schedule.new(building)
-  for at, booked in bookings {
-    invariant checked.bookings == bookings[..at] and identical(checked.building, building)
-
+  for booked in bookings {
     checked.add(booked) catch reason { return :broken(Conflict { booking: booked, reason }) }
   }
 

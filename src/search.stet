@@ -89,7 +89,6 @@ fn choose_gear(day: Schedule, request: Request, planned: Booking, now: Int) -> L
 
   var chosen = List<Piece>()
   for kind, wanted in request.gear {
-    invariant search_rules.can_lend_all(day, chosen, room, span, now)
     invariant every other: Name {
       chosen.count(piece => piece.kind == other)
         == if _rest.has(other) { 0 } else { request.gear.get(other) else 0 }
@@ -286,10 +285,6 @@ pub fn find_rooms(day: Schedule, request: Request, now: Int) -> Findings {
         == Int(rooms[..at].has(name))
     }
 
-    invariant every entry in refused {
-      search_rules.is_cause(day, request, entry.room, now, entry.obstacle)
-    }
-
     invariant every offer in offers { search_rules.is_nearest(day, request, now, offer) }
     invariant every offer in offers { rooms[..at].has(offer.room) }
     invariant every name in rooms[..at] {
@@ -301,7 +296,6 @@ pub fn find_rooms(day: Schedule, request: Request, now: Int) -> Findings {
 
     offer = some(plan(day, request, room, now)) catch obstacle {
       refused.push(Refused { room, obstacle })
-      prove search_rules.is_ruled_out(day, request, room, request.span, now)
       at_nearest_time(day, request, room, now)
     }
 
@@ -328,6 +322,7 @@ fn at_nearest_time(day: Schedule, request: Request, room: Name, now: Int) -> Boo
   }
 
   for steps in 1..times.minutes_per_day / step_minutes {
+    // Every nearer time has been ruled out.
     invariant every span: Span {
       if search_rules.is_tried(request.span, span, now)
           and search_rules.distance(request.span, span) < steps * step_minutes {

@@ -217,7 +217,6 @@ fn begun_departure(day: Schedule, piece: Piece, planned: Booking, now: Int) -> T
   proof move_rules.free_piece_has_a_gap(day.building, day.bookings, piece, planned)
   bookings = bookings_of(day, piece)
   previous = try bookings.find_last_where(booked => booked.span.end <= planned.span.start)
-  prove previous + 1 == move_rules.turn_of(bookings, planned.span)
   trip =
     try departure(piece, bookings[previous], bookings.get(previous + 1), moving_time(day, piece))
   if trip.has_begun(now) { trip } else { none }

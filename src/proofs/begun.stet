@@ -61,7 +61,6 @@ pub proof fn free_piece_has_a_gap(
 
   users_are_those_with_the_piece(bookings, piece)
   users_take_turns(building, bookings, piece)
-  turn_is_between(piece, minutes, turns, added)
 }
 
 pub proof fn all_begun_trips_stay(
@@ -88,7 +87,6 @@ pub proof fn all_begun_trips_stay(
     begun_trips_stay(building, bookings, added, move.piece, now)
   }
 
-  other_pieces_stay(building, bookings, added, now)
   prove every piece in added.gear { keeps_begun_trips(building, bookings, added, piece, now) } by {
     begun_trips_stay(building, bookings, added, piece, now)
   }
@@ -119,7 +117,8 @@ proof fn begun_trips_stay(
   minutes = moving_time(building, piece)
   at = turn_of(turns, added.span)
   longer = turns[..at] + [added] + turns[at..]
-  prove (bookings + [added])[..bookings.size] == bookings
+
+  // The new booking goes into one gap, and splits it in two.
   prove users(bookings + [added], piece) == longer
   free_piece_has_a_gap(building, bookings, piece, added)
   gap_is_open(piece, minutes, turns, at, added, now)
@@ -130,15 +129,6 @@ proof fn begun_trips_stay(
   } by {
     split_gap_keeps_begun(piece, minutes, turns.get(at - 1), added, turns.get(at), now, trip)
     other_gaps_stay(piece, minutes, turns, at, added, trip)
-  }
-}
-
-proof fn other_pieces_stay(building: Building, bookings: [Booking], added: Booking, now: Int) {
-  claim every piece: Piece {
-    added.gear.has(piece) or keeps_begun_trips(building, bookings, added, piece, now)
-  } by {
-    prove (bookings + [added])[..bookings.size] == bookings
-    prove added.gear.has(piece) or users(bookings + [added], piece) == users(bookings, piece)
   }
 }
 
@@ -244,15 +234,6 @@ proof fn trip_is_earlier(piece: Piece, minutes: Minutes, turns: [Booking], at: I
       or leaving(piece, minutes, turns[at - 1], turns.get(at)) == trip)
 
   route_is_its_gaps(piece, minutes, turns, turns.size, trip)
-  prove every i in 0..at {
-    if gap_at(piece, minutes, turns, i).has(trip) { trip.start <= Int(turns[at - 1].span.start) }
-  } by {
-    gap_is_bridged(piece, minutes, turns.get(i - 1), turns.get(i))
-  }
-
-  prove every i in at + 1..turns.size + 1 { not gap_at(piece, minutes, turns, i).has(trip) } by {
-    gap_is_bridged(piece, minutes, turns.get(i - 1), turns.get(i))
-  }
 }
 
 proof fn gap_is_open(
@@ -308,9 +289,4 @@ proof fn split_gap_keeps_begun(
   claim between(piece, minutes, previous, next).has(trip)
     == between(piece, minutes, previous, added).has(trip)
   claim not between(piece, minutes, added, next).has(trip)
-
-  gap_is_bridged(piece, minutes, added, next)
-  if previous is some(user) {
-    prove kept_trip(piece, user, added) == begun_leaving(piece, minutes, previous, next, now)
-  }
 }

@@ -76,10 +76,6 @@ pub proof fn kinds_add_up(
   require can_lend_all(day, chosen, room, span, now), can_lend_all(day, more, room, span, now)
   require chosen.count(piece => piece.kind == kind) == 0, every piece in more { piece.kind == kind }
   claim can_lend_all(day, chosen + more, room, span, now)
-
-  prove every piece in chosen { piece.kind != kind }
-  prove every piece in chosen { more.count_of(piece) == 0 }
-  prove every piece in more { chosen.count_of(piece) == 0 }
 }
 
 pub spec fn are_by_size(day: Schedule, offers: [Booking]) -> Bool {

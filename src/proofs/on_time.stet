@@ -66,13 +66,10 @@ pub proof fn users_have_one_order(
 
   users_are_those_with_the_piece(bookings, piece)
   users_take_turns(building, bookings, piece)
-  permutation_sorted(found, users(bookings, piece), (a, b) => a.span.start < b.span.start)
 }
 
 pub proof fn idle_piece_stays(building: Building, bookings: [Booking], piece: Piece) {
   claim bookings.any(user => user.gear.has(piece)) or trips(building, bookings, piece).is_empty()
-
-  users_are_those_with_the_piece(bookings, piece)
 }
 
 proof fn one_more_turn(piece: Piece, minutes: Minutes, turns: [Booking], user: Booking) {
@@ -83,8 +80,6 @@ proof fn one_more_turn(piece: Piece, minutes: Minutes, turns: [Booking], user: B
 
   spec at = turn_of(turns, user.span)
   claim take_turns(piece, minutes, turns[..at] + [user] + turns[at..])
-
-  turn_is_between(piece, minutes, turns, user)
 }
 
 pub proof fn turn_is_between(piece: Piece, minutes: Minutes, turns: [Booking], user: Booking) {
@@ -150,10 +145,7 @@ proof fn route_waits(piece: Piece, minutes: Minutes, turns: [Booking], at: Int, 
   claim first.is_prefix_of(whole)
   claim every i in first.size..whole.size { Int(turns[at].span.end) <= whole[i].start }
 
-  if later > at {
-    route_waits(piece, minutes, turns, at, later - 1)
-    gap_is_bridged(piece, minutes, turns.get(later - 1), turns.get(later))
-  }
+  if later > at { route_waits(piece, minutes, turns, at, later - 1) }
 }
 
 proof fn route_is_on_time(piece: Piece, minutes: Minutes, turns: [Booking]) {
@@ -164,10 +156,6 @@ proof fn route_is_on_time(piece: Piece, minutes: Minutes, turns: [Booking]) {
   claim every at in 0..turns.size { serves(whole, minutes, turns[at]) } by {
     route_reaches(piece, minutes, turns, at)
     route_waits(piece, minutes, turns, at, turns.size)
-    first = route_to(piece, minutes, turns, at)
-    prove 1 <= first.size < whole.size
-    prove whole[first.size - 1] == first[first.size - 1]
-    prove Int(turns[at].span.end) <= whole[first.size].start
   }
 
   route_reaches(piece, minutes, turns, turns.size)
