@@ -3,6 +3,7 @@ import time { Date }
 import ./booking { Booking }
 import ./building { Building }
 import ./refusal { Refusal }
+import ./rules
 import ./schedule { Schedule }
 import ./setup
 import ./times
@@ -25,7 +26,9 @@ pub type Day {
   pub readonly bookings: List<Booking>,  // in order of their start
   pub readonly checked: Checked,
 }
-  claim if @checked is :valid(scheduled) { is_permutation(scheduled.bookings, @bookings) }
+  claim if @checked is :valid(scheduled) {
+    is_permutation(scheduled.bookings, @bookings) and identical(scheduled.building, @building)
+  }
 
 pub fn Day.new(date: Date, building: Building, bookings: [Booking]) -> Day {
   Day {
@@ -37,12 +40,17 @@ pub fn Day.new(date: Date, building: Building, bookings: [Booking]) -> Day {
 }
 
 fn check(building: Building, bookings: [Booking]) -> Checked {
+  // A conflict takes the place of the setup list, so a day that keeps the rules mustn't have one.
+  claim (result is :valid(_)) == rules.all_hold(building, bookings)
   claim if result is :valid(scheduled) {
     scheduled.bookings == bookings and identical(scheduled.building, building)
   }
 
   var checked = Schedule.new(building)
-  for booked in bookings {
+  for at, booked in bookings {
+    invariant checked.bookings == bookings[..at] and identical(checked.building, building)
+
+    proof rules.first_few_keep_the_rules(building, bookings, at + 1)
     checked.add(booked) catch reason { return :broken(Conflict { booking: booked, reason }) }
   }
 

@@ -139,3 +139,14 @@ pub proof fn canceling_keeps_the_rules(building: Building, bookings: [Booking], 
   require all_hold(building, bookings), 0 <= at < bookings.size
   claim all_hold(building, bookings.without(at))
 }
+
+pub proof fn first_few_keep_the_rules(building: Building, bookings: [Booking], count: Int) {
+  require 0 <= count <= bookings.size
+  decreases bookings.size - count
+  claim if all_hold(building, bookings) { all_hold(building, bookings[..count]) }
+
+  if count < bookings.size and all_hold(building, bookings) {
+    first_few_keep_the_rules(building, bookings, count + 1)
+    canceling_keeps_the_rules(building, bookings[..count + 1], count)
+  }
+}

@@ -61,11 +61,22 @@ pub spec fn is_cause(
     }
     :time_passed(named, passed) => named == room
       and passed == span
-      and (Int(span.start) + 15 < now or (Int(span.end) < now and not request.gear.is_empty()))
+      and (Int(span.start) + 15 < now or needs_a_past_move(day, request, room, now))
     :too_few_owned(_, _, _)
       | :too_few_free(_, _, _, _)
       | :too_late_to_move(_, _, _) => any kind, wanted in request.gear {
         is_shortage(day, kind, wanted, room, span, now, obstacle)
+      }
+  }
+}
+
+// The booking would already be over, and a piece of its gear would have had to leave at its end.
+spec fn needs_a_past_move(day: Schedule, request: Request, room: Name, now: Int) -> Bool {
+  Int(request.span.end) < now and any wanted: Booking {
+    is_as_asked(request, room, wanted)
+      and can_lend_all(day, wanted.gear, room, wanted.span, now)
+      and any piece in wanted.gear {
+        not move_rules.stays_after(day.building, day.bookings, piece, wanted)
       }
   }
 }

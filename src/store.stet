@@ -58,12 +58,12 @@ fn read_building(folder: Path) -> Building {
 }
 
 fn read_bookings(folder: Path, date: Date) -> List<Booking> {
-  // A file that's there but can't be read is never taken for an empty day.
+  // It returns all that was parsed, and only a missing file is taken for an empty day.
+  claim before io.read(path, _) { path == bookings_path(folder, date) }
   claim if succeeds {
-    every io.read(_, _) failed problem { problem.reason is :missing }
+    (any json.decode_saved<SavedDay>(_) returned parsed { result == parsed.bookings })
+      or (result.is_empty() and any io.read(_, _) failed problem { problem.reason is :missing })
   }
-
-  claim if succeeds { json.decode_saved<SavedDay> never failed }
 
   contents = io.read(bookings_path(folder, date)) catch io.Error { reason: :missing, .. } {
     return []
@@ -140,7 +140,10 @@ fn save_day(folder: Path, date: Date, building: Building, bookings: [Booking]) {
   }
 
   claim before save_setup_list(into, listed) {
-    into == folder and listed.date == date and is_permutation(listed.bookings, bookings)
+    into == folder
+      and listed.date == date
+      and identical(listed.building, building)
+      and is_permutation(listed.bookings, bookings)
   }
 
   claim if succeeds { save_setup_list returned _ }
