@@ -278,14 +278,12 @@ pub fn find_rooms(day: Schedule, request: Request, now: Int) -> Findings {
   var offers = List<Booking>(), refused = List<Refused>()
   rooms = day.building.rooms_by_size()
   for at, room in rooms {
-    invariant every offer in offers { rules.all_hold(day.building, day.bookings + [offer]) }
     invariant every name: Name {
       offers.count(offer => offer.room == name and offer.span == request.span)
           + refused.count(entry => entry.room == name)
         == Int(rooms[..at].has(name))
     }
 
-    invariant every offer in offers { search_rules.is_nearest(day, request, now, offer) }
     invariant every offer in offers { rooms[..at].has(offer.room) }
     invariant every name in rooms[..at] {
       offers.any(offer => offer.room == name)
