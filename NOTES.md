@@ -21,16 +21,17 @@
 - A sound that's exactly at a group's limit is allowed. Levels on the screen are rounded up to a whole decibel.
 - One group can follow another in a room with no gap, and gear that stays in the room needs no moving time.
 - A booking keeps its room and its numbered pieces. They aren't swapped around to fit in a later request.
-- A booking can start up to 15 minutes ago, for a group that has walked in.
+- A booking can start up to 15 minutes ago, for a group that has walked in. One that's already over is refused if its gear would have had to leave at its end.
 - A move has begun once the clock is past its listed minute. A booking is made in the minute that Enter confirms it, by that desk's clock.
 - A piece finishes a begun move, which takes its moving time, before it starts another. It's lent only if it can then be in the room by the start, or is there already. If too few can, the room is refused for that time.
 - A begun move keeps its "by" time on the list, even if a new booking uses the piece in that room sooner.
 - A refused room shows only its first reason. The room is checked first, then the gear, and then the noise.
-- Other times are tried on the same day, in steps of 15 minutes, and the later one wins a tie. Among offers that are equally near, the smallest room is first.
+- Of two equally near offers in rooms of one size, the room that's first in building.json is first.
 - Gear starts and ends the day in the store. It goes back there between two bookings only if the gap is more than twice its moving time, or it had set off before the second was booked.
 - The building has to be closed each night for at least twice the longest moving time.
 - Times are those on the wall clock. A change of the clocks during opening hours isn't allowed for.
-- If an edit to the files makes a saved booking break a rule, that day names it and takes no new bookings until it's resolved. Canceling still works.
+- If an edit to the files makes a saved booking break a rule, that day names it and takes no new bookings until it's resolved. Canceling still works. That includes a longer moving time that makes a begun move late, even for a booking that's over.
+- While a day has such a booking, its setup list only says to ask the front desk.
 - A file that can't be read is reported and never overwritten. The program doesn't start if that's building.json or today's bookings.
 - The day on the screen is read again every 5 seconds, and its setup list is rewritten if it's out of date.
 - A canceled booking's moves leave the setup list, so the desk has to tell the staff about any of its gear that's already out.

@@ -38,21 +38,42 @@ Neighbors that play at the same time add up by their power, so two at 42 dB are 
 
 ## What's proved
 
-Every offer and new booking goes through one check. It's proved to accept a booking exactly when all of these would still hold for that day:
+**The check.** Every offer and new booking goes through one check, and so does a saved day each time that it's read. It's proved to accept a booking exactly when all of these would still hold for that day:
 
 - Every group, old or new, is within its noise limit in every minute of its booking.
 - No room has two groups at once.
 - No piece of gear has two groups at once, and a piece that changes rooms has its moving time in between.
 - Each group's room exists, is open and holds it, and each of its pieces exists.
+- A move that had begun when a group booked leaves time for the piece to reach them.
 
-Making a booking only ever saves a day on which those hold, and taking a booking out can't break them. When the check refuses, the room, piece or group that it names really is too small, closed, missing, listed twice, taken or over its limit.
+Making a booking only ever saves a day on which those hold, and taking a booking out can't break them.
+
+**Offers and refusals.**
+
+- An offer or a booking is for the group and the length that were asked for, with exactly the kinds and counts of gear.
+- Every room is either offered at the preferred time or refused, and never both.
+- A refusal has a real cause. The room, piece or group that it names is too small, closed, missing, listed twice, taken, late or over its limit, or the time has passed, or too few pieces of that kind are owned, are free or can arrive.
+- A refused room is offered at the nearest time that works, if there's one still to come that day in steps of 15 minutes. The later wins a tie.
+- The nearest offers come first, and of those, the smallest room.
+
+**The setup list,** as far as its moves and jobs, before they're put into words.
+
+- It has a job for every booking, and is in order of time.
+- Staff can make each piece's moves one after another, from the store and back to it. If each starts at its listed minute and takes the moving time, every group has its pieces from its start to its end.
+- A new booking leaves the moves before the current minute as they were, and adds none. For a booking that's already over when it's made, that rests on a check at run time, which refuses it otherwise.
+
+Canceling can change a move that has begun. The list is then proved to work from the start of the day, but not from where the staff have left the gear, so the desk has to tell them. The same goes for an edit to a moving time.
+
+**Saving.** Booking saves every booking that it read for that day, and the new one. Canceling saves all but the one. Either succeeds only once the bookings and then their setup list are saved, and nothing else saves a day. A file that can't be read is never taken for an empty day.
 
 ## What's only tested
 
 - Turning decibels into power, which the noise proof relies on. It's compared with floating point for every level and limit.
-- The search: choosing pieces, allowing for short notice, and finding and ordering other times. The rooms that it offers at the preferred time are compared with a minute-by-minute model.
+- Which of the pieces that can come are chosen.
 - The wording of refusals, with the levels and the list of noisy neighbors.
-- The setup list, which tests follow piece by piece through generated days, with bookings made and canceled as the day goes by. They check that gear is on time, that a new booking leaves the moves that have begun alone, and that gear is refused only if too few pieces can come.
+- The text of the setup list. Tests follow it piece by piece through generated days and buildings, with bookings made and canceled as the day goes by.
+- That a saved file reads back the same, that the lock keeps desks apart, and that a list that's out of date is repaired. Tests book and cancel at several desks at once, with crashes and a failing disk, on a sample of the possible faults.
 - That one day's moves of gear end before the next day's begin. This is checked whenever building.json is read.
-- Reading and saving the files, with several desks at once, crashes and a failing disk.
-- The form and the screens.
+- The form and the screens, and that they pass on the right request, date and minute.
+
+The offers, their times and their order are also compared with a minute-by-minute model, in generated buildings.
