@@ -56,7 +56,7 @@ Making a booking only ever saves a day on which those hold, and taking a booking
 - A refused room is offered at the nearest time that works, if there's one still to come that day in steps of 15 minutes. The later wins a tie.
 - The nearest offers come first, and of those, the smallest room.
 
-**The setup list,** as far as its moves and jobs, before they're put into words.
+**The setup list** of a day that passes the check, as far as its moves and jobs, before they're put into words.
 
 - It has a job for every booking, and is in order of time.
 - Staff can make each piece's moves one after another, from the store and back to it. If each starts at its listed minute and takes the moving time, every group has its pieces from its start to its end.
