@@ -159,6 +159,16 @@ test "a setup list that can't be saved is reported, and is saved later" {
   expect io.read_text("desk/setup/2027-01-08.txt").contains("Elm Quartet")
 }
 
+test "trouble with the setup list doesn't make a booking that failed look saved" {
+  book_at_another_desk(band, "Live Room", "18-19")
+  var desk = Desk.new()
+  io.remove("desk/setup/2027-01-08.txt")
+  Fs.free_bytes = 0
+  expect desk.press("nAl\r\r").contains("Not confirmed.")
+  screen = desk.wait(5s)
+  expect screen.contains("Not confirmed.") and not screen.contains("are saved")
+}
+
 test "s shows the setup list" {
   var desk = Desk.new()
   expect desk.press(quartet_form + "\r\rs")
