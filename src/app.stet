@@ -40,6 +40,10 @@ pub fn App.open(take folder: Path, today: Date) -> App {
 
 // Picks up what other desks have saved, and edits to the building.
 pub fn App.refresh(edit self) {
+  // A timer calls this, so it leaves alone what the receptionist is doing and what they were told.
+  claim identical(@screen, old @screen) and @date == old @date
+  claim @notice == old @notice
+
   @loaded = Loaded.ready(store.read_day(@folder, @date)) catch e { :unreadable("{e}") }
   :ready(current) = @loaded else return
   store.repair_setup_list(@folder, current) catch e { @notice = :problem("{e}") }
