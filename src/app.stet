@@ -23,7 +23,8 @@ pub data App {
   loaded: Loaded,
   screen: Screen = :bookings,
   selected_booking: Size = 0,
-  notice: Notice? = none,
+  notice: Notice? = none,  // the answer to what the receptionist last did
+  list_problem: Text? = none,
 }
 
 pub fn App.open(take folder: Path, today: Date) -> App {
@@ -45,8 +46,11 @@ pub fn App.refresh(edit self) {
   claim @notice == old @notice
 
   @loaded = Loaded.ready(store.read_day(@folder, @date)) catch e { :unreadable("{e}") }
+  @list_problem = none
   :ready(current) = @loaded else return
-  store.repair_setup_list(@folder, current) catch e { @notice = :problem("{e}") }
+  store.repair_setup_list(@folder, current) catch e {
+    @list_problem = "The setup list for {@date} may be out of date: {e}"
+  }
 }
 
 pub fn App.go_to(edit self, date: Date) {

@@ -149,7 +149,9 @@ fn save_day(folder: Path, date: Date, building: Building, bookings: [Booking]) {
   claim if succeeds { save_setup_list returned _ }
 
   io.save(bookings_path(folder, date), bookings_text(bookings))
-  save_setup_list(folder, Day.new(date, building, bookings))
+  save_setup_list(folder, Day.new(date, building, bookings)) catch e {
+    fail Trouble.setup_not_saved(e.unquoted())
+  }
 }
 
 fn bookings_text(bookings: [Booking]) -> Text {
@@ -179,9 +181,7 @@ fn save_setup_list(folder: Path, current: Day) {
   claim if succeeds { io.save returned _ }
   claim never uses files except [io.save]
 
-  io.save(setup_path(folder, current.date), current.setup_sheet()) catch e {
-    fail Trouble.setup_not_saved(e.unquoted())
-  }
+  io.save(setup_path(folder, current.date), current.setup_sheet())
 }
 
 fn bookings_path(folder: Path, date: Date) -> Path { "{folder}/bookings/{date}.json" }

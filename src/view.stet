@@ -22,6 +22,8 @@ pub fn show(edit app: App, now: LocalTime) {
     }
   }
 
+  if app.list_problem is some(problem) { ui.text(problem, style: problem_style) }
+
   match app.screen {
     :bookings => day_view.show(edit app, now)
     :canceling(canceled) => day_view.show_canceling(edit app, canceled)

@@ -167,6 +167,10 @@ test "trouble with the setup list doesn't make a booking that failed look saved"
   expect desk.press("nAl\r\r").contains("Not confirmed.")
   screen = desk.wait(5s)
   expect screen.contains("Not confirmed.") and not screen.contains("are saved")
+  expect screen.contains("The setup list for 2027-01-08 may be out of date")
+
+  Fs.free_bytes = 1_000_000
+  expect not desk.wait(5s).contains("out of date")
 }
 
 test "s shows the setup list" {
