@@ -149,6 +149,15 @@ test "a booking that can't be saved isn't confirmed, and can be tried again" {
   expect desk.press("\r").contains("Booked Elm Quartet")
 }
 
+test "a booking that reached the file before the disk failed isn't offered again" {
+  var desk = Desk.new()
+  Fs.syncs_before_failure = 1  // The new file is in place, but its folder can't be synced.
+  _ = desk.press("nAl\r\r")
+  Fs.syncs_before_failure = none
+  _ = desk.press("\r")
+  expect store.read_day("desk", friday).bookings.map(booked => booked.room) == ["Studio B"]
+}
+
 test "a setup list that can't be saved is reported, and is saved later" {
   var desk = Desk.new()
   io.make_folders("desk/setup/2027-01-08.txt")
