@@ -158,6 +158,43 @@ test "a booking that reached the file before the disk failed isn't offered again
   expect store.read_day("desk", friday).bookings.map(booked => booked.room) == ["Studio B"]
 }
 
+const most_disk_calls = 80
+
+// Presses the key while the disk fails at each call in turn, either once or until it's answered.
+fn Desk.press_as_disk_fails(edit self, key: Str) -> Text {
+  good_calls = each(0..=most_disk_calls)
+  Fs.failing_calls = List.filled(each(1, most_disk_calls), 0)
+  Fs.failing_calls[0] = good_calls
+  screen = @press(key)
+  if good_calls == most_disk_calls { expect @app.notice is some(:done(_)) }
+  Fs.failing_calls = []
+  screen
+}
+
+test "wherever the disk fails, the desk is told the truth about a booking" {
+  var desk = Desk.new((200, 24))
+  _ = desk.press("nAl\r")
+  screen = desk.press_as_disk_fails("\r")
+  if store.read_day("desk", friday).bookings.is_empty() {
+    expect screen.contains("Not confirmed.") or screen.contains("may be booked")
+  } else {
+    expect ["Booked Al", "are saved", "may be booked"].any(words => screen.contains(words))
+    expect desk.app.screen is :bookings
+  }
+}
+
+test "wherever the disk fails, the desk is told the truth about a cancellation" {
+  book_at_another_desk(band, "Studio A", "13-15")
+  var desk = Desk.new((200, 24))
+  _ = desk.press("x")
+  screen = desk.press_as_disk_fails("y")
+  if store.read_day("desk", friday).bookings.is_empty() {
+    expect ["Canceled", "are saved", "may not be saved"].any(words => screen.contains(words))
+  } else {
+    expect desk.app.notice is some(:problem(_)) and not screen.contains("are saved")
+  }
+}
+
 test "a setup list that can't be saved is reported, and is saved later" {
   var desk = Desk.new()
   io.make_folders("desk/setup/2027-01-08.txt")
