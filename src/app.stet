@@ -105,16 +105,33 @@ pub fn App.book(edit self, now: LocalTime) {
   request = Request { ..offered.request, span: offer.span }
   booked = store.book(@folder, @date, request, offer.room, times.minutes_into(@date, now)) catch e {
     if e is store.Trouble(:setup_not_saved(_)) { return @finish(:problem("{e}")) }
-    @back_to_form()
-    @send_form(now)
-    @notice = :problem("Not confirmed. {e}")
-    return
+    store.Trouble(:maybe_saved(reason)) = e else return @offer_again(now, "{e}")
+    if @is_surely_unbooked(offer) { return @offer_again(now, reason) }
+    return @finish(
+      :problem("{offer.label()} may be booked. If it's listed, cancel it, and book it again. {e}")
+    )
   }
 
   @finish(:done("Booked {booked.label()}. The setup list is saved."))
   if @loaded is :ready(current) and current.bookings.find(booked) is some(at) {
     @selected_booking = at
   }
+}
+
+fn App.offer_again(edit self, now: LocalTime, reason: Str) {
+  @back_to_form()
+  @send_form(now)
+  @notice = :problem("Not confirmed. {reason}")
+}
+
+// The gear isn't compared, since it's chosen again when an offer is booked.
+fn App.is_surely_unbooked(self, offer: Booking) -> Bool {
+  saved = store.read_day(@folder, @date) catch _ { return false }
+  not saved.bookings.any(
+    booked => booked.group == offer.group
+      and booked.room == offer.room
+      and booked.span == offer.span
+  )
 }
 
 // The screen holds the booking and not its row, since another desk may change the list meanwhile.

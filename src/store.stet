@@ -20,6 +20,7 @@ SavedDay is Json { is_saved = true }
 
 pub type Trouble =
   | bad_file(name: Text, reason: Text)
+  | maybe_saved(reason: Text)  // A save can fail after it has replaced the file.
   | setup_not_saved(reason: Text)
   | already_canceled
 
@@ -27,6 +28,7 @@ pub Trouble is Shown {
   fn text(self) -> Text {
     match self {
       :bad_file(name, reason) => "{name} has a mistake: {reason}"
+      :maybe_saved(reason) => "The change may not be saved: {reason}"
       :setup_not_saved(reason) => "The bookings are saved, but the setup list isn't: {reason}"
       :already_canceled => "That booking has already been canceled."
     }
@@ -148,7 +150,10 @@ fn save_day(folder: Path, date: Date, building: Building, bookings: [Booking]) {
 
   claim if succeeds { save_setup_list returned _ }
 
-  io.save(bookings_path(folder, date), bookings_text(bookings))
+  io.save(bookings_path(folder, date), bookings_text(bookings)) catch e {
+    fail Trouble.maybe_saved(e.unquoted())
+  }
+
   save_setup_list(folder, Day.new(date, building, bookings)) catch e {
     fail Trouble.setup_not_saved(e.unquoted())
   }
