@@ -42,3 +42,11 @@ test "it doesn't start if the building has a mistake" {
   Fs.write_file("desk/building.json", `{"hours": "9 to 5"}`)
   expect main() == 1 and Log.lines.any(line => line.contains("building.json has a mistake"))
 }
+
+test "it doesn't start if a folder with bookings has lost its building" {
+  run_as_written()
+  Fs.write_file("desk/bookings/2027-01-09.json", `{"bookings": []}`)
+  Stdin.after(1s, "q")
+  expect main() == 1 and Log.lines.any(line => line.contains("building.json"))
+  expect not Fs.files.has("desk/building.json")
+}
