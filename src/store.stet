@@ -37,13 +37,19 @@ pub Trouble is Shown {
 
 // Makes the folder if it's new, and returns whether it has just been given the sample building.
 pub fn prepare(folder: Path) -> Bool {
-  io.make_folders("{folder}/bookings")
+  // The only file that it writes is the sample, and only where nothing has ever been booked.
+  claim before io.save_new(path, _) {
+    path == building_path(folder) and any io.list_names(listed) returned names {
+      listed == bookings_folder(folder) and names.is_empty()
+    }
+  }
+
+  claim never uses files except [files.read, io.make_folders, io.save_new]
+
+  io.make_folders(bookings_folder(folder))
   io.make_folders("{folder}/setup")
-  if io.exists("{folder}/building.json") { return false }
-  io.save_new(
-    "{folder}/building.json",
-    building.sample_json,
-  ) catch io.Error { reason: :exists, .. } {
+  if io.exists(building_path(folder)) { return false }
+  io.save_new(building_path(folder), building.sample_json) catch io.Error { reason: :exists, .. } {
     return false
   }
 
@@ -55,7 +61,17 @@ pub fn read_day(folder: Path, date: Date) -> Day {
 }
 
 fn read_building(folder: Path) -> Building {
-  contents = io.read("{folder}/building.json")
+  // Nothing ever stands in for the owner's description.
+  claim before io.read(path, _) { path == building_path(folder) }
+  claim before Building.parse(parsed) {
+    any io.read(_, _) returned found { parsed == found }
+  }
+
+  claim if succeeds {
+    any Building.parse(_) returned described { identical(result, described) }
+  }
+
+  contents = io.read(building_path(folder))
   Building.parse(contents) catch e { fail Trouble.bad_file("building.json", "{e}") }
 }
 
@@ -188,6 +204,10 @@ fn save_setup_list(folder: Path, current: Day) {
 
   io.save(setup_path(folder, current.date), current.setup_sheet())
 }
+
+fn building_path(folder: Path) -> Path { "{folder}/building.json" }
+
+fn bookings_folder(folder: Path) -> Path { "{folder}/bookings" }
 
 fn bookings_path(folder: Path, date: Date) -> Path { "{folder}/bookings/{date}.json" }
 
