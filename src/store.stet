@@ -49,6 +49,7 @@ pub fn prepare(folder: Path) -> Bool {
   io.make_folders(bookings_folder(folder))
   io.make_folders("{folder}/setup")
   if io.exists(building_path(folder)) { return false }
+  if not io.list_names(bookings_folder(folder)).is_empty() { return false }
   io.save_new(building_path(folder), building.sample_json) catch io.Error { reason: :exists, .. } {
     return false
   }
