@@ -219,6 +219,19 @@ test "trouble with the setup list doesn't make a booking that failed look saved"
   expect not desk.wait(5s).contains("out of date")
 }
 
+fn set_kit_moving_time(minutes: Int) {
+  Fs.write_file("desk/building.json", building.sample_json.replace(": 30 }", ": {minutes} }"))
+}
+
+test "an edit to a moving time reaches the list of a day that isn't on the screen" {
+  book_at_another_desk(band, "Studio A", "18-19", [("Drum kit", 1)])
+  var desk = Desk.new()
+  _ = desk.press(right)
+  set_kit_moving_time(60)
+  _ = desk.wait(5s)
+  expect io.read_text("desk/setup/2027-01-08.txt").contains("17:00  Move Drum kit #1")
+}
+
 test "s shows the setup list" {
   var desk = Desk.new()
   expect desk.press(quartet_form + "\r\rs")
