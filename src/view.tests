@@ -232,6 +232,39 @@ test "an edit to a moving time reaches the list of a day that isn't on the scree
   expect io.read_text("desk/setup/2027-01-08.txt").contains("17:00  Move Drum kit #1")
 }
 
+type Upset = edit_building | crash_before_list | next_day | today | overnight
+
+test "whatever happens, every list from today on is right, or the desk is warned" (
+  steps: [(Upset, u8, Bool); 6],
+) {
+  _ = store.prepare("desk")
+  dates = friday.through(time.Date { ..friday, day: 11 })
+  kit = Request { group: band, span: span_of("18-19"), gear: Map.of_pairs([("Drum kit", 1)]) }
+  for date in dates { _ = store.book("desk", date, kit, "Studio A", 0) }
+
+  var desk = Desk.new()
+  for (upset, number, is_disk_full) in steps {
+    Fs.free_bytes = if is_disk_full { 0 } else { 1_000_000 }
+    match upset {
+      :edit_building => set_kit_moving_time(number)
+      :crash_before_list => {
+        Fs.write_file("desk/setup/{dates[number % dates.size]}.txt", "Nothing is booked.")
+        desk = Desk { ..desk, app: App.open("desk", desk.now.date) }
+      }
+      :next_day => _ = desk.press(right)
+      :today => _ = desk.press("t")
+      :overnight => _ = desk.wait(24h)
+    }
+
+    is_warned = desk.wait(5s).contains("may be out of date")
+    expect is_disk_full or not is_warned
+    for date in dates.filter(listed => listed >= desk.now.date) {
+      saved = io.read_text("desk/setup/{date}.txt")
+      expect is_warned or saved == store.read_day("desk", date).setup_sheet()
+    }
+  }
+}
+
 test "s shows the setup list" {
   var desk = Desk.new()
   expect desk.press(quartet_form + "\r\rs")
