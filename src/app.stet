@@ -7,6 +7,7 @@ import ./form { Form }
 import ./search { Findings, Request }
 import ./store
 import ./times
+import ./upkeep { Upkeep }
 
 pub type Loaded = ready(Day) | unreadable(Text)
 
@@ -24,7 +25,7 @@ pub data App {
   screen: Screen = :bookings,
   selected_booking: Size = 0,
   notice: Notice? = none,  // the answer to what the receptionist last did
-  list_problem: Text? = none,
+  lists: Upkeep = Upkeep.new(),
 }
 
 pub fn App.open(take folder: Path, today: Date) -> App {
@@ -35,27 +36,28 @@ pub fn App.open(take folder: Path, today: Date) -> App {
     app.notice = :done("This is a sample building. Describe yours in building.json.")
   }
 
-  app.refresh()
+  app.refresh(today)
   app
 }
 
 // Picks up what other desks have saved, and edits to the building.
-pub fn App.refresh(edit self) {
+pub fn App.refresh(edit self, today: Date) {
   // A timer calls this, so it leaves alone what the receptionist is doing and what they were told.
   claim identical(@screen, old @screen) and @date == old @date
   claim @notice == old @notice
 
+  @lists.catch_up(@folder, today)
+  @load_day()
+}
+
+fn App.load_day(edit self) {
   @loaded = Loaded.ready(store.read_day(@folder, @date)) catch e { :unreadable("{e}") }
-  @list_problem = none
-  :ready(current) = @loaded else return
-  store.repair_setup_list(@folder, current) catch e {
-    @list_problem = "The setup list for {@date} may be out of date: {e}"
-  }
+  if @loaded is :ready(current) { @lists.repair(@folder, current) }
 }
 
 pub fn App.go_to(edit self, date: Date) {
   (@date, @selected_booking, @notice) = (date, 0, none)
-  @refresh()
+  @load_day()
 }
 
 pub fn App.move_days(edit self, days: Int) { @go_to(@date.plus_days(days) else return) }
@@ -147,6 +149,6 @@ pub fn App.cancel(edit self) {
 }
 
 fn App.finish(edit self, take notice: Notice) {
-  @refresh()
+  @load_day()
   (@screen, @notice) = (:bookings, notice)
 }

@@ -57,11 +57,17 @@ pub fn prepare(folder: Path) -> Bool {
   true
 }
 
+// The dates that have a file of bookings, in order.
+pub fn saved_dates(folder: Path) -> List<Date> {
+  io.list_names(bookings_folder(folder))
+    .filter_map(name => Date.read(try name.strip_suffix(".json")))
+}
+
 pub fn read_day(folder: Path, date: Date) -> Day {
   Day.new(date, read_building(folder), read_bookings(folder, date))
 }
 
-fn read_building(folder: Path) -> Building {
+pub fn read_building(folder: Path) -> Building {
   // Nothing ever stands in for the owner's description.
   claim before io.read(path, _) { path == building_path(folder) }
   claim before Building.parse(parsed) {

@@ -12,7 +12,7 @@ const problem_style = Style { color: :red, bold: true }
 
 // This runs again after every key or timer, so the state only changes inside a handler.
 pub fn show(edit app: App, now: LocalTime) {
-  if ui.every("refresh", 5s) { app.refresh() }
+  if ui.every("refresh", 5s) { app.refresh(now.date) }
 
   title_bar(app, now)
   match app.loaded {
@@ -22,7 +22,7 @@ pub fn show(edit app: App, now: LocalTime) {
     }
   }
 
-  if app.list_problem is some(problem) { ui.text(problem, style: problem_style) }
+  if app.lists.warning is some(warning) { ui.text(warning, style: problem_style) }
 
   match app.screen {
     :bookings => day_view.show(edit app, now)

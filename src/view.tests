@@ -232,6 +232,21 @@ test "an edit to a moving time reaches the list of a day that isn't on the scree
   expect io.read_text("desk/setup/2027-01-08.txt").contains("17:00  Move Drum kit #1")
 }
 
+test "a damaged day is reported, and doesn't hold up the lists after it or change a past one" {
+  _ = store.prepare("desk")
+  kit = Request { group: band, span: span_of("18-19"), gear: Map.of_pairs([("Drum kit", 1)]) }
+  for day in [7, 10] {
+    _ = store.book("desk", time.Date { ..friday, day }, kit, "Studio A", 0)
+  }
+
+  io.save("desk/bookings/2027-01-09.json", "[")
+  set_kit_moving_time(60)
+  var desk = Desk.new()
+  expect desk.wait(5s).contains("The setup list for 2027-01-09 may be out of date")
+  expect io.read_text("desk/setup/2027-01-07.txt").contains("17:30  Move")
+  expect io.read_text("desk/setup/2027-01-10.txt").contains("17:00  Move")
+}
+
 type Upset = edit_building | crash_before_list | next_day | today | overnight
 
 test "whatever happens, every list from today on is right, or the desk is warned" (
