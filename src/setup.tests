@@ -1,3 +1,4 @@
+import ./building { Building }
 import ./fixtures { Caller, band, drummer, keyboard, schedule_of, trio }
 import ./search
 
@@ -23,6 +24,14 @@ test "gear is fetched, left in place, carried on or put away" {
     20:00 Have Studio C ready for Dana (1 person, until 21:00) with Keyboard #1
     21:00 Move Keyboard #1 from Studio C to the store
     """
+}
+
+test "a move that has to start before midnight says so" {
+  var day = Schedule.new(Building.parse(building.sample_json.replace("09:00-23:00", "00:00-23:00")))
+  day.add(fixtures.booked(band, "Studio A", "00:10-01:00", [keyboard]))
+  first = jobs(day)[0]
+  expect "{clock_text(first.minute)} {first.text}"
+    == "23:55 The night before: Move Keyboard #1 from the store to Studio A by 00:10"
 }
 
 // Follows one piece through the day, as the staff would carry it.
