@@ -14,9 +14,17 @@ with Fs, Disk, FileInfo, FileControl = FakeDisk.new()
 
 data Kind { name: Name, count: Int, move_minutes: Int }
 
-// A building, and how its day goes. The last three are the most minutes that pass between two
-// visitors, that a group books ahead, and that it stays.
-data Site { rooms: List<Name>, kinds: List<Kind>, pause: Int, notice: Int, length: Int }
+// A building, and how its day goes.
+data Site {
+  rooms: List<Name>,
+  kinds: List<Kind>,
+  hours: Text = "09:00-23:00",
+  first_visit: Int = 12 * 60,
+  // The most minutes that pass between two visitors, that a group books ahead, and that it stays.
+  pause: Int,
+  notice: Int,
+  length: Int,
+}
 
 // Moves and bookings take a few minutes, so that they often meet at the very minute.
 const small_site = Site {
@@ -50,7 +58,7 @@ fn Site.building_json(self) -> Text {
       kind => "\"{kind.name}\": \{\"count\": {kind.count}, \"move_minutes\": {kind.move_minutes}}"
     )
     .join(", ")
-  `{"hours": "09:00-23:00", "wall_losses": {}, "rooms": {` + rooms + `}, "gear": {` + gear + "}}"
+  `{"hours": "` + @hours + `", "wall_losses": {}, "rooms": {` + rooms + `}, "gear": {` + gear + "}}"
 }
 
 fn Kind.pieces(self) -> List<Piece> {
@@ -61,10 +69,13 @@ fn Kind.pieces(self) -> List<Piece> {
 data Line { text: Text, minute: Int, pieces: Text, from: Text, to: Text }
 
 fn Line.parse(text: Str) -> Line? {
-  (clock, some(rest)) = text.cut_text("  Move ") else return none
+  (when, some(rest)) = text.cut_text(" Move ") else return none
+  (clock, night) = when.cut(' ')
+  minute = Int(try Time.read(clock))
+    - if night?.trim() == "The night before:" { 24 * 60 } else { 0 }
   (pieces, some(places)) = rest.cut_text(" from ") else return none
   (from, some(target)) = places.cut_text(" to ") else return none
-  Line { text, minute: Int(try Time.read(clock)), pieces, from, to: target.cut_text(" by ").0 }
+  Line { text, minute, pieces, from, to: target.cut_text(" by ").0 }
 }
 
 fn Line.carries(self, piece: Piece) -> Bool { "{@pieces},".contains("{piece.label()},") }
@@ -80,7 +91,7 @@ fn begun(moves: [Line], now: Int) -> List<Line> { moves.filter(line => line.minu
 
 // Makes these moves of a piece, and returns where it ends up and when it gets there.
 fn follow(moves: [Line], kind: Kind, piece: Piece) -> (Text, Int) {
-  var place = "the store", arrival = 0
+  var place = "the store", arrival = Int.min_value()
   for line in moves.filter(each_line => each_line.carries(piece)) {
     expect line.from == place and line.minute >= arrival
     (place, arrival) = (line.to, line.minute + kind.move_minutes)
@@ -175,7 +186,7 @@ fn other_moves(moves: [Line], kind: Kind, piece: Piece, canceled: Booking) -> Li
 
 fn Site.draw_request(self, edit rng: random.Rng, now: Int) -> Request {
   walked_in = min(@notice / 4, 15)
-  start = now - walked_in + rng.below(walked_in + @notice + 1)
+  start = (now - walked_in + rng.below(walked_in + @notice + 1)).clamp(0, 24 * 60 - 1)
   var gear = Map<Name, Size>()
   for kind in @kinds {
     if rng.below(3) > 0 {
@@ -187,16 +198,17 @@ fn Site.draw_request(self, edit rng: random.Rng, now: Int) -> Request {
     }
   }
 
-  span = Span.between(start, start + 1 + rng.below(@length)) else panic("that's within the day")
+  end = min(start + 1 + rng.below(@length), 24 * 60)
+  span = Span.between(start, end) else panic("that's within the day")
   Request { group: band, span, gear }
 }
 
 fn Site.check_day(self, edit rng: random.Rng) {
   _ = store.prepare("desk")
   io.save("desk/building.json", @building_json())
-  var now = 12 * 60
+  var now = @first_visit
   for _ in 0..60 {
-    now += rng.below(@pause + 1)
+    now = min(now + rng.below(@pause + 1), 24 * 60)
     bookings = store.read_day("desk", friday).bookings
     if rng.below(10) == 0 and rng.choice(bookings.last_items(4)) is some(canceled) {
       check_canceling(@kinds, canceled)
@@ -218,5 +230,13 @@ test "whenever a booking is made, begun moves stay, and it gets gear exactly if 
 test "the same holds in drawn buildings, with other rooms, counts and moving times" (seed: u64) {
   var rng = random.new(seed)
   site = Site.draw(edit rng)
+  site.check_day(edit rng)
+}
+
+test "the same holds in buildings that open or close at midnight" (seed: u64, opens_then: Bool) {
+  var rng = random.new(seed)
+  var site = Site.draw(edit rng)
+  site.hours = if opens_then { "00:00-23:00" } else { "01:00-24:00" }
+  site.first_visit = (if opens_then { 0 } else { 24 * 60 }) - site.notice
   site.check_day(edit rng)
 }
