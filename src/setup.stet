@@ -247,7 +247,8 @@ fn moving_time(day: Schedule, piece: Piece) -> Minutes {
 
 fn move_text(trip: Trip, pieces: [Piece]) -> Text {
   deadline = if trip.to is :store { "" } else { " by {clock_text(trip.due)}" }
-  "Move {booking.labels(pieces)} from {trip.from.label()} to {trip.to.label()}{deadline}"
+  night = if trip.start < 0 { "The night before: " } else { "" }
+  "{night}Move {booking.labels(pieces)} from {trip.from.label()} to {trip.to.label()}{deadline}"
 }
 
 fn ready_text(booked: Booking) -> Text {
