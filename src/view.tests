@@ -104,6 +104,19 @@ test "the form offers rooms, explains the rest, and books the one that's chosen"
   ]
 }
 
+fn describe_rooms(names: [Text]) {
+  rooms = names.map(name => "\"{name}\": \{\"holds\": 4}").join(", ")
+  described = `{"hours": "09:00-23:00", "wall_losses": {}, "gear": {}, "rooms": {` + rooms + "}}"
+  Fs.write_file("desk/building.json", described)
+}
+
+test "rooms whose names differ only at the end can be told apart" {
+  describe_rooms(["Rehearsal Studio North", "Rehearsal Studio South"])
+  var desk = Desk.new()
+  screen = desk.press(each("", "nAl\r"))
+  expect screen.contains("North") and screen.contains("South")
+}
+
 test "a reason that several rooms share is given once" {
   book_at_another_desk(drummer, "Drum Booth", "13-15", [("Keyboard", 1)])
   var desk = Desk.new()
