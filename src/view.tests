@@ -30,7 +30,11 @@ fn Desk.new(size: (Int, Int) = (80, 24)) -> Desk {
 // Types the keys, and returns what the screen then shows.
 fn Desk.press(edit self, keys: Str) -> Text {
   @session.send_keys(keys, uses_alt: false)
-  @session.render((edit provider) => with ui.View = edit provider { show(edit @app, @now) }).text()
+  @frame().text()
+}
+
+fn Desk.frame(edit self) -> tui.Frame {
+  @session.render((edit provider) => with ui.View = edit provider { show(edit @app, @now) })
 }
 
 fn Desk.wait(edit self, delay: Duration) -> Text {
@@ -115,6 +119,29 @@ test "rooms whose names differ only at the end can be told apart" {
   var desk = Desk.new()
   screen = desk.press(each("", "nAl\r"))
   expect screen.contains("North") and screen.contains("South")
+}
+
+type Columns = Int where 40 <= it <= 160
+type Words = Int where 0 <= it <= 8
+
+test "the selected offer shows its whole room and time, on a screen of any width" (
+  lengths: [Words; 3],
+  columns: Columns,
+) {
+  names: List<Text> = List.filled_by(3, at => "{"Wing ".repeat(lengths[at])}Hall{at}")
+  describe_rooms(names)
+  var desk = Desk.new((columns, 24))
+  for name in names {
+    expect name.size >= columns / 2 or desk.press("").contains(name)
+  }
+
+  _ = desk.press("nAl\r")
+  for name in names {
+    selected = ui.highlighted_text(desk.frame())
+    expect selected.contains("12:00-14:00")
+    expect name.words().all(word => selected.count(word) == name.count(word))
+    _ = desk.press(down)
+  }
 }
 
 test "a reason that several rooms share is given once" {
