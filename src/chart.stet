@@ -2,11 +2,12 @@
 import extra/term_ui as ui
 import extra/tui { Frame, Style }
 import ./booking { Booking }
+import ./building { Name }
 import ./day { Day }
 import ./sound { Decibels }
 import ./times { Span }
 
-const room_name_width = 14
+const least_name_width = 14
 
 // A list always keeps room for its scrollbar, so the ruler has to as well.
 const scrollbar_width = 1
@@ -21,12 +22,13 @@ table loudness_color(loudness: Decibels) -> tui.Color {
 }
 
 // If the rooms need more than `max_rows`, Page Up and Page Down scroll them.
-pub fn show(day: Day, max_rows: Size) {
+pub fn show(day: Day, columns: Size, max_rows: Size) {
   rooms = day.building.rooms.keys()
   hours = day.building.hours
+  name_width = max(min(widest(rooms) + 1, columns / 2), least_name_width)
   ui.panel("Rooms", height: :fixed(min(rooms.size + extra_rows, max_rows)), padding: (1, 0), () => {
     ui.row(() => {
-      ui.label("", width: :fixed(room_name_width))
+      ui.label("", width: :fixed(name_width))
       ui.canvas(height: :fixed(1), (edit frame) => draw_ruler(edit frame, hours))
       ui.label("", width: :fixed(scrollbar_width))
     })
@@ -34,7 +36,7 @@ pub fn show(day: Day, max_rows: Size) {
     ui.scroll_list("rooms", rooms.size, takes_focus: false, at => {
       room = rooms[at]
       ui.row(() => {
-        ui.label(room, width: :fixed(room_name_width))
+        ui.label(room, width: :fixed(name_width))
         ui.canvas(height: :fixed(1), (edit frame) => {
           frame.put(0, 0, "·".repeat(frame.columns), Style { dim: true })
           for booked in day.bookings {
@@ -45,6 +47,9 @@ pub fn show(day: Day, max_rows: Size) {
     })
   })
 }
+
+// The columns that the longest of these takes.
+pub fn widest(names: [Name]) -> Size { names.map(name => tui.display_width(name)).max() else 0 }
 
 fn column_at(minute: Int, hours: Span, columns: Int) -> Int {
   ((minute - Int(hours.start)) * columns).floor_div(hours.length())

@@ -67,9 +67,9 @@ fn shared_keys(edit app: App, now: LocalTime) {
 }
 
 fn chart_and_table(edit app: App) {
-  ui.with_size((_, rows) => {
+  ui.with_size((columns, rows) => {
     :ready(day) = app.loaded else return
-    chart.show(day, rows / 2)
+    chart.show(day, columns, rows / 2)
     ui.panel("Bookings", height: :fill, padding: (1, 0), () => {
       app.selected_booking = booking_table(day.bookings, app.selected_booking)
     })

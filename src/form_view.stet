@@ -29,7 +29,7 @@ table limit_hint(decibels: Int) -> Str {
 }
 
 pub fn show(edit app: App, now: zone.LocalTime) {
-  ui.with_size((_, rows) => {
+  ui.with_size((columns, rows) => {
     :form(filled) = app.screen else return
     ui.row(height: :fixed(panel_rows), () => {
       ui.panel("New booking", width: :weighted(5), padding: (1, 0), () => {
@@ -39,7 +39,9 @@ pub fn show(edit app: App, now: zone.LocalTime) {
       gear_panel(filled)
     })
 
-    if app.loaded is :ready(day) and rows > panel_rows { chart.show(day, rows - panel_rows) }
+    if app.loaded is :ready(day) and rows > panel_rows {
+      chart.show(day, columns, rows - panel_rows)
+    }
   })
 
   if ui.is_pressed(:enter, help: "find rooms") { app.send_form(now) }

@@ -4,27 +4,28 @@ import extra/term_ui as ui
 import extra/tui { Style }
 import ./app { App }
 import ./booking { Booking }
+import ./chart
 import ./day { Day }
 import ./noise
 import ./search { Refused, Request }
 
 pub fn show(edit app: App, now: LocalTime) {
-  ui.with_size((_, rows) => {
+  ui.with_size((columns, rows) => {
     :offers(offered) = edit app.screen else return
     :ready(day) = app.loaded else return
     offers = offered.findings.offers
     ui.row(padding: (1, 0), () => ui.text(summary(offered.request)))
-    ui.panel(
-      "Offers",
-      height: :fixed(min(max(offers.size, 1) + 2, rows / 2)),
-      padding: (1, 0),
-      () => {
-        if offers.is_empty() { return ui.text("No room suits them that day.") }
-        offered.selected = ui.list("offers", offers.size, offered.selected, at => {
-          offer_row(day, offered.request, offers[at])
-        })
-      },
-    )
+
+    // A long name wraps, since it's all that tells one room from another.
+    widest = chart.widest(offers.map(offer => offer.room))
+    name_width = min(widest, columns / 4)
+    height = if name_width < widest { rows / 2 } else { min(max(offers.size, 1) + 2, rows / 2) }
+    ui.panel("Offers", height: :fixed(height), padding: (1, 0), () => {
+      if offers.is_empty() { return ui.text("No room suits them that day.") }
+      offered.selected = ui.list("offers", offers.size, offered.selected, at => {
+        offer_row(day, offered.request, offers[at], name_width)
+      })
+    })
 
     refusals(offered.request, offered.findings.refused)
   })
@@ -39,16 +40,16 @@ fn summary(request: Request) -> Text {
   "{group.name}: {group.headcount()} at {group.loudness} dB, limit {group.noise_limit} dB{gear}"
 }
 
-fn offer_row(day: Day, request: Request, offer: Booking) {
+fn offer_row(day: Day, request: Request, offer: Booking, name_width: Size) {
   shift = Int(offer.span.start) - Int(request.span.start)
   heard = noise.peak_level(day.building, day.bookings, offer)
   ui.row(gap: 1, () => {
-    ui.label(offer.room, width: :fill)
+    ui.text(offer.room, width: :fixed(name_width))
     ui.label("{offer.span}", width: :fixed(12))
-    ui.label(shift_text(shift), style: Style { bold: shift == 0 }, width: :fixed(22))
+    ui.label(shift_text(shift), style: Style { bold: shift == 0 }, width: :fixed(20))
     ui.label(
       if heard is some(level) and level > 0 { "hears up to {level} dB" } else { "hears nobody" },
-      width: :fixed(20),
+      width: :fill,
     )
   })
 }
