@@ -14,6 +14,8 @@ const escape = "\x1b"
 const down = "\x1b[B"
 const left = "\x1b[D"
 const right = "\x1b[C"
+const page_up = "\x1b[5~"
+const page_down = "\x1b[6~"
 
 // Fills in the form for 13:00 to 14:00, with a keyboard.
 const quartet_form = "nElm Quartet\t4\t80\t35\t\t13\t60\t\t\t\t1"
@@ -142,6 +144,14 @@ test "the selected offer shows its whole room and time, on a screen of any width
     expect name.words().all(word => selected.count(word) == name.count(word))
     _ = desk.press(down)
   }
+}
+
+test "the chart scrolls on a day that has bookings" {
+  describe_rooms(List.filled_by(10, at => "Room {at}"))
+  book_at_another_desk(band, "Room 0", "13-15")
+  var desk = Desk.new()
+  expect desk.press(page_down).contains("Room 9")
+  expect desk.press(page_up).contains("Room 1")
 }
 
 test "a reason that several rooms share is given once" {
