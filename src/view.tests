@@ -154,6 +154,22 @@ test "the chart scrolls on a day that has bookings" {
   expect desk.press(page_up).contains("Room 1")
 }
 
+type Rooms = Int where 1 <= it <= 30
+type Rows = Int where 16 <= it <= 50
+
+test "paging either way shows every room, on each screen with a chart" (count: Rooms, rows: Rows) {
+  names: List<Text> = List.filled_by(count, at => "Room {at.zero_pad(2)}")
+  describe_rooms(names)
+  if each(false, true) { book_at_another_desk(band, "Room 00", "13-15") }
+  var desk = Desk.new((80, rows))
+  _ = desk.press(each("", "n"))
+  for key in [page_down, page_up] {
+    var seen = desk.press("")
+    for _ in names { seen += desk.press(key) }
+    expect names.all(name => seen.contains("{name.pad_end(14)}·"))
+  }
+}
+
 test "a reason that several rooms share is given once" {
   book_at_another_desk(drummer, "Drum Booth", "13-15", [("Keyboard", 1)])
   var desk = Desk.new()
