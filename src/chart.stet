@@ -33,6 +33,7 @@ pub fn show(day: Day, columns: Size, max_rows: Size) {
       ui.label("", width: :fixed(scrollbar_width))
     })
 
+    if rooms.size + extra_rows > max_rows { take_page_keys(max(max_rows - extra_rows, 1)) }
     ui.scroll_list("rooms", rooms.size, takes_focus: false, at => {
       room = rooms[at]
       ui.row(() => {
@@ -45,6 +46,19 @@ pub fn show(day: Day, columns: Size, max_rows: Size) {
         })
       })
     })
+  })
+}
+
+// A list that has the focus would otherwise take them.
+fn take_page_keys(page_rows: Size) {
+  ui.intercept_keys(event => {
+    match event {
+      :key(:page_down, :plain) => ui.scroll_by("rooms", page_rows)
+      :key(:page_up, :plain) => ui.scroll_by("rooms", -page_rows)
+      else => return false
+    }
+
+    true
   })
 }
 
