@@ -12,6 +12,9 @@ pub data Leak { source: Booking, level: Heard }
 pub data Noise { listener: Booking, time: Time, leaks: List<Leak> }
 
 pub fn Noise.at(building: Building, bookings: [Booking], listener: Booking, time: Time) -> Noise {
+  claim result.listener == listener and result.time == time
+  claim rules.names_the_neighbors(building, bookings, result)
+
   var leaks = bookings.filter_map(source => Leak {
     source,
     level: try level_from(building, source, listener, time),

@@ -132,6 +132,20 @@ pub spec fn is_cause(
 spec fn is_too_much(building: Building, bookings: [Booking], heard: Noise) -> Bool {
   heard.listener.span.start <= heard.time < heard.listener.span.end
     and noise_at(building, bookings, heard.listener, Int(heard.time)) > sound.allowance
+    and names_the_neighbors(building, bookings, heard)
+}
+
+// It names every group that the listener hears at that time, and no other.
+pub spec fn names_the_neighbors(building: Building, bookings: [Booking], heard: Noise) -> Bool {
+  opaque
+  minute = Int(heard.time)
+  (every leak in heard.leaks {
+    bookings.has(leak.source) and noise_from(building, leak.source, heard.listener, minute) > 0
+  })
+    and every source in bookings {
+      noise_from(building, source, heard.listener, minute) == 0
+        or any leak in heard.leaks { leak.source == source }
+    }
 }
 
 // So a cancellation needs no check.

@@ -53,6 +53,7 @@ fn under_way_sentence(move: Move, move_minutes: Minutes) -> Text {
 pub fn plan(day: Schedule, request: Request, room: Name, now: Int) -> Booking {
   claim if succeeds { rules.all_hold(day.building, day.bookings + [result]) }
   claim if succeeds { search_rules.is_as_asked(request, room, result) }
+  claim if succeeds { now <= Int(result.span.start) + 15 }
   claim if fails obstacle { search_rules.is_cause(day, request, room, now, obstacle) }
   claim if succeeds {
     every piece: Piece {
