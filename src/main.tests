@@ -2,6 +2,7 @@
 import sockets { FakeSignals }
 import system { FakeDisk, FakeEnv, FakeLog, FakeStdin, FakeStdout }
 import unix { FakeTerminal }
+import ./building
 
 with Env = FakeEnv { vars: Map(), arguments: ["desk"] },
   Fs, Disk, FileInfo, FileControl = FakeDisk.new(),
@@ -49,4 +50,30 @@ test "it doesn't start if a folder with bookings has lost its building" {
   Stdin.after(1s, "q")
   expect main() == 1 and Log.lines.any(line => line.contains("building.json"))
   expect not Fs.files.has("desk/building.json")
+}
+
+// `stet test --thorough` runs this again with each file damaged.
+test "it reads a building and a day that use every part of their formats, and books there" {
+  run_as_written()
+  saved = `
+    {"bookings": [{
+      "group": {"name": "The Amps", "people": 4, "loudness": 100, "noise_limit": 60},
+      "room": "Studio A", "span": "09:00-13:00", "gear": [{"kind": "Drum kit", "number": 1}]
+    }, {
+      "group": {"name": "Night Owls", "people": 4, "loudness": 90, "noise_limit": 60},
+      "room": "Studio C", "span": "14:00-15:00", "gear": [{"kind": "Drum kit", "number": 1}],
+      "begun_moves": [{
+        "piece": {"kind": "Drum kit", "number": 1},
+        "trip": {"from": {"room": "Studio A"}, "to": "store", "start": 780, "due": 810}
+      }]
+    }]}
+    `
+  Fs.write_file("desk/building.json", building.sample_json)
+  Fs.write_file("desk/bookings/2027-03-02.json", saved)
+  Stdin.after(1s, "nAl\t\t\t\t2027-03-02\t\t\t2\r\rs")
+  Stdin.after(2s, "\x03")
+  expect main() == 130
+  list = io.read_text("desk/setup/2027-03-02.txt")
+  expect list.contains("13:00  Move Drum kit #1 from Studio A to the store")
+  expect list.contains("15:00  Have Studio C ready for Al")
 }
