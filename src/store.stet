@@ -137,9 +137,11 @@ pub fn book(folder: Path, date: Date, request: Request, room: Name, now: Int) ->
 
 pub fn cancel(folder: Path, date: Date, canceled: Booking) {
   // It saves all that the day had, but for that one booking.
-  claim before save_day(into, day_saved, _, saved) {
+  claim before save_day(into, day_saved, described, saved) {
     into == folder
       and day_saved == date
+      and last read_building(folder) returned current
+      and identical(described, current)
       and last read_bookings(folder, date) returned had
       and any at in 0..had.size { had[at] == canceled and saved == had.without(at) }
   }
