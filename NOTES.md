@@ -5,7 +5,11 @@
 - **Is one figure enough for a wall?** Real walls stop less bass than treble. Here a group has one level and a wall has one loss, in whole decibels.
 - **Does anyone rehearse past midnight?** We assume not, so a booking lies within one day's opening hours.
 - **Are there always staff to move gear?** We assume so, and several moves may fall at the same time.
-- **Should canceling keep the moves that have begun?** We assume not, as the last rule here says. The list then goes on as if that booking had never been made, and later bookings trust it. So rule 7 holds only if the desk tells the staff where its gear now belongs.
+- **Should canceling keep the moves that have begun?** We assume not, as the last rule here says. The list then goes on as if that booking had never been made, and later bookings trust it. So rule 7 holds only if the desk tells the staff where its gear now belongs. For example, if a group that has the kit in Studio A is canceled, the list fetches the next group's kit from the store, where it isn't. The alternative is to save the begun moves and list one that brings the gear back.
+- **Should an edit to a moving time apply to today?** We assume so. Raising one from 30 to 60 minutes at 10:15 turns a move at 10:30 into one at 10:00, with no warning, and that breaks rule 7. The alternative is for each day to keep the moving times that it began with.
+- **Should the desk be told which later days an edit has broken?** We assume not. Such a day says so only on its own screen and its setup list.
+- **Will desks on different computers share the folder?** We assume not. On a network drive, the lock may not keep them apart, and a booking could then be lost. The alternative is a lock file, which would have to be tried on that drive.
+- **Is the building open when the clocks change?** We assume not, and go by the wall clock. If they jump from 01:00 to 02:00, a piece can be promised in one room until 01:00 and in another from 02:00, with no time to move it. The alternative is to count real minutes.
 
 ## Rules that must always hold
 1. A new booking never pushes an existing group past its noise limit, and the new group is within its own.
@@ -29,9 +33,11 @@
 - Of two equally near offers in rooms of one size, the room that's first in building.json is first.
 - Gear starts and ends the day in the store. It goes back there between two bookings only if the gap is more than twice its moving time, or it had set off before the second was booked.
 - The building has to be closed each night for at least twice the longest moving time.
-- Times are those on the wall clock. A change of the clocks during opening hours isn't allowed for.
+- A move that has to start before midnight is on its booking's list, marked "The night before". It isn't on the previous day's.
 - If an edit to the files makes a saved booking break a rule, that day names it and takes no new bookings until it's resolved. Canceling still works. That includes a longer moving time that makes a begun move late, even for a booking that's over.
 - While a day has such a booking, its setup list only says to ask the front desk.
-- A file that can't be read is reported and never overwritten. The program doesn't start if that's building.json or today's bookings.
-- The day on the screen is read again every 5 seconds, and its setup list is rewritten if it's out of date.
+- A file that can't be read is reported and never overwritten. The program doesn't start if that's building.json or today's bookings, or if a folder with bookings has no building.json.
+- "Not confirmed" means that nothing was booked. If the disk fails and a change may have been saved even so, the desk says that instead.
+- The day on the screen is read again every 5 seconds, and its setup list is rewritten if it's out of date. The lists from today on are checked when a desk starts and when building.json changes. One that can't be repaired is reported until it is, or its day has passed.
+- The offers show the names of rooms and gear in full. The chart, the form and the table of bookings shorten those that don't fit.
 - A canceled booking's moves leave the setup list, so the desk has to tell the staff about any of its gear that's already out.
