@@ -11,6 +11,7 @@ import ./store
 with Fs, Disk, FileInfo, FileControl = FakeDisk.new(), Log = FakeLog.new()
 
 const escape = "\x1b"
+const up = "\x1b[A"
 const down = "\x1b[B"
 const left = "\x1b[D"
 const right = "\x1b[C"
@@ -506,6 +507,82 @@ test "begun moves outlast a restart, another booking and its cancellation, at ev
   expect desk.press("xy").contains("Canceled Blue Trio")
   expect not second.wait(5s).contains("Blue Trio")
   expect desk.moves() == expected and second.moves() == expected
+}
+
+// Returns the screen with the answer.
+fn Desk.cancel(edit self, name: Str) -> Text {
+  :ready(day) = @app.loaded else panic("the day can't be read")
+  at = day.bookings.find_where(booked => booked.group.name == name) else panic("no {name}")
+  screen = @press(up.repeat(day.bookings.size) + down.repeat(at) + "xy")
+  expect screen.contains("Canceled {name}")
+  screen
+}
+
+// Second have Drum kit #1 after The Amps, from 13:30 to 14:30.
+fn desk_after_second(room: Str, clock: Str) -> Desk {
+  var morning = desk_after_the_amps("09:00")
+  _ = morning.ask("Second", "13:30", 1)
+  morning.accept(room)
+  Desk.at(clock)
+}
+
+const second_put_away = "14:30  Move Drum kit #1 from Studio C to the store"
+
+test "a canceled group's gear goes back before it's fetched again, at every desk" {
+  var desk = desk_after_second("Studio C", "11:20"), other = Desk.at("11:20")
+  _ = desk.cancel("The Amps")
+  expected: List<Text> = [
+    amps_fetch,
+    "11:20  Move Drum kit #1 from Studio A to the store",
+    "13:00  Move Drum kit #1 from the store to Studio C by 13:30",
+    second_put_away,
+  ]
+
+  _ = other.wait(5s)
+  var restarted = Desk.at("15:00")
+  expect desk.moves() == expected and other.moves() == expected and restarted.moves() == expected
+  expect not desk.press("s").contains("The Amps")
+}
+
+test "a canceled group's gear goes straight on if it's needed soon" {
+  var desk = desk_after_second("Studio C", "12:30")
+  _ = desk.cancel("The Amps")
+  expect desk.moves()
+    == [amps_fetch, "12:30  Move Drum kit #1 from Studio A to Studio C by 13:30", second_put_away]
+}
+
+test "canceling the only booking leaves the moves that have begun, and brings the gear back" {
+  (clock, expected) = each<(Str, List<Text>)>(
+    ("10:30", []),
+    ("10:40", [amps_fetch, "11:00  Move Drum kit #1 from Studio A to the store"]),
+    ("14:00", [amps_fetch, amps_put_away]),
+  )
+
+  var desk = desk_after_the_amps(clock)
+  _ = desk.cancel("The Amps")
+  expect desk.moves() == expected
+}
+
+test "later offers, bookings and cancellations go by where a canceled group's gear is" {
+  var desk = desk_after_the_amps("10:40")
+  _ = desk.cancel("The Amps")
+  _ = desk.wait(10m)
+  offers = desk.ask("Night Owls", "11:00", 1).words().list().join(" ")
+  expect offers.contains("Studio A 11:00-12:00 as asked")
+  expect offers.contains("Studio C 11:30-12:30") and offers.contains("Drum kit takes 30 min")
+
+  desk.accept("Studio A")
+  expect desk.moves() == [amps_fetch, "12:00  Move Drum kit #1 from Studio A to the store"]
+
+  _ = desk.wait(20m)
+  _ = desk.cancel("Night Owls")
+  expect desk.moves() == [amps_fetch, "11:10  Move Drum kit #1 from Studio A to the store"]
+}
+
+test "gear that was waiting for a canceled group leaves when they're canceled" {
+  var desk = desk_after_second("Studio A", "13:10")
+  _ = desk.cancel("Second")
+  expect desk.moves() == [amps_fetch, "13:10  Move Drum kit #1 from Studio A to the store"]
 }
 
 const keys_to_try: [Str; 14] = [
