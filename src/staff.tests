@@ -152,23 +152,40 @@ fn check_booking(kinds: [Kind], request: Request, room: Name, now: Int) {
   expect lacking.is_empty()
 }
 
-// Only the moves to and from the canceled booking change, and none is left that serves nobody.
-fn check_canceling(kinds: [Kind], canceled: Booking) {
+// Only the moves to and from the canceled booking change, and only if they haven't begun. None is
+// still to come that serves nobody.
+fn check_canceling(kinds: [Kind], canceled: Booking, now: Int) {
   before = listed_moves()
   store.cancel("desk", friday, canceled)
   (after, bookings) = (listed_moves(), store.read_day("desk", friday).bookings)
+  expect begun(after, now).map(line => line.text) == begun(before, now).map(line => line.text)
+
   for kind in kinds {
     for piece in kind.pieces() {
       expect other_moves(after, kind, piece, canceled) == other_moves(before, kind, piece, canceled)
-      for line in after.filter(
-        each_line => each_line.carries(piece) and each_line.to != "the store"
-      ) {
-        next_user = bookings.first_where(
-          booked => booked.gear.has(piece) and Int(booked.span.start) >= line.minute
-        )
-        expect next_user?.room == line.to
+      to_come = after.filter(line => line.carries(piece) and line.minute >= now)
+      users = bookings.filter(booked => booked.gear.has(piece) and Int(booked.span.end) >= now)
+      for line in to_come.filter(each_line => each_line.to != "the store") {
+        expect users.first_where(user => Int(user.span.start) >= line.minute)?.room == line.to
+      }
+
+      (place, arrival) = follow(begun(after, now), kind, piece)
+      if place != "the store" {
+        check_going_on(to_come, kind, users, place, max(now, arrival))
       }
     }
+  }
+}
+
+// A piece that's in a room goes on as if a booking ended there in the minute that it's free.
+fn check_going_on(to_come: [Line], kind: Kind, users: [Booking], room: Str, free: Int) {
+  first = to_come[0]
+  if users.is_empty() or Int(users[0].span.start) - free > 2 * kind.move_minutes {
+    expect first.minute == free and first.to == "the store"
+  } else if users[0].room == room {
+    expect first.minute >= Int(users[0].span.end)
+  } else {
+    expect first.minute == free and first.to == users[0].room
   }
 }
 
@@ -210,8 +227,11 @@ fn Site.check_day(self, edit rng: random.Rng) {
   for _ in 0..60 {
     now = min(now + rng.below(@pause + 1), 24 * 60)
     bookings = store.read_day("desk", friday).bookings
+    unfinished = bookings.filter(booked => Int(booked.span.end) >= now)
     if rng.below(10) == 0 and rng.choice(bookings.last_items(4)) is some(canceled) {
-      check_canceling(@kinds, canceled)
+      check_canceling(@kinds, canceled, now)
+    } else if rng.below(8) == 0 and rng.choice(unfinished.first_items(2)) is some(imminent) {
+      check_canceling(@kinds, imminent, now)
     } else {
       check_booking(@kinds, @draw_request(edit rng, now), @rooms[rng.below(@rooms.size)], now)
     }
