@@ -5,7 +5,6 @@
 - **Is one figure enough for a wall?** Real walls stop less bass than treble. Here a group has one level and a wall has one loss, in whole decibels.
 - **Does anyone rehearse past midnight?** We assume not, so a booking lies within one day's opening hours.
 - **Are there always staff to move gear?** We assume so, and several moves may fall at the same time.
-- **Should canceling keep the moves that have begun?** We assume not, as the last rule here says. The list then goes on as if that booking had never been made, and later bookings trust it. So rule 7 holds only if the desk tells the staff where its gear now belongs. For example, if a group that has the kit in Studio A is canceled, the list fetches the next group's kit from the store, where it isn't. The alternative is to save the begun moves and list one that brings the gear back.
 - **Should an edit to a moving time apply to today?** We assume so. Raising one from 30 to 60 minutes at 10:15 turns a move at 10:30 into one at 10:00, with no warning, and that breaks rule 7. The alternative is for each day to keep the moving times that it began with.
 - **Should the desk be told which later days an edit has broken?** We assume not. Such a day says so only on its own screen and its setup list.
 - **Will desks on different computers share the folder?** We assume not. On a network drive, the lock may not keep them apart, and a booking could then be lost. The alternative is a lock file, which would have to be tried on that drive.
@@ -18,15 +17,15 @@
 4. A group only gets a room that holds it, and gear that the building owns.
 5. Every refusal names the room, gear or neighbor that caused it.
 6. A booking that the desk has confirmed is never lost, and it's on the staff's setup list.
-7. Staff who do what the list says at each minute have every piece in its room on time, whenever the booking was made.
-8. A new booking never rewrites a move that has begun, and adds no move at a minute that has passed.
+7. Staff who do what the list says at each minute have every piece in its room on time, and back in the store at the end, whatever is booked or canceled meanwhile.
+8. No booking or cancellation rewrites a begun move, or adds one at a minute that has passed.
 
 ## Other rules
 - A sound that's exactly at a group's limit is allowed. Levels on the screen are rounded up to a whole decibel.
 - One group can follow another in a room with no gap, and gear that stays in the room needs no moving time.
 - A booking keeps its room and its numbered pieces. They aren't swapped around to fit in a later request.
 - A booking can start up to 15 minutes ago, for a group that has walked in. One that's already over is refused if its gear would have had to leave at its end.
-- A move has begun once the clock is past its listed minute. A booking is made in the minute that Enter confirms it, by that desk's clock.
+- A move has begun once the clock is past its listed minute. A booking or a cancellation is made in the minute that it's confirmed, by that desk's clock. If the clock is put back, a day's gear still goes by the minute of its last change.
 - A piece finishes a begun move, which takes its moving time, before it starts another. It's lent only if it can then be in the room by the start, or is there already. If too few can, the room is refused for that time.
 - A begun move keeps its "by" time on the list, even if a new booking uses the piece in that room sooner.
 - A refused room shows only its first reason. The room is checked first, then the gear, and then the noise.
@@ -40,4 +39,4 @@
 - "Not confirmed" means that nothing was booked. If the disk fails and a change may have been saved even so, the desk says that instead.
 - The day on the screen is read again every 5 seconds, and its setup list is rewritten if it's out of date. The lists from today on are checked when a desk starts and when building.json changes. One that can't be repaired is reported until it is, or its day has passed.
 - The offers show the names of rooms and gear in full. The chart, the form and the table of bookings shorten those that don't fit.
-- A canceled booking's moves leave the setup list, so the desk has to tell the staff about any of its gear that's already out.
+- A canceled group's "Have ... ready" line goes, and their room and noise stop counting at once. A piece that's in their room for them, or on its way, is free from that minute, or when its move finishes if that's later. It goes on as if a booking had ended there then.

@@ -87,7 +87,8 @@ fn App.find_rooms(edit self, now: LocalTime) {
   filled = copy editing
   @go_to(date)
   :ready(current) = @loaded else return
-  findings = search.find_rooms(current.schedule(), request, times.minutes_into(date, now))
+  minute = times.minutes_into(date, now)
+  findings = search.find_rooms(current.schedule().at(minute), request, minute)
   @screen = :offers(Offers { form: filled, request, findings })
 }
 
@@ -142,9 +143,12 @@ pub fn App.ask_to_cancel(edit self) {
   @show(:canceling(current.bookings.get(@selected_booking) else return))
 }
 
-pub fn App.cancel(edit self) {
+pub fn App.cancel(edit self, now: LocalTime) {
   :canceling(canceled) = @screen else return
-  store.cancel(@folder, @date, canceled) catch e { return @finish(:problem("{e}")) }
+  store.cancel(@folder, @date, canceled, times.minutes_into(@date, now)) catch e {
+    return @finish(:problem("{e}"))
+  }
+
   @finish(:done("Canceled {canceled.label()}."))
 }
 

@@ -32,14 +32,6 @@ pub fn Trip.has_begun(self, now: Int) -> Bool { @start < now }
 
 pub data Move { piece: Piece, trip: Trip }
 
-pub data Booking {
-  group: Group,
-  room: Name,
-  span: Span,
-  gear: List<Piece>,
-  // How each piece left the group that has it before this one, if it had left when this booking was
-  // made. The setup list keeps these moves as they are, and works out all the others.
-  begun_moves: List<Move> = [],
-}
+pub data Booking { group: Group, room: Name, span: Span, gear: List<Piece> }
 
 pub fn Booking.label(self) -> Text { "{@group.name} ({@room}, {@span})" }

@@ -3,7 +3,9 @@ import time { Date }
 import ./booking { Booking }
 import ./building { Building }
 import ./refusal { Refusal }
+import ./route { Progress }
 import ./rules
+import ./saved_day { SavedDay }
 import ./schedule { Schedule }
 import ./setup
 import ./times
@@ -24,33 +26,40 @@ pub type Day {
   pub readonly date: Date,
   pub readonly building: Building,
   pub readonly bookings: List<Booking>,  // in order of their start
+  pub readonly progress: Progress,
   pub readonly checked: Checked,
 }
   claim if @checked is :valid(scheduled) {
-    is_permutation(scheduled.bookings, @bookings) and identical(scheduled.building, @building)
+    is_permutation(scheduled.bookings, @bookings)
+      and identical(scheduled.building, @building)
+      and identical(scheduled.progress, @progress)
   }
 
-pub fn Day.new(date: Date, building: Building, bookings: [Booking]) -> Day {
+pub fn Day.new(date: Date, building: Building, saved: SavedDay) -> Day {
   Day {
     date,
     building,
-    bookings: bookings.sorted_by(booked => booked.span.start),
-    checked: check(building, bookings),
+    bookings: saved.bookings.sorted_by(booked => booked.span.start),
+    progress: saved.progress,
+    checked: check(building, saved.bookings, saved.progress),
   }
 }
 
-fn check(building: Building, bookings: [Booking]) -> Checked {
+fn check(building: Building, bookings: [Booking], progress: Progress) -> Checked {
   // A conflict takes the place of the setup list, so a day that keeps the rules mustn't have one.
-  claim (result is :valid(_)) == rules.all_hold(building, bookings)
+  claim (result is :valid(_)) == rules.all_hold(building, bookings, progress)
   claim if result is :valid(scheduled) {
-    scheduled.bookings == bookings and identical(scheduled.building, building)
+    scheduled.bookings == bookings
+      and identical(scheduled.building, building)
+      and identical(scheduled.progress, progress)
   }
 
-  var checked = Schedule.new(building)
+  var checked = Schedule.new(building, progress)
   for at, booked in bookings {
     invariant checked.bookings == bookings[..at] and identical(checked.building, building)
+    invariant identical(checked.progress, progress)
 
-    proof rules.first_few_keep_the_rules(building, bookings, at + 1)
+    proof rules.first_few_keep_the_rules(building, bookings, progress, at + 1)
     checked.add(booked) catch reason { return :broken(Conflict { booking: booked, reason }) }
   }
 
@@ -65,10 +74,13 @@ pub fn Day.schedule(self) -> Schedule {
   }
 }
 
+// A day whose bookings were all canceled may still have gear to bring back.
+pub fn Day.is_empty(self) -> Bool { @bookings.is_empty() and @progress.begun.is_empty() }
+
 // The setup list, as it's saved for printing.
 pub fn Day.setup_sheet(self) -> Text {
   lines: List<Text> = match @checked {
-    :valid(_) if @bookings.is_empty() => ["Nothing is booked."]
+    :valid(_) if @is_empty() => ["Nothing is booked."]
     :valid(checked) => setup.jobs(checked).map(job => "{times.clock_text(job.minute)}  {job.text}")
     :broken(conflict) => ["Ask the front desk. {conflict}"]
   }

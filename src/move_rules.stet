@@ -2,34 +2,89 @@
 // takes `minutes` to move. They call none of the code that makes the setup list.
 part proofs/on_time, proofs/begun
 
-import ./booking { Booking, Move, Piece, Place, Trip }
+import ./booking { Booking, Piece, Place, Trip }
 import ./building { Building, Name }
+import ./route { Progress, Stop }
 import ./rules
+import ./saved_day { SavedDay }
 import ./times { Minutes, Span }
 
-// Rule 7. Staff can make a piece's trips one after another, and every group then has it on time.
-pub proof fn gear_is_on_time(building: Building, bookings: [Booking], piece: Piece) {
-  require rules.all_hold(building, bookings)
+// Rule 7, for a day on which nothing has happened yet.
+pub proof fn gear_is_on_time(
+  building: Building,
+  bookings: [Booking],
+  progress: Progress,
+  piece: Piece,
+) {
+  require rules.all_hold(building, bookings, progress)
+  require progress.begun.is_empty(), progress.minute <= 0
+  claim is_on_time(building, bookings, progress, piece)
 
-  spec minutes = moving_time(building, piece)
-  claim can_be_followed(trips(building, bookings, piece), minutes)
-  claim every user in bookings {
-    if user.gear.has(piece) { serves(trips(building, bookings, piece), minutes, user) }
+  the_rest_is_on_time(building, bookings, progress, piece)
+}
+
+// Rules 7 and 8, for a booking or a cancellation at any minute.
+pub proof fn gear_stays_on_time(
+  building: Building,
+  before: SavedDay,
+  after: SavedDay,
+  now: Int,
+  piece: Piece,
+) {
+  require rules.all_hold(building, before.bookings, before.progress)
+  require rules.all_hold(building, after.bookings, after.progress)
+  require goes_on_from(building, before, after, now)
+  claim begun_by(trips(building, after.bookings, after.progress, piece), now)
+    == begun_by(trips(building, before.bookings, before.progress, piece), now)
+  claim if is_on_time(building, before.bookings, before.progress, piece) {
+    is_on_time(building, after.bookings, after.progress, piece)
   }
 
-  users_are_those_with_the_piece(bookings, piece)
-  users_take_turns(building, bookings, piece)
-  route_is_on_time(piece, minutes, users(bookings, piece))
+  minutes = moving_time(building, piece)
+  minute = after.progress.minute
+  earlier = trips(building, before.bookings, before.progress, piece)
+  later = trips(building, after.bookings, after.progress, piece)
+  prove listed_in(after.progress.begun, piece) == begun_by(earlier, minute)
+  the_rest_is_on_time(building, after.bookings, after.progress, piece)
+  begun_trips_come_first(building, before.bookings, before.progress, piece, minute)
+  count = begun_by(earlier, minute).size
+  prove share_begun_trips(earlier, later, count, minute)
+  shared_trips_stay(earlier, later, count, minute, now)
+  if is_on_time(building, before.bookings, before.progress, piece) {
+    shared_trips_join_up(earlier, later, count, minute, minutes)
+    prove every user in after.bookings {
+      if user.gear.has(piece) { serves(later, minutes, user) }
+    } by {
+      shared_trips_serve(earlier, later, count, minute, minutes, user)
+    }
+  }
 }
 
-// They start and end in the store, and each sets off from where the one before has arrived.
-pub spec fn can_be_followed(listed: [Trip], minutes: Minutes) -> Bool {
-  is_joined_up(listed, minutes) and place_after(listed) is :store
+// Staff can make the piece's trips one after another, from the store and back to it, and every
+// group then has it on time.
+pub spec fn is_on_time(
+  building: Building,
+  bookings: [Booking],
+  progress: Progress,
+  piece: Piece,
+) -> Bool {
+  (listed, minutes) = (trips(building, bookings, progress, piece), moving_time(building, piece))
+  can_be_followed(listed, minutes, 0) and every user in bookings {
+    if user.gear.has(piece) { serves(listed, minutes, user) }
+  }
 }
 
-spec fn is_joined_up(listed: [Trip], minutes: Minutes) -> Bool {
-  (listed.is_empty() or listed[0].from is :store) and every at in 1..listed.size {
-    listed[at].from == listed[at - 1].to and listed[at - 1].start + minutes <= listed[at].start
+// From the one at `first` on, each sets off from where the piece has arrived. They end in the
+// store.
+pub spec fn can_be_followed(listed: [Trip], minutes: Minutes, first: Int) -> Bool {
+  is_joined_up(listed, minutes, first) and place_after(listed) is :store
+}
+
+spec fn is_joined_up(listed: [Trip], minutes: Minutes, first: Int) -> Bool {
+  (first > 0 or listed.is_empty() or listed[0].from is :store) and every at in 1..listed.size {
+    if at >= first {
+      listed[at].from == listed[at - 1].to and listed[at - 1].start + minutes <= listed[at].start
+    }
   }
 }
 
@@ -46,22 +101,38 @@ pub spec fn serves(listed: [Trip], minutes: Minutes, user: Booking) -> Bool {
   }
 }
 
-// Rule 8. With the new booking, a piece has just the same trips before `now` as it had without it.
-pub spec fn keeps_begun_trips(
+// What a booking or a cancellation owes a day that passed the check: it saves the trips that have
+// begun, and only lends pieces that can come from where those leave them.
+pub spec fn goes_on_from(building: Building, before: SavedDay, after: SavedDay, now: Int) -> Bool {
+  if not rules.all_hold(building, before.bookings, before.progress) { return true }
+  after.progress.minute == max(now, before.progress.minute)
+    and catches_up(building, before.bookings, before.progress, after.progress)
+    and every user in after.bookings {
+      before.bookings.has(user) or every piece in user.gear {
+        is_within_reach(building, after.progress, piece, user.room, user.span)
+      }
+    }
+}
+
+// The later progress has exactly the trips that were listed before its minute.
+pub spec fn catches_up(
   building: Building,
   bookings: [Booking],
-  added: Booking,
-  piece: Piece,
-  now: Int,
+  earlier: Progress,
+  later: Progress,
 ) -> Bool {
   opaque
-  every trip: Trip {
-    if trip.start < now {
-      trips(building, bookings, piece).has(trip)
-        == trips(building, bookings + [added], piece).has(trip)
-    }
+  every piece: Piece {
+    listed_in(later.begun, piece)
+      == begun_by(trips(building, bookings, earlier, piece), later.minute)
   }
 }
+
+pub spec fn listed_in(begun: Map<Piece, List<Trip>>, piece: Piece) -> [Trip] {
+  begun.get(piece) else []
+}
+
+pub spec fn begun_by(listed: [Trip], now: Int) -> [Trip] { listed.filter(trip => trip.start < now) }
 
 // No group has the piece at that time, or too near it to move the piece between their rooms.
 pub spec fn is_free(
@@ -91,95 +162,147 @@ pub spec fn holds(
 // Once it has finished its begun trips, the piece is in the room or can be brought there in time.
 pub spec fn is_within_reach(
   building: Building,
-  bookings: [Booking],
+  progress: Progress,
   piece: Piece,
   room: Name,
   span: Span,
-  now: Int,
 ) -> Bool {
   opaque
-  can_come(trips(building, bookings, piece), moving_time(building, piece), room, span, now)
+  can_come(
+    listed_in(progress.begun, piece),
+    moving_time(building, piece),
+    room,
+    span,
+    progress.minute,
+  )
 }
 
-spec fn can_come(listed: [Trip], minutes: Minutes, room: Name, span: Span, now: Int) -> Bool {
+spec fn can_come(begun: [Trip], minutes: Minutes, room: Name, span: Span, now: Int) -> Bool {
   latest_start = Int(span.start) - minutes
-  last = last_begun(listed, now) else return now <= latest_start
+  last = begun.last() else return now <= latest_start
   if last.to == :room(room) { return last.start <= latest_start }
   now <= latest_start and last.start + minutes <= latest_start
 }
 
-pub spec fn last_begun(listed: [Trip], now: Int) -> Trip? {
-  listed.last_where(trip => trip.start < now)
+// The piece would wait in the room for another group.
+pub spec fn stays_after(
+  building: Building,
+  bookings: [Booking],
+  piece: Piece,
+  added: Booking,
+) -> Bool {
+  opaque
+  next = users(bookings, piece, Int(added.span.end)).first()
+  leaving(moving_time(building, piece), stop_after(added), next) is none
 }
 
 // The trips that the setup list should have for a piece, in order.
-pub spec fn trips(building: Building, bookings: [Booking], piece: Piece) -> [Trip] {
-  route(piece, moving_time(building, piece), users(bookings, piece))
+pub spec fn trips(
+  building: Building,
+  bookings: [Booking],
+  progress: Progress,
+  piece: Piece,
+) -> [Trip] {
+  whole_route(
+    moving_time(building, piece),
+    progress,
+    piece,
+    users(bookings, piece, progress.minute),
+  )
 }
 
 pub spec fn moving_time(building: Building, piece: Piece) -> Minutes {
   building.gear.get(piece.kind)?.move_minutes else 0
 }
 
-// The bookings that have the piece, in order of their start.
-pub spec fn users(bookings: [Booking], piece: Piece) -> [Booking] {
+// The bookings that have the piece and don't end before `from`, in order of their start.
+pub spec fn users(bookings: [Booking], piece: Piece, from: Int) -> [Booking] {
   newest = bookings.last() else return []
-  others = users(bookings[..bookings.size - 1], piece)
-  if not newest.gear.has(piece) { return others }
+  others = users(bookings[..bookings.size - 1], piece, from)
+  if not is_user(newest, piece, from) { return others }
   at = turn_of(others, newest.span)
   others[..at] + [newest] + others[at..]
 }
 
+pub spec fn is_user(booked: Booking, piece: Piece, from: Int) -> Bool {
+  booked.gear.has(piece) and from <= Int(booked.span.end)
+}
+
 // How many of these users come before a new one.
-pub spec fn turn_of(turns: [Booking], span: Span) -> Int {
+spec fn turn_of(turns: [Booking], span: Span) -> Int {
   turns.find_where(other => other.span.start > span.start) else turns.size
 }
 
-pub spec fn route(piece: Piece, minutes: Minutes, turns: [Booking]) -> [Trip] {
-  route_to(piece, minutes, turns, turns.size)
+pub spec fn whole_route(
+  minutes: Minutes,
+  progress: Progress,
+  piece: Piece,
+  turns: [Booking],
+) -> [Trip] {
+  route_to(minutes, progress, piece, turns, turns.size)
 }
 
 // The trips until the piece is with the user at this position, or after the last, in the store.
-pub spec fn route_to(piece: Piece, minutes: Minutes, turns: [Booking], at: Int) -> [Trip] {
-  if at < 0 { return [] }
-  route_to(piece, minutes, turns, at - 1)
-    + between(piece, minutes, turns.get(at - 1), turns.get(at))
+pub spec fn route_to(
+  minutes: Minutes,
+  progress: Progress,
+  piece: Piece,
+  turns: [Booking],
+  at: Int,
+) -> [Trip] {
+  claim listed_in(progress.begun, piece).is_prefix_of(result)
+
+  if at < 0 { return listed_in(progress.begun, piece) }
+  route_to(minutes, progress, piece, turns, at - 1)
+    + between(minutes, stop_before(minutes, progress, piece, turns, at), turns.get(at))
 }
 
-// There's no previous user at the start of the day, and no next one at its end.
-pub spec fn between(piece: Piece, minutes: Minutes, previous: Booking?, next: Booking?) -> [Trip] {
-  user = previous else return fetching(minutes, :store, next)
-  trip = leaving(piece, minutes, user, next) else return []
+spec fn stop_before(
+  minutes: Minutes,
+  progress: Progress,
+  piece: Piece,
+  turns: [Booking],
+  at: Int,
+) -> Stop {
+  previous = turns.get(at - 1) else return first_stop(minutes, progress, piece)
+  stop_after(previous)
+}
+
+// A piece is free from the minute of the last change, or when its move finishes if that's later.
+pub spec fn first_stop(minutes: Minutes, progress: Progress, piece: Piece) -> Stop {
+  last = listed_in(progress.begun, piece).last()
+    else return Stop { place: :store, free: progress.minute }
+  Stop { place: last.to, free: max(progress.minute, last.start + minutes) }
+}
+
+spec fn stop_after(user: Booking) -> Stop {
+  Stop { place: :room(user.room), free: Int(user.span.end) }
+}
+
+// There's no next user at the end of the day.
+pub spec fn between(minutes: Minutes, stop: Stop, next: Booking?) -> [Trip] {
+  trip = leaving(minutes, stop, next) else return fetching(minutes, stop.place, next)
   [trip] + fetching(minutes, trip.to, next)
 }
 
-pub spec fn fetching(minutes: Minutes, from: Place, next: Booking?) -> [Trip] {
+spec fn fetching(minutes: Minutes, from: Place, next: Booking?) -> [Trip] {
   user = next else return []
   if from == :room(user.room) { return [] }
   due = Int(user.span.start)
   [Trip { from, to: :room(user.room), start: due - minutes, due }]
 }
 
-// A move that had begun when the next user booked stays. Otherwise the piece goes back to the
-// store, unless it's needed within twice its moving time.
-pub spec fn leaving(piece: Piece, minutes: Minutes, user: Booking, next: Booking?) -> Trip? {
-  (from, start) = (Place.room(user.room), Int(user.span.end))
+// A piece in a room goes back to the store, unless it's needed within twice its moving time.
+pub spec fn leaving(minutes: Minutes, stop: Stop, next: Booking?) -> Trip? {
+  (from, start) = (stop.place, stop.free)
+  if from is :store { return none }
   if next is some(follower) {
-    if kept_trip(piece, user, follower) is some(trip) { return trip }
     due = Int(follower.span.start)
     if due - start <= 2 * minutes {
-      if follower.room == user.room { return none }
+      if from == :room(follower.room) { return none }
       return Trip { from, to: :room(follower.room), start, due }
     }
   }
 
   Trip { from, to: :store, start, due: start + minutes }
-}
-
-pub spec fn kept_trip(piece: Piece, user: Booking, next: Booking) -> Trip? {
-  next.begun_moves.first_where(
-    move => move.piece == piece
-      and move.trip.from == :room(user.room)
-      and move.trip.start == Int(user.span.end)
-  )?.trip
 }

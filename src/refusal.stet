@@ -1,6 +1,6 @@
 // Why a booking can't be made. Every case holds the room, gear or neighbor that's the cause, and
 // its text names it.
-import ./booking { Booking, Move, Piece }
+import ./booking { Booking, Piece, Trip }
 import ./building { Name, People }
 import ./noise { Noise }
 import ./times { Minutes, Span }
@@ -13,7 +13,7 @@ pub type Refusal =
   | no_such_piece(Piece)
   | piece_listed_twice(Piece)
   | piece_taken(Hold)
-  | piece_late(begun: Move, move_minutes: Minutes)
+  | piece_late(piece: Piece, last_begun: Trip?, move_minutes: Minutes)
   | too_noisy(Noise)      // for the new group
   | would_disturb(Noise)  // a group that's already booked
 
@@ -30,7 +30,7 @@ pub Refusal is Shown {
       :no_such_piece(piece) => "The building has no {piece.label()}."
       :piece_listed_twice(piece) => "{piece.label()} is listed twice."
       :piece_taken(hold) => hold.sentence()
-      :piece_late(begun, move_minutes) => late_sentence(begun, move_minutes)
+      :piece_late(piece, last_begun, move_minutes) => late_sentence(piece, last_begun, move_minutes)
       :too_noisy(noise) => "{noise.listener.room} is too noisy: {noise_sentence(noise)}"
       :would_disturb(noise) => "It would disturb {noise.listener.label()}: {noise_sentence(noise)}"
     }
@@ -42,9 +42,13 @@ pub fn Hold.sentence(self) -> Text {
   "{@piece.label()} is with {@holder.label()}{moving}."
 }
 
-fn late_sentence(begun: Move, move_minutes: Minutes) -> Text {
-  "{begun.piece.label()} left for {begun.trip.to.label()} at {times.clock_text(begun.trip.start)} "
-    + "and takes {move_minutes} min to move, so it would be late."
+fn late_sentence(piece: Piece, last_begun: Trip?, move_minutes: Minutes) -> Text {
+  whereabouts: Text = match last_begun {
+    some(trip) => "left for {trip.to.label()} at {times.clock_text(trip.start)}"
+    none => "is in the store"
+  }
+
+  "{piece.label()} {whereabouts} and takes {move_minutes} min to move, so it would be late."
 }
 
 fn noise_sentence(noise: Noise) -> Text {

@@ -1,16 +1,18 @@
 // The rules in NOTES.md, stated for the prover. Apart from `sound.share`, they call none of the
 // code that enforces them, so that a slip there can't change them too.
-import ./booking { Booking, Move, Piece }
+import ./booking { Booking, Piece }
 import ./building { Building }
+import ./move_rules
 import ./noise { Noise }
 import ./refusal { Refusal }
+import ./route { Progress }
 import ./sound { Decibels }
 
 // The room exists, holds the group and is open. Each piece of gear exists and is listed once, and
-// can get there after any move that had begun.
-pub spec fn fits(building: Building, booking: Booking) -> Bool {
+// can get there after the moves that have begun.
+pub spec fn fits(building: Building, progress: Progress, booking: Booking) -> Bool {
   fits_room(building, booking)
-    and (every begun in booking.begun_moves { not is_late(building, booking, begun) })
+    and (every piece in booking.gear { not is_late(building, progress, booking, piece) })
     and every piece in booking.gear {
       is_owned(building, piece) and booking.gear.count(other => other == piece) <= 1
     }
@@ -27,11 +29,15 @@ pub spec fn is_owned(building: Building, piece: Piece) -> Bool {
   building.gear.get(piece.kind) is some(gear) and 1 <= piece.number <= gear.count
 }
 
-// A piece that had left for some other place needs a second move.
-pub spec fn is_late(building: Building, booking: Booking, begun: Move) -> Bool {
-  gear = building.gear.get(begun.piece.kind) else return false
-  second_move = if begun.trip.to == :room(booking.room) { 0 } else { gear.move_minutes }
-  begun.trip.start + gear.move_minutes + second_move > Int(booking.span.start)
+// A group that has finished waits for nothing.
+pub spec fn is_late(
+  building: Building,
+  progress: Progress,
+  booking: Booking,
+  piece: Piece,
+) -> Bool {
+  progress.minute <= Int(booking.span.end)
+    and not move_rules.is_within_reach(building, progress, piece, booking.room, booking.span)
 }
 
 // One of the two ends at least this many minutes before the other starts.
@@ -95,8 +101,8 @@ pub spec fn is_quiet_enough(building: Building, bookings: [Booking], listener: B
   }
 }
 
-pub spec fn all_hold(building: Building, bookings: [Booking]) -> Bool {
-  (every booking in bookings { fits(building, booking) })
+pub spec fn all_hold(building: Building, bookings: [Booking], progress: Progress) -> Bool {
+  (every booking in bookings { fits(building, progress, booking) })
     and nothing_is_promised_twice(building, bookings)
     and every listener in bookings { is_quiet_enough(building, bookings, listener) }
 }
@@ -105,6 +111,7 @@ pub spec fn all_hold(building: Building, bookings: [Booking]) -> Bool {
 pub spec fn is_cause(
   building: Building,
   bookings: [Booking],
+  progress: Progress,
   wanted: Booking,
   reason: Refusal,
 ) -> Bool {
@@ -121,7 +128,9 @@ pub spec fn is_cause(
     :piece_listed_twice(piece) => wanted.gear.count(other => other == piece) > 1
     :piece_taken(hold) =>
       bookings.has(hold.holder) and clash_over_piece(building, hold.holder, wanted, hold.piece)
-    :piece_late(begun, _) => wanted.begun_moves.has(begun) and is_late(building, wanted, begun)
+    :piece_late(piece, last_begun, _) => wanted.gear.has(piece)
+      and last_begun == move_rules.listed_in(progress.begun, piece).last()
+      and is_late(building, progress, wanted, piece)
     :too_noisy(heard) =>
       heard.listener == wanted and is_too_much(building, bookings + [wanted], heard)
     :would_disturb(heard) =>
@@ -149,18 +158,30 @@ pub spec fn names_the_neighbors(building: Building, bookings: [Booking], heard: 
 }
 
 // So a cancellation needs no check.
-pub proof fn canceling_keeps_the_rules(building: Building, bookings: [Booking], at: Int) {
-  require all_hold(building, bookings), 0 <= at < bookings.size
-  claim all_hold(building, bookings.without(at))
+pub proof fn canceling_keeps_the_rules(
+  building: Building,
+  bookings: [Booking],
+  progress: Progress,
+  at: Int,
+) {
+  require all_hold(building, bookings, progress), 0 <= at < bookings.size
+  claim all_hold(building, bookings.without(at), progress)
 }
 
-pub proof fn first_few_keep_the_rules(building: Building, bookings: [Booking], count: Int) {
+pub proof fn first_few_keep_the_rules(
+  building: Building,
+  bookings: [Booking],
+  progress: Progress,
+  count: Int,
+) {
   require 0 <= count <= bookings.size
   decreases bookings.size - count
-  claim if all_hold(building, bookings) { all_hold(building, bookings[..count]) }
+  claim if all_hold(building, bookings, progress) {
+    all_hold(building, bookings[..count], progress)
+  }
 
-  if count < bookings.size and all_hold(building, bookings) {
-    first_few_keep_the_rules(building, bookings, count + 1)
-    canceling_keeps_the_rules(building, bookings[..count + 1], count)
+  if count < bookings.size and all_hold(building, bookings, progress) {
+    first_few_keep_the_rules(building, bookings, progress, count + 1)
+    canceling_keeps_the_rules(building, bookings[..count + 1], progress, count)
   }
 }

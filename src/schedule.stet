@@ -1,20 +1,39 @@
 // One day's bookings. `add` is the only way in, and it refuses whatever would break a rule.
 import ./booking { Booking, Piece }
 import ./building { Building }
+import ./move_rules
 import ./noise { Noise }
 import ./refusal { Hold, Refusal }
+import ./route { Progress }
 import ./rules
 
-pub type Schedule { pub readonly building: Building, pub readonly bookings: List<Booking> }
-  claim rules.all_hold(@building, @bookings)
+pub type Schedule {
+  pub readonly building: Building,
+  pub readonly bookings: List<Booking>,
+  pub readonly progress: Progress,
+}
+  claim rules.all_hold(@building, @bookings, @progress)
 
-pub fn Schedule.new(take building: Building) -> Schedule { Schedule { building, bookings: [] } }
+pub fn Schedule.new(take building: Building, take progress: Progress = Progress {}) -> Schedule {
+  Schedule { building, bookings: [], progress }
+}
+
+// The same day, once the staff have begun the moves before `now`.
+pub fn Schedule.at(self, now: Int) -> Schedule {
+  claim identical(result.building, @building) and result.bookings == @bookings
+  claim result.progress.minute == max(now, @progress.minute)
+  claim move_rules.catches_up(@building, @bookings, @progress, result.progress)
+
+  progress = @progress.at(now, @building, @bookings)
+  proof move_rules.time_keeps_the_rules(@building, @bookings, @progress, progress)
+  Schedule { ..self, progress }
+}
 
 pub fn Schedule.add(edit self, booking: Booking) {
   // A booking is refused only if it would break a rule, and no other booking changes.
-  claim succeeds == rules.all_hold(old @building, old @bookings + [booking])
+  claim succeeds == rules.all_hold(old @building, old @bookings + [booking], old @progress)
   claim @bookings == if succeeds { old @bookings + [booking] } else { old @bookings }
-  claim identical(@building, old @building)
+  claim identical(@building, old @building) and identical(@progress, old @progress)
 
   if @refusal(booking) is some(reason) { fail reason }
   @bookings.push(booking)
@@ -22,8 +41,10 @@ pub fn Schedule.add(edit self, booking: Booking) {
 
 // Returns the first reason that `add` would refuse this booking.
 pub fn Schedule.refusal(self, booking: Booking) -> Refusal? {
-  claim (result is none) == rules.all_hold(@building, @bookings + [booking])
-  claim if result is some(reason) { rules.is_cause(@building, @bookings, booking, reason) }
+  claim (result is none) == rules.all_hold(@building, @bookings + [booking], @progress)
+  claim if result is some(reason) {
+    rules.is_cause(@building, @bookings, @progress, booking, reason)
+  }
 
   @room_refusal(booking)
     else @gear_refusal(booking)
@@ -47,7 +68,10 @@ pub fn Schedule.room_refusal(self, booking: Booking) -> Refusal? {
 }
 
 fn Schedule.gear_refusal(self, booking: Booking) -> Refusal? {
-  claim if result is some(reason) { rules.is_cause(@building, @bookings, booking, reason) }
+  claim if result is some(reason) {
+    rules.is_cause(@building, @bookings, @progress, booking, reason)
+  }
+
   claim (result is none) == every piece in booking.gear {
     rules.is_owned(@building, piece)
       and booking.gear.count(other => other == piece) <= 1
@@ -78,23 +102,35 @@ pub fn Schedule.hold_on(self, piece: Piece, gear: building.Gear, wanted: Booking
 
 // The search allows for the moves that have begun, so this only refuses after an edit to the files.
 fn Schedule.move_refusal(self, booking: Booking) -> Refusal? {
-  claim if result is some(reason) { rules.is_cause(@building, @bookings, booking, reason) }
-  claim (result is none)
-    == every begun in booking.begun_moves { not rules.is_late(@building, booking, begun) }
-
-  for begun in booking.begun_moves {
-    gear = @building.gear.get(begun.piece.kind) else continue
-    moves = if begun.trip.to == :room(booking.room) { 1 } else { 2 }
-    if begun.trip.start > Int(booking.span.start) - moves * gear.move_minutes {
-      return :piece_late(begun, gear.move_minutes)
-    }
+  claim if result is some(reason) {
+    rules.is_cause(@building, @bookings, @progress, booking, reason)
   }
 
-  none
+  claim (result is none)
+    == every piece in booking.gear { not rules.is_late(@building, @progress, booking, piece) }
+
+  if Int(booking.span.end) < @progress.minute { return none }
+  late = try booking.gear.first_where(piece => not @can_arrive(piece, booking))
+  :piece_late(late, @progress.last_trip(late), route.moving_time(@building, late))
+}
+
+// Whether the staff can have a piece in the wanted room by the start, once they've finished its
+// begun moves. It doesn't ask whether another group needs the piece.
+pub fn Schedule.can_arrive(self, piece: Piece, wanted: Booking) -> Bool {
+  claim result == move_rules.is_within_reach(@building, @progress, piece, wanted.room, wanted.span)
+
+  (start, move_minutes) = (Int(wanted.span.start), route.moving_time(@building, piece))
+  last = @progress.last_trip(piece) else return @progress.minute + move_minutes <= start
+  arrival = last.start + move_minutes
+  if last.to == :room(wanted.room) { return arrival <= start }
+  max(@progress.minute, arrival) + move_minutes <= start
 }
 
 fn Schedule.noise_refusal(self, booking: Booking) -> Refusal? {
-  claim if result is some(reason) { rules.is_cause(@building, @bookings, booking, reason) }
+  claim if result is some(reason) {
+    rules.is_cause(@building, @bookings, @progress, booking, reason)
+  }
+
   claim (result is none) == every listener in @bookings + [booking] {
     rules.is_quiet_enough(@building, @bookings + [booking], listener)
   }

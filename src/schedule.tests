@@ -41,11 +41,14 @@ test "gear that stays in its room needs no time to move" {
 
 test "a piece has to finish its begun move, and then come from where that ends" {
   (to, last_start) = each((booking.Place.store, 11 * 60 + 30), (:room("Studio A"), 11 * 60 + 45))
-  start = each(last_start, last_start + 1, Int.max_value())
+  start = each(last_start, last_start + 1, 14 * 60 - 1)
   trip = booking.Trip { from: :room("Studio C"), to, start, due: start }
-  var wanted = booked(band, "Studio A", "12-14", [keyboard])
-  wanted.begun_moves = [booking.Move { piece: keyboard, trip }]
-  expect answer([wanted]).ends_with(if start == last_start { "booked" } else { "would be late." })
+  progress = Progress { minute: start + 1, begun: Map.of_pairs([(keyboard, [trip])]) }
+  day = Schedule.new(fixtures.sample_building(), progress)
+  reason = day.refusal(booked(band, "Studio A", "12-14", [keyboard]))
+  expect (reason.map(found => "{found}") else "booked").ends_with(
+    if start == last_start { "booked" } else { "would be late." }
+  )
 }
 
 test "a piece has to exist, and can't count twice" {

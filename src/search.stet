@@ -49,15 +49,20 @@ fn under_way_sentence(move: Move, move_minutes: Minutes) -> Text {
 }
 
 // Chooses gear for the request in one room, or fails with an Obstacle. `now` counts minutes from
-// the start of the schedule's day, so it's negative until that day comes.
+// the start of the schedule's day, so it's negative until that day comes. The gear is taken to be
+// where the schedule's progress has it, so pass `day.at(now)`.
 pub fn plan(day: Schedule, request: Request, room: Name, now: Int) -> Booking {
-  claim if succeeds { rules.all_hold(day.building, day.bookings + [result]) }
+  require now <= day.progress.minute
+  claim if succeeds {
+    rules.all_hold(day.building, day.bookings + [result], day.progress)
+  }
+
   claim if succeeds { search_rules.is_as_asked(request, room, result) }
   claim if succeeds { now <= Int(result.span.start) + 15 }
   claim if fails obstacle { search_rules.is_cause(day, request, room, now, obstacle) }
   claim if succeeds {
-    every piece: Piece {
-      move_rules.keeps_begun_trips(day.building, day.bookings, result, piece, now)
+    every piece in result.gear {
+      move_rules.is_within_reach(day.building, day.progress, piece, room, request.span)
     }
   }
 
@@ -66,25 +71,23 @@ pub fn plan(day: Schedule, request: Request, room: Name, now: Int) -> Booking {
 
   // A room that can't be had is a better reason than any about its gear.
   if day.room_refusal(planned) is some(reason) { fail Obstacle.refused(reason) }
-  planned.gear = choose_gear(day, request, planned, now)
-  planned.begun_moves = setup.begun_moves(day, planned, now)
-  if setup.is_overdue(day, planned, now) { fail Obstacle.time_passed(room, request.span) }
-  proof move_rules.all_begun_trips_stay(day.building, day.bookings, planned, now)
+  planned.gear = choose_gear(day, request, planned)
+  if setup.is_overdue(day, planned) { fail Obstacle.time_passed(room, request.span) }
   if day.refusal(planned) is some(reason) { fail Obstacle.refused(reason) }
   planned
 }
 
-fn choose_gear(day: Schedule, request: Request, planned: Booking, now: Int) -> List<Piece> {
+fn choose_gear(day: Schedule, request: Request, planned: Booking) -> List<Piece> {
   spec room = planned.room
   spec span = planned.span
   claim if succeeds {
     search_rules.is_gear_asked_for(request, result)
-      and search_rules.can_lend_all(day, result, room, span, now)
+      and search_rules.can_lend_all(day, result, room, span)
   }
 
   claim if fails obstacle {
     any kind, wanted in request.gear {
-      search_rules.is_shortage(day, kind, wanted, room, span, now, obstacle)
+      search_rules.is_shortage(day, kind, wanted, room, span, obstacle)
     }
   }
 
@@ -95,30 +98,24 @@ fn choose_gear(day: Schedule, request: Request, planned: Booking, now: Int) -> L
         == if _rest.has(other) { 0 } else { request.gear.get(other) else 0 }
     }
 
-    more = choose_pieces(day, planned, kind, wanted, now)
-    proof search_rules.kinds_add_up(day, chosen, more, kind, room, span, now)
+    more = choose_pieces(day, planned, kind, wanted)
+    proof search_rules.kinds_add_up(day, chosen, more, kind, room, span)
     chosen += more
   }
 
   chosen
 }
 
-fn choose_pieces(
-  day: Schedule,
-  planned: Booking,
-  kind: Name,
-  wanted: Size,
-  now: Int,
-) -> List<Piece> {
+fn choose_pieces(day: Schedule, planned: Booking, kind: Name, wanted: Size) -> List<Piece> {
   spec room = planned.room
   spec span = planned.span
   claim if succeeds {
     result.size == wanted and every piece in result { piece.kind == kind }
   }
 
-  claim if succeeds { search_rules.can_lend_all(day, result, room, span, now) }
+  claim if succeeds { search_rules.can_lend_all(day, result, room, span) }
   claim if fails obstacle {
-    search_rules.is_shortage(day, kind, wanted, room, span, now, obstacle)
+    search_rules.is_shortage(day, kind, wanted, room, span, obstacle)
   }
 
   if wanted == 0 { return [] }
@@ -126,18 +123,18 @@ fn choose_pieces(
   if wanted > gear.count { fail Obstacle.too_few_owned(kind, wanted, gear.count) }
 
   // The pieces past the last one that's lent today are all alike, so only a few need looking at.
-  last = last_number_lent(day, kind)
+  last = last_number_lent(day, kind, gear)
   enough = min(gear.count, last + wanted)
-  proof search_rules.few_pieces_are_enough(day, kind, last, wanted, gear.count, room, span, now)
+  proof search_rules.few_pieces_are_enough(day, kind, last, wanted, gear.count, room, span)
 
   (free, holds) = free_and_held(day, planned, kind, gear, enough)
   if free.size < wanted { fail Obstacle.too_few_free(kind, wanted, free.size, holds) }
 
-  in_time = within_reach(day, planned, free, gear.move_minutes, now)
+  in_time = within_reach(day, planned, free)
   prove in_time.size
-    == search_rules.count_lendable(day, search_rules.pieces(kind, enough), room, span, now)
+    == search_rules.count_lendable(day, search_rules.pieces(kind, enough), room, span)
   if in_time.size < wanted {
-    under_way = moves_under_way(day, free.filter(piece => not in_time.has(piece)), now)
+    under_way = moves_under_way(day, free.filter(piece => not in_time.has(piece)))
     fail Obstacle.too_late_to_move(kind, gear.move_minutes, under_way)
   }
 
@@ -185,27 +182,18 @@ fn free_and_held(
   (free, holds)
 }
 
-fn within_reach(
-  day: Schedule,
-  planned: Booking,
-  free: [Piece],
-  move_minutes: Minutes,
-  now: Int,
-) -> List<Piece> {
-  proved require every piece in free { move_rules.moving_time(day.building, piece) == move_minutes }
-  claim result == search_rules.reachable_among(day, free, planned.room, planned.span, now)
+fn within_reach(day: Schedule, planned: Booking, free: [Piece]) -> List<Piece> {
+  claim result == search_rules.reachable_among(day, free, planned.room, planned.span)
 
-  // With this much notice, any piece has time to finish one move and make another.
-  if now <= Int(planned.span.start) - 2 * move_minutes { return free }
-  free.filter(piece => setup.can_arrive(day, piece, planned, now))
+  free.filter(piece => day.can_arrive(piece, planned))
 }
 
-fn moves_under_way(day: Schedule, late: [Piece], now: Int) -> List<Move> {
+fn moves_under_way(day: Schedule, late: [Piece]) -> List<Move> {
   claim every move in result {
-    late.has(move.piece) and search_rules.is_under_way(day, move, now)
+    late.has(move.piece) and search_rules.is_under_way(day, move)
   }
 
-  late.filter_map(piece => setup.move_under_way(day, piece, now))
+  late.filter_map(piece => setup.move_under_way(day, piece))
 }
 
 // Reusing a piece in one room saves the staff a trip, and leaves the others free to move.
@@ -220,15 +208,21 @@ fn handiest(day: Schedule, planned: Booking, take free: List<Piece>, wanted: Siz
   free[..wanted].sorted_by(piece => piece.number)
 }
 
-fn last_number_lent(day: Schedule, kind: Name) -> Int {
-  claim search_rules.none_lent_above(day, kind, result)
-  claim 0 <= result <= (day.building.gear.get(kind)?.count else 0)
+fn last_number_lent(day: Schedule, kind: Name, gear: Gear) -> Int {
+  proved require day.building.gear.get(kind) == gear
+  claim search_rules.none_lent_between(day, kind, result, gear.count)
+  claim 0 <= result <= gear.count
 
   var last = 0
   for other in day.bookings {
     for piece in other.gear {
       if piece.kind == kind { last = max(last, piece.number) }
     }
+  }
+
+  // A piece may have moved for a canceled group, and the owner may have given it up since.
+  for piece, _ in day.progress.begun {
+    if piece.kind == kind and piece.number <= gear.count { last = max(last, piece.number) }
   }
 
   last
@@ -255,7 +249,9 @@ pub data Findings { offers: List<Booking>, refused: List<Refused> }
 // The offers nearest to the preferred time come first. Of those, the smallest room is first, which
 // keeps the large ones for large groups.
 pub fn find_rooms(day: Schedule, request: Request, now: Int) -> Findings {
-  claim every offer in result.offers { rules.all_hold(day.building, day.bookings + [offer]) }
+  claim every offer in result.offers {
+    rules.all_hold(day.building, day.bookings + [offer], day.progress)
+  }
 
   // Each room is either offered at the preferred time or refused, and never both.
   claim every room, _ in day.building.rooms {
@@ -311,7 +307,7 @@ fn at_nearest_time(day: Schedule, request: Request, room: Name, now: Int) -> Boo
   claim if result is some(offer) {
     offer.room == room
       and offer.span != request.span
-      and rules.all_hold(day.building, day.bookings + [offer])
+      and rules.all_hold(day.building, day.bookings + [offer], day.progress)
   }
 
   claim if result is some(offer) {
@@ -342,7 +338,7 @@ fn plan_shifted(day: Schedule, request: Request, room: Name, shift: Int, now: In
     request.span.shifted(shift) == offer.span
       and now <= Int(offer.span.start)
       and search_rules.is_as_asked(Request { ..request, span: offer.span }, room, offer)
-      and rules.all_hold(day.building, day.bookings + [offer])
+      and rules.all_hold(day.building, day.bookings + [offer], day.progress)
   }
 
   claim if result is none and request.span.shifted(shift) is some(span) and now <= Int(span.start) {

@@ -10,8 +10,12 @@ fn asking(group: Group, span: Str, gear: [(Name, Size)] = []) -> Request {
 
 // The gear that the request gets, or else what the receptionist is told.
 fn outcome(day: Schedule, request: Request, room: Name, now: Int = the_day_before) -> Text {
-  planned = plan(day, request, room, now) catch obstacle { return "{obstacle}" }
+  planned = plan(day.at(now), request, room, now) catch obstacle { return "{obstacle}" }
   booking.labels(planned.gear)
+}
+
+fn find_at(day: Schedule, request: Request, now: Int) -> Findings {
+  find_rooms(day.at(now), request, now)
 }
 
 fn offered(findings: Findings) -> List<Text> {
@@ -20,7 +24,7 @@ fn offered(findings: Findings) -> List<Text> {
 
 test "the preferred time comes first in the smallest room, and other rooms at their nearest time" {
   day = schedule_of([booked(drummer, "Studio A", "13-15")])
-  findings = find_rooms(day, asking(quartet, "13-14"), the_day_before)
+  findings = find_at(day, asking(quartet, "13-14"), the_day_before)
   expect offered(findings) == [
     "Studio C 13:00", "Recital Room 13:00", "Studio B 12:00", "Studio A 12:00", "Live Room 12:00",
   ]
@@ -33,8 +37,8 @@ test "a time that has passed isn't offered" {
   expect outcome(day, asking(band, "13-14"), "Studio A", 13 * 60 + 15) == ""
   expect outcome(day, asking(band, "13-14"), "Studio A", 13 * 60 + 16)
     == "It's too late to book Studio A from 13:00."
-  expect offered(find_rooms(day, asking(band, "13-14"), 13 * 60 + 16))[0] == "Studio B 13:30"
-  expect find_rooms(day, asking(band, "13-14"), 22 * 60 + 1).offers.is_empty()
+  expect offered(find_at(day, asking(band, "13-14"), 13 * 60 + 16))[0] == "Studio B 13:30"
+  expect find_at(day, asking(band, "13-14"), 22 * 60 + 1).offers.is_empty()
 }
 
 test "a shortage names the gear and who has it" {
@@ -162,7 +166,7 @@ fn check_search(edit day: Schedule, request: Request, now: Int, choice: Int) {
     }
   }
 
-  findings = find_rooms(day, request, now)
+  findings = find_at(day, request, now)
   expect offered(findings) == offers.sorted().map(offer => offer.3)
   expect findings.refused.map(entry => entry.room) == refused.sorted().map(entry => entry.2)
   for offer in findings.offers {

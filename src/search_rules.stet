@@ -24,18 +24,18 @@ pub spec fn is_gear_asked_for(request: Request, gear: [Piece]) -> Bool {
   }
 }
 
-pub spec fn can_lend_all(day: Schedule, gear: [Piece], room: Name, span: Span, now: Int) -> Bool {
+pub spec fn can_lend_all(day: Schedule, gear: [Piece], room: Name, span: Span) -> Bool {
   opaque
   every piece in gear {
     rules.is_owned(day.building, piece)
       and gear.count_of(piece) <= 1
-      and can_lend(day, piece, room, span, now)
+      and can_lend(day, piece, room, span)
   }
 }
 
-spec fn can_lend(day: Schedule, piece: Piece, room: Name, span: Span, now: Int) -> Bool {
+spec fn can_lend(day: Schedule, piece: Piece, room: Name, span: Span) -> Bool {
   move_rules.is_free(day.building, day.bookings, piece, room, span)
-    and move_rules.is_within_reach(day.building, day.bookings, piece, room, span, now)
+    and move_rules.is_within_reach(day.building, day.progress, piece, room, span)
 }
 
 // What the obstacle names really does keep the request from having this room, and its counts are
@@ -51,30 +51,30 @@ pub spec fn is_cause(
   span = request.span
   match obstacle {
     // The search never blames a piece that it chose itself, since another might have done.
-    :refused(:no_such_piece(_) | :piece_listed_twice(_) | :piece_taken(_) | :piece_late(_, _)) =>
+    :refused(:no_such_piece(_) | :piece_listed_twice(_) | :piece_taken(_) | :piece_late(_, _, _)) =>
       false
     :refused(reason) => any wanted: Booking {
       wanted.group == request.group
         and wanted.room == room
         and wanted.span == span
-        and rules.is_cause(day.building, day.bookings, wanted, reason)
+        and rules.is_cause(day.building, day.bookings, day.progress, wanted, reason)
     }
     :time_passed(named, passed) => named == room
       and passed == span
-      and (Int(span.start) + 15 < now or needs_a_past_move(day, request, room, now))
+      and (Int(span.start) + 15 < now or needs_a_past_move(day, request, room))
     :too_few_owned(_, _, _)
       | :too_few_free(_, _, _, _)
       | :too_late_to_move(_, _, _) => any kind, wanted in request.gear {
-        is_shortage(day, kind, wanted, room, span, now, obstacle)
+        is_shortage(day, kind, wanted, room, span, obstacle)
       }
   }
 }
 
 // The booking would already be over, and a piece of its gear would have had to leave at its end.
-spec fn needs_a_past_move(day: Schedule, request: Request, room: Name, now: Int) -> Bool {
-  Int(request.span.end) < now and any wanted: Booking {
+spec fn needs_a_past_move(day: Schedule, request: Request, room: Name) -> Bool {
+  Int(request.span.end) < day.progress.minute and any wanted: Booking {
     is_as_asked(request, room, wanted)
-      and can_lend_all(day, wanted.gear, room, wanted.span, now)
+      and can_lend_all(day, wanted.gear, room, wanted.span)
       and any piece in wanted.gear {
         not move_rules.stays_after(day.building, day.bookings, piece, wanted)
       }
@@ -87,7 +87,6 @@ pub spec fn is_shortage(
   wanted: Size,
   room: Name,
   span: Span,
-  now: Int,
   obstacle: Obstacle,
 ) -> Bool {
   opaque
@@ -103,10 +102,8 @@ pub spec fn is_shortage(
       and every hold in holds { is_held(day, hold, room, span) }
     :too_late_to_move(named, minutes, under_way) => named == kind
       and day.building.gear.get(kind)?.move_minutes == minutes
-      and count_lendable(day, owned, room, span, now)
-        < wanted
-        <= free_among(day, owned, room, span).size
-      and every move in under_way { move.piece.kind == kind and is_under_way(day, move, now) }
+      and count_lendable(day, owned, room, span) < wanted <= free_among(day, owned, room, span).size
+      and every move in under_way { move.piece.kind == kind and is_under_way(day, move) }
     :refused(_) | :time_passed(_, _) => false
   }
 }
@@ -127,20 +124,12 @@ pub spec fn taken_among(day: Schedule, among: [Piece], room: Name, span: Span) -
   among.filter(piece => not move_rules.is_free(day.building, day.bookings, piece, room, span))
 }
 
-pub spec fn count_lendable(day: Schedule, among: [Piece], room: Name, span: Span, now: Int) -> Int {
-  reachable_among(day, free_among(day, among, room, span), room, span, now).size
+pub spec fn count_lendable(day: Schedule, among: [Piece], room: Name, span: Span) -> Int {
+  reachable_among(day, free_among(day, among, room, span), room, span).size
 }
 
-pub spec fn reachable_among(
-  day: Schedule,
-  among: [Piece],
-  room: Name,
-  span: Span,
-  now: Int,
-) -> [Piece] {
-  among.filter(
-    piece => move_rules.is_within_reach(day.building, day.bookings, piece, room, span, now)
-  )
+pub spec fn reachable_among(day: Schedule, among: [Piece], room: Name, span: Span) -> [Piece] {
+  among.filter(piece => move_rules.is_within_reach(day.building, day.progress, piece, room, span))
 }
 
 pub spec fn is_held(day: Schedule, hold: Hold, room: Name, span: Span) -> Bool {
@@ -148,9 +137,11 @@ pub spec fn is_held(day: Schedule, hold: Hold, room: Name, span: Span) -> Bool {
     and move_rules.holds(day.building, hold.holder, hold.piece, room, span)
 }
 
-pub spec fn is_under_way(day: Schedule, move: Move, now: Int) -> Bool {
-  move_rules.trips(day.building, day.bookings, move.piece).has(move.trip)
-    and move.trip.start < now < move.trip.start + move_rules.moving_time(day.building, move.piece)
+pub spec fn is_under_way(day: Schedule, move: Move) -> Bool {
+  move_rules.trips(day.building, day.bookings, day.progress, move.piece).has(move.trip)
+    and move.trip.start
+      < day.progress.minute
+      < move.trip.start + move_rules.moving_time(day.building, move.piece)
 }
 
 // The offer is what was asked for, at a time that's tried, and every nearer such time is ruled out.

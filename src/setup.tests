@@ -1,3 +1,4 @@
+import ./booking { Place }
 import ./building { Building }
 import ./fixtures { Caller, band, drummer, keyboard, schedule_of, trio }
 import ./search
@@ -58,7 +59,7 @@ test "staff who follow the list have each piece in its room for all of each book
 ) {
   var day = schedule_of([])
   for caller in callers {
-    offers = search.find_rooms(day, caller.request("A group"), 0).offers
+    offers = search.find_rooms(day.at(0), caller.request("A group"), 0).offers
     if not offers.is_empty() { day.add(offers[caller.choice % offers.size]) }
   }
 

@@ -2,21 +2,19 @@
 // setup/. Several desks may share it, so a change is decided under a lock, from what the files hold
 // then and not from what's on the screen.
 import io
-import json { Json }
+import json
 import time { Date }
-import ./booking { Booking, Piece }
+import ./booking { Booking }
 import ./building { Building, Name }
 import ./day { Day }
 import ./move_rules
 import ./rules
+import ./saved_day { SavedDay }
 import ./search { Request }
 import ./search_rules
 
 // The screen is frozen while this desk waits for another.
 const lock_wait = 5s
-
-data SavedDay { bookings: List<Booking> }
-SavedDay is Json { is_saved = true }
 
 pub type Trouble =
   | bad_file(name: Text, reason: Text)
@@ -64,7 +62,14 @@ pub fn saved_dates(folder: Path) -> List<Date> {
 }
 
 pub fn read_day(folder: Path, date: Date) -> Day {
-  Day.new(date, read_building(folder), read_bookings(folder, date))
+  described = read_building(folder)
+  Day.new(date, described, read_current(folder, date, described))
+}
+
+fn read_current(folder: Path, date: Date, described: Building) -> SavedDay {
+  var saved = read_bookings(folder, date)
+  saved.finish_upgrade(described)
+  saved
 }
 
 pub fn read_building(folder: Path) -> Building {
@@ -82,27 +87,28 @@ pub fn read_building(folder: Path) -> Building {
   Building.parse(contents) catch e { fail Trouble.bad_file("building.json", "{e}") }
 }
 
-fn read_bookings(folder: Path, date: Date) -> List<Booking> {
+fn read_bookings(folder: Path, date: Date) -> SavedDay {
   // It returns all that was parsed, and only a missing file is taken for an empty day.
   claim before io.read(path, _) { path == bookings_path(folder, date) }
   claim if succeeds {
-    (any json.decode_saved<SavedDay>(_) returned parsed { result == parsed.bookings })
-      or (result.is_empty() and any io.read(_, _) failed problem { problem.reason is :missing })
+    (any json.decode_saved<SavedDay>(_) returned parsed { identical(result, parsed) })
+      or (result.bookings.is_empty()
+        and any io.read(_, _) failed problem { problem.reason is :missing })
   }
 
   contents = io.read(bookings_path(folder, date)) catch io.Error { reason: :missing, .. } {
-    return []
+    return SavedDay { bookings: [] }
   }
 
-  saved = json.decode_saved<SavedDay>(contents) catch e {
+  json.decode_saved<SavedDay>(contents) catch e {
     fail Trouble.bad_file("bookings/{date}.json", "{e}")
   }
-
-  saved.bookings
 }
 
 pub fn book(folder: Path, date: Date, request: Request, room: Name, now: Int) -> Booking {
-  claim before save_day(_, _, described, saved) { rules.all_hold(described, saved) }
+  claim before save_day(_, _, described, saved) {
+    rules.all_hold(described, saved.bookings, saved.progress)
+  }
 
   // It saves all that the day had, and a new booking that leaves the begun moves alone.
   claim before save_day(into, day_saved, described, saved) {
@@ -110,16 +116,15 @@ pub fn book(folder: Path, date: Date, request: Request, room: Name, now: Int) ->
       and day_saved == date
       and last read_building(folder) returned current
       and identical(described, current)
-      and last read_bookings(folder, date) returned others
+      and last read_bookings(folder, date) returned found
       and last search.plan returned added
-      and saved == others + [added]
-      and every piece: Piece {
-        move_rules.keeps_begun_trips(described, others, added, piece, now)
-      }
+      and saved.bookings == found.bookings + [added]
+      and last read_current(folder, date, _) returned had
+      and move_rules.goes_on_from(described, had, saved, now)
   }
 
   claim if succeeds {
-    any save_day(_, _, _, saved) returned _ { saved.last() == result }
+    any save_day(_, _, _, saved) returned _ { saved.bookings.last() == result }
   }
 
   claim if succeeds { search_rules.is_as_asked(request, room, result) }
@@ -128,22 +133,35 @@ pub fn book(folder: Path, date: Date, request: Request, room: Name, now: Int) ->
   claim never uses files except [files.read, io.lock, save_day]
 
   _lock = io.lock("{folder}/", lock_wait)
-  var scheduled = read_day(folder, date).schedule()
+  owned = read_building(folder)
+  earlier = read_current(folder, date, owned)
+  var scheduled = Day.new(date, owned, earlier).schedule().at(now)
   planned = search.plan(scheduled, request, room, now)
   scheduled.add(planned)
-  save_day(folder, date, scheduled.building, scheduled.bookings)
+  save_day(folder, date, owned, SavedDay {
+    ..earlier,
+    bookings: scheduled.bookings,
+    progress: scheduled.progress,
+  })
+
   planned
 }
 
-pub fn cancel(folder: Path, date: Date, canceled: Booking) {
-  // It saves all that the day had, but for that one booking.
+pub fn cancel(folder: Path, date: Date, canceled: Booking, now: Int) {
+  // It saves all that the day had, but for that one booking, and leaves the begun moves alone.
   claim before save_day(into, day_saved, described, saved) {
     into == folder
       and day_saved == date
       and last read_building(folder) returned current
       and identical(described, current)
-      and last read_bookings(folder, date) returned had
-      and any at in 0..had.size { had[at] == canceled and saved == had.without(at) }
+      and last read_bookings(folder, date) returned found
+      and last read_current(folder, date, _) returned had
+      and move_rules.goes_on_from(described, had, saved, now)
+      and (rules.all_hold(described, saved.bookings, saved.progress)
+        or not rules.all_hold(described, had.bookings, had.progress))
+      and any at in 0..found.bookings.size {
+        found.bookings[at] == canceled and saved.bookings == found.bookings.without(at)
+      }
   }
 
   claim if succeeds { save_day returned _ }
@@ -151,18 +169,17 @@ pub fn cancel(folder: Path, date: Date, canceled: Booking) {
   claim never uses files except [files.read, io.lock, save_day]
 
   _lock = io.lock("{folder}/", lock_wait)
-  var bookings = read_bookings(folder, date)
-  _ = bookings.remove(bookings.find(canceled) else fail Trouble.already_canceled)
-  save_day(folder, date, read_building(folder), bookings)
+  owned = read_building(folder)
+  earlier = read_current(folder, date, owned)
+  position = earlier.bookings.find(canceled) else fail Trouble.already_canceled
+  save_day(folder, date, owned, earlier.without(position, now, owned))
 }
 
 // The bookings go first, because the setup list can be made again from them.
-fn save_day(folder: Path, date: Date, building: Building, bookings: [Booking]) {
+fn save_day(folder: Path, date: Date, building: Building, saved: SavedDay) {
   claim before save_setup_list(_, _) {
     any io.save(path, contents, is_durable) returned _ {
-      path == bookings_path(folder, date)
-        and is_durable
-        and contents == bookings_text(bookings).bytes
+      path == bookings_path(folder, date) and is_durable and contents == bookings_text(saved).bytes
     }
   }
 
@@ -170,29 +187,28 @@ fn save_day(folder: Path, date: Date, building: Building, bookings: [Booking]) {
     into == folder
       and listed.date == date
       and identical(listed.building, building)
-      and is_permutation(listed.bookings, bookings)
+      and is_permutation(listed.bookings, saved.bookings)
+      and identical(listed.progress, saved.progress)
   }
 
   claim if succeeds { save_setup_list returned _ }
 
-  io.save(bookings_path(folder, date), bookings_text(bookings)) catch e {
+  io.save(bookings_path(folder, date), bookings_text(saved)) catch e {
     fail Trouble.maybe_saved(e.unquoted())
   }
 
-  save_setup_list(folder, Day.new(date, building, bookings)) catch e {
+  save_setup_list(folder, Day.new(date, building, saved)) catch e {
     fail Trouble.setup_not_saved(e.unquoted())
   }
 }
 
-fn bookings_text(bookings: [Booking]) -> Text {
-  json.pretty(json.encode(SavedDay { bookings })) + "\n"
-}
+fn bookings_text(saved: SavedDay) -> Text { json.pretty(json.encode(saved)) + "\n" }
 
 // Rewrites a setup list that a crash, a full disk or an edit to the files has left out of date.
 pub fn repair_setup_list(folder: Path, shown: Day) {
   is_current = (io.read(setup_path(folder, shown.date))
       == shown.setup_sheet().bytes) catch io.Error { reason: :missing, .. } {
-    shown.bookings.is_empty()
+    shown.is_empty()
   }
 
   if is_current { return }

@@ -3,6 +3,7 @@ import system { FakeDisk, FakeLog }
 import tasks
 import ./booking { Group }
 import ./fixtures { band, drummer, friday, quartet, span_of, trio }
+import ./route
 
 with Fs, Disk, FileInfo, FileControl = FakeDisk.new(), Log = FakeLog.new()
 
@@ -29,9 +30,9 @@ test "a booking is saved with its setup list, and canceling takes it off both" {
     == "Setup list for Fri 2027-01-08\n\n"
       + "12:00  Have Studio A ready for The Amps (4 people, until 13:00)\n"
 
-  cancel("desk", friday, booked)
+  cancel("desk", friday, booked, 0)
   expect names().is_empty() and contents(setup_file).ends_with("Nothing is booked.\n")
-  expect cancel("desk", friday, booked) fails Trouble.already_canceled
+  expect cancel("desk", friday, booked, 0) fails Trouble.already_canceled
 }
 
 test "a day that was saved without its begun moves opens, and a new booking keeps them" {
@@ -52,10 +53,68 @@ test "a day that was saved without its begun moves opens, and a new booking keep
   )
 }
 
-test "any bookings that are saved read back the same" (bookings: [Booking; 3]) {
+test "a move that version 1 kept is still listed, unless the group that it left was canceled" {
   _ = prepare("desk")
-  save_day("desk", friday, fixtures.sample_building(), bookings)
-  expect read_bookings("desk", friday) == bookings
+  group = `"group": {"name": "The Amps", "people": 4, "loudness": 90, "noise_limit": 60}`
+  kit = `{"kind": "Drum kit", "number": 1}`
+  first_end = each("13:00", "12:45")
+  saved = """
+    \{"bookings": [
+      \{{group}, "room": "Studio A", "span": "11:00-{first_end}", "gear": [{kit}]},
+      \{{group}, "room": "Studio A", "span": "14:00-15:00", "gear": [{kit}], "begun_moves": [\{
+        "piece": {kit},
+        "trip": \{"from": \{"room": "Studio A"}, "to": "store", "start": 780, "due": 810}
+      }]}
+    ]}
+    """
+  io.save(bookings_file, saved)
+  expect read_day("desk", friday)
+      .setup_sheet()
+      .lines()
+      .filter(line => line.contains("Move"))
+      .join("\n")
+    == """
+      10:30  Move Drum kit #1 from the store to Studio A by 11:00
+      {first_end}  Move Drum kit #1 from Studio A to the store
+      13:30  Move Drum kit #1 from the store to Studio A by 14:00
+      15:00  Move Drum kit #1 from Studio A to the store
+      """
+}
+
+fn book_kit(room: Name, span: Str, now: Int) -> Booking {
+  request = Request { group: band, span: span_of(span), gear: Map.of_pairs([("Drum kit", 1)]) }
+  book("desk", friday, request, room, now)
+}
+
+test "gear comes back from a booking that's canceled because it no longer fits" {
+  _ = prepare("desk")
+  amps = book_kit("Studio A", "11-13", 0)
+  (from, to) = each((`"holds": 6`, `"holds": 3`), (`"count": 2`, `"count": 0`))
+  io.save("desk/building.json", building.sample_json.replace(from, to))
+  cancel("desk", friday, amps, 11 * 60 + 20)
+  expect contents(setup_file).ends_with(
+    "10:30  Move Drum kit #1 from the store to Studio A by 11:00\n"
+      + "11:20  Move Drum kit #1 from Studio A to the store\n"
+  )
+}
+
+test "a clock that's put back doesn't undo a begun move" {
+  _ = prepare("desk")
+  cancel("desk", friday, book_kit("Studio A", "11-13", 0), 10 * 60 + 31)
+  before = contents(setup_file)
+  _ = book_kit("Studio C", "18-19", 10 * 60 + 30)
+  expect contents(setup_file).starts_with(before) and before.count("Move") == 2
+}
+
+test "any day that's saved reads back the same" (bookings: [Booking; 3], moves: [booking.Move; 3]) {
+  _ = prepare("desk")
+  var saved = SavedDay { bookings, progress: route.Progress { minute: 600 } }
+  for move in moves.filter(each_move => each_move.trip.has_begun(600)) {
+    saved.progress.begun[move.piece] = [move.trip]
+  }
+
+  save_day("desk", friday, fixtures.sample_building(), saved)
+  expect read_bookings("desk", friday) == saved
 }
 
 test "a damaged file is reported and left as it is" {
@@ -75,7 +134,7 @@ test "if an edit to the building breaks a rule, the day takes no bookings until 
   repair_setup_list("desk", read_day("desk", friday))
   expect contents(setup_file).contains("Elm Quartet (Studio C, 12:00-13:00) no longer fits.")
 
-  cancel("desk", friday, drums)
+  cancel("desk", friday, drums, 0)
   _ = book_noon(trio, "Recital Room")
   expect names() == ["Elm Quartet", "Blue Trio"]
 }
@@ -95,23 +154,18 @@ test "if an edit to a moving time would make a begun move late, the day says so"
       + "Drum kit #1 left for the store at 13:00 and takes 31 min to move, so it would be late. "
       + "Cancel a booking or correct building.json."
 
-  cancel("desk", friday, late)
+  cancel("desk", friday, late, 0)
   expect read_day("desk", friday).checked is :valid(_)
 }
 
-test "after an edit to a moving time, a booking that's already over adds no move in the past" {
+test "a booking that's already over adds no move in the past" {
   _ = prepare("desk")
-  kit = Request { group: band, span: span_of("11-13"), gear: Map.of_pairs([("Drum kit", 1)]) }
-  _ = book("desk", friday, kit, "Studio A", 0)
-  _ = book("desk", friday, Request { ..kit, span: span_of("14-15") }, "Studio C", 0)
-  _ = book("desk", friday, Request { ..kit, span: span_of("13:50-14") }, "Studio C", 13 * 60 + 10)
-  set_kit_moving_time(5)
+  end = 13 * 60 + 30
+  cancel("desk", friday, book_kit("Studio C", "13-15", 0), end)
 
-  // The kit is waiting in Studio C, and there'd now be time to put it away after a walk-in.
-  walk_in = Request { ..kit, span: span_of("13:20-13:30") }
-  end = Int(walk_in.span.end)
-  expect book("desk", friday, walk_in, "Studio C", end + 1) fails search.Obstacle.time_passed(_, _)
-  _ = book("desk", friday, walk_in, "Studio C", end)
+  // The kit was in Studio C all along, but has to be put away as the walk-in ends.
+  expect book_kit("Studio C", "13:20-13:29", end) fails search.Obstacle.time_passed(_, _)
+  _ = book_kit("Studio C", "13:20-13:30", end)
   expect contents(setup_file).contains("13:30  Move Drum kit #1 from Studio C to the store")
 }
 
@@ -158,7 +212,7 @@ test "whatever fails, a confirmed booking is saved and on the setup list" {
 }
 
 fn try_canceling(canceled: Booking) -> Bool {
-  cancel("desk", friday, canceled) catch _ { return false }
+  cancel("desk", friday, canceled, 0) catch _ { return false }
   Log.line("canceled {canceled.group.name}")
   true
 }
@@ -173,7 +227,7 @@ test "canceling leaves the group's other bookings, and the same one on another d
   later = book("desk", friday, Request { group: trio, span: span_of("13-14") }, "Studio A", 0)
   _ = book("desk", saturday, Request { group: trio, span: noon.span }, "Studio A", 0)
 
-  cancel("desk", friday, noon)
+  cancel("desk", friday, noon, 0)
   expect read_day("desk", friday).bookings == [next_door, later]
   expect read_day("desk", saturday).bookings == [noon]
 }

@@ -26,7 +26,7 @@ pub fn show(edit app: App, now: LocalTime) {
 
   match app.screen {
     :bookings => day_view.show(edit app, now)
-    :canceling(canceled) => day_view.show_canceling(edit app, canceled)
+    :canceling(canceled) => day_view.show_canceling(edit app, canceled, now)
     :setup => day_view.show_setup(edit app, now)
     :form(_) => form_view.show(edit app, now)
     :offers(_) => offers_view.show(edit app, now)

@@ -1,292 +1,149 @@
-// The proof of rule 8. A new booking changes only the trips in the gap that it goes into.
+// The proof of rule 8, and that rule 7 outlasts a change. The lists before and after it start with
+// the same begun trips.
 part of move_rules
 
-// The trip that has taken the piece from the previous user, if it has left.
-pub spec fn begun_leaving(
-  piece: Piece,
-  minutes: Minutes,
-  previous: Booking?,
-  next: Booking?,
-  now: Int,
-) -> Trip? {
-  trip = try leaving(piece, minutes, try previous, next)
-  if trip.start < now { trip } else { none }
+// The first `count` trips have begun, and no other has.
+pub spec fn splits_at(listed: [Trip], count: Int, now: Int) -> Bool {
+  0 <= count <= listed.size
+    and every at in 0..listed.size { (listed[at].start < now) == (at < count) }
 }
 
-// These moves have that trip of the piece, and no other.
-pub spec fn records(moves: [Move], piece: Piece, begun: Trip?) -> Bool {
-  (every move in moves {
-    if move.piece == piece { begun == move.trip }
-  }) and (begun is none or any move in moves { move.piece == piece })
+spec fn share_begun_trips(earlier: [Trip], later: [Trip], count: Int, now: Int) -> Bool {
+  splits_at(earlier, count, now)
+    and splits_at(later, count, now)
+    and earlier[..count] == later[..count]
 }
 
-pub spec fn trip_to_keep(
-  building: Building,
-  bookings: [Booking],
-  piece: Piece,
-  span: Span,
-  now: Int,
-) -> Trip? {
-  opaque
-  turns = users(bookings, piece)
-  at = turn_of(turns, span)
-  begun_leaving(piece, moving_time(building, piece), turns.get(at - 1), turns.get(at), now)
-}
-
-pub spec fn stays_after(
-  building: Building,
-  bookings: [Booking],
-  piece: Piece,
-  added: Booking,
-) -> Bool {
-  opaque
-  turns = users(bookings, piece)
-  leaving(piece, moving_time(building, piece), added, turns.get(turn_of(turns, added.span))) is none
-}
-
-pub proof fn free_piece_has_a_gap(
-  building: Building,
-  bookings: [Booking],
-  piece: Piece,
-  added: Booking,
-) {
-  require rules.all_hold(building, bookings),
-    is_free(building, bookings, piece, added.room, added.span)
-
-  spec turns = users(bookings, piece)
-  spec minutes = moving_time(building, piece)
-  claim take_turns(piece, minutes, turns)
-  claim every at in 0..turn_of(turns, added.span) { can_follow(minutes, turns[at], added) }
-  claim every at in turn_of(turns, added.span)..turns.size { can_follow(minutes, added, turns[at]) }
-
-  users_are_those_with_the_piece(bookings, piece)
-  users_take_turns(building, bookings, piece)
-}
-
-pub proof fn all_begun_trips_stay(
-  building: Building,
-  bookings: [Booking],
-  added: Booking,
-  now: Int,
-) {
-  require rules.all_hold(building, bookings)
-  require every move in added.begun_moves { added.gear.has(move.piece) }
-  require every piece in added.gear {
-    is_free(building, bookings, piece, added.room, added.span)
-      and is_within_reach(building, bookings, piece, added.room, added.span, now)
-      and records(
-        added.begun_moves,
-        piece,
-        trip_to_keep(building, bookings, piece, added.span, now),
-      )
-      and (now <= Int(added.span.end) or stays_after(building, bookings, piece, added))
-  }
-
-  claim every piece: Piece { keeps_begun_trips(building, bookings, added, piece, now) }
-  claim every move in added.begun_moves { not rules.is_late(building, added, move) } by {
-    begun_trips_stay(building, bookings, added, move.piece, now)
-  }
-
-  prove every piece in added.gear { keeps_begun_trips(building, bookings, added, piece, now) } by {
-    begun_trips_stay(building, bookings, added, piece, now)
-  }
-}
-
-proof fn begun_trips_stay(
-  building: Building,
-  bookings: [Booking],
-  added: Booking,
-  piece: Piece,
-  now: Int,
-) {
-  require rules.all_hold(building, bookings), added.gear.has(piece)
-  require is_free(building, bookings, piece, added.room, added.span)
-  require is_within_reach(building, bookings, piece, added.room, added.span, now)
-  require records(
-    added.begun_moves,
-    piece,
-    trip_to_keep(building, bookings, piece, added.span, now),
-  )
-  require now <= Int(added.span.end) or stays_after(building, bookings, piece, added)
-  claim keeps_begun_trips(building, bookings, added, piece, now)
-  claim every move in added.begun_moves {
-    if move.piece == piece { not rules.is_late(building, added, move) }
-  }
-
-  turns = users(bookings, piece)
-  minutes = moving_time(building, piece)
-  at = turn_of(turns, added.span)
-  longer = turns[..at] + [added] + turns[at..]
-
-  // The new booking goes into one gap, and splits it in two.
-  prove users(bookings + [added], piece) == longer
-  free_piece_has_a_gap(building, bookings, piece, added)
-  gap_is_open(piece, minutes, turns, at, added, now)
-  prove every trip: Trip {
-    if trip.start < now {
-      route(piece, minutes, turns).has(trip) == route(piece, minutes, longer).has(trip)
-    }
-  } by {
-    split_gap_keeps_begun(piece, minutes, turns.get(at - 1), added, turns.get(at), now, trip)
-    other_gaps_stay(piece, minutes, turns, at, added, trip)
-  }
-}
-
-spec fn gap_at(piece: Piece, minutes: Minutes, turns: [Booking], at: Int) -> [Trip] {
-  opaque
-  between(piece, minutes, turns.get(at - 1), turns.get(at))
-}
-
-proof fn route_is_its_gaps(
-  piece: Piece,
-  minutes: Minutes,
-  turns: [Booking],
-  last: Int,
-  trip: Trip,
-) {
-  require last >= -1
-  decreases last + 1
-  claim route_to(piece, minutes, turns, last).has(trip)
-    == any at in 0..last + 1 { gap_at(piece, minutes, turns, at).has(trip) }
-
-  if last >= 0 {
-    route_is_its_gaps(piece, minutes, turns, last - 1, trip)
-    prove route_to(piece, minutes, turns, last)
-      == route_to(piece, minutes, turns, last - 1) + gap_at(piece, minutes, turns, last)
-  }
-}
-
-proof fn other_gaps_stay(
-  piece: Piece,
-  minutes: Minutes,
-  turns: [Booking],
-  at: Int,
-  added: Booking,
-  trip: Trip,
-) {
-  require 0 <= at <= turns.size
-  require between(piece, minutes, turns.get(at - 1), turns.get(at)).has(trip)
-    == (between(piece, minutes, turns.get(at - 1), added).has(trip)
-      or between(piece, minutes, added, turns.get(at)).has(trip))
-
-  spec longer = turns[..at] + [added] + turns[at..]
-  claim route(piece, minutes, turns).has(trip) == route(piece, minutes, longer).has(trip)
-
-  route_is_its_gaps(piece, minutes, turns, turns.size, trip)
-  route_is_its_gaps(piece, minutes, longer, longer.size, trip)
-  prove every i in 0..at {
-    gap_at(piece, minutes, turns, i) == gap_at(piece, minutes, longer, i)
-  } by {
-    prove turns.get(i - 1) == longer.get(i - 1) and turns.get(i) == longer.get(i)
-  }
-
-  prove every i in at + 1..turns.size + 1 {
-    gap_at(piece, minutes, turns, i) == gap_at(piece, minutes, longer, i + 1)
-  } by {
-    prove turns.get(i - 1) == longer.get(i) and turns.get(i) == longer.get(i + 1)
-  }
-
-  prove longer.get(at - 1) == turns.get(at - 1)
-    and longer.get(at) == added
-    and longer.get(at + 1) == turns.get(at)
-  prove gap_at(piece, minutes, turns, at).has(trip)
-    == (gap_at(piece, minutes, longer, at).has(trip)
-      or gap_at(piece, minutes, longer, at + 1).has(trip))
-}
-
-// What `can_come` means in the gap between two users.
-spec fn is_open(
-  piece: Piece,
-  minutes: Minutes,
-  previous: Booking?,
-  added: Booking,
-  next: Booking?,
-  now: Int,
-) -> Bool {
-  start = Int(added.span.start)
-  if between(piece, minutes, previous, next).any(trip => start - minutes < trip.start < now) {
-    return false
-  }
-
-  can_be_fetched = now + minutes <= start
-  if previous is none { return can_be_fetched }
-  left = begun_leaving(piece, minutes, previous, next, now) else return true
-  can_finish(minutes, left, added) and (can_be_fetched or left.to == :room(added.room))
-}
-
-proof fn trips_are_in_order(listed: [Trip], minutes: Minutes) {
-  require is_joined_up(listed, minutes)
+proof fn trips_are_in_order(listed: [Trip], minutes: Minutes, first: Int) {
+  require is_joined_up(listed, minutes, first)
   claim every j in 0..listed.size {
-    every i in 0..j { listed[i].start <= listed[j].start }
-  }
-
-  if listed.size > 0 { trips_are_in_order(listed[..listed.size - 1], minutes) }
-}
-
-// A trip that arrives before the user at this position starts is either the one that leaves the
-// user before, or is earlier than that user.
-proof fn trip_is_earlier(piece: Piece, minutes: Minutes, turns: [Booking], at: Int, trip: Trip) {
-  require take_turns(piece, minutes, turns), 0 <= at <= turns.size
-  require route(piece, minutes, turns).has(trip)
-  require if at < turns.size { trip.start + minutes < Int(turns[at].span.start) }
-  claim at > 0
-    and (trip.start <= Int(turns[at - 1].span.start)
-      or leaving(piece, minutes, turns[at - 1], turns.get(at)) == trip)
-
-  route_is_its_gaps(piece, minutes, turns, turns.size, trip)
-}
-
-proof fn gap_is_open(
-  piece: Piece,
-  minutes: Minutes,
-  turns: [Booking],
-  at: Int,
-  added: Booking,
-  now: Int,
-) {
-  require take_turns(piece, minutes, turns), 0 <= at <= turns.size
-  require if at < turns.size { can_follow(minutes, added, turns[at]) }
-  require can_come(route(piece, minutes, turns), minutes, added.room, added.span, now)
-  claim is_open(piece, minutes, turns.get(at - 1), added, turns.get(at), now)
-
-  whole = route(piece, minutes, turns)
-  route_reaches(piece, minutes, turns, turns.size)
-  trips_are_in_order(whole, minutes)
-  gap = between(piece, minutes, turns.get(at - 1), turns.get(at))
-  prove gap == gap_at(piece, minutes, turns, at)
-  prove every trip in gap { whole.has(trip) } by {
-    route_is_its_gaps(piece, minutes, turns, turns.size, trip)
-  }
-
-  if last_begun(whole, now) is some(last) {
-    trip_is_earlier(piece, minutes, turns, at, last)
-    prove every trip in gap {
-      if trip.start < now { trip.start <= last.start }
+    every i in 0..j {
+      if first <= i + 1 { listed[i].start + minutes <= listed[j].start }
     }
-  } else {
-    prove every trip in gap { trip.start >= now }
+  }
+
+  if listed.size > 0 {
+    trips_are_in_order(listed[..listed.size - 1], minutes, first)
   }
 }
 
-proof fn split_gap_keeps_begun(
+proof fn split_has_begun(listed: [Trip], count: Int, now: Int) {
+  require splits_at(listed, count, now)
+  claim begun_by(listed, now) == listed[..count]
+
+  if listed.size > count { split_has_begun(listed[..listed.size - 1], count, now) }
+}
+
+proof fn begun_trips_come_first(
+  building: Building,
+  bookings: [Booking],
+  progress: Progress,
   piece: Piece,
-  minutes: Minutes,
-  previous: Booking?,
-  added: Booking,
-  next: Booking?,
   now: Int,
-  trip: Trip,
 ) {
-  require if previous is some(user) { can_follow(minutes, user, added) }
-  require if next is some(user) {
-    can_follow(minutes, added, user) and has_time_for_moves(piece, minutes, user)
+  require rules.all_hold(building, bookings, progress), progress.minute <= now
+
+  spec whole = trips(building, bookings, progress, piece)
+  claim splits_at(whole, begun_by(whole, now).size, now)
+  claim begun_by(whole, now) == whole[..begun_by(whole, now).size]
+
+  the_rest_is_on_time(building, bookings, progress, piece)
+  trips_are_in_order(whole, moving_time(building, piece), listed_in(progress.begun, piece).size)
+  split_has_begun(whole, whole.find_where(trip => trip.start >= now) else whole.size, now)
+}
+
+// Staff who are following the list can always get a piece to a group that hasn't finished.
+proof fn user_stays_within_reach(
+  listed: [Trip],
+  minutes: Minutes,
+  first: Int,
+  count: Int,
+  now: Int,
+  user: Booking,
+) {
+  require is_joined_up(listed, minutes, first), splits_at(listed, count, now), first <= count
+  require serves(listed, minutes, user), now <= Int(user.span.end)
+  claim can_come(listed[..count], minutes, user.room, user.span, now)
+
+  trips_are_in_order(listed, minutes, first)
+}
+
+proof fn piece_is_never_late(
+  building: Building,
+  bookings: [Booking],
+  earlier: Progress,
+  later: Progress,
+  user: Booking,
+  piece: Piece,
+) {
+  require rules.all_hold(building, bookings, earlier), earlier.minute <= later.minute
+  require catches_up(building, bookings, earlier, later), bookings.has(user), user.gear.has(piece)
+  claim not rules.is_late(building, later, user, piece)
+
+  if later.minute <= Int(user.span.end) {
+    whole = trips(building, bookings, earlier, piece)
+    prove listed_in(later.begun, piece) == begun_by(whole, later.minute)
+    the_rest_is_on_time(building, bookings, earlier, piece)
+    begun_trips_come_first(building, bookings, earlier, piece, later.minute)
+    (first, count) = (listed_in(earlier.begun, piece).size, listed_in(later.begun, piece).size)
+    user_stays_within_reach(whole, moving_time(building, piece), first, count, later.minute, user)
+  }
+}
+
+// So saving the trips that have begun needs no check.
+pub proof fn time_keeps_the_rules(
+  building: Building,
+  bookings: [Booking],
+  earlier: Progress,
+  later: Progress,
+) {
+  require rules.all_hold(building, bookings, earlier), earlier.minute <= later.minute
+  require catches_up(building, bookings, earlier, later)
+  claim rules.all_hold(building, bookings, later)
+
+  prove every user in bookings { rules.fits(building, later, user) } by {
+    prove every piece in user.gear { not rules.is_late(building, later, user, piece) } by {
+      piece_is_never_late(building, bookings, earlier, later, user, piece)
+    }
+  }
+}
+
+proof fn shared_trips_stay(earlier: [Trip], later: [Trip], count: Int, minute: Int, now: Int) {
+  require share_begun_trips(earlier, later, count, minute), now <= minute
+  claim begun_by(earlier, now) == begun_by(later, now)
+
+  prove earlier == earlier[..count] + earlier[count..] and later == later[..count] + later[count..]
+  prove begun_by(earlier[count..], now).is_empty() and begun_by(later[count..], now).is_empty()
+}
+
+proof fn shared_trips_join_up(
+  earlier: [Trip],
+  later: [Trip],
+  count: Int,
+  now: Int,
+  minutes: Minutes,
+) {
+  require share_begun_trips(earlier, later, count, now)
+  require can_be_followed(earlier, minutes, 0), can_be_followed(later, minutes, count)
+  claim can_be_followed(later, minutes, 0)
+}
+
+// A group that has finished was served by trips that have begun.
+proof fn shared_trips_serve(
+  earlier: [Trip],
+  later: [Trip],
+  count: Int,
+  now: Int,
+  minutes: Minutes,
+  user: Booking,
+) {
+  require share_begun_trips(earlier, later, count, now), place_after(later) is :store
+  claim if Int(user.span.end) < now and serves(earlier, minutes, user) {
+    serves(later, minutes, user)
   }
 
-  require is_open(piece, minutes, previous, added, next, now)
-  require records(added.begun_moves, piece, begun_leaving(piece, minutes, previous, next, now))
-  require now <= Int(added.span.end) or leaving(piece, minutes, added, next) is none
-  require trip.start < now
-  claim between(piece, minutes, previous, next).has(trip)
-    == between(piece, minutes, previous, added).has(trip)
-  claim not between(piece, minutes, added, next).has(trip)
+  claim if Int(user.span.end) < now
+      and can_come(later[..count], minutes, user.room, user.span, now) {
+    serves(later, minutes, user)
+  }
 }

@@ -1,0 +1,84 @@
+// What a day's file holds, and how the files of earlier versions are read.
+import json { Json }
+import ./booking { Booking, Group, Move, Piece }
+import ./building { Building, Name }
+import ./move_rules
+import ./route { Progress }
+import ./rules
+import ./times { Span }
+
+pub data SavedDay {
+  bookings: List<Booking>,
+  progress: Progress = Progress {},  // as of the last booking or cancellation
+  // Only an upgrade sets this, since it can't work out the progress without the building.
+  kept_moves: List<Move>? = none,
+}
+
+pub SavedDay is Json {
+  is_saved = true
+  version = 2
+
+  fn upgrade(take old: SavedDayV1) -> SavedDay {
+    SavedDay {
+      bookings: old.bookings.map(booked => Booking {
+        group: booked.group,
+        room: booked.room,
+        span: booked.span,
+        gear: booked.gear,
+      }),
+      kept_moves: old.bookings.flat_map(booked => booked.begun_moves),
+    }
+  }
+}
+
+// The day once the booking at this position is canceled. It needn't pass the check.
+pub fn SavedDay.without(self, position: Int, now: Int, building: Building) -> SavedDay {
+  require 0 <= position < @bookings.size
+  claim result.bookings == @bookings.without(position)
+  claim move_rules.goes_on_from(building, self, result, now)
+  claim if rules.all_hold(building, @bookings, @progress) {
+    rules.all_hold(building, result.bookings, result.progress)
+  } by {
+    move_rules.time_keeps_the_rules(building, @bookings, @progress, result.progress)
+    rules.canceling_keeps_the_rules(building, @bookings, result.progress, position)
+  }
+
+  var changed = SavedDay { ..self, progress: @progress.at(now, building, @bookings) }
+  _ = changed.bookings.remove(position)
+  changed
+}
+
+data SavedDayV1 { bookings: List<BookingV1> }
+pub SavedDayV1 is Json
+
+// `begun_moves` had taken its pieces from the groups before, by the time that it was made.
+data BookingV1 {
+  group: Group,
+  room: Name,
+  span: Span,
+  gear: List<Piece>,
+  begun_moves: List<Move> = [],
+}
+
+// If a move had begun, then so had every earlier one.
+pub fn SavedDay.finish_upgrade(edit self, building: Building) {
+  claim @bookings == old @bookings
+
+  kept = @kept_moves.take() else return
+  for move in kept
+      .filter(each_move => @ends_a_booking(each_move))
+      .sorted_by(each_move => each_move.trip.start) {
+    @progress = @progress.at(move.trip.start + 1, building, @bookings)
+    earlier = (@progress.begun.get(move.piece) else []).filter(trip => trip.start < move.trip.start)
+    @progress.begun[move.piece] = earlier + [move.trip]
+  }
+}
+
+// Version 1 left a move in the file, but off the list, if the group that it left was canceled.
+fn SavedDay.ends_a_booking(self, move: Move) -> Bool {
+  @bookings.any(
+    booked => booked.gear.has(move.piece)
+      and move.trip.from == :room(booked.room)
+      and move.trip.start == Int(booked.span.end)
+  )
+}
