@@ -145,11 +145,17 @@ pub fn App.ask_to_cancel(edit self) {
 
 pub fn App.cancel(edit self, now: LocalTime) {
   :canceling(canceled) = @screen else return
-  store.cancel(@folder, @date, canceled, times.minutes_into(@date, now)) catch e {
-    return @finish(:problem("{e}"))
+  has_rerouted = store.cancel(@folder, @date, canceled, times.minutes_into(@date, now)) catch e {
+    var message = "{e}"
+    if e is store.Trouble(:maybe_saved(_) | :setup_not_saved(_)) and not canceled.gear.is_empty() {
+      message.add(". If their gear is out, the staff will need the new setup list.")
+    }
+
+    return @finish(:problem(message))
   }
 
-  @finish(:done("Canceled {canceled.label()}."))
+  advice = if has_rerouted { " Their gear is out, so give the staff the new list." } else { "" }
+  @finish(:done("Canceled {canceled.label()}.{advice}"))
 }
 
 fn App.finish(edit self, take notice: Notice) {

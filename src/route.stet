@@ -72,6 +72,11 @@ pub fn Progress.stop(self, piece: Piece, move_minutes: Minutes) -> Stop {
   Stop { place: last.to, free: max(@minute, last.start + move_minutes) }
 }
 
+// One that's on its way back is still out.
+pub fn Progress.is_out(self, piece: Piece, move_minutes: Minutes) -> Bool {
+  @stop(piece, move_minutes) != Stop { place: :store, free: @minute }
+}
+
 pub fn Stop.after(booked: Booking) -> Stop {
   Stop { place: :room(booked.room), free: Int(booked.span.end) }
 }

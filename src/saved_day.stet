@@ -48,6 +48,13 @@ pub fn SavedDay.without(self, position: Int, now: Int, building: Building) -> Sa
   changed
 }
 
+// Whether the piece is out, and has other trips than it had before the change.
+pub fn SavedDay.has_rerouted(self, piece: Piece, before: SavedDay, building: Building) -> Bool {
+  @progress.is_out(piece, route.moving_time(building, piece))
+    and route.trips_of(building, @bookings, @progress, piece)
+      != route.trips_of(building, before.bookings, before.progress, piece)
+}
+
 data SavedDayV1 { bookings: List<BookingV1> }
 pub SavedDayV1 is Json
 

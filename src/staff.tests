@@ -156,7 +156,7 @@ fn check_booking(kinds: [Kind], request: Request, room: Name, now: Int) {
 // still to come that serves nobody.
 fn check_canceling(kinds: [Kind], canceled: Booking, now: Int) {
   before = listed_moves()
-  store.cancel("desk", friday, canceled, now)
+  _ = store.cancel("desk", friday, canceled, now)
   (after, bookings) = (listed_moves(), store.read_day("desk", friday).bookings)
   expect begun(after, now).map(line => line.text) == begun(before, now).map(line => line.text)
 

@@ -147,7 +147,8 @@ pub fn book(folder: Path, date: Date, request: Request, room: Name, now: Int) ->
   planned
 }
 
-pub fn cancel(folder: Path, date: Date, canceled: Booking, now: Int) {
+// Returns whether that changed the moves of gear that's out.
+pub fn cancel(folder: Path, date: Date, canceled: Booking, now: Int) -> Bool {
   // It saves all that the day had, but for that one booking, and leaves the begun moves alone.
   claim before save_day(into, day_saved, described, saved) {
     into == folder
@@ -172,7 +173,9 @@ pub fn cancel(folder: Path, date: Date, canceled: Booking, now: Int) {
   owned = read_building(folder)
   earlier = read_current(folder, date, owned)
   position = earlier.bookings.find(canceled) else fail Trouble.already_canceled
-  save_day(folder, date, owned, earlier.without(position, now, owned))
+  changed = earlier.without(position, now, owned)
+  save_day(folder, date, owned, changed)
+  canceled.gear.any(piece => changed.has_rerouted(piece, earlier, owned))
 }
 
 // The bookings go first, because the setup list can be made again from them.

@@ -30,7 +30,7 @@ test "a booking is saved with its setup list, and canceling takes it off both" {
     == "Setup list for Fri 2027-01-08\n\n"
       + "12:00  Have Studio A ready for The Amps (4 people, until 13:00)\n"
 
-  cancel("desk", friday, booked, 0)
+  _ = cancel("desk", friday, booked, 0)
   expect names().is_empty() and contents(setup_file).ends_with("Nothing is booked.\n")
   expect cancel("desk", friday, booked, 0) fails Trouble.already_canceled
 }
@@ -91,7 +91,7 @@ test "gear comes back from a booking that's canceled because it no longer fits" 
   amps = book_kit("Studio A", "11-13", 0)
   (from, to) = each((`"holds": 6`, `"holds": 3`), (`"count": 2`, `"count": 0`))
   io.save("desk/building.json", building.sample_json.replace(from, to))
-  cancel("desk", friday, amps, 11 * 60 + 20)
+  _ = cancel("desk", friday, amps, 11 * 60 + 20)
   expect contents(setup_file).ends_with(
     "10:30  Move Drum kit #1 from the store to Studio A by 11:00\n"
       + "11:20  Move Drum kit #1 from Studio A to the store\n"
@@ -100,7 +100,7 @@ test "gear comes back from a booking that's canceled because it no longer fits" 
 
 test "a clock that's put back doesn't undo a begun move" {
   _ = prepare("desk")
-  cancel("desk", friday, book_kit("Studio A", "11-13", 0), 10 * 60 + 31)
+  _ = cancel("desk", friday, book_kit("Studio A", "11-13", 0), 10 * 60 + 31)
   before = contents(setup_file)
   _ = book_kit("Studio C", "18-19", 10 * 60 + 30)
   expect contents(setup_file).starts_with(before) and before.count("Move") == 2
@@ -134,7 +134,7 @@ test "if an edit to the building breaks a rule, the day takes no bookings until 
   repair_setup_list("desk", read_day("desk", friday))
   expect contents(setup_file).contains("Elm Quartet (Studio C, 12:00-13:00) no longer fits.")
 
-  cancel("desk", friday, drums, 0)
+  _ = cancel("desk", friday, drums, 0)
   _ = book_noon(trio, "Recital Room")
   expect names() == ["Elm Quartet", "Blue Trio"]
 }
@@ -154,14 +154,14 @@ test "if an edit to a moving time would make a begun move late, the day says so"
       + "Drum kit #1 left for the store at 13:00 and takes 31 min to move, so it would be late. "
       + "Cancel a booking or correct building.json."
 
-  cancel("desk", friday, late, 0)
+  _ = cancel("desk", friday, late, 0)
   expect read_day("desk", friday).checked is :valid(_)
 }
 
 test "a booking that's already over adds no move in the past" {
   _ = prepare("desk")
   end = 13 * 60 + 30
-  cancel("desk", friday, book_kit("Studio C", "13-15", 0), end)
+  _ = cancel("desk", friday, book_kit("Studio C", "13-15", 0), end)
 
   // The kit was in Studio C all along, but has to be put away as the walk-in ends.
   expect book_kit("Studio C", "13:20-13:29", end) fails search.Obstacle.time_passed(_, _)
@@ -212,7 +212,7 @@ test "whatever fails, a confirmed booking is saved and on the setup list" {
 }
 
 fn try_canceling(canceled: Booking) -> Bool {
-  cancel("desk", friday, canceled, 0) catch _ { return false }
+  _ = cancel("desk", friday, canceled, 0) catch _ { return false }
   Log.line("canceled {canceled.group.name}")
   true
 }
@@ -227,7 +227,7 @@ test "canceling leaves the group's other bookings, and the same one on another d
   later = book("desk", friday, Request { group: trio, span: span_of("13-14") }, "Studio A", 0)
   _ = book("desk", saturday, Request { group: trio, span: noon.span }, "Studio A", 0)
 
-  cancel("desk", friday, noon, 0)
+  _ = cancel("desk", friday, noon, 0)
   expect read_day("desk", friday).bookings == [next_door, later]
   expect read_day("desk", saturday).bookings == [noon]
 }

@@ -585,6 +585,32 @@ test "gear that was waiting for a canceled group leaves when they're canceled" {
   expect desk.moves() == [amps_fetch, "13:10  Move Drum kit #1 from Studio A to the store"]
 }
 
+test "the desk is told to give out the new list exactly if gear that's out has new moves" {
+  (name, clock, is_told) = each(
+    ("The Amps", "10:30", false),
+    ("The Amps", "10:31", true),
+    ("The Amps", "12:59", true),
+    ("The Amps", "13:00", false),
+    ("Second", "10:30", false),
+    ("Second", "11:20", true),
+    ("Second", "14:40", false),
+  )
+
+  var desk = desk_after_second("Studio C", clock)
+  expect desk.cancel(name).contains("give the staff the new list") == is_told
+}
+
+test "the staff aren't forgotten if the new list can't be saved" {
+  var desk = desk_after_the_amps("11:20")
+  io.remove("desk/setup/2027-01-08.txt")
+  io.make_folders("desk/setup/2027-01-08.txt")
+  expect desk.press("xy")
+    .words()
+    .list()
+    .join(" ")
+    .contains("the staff will need the new setup list")
+}
+
 const keys_to_try: [Str; 14] = [
   quartet_form,
   "nAl\r\r",
