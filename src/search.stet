@@ -229,13 +229,17 @@ fn last_number_lent(day: Schedule, kind: Name, gear: Gear) -> Int {
 }
 
 fn minutes_from_use_in_room(day: Schedule, piece: Piece, planned: Booking) -> Int? {
-  gaps = day.bookings.filter_map(other => {
+  var gaps = day.bookings.filter_map(other => {
     if other.room == planned.room and other.gear.has(piece) {
       some(other.span.gap_to(planned.span))
     } else {
       none
     }
   })
+
+  if setup.left_behind_from(day, piece, planned.room) is some(free) {
+    gaps.push(Int(planned.span.start) - free)
+  }
 
   gaps.min()
 }

@@ -1,5 +1,6 @@
 // The staff's list for a day: what to carry where, and who to get each room ready for.
 import ./booking { Booking, Move, Piece, Trip }
+import ./building { Name }
 import ./move_rules
 import ./route { Stop }
 import ./schedule { Schedule }
@@ -82,6 +83,15 @@ pub fn move_under_way(day: Schedule, piece: Piece) -> Move? {
   trip = try day.progress.last_trip(piece)
   arrival = trip.start + route.moving_time(day.building, piece)
   if day.progress.minute < arrival { some(Move { piece, trip }) } else { none }
+}
+
+// If a cancellation has left the piece in this room, or on its way there, the minute that it's
+// free.
+pub fn left_behind_from(day: Schedule, piece: Piece, room: Name) -> Int? {
+  stop = day.progress.stop(piece, route.moving_time(day.building, piece))
+  if stop.place != :room(room) { return none }
+  unfinished = route.bookings_of(day.bookings, piece, day.progress.minute)
+  if unfinished.first()?.room == room { none } else { stop.free }
 }
 
 // Whether the booking is already over, and the staff would have had to take its gear away by now.

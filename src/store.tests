@@ -98,6 +98,15 @@ test "gear comes back from a booking that's canceled because it no longer fits" 
   )
 }
 
+test "a piece that a canceled group has left in the room is lent before one from the store" {
+  _ = prepare("desk")
+  first = book_kit("Studio C", "11-13", 0)
+  second = book_kit("Studio A", "11-13", 0)
+  _ = cancel("desk", friday, first, 0)
+  _ = cancel("desk", friday, second, 10 * 60 + 40)
+  expect booking.labels(book_kit("Studio A", "11:30-13", 10 * 60 + 50).gear) == "Drum kit #2"
+}
+
 test "a clock that's put back doesn't undo a begun move" {
   _ = prepare("desk")
   _ = cancel("desk", friday, book_kit("Studio A", "11-13", 0), 10 * 60 + 31)
