@@ -611,6 +611,60 @@ test "the staff aren't forgotten if the new list can't be saved" {
     .contains("the staff will need the new setup list")
 }
 
+fn saturday_list() -> Text { io.read_text("desk/setup/2027-01-09.txt") }
+
+fn Desk.book_for_saturday(edit self, name: Str, start: Str, minutes: Int) {
+  _ = @press(right)
+  _ = @ask(name, start, 1, minutes)
+  @accept("Studio A")
+  _ = @press("t")
+}
+
+test "today takes a new moving time only if none of its moves has begun under either" {
+  (clock, minutes, today, tomorrow) = each(
+    ("09:30", 60, "10:00", "10:00"),
+    ("09:59", 60, "10:00", "10:00"),
+    ("10:00", 60, "10:30", "10:00"),
+    ("10:15", 60, "10:30", "10:00"),
+    ("10:29", 10, "10:50", "10:50"),
+    ("10:30", 10, "10:30", "10:50"),
+  )
+
+  var desk = desk_after_the_amps(clock)
+  desk.book_for_saturday("The Amps", "11:00", 120)
+  set_kit_moving_time(minutes)
+  screen = desk.wait(5s)  // It sees the edit in the next minute.
+  expect desk.moves()[0].starts_with(today) and saturday_list().contains("{tomorrow}  Move")
+  expect screen.contains("Drum kit keeps its old moving time") == (today != tomorrow)
+  expect not desk.press(right).contains("keeps its old")
+
+  var restarted = Desk.at("12:00")
+  expect restarted.moves()[0].starts_with(today)
+}
+
+test "a new moving time doesn't shut a day that's under way, which goes on with its old one" {
+  var morning = desk_after_second("Studio C", "09:00")
+  before = morning.moves()
+  set_kit_moving_time(35)
+  var desk = Desk.at("16:00")
+  expect not desk.press("").contains("no longer fits") and desk.moves() == before
+
+  _ = desk.ask("Night Owls", "19:00", 1)
+  desk.accept("Studio A")
+  expect desk.moves().has("18:30  Move Drum kit #1 from the store to Studio A by 19:00")
+  desk.book_for_saturday("Night Owls", "19:00", 60)
+  expect saturday_list().contains("18:25  Move Drum kit #1 from the store to Studio A by 19:00")
+}
+
+test "looking at a past day doesn't rewrite its list with a new moving time" {
+  var desk = desk_after_the_amps("16:00")
+  _ = desk.wait(24h)
+  _ = desk.press("t")
+  set_kit_moving_time(60)
+  _ = desk.press(left)
+  expect desk.moves() == [amps_fetch, amps_put_away]
+}
+
 const keys_to_try: [Str; 14] = [
   quartet_form,
   "nAl\r\r",
