@@ -1,5 +1,6 @@
-// Bookings are made and canceled while the day goes by. These tests know only what the staff know,
-// which is the text of the saved setup list, and follow each piece of gear through it.
+// Bookings are made and canceled, and moving times are edited, while the day goes by. These tests
+// know only what the staff know, which is the text of the saved setup list, and follow each piece
+// of gear through it.
 import io
 import random
 import system { FakeDisk }
@@ -201,6 +202,33 @@ fn other_moves(moves: [Line], kind: Kind, piece: Piece, canceled: Booking) -> Li
     .map(line => "{line.minute} {line.from} {line.to}")
 }
 
+// The owner changes one kind's time. `kinds` has the times that the day goes by.
+fn Site.check_edit(edit self, edit kinds: List<Kind>, at: Int, minutes: Int, now: Int) {
+  (before, bookings) = (listed_moves(), store.read_day("desk", friday).bookings)
+  has_begun = kinds[at].pieces().any(
+    piece => begun(before, now).any(line => line.carries(piece))
+      or bookings.any(user => user.gear.has(piece) and Int(user.span.start) - minutes < now)
+  )
+
+  is_taken = minutes != @kinds[at].move_minutes and not has_begun
+  @kinds[at].move_minutes = minutes
+  @describe()
+  store.repair_setup_list("desk", store.read_day("desk", friday))
+  if not is_taken {
+    expect listed_moves() == before
+    return
+  }
+
+  kinds[at].move_minutes = minutes
+  while store.read_day("desk", friday).checked is :broken(conflict) {
+    _ = store.cancel("desk", friday, conflict.booking, now)
+  }
+
+  expect begun(listed_moves(), now) == begun(before, now)
+}
+
+fn Site.describe(self) { io.save("desk/building.json", @building_json()) }
+
 fn Site.draw_request(self, edit rng: random.Rng, now: Int) -> Request {
   walked_in = min(@notice / 4, 15)
   start = (now - walked_in + rng.below(walked_in + @notice + 1)).clamp(0, 24 * 60 - 1)
@@ -222,21 +250,27 @@ fn Site.draw_request(self, edit rng: random.Rng, now: Int) -> Request {
 
 fn Site.check_day(self, edit rng: random.Rng) {
   _ = store.prepare("desk")
-  io.save("desk/building.json", @building_json())
-  var now = @first_visit
-  for _ in 0..60 {
+  @describe()
+  var now = @first_visit, edited = copy self, kinds = copy @kinds
+  for visit in 0..60 {
     now = min(now + rng.below(@pause + 1), 24 * 60)
+
+    // Most edits come early, while the day may still take them.
+    if rng.below(3 + visit / 2) == 0 {
+      edited.check_edit(edit kinds, rng.below(kinds.size), rng.below(@notice / 4 + 1), now)
+    }
+
     bookings = store.read_day("desk", friday).bookings
     unfinished = bookings.filter(booked => Int(booked.span.end) >= now)
     if rng.below(10) == 0 and rng.choice(bookings.last_items(4)) is some(canceled) {
-      check_canceling(@kinds, canceled, now)
+      check_canceling(kinds, canceled, now)
     } else if rng.below(8) == 0 and rng.choice(unfinished.first_items(2)) is some(imminent) {
-      check_canceling(@kinds, imminent, now)
+      check_canceling(kinds, imminent, now)
     } else {
-      check_booking(@kinds, @draw_request(edit rng, now), @rooms[rng.below(@rooms.size)], now)
+      check_booking(kinds, @draw_request(edit rng, now), @rooms[rng.below(@rooms.size)], now)
     }
 
-    check_gear_is_on_time(@kinds, listed_moves(), store.read_day("desk", friday).bookings)
+    check_gear_is_on_time(kinds, listed_moves(), store.read_day("desk", friday).bookings)
   }
 }
 
