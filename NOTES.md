@@ -5,7 +5,6 @@
 - **Is one figure enough for a wall?** Real walls stop less bass than treble. Here a group has one level and a wall has one loss, in whole decibels.
 - **Does anyone rehearse past midnight?** We assume not, so a booking lies within one day's opening hours.
 - **Are there always staff to move gear?** We assume so, and several moves may fall at the same time.
-- **Should an edit to a moving time apply to today?** We assume so. Raising one from 30 to 60 minutes at 10:15 turns a move at 10:30 into one at 10:00, with no warning, and that breaks rule 7. The alternative is for each day to keep the moving times that it began with.
 - **Should the desk be told which later days an edit has broken?** We assume not. Such a day says so only on its own screen and its setup list.
 - **Will desks on different computers share the folder?** We assume not. On a network drive, the lock may not keep them apart, and a booking could then be lost. The alternative is a lock file, which would have to be tried on that drive.
 - **Is the building open when the clocks change?** We assume not, and go by the wall clock. If they jump from 01:00 to 02:00, a piece can be promised in one room until 01:00 and in another from 02:00, with no time to move it. The alternative is to count real minutes.
@@ -18,7 +17,7 @@
 5. Every refusal names the room, gear or neighbor that caused it.
 6. A booking that the desk has confirmed is never lost, and it's on the staff's setup list.
 7. Staff who do what the list says at each minute have every piece in its room on time, and back in the store at the end, whatever is booked or canceled meanwhile.
-8. No booking or cancellation rewrites a begun move, or adds one at a minute that has passed.
+8. No booking, cancellation or new moving time rewrites a begun move, or adds one at a minute that has passed.
 
 ## Other rules
 - A sound that's exactly at a group's limit is allowed. Levels on the screen are rounded up to a whole decibel.
@@ -33,9 +32,12 @@
 - Gear starts and ends the day in the store. It goes back there between two bookings only if the gap is more than twice its moving time, or it had set off before the second was booked.
 - The building has to be closed each night for at least twice the longest moving time.
 - A move that has to start before midnight is on its booking's list, marked "The night before". It isn't on the previous day's.
-- If an edit to the files makes a saved booking break a rule, that day names it and takes no new bookings until it's resolved. Canceling still works. That includes a longer moving time that makes a begun move late, even for a booking that's over.
+- An edit to a moving time counts from when any desk first sees it. If the desk can't record it, it warns, and the edit counts from when it can.
+- A day takes a kind's new time only if none of its moves of that kind has begun by then, under either the old time or the new. Otherwise it keeps its old time for its list, checks, offers and new bookings, even if those moves are later canceled, and its screen says so. Other edits apply at once.
+- A day that an earlier version saved has the moving times that building.json had when this version first ran.
+- If an edit to the files makes a saved booking break a rule, that day names it and takes no new bookings until it's resolved. Canceling still works.
 - While a day has such a booking, its setup list only says to ask the front desk.
-- A file that can't be read is reported and never overwritten. The program doesn't start if that's building.json or today's bookings, or if a folder with bookings has no building.json.
+- A file that can't be read is reported and never overwritten. The program doesn't start if that's building.json, moving_times.json or today's bookings, or if a folder with bookings has no building.json.
 - "Not confirmed" means that nothing was booked. If the disk fails and a change may have been saved even so, the desk says that instead.
 - The day on the screen is read again every 5 seconds, and its setup list is rewritten if it's out of date. The lists from today on are checked when a desk starts and when building.json changes. One that can't be repaired is reported until it is, or its day has passed.
 - The offers show the names of rooms and gear in full. The chart, the form and the table of bookings shorten those that don't fit.

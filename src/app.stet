@@ -28,53 +28,52 @@ pub data App {
   lists: Upkeep = Upkeep.new(),
 }
 
-pub fn App.open(take folder: Path, today: Date) -> App {
+pub fn App.open(take folder: Path, now: LocalTime) -> App {
   is_new = store.prepare(folder)
-  loaded = Loaded.ready(store.read_day(folder, today))
-  var app = App { folder, date: today, loaded }
+  loaded = Loaded.ready(store.read_day(folder, now.date))
+  var app = App { folder, date: now.date, loaded }
   if is_new {
     app.notice = :done("This is a sample building. Describe yours in building.json.")
   }
 
-  app.refresh(today)
+  app.refresh(now)
   app
 }
 
 // Picks up what other desks have saved, and edits to the building.
-pub fn App.refresh(edit self, today: Date) {
+pub fn App.refresh(edit self, now: LocalTime) {
   // A timer calls this, so it leaves alone what the receptionist is doing and what they were told.
   claim identical(@screen, old @screen) and @date == old @date
   claim @notice == old @notice
 
-  @lists.catch_up(@folder, today)
-  @load_day()
-}
-
-fn App.load_day(edit self) {
+  @lists.catch_up(@folder, now)
   @loaded = Loaded.ready(store.read_day(@folder, @date)) catch e { :unreadable("{e}") }
   if @loaded is :ready(current) { @lists.repair(@folder, current) }
 }
 
-pub fn App.go_to(edit self, date: Date) {
+pub fn App.go_to(edit self, date: Date, now: LocalTime) {
   (@date, @selected_booking, @notice) = (date, 0, none)
-  @load_day()
+  @refresh(now)
 }
 
-pub fn App.move_days(edit self, days: Int) { @go_to(@date.plus_days(days) else return) }
+pub fn App.move_days(edit self, days: Int, now: LocalTime) {
+  date = @date.plus_days(days) else return
+  @go_to(date, now)
+}
 
 pub fn App.show(edit self, take screen: Screen) { (@screen, @notice) = (screen, none) }
 
 pub fn App.open_form(edit self, now: LocalTime) {
   :ready(current) = @loaded else return
-  @show(:form(Form.new(current.building, @date, times.minutes_into(@date, now))))
+  @show(:form(Form.new(current.described, @date, times.minutes_into(@date, now))))
 }
 
 // The day on the screen follows the form's date.
-pub fn App.edit_form(edit self, change: fn(edit Form)) {
+pub fn App.edit_form(edit self, now: LocalTime, change: fn(edit Form)) {
   :form(filled) = edit @screen else return
   change(edit filled)
   @notice = none
-  if filled.date() is some(date) and date != @date { @go_to(date) }
+  if filled.date() is some(date) and date != @date { @go_to(date, now) }
 }
 
 pub fn App.send_form(edit self, now: LocalTime) {
@@ -85,7 +84,7 @@ fn App.find_rooms(edit self, now: LocalTime) {
   :form(editing) = edit @screen else return
   (date, request) = editing.send()
   filled = copy editing
-  @go_to(date)
+  @go_to(date, now)
   :ready(current) = @loaded else return
   minute = times.minutes_into(date, now)
   findings = search.find_rooms(current.schedule().at(minute), request, minute)
@@ -106,16 +105,18 @@ pub fn App.book(edit self, now: LocalTime) {
   :offers(offered) = @screen else return
   offer = @selected_offer() else return
   request = Request { ..offered.request, span: offer.span }
+  @lists.catch_up(@folder, now)  // A moving time may have been edited since the last look.
   booked = store.book(@folder, @date, request, offer.room, times.minutes_into(@date, now)) catch e {
-    if e is store.Trouble(:setup_not_saved(_)) { return @finish(:problem("{e}")) }
+    if e is store.Trouble(:setup_not_saved(_)) { return @finish(now, :problem("{e}")) }
     store.Trouble(:maybe_saved(reason)) = e else return @offer_again(now, "{e}")
     if @is_surely_unbooked(offer) { return @offer_again(now, reason) }
     return @finish(
-      :problem("{offer.label()} may be booked. If it's listed, cancel it, and book it again. {e}")
+      now,
+      :problem("{offer.label()} may be booked. If it's listed, cancel it, and book it again. {e}"),
     )
   }
 
-  @finish(:done("Booked {booked.label()}. The setup list is saved."))
+  @finish(now, :done("Booked {booked.label()}. The setup list is saved."))
   if @loaded is :ready(current) and current.bookings.find(booked) is some(at) {
     @selected_booking = at
   }
@@ -145,20 +146,21 @@ pub fn App.ask_to_cancel(edit self) {
 
 pub fn App.cancel(edit self, now: LocalTime) {
   :canceling(canceled) = @screen else return
+  @lists.catch_up(@folder, now)
   has_rerouted = store.cancel(@folder, @date, canceled, times.minutes_into(@date, now)) catch e {
     var message = "{e}"
     if e is store.Trouble(:maybe_saved(_) | :setup_not_saved(_)) and not canceled.gear.is_empty() {
       message.add(". If their gear is out, the staff will need the new setup list.")
     }
 
-    return @finish(:problem(message))
+    return @finish(now, :problem(message))
   }
 
   advice = if has_rerouted { " Their gear is out, so give the staff the new list." } else { "" }
-  @finish(:done("Canceled {canceled.label()}.{advice}"))
+  @finish(now, :done("Canceled {canceled.label()}.{advice}"))
 }
 
-fn App.finish(edit self, take notice: Notice) {
-  @load_day()
+fn App.finish(edit self, now: LocalTime, take notice: Notice) {
+  @refresh(now)
   (@screen, @notice) = (:bookings, notice)
 }

@@ -44,6 +44,24 @@ pub fn Building.rooms_by_size(self) -> List<Name> {
   @rooms.entry_list().sorted_by(entry => entry.value.holds).map(entry => entry.key)
 }
 
+// The building as a day with these times has it. A kind that the owner has taken out stays, with no
+// pieces to lend, since some may still have to be brought back.
+pub fn Building.with_moving_times(self, move_minutes: Map<Name, Minutes>) -> Building {
+  claim identical(result, Building { ..self, gear: result.gear })
+  claim every kind: Name {
+    (result.gear.get(kind)?.count else 0) == (@gear.get(kind)?.count else 0)
+      and result.gear.get(kind)?.move_minutes
+        == (move_minutes.get(kind) else @gear.get(kind)?.move_minutes)
+  }
+
+  var gear = copy @gear
+  for kind, minutes in move_minutes {
+    gear[kind] = Gear { count: @gear.get(kind)?.count else 0, move_minutes: minutes }
+  }
+
+  Building { ..self, gear }
+}
+
 // Returns none if the table doesn't list the pair, which means that no sound gets through.
 pub fn Building.loss_between(self, room: Str, other: Str) -> Decibels? {
   @listed_loss(room, other) else @listed_loss(other, room)

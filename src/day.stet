@@ -1,4 +1,5 @@
-// One date's saved bookings, checked against the building as it's described now.
+// One date's saved bookings, checked against the building as it's described now, but with that
+// day's moving times.
 import time { Date }
 import ./booking { Booking }
 import ./building { Building }
@@ -24,7 +25,8 @@ pub type Checked = valid(Schedule) | broken(Conflict)
 // A day with a conflict still lists its bookings, so that the desk can cancel one.
 pub type Day {
   pub readonly date: Date,
-  pub readonly building: Building,
+  pub readonly described: Building,      // as building.json has it
+  pub readonly building: Building,       // with this day's moving times
   pub readonly bookings: List<Booking>,  // in order of their start
   pub readonly progress: Progress,
   pub readonly checked: Checked,
@@ -35,9 +37,11 @@ pub type Day {
       and identical(scheduled.progress, @progress)
   }
 
-pub fn Day.new(date: Date, building: Building, saved: SavedDay) -> Day {
+pub fn Day.new(date: Date, described: Building, saved: SavedDay) -> Day {
+  building = described.with_moving_times(saved.move_minutes)
   Day {
     date,
+    described,
     building,
     bookings: saved.bookings.sorted_by(booked => booked.span.start),
     progress: saved.progress,
@@ -76,6 +80,15 @@ pub fn Day.schedule(self) -> Schedule {
 
 // A day whose bookings were all canceled may still have gear to bring back.
 pub fn Day.is_empty(self) -> Bool { @bookings.is_empty() and @progress.begun.is_empty() }
+
+// A sentence for each kind of gear whose time was edited too late for this day.
+pub fn Day.old_times(self) -> List<Text> {
+  @described.gear.filter_map((kind, gear) => {
+    kept = @building.gear[kind].move_minutes
+    if kept == gear.move_minutes { return none }
+    some("{kind} keeps its old moving time of {kept} min.")
+  })
+}
 
 // The setup list, as it's saved for printing.
 pub fn Day.setup_sheet(self) -> Text {

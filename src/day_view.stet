@@ -56,9 +56,9 @@ pub fn show_setup(edit app: App, now: LocalTime) {
 }
 
 fn shared_keys(edit app: App, now: LocalTime) {
-  if ui.is_pressed(:left, help: "prev day") { app.move_days(-1) }
-  if ui.is_pressed(:right, help: "next day") { app.move_days(1) }
-  if ui.is_pressed(:char('t'), help: "today") { app.go_to(now.date) }
+  if ui.is_pressed(:left, help: "prev day") { app.move_days(-1, now) }
+  if ui.is_pressed(:right, help: "next day") { app.move_days(1, now) }
+  if ui.is_pressed(:char('t'), help: "today") { app.go_to(now.date, now) }
   if ui.is_pressed(:char('q'), help: "quit") { ui.quit() }
 }
 

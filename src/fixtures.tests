@@ -1,5 +1,6 @@
 // Groups and bookings in the sample building, for the other tests.
 import time { Date }
+import zone { LocalTime }
 import ./booking { Booking, Group, Piece }
 import ./building { Building, Name }
 import ./schedule { Schedule }
@@ -7,6 +8,16 @@ import ./search { Request }
 import ./times { Span }
 
 pub const friday = Date { year: 2027, month: 1, day: 8 }
+
+// The minute may be on the day before or after.
+pub fn on_friday(minute: Int) -> LocalTime {
+  midnight = LocalTime {
+    date: friday,
+    time: time.TimeOfDay { hour: 0, minute: 0, second: 0, ms: 0 },
+  }
+
+  midnight.plus(1m * minute) else panic("that's near Friday")
+}
 
 pub const drummer = Group { name: "Dana", people: 1, loudness: 105, noise_limit: 65 }
 pub const band = Group { name: "The Amps", people: 4, loudness: 100, noise_limit: 60 }

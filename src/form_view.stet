@@ -46,21 +46,21 @@ pub fn show(edit app: App, now: zone.LocalTime) {
 
   if ui.is_pressed(:enter, help: "find rooms") { app.send_form(now) }
   if ui.is_pressed(:tab, help: "next field") or ui.is_pressed(:down) {
-    app.edit_form(filled => filled.move_by(1))
+    app.edit_form(now, filled => filled.move_by(1))
   }
 
   if ui.is_pressed(:tab, mods: :shift) or ui.is_pressed(:up) {
-    app.edit_form(filled => filled.move_by(-1))
+    app.edit_form(now, filled => filled.move_by(-1))
   }
 
-  if ui.is_pressed(:left, help: "less") { app.edit_form(filled => filled.step(-1)) }
-  if ui.is_pressed(:right, help: "more") { app.edit_form(filled => filled.step(1)) }
-  if ui.is_pressed(:backspace) { app.edit_form(filled => filled.erase()) }
+  if ui.is_pressed(:left, help: "less") { app.edit_form(now, filled => filled.step(-1)) }
+  if ui.is_pressed(:right, help: "more") { app.edit_form(now, filled => filled.step(1)) }
+  if ui.is_pressed(:backspace) { app.edit_form(now, filled => filled.erase()) }
   if ui.is_pressed(:escape, help: "discard") { app.show(:bookings) }
   ui.on_event(event => {
     match event {
-      :key(:char(char), :plain) => app.edit_form(filled => filled.type_text("{char}"))
-      :paste(pasted) => app.edit_form(filled => filled.type_text(pasted))
+      :key(:char(char), :plain) => app.edit_form(now, filled => filled.type_text("{char}"))
+      :paste(pasted) => app.edit_form(now, filled => filled.type_text(pasted))
       else => return false
     }
 

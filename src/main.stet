@@ -20,6 +20,7 @@ claim never uses files except [
   files.read,
   io.lock,
   store.prepare,
+  store.record_edit,
   store.save_day,
   store.save_setup_list,
 ]
@@ -53,8 +54,8 @@ fn report(message: Str) -> u8 { io.report(1, "rehearsal: {system.unquoted_line(m
 fn main() -> u8 {
   options = cli.read<Options>("rehearsal") catch e { return cli.report(e) }
   local_zone = zone.local(system.time_zone()) catch e { return report("{e}") }
-  today = local_zone.to_local(Clock.now()).date
-  var app = App.open(options.folder.path(), today) catch e { return report("{e}") }
+  now = local_zone.to_local(Clock.now())
+  var app = App.open(options.folder.path(), now) catch e { return report("{e}") }
   ending = run_on_screen(edit app, local_zone) catch e {
     return report("can't use the terminal: {e}")
   }

@@ -134,6 +134,30 @@ pub spec fn listed_in(begun: Map<Piece, List<Trip>>, piece: Piece) -> [Trip] {
 
 pub spec fn begun_by(listed: [Trip], now: Int) -> [Trip] { listed.filter(trip => trip.start < now) }
 
+// With this moving time, one of the day's moves of that kind would have begun.
+pub spec fn has_any_begun(
+  minutes: Minutes,
+  bookings: [Booking],
+  progress: Progress,
+  kind: Name,
+  now: Int,
+) -> Bool {
+  any piece: Piece {
+    piece.kind == kind and has_set_off(minutes, bookings, progress, piece, now)
+  }
+}
+
+pub spec fn has_set_off(
+  minutes: Minutes,
+  bookings: [Booking],
+  progress: Progress,
+  piece: Piece,
+  now: Int,
+) -> Bool {
+  opaque
+  not begun_by(trips_taking(minutes, bookings, progress, piece), now).is_empty()
+}
+
 // No group has the piece at that time, or too near it to move the piece between their rooms.
 pub spec fn is_free(
   building: Building,
@@ -203,12 +227,16 @@ pub spec fn trips(
   progress: Progress,
   piece: Piece,
 ) -> [Trip] {
-  whole_route(
-    moving_time(building, piece),
-    progress,
-    piece,
-    users(bookings, piece, progress.minute),
-  )
+  trips_taking(moving_time(building, piece), bookings, progress, piece)
+}
+
+pub spec fn trips_taking(
+  minutes: Minutes,
+  bookings: [Booking],
+  progress: Progress,
+  piece: Piece,
+) -> [Trip] {
+  whole_route(minutes, progress, piece, users(bookings, piece, progress.minute))
 }
 
 pub spec fn moving_time(building: Building, piece: Piece) -> Minutes {

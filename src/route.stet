@@ -17,7 +17,7 @@ type FreeMinute = Int where -far <= it <= far + times.minutes_per_day
 // How far the staff had got by `minute`: each piece that had left the store, with its begun trips.
 pub data Progress { minute: Minute = -far, begun: Map<Piece, List<Trip>> = Map() }
   where every _, trips in begun {
-    every trip in trips { trip.start < minute }
+    not trips.is_empty() and every trip in trips { trip.start < minute }
   }
 
 // A place that a piece can leave from the minute `free`.
@@ -178,7 +178,7 @@ pub fn bookings_of(bookings: [Booking], piece: Piece, from: Int) -> List<Booking
     .sorted_by(booked => booked.span.start)
 }
 
-// An edit can take a kind out of the building while it's lent. It then has no time to go by.
+// A booking that doesn't fit may have a kind that the day has never had a time for.
 pub fn moving_time(building: Building, piece: Piece) -> Minutes {
   building.gear.get(piece.kind)?.move_minutes else 0
 }

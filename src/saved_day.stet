@@ -1,15 +1,19 @@
 // What a day's file holds, and how the files of earlier versions are read.
 import json { Json }
+import time { Date }
 import ./booking { Booking, Group, Move, Piece }
 import ./building { Building, Name }
 import ./move_rules
+import ./moving_times { Edit, History }
 import ./route { Progress }
 import ./rules
-import ./times { Span }
+import ./times { Minutes, Span }
 
 pub data SavedDay {
   bookings: List<Booking>,
   progress: Progress = Progress {},  // as of the last booking or cancellation
+  move_minutes: Map<Name, Minutes> = Map(),
+  last_edit: Edit? = none,  // the last that `move_minutes` allows for
   // Only an upgrade sets this, since it can't work out the progress without the building.
   kept_moves: List<Move>? = none,
 }
@@ -29,6 +33,30 @@ pub SavedDay is Json {
       kept_moves: old.bookings.flat_map(booked => booked.begun_moves),
     }
   }
+}
+
+// Gives the day its moving times, after the edits that have been seen since it was saved.
+pub fn SavedDay.bring_up_to_date(edit self, date: Date, described: Building, history: History) {
+  claim @bookings == old @bookings
+  claim if old @kept_moves is none { identical(@progress, old @progress) }
+
+  for recorded in history.since(copy @last_edit) {
+    @apply_edit(recorded, times.minutes_into(date, recorded.seen))
+  }
+
+  // A kind that no desk has recorded yet has only one time to go by.
+  for kind, gear in described.gear { _ = @move_minutes.get_or_insert(kind, gear.move_minutes) }
+  @finish_upgrade(described)
+}
+
+fn SavedDay.apply_edit(edit self, recorded: Edit, seen: Int) {
+  for kind, new_time in recorded.move_minutes {
+    old_time = @move_minutes.get(kind) else new_time
+    @move_minutes[kind] =
+      moving_times.time_after_edit(@bookings, @progress, kind, old_time, new_time, seen)
+  }
+
+  @last_edit = recorded
 }
 
 // The day once the booking at this position is canceled. It needn't pass the check.
@@ -68,10 +96,11 @@ data BookingV1 {
 }
 
 // If a move had begun, then so had every earlier one.
-pub fn SavedDay.finish_upgrade(edit self, building: Building) {
+fn SavedDay.finish_upgrade(edit self, described: Building) {
   claim @bookings == old @bookings
 
   kept = @kept_moves.take() else return
+  building = described.with_moving_times(@move_minutes)
   for move in kept
       .filter(each_move => @ends_a_booking(each_move))
       .sorted_by(each_move => each_move.trip.start) {

@@ -212,7 +212,7 @@ fn Site.check_edit(edit self, edit kinds: List<Kind>, at: Int, minutes: Int, now
 
   is_taken = minutes != @kinds[at].move_minutes and not has_begun
   @kinds[at].move_minutes = minutes
-  @describe()
+  @describe(now)
   store.repair_setup_list("desk", store.read_day("desk", friday))
   if not is_taken {
     expect listed_moves() == before
@@ -227,7 +227,10 @@ fn Site.check_edit(edit self, edit kinds: List<Kind>, at: Int, minutes: Int, now
   expect begun(listed_moves(), now) == begun(before, now)
 }
 
-fn Site.describe(self) { io.save("desk/building.json", @building_json()) }
+fn Site.describe(self, now: Int) {
+  io.save("desk/building.json", @building_json())
+  store.record_edit("desk", fixtures.on_friday(now))
+}
 
 fn Site.draw_request(self, edit rng: random.Rng, now: Int) -> Request {
   walked_in = min(@notice / 4, 15)
@@ -250,7 +253,7 @@ fn Site.draw_request(self, edit rng: random.Rng, now: Int) -> Request {
 
 fn Site.check_day(self, edit rng: random.Rng) {
   _ = store.prepare("desk")
-  @describe()
+  @describe(@first_visit)
   var now = @first_visit, edited = copy self, kinds = copy @kinds
   for visit in 0..60 {
     now = min(now + rng.below(@pause + 1), 24 * 60)

@@ -1,13 +1,15 @@
-// The desk's folder. It holds building.json, and for each date a file in bookings/ and a list in
-// setup/. Several desks may share it, so a change is decided under a lock, from what the files hold
-// then and not from what's on the screen.
+// The desk's folder. It holds building.json, the record of its moving times, and for each date a
+// file in bookings/ and a list in setup/. Several desks may share it, so a change is decided under
+// a lock, from what the files hold then and not from what's on the screen.
 import io
 import json
 import time { Date }
+import zone { LocalTime }
 import ./booking { Booking }
 import ./building { Building, Name }
 import ./day { Day }
 import ./move_rules
+import ./moving_times { History }
 import ./rules
 import ./saved_day { SavedDay }
 import ./search { Request }
@@ -67,8 +69,9 @@ pub fn read_day(folder: Path, date: Date) -> Day {
 }
 
 fn read_current(folder: Path, date: Date, described: Building) -> SavedDay {
+  // The history is read second, so that it has every edit that the day was saved with.
   var saved = read_bookings(folder, date)
-  saved.finish_upgrade(described)
+  saved.bring_up_to_date(date, described, read_history(folder))
   saved
 }
 
@@ -85,6 +88,27 @@ pub fn read_building(folder: Path) -> Building {
 
   contents = io.read(building_path(folder))
   Building.parse(contents) catch e { fail Trouble.bad_file("building.json", "{e}") }
+}
+
+pub fn read_history(folder: Path) -> History {
+  contents = io.read(history_path(folder)) catch io.Error { reason: :missing, .. } {
+    return History { edits: [] }
+  }
+
+  json.decode_saved<History>(contents) catch e { fail Trouble.bad_file("moving_times.json", "{e}") }
+}
+
+// No day takes a new moving time from building.json until this has recorded when it was seen.
+pub fn record_edit(folder: Path, now: LocalTime) {
+  claim before io.save(path, _, _) { path == history_path(folder) and io.lock returned _ }
+  claim never uses files except [files.read, io.lock, io.save]
+
+  if read_history(folder).next_edit(read_building(folder), now) is none { return }
+
+  _lock = io.lock("{folder}/", lock_wait)
+  var history = read_history(folder)
+  history.edits.push(history.next_edit(read_building(folder), now) else return)
+  io.save(history_path(folder), json.pretty(json.encode(history)) + "\n")
 }
 
 fn read_bookings(folder: Path, date: Date) -> SavedDay {
@@ -107,7 +131,7 @@ fn read_bookings(folder: Path, date: Date) -> SavedDay {
 
 pub fn book(folder: Path, date: Date, request: Request, room: Name, now: Int) -> Booking {
   claim before save_day(_, _, described, saved) {
-    rules.all_hold(described, saved.bookings, saved.progress)
+    rules.all_hold(described.with_moving_times(saved.move_minutes), saved.bookings, saved.progress)
   }
 
   // It saves all that the day had, and a new booking that leaves the begun moves alone.
@@ -120,7 +144,9 @@ pub fn book(folder: Path, date: Date, request: Request, room: Name, now: Int) ->
       and last search.plan returned added
       and saved.bookings == found.bookings + [added]
       and last read_current(folder, date, _) returned had
-      and move_rules.goes_on_from(described, had, saved, now)
+      and identical(saved.move_minutes, had.move_minutes)
+      and identical(saved.last_edit, had.last_edit)
+      and move_rules.goes_on_from(described.with_moving_times(saved.move_minutes), had, saved, now)
   }
 
   claim if succeeds {
@@ -157,9 +183,19 @@ pub fn cancel(folder: Path, date: Date, canceled: Booking, now: Int) -> Bool {
       and identical(described, current)
       and last read_bookings(folder, date) returned found
       and last read_current(folder, date, _) returned had
-      and move_rules.goes_on_from(described, had, saved, now)
-      and (rules.all_hold(described, saved.bookings, saved.progress)
-        or not rules.all_hold(described, had.bookings, had.progress))
+      and identical(saved.move_minutes, had.move_minutes)
+      and identical(saved.last_edit, had.last_edit)
+      and move_rules.goes_on_from(described.with_moving_times(saved.move_minutes), had, saved, now)
+      and (rules.all_hold(
+        described.with_moving_times(saved.move_minutes),
+        saved.bookings,
+        saved.progress,
+      )
+        or not rules.all_hold(
+          described.with_moving_times(saved.move_minutes),
+          had.bookings,
+          had.progress,
+        ))
       and any at in 0..found.bookings.size {
         found.bookings[at] == canceled and saved.bookings == found.bookings.without(at)
       }
@@ -173,9 +209,10 @@ pub fn cancel(folder: Path, date: Date, canceled: Booking, now: Int) -> Bool {
   owned = read_building(folder)
   earlier = read_current(folder, date, owned)
   position = earlier.bookings.find(canceled) else fail Trouble.already_canceled
-  changed = earlier.without(position, now, owned)
+  as_timed = owned.with_moving_times(earlier.move_minutes)
+  changed = earlier.without(position, now, as_timed)
   save_day(folder, date, owned, changed)
-  canceled.gear.any(piece => changed.has_rerouted(piece, earlier, owned))
+  canceled.gear.any(piece => changed.has_rerouted(piece, earlier, as_timed))
 }
 
 // The bookings go first, because the setup list can be made again from them.
@@ -189,7 +226,7 @@ fn save_day(folder: Path, date: Date, building: Building, saved: SavedDay) {
   claim before save_setup_list(into, listed) {
     into == folder
       and listed.date == date
-      and identical(listed.building, building)
+      and identical(listed.building, building.with_moving_times(saved.move_minutes))
       and is_permutation(listed.bookings, saved.bookings)
       and identical(listed.progress, saved.progress)
   }
@@ -234,6 +271,8 @@ fn save_setup_list(folder: Path, current: Day) {
 }
 
 fn building_path(folder: Path) -> Path { "{folder}/building.json" }
+
+fn history_path(folder: Path) -> Path { "{folder}/moving_times.json" }
 
 fn bookings_folder(folder: Path) -> Path { "{folder}/bookings" }
 

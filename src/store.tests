@@ -35,15 +35,16 @@ test "a booking is saved with its setup list, and canceling takes it off both" {
   expect cancel("desk", friday, booked, 0) fails Trouble.already_canceled
 }
 
+const amps_in_version_1 = `
+  {"bookings": [{
+    "group": {"name": "The Amps", "people": 4, "loudness": 90, "noise_limit": 60},
+    "room": "Studio A", "span": "11:00-13:00", "gear": [{"kind": "Drum kit", "number": 1}]
+  }]}
+  `
+
 test "a day that was saved without its begun moves opens, and a new booking keeps them" {
   _ = prepare("desk")
-  saved = `
-    {"bookings": [{
-      "group": {"name": "The Amps", "people": 4, "loudness": 90, "noise_limit": 60},
-      "room": "Studio A", "span": "11:00-13:00", "gear": [{"kind": "Drum kit", "number": 1}]
-    }]}
-    `
-  io.save(bookings_file, saved)
+  io.save(bookings_file, amps_in_version_1)
 
   request = Request { group: trio, span: span_of("14-15"), gear: Map.of_pairs([("Drum kit", 1)]) }
   _ = book("desk", friday, request, "Studio A", 13 * 60 + 30)
@@ -148,23 +149,72 @@ test "if an edit to the building breaks a rule, the day takes no bookings until 
   expect names() == ["Elm Quartet", "Blue Trio"]
 }
 
-fn set_kit_moving_time(minutes: Int) {
+fn set_kit_moving_time(minutes: Int, now: Int) {
   io.save("desk/building.json", building.sample_json.replace(": 30 }", ": {minutes} }"))
+  record_edit("desk", fixtures.on_friday(now))
 }
 
-test "if an edit to a moving time would make a begun move late, the day says so" {
+fn moving_time(kind: Str) -> Int { read_day("desk", friday).building.gear[kind].move_minutes }
+
+test "if an edit to a booking would make a begun move late, the day says so" {
   _ = prepare("desk")
-  kit = Request { group: band, span: span_of("11-13"), gear: Map.of_pairs([("Drum kit", 1)]) }
-  _ = book("desk", friday, kit, "Studio A", 0)
-  late = book("desk", friday, Request { ..kit, span: span_of("14-15") }, "Studio A", 13 * 60 + 1)
-  set_kit_moving_time(31)
+  _ = book_kit("Studio A", "11-13", 0)
+  _ = book_kit("Studio A", "14-15", 13 * 60 + 1)
+  io.save(bookings_file, contents(bookings_file).replace("14:00-", "13:59-"))
   expect read_day("desk", friday).setup_sheet().lines()[2..].join("\n")
-    == "Ask the front desk. The Amps (Studio A, 14:00-15:00) no longer fits. "
-      + "Drum kit #1 left for the store at 13:00 and takes 31 min to move, so it would be late. "
+    == "Ask the front desk. The Amps (Studio A, 13:59-15:00) no longer fits. "
+      + "Drum kit #1 left for the store at 13:00 and takes 30 min to move, so it would be late. "
       + "Cancel a booking or correct building.json."
 
-  _ = cancel("desk", friday, late, 0)
+  _ = cancel("desk", friday, read_day("desk", friday).bookings[1], 13 * 60 + 1)
   expect read_day("desk", friday).checked is :valid(_)
+}
+
+test "a day from version 1 has the moving times of the first run, even if nobody looked at it then" {
+  _ = prepare("desk")
+  io.save(bookings_file, amps_in_version_1)
+  set_kit_moving_time(20, 16 * 60)
+  set_kit_moving_time(60, 17 * 60)
+  expect moving_time("Drum kit") == 20
+}
+
+test "a day keeps its old time through a cancellation and an edit to another kind" {
+  _ = prepare("desk")
+  amps = book_kit("Studio A", "11-13", 0)
+  set_kit_moving_time(60, 10 * 60 + 15)
+  _ = cancel("desk", friday, amps, 10 * 60 + 15)
+  io.save("desk/building.json", contents("desk/building.json").replace(": 20 }", ": 25 }"))
+  record_edit("desk", fixtures.on_friday(10 * 60 + 16))
+  expect moving_time("Drum kit") == 30 and moving_time("PA system") == 25
+
+  set_kit_moving_time(40, 10 * 60 + 17)
+  expect moving_time("Drum kit") == 40
+}
+
+test "a damaged record of edits is left as it is, and edits still count once it's deleted" {
+  _ = prepare("desk")
+  for minutes in [10, 20, 30] { set_kit_moving_time(minutes, 0) }
+  _ = book_kit("Studio A", "11-13", 0)
+  io.save("desk/moving_times.json", "[")
+  expect set_kit_moving_time(40, 0) fails Trouble.bad_file("moving_times.json", _)
+  expect contents("desk/moving_times.json") == "["
+
+  io.remove("desk/moving_times.json")
+  set_kit_moving_time(40, 0)
+  expect moving_time("Drum kit") == 40
+}
+
+test "whatever fails, desks that see an edit together record it once" {
+  _ = prepare("desk")
+  set_kit_moving_time(20, 0)
+  io.save("desk/building.json", building.sample_json)
+  simulate(() => sim.with_crashes(() => {
+    _ = tasks.map_index(2, desk => record_edit("desk", fixtures.on_friday(desk)) catch _ {})
+  }))
+
+  Disk.restart(Sim.below(9))
+  record_edit("desk", fixtures.on_friday(2))
+  expect read_history("desk").edits.map(recorded => recorded.move_minutes["Drum kit"]) == [20, 30]
 }
 
 test "a booking that's already over adds no move in the past" {

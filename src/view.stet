@@ -12,13 +12,17 @@ const problem_style = Style { color: :red, bold: true }
 
 // This runs again after every key or timer, so the state only changes inside a handler.
 pub fn show(edit app: App, now: LocalTime) {
-  if ui.every("refresh", 5s) { app.refresh(now.date) }
+  if ui.every("refresh", 5s) { app.refresh(now) }
 
   title_bar(app, now)
   match app.loaded {
     :unreadable(reason) => ui.text(reason, style: problem_style)
-    :ready(day) => if day.checked is :broken(conflict) {
-      ui.text("{conflict}", style: problem_style)
+    :ready(day) => {
+      if day.checked is :broken(conflict) { ui.text("{conflict}", style: problem_style) }
+      old_times = day.old_times()
+      if not old_times.is_empty() {
+        ui.text(old_times.join(" "), style: Style { color: :yellow })
+      }
     }
   }
 

@@ -24,8 +24,11 @@ const quartet_form = "nElm Quartet\t4\t80\t35\t\t13\t60\t\t\t\t1"
 type Desk { app: App, session: ui.Session, now: LocalTime }
 
 fn Desk.new(size: (Int, Int) = (80, 24)) -> Desk {
-  now = LocalTime { date: friday, time: time.TimeOfDay { hour: 11, minute: 50, second: 0, ms: 0 } }
-  var desk = Desk { app: App.open("desk", friday), session: ui.Session.new(size), now }
+  Desk.start(size, fixtures.on_friday(11 * 60 + 50))
+}
+
+fn Desk.start(size: (Int, Int), now: LocalTime) -> Desk {
+  var desk = Desk { app: App.open("desk", now), session: ui.Session.new(size), now }
   _ = desk.press("")
   desk
 }
@@ -331,7 +334,7 @@ test "whatever happens, every list from today on is right, or the desk is warned
       :edit_building => set_kit_moving_time(number)
       :crash_before_list => {
         Fs.write_file("desk/setup/{dates[number % dates.size]}.txt", "Nothing is booked.")
-        desk = Desk { ..desk, app: App.open("desk", desk.now.date) }
+        desk = Desk { ..desk, app: App.open("desk", desk.now) }
       }
       :next_day => _ = desk.press(right)
       :today => _ = desk.press("t")
@@ -368,9 +371,9 @@ test "canceling asks first, and cancels what it asked about even if the list has
 // A desk that has just been started, at this time on Friday.
 fn Desk.at(clock: Str) -> Desk {
   minute = Int(times.Time.read(clock) else panic("{clock} isn't a time"))
-  var desk = Desk.new((100, 24))
-  desk.now.time = time.TimeOfDay { hour: minute / 60, minute: minute % 60, second: 59, ms: 0 }
-  desk
+  var now = fixtures.on_friday(minute)
+  now.time.second = 59
+  Desk.start((100, 24), now)
 }
 
 // Sends the form for four people, and returns the screen of offers.
@@ -663,6 +666,21 @@ test "looking at a past day doesn't rewrite its list with a new moving time" {
   set_kit_moving_time(60)
   _ = desk.press(left)
   expect desk.moves() == [amps_fetch, amps_put_away]
+}
+
+test "an edit just before Enter counts for that booking" {
+  var desk = Desk.at("10:15")
+  _ = desk.ask("The Amps", "11:00", 1)
+  set_kit_moving_time(60)
+  expect desk.press("\r").contains("Not confirmed. Drum kit takes 60 min")
+}
+
+test "a kind that the owner takes out leaves the form, and comes back in its old time" {
+  var desk = desk_after_the_amps("10:40")
+  Fs.write_file("desk/building.json", building.sample_json.replace("Drum kit", "Timpani"))
+  _ = desk.cancel("The Amps")
+  expect desk.moves() == [amps_fetch, "11:00  Move Drum kit #1 from Studio A to the store"]
+  expect not desk.press("n").contains("Drum kit")
 }
 
 const keys_to_try: [Str; 14] = [

@@ -147,3 +147,58 @@ proof fn shared_trips_serve(
     serves(later, minutes, user)
   }
 }
+
+pub proof fn first_trip_decides(
+  minutes: Minutes,
+  bookings: [Booking],
+  progress: Progress,
+  piece: Piece,
+  now: Int,
+) {
+  require progress.minute <= now
+  claim has_set_off(minutes, bookings, progress, piece, now)
+    == (progress.begun.has(piece) or any user in bookings {
+      is_user(user, piece, progress.minute) and Int(user.span.start) - minutes < now
+    })
+
+  turns = users(bookings, piece, progress.minute)
+  whole = trips_taking(minutes, bookings, progress, piece)
+  users_are_those_with_the_piece(bookings, piece, progress.minute)
+  users_are_in_order(bookings, piece, progress.minute)
+  prove has_set_off(minutes, bookings, progress, piece, now)
+    == any trip in whole { trip.start < now }
+  if progress.begun.has(piece) {
+    prove whole[0].start < now
+  } else if turns.size > 0 {
+    fetch_comes_first(minutes, progress, piece, turns, turns.size)
+  } else {
+    prove whole.is_empty()
+  }
+}
+
+proof fn users_are_in_order(bookings: [Booking], piece: Piece, from: Int) {
+  spec turns = users(bookings, piece, from)
+  claim every user in turns { turns[0].span.start <= user.span.start }
+
+  if bookings.size > 0 {
+    users_are_in_order(bookings[..bookings.size - 1], piece, from)
+  }
+}
+
+proof fn fetch_comes_first(
+  minutes: Minutes,
+  progress: Progress,
+  piece: Piece,
+  turns: [Booking],
+  at: Int,
+) {
+  require not progress.begun.has(piece), 0 <= at <= turns.size, turns.size > 0
+  require every user in turns { turns[0].span.start <= user.span.start }
+
+  spec listed = route_to(minutes, progress, piece, turns, at)
+  spec fetch = Int(turns[0].span.start) - minutes
+  claim listed.size > 0 and listed[0].start == fetch
+  claim every trip in listed { fetch <= trip.start }
+
+  if at > 0 { fetch_comes_first(minutes, progress, piece, turns, at - 1) }
+}
