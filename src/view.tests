@@ -683,6 +683,34 @@ test "a kind that the owner takes out leaves the form, and comes back in its old
   expect not desk.press("n").contains("Drum kit")
 }
 
+fn book_six_people(date: time.Date) {
+  six = Request { group: Group { ..band, people: 6 }, span: span_of("11-13") }
+  _ = store.book("desk", date, six, "Studio A", 0)
+}
+
+fn set_size_of_studio_a(holds: Int) {
+  edited = building.sample_json.replace(`A": { "holds": 6`, `A": { "holds": ` + "{holds}")
+  Fs.write_file("desk/building.json", edited)
+}
+
+test "the desk hears of the later days that an edit has broken, until they're mended" {
+  var desk = Desk.at("09:00")
+  for day in [15, 22] { book_six_people(time.Date { ..friday, day }) }
+  set_size_of_studio_a(5)
+  both = "2 days have a booking that no longer fits, first on Fri 2027-01-15."
+  expect desk.wait(5s).contains(both)
+
+  booked = desk.press("nAl\r\r")
+  expect booked.contains("Booked Al") and booked.contains(both)
+
+  _ = desk.press(right.repeat(7))
+  expect desk.cancel("The Amps")
+    .contains("1 day has a booking that no longer fits, on Fri 2027-01-22.")
+
+  set_size_of_studio_a(6)
+  expect not desk.wait(5s).contains("no longer fits")
+}
+
 const keys_to_try: [Str; 14] = [
   quartet_form,
   "nAl\r\r",
