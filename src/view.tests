@@ -711,6 +711,47 @@ test "the desk hears of the later days that an edit has broken, until they're me
   expect not desk.wait(5s).contains("no longer fits")
 }
 
+type Event = resize_room | edit_group | cancel_elsewhere | damage | next_day | overnight | restart
+
+test "whatever happens, the screen counts the broken days to come, and gives the first" (
+  steps: [(Event, u8, Bool); 8],
+) {
+  var desk = Desk.new((100, 24))
+  dates = friday.through(time.Date { ..friday, day: 12 })
+  for date in dates { book_six_people(date) }
+  set_size_of_studio_a(5)
+
+  for (event, number, is_disk_full) in steps {
+    date = dates[number % dates.size]
+    file: Path = "desk/bookings/{date}.json"
+    Fs.free_bytes = 1_000_000
+    match event {
+      :resize_room => set_size_of_studio_a(5 + number % 2)
+      :edit_group => io.save(file, io.read_text(file).replace(`"people": 6`, `"people": 20`))
+      :cancel_elsewhere => {
+        booked = store.read_day("desk", date).bookings.first() catch _ { none }
+        if booked is some(canceled) { _ = store.cancel("desk", date, canceled, 0) }
+      }
+      :damage => io.save(file, "[")
+      :next_day => _ = desk.press(right)
+      :overnight => _ = desk.wait(24h)
+      :restart => desk = Desk { ..desk, app: App.open("desk", desk.now) }
+    }
+
+    if is_disk_full { Fs.free_bytes = 0 }
+    warning = desk.wait(5s).lines().filter(line => line.contains("a booking that no")).join("")
+    broken = dates.filter(
+      listed => listed >= desk.now.date
+        and ((store.read_day("desk", listed).checked is :broken(_)) catch _ { false })
+    )
+
+    expect warning.is_empty() == broken.is_empty()
+    if broken.first() is some(first) {
+      expect warning.starts_with("{broken.size} day") and warning.contains("{first}")
+    }
+  }
+}
+
 const keys_to_try: [Str; 14] = [
   quartet_form,
   "nAl\r\r",
