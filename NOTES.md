@@ -5,7 +5,6 @@
 - **Is one figure enough for a wall?** Real walls stop less bass than treble. Here a group has one level and a wall has one loss, in whole decibels.
 - **Does anyone rehearse past midnight?** We assume not, so a booking lies within one day's opening hours.
 - **Are there always staff to move gear?** We assume so, and several moves may fall at the same time.
-- **Should the desk be told which later days an edit has broken?** We assume not. Such a day says so only on its own screen and its setup list.
 - **Will desks on different computers share the folder?** We assume not. On a network drive, the lock may not keep them apart, and a booking could then be lost. The alternative is a lock file, which would have to be tried on that drive.
 - **Is the building open when the clocks change?** We assume not, and go by the wall clock. If they jump from 01:00 to 02:00, a piece can be promised in one room until 01:00 and in another from 02:00, with no time to move it. The alternative is to count real minutes.
 
@@ -37,6 +36,7 @@
 - A day that an earlier version saved has the moving times that building.json had when this version first ran.
 - If an edit to the files makes a saved booking break a rule, that day names it and takes no new bookings until it's resolved. Canceling still works.
 - While a day has such a booking, its setup list only says to ask the front desk.
+- While any day from today on has such a booking, the bookings screen gives the earliest date and the number of those days, whichever day it shows. That never replaces the answer to a booking or a cancellation, and other days still take bookings.
 - A file that can't be read is reported and never overwritten. The program doesn't start if that's building.json, moving_times.json or today's bookings, or if a folder with bookings has no building.json.
 - "Not confirmed" means that nothing was booked. If the disk fails and a change may have been saved even so, the desk says that instead.
 - The day on the screen is read again every 5 seconds, and its setup list is rewritten if it's out of date. The lists from today on are checked when a desk starts and when building.json changes. One that can't be repaired is reported until it is, or its day has passed.

@@ -57,10 +57,15 @@ pub fn prepare(folder: Path) -> Bool {
   true
 }
 
-// The dates that have a file of bookings, in order.
-pub fn saved_dates(folder: Path) -> List<Date> {
-  io.list_names(bookings_folder(folder))
-    .filter_map(name => Date.read(try name.strip_suffix(".json")))
+// The dates from `first` on that have a file of bookings, in order. Its Stat changes when it does.
+pub fn saved_days(folder: Path, first: Date) -> Map<Date, io.Stat> {
+  var found = Map<Date, io.Stat>()
+  for name in io.list_names(bookings_folder(folder)) {
+    date = Date.read(name.strip_suffix(".json") else continue) else continue
+    if date >= first and io.stat(bookings_path(folder, date)) is some(stat) { found[date] = stat }
+  }
+
+  found
 }
 
 pub fn read_day(folder: Path, date: Date) -> Day {

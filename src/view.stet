@@ -27,6 +27,10 @@ pub fn show(edit app: App, now: LocalTime) {
   }
 
   if app.lists.warning is some(warning) { ui.text(warning, style: problem_style) }
+  if app.screen is :bookings | :canceling(_)
+      and app.lists.broken_days_warning(now.date) is some(warning) {
+    ui.text(warning, style: problem_style)
+  }
 
   match app.screen {
     :bookings => day_view.show(edit app, now)
