@@ -52,6 +52,18 @@ test "it doesn't start if a folder with bookings has lost its building" {
   expect not Fs.files.has("desk/building.json")
 }
 
+test "it doesn't start if today has a setup list and no bookings file" {
+  run_as_written()
+  has_building = each(true, false)
+  if has_building { Fs.write_file("desk/building.json", building.sample_json) }
+  Fs.write_file("desk/setup/2027-03-01.txt", "The Amps")
+  Stdin.after(1s, "q")
+  lost = if has_building { "bookings/2027-03-01.json" } else { "building.json" }
+  expect main() == 1 and Log.lines.any(line => line.contains(lost))
+  expect io.read_text("desk/setup/2027-03-01.txt") == "The Amps"
+  expect Fs.files.has("desk/building.json") == has_building
+}
+
 // `stet test --thorough` runs this again with each file damaged.
 test "it reads a building and a day that use every part of their formats, and books there" {
   run_as_written()

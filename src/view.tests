@@ -752,6 +752,27 @@ test "whatever happens, the screen counts the broken days to come, and gives the
   }
 }
 
+test "a day whose bookings file is missing takes no bookings, and its list is left alone" {
+  var desk = desk_after_the_amps("09:00")
+  desk.book_for_saturday("The Amps", "11:00", 120)
+  before = saturday_list()
+  io.rename("desk/bookings/2027-01-09.json", "elsewhere.json")
+  expect desk.press(right).contains("bookings/2027-01-09.json is missing")
+  expect not desk.press("nAl\r\r").contains("Booked") and not desk.wait(5s).contains("Nothing is")
+  expect saturday_list() == before and not io.exists("desk/bookings/2027-01-09.json")
+
+  is_restored = each(true, false)
+  if is_restored {
+    io.rename("elsewhere.json", "desk/bookings/2027-01-09.json")
+  } else {
+    io.remove("desk/setup/2027-01-09.txt")
+  }
+
+  screen = desk.wait(5s)
+  expect screen.contains("The Amps") == is_restored and not screen.contains("missing")
+  expect desk.press("nAl\r\r").contains("Booked Al")
+}
+
 const keys_to_try: [Str; 14] = [
   quartet_form,
   "nAl\r\r",
