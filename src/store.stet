@@ -117,12 +117,15 @@ pub fn record_edit(folder: Path, now: LocalTime) {
 }
 
 fn read_bookings(folder: Path, date: Date) -> SavedDay {
-  // It returns all that was parsed, and only a missing file is taken for an empty day.
+  // It returns all that was parsed, and only a day that has neither file is taken for empty.
   claim before io.read(path, _) { path == bookings_path(folder, date) }
   claim if succeeds {
     (any json.decode_saved<SavedDay>(_) returned parsed { identical(result, parsed) })
       or (result.bookings.is_empty()
-        and any io.read(_, _) failed problem { problem.reason is :missing })
+        and any io.read(_, _) failed problem { problem.reason is :missing }
+        and any io.stat(path) returned list {
+          path == setup_path(folder, date) and list?.kind != :file
+        })
   }
 
   contents = io.read(bookings_path(folder, date)) catch io.Error { reason: :missing, .. } {
