@@ -37,7 +37,8 @@
 - If an edit to the files makes a saved booking break a rule, that day names it and takes no new bookings until it's resolved. Canceling still works.
 - While a day has such a booking, its setup list only says to ask the front desk.
 - While any day from today on has such a booking, the bookings screen gives the earliest date and the number of those days, whichever day it shows. That never replaces the answer to a booking or a cancellation, and other days still take bookings.
-- A file that can't be read is reported and never overwritten. The program doesn't start if that's building.json, moving_times.json or today's bookings, or if a folder with bookings has no building.json.
+- A file that can't be read is reported and never overwritten. The program doesn't start if that's building.json, moving_times.json or today's bookings, or if a folder with bookings or setup lists has no building.json.
+- A day that has a setup list but no bookings file counts as one whose file can't be read, and its list is left alone.
 - "Not confirmed" means that nothing was booked. If the disk fails and a change may have been saved even so, the desk says that instead.
 - The day on the screen is read again every 5 seconds, and its setup list is rewritten if it's out of date. The lists from today on are checked when a desk starts and when building.json changes. One that can't be repaired is reported until it is, or its day has passed.
 - The offers show the names of rooms and gear in full. The chart, the form and the table of bookings shorten those that don't fit.

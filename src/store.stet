@@ -20,6 +20,7 @@ const lock_wait = 5s
 
 pub type Trouble =
   | bad_file(name: Text, reason: Text)
+  | bookings_missing(Date)
   | maybe_saved(reason: Text)  // A save can fail after it has replaced the file.
   | setup_not_saved(reason: Text)
   | already_canceled
@@ -28,6 +29,8 @@ pub Trouble is Shown {
   fn text(self) -> Text {
     match self {
       :bad_file(name, reason) => "{name} has a mistake: {reason}"
+      :bookings_missing(date) =>
+        "bookings/{date}.json is missing. Restore it, or delete setup/{date}.txt to empty that day."
       :maybe_saved(reason) => "The change may not be saved: {reason}"
       :setup_not_saved(reason) => "The bookings are saved, but the setup list isn't: {reason}"
       :already_canceled => "That booking has already been canceled."
@@ -44,12 +47,17 @@ pub fn prepare(folder: Path) -> Bool {
     }
   }
 
+  claim before io.save_new(_, _) {
+    any io.list_names(listed) returned names { listed == setup_folder(folder) and names.is_empty() }
+  }
+
   claim never uses files except [files.read, io.make_folders, io.save_new]
 
   io.make_folders(bookings_folder(folder))
-  io.make_folders("{folder}/setup")
+  io.make_folders(setup_folder(folder))
   if io.exists(building_path(folder)) { return false }
   if not io.list_names(bookings_folder(folder)).is_empty() { return false }
+  if not io.list_names(setup_folder(folder)).is_empty() { return false }
   io.save_new(building_path(folder), building.sample_json) catch io.Error { reason: :exists, .. } {
     return false
   }
@@ -57,15 +65,19 @@ pub fn prepare(folder: Path) -> Bool {
   true
 }
 
-// The dates from `first` on that have a file of bookings, in order. Its Stat changes when it does.
-pub fn saved_days(folder: Path, first: Date) -> Map<Date, io.Stat> {
-  var found = Map<Date, io.Stat>()
-  for name in io.list_names(bookings_folder(folder)) {
-    date = Date.read(name.strip_suffix(".json") else continue) else continue
-    if date >= first and io.stat(bookings_path(folder, date)) is some(stat) { found[date] = stat }
-  }
+// The dates from `first` on that have bookings or a setup list, in order. Each has the Stat of its
+// bookings, which changes when they do.
+pub fn saved_days(folder: Path, first: Date) -> Map<Date, io.Stat?> {
+  var dates = dates_in(bookings_folder(folder), ".json") + dates_in(setup_folder(folder), ".txt")
+  dates.retain(date => date >= first)
+  dates.sort()
+  dates.dedup()
+  Map.of(dates, date => (date, io.stat(bookings_path(folder, date))))
+}
 
-  found
+fn dates_in(subfolder: Path, suffix: Str) -> List<Date> {
+  names = io.list_names(subfolder) catch io.Error { reason: :missing, .. } { return [] }
+  names.filter_map(name => Date.read(try name.strip_suffix(suffix)))
 }
 
 pub fn read_day(folder: Path, date: Date) -> Day {
@@ -129,7 +141,12 @@ fn read_bookings(folder: Path, date: Date) -> SavedDay {
   }
 
   contents = io.read(bookings_path(folder, date)) catch io.Error { reason: :missing, .. } {
-    return SavedDay { bookings: [] }
+    if io.stat(setup_path(folder, date))?.kind != :file { return SavedDay { bookings: [] } }
+
+    // Another desk may have just saved the day's first booking, and then its list.
+    io.read(bookings_path(folder, date)) catch io.Error { reason: :missing, .. } {
+      fail Trouble.bookings_missing(date)
+    }
   }
 
   json.decode_saved<SavedDay>(contents) catch e {
@@ -262,7 +279,10 @@ pub fn repair_setup_list(folder: Path, shown: Day) {
   if is_current { return }
 
   _lock = io.lock("{folder}/", lock_wait)
-  save_setup_list(folder, read_day(folder, shown.date))
+  current = read_day(folder, shown.date)
+
+  // If both files have been removed, a new list would make the bookings look lost.
+  if io.exists(bookings_path(folder, shown.date)) { save_setup_list(folder, current) }
 }
 
 fn save_setup_list(folder: Path, current: Day) {
@@ -285,5 +305,7 @@ fn history_path(folder: Path) -> Path { "{folder}/moving_times.json" }
 fn bookings_folder(folder: Path) -> Path { "{folder}/bookings" }
 
 fn bookings_path(folder: Path, date: Date) -> Path { "{folder}/bookings/{date}.json" }
+
+fn setup_folder(folder: Path) -> Path { "{folder}/setup" }
 
 fn setup_path(folder: Path, date: Date) -> Path { "{folder}/setup/{date}.txt" }

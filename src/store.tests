@@ -134,6 +134,30 @@ test "a damaged file is reported and left as it is" {
   expect contents(bookings_file) == "["
 }
 
+test "nothing writes to a day whose bookings are missing, even from a screen that still has them" {
+  _ = prepare("desk")
+  amps = book_noon(band, "Studio A")
+  out_of_date = read_day("desk", friday)
+  _ = book_noon(trio, "Recital Room")
+  before = contents(setup_file)
+  io.remove(bookings_file)
+  expect book_noon(drummer, "Studio A") fails Trouble.bookings_missing(_)
+  expect cancel("desk", friday, amps, 0) fails Trouble.bookings_missing(_)
+  expect repair_setup_list("desk", out_of_date) fails Trouble.bookings_missing(_)
+  expect contents(setup_file) == before and not io.exists(bookings_file)
+
+  io.remove(setup_file)
+  repair_setup_list("desk", out_of_date)
+  expect names().is_empty()
+}
+
+test "a day's first booking doesn't look like a lost file to a desk that's reading it" {
+  _ = prepare("desk")
+  _ = book_noon(band, "Studio A")
+  Fs.read.answer_next(:failed(:missing))  // The first look came before both files were saved.
+  expect read_bookings("desk", friday).bookings.size == 1
+}
+
 test "if an edit to the building breaks a rule, the day takes no bookings until one is canceled" {
   _ = prepare("desk")
   drums = book_noon(drummer, "Studio A")

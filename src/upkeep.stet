@@ -12,7 +12,7 @@ import ./times
 // Reading every day is slow, so one is only read again if its file or the building has changed.
 pub type Upkeep {
   last_seen: (Building, History)? = none,
-  files: Map<Date, io.Stat> = Map(),
+  files: Map<Date, io.Stat?> = Map(),
   unchecked: List<Date> = [],
   broken: Set<Date> = Set(),
   pub readonly warning: Text? = none,
@@ -52,7 +52,7 @@ fn Upkeep.check_changed_days(edit self, folder: Path, today: Date) {
   files = store.saved_days(folder, today)
   is_edited = @last_seen != current
   for date, stat in files {
-    if is_edited or @files.get(date) != stat { @check(folder, date) }
+    if is_edited or @files.get(date) != some(stat) { @check(folder, date) }
   }
 
   @broken.retain(date => files.has(date))

@@ -757,6 +757,7 @@ test "a day whose bookings file is missing takes no bookings, and its list is le
   desk.book_for_saturday("The Amps", "11:00", 120)
   before = saturday_list()
   io.rename("desk/bookings/2027-01-09.json", "elsewhere.json")
+  expect desk.wait(5s).contains("bookings/2027-01-09.json is missing")
   expect desk.press(right).contains("bookings/2027-01-09.json is missing")
   expect not desk.press("nAl\r\r").contains("Booked") and not desk.wait(5s).contains("Nothing is")
   expect saturday_list() == before and not io.exists("desk/bookings/2027-01-09.json")
