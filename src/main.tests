@@ -89,3 +89,28 @@ test "it reads a building and a day that use every part of their formats, and bo
   expect list.contains("13:00  Move Drum kit #1 from Studio A to the store")
   expect list.contains("15:00  Have Studio C ready for Al")
 }
+
+// The same goes for this one.
+test "it reads a day with begun moves and its own times, and the edits since, and changes it" {
+  run_as_written()
+  first = `{"number": 1, "seen": "2027-03-01T09:00:00", "move_minutes": {"Drum kit": 20}}`
+  second = `{"number": 2, "seen": "2027-03-02T10:55:00", "move_minutes": {"Drum kit": 30}}`
+  saved = `
+    {"stet_version": 2, "bookings": [{
+      "group": {"name": "Night Owls", "people": 4, "loudness": 90, "noise_limit": 60},
+      "room": "Studio C", "span": "11:30-15:00", "gear": [{"kind": "Drum kit", "number": 1}]
+    }], "progress": {"minute": 650, "begun": [[
+      {"kind": "Drum kit", "number": 1},
+      [{"from": "store", "to": {"room": "Studio A"}, "start": 640, "due": 660}]
+    ]]}, "move_minutes": {"Drum kit": 20}, "last_edit":
+    `
+  Fs.write_file("desk/building.json", building.sample_json)
+  Fs.write_file("desk/moving_times.json", "\{\"edits\": [{first}, {second}]}")
+  Fs.write_file("desk/bookings/2027-03-02.json", "{saved}{first}}")
+  Stdin.after(1s, "nAl\t\t\t\t2027-03-02\t\t\t2\r\r\x1b[Axys")
+  Stdin.after(2s, "\x03")
+  expect main() == 130
+  list = io.read_text("desk/setup/2027-03-02.txt")
+  expect list.contains("11:00  Move Drum kit #1 from Studio A to the store")
+  expect list.contains("14:40  Move Drum kit #1, Drum kit #2 from the store to Studio C by 15:00")
+}

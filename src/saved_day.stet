@@ -106,6 +106,8 @@ fn SavedDay.finish_upgrade(edit self, described: Building) {
       .sorted_by(each_move => each_move.trip.start) {
     @progress = @progress.at(move.trip.start + 1, building, @bookings)
     earlier = (@progress.begun.get(move.piece) else []).filter(trip => trip.start < move.trip.start)
+
+    // allow(slow-guard): it costs less than working out the progress did.
     @progress.begun[move.piece] = earlier + [move.trip]
   }
 }
