@@ -1,12 +1,8 @@
 # Notes
 
 ## Open questions about the spec
-- **Which building is it?** The spec gives no rooms, wall losses or gear, so they come from a file that the owner edits. The sample's figures are made up.
-- **Is one figure enough for a wall?** Real walls stop less bass than treble. Here a group has one level and a wall has one loss, in whole decibels.
-- **Does anyone rehearse past midnight?** We assume not, so a booking lies within one day's opening hours.
-- **Are there always staff to move gear?** We assume so, and several moves may fall at the same time.
-- **Will desks on different computers share the folder?** We assume not. On a network drive, the lock may not keep them apart, and a booking could then be lost. The alternative is a lock file, which would have to be tried on that drive.
-- **Is the building open when the clocks change?** We assume not, and go by the wall clock. If they jump from 01:00 to 02:00, a piece can be promised in one room until 01:00 and in another from 02:00, with no time to move it. The alternative is to count real minutes.
+- **Do staff make a day's moves while its list only says to ask the front desk?** We assume so, since they may have printed it earlier. Its moves count as begun when their minutes pass, and are listed again once the day is mended. So if the day was broken before the staff ever had its list, the desk has to check where the gear is. And if a new moving time broke it, putting that time back no longer mends it once a move of that kind is due, so a booking has to be canceled. The alternative is to go on listing the jobs of the bookings that still fit.
+- **Can the hours grow on a day that keeps a longer moving time?** We assume not. The night is checked against the times in building.json, so that day's last move could then run into the next day's first.
 
 ## Rules that must always hold
 1. A new booking never pushes an existing group past its noise limit, and the new group is within its own.
@@ -40,6 +36,7 @@
 - A file that can't be read is reported and never overwritten. The program doesn't start if that's building.json, moving_times.json or today's bookings, or if a folder with bookings or setup lists has no building.json.
 - A day that has a setup list but no bookings file counts as one whose file can't be read, and its list is left alone.
 - "Not confirmed" means that nothing was booked. If the disk fails and a change may have been saved even so, the desk says that instead.
-- The day on the screen is read again every 5 seconds, and its setup list is rewritten if it's out of date. The lists from today on are checked when a desk starts and when building.json changes. One that can't be repaired is reported until it is, or its day has passed.
+- The day on the screen is read again every 5 seconds, and its setup list is rewritten if it's out of date. The lists from today on are checked when a desk starts, and when building.json or that day's file changes. One that can't be repaired is reported until it is, or its day has passed.
 - The offers show the names of rooms and gear in full. The chart, the form and the table of bookings shorten those that don't fit.
 - A canceled group's "Have ... ready" line goes, and their room and noise stop counting at once. A piece that's in their room for them, or on its way, is free from that minute, or when its move finishes if that's later. It goes on as if a booking had ended there then.
+- When canceling changes any move of a piece that's out, the desk says to give the staff the new list. A piece is out from when it leaves the store until it's back there.

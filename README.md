@@ -5,13 +5,16 @@ A full-screen form for the front desk. Enter a group's size, loudness, noise lim
     stet build
     tmp/main data
 
-`data` is the desk's folder, and a new one starts with a sample building. Several desks on one computer can share a folder. On a network drive, the folder's lock may not keep two computers apart.
+`data` is the desk's folder, and a new one starts with a sample building. Several desks on one computer can share a folder.
 
 | In the folder | What it has |
 |-|-|
 | building.json | The hours, rooms, wall losses and gear. Edit it to match your building |
-| bookings/DATE.json | One day's bookings, each with the moves that had already taken its gear from the group before |
+| moving_times.json | The desks' record of each edit to a moving time, and when it was first seen. Leave it as it is, and back it up with the bookings |
+| bookings/DATE.json | One day's bookings and moving times, and the moves that had begun by its last change |
 | setup/DATE.txt | That day's setup list, ready to print |
+
+**A day that has a setup list but no bookings file** counts as one whose file can't be read. The desk names the missing file, takes no booking for that day and leaves its list alone. If that day is today, the program doesn't start. Restore the file, or delete the list to make the day empty.
 
 ## Keys
 
@@ -38,6 +41,23 @@ A wall's loss is in decibels, and applies both ways. **A pair of rooms that isn'
 
 Neighbors that play at the same time add up by their power, so two at 42 dB are just over a limit of 45.
 
+## Changes during the day
+
+**Canceling** leaves the moves that have begun on the list, and takes the group's gear on from where it really is. If that changes the moves of gear that's out, the desk says to give the staff the new list.
+
+**A new moving time** counts from when any desk first sees it. A day takes it only if none of its moves of that kind has begun by then, under either the old time or the new. Otherwise the day keeps its old time, and its screen says so.
+
+**Other edits** to building.json apply at once. While any day from today on has a booking that no longer fits, the bookings screen gives the first such date and how many there are.
+
+## Limits
+
+- The rooms, wall losses and gear are only as right as your building.json. The sample's figures are made up.
+- A wall has one loss and a group has one level, in whole decibels, though real walls stop less bass than treble.
+- Nobody rehearses past midnight. A move that has to start the night before is on its booking's list, and not on the previous day's.
+- There are always enough staff, so several moves may fall at the same time.
+- Desks that share a folder are on one computer. On a network drive, the folder's lock may not keep two computers apart, and a booking could be lost.
+- Times go by the wall clock. If the building is open when the clocks go forward, gear can be promised with no real time to move it.
+
 ## What's proved
 
 **The check.** Every offer and new booking goes through one check, and so does a saved day each time that it's read. It's proved to accept a booking exactly when all of these would still hold for that day:
@@ -46,7 +66,7 @@ Neighbors that play at the same time add up by their power, so two at 42 dB are 
 - No room has two groups at once.
 - No piece of gear has two groups at once, and a piece that changes rooms has its moving time in between.
 - Each group's room exists, is open and holds it, and each of its pieces exists.
-- A move that had begun when a group booked leaves time for the piece to reach them.
+- The moves that had begun by the day's last change leave time for each piece to reach the groups that hadn't finished.
 
 Making a booking only ever saves a day on which those hold, and taking a booking out can't break them.
 
@@ -63,12 +83,13 @@ Making a booking only ever saves a day on which those hold, and taking a booking
 **The setup list** of a day that passes the check, as far as its moves and jobs, before they're put into words.
 
 - It has a job for every booking, and is in order of time.
-- Staff can make each piece's moves one after another, from the store and back to it. If each starts at its listed minute and takes the moving time, every group has its pieces from its start to its end.
-- A new booking leaves the moves before the current minute as they were, and adds none. For a booking that's already over when it's made, that rests on a check at run time, which refuses it otherwise.
+- Until a move has begun, staff can make each piece's moves one after another, from the store and back to it. If each starts at its listed minute and takes the moving time, every group has its pieces from its start to its end.
+- Every booking and cancellation keeps that true, at whatever minute it's made. It leaves the moves before that minute as they were, and adds none.
+- Whatever begun moves a day's file has, the rest go on from where those leave each piece, serve every group that hadn't finished, and end in the store.
 
-Canceling can change a move that has begun. The list is then proved to work from the start of the day, but not from where the staff have left the gear, so the desk has to tell them. An edit to a moving time can do that too, or shift a move that hasn't been made to a minute that has passed, with no warning.
+**A new moving time.** Given a day and the minute that an edit was seen, the day takes it exactly when none of its moves of that kind has begun under either time. Its begun moves are the same afterwards. Recording the edits, and giving each day the right ones, is only tested.
 
-**Saving.** Booking saves every booking that it read for that day, and the new one. Canceling saves all but the one. Either succeeds only once the bookings and then their setup list are saved, and nothing else saves a day. Neither takes a file that can't be read for an empty day, though a missing one counts as that. Both go by what building.json says, and the sample is only written to a folder that has no bookings.
+**Saving.** Booking saves every booking that it read for that day, and the new one. Canceling saves all but the one. Either succeeds only once the bookings and then their setup list are saved, and nothing else saves a day. A day is only taken for empty if its file says so, or it has neither a bookings file nor a setup list. Both go by what building.json says, apart from the day's own moving times, and the sample is only written to a folder that has no bookings or lists.
 
 **The screen.** The timer that reads the files again never changes the form, the offers or the answer to the last booking.
 
@@ -77,7 +98,10 @@ Canceling can change a move that has begun. The list is then proved to work from
 - Turning decibels into power, which the noise proof relies on. It's compared with floating point for every level and limit.
 - Which of the pieces that can come are chosen.
 - The wording of refusals, with the levels that they give.
-- The text of the setup list. Tests follow it piece by piece through generated days and buildings, with bookings made and canceled as the day goes by.
+- The text of the setup list. Tests follow it piece by piece through generated days and buildings, with bookings made and canceled, and moving times edited, as the day goes by.
+- The moves that are kept when a booking is canceled on a day that doesn't pass the check.
+- That the days saved by earlier versions open with their moves.
+- The count of days with a booking that no longer fits, and when the desk says to give out a new list.
 - That a saved file reads back the same, that the lock keeps desks apart, and that a list that's out of date is repaired. Tests book and cancel at several desks at once, with crashes and a failing disk, on a sample of the possible faults.
 - That the desk's answer matches the file, wherever the disk fails in a booking or a cancellation.
 - That one day's moves of gear end before the next day's begin. This is checked whenever building.json is read.
