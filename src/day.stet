@@ -61,7 +61,6 @@ fn check(building: Building, bookings: [Booking], progress: Progress) -> Checked
   var checked = Schedule.new(building, progress)
   for at, booked in bookings {
     invariant checked.bookings == bookings[..at] and identical(checked.building, building)
-    invariant identical(checked.progress, progress)
 
     proof rules.first_few_keep_the_rules(building, bookings, progress, at + 1)
     checked.add(booked) catch reason { return :broken(Conflict { booking: booked, reason }) }

@@ -48,10 +48,8 @@ pub proof fn gear_stays_on_time(
   the_rest_is_on_time(building, after.bookings, after.progress, piece)
   begun_trips_come_first(building, before.bookings, before.progress, piece, minute)
   count = begun_by(earlier, minute).size
-  prove share_begun_trips(earlier, later, count, minute)
   shared_trips_stay(earlier, later, count, minute, now)
   if is_on_time(building, before.bookings, before.progress, piece) {
-    shared_trips_join_up(earlier, later, count, minute, minutes)
     prove every user in after.bookings {
       if user.gear.has(piece) { serves(later, minutes, user) }
     } by {

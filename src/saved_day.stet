@@ -68,7 +68,6 @@ pub fn SavedDay.without(self, position: Int, now: Int, building: Building) -> Sa
     rules.all_hold(building, result.bookings, result.progress)
   } by {
     move_rules.time_keeps_the_rules(building, @bookings, @progress, result.progress)
-    rules.canceling_keeps_the_rules(building, @bookings, result.progress, position)
   }
 
   var changed = SavedDay { ..self, progress: @progress.at(now, building, @bookings) }

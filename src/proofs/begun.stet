@@ -14,19 +14,6 @@ spec fn share_begun_trips(earlier: [Trip], later: [Trip], count: Int, now: Int) 
     and earlier[..count] == later[..count]
 }
 
-proof fn trips_are_in_order(listed: [Trip], minutes: Minutes, first: Int) {
-  require is_joined_up(listed, minutes, first)
-  claim every j in 0..listed.size {
-    every i in 0..j {
-      if first <= i + 1 { listed[i].start + minutes <= listed[j].start }
-    }
-  }
-
-  if listed.size > 0 {
-    trips_are_in_order(listed[..listed.size - 1], minutes, first)
-  }
-}
-
 proof fn split_has_begun(listed: [Trip], count: Int, now: Int) {
   require splits_at(listed, count, now)
   claim begun_by(listed, now) == listed[..count]
@@ -48,26 +35,10 @@ proof fn begun_trips_come_first(
   claim begun_by(whole, now) == whole[..begun_by(whole, now).size]
 
   the_rest_is_on_time(building, bookings, progress, piece)
-  trips_are_in_order(whole, moving_time(building, piece), listed_in(progress.begun, piece).size)
   split_has_begun(whole, whole.find_where(trip => trip.start >= now) else whole.size, now)
 }
 
-// Staff who are following the list can always get a piece to a group that hasn't finished.
-proof fn user_stays_within_reach(
-  listed: [Trip],
-  minutes: Minutes,
-  first: Int,
-  count: Int,
-  now: Int,
-  user: Booking,
-) {
-  require is_joined_up(listed, minutes, first), splits_at(listed, count, now), first <= count
-  require serves(listed, minutes, user), now <= Int(user.span.end)
-  claim can_come(listed[..count], minutes, user.room, user.span, now)
-
-  trips_are_in_order(listed, minutes, first)
-}
-
+// The trips that are still to come would get it there, so it's within reach.
 proof fn piece_is_never_late(
   building: Building,
   bookings: [Booking],
@@ -81,12 +52,8 @@ proof fn piece_is_never_late(
   claim not rules.is_late(building, later, user, piece)
 
   if later.minute <= Int(user.span.end) {
-    whole = trips(building, bookings, earlier, piece)
-    prove listed_in(later.begun, piece) == begun_by(whole, later.minute)
     the_rest_is_on_time(building, bookings, earlier, piece)
     begun_trips_come_first(building, bookings, earlier, piece, later.minute)
-    (first, count) = (listed_in(earlier.begun, piece).size, listed_in(later.begun, piece).size)
-    user_stays_within_reach(whole, moving_time(building, piece), first, count, later.minute, user)
   }
 }
 
@@ -111,21 +78,6 @@ pub proof fn time_keeps_the_rules(
 proof fn shared_trips_stay(earlier: [Trip], later: [Trip], count: Int, minute: Int, now: Int) {
   require share_begun_trips(earlier, later, count, minute), now <= minute
   claim begun_by(earlier, now) == begun_by(later, now)
-
-  prove earlier == earlier[..count] + earlier[count..] and later == later[..count] + later[count..]
-  prove begun_by(earlier[count..], now).is_empty() and begun_by(later[count..], now).is_empty()
-}
-
-proof fn shared_trips_join_up(
-  earlier: [Trip],
-  later: [Trip],
-  count: Int,
-  now: Int,
-  minutes: Minutes,
-) {
-  require share_begun_trips(earlier, later, count, now)
-  require can_be_followed(earlier, minutes, 0), can_be_followed(later, minutes, count)
-  claim can_be_followed(later, minutes, 0)
 }
 
 // A group that has finished was served by trips that have begun.
@@ -167,12 +119,8 @@ pub proof fn first_trip_decides(
   users_are_in_order(bookings, piece, progress.minute)
   prove has_set_off(minutes, bookings, progress, piece, now)
     == any trip in whole { trip.start < now }
-  if progress.begun.has(piece) {
-    prove whole[0].start < now
-  } else if turns.size > 0 {
+  if not progress.begun.has(piece) and turns.size > 0 {
     fetch_comes_first(minutes, progress, piece, turns, turns.size)
-  } else {
-    prove whole.is_empty()
   }
 }
 

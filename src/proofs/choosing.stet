@@ -35,7 +35,6 @@ proof fn idle_pieces_are_alike(
   if count > last {
     idle_pieces_are_alike(day, kind, last, count - 1, room, span)
     piece = Piece { kind, number: count }
-    move_rules.idle_piece_stays(day.building, day.bookings, day.progress, piece)
     prove move_rules.is_free(day.building, day.bookings, piece, room, span)
     prove can_lend(day, piece, room, span) == (day.progress.minute + minutes <= Int(span.start))
   }

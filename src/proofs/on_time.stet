@@ -92,8 +92,6 @@ pub proof fn idle_piece_stays(
   claim bookings.any(user => user.gear.has(piece))
     or progress.begun.has(piece)
     or trips(building, bookings, progress, piece).is_empty()
-
-  users_are_those_with_the_piece(bookings, piece, progress.minute)
 }
 
 proof fn one_more_turn(minutes: Minutes, turns: [Booking], user: Booking) {
@@ -181,8 +179,6 @@ proof fn route_is_on_time(minutes: Minutes, progress: Progress, piece: Piece, tu
     route_reaches(minutes, progress, piece, turns, at)
     route_waits(minutes, progress, piece, turns, at, turns.size)
   }
-
-  route_reaches(minutes, progress, piece, turns, turns.size)
 }
 
 // Whatever trips a day was saved with, the rest go on from them, and none is in a minute that had
@@ -207,9 +203,6 @@ pub proof fn the_rest_is_on_time(
   turns = users(bookings, piece, progress.minute)
   users_are_those_with_the_piece(bookings, piece, progress.minute)
   users_take_turns(building, bookings, progress, piece, progress.minute)
-  prove every user in turns {
-    is_within_reach(building, progress, piece, user.room, user.span)
-  }
 
   route_reaches(minutes, progress, piece, turns, turns.size)
   route_is_on_time(minutes, progress, piece, turns)
