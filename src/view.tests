@@ -735,7 +735,11 @@ test "whatever happens, the screen counts the broken days to come, and gives the
       :damage => io.save(file, "[")
       :next_day => _ = desk.press(right)
       :overnight => _ = desk.wait(24h)
-      :restart => desk = Desk { ..desk, app: App.open("desk", desk.now) }
+      :restart => if Fs.files.get("desk/bookings/{desk.now.date}.json")?.utf8_lossy() == "[" {
+        expect App.open("desk", desk.now) fails store.Trouble.bad_file(_, _)
+      } else {
+        desk = Desk { ..desk, app: App.open("desk", desk.now) }
+      }
     }
 
     if is_disk_full { Fs.free_bytes = 0 }
