@@ -83,7 +83,7 @@ Making a booking only ever saves a day on which those hold, and taking a booking
 **The setup list** of a day that passes the check, as far as its moves and jobs, before they're put into words.
 
 - It has a job for every booking, and is in order of time.
-- Until a move has begun, staff can make each piece's moves one after another, from the store and back to it. If each starts at its listed minute and takes the moving time, every group has its pieces from its start to its end.
+- At the start of the day, staff can make each piece's moves one after another, from the store and back to it. If each starts at its listed minute and takes the moving time, every group has its pieces from its start to its end.
 - Every booking and cancellation keeps that true, at whatever minute it's made. It leaves the moves before that minute as they were, and adds none.
 - Whatever begun moves a day's file has, the rest go on from where those leave each piece, serve every group that hadn't finished, and end in the store.
 

@@ -86,6 +86,12 @@ pub fn read_day(folder: Path, date: Date) -> Day {
 }
 
 fn read_current(folder: Path, date: Date, described: Building) -> SavedDay {
+  claim if succeeds {
+    last read_bookings(folder, date) returned found
+      and result.bookings == found.bookings
+      and (found.kept_moves is not none or identical(result.progress, found.progress))
+  }
+
   // The history is read second, so that it has every edit that the day was saved with.
   var saved = read_bookings(folder, date)
   saved.bring_up_to_date(date, described, read_history(folder))
@@ -154,10 +160,12 @@ fn read_bookings(folder: Path, date: Date) -> SavedDay {
   }
 }
 
+spec fn passes_check(described: Building, saved: SavedDay) -> Bool {
+  rules.all_hold(described.with_moving_times(saved.move_minutes), saved.bookings, saved.progress)
+}
+
 pub fn book(folder: Path, date: Date, request: Request, room: Name, now: Int) -> Booking {
-  claim before save_day(_, _, described, saved) {
-    rules.all_hold(described.with_moving_times(saved.move_minutes), saved.bookings, saved.progress)
-  }
+  claim before save_day(_, _, described, saved) { passes_check(described, saved) }
 
   // It saves all that the day had, and a new booking that leaves the begun moves alone.
   claim before save_day(into, day_saved, described, saved) {
@@ -211,16 +219,7 @@ pub fn cancel(folder: Path, date: Date, canceled: Booking, now: Int) -> Bool {
       and identical(saved.move_minutes, had.move_minutes)
       and identical(saved.last_edit, had.last_edit)
       and move_rules.goes_on_from(described.with_moving_times(saved.move_minutes), had, saved, now)
-      and (rules.all_hold(
-        described.with_moving_times(saved.move_minutes),
-        saved.bookings,
-        saved.progress,
-      )
-        or not rules.all_hold(
-          described.with_moving_times(saved.move_minutes),
-          had.bookings,
-          had.progress,
-        ))
+      and (passes_check(described, saved) or not passes_check(described, had))
       and any at in 0..found.bookings.size {
         found.bookings[at] == canceled and saved.bookings == found.bookings.without(at)
       }
