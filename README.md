@@ -56,6 +56,8 @@ Neighbors that play at the same time add up by their power, so two at 42 dB are 
 - Nobody rehearses past midnight. A move that has to start the night before is on its booking's list, and not on the previous day's.
 - There are always enough staff, so several moves may fall at the same time.
 - Desks that share a folder are on one computer. On a network drive, the folder's lock may not keep two computers apart, and a booking could be lost.
+- Staff are taken to make a day's moves even while its list only says to ask the front desk, since they may have printed it earlier. Those moves count as begun when their minutes pass, and are listed again once the day is mended, so check where the gear is if the staff never had the list. If a new moving time broke the day, putting it back no longer mends the day once a move of that kind is due.
+- Don't lengthen the hours on a day that keeps a longer moving time. The night is checked against the times in building.json, so that day's last move could run into the next day's first.
 - Times go by the wall clock. If the building is open when the clocks go forward, gear can be promised with no real time to move it.
 
 ## What's proved
