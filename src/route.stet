@@ -45,8 +45,10 @@ pub fn Progress.at(self, now: Int, building: Building, bookings: [Booking]) -> P
       }
     }
 
-    trips = trips_of(building, bookings, self, piece).filter(trip => trip.has_begun(minute))
-    if not trips.is_empty() { begun[piece] = trips }
+    // On a day that fails the check, a trip can be listed for a minute before the one it follows.
+    trips = trips_of(building, bookings, self, piece)
+    count = trips.find_where(trip => not trip.has_begun(minute)) else trips.size
+    if count > 0 { begun[piece] = trips[..count] }
   }
 
   prove every piece: Piece {

@@ -1,7 +1,7 @@
 // What a day's file holds, and how the files of earlier versions are read.
 import json { Json }
 import time { Date }
-import ./booking { Booking, Group, Move, Piece }
+import ./booking { Booking, Group, Move, Piece, Trip }
 import ./building { Building, Name }
 import ./move_rules
 import ./moving_times { Edit, History }
@@ -57,6 +57,29 @@ fn SavedDay.apply_edit(edit self, recorded: Edit, seen: Int) {
   }
 
   @last_edit = recorded
+}
+
+// Finds a begun move that doesn't start where the one before it left the piece.
+pub fn SavedDay.stray_move(self) -> Move? {
+  for piece, trips in @progress.begun {
+    move_minutes = @move_minutes.get(piece.kind) else 0
+    for at, trip in trips {
+      if not leads_on(trips.get(at - 1), trip, move_minutes) { return Move { piece, trip } }
+    }
+  }
+
+  none
+}
+
+// Only the places are compared, since a day that fails the check can have moves too close together.
+fn leads_on(previous: read Trip?, trip: Trip, move_minutes: Minutes) -> Bool {
+  last = previous else return trip.from is :store
+  if trip.from == last.to { return true }
+
+  // On such a day, an earlier version left out a move that was waiting for an overdue one to
+  // arrive.
+  arrival = last.start + move_minutes
+  last.due < arrival and trip.start < arrival
 }
 
 // The day once the booking at this position is canceled. It needn't pass the check.

@@ -5,7 +5,7 @@ import io
 import json
 import time { Date }
 import zone { LocalTime }
-import ./booking { Booking }
+import ./booking { Booking, Move }
 import ./building { Building, Name }
 import ./day { Day }
 import ./move_rules
@@ -14,6 +14,7 @@ import ./rules
 import ./saved_day { SavedDay }
 import ./search { Request }
 import ./search_rules
+import ./times
 
 // The screen is frozen while this desk waits for another.
 const lock_wait = 5s
@@ -95,7 +96,16 @@ fn read_current(folder: Path, date: Date, described: Building) -> SavedDay {
   // The history is read second, so that it has every edit that the day was saved with.
   var saved = read_bookings(folder, date)
   saved.bring_up_to_date(date, described, read_history(folder))
+  if saved.stray_move() is some(move) {
+    fail Trouble.bad_file("bookings/{date}.json", stray_sentence(move))
+  }
+
   saved
+}
+
+fn stray_sentence(move: Move) -> Text {
+  (clock, place) = (times.clock_text(move.trip.start), move.trip.from.label())
+  "the {clock} move takes {move.piece.label()} from {place}, but it isn't there."
 }
 
 pub fn read_building(folder: Path) -> Building {

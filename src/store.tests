@@ -1,3 +1,4 @@
+import random
 import sim
 import system { FakeDisk, FakeLog }
 import tasks
@@ -192,6 +193,69 @@ test "if an edit to a booking would make a begun move late, the day says so" {
 
   _ = cancel("desk", friday, read_day("desk", friday).bookings[1], 13 * 60 + 1)
   expect read_day("desk", friday).checked is :valid(_)
+}
+
+test "a file whose begun moves don't lead on from the store is reported and left as it is" {
+  _ = prepare("desk")
+  amps = book_kit("Studio A", "11-13", 0)
+  _ = book_kit("Studio C", "15-16", 14 * 60)
+  var saved = read_bookings("desk", friday)
+  edit trips = saved.progress.begun[amps.gear[0]]
+  match each(0..4) {
+    0 => trips[0].from = :room("Studio C")
+    1 => trips[0].to = :room("Studio C")
+    2 => trips[1].from = :room("Studio C")
+    else => _ = trips.remove(0)
+  }
+
+  io.save(bookings_file, bookings_text(saved))
+  before = (contents(bookings_file), contents(setup_file))
+  expect read_day("desk", friday) fails Trouble.bad_file("bookings/2027-01-08.json", _)
+  expect book_kit("Studio B", "18-19", 14 * 60) fails Trouble.bad_file(_, _)
+  expect cancel("desk", friday, amps, 14 * 60) fails Trouble.bad_file(_, _)
+  expect (contents(bookings_file), contents(setup_file)) == before
+}
+
+test "a day that an earlier version saved with a gap after an overdue move still opens" {
+  _ = prepare("desk")
+  saved = `
+    {"stet_version": 2, "bookings": [], "progress": {"minute": 860, "begun": [[
+      {"kind": "Drum kit", "number": 1},
+      [{"from": "store", "to": {"room": "Studio A"}, "start": 570, "due": 660},
+       {"from": {"room": "Studio A"}, "to": {"room": "Studio C"}, "start": 780, "due": 810},
+       {"from": {"room": "Studio B"}, "to": "store", "start": 855, "due": 945}]
+    ]]}, "move_minutes": {"Drum kit": 90}}
+    `
+  io.save(bookings_file, saved)
+  expect read_day("desk", friday).checked is :valid(_)
+
+  // The kit had reached Studio C by then, so no desk saved this one.
+  io.save(bookings_file, saved.replace("860", "880").replace("855", "870"))
+  expect read_day("desk", friday) fails Trouble.bad_file(_, _)
+}
+
+test "however a day is broken, it opens again after each cancellation" (seed: u64) {
+  var rng = random.new(seed), start = 11 * 60
+  _ = prepare("desk")
+  set_kit_moving_time(1, 0)
+  for _ in 0..8 {
+    span = times.Span.between(start, start + 1 + rng.below(9)) else panic("that's within the day")
+    _ = book_kit(["Studio A", "Studio C", "Live Room"][rng.below(3)], "{span}", 0)
+    start = Int(span.end) + 1 + rng.below(9)
+  }
+
+  set_kit_moving_time(rng.below(40), 0)
+  if each(false, true) {
+    var saved = read_bookings("desk", friday)
+    saved.bookings[rng.below(8)].span = span_of("11:20-12")
+    io.save(bookings_file, bookings_text(saved))
+  }
+
+  var now = 11 * 60
+  while rng.choice(read_day("desk", friday).bookings) is some(canceled) {
+    now += rng.below(20)
+    _ = cancel("desk", friday, canceled, now)
+  }
 }
 
 test "a day from version 1 has the moving times of the first run, even if nobody looked at it then" {
