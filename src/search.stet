@@ -50,8 +50,9 @@ fn under_way_sentence(move: Move, move_minutes: Minutes) -> Text {
 
 // Chooses gear for the request in one room, or fails with an Obstacle. `now` counts minutes from
 // the start of the schedule's day, so it's negative until that day comes. The gear is taken to be
-// where the schedule's progress has it, so pass `day.at(now)`.
-pub fn plan(day: Schedule, request: Request, room: Name, now: Int) -> Booking {
+// where the schedule's progress has it, so pass `day.at(now)`. Any pieces in `kept` that can serve
+// are chosen first.
+pub fn plan(day: Schedule, request: Request, room: Name, now: Int, kept: [Piece] = []) -> Booking {
   require now <= day.progress.minute
   claim if succeeds {
     rules.all_hold(day.building, day.bookings + [result], day.progress)
@@ -71,13 +72,13 @@ pub fn plan(day: Schedule, request: Request, room: Name, now: Int) -> Booking {
 
   // A room that can't be had is a better reason than any about its gear.
   if day.room_refusal(planned) is some(reason) { fail Obstacle.refused(reason) }
-  planned.gear = choose_gear(day, request, planned)
+  planned.gear = choose_gear(day, request, planned, kept)
   if setup.is_overdue(day, planned) { fail Obstacle.time_passed(room, request.span) }
   if day.refusal(planned) is some(reason) { fail Obstacle.refused(reason) }
   planned
 }
 
-fn choose_gear(day: Schedule, request: Request, planned: Booking) -> List<Piece> {
+fn choose_gear(day: Schedule, request: Request, planned: Booking, kept: [Piece]) -> List<Piece> {
   spec room = planned.room
   spec span = planned.span
   claim if succeeds {
@@ -98,7 +99,7 @@ fn choose_gear(day: Schedule, request: Request, planned: Booking) -> List<Piece>
         == if _rest.has(other) { 0 } else { request.gear.get(other) else 0 }
     }
 
-    more = choose_pieces(day, planned, kind, wanted)
+    more = choose_pieces(day, planned, kind, wanted, kept)
     proof search_rules.kinds_add_up(day, chosen, more, kind, room, span)
     chosen += more
   }
@@ -106,7 +107,13 @@ fn choose_gear(day: Schedule, request: Request, planned: Booking) -> List<Piece>
   chosen
 }
 
-fn choose_pieces(day: Schedule, planned: Booking, kind: Name, wanted: Size) -> List<Piece> {
+fn choose_pieces(
+  day: Schedule,
+  planned: Booking,
+  kind: Name,
+  wanted: Size,
+  kept: [Piece],
+) -> List<Piece> {
   spec room = planned.room
   spec span = planned.span
   claim if succeeds {
@@ -123,7 +130,7 @@ fn choose_pieces(day: Schedule, planned: Booking, kind: Name, wanted: Size) -> L
   if wanted > gear.count { fail Obstacle.too_few_owned(kind, wanted, gear.count) }
 
   // The pieces past the last one that's lent today are all alike, so only a few need looking at.
-  last = last_number_lent(day, kind, gear)
+  last = last_number_lent(day, kind, gear, kept)
   enough = min(gear.count, last + wanted)
   proof search_rules.few_pieces_are_enough(day, kind, last, wanted, gear.count, room, span)
 
@@ -138,7 +145,7 @@ fn choose_pieces(day: Schedule, planned: Booking, kind: Name, wanted: Size) -> L
     fail Obstacle.too_late_to_move(kind, gear.move_minutes, under_way)
   }
 
-  handiest(day, planned, in_time, wanted)
+  handiest(day, planned, in_time, wanted, kept)
 }
 
 // Looks at the pieces numbered from 1 to `count`.
@@ -197,18 +204,31 @@ fn moves_under_way(day: Schedule, late: [Piece]) -> List<Move> {
 }
 
 // Reusing a piece in one room saves the staff a trip, and leaves the others free to move.
-fn handiest(day: Schedule, planned: Booking, take free: List<Piece>, wanted: Size) -> List<Piece> {
+fn handiest(
+  day: Schedule,
+  planned: Booking,
+  take free: List<Piece>,
+  wanted: Size,
+  kept: [Piece],
+) -> List<Piece> {
   require wanted <= free.size
   claim result.size == wanted
   claim every piece in result {
     (old free).has(piece) and result.count_of(piece) <= (old free).count_of(piece)
   }
 
-  free.sort_by(piece => minutes_from_use_in_room(day, piece, planned) else times.minutes_per_day)
+  free.sort_by(piece => {
+    if kept.has(piece) and not setup.is_overdue(day, Booking { ..planned, gear: [piece] }) {
+      return (0, piece.number)
+    }
+
+    (1, minutes_from_use_in_room(day, piece, planned) else times.minutes_per_day)
+  })
+
   free[..wanted].sorted_by(piece => piece.number)
 }
 
-fn last_number_lent(day: Schedule, kind: Name, gear: Gear) -> Int {
+fn last_number_lent(day: Schedule, kind: Name, gear: Gear, kept: [Piece]) -> Int {
   proved require day.building.gear.get(kind) == gear
   claim search_rules.none_lent_between(day, kind, result, gear.count)
   claim 0 <= result <= gear.count
@@ -220,8 +240,8 @@ fn last_number_lent(day: Schedule, kind: Name, gear: Gear) -> Int {
     }
   }
 
-  // A piece may have moved for a canceled group, and the owner may have given it up since.
-  for piece, _ in day.progress.begun {
+  // These may be from a booking that's gone, and the owner may have given them up since.
+  for piece in day.progress.begun.keys() + kept {
     if piece.kind == kind and piece.number <= gear.count { last = max(last, piece.number) }
   }
 

@@ -63,6 +63,36 @@ test "gear that's in the room is used before any other" {
     == "Guitar amp #1, Guitar amp #3"
 }
 
+fn stand(number: Int) -> Piece { Piece { kind: "Music stand", number } }
+
+test "kept pieces come before any other if they can serve, and the lowest numbers first" {
+  day = schedule_of([
+    booked(trio, "Studio A", "12-14", [stand(2)]),
+    booked(trio, "Live Room", "14-15", [stand(5)]),
+  ])
+
+  (wanted, numbers) =
+    each<(Size, List<Int>)>((1, [6]), (2, [6, 8]), (3, [2, 6, 8]), (4, [1, 2, 6, 8]))
+  request = asking(band, "14-15", [("Music stand", wanted)])
+  kept = [stand(9), stand(8), stand(6), stand(5), keyboard]
+  expect plan(day.at(0), request, "Studio A", 0, kept).gear == numbers.map(number => stand(number))
+}
+
+test "a piece isn't kept for a booking that's over if it would have had to leave at the end" {
+  others = [
+    booked(trio, "Studio A", "11-12", [stand(1)]),
+    booked(trio, "Studio A", "12:10-13", [stand(1)]),
+    booked(trio, "Studio A", "13-14", [stand(2)]),
+  ]
+
+  now = 12 * 60 + 6
+  before = schedule_of(others + [booked(band, "Studio A", "12-12:10", [stand(2)])]).at(now)
+  var day = Schedule.new(before.building, before.progress)
+  for other in others { day.add(other) }
+  request = asking(band, "12-12:05", [("Music stand", 1)])
+  expect plan(day, request, "Studio A", now, [stand(2)]).gear == [stand(1)]
+}
+
 test "at short notice, gear has to have time to get there or be there already" {
   request = asking(trio, "14-15", [("Keyboard", 1)])
   expect outcome(schedule_of([]), request, "Studio A", 13 * 60 + 45) == "Keyboard #1"
