@@ -14,7 +14,7 @@ import ./times { Minutes, Span }
 pub const step_minutes = 15
 
 // A group that has just walked in can be booked from this many minutes ago.
-const grace_minutes = 15
+pub const grace_minutes = 15
 
 // `gear` says how many pieces of each kind the group wants to borrow.
 pub data Request { group: Group, span: Span, gear: Map<Name, Size> = Map() }
@@ -23,6 +23,7 @@ pub data Request { group: Group, span: Span, gear: Map<Name, Size> = Map() }
 pub type Obstacle =
   | refused(Refusal)
   | time_passed(room: Name, span: Span)
+  | end_passed(room: Name, span: Span)  // only when a booking that's under way is changed
   | too_few_owned(kind: Name, wanted: Size, owned: Size)
   | too_few_free(kind: Name, wanted: Size, free: Size, holds: List<Hold>)
   | too_late_to_move(kind: Name, move_minutes: Minutes, under_way: List<Move>)
@@ -32,6 +33,7 @@ pub Obstacle is Shown {
     match self {
       :refused(reason) => "{reason}"
       :time_passed(room, span) => "It's too late to book {room} from {span.start}."
+      :end_passed(room, span) => "It's too late for {room}'s booking to end at {span.end}."
       :too_few_owned(kind, wanted, owned) =>
         "{kind}: {wanted} wanted, but the building has {owned}."
       :too_few_free(kind, wanted, free, holds) =>

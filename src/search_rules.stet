@@ -59,6 +59,7 @@ pub spec fn is_cause(
         and wanted.span == span
         and rules.is_cause(day.building, day.bookings, day.progress, wanted, reason)
     }
+    :end_passed(_, _) => false
     :time_passed(named, passed) => named == room
       and passed == span
       and (Int(span.start) + 15 < now or needs_a_past_move(day, request, room))
@@ -104,7 +105,7 @@ pub spec fn is_shortage(
       and day.building.gear.get(kind)?.move_minutes == minutes
       and count_lendable(day, owned, room, span) < wanted <= free_among(day, owned, room, span).size
       and every move in under_way { move.piece.kind == kind and is_under_way(day, move) }
-    :refused(_) | :time_passed(_, _) => false
+    :refused(_) | :time_passed(_, _) | :end_passed(_, _) => false
   }
 }
 
