@@ -61,7 +61,10 @@ pub fn App.move_days(edit self, days: Int, now: LocalTime) {
   @go_to(date, now)
 }
 
-pub fn App.show(edit self, take screen: Screen) { (@screen, @notice) = (screen, none) }
+pub fn App.show(edit self, take screen: Screen) {
+  (@screen, @notice) = (screen, none)
+  @lists.dismiss_recovery()
+}
 
 pub fn App.open_form(edit self, now: LocalTime) {
   :ready(current) = @loaded else return

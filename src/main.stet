@@ -13,14 +13,15 @@ import ./app { App }
 import ./store
 import ./view
 
-// Only booking and canceling save a day, so their claims cover every change to one.
-claim never uses store.save_day except [store.book, store.cancel]
+// Only these save a day, so their claims cover every change to one.
+claim never uses store.save_day except [store.book, store.cancel, store.finish_transfer]
 
 claim never uses files except [
   files.read,
   io.lock,
   store.prepare,
   store.record_edit,
+  store.remove_transfer,
   store.save_day,
   store.save_setup_list,
 ]

@@ -1,12 +1,15 @@
 // The desk's folder. It holds building.json, the record of its moving times, and for each date a
 // file in bookings/ and a list in setup/. Several desks may share it, so a change is decided under
 // a lock, from what the files hold then and not from what's on the screen.
+part transfer
+
 import io
-import json
+import json { Json }
 import time { Date }
 import zone { LocalTime }
 import ./booking { Booking, Move }
 import ./building { Building, Name }
+import ./change { Dated }
 import ./day { Day }
 import ./move_rules
 import ./moving_times { History }
@@ -25,6 +28,7 @@ pub type Trouble =
   | maybe_saved(reason: Text)  // A save can fail after it has replaced the file.
   | setup_not_saved(reason: Text)
   | already_canceled
+  | in_transfer
 
 pub Trouble is Shown {
   fn text(self) -> Text {
@@ -35,6 +39,7 @@ pub Trouble is Shown {
       :maybe_saved(reason) => "The change may not be saved: {reason}"
       :setup_not_saved(reason) => "The bookings are saved, but the setup list isn't: {reason}"
       :already_canceled => "That booking has already been canceled."
+      :in_transfer => "A booking's change of date has to be finished first."
     }
   }
 }
@@ -202,6 +207,7 @@ pub fn book(folder: Path, date: Date, request: Request, room: Name, now: Int) ->
   claim never uses files except [files.read, io.lock, save_day]
 
   _lock = io.lock("{folder}/", lock_wait)
+  refuse_if_in_transfer(folder, date)
   owned = read_building(folder)
   earlier = read_current(folder, date, owned)
   var scheduled = Day.new(date, owned, earlier).schedule().at(now)
@@ -240,6 +246,7 @@ pub fn cancel(folder: Path, date: Date, canceled: Booking, now: Int) -> Bool {
   claim never uses files except [files.read, io.lock, save_day]
 
   _lock = io.lock("{folder}/", lock_wait)
+  refuse_if_in_transfer(folder, date)
   owned = read_building(folder)
   earlier = read_current(folder, date, owned)
   position = earlier.bookings.find(canceled) else fail Trouble.already_canceled

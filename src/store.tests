@@ -368,7 +368,6 @@ fn was_told(word: Str) -> Bool { Log.lines.any(line => line.contains(word)) }
 
 test "canceling leaves the group's other bookings, and the same one on another day" {
   _ = prepare("desk")
-  saturday = Date { ..friday, day: 9 }
   noon = book_noon(trio, "Studio A")
   next_door = book_noon(trio, "Studio C")
   later = book("desk", friday, Request { group: trio, span: span_of("13-14") }, "Studio A", 0)
@@ -436,4 +435,60 @@ test "whatever fails, canceling doesn't lose a booking that another desk confirm
   if was_told("confirmed") {
     expect names().has("Blue Trio") and contents(setup_file).contains("Blue Trio")
   }
+}
+
+const saturday = Date { ..friday, day: 9 }
+const transfer_file = "desk/bookings/unfinished-change"
+
+// A desk was moving The Amps to Saturday, and stopped after saving this many of the two days.
+fn interrupt_transfer(days_saved: Int) -> Booking {
+  _ = prepare("desk")
+  amps = book_kit("Studio A", "11-13", 0)
+  if days_saved > 0 {
+    save_day("desk", saturday, fixtures.sample_building(), SavedDay { bookings: [amps] })
+  }
+
+  if days_saved > 1 { _ = cancel("desk", friday, amps, 0) }
+  from = Dated { date: friday, booking: amps }
+  save_transfer("desk", Transfer { from, to: Dated { ..from, date: saturday } })
+  amps
+}
+
+test "an interrupted change of date is finished if it reached its new day, and dropped if not" {
+  days_saved = each(0..=2)
+  amps = interrupt_transfer(days_saved)
+  expect finish_transfer("desk", fixtures.on_friday(10 * 60 + 40)) == (days_saved > 0)
+  expect read_day("desk", friday).bookings.has(amps) == (days_saved == 0)
+  expect read_day("desk", saturday).bookings.has(amps) == (days_saved > 0)
+  expect contents(setup_file).contains("11:00  Move Drum kit #1 from Studio A") == (days_saved == 1)
+  expect not io.exists(transfer_file) and not finish_transfer("desk", fixtures.on_friday(11 * 60))
+}
+
+test "an unfinished change of date holds up its two days and no other, and a damaged day is left" {
+  amps = interrupt_transfer(1)
+  io.save(bookings_file, "[")
+  expect finish_transfer("desk", fixtures.on_friday(0)) fails Trouble.bad_file(_, _)
+  expect contents(bookings_file) == "["
+
+  request = Request { group: trio, span: span_of("18-19") }
+  date = each(friday, saturday)
+  expect cancel("desk", date, amps, 0) fails Trouble.in_transfer
+  expect book("desk", date, request, "Studio C", 0) fails Trouble.in_transfer
+  _ = book("desk", Date { ..friday, day: 10 }, request, "Studio C", 0)
+}
+
+test "a damaged record of a change is reported and left as it is" {
+  amps = interrupt_transfer(1)
+  io.save(transfer_file, "[")
+  expect finish_transfer("desk", fixtures.on_friday(0)) fails Trouble.bad_file(_, _)
+  expect cancel("desk", friday, amps, 0) fails Trouble.bad_file("bookings/unfinished-change", _)
+  expect contents(transfer_file) == "["
+}
+
+test "a setup list that can't be saved doesn't leave a group on two days" {
+  _ = interrupt_transfer(1)
+  list: Path = "desk/setup/{each(friday, saturday)}.txt"
+  io.remove(list)
+  io.make_folders(list)
+  expect finish_transfer("desk", fixtures.on_friday(0)) and names().is_empty()
 }

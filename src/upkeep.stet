@@ -9,6 +9,9 @@ import ./moving_times { History }
 import ./store
 import ./times
 
+// What became of a change of date that was interrupted.
+pub type Recovery = stuck(reason: Text) | finished
+
 // Reading every day is slow, so one is only read again if its file or the building has changed.
 pub type Upkeep {
   last_seen: (Building, History)? = none,
@@ -16,6 +19,7 @@ pub type Upkeep {
   unchecked: List<Date> = [],
   broken: Set<Date> = Set(),
   pub readonly warning: Text? = none,
+  pub readonly recovery: Recovery? = none,
 }
 
 pub fn Upkeep.new() -> Upkeep { Upkeep {} }
@@ -25,6 +29,7 @@ pub fn Upkeep.new() -> Upkeep { Upkeep {} }
 pub fn Upkeep.catch_up(edit self, folder: Path, now: LocalTime) {
   @warning = none
   store.record_edit(folder, now) catch e { @warn_of_all("{e}") }
+  @finish_transfer(folder, now)
   @check_changed_days(folder, now.date) catch e { @warn_of_all("{e}") }
   @unchecked.retain(date => date >= now.date)
   while @warning is none and not @unchecked.is_empty() {
@@ -45,6 +50,21 @@ pub fn Upkeep.broken_days_warning(self, today: Date) -> Text? {
   }
 
   "{dates.size} days have a booking that no longer fits, first on {first}."
+}
+
+// Call this once the receptionist has gone on to something else.
+pub fn Upkeep.dismiss_recovery(edit self) {
+  if @recovery is some(:finished) { @recovery = none }
+}
+
+fn Upkeep.finish_transfer(edit self, folder: Path, now: LocalTime) {
+  if @recovery is some(:stuck(_)) { @recovery = none }
+  is_finished = store.finish_transfer(folder, now) catch e {
+    @recovery = :stuck("{e}")
+    return
+  }
+
+  if is_finished { @recovery = :finished }
 }
 
 fn Upkeep.check_changed_days(edit self, folder: Path, today: Date) {

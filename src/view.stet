@@ -26,6 +26,18 @@ pub fn show(edit app: App, now: LocalTime) {
     }
   }
 
+  match app.lists.recovery {
+    some(:stuck(reason)) => ui.text(
+      "A change of date is unfinished, so a group may be listed on both days: {reason}",
+      style: problem_style,
+    )
+    some(:finished) => ui.text(
+      "An interrupted change of date is now saved. If its gear is out, give the staff the new list.",
+      style: Style { color: :yellow },
+    )
+    none => {}
+  }
+
   if app.lists.warning is some(warning) { ui.text(warning, style: problem_style) }
   if app.screen is :bookings | :canceling(_)
       and app.lists.broken_days_warning(now.date) is some(warning) {

@@ -778,6 +778,29 @@ test "a day whose bookings file is missing takes no bookings, and its list is le
   expect desk.press("nAl\r\r").contains("Booked Al")
 }
 
+test "a desk warns of an interrupted change of date until it can finish it, and then says so" {
+  var desk = desk_after_the_amps("10:40")
+  desk.book_for_saturday("The Amps", "11:00", 120)
+  amps = `
+    {"group": {"name": "The Amps", "people": 4, "loudness": 90, "noise_limit": 60},
+     "room": "Studio A", "span": "11:00-13:00", "gear": [{"kind": "Drum kit", "number": 1}]}
+    `
+  record = """
+    \{"from": \{"date": "2027-01-08", "booking": {amps}},
+     "to": \{"date": "2027-01-09", "booking": {amps}}}
+    """
+  io.save("desk/bookings/unfinished-change", record)
+
+  Fs.free_bytes = 0
+  expect desk.wait(5s).contains("A change of date is unfinished")
+  Fs.free_bytes = 1_000_000
+  _ = desk.wait(5s)
+  screen = desk.wait(5s)
+  expect screen.contains("give the staff the new list") and not screen.contains("unfinished")
+  expect desk.moves() == [amps_fetch, "11:00  Move Drum kit #1 from Studio A to the store"]
+  expect not desk.press("").contains("interrupted") and saturday_list().contains("The Amps")
+}
+
 const keys_to_try: [Str; 14] = [
   quartet_form,
   "nAl\r\r",
