@@ -14,7 +14,12 @@ import ./store
 import ./view
 
 // Only these save a day, so their claims cover every change to one.
-claim never uses store.save_day except [store.book, store.cancel, store.finish_transfer]
+claim never uses store.save_day except [
+  store.book,
+  store.cancel,
+  store.change_booking,
+  store.finish_transfer,
+]
 
 claim never uses files except [
   files.read,
@@ -24,6 +29,7 @@ claim never uses files except [
   store.remove_transfer,
   store.save_day,
   store.save_setup_list,
+  store.save_transfer,
 ]
 
 // Books rehearsal rooms. FOLDER holds the building's description, the bookings and the setup lists,

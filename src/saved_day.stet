@@ -98,11 +98,14 @@ pub fn SavedDay.without(self, position: Int, now: Int, building: Building) -> Sa
   changed
 }
 
-// Whether the piece is out, and has other trips than it had before the change.
-pub fn SavedDay.has_rerouted(self, piece: Piece, before: SavedDay, building: Building) -> Bool {
-  @progress.is_out(piece, route.moving_time(building, piece))
-    and route.trips_of(building, @bookings, @progress, piece)
-      != route.trips_of(building, before.bookings, before.progress, piece)
+// Whether any of the pieces is out, and has other trips than it had before the change.
+pub fn SavedDay.has_rerouted(self, pieces: [Piece], before: SavedDay, described: Building) -> Bool {
+  building = described.with_moving_times(@move_minutes)
+  pieces.any(
+    piece => @progress.is_out(piece, route.moving_time(building, piece))
+      and route.trips_of(building, @bookings, @progress, piece)
+        != route.trips_of(building, before.bookings, before.progress, piece)
+  )
 }
 
 data SavedDayV1 { bookings: List<BookingV1> }

@@ -9,13 +9,14 @@ import time { Date }
 import zone { LocalTime }
 import ./booking { Booking, Move }
 import ./building { Building, Name }
-import ./change { Dated }
+import ./change { Change, Dated }
 import ./day { Day }
 import ./move_rules
 import ./moving_times { History }
 import ./rules
 import ./saved_day { SavedDay }
-import ./search { Request }
+import ./schedule { Schedule }
+import ./search { Findings, Request }
 import ./search_rules
 import ./times
 
@@ -28,7 +29,9 @@ pub type Trouble =
   | maybe_saved(reason: Text)  // A save can fail after it has replaced the file.
   | setup_not_saved(reason: Text)
   | already_canceled
+  | no_longer_booked
   | in_transfer
+  | transfer_unfinished(reason: Text)
 
 pub Trouble is Shown {
   fn text(self) -> Text {
@@ -38,8 +41,11 @@ pub Trouble is Shown {
         "bookings/{date}.json is missing. Restore it, or delete setup/{date}.txt to empty that day."
       :maybe_saved(reason) => "The change may not be saved: {reason}"
       :setup_not_saved(reason) => "The bookings are saved, but the setup list isn't: {reason}"
-      :already_canceled => "That booking has already been canceled."
+      :already_canceled => "That booking has already been canceled or changed."
+      :no_longer_booked => "Another desk has changed or canceled that booking, so nothing is saved."
       :in_transfer => "A booking's change of date has to be finished first."
+      :transfer_unfinished(reason) =>
+        "The old booking may be listed too, until a desk can save again: {reason}"
     }
   }
 }
@@ -253,7 +259,68 @@ pub fn cancel(folder: Path, date: Date, canceled: Booking, now: Int) -> Bool {
   as_timed = owned.with_moving_times(earlier.move_minutes)
   changed = earlier.without(position, now, as_timed)
   save_day(folder, date, owned, changed)
-  canceled.gear.any(piece => changed.has_rerouted(piece, earlier, as_timed))
+  changed.has_rerouted(canceled.gear, earlier, owned)
+}
+
+// What a change starts from. Within one day, `target` is the same as `rest`.
+data Vacated {
+  described: Building,
+  source: SavedDay,
+  rest: SavedDay,       // the source, as canceling the booking would leave it
+  target: SavedDay,     // the wanted date
+  scheduled: Schedule,  // the target, as of now
+}
+
+// Fails with a Conflict unless both days pass the check without the booking.
+fn read_vacated(folder: Path, wanted: Change, now: LocalTime) -> Vacated {
+  from = wanted.original
+  described = read_building(folder)
+  source = read_current(folder, from.date, described)
+  position = source.bookings.find(from.booking) else fail Trouble.no_longer_booked
+  as_timed = described.with_moving_times(source.move_minutes)
+  rest = source.without(position, times.minutes_into(from.date, now), as_timed)
+  rest_scheduled = Day.new(from.date, described, rest).schedule()
+  if wanted.date == from.date {
+    return Vacated { described, source, rest, target: rest, scheduled: rest_scheduled }
+  }
+
+  target = read_current(folder, wanted.date, described)
+  minute = times.minutes_into(wanted.date, now)
+  scheduled = Day.new(wanted.date, described, target).schedule().at(minute)
+  Vacated { described, source, rest, target, scheduled }
+}
+
+pub fn find_changes(folder: Path, wanted: Change, now: LocalTime) -> Findings {
+  wanted.find_offers(read_vacated(folder, wanted, now).scheduled, now)
+}
+
+// `rerouted` has the dates on which the moves of gear that's out have changed.
+pub data Changed { booking: Booking, rerouted: List<Date> }
+
+pub fn change_booking(folder: Path, wanted: Change, room: Name, now: LocalTime) -> Changed {
+  _lock = io.lock("{folder}/", lock_wait)
+  if read_transfer(folder) is not none { fail Trouble.in_transfer }
+  Vacated { described, source, rest, target, scheduled } = read_vacated(folder, wanted, now)
+  planned = wanted.plan(scheduled, room, now)
+  var added = scheduled
+  added.add(planned)
+  joined = SavedDay { ..target, bookings: added.bookings, progress: added.progress }
+
+  from = wanted.original
+  var rerouted = List<Date>()
+  if wanted.date == from.date {
+    save_day(folder, from.date, described, joined)
+    if joined.has_rerouted(from.booking.gear + planned.gear, source, described) {
+      rerouted.push(from.date)
+    }
+  } else {
+    transfer = Transfer { from, to: Dated { date: wanted.date, booking: planned } }
+    make_transfer(folder, transfer, described, rest, joined)
+    if rest.has_rerouted(from.booking.gear, source, described) { rerouted.push(from.date) }
+    if joined.has_rerouted(planned.gear, target, described) { rerouted.push(wanted.date) }
+  }
+
+  Changed { booking: planned, rerouted }
 }
 
 // The bookings go first, because the setup list can be made again from them.

@@ -6,6 +6,28 @@ part of store
 data Transfer { from: Dated, to: Dated }
 Transfer is Json { is_saved = true }
 
+// `left` and `joined` are the old day and the new, as the change leaves them.
+fn make_transfer(
+  folder: Path,
+  transfer: Transfer,
+  building: Building,
+  left: SavedDay,
+  joined: SavedDay,
+) {
+  save_transfer(folder, transfer)
+  new_list_problem = save_despite_list(folder, transfer.to.date, building, joined)
+  old_list_problem = save_despite_list(
+    folder, transfer.from.date, building, left,
+  ) catch Trouble.maybe_saved(reason) {
+    fail Trouble.transfer_unfinished(reason)
+  }
+
+  remove_transfer(folder) catch e { fail Trouble.transfer_unfinished(e.unquoted()) }
+  if (new_list_problem else old_list_problem) is some(reason) {
+    fail Trouble.setup_not_saved(reason)
+  }
+}
+
 // Returns whether there was a change to finish. One that never reached its new day is dropped.
 pub fn finish_transfer(folder: Path, now: LocalTime) -> Bool {
   if read_transfer(folder) is none { return false }
