@@ -2,12 +2,15 @@
 import time { Date }
 import zone { LocalTime }
 import ./booking { Booking }
+import ./change { Change, Dated, TooLate }
 import ./day { Day }
 import ./form { Form }
 import ./search { Findings, Request }
 import ./store
 import ./times
 import ./upkeep { Upkeep }
+
+const gear_may_be_out = "If their gear is out, the staff will need the new setup list."
 
 pub type Loaded = ready(Day) | unreadable(Text)
 
@@ -71,16 +74,41 @@ pub fn App.open_form(edit self, now: LocalTime) {
   @show(:form(Form.new(current.described, @date, times.minutes_into(@date, now))))
 }
 
+pub fn App.open_change(edit self, now: LocalTime) {
+  :ready(current) = @loaded else return
+  original = Dated { date: @date, booking: current.bookings.get(@selected_booking) else return }
+  if original.stage(now) is :over {
+    @notice = :problem("{TooLate.over(original.booking)}")
+  } else {
+    @show(:form(Form.for_change(current.described, original)))
+  }
+}
+
+// Discarding a change goes back to the booking that it was for.
+pub fn App.discard_form(edit self, now: LocalTime) {
+  :form(filled) = @screen else return
+  if copy filled.original is some(original) {
+    @go_to(original.date, now)
+    @select(original.booking)
+  }
+
+  @show(:bookings)
+}
+
 // The day on the screen follows the form's date.
-pub fn App.edit_form(edit self, now: LocalTime, change: fn(edit Form)) {
+pub fn App.edit_form(edit self, now: LocalTime, update: fn(edit Form)) {
   :form(filled) = edit @screen else return
-  change(edit filled)
+  update(edit filled)
+  filled.restore_fixed_fields(now)
   @notice = none
   if filled.date() is some(date) and date != @date { @go_to(date, now) }
 }
 
 pub fn App.send_form(edit self, now: LocalTime) {
-  @find_rooms(now) catch e { @notice = :problem("{e}") }
+  @find_rooms(now) catch e {
+    if e is TooLate(:under_way) { @edit_form(now, filled => filled.restore_fixed_fields(now)) }
+    @notice = :problem("{e}")
+  }
 }
 
 fn App.find_rooms(edit self, now: LocalTime) {
@@ -90,7 +118,11 @@ fn App.find_rooms(edit self, now: LocalTime) {
   @go_to(date, now)
   :ready(current) = @loaded else return
   minute = times.minutes_into(date, now)
-  findings = search.find_rooms(current.schedule().at(minute), request, minute)
+  findings = match filled.original {
+    some(original) => store.find_changes(@folder, Change { original, date, request }, now)
+    none => search.find_rooms(current.schedule().at(minute), request, minute)
+  }
+
   @screen = :offers(Offers { form: filled, request, findings })
 }
 
@@ -104,11 +136,18 @@ pub fn App.selected_offer(self) -> Booking? {
 }
 
 // An offer may have lapsed since it was shown. In that case the search is made again.
-pub fn App.book(edit self, now: LocalTime) {
+pub fn App.take_offer(edit self, now: LocalTime) {
   :offers(offered) = @screen else return
   offer = @selected_offer() else return
   request = Request { ..offered.request, span: offer.span }
   @lists.catch_up(@folder, now)  // A moving time may have been edited since the last look.
+  match offered.form.original {
+    some(original) => @change_booking(Change { original, date: @date, request }, offer, now)
+    none => @book(request, offer, now)
+  }
+}
+
+fn App.book(edit self, request: Request, offer: Booking, now: LocalTime) {
   booked = store.book(@folder, @date, request, offer.room, times.minutes_into(@date, now)) catch e {
     if e is store.Trouble(:setup_not_saved(_)) { return @finish(now, :problem("{e}")) }
     store.Trouble(:maybe_saved(reason)) = e else return @offer_again(now, "{e}")
@@ -120,6 +159,46 @@ pub fn App.book(edit self, now: LocalTime) {
   }
 
   @finish(now, :done("Booked {booked.label()}. The setup list is saved."))
+  @select(booked)
+}
+
+fn App.change_booking(edit self, wanted: Change, offer: Booking, now: LocalTime) {
+  both = old_and_new(wanted, offer)
+  changed = store.change_booking(@folder, wanted, offer.room, now) catch e {
+    var message = match e {
+      store.Trouble(:no_longer_booked) => return @finish(now, :problem("{e}"))
+      store.Trouble(:setup_not_saved(_) | :transfer_unfinished(_)) => "Changed {both}. {e}."
+      store.Trouble(:maybe_saved(reason)) if @is_surely_unbooked(offer) =>
+        return @offer_again(now, reason)
+      store.Trouble(:maybe_saved(_)) => "{e}. Check whether it has changed from {both}."
+      else => return @offer_again(now, "{e}")
+    }
+
+    if not (wanted.original.booking.gear.is_empty() and offer.gear.is_empty()) {
+      message.add(" {gear_may_be_out}")
+    }
+
+    return @finish(now, :problem(message))
+  }
+
+  lists = if wanted.date == wanted.original.date { "The setup list is" } else { "Both lists are" }
+  var message = "Changed {both}. {lists} saved."
+  for date in changed.rerouted {
+    message.add("\nTheir gear is out, so give the staff the new list for {times.date_text(date)}.")
+  }
+
+  @finish(now, :done(message))
+  @select(changed.booking)
+}
+
+fn old_and_new(wanted: Change, offer: Booking) -> Text {
+  from = wanted.original
+  if wanted.date == from.date { return "{from.booking.label()} to {offer.label()}" }
+  "{from.booking.label()} on {times.date_text(from.date)} "
+    + "to {offer.label()} on {times.date_text(wanted.date)}"
+}
+
+fn App.select(edit self, booked: Booking) {
   if @loaded is :ready(current) and current.bookings.find(booked) is some(at) {
     @selected_booking = at
   }
@@ -153,7 +232,7 @@ pub fn App.cancel(edit self, now: LocalTime) {
   has_rerouted = store.cancel(@folder, @date, canceled, times.minutes_into(@date, now)) catch e {
     var message = "{e}"
     if e is store.Trouble(:maybe_saved(_) | :setup_not_saved(_)) and not canceled.gear.is_empty() {
-      message.add(". If their gear is out, the staff will need the new setup list.")
+      message.add(". {gear_may_be_out}")
     }
 
     return @finish(now, :problem(message))

@@ -18,6 +18,7 @@ table Column | title: Str    | width: ui.Length {
 pub fn show(edit app: App, now: LocalTime) {
   chart_and_table(edit app)
   if ui.is_pressed(:char('n'), help: "new") { app.open_form(now) }
+  if ui.is_pressed(:char('e'), help: "change") { app.open_change(now) }
   if ui.is_pressed(:char('x'), help: "cancel") { app.ask_to_cancel() }
   if ui.is_pressed(:char('s'), help: "setup list") { app.show(:setup) }
   shared_keys(edit app, now)

@@ -2,8 +2,10 @@
 // the form is sent.
 import time { Date }
 import unicode
+import zone { LocalTime }
 import ./booking { Group }
 import ./building { Building, Name, People }
+import ./change { Dated }
 import ./search { Request }
 import ./sound { Decibels }
 import ./times { Span, Time }
@@ -23,11 +25,15 @@ pub fn Field.title(self) -> Text {
   }
 }
 
+// Whether it stays as it is once a group is under way.
+pub fn Field.becomes_fixed(self) -> Bool { self is not :group and self is not :minutes }
+
 pub data Entry { field: Field, text: Text }
 
 pub type Form {
   pub readonly entries: List<Entry>,  // with the gear last
   pub readonly at: Size = 0,
+  pub readonly original: Dated? = none,  // the booking that it changes
   is_editing: Bool = false,  // whether the current field has been typed in since it was reached
 }
   claim @at < @entries.size
@@ -52,6 +58,43 @@ pub fn Form.new(building: Building, date: Date, now: Int) -> Form {
 
   for kind, _ in building.gear { entries.push(Entry { field: :gear(kind), text: "0" }) }
   Form { entries }
+}
+
+// It also has any kind of gear that the booking has and the building no longer does.
+pub fn Form.for_change(building: Building, original: Dated) -> Form {
+  var form = Form { ..Form.new(building, original.date, 0), original }
+  for piece in original.booking.gear {
+    _ = form.entries.push_unique(Entry { field: :gear(piece.kind), text: "0" })
+  }
+
+  for edit entry in form.entries { entry.text = booked_text(entry.field, original) }
+  form
+}
+
+fn booked_text(field: Field, original: Dated) -> Text {
+  booked = original.booking
+  match field {
+    :group => booked.group.name
+    :people => "{booked.group.people}"
+    :loudness => "{booked.group.loudness}"
+    :noise_limit => "{booked.group.noise_limit}"
+    :date => "{original.date}"
+    :start => "{booked.span.start}"
+    :minutes => "{booked.span.length()}"
+    :gear(kind) => "{booked.gear.count(piece => piece.kind == kind)}"
+  }
+}
+
+pub fn Form.is_under_way(self, now: LocalTime) -> Bool {
+  @original is some(original) and original.stage(now) is :under_way
+}
+
+pub fn Form.restore_fixed_fields(edit self, now: LocalTime) {
+  if not @is_under_way(now) { return }
+  original = @original else return
+  for edit entry in @entries {
+    if entry.field.becomes_fixed() { entry.text = booked_text(entry.field, original) }
+  }
 }
 
 pub fn Form.move_by(edit self, fields: Int) {

@@ -5,6 +5,7 @@ import extra/term_ui as ui
 import extra/tui { Style }
 import ./app { App }
 import ./chart
+import ./change { TooLate }
 import ./form { Entry, Form }
 import ./times
 
@@ -29,14 +30,20 @@ table limit_hint(decibels: Int) -> Str {
 }
 
 pub fn show(edit app: App, now: zone.LocalTime) {
+  is_under_way = app.screen is :form(shown) and shown.is_under_way(now)
+  if is_under_way {
+    ui.text("{TooLate.under_way}", style: Style { color: :yellow })
+  }
+
   ui.with_size((columns, rows) => {
     :form(filled) = app.screen else return
+    title = if filled.original is none { "New booking" } else { "Change booking" }
     ui.row(height: :fixed(panel_rows), () => {
-      ui.panel("New booking", width: :weighted(5), padding: (1, 0), () => {
-        for at in 0..fields_per_panel { field_row(filled, at, :fixed(12)) }
+      ui.panel(title, width: :weighted(5), padding: (1, 0), () => {
+        for at in 0..fields_per_panel { field_row(filled, at, :fixed(12), is_under_way) }
       })
 
-      gear_panel(filled)
+      gear_panel(filled, is_under_way)
     })
 
     if app.loaded is :ready(day) and rows > panel_rows {
@@ -56,7 +63,7 @@ pub fn show(edit app: App, now: zone.LocalTime) {
   if ui.is_pressed(:left, help: "less") { app.edit_form(now, filled => filled.step(-1)) }
   if ui.is_pressed(:right, help: "more") { app.edit_form(now, filled => filled.step(1)) }
   if ui.is_pressed(:backspace) { app.edit_form(now, filled => filled.erase()) }
-  if ui.is_pressed(:escape, help: "discard") { app.show(:bookings) }
+  if ui.is_pressed(:escape, help: "discard") { app.discard_form(now) }
   ui.on_event(event => {
     match event {
       :key(:char(char), :plain) => app.edit_form(now, filled => filled.type_text("{char}"))
@@ -68,24 +75,25 @@ pub fn show(edit app: App, now: zone.LocalTime) {
   })
 }
 
-fn gear_panel(filled: Form) {
+fn gear_panel(filled: Form, is_under_way: Bool) {
   page = max(filled.at / fields_per_panel, 1)
   pages = (filled.entries.size - 1) / fields_per_panel
   title: Text = if pages > 1 { "Gear to borrow, {page}/{pages}" } else { "Gear to borrow" }
   ui.panel(title, width: :weighted(3), padding: (1, 0), () => {
     first = page * fields_per_panel
     for at in first..min(first + fields_per_panel, filled.entries.size) {
-      field_row(filled, at, :fill)
+      field_row(filled, at, :fill, is_under_way)
     }
   })
 }
 
-fn field_row(filled: Form, at: Size, title_width: ui.Length) {
+fn field_row(filled: Form, at: Size, title_width: ui.Length, is_under_way: Bool) {
   entry = filled.entries[at]
   is_current = at == filled.at
+  dim = is_under_way and entry.field.becomes_fixed()
   ui.row(() => {
-    ui.label(entry.field.title(), style: Style { bold: is_current }, width: title_width)
-    ui.label(" {entry.text} ", style: Style { reverse: is_current })
+    ui.label(entry.field.title(), style: Style { bold: is_current, dim }, width: title_width)
+    ui.label(" {entry.text} ", style: Style { reverse: is_current, dim })
     ui.label(hint(entry) else "", style: ui.theme().muted)
   })
 }

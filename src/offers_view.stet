@@ -4,16 +4,20 @@ import extra/term_ui as ui
 import extra/tui { Style }
 import ./app { App }
 import ./booking { Booking }
+import ./building { Building }
 import ./chart
-import ./day { Day }
+import ./change { Dated }
 import ./noise
 import ./search { Refused, Request }
+import ./times { Span }
 
 pub fn show(edit app: App, now: LocalTime) {
   ui.with_size((columns, rows) => {
     :offers(offered) = edit app.screen else return
     :ready(day) = app.loaded else return
     offers = offered.findings.offers
+    others =
+      day.bookings.filter(booking => offered.form.original != Dated { date: day.date, booking })
     ui.row(padding: (1, 0), () => ui.text(summary(offered.request)))
 
     // A long name wraps, since it's all that tells one room from another.
@@ -21,16 +25,22 @@ pub fn show(edit app: App, now: LocalTime) {
     name_width = min(widest, columns / 4)
     height = if name_width < widest { rows / 2 } else { min(max(offers.size, 1) + 2, rows / 2) }
     ui.panel("Offers", height: :fixed(height), padding: (1, 0), () => {
-      if offers.is_empty() { return ui.text("No room suits them that day.") }
+      if offers.is_empty() {
+        if offered.form.is_under_way(now) { return ui.text("Their booking stays as it is.") }
+        return ui.text("No room suits them that day.")
+      }
+
       offered.selected = ui.list("offers", offers.size, offered.selected, at => {
-        offer_row(day, offered.request, offers[at], name_width)
+        offer_row(day.building, others, offered.request, offers[at], name_width)
       })
     })
 
     refusals(offered.request, offered.findings.refused)
   })
 
-  if app.selected_offer() is not none and ui.is_pressed(:enter, help: "book it") { app.book(now) }
+  is_change = app.screen is :offers(shown) and shown.form.original is not none
+  help = if is_change { "make the change" } else { "book it" }
+  if app.selected_offer() is not none and ui.is_pressed(:enter, help: help) { app.take_offer(now) }
   if ui.is_pressed(:escape, help: "change the form") { app.back_to_form() }
 }
 
@@ -40,13 +50,23 @@ fn summary(request: Request) -> Text {
   "{group.name}: {group.headcount()} at {group.loudness} dB, limit {group.noise_limit} dB{gear}"
 }
 
-fn offer_row(day: Day, request: Request, offer: Booking, name_width: Size) {
-  shift = Int(offer.span.start) - Int(request.span.start)
-  heard = noise.peak_level(day.building, day.bookings, offer)
+fn offer_row(
+  building: Building,
+  others: [Booking],
+  request: Request,
+  offer: Booking,
+  name_width: Size,
+) {
+  is_as_asked = offer.span == request.span
+  heard = noise.peak_level(building, others, offer)
   ui.row(gap: 1, () => {
     ui.text(offer.room, width: :fixed(name_width))
     ui.label("{offer.span}", width: :fixed(12))
-    ui.label(shift_text(shift), style: Style { bold: shift == 0 }, width: :fixed(20))
+    ui.label(
+      difference(request.span, offer.span),
+      style: Style { bold: is_as_asked },
+      width: :fixed(20),
+    )
     ui.label(
       if heard is some(level) and level > 0 { "hears up to {level} dB" } else { "hears nobody" },
       width: :fill,
@@ -54,12 +74,15 @@ fn offer_row(day: Day, request: Request, offer: Booking, name_width: Size) {
   })
 }
 
-fn shift_text(shift: Int) -> Text {
+// An offer is either as long as was asked for, or starts at the same time and ends sooner.
+fn difference(asked: Span, offered: Span) -> Text {
+  shift = Int(offered.end) - Int(asked.end)
   if shift == 0 { return "as asked" }
   (hours, minutes) = (shift.abs() / 60, shift.abs() % 60)
   var text = ""
   if hours > 0 { text.add("{hours} h ") }
   if minutes > 0 { text.add("{minutes} min ") }
+  if offered.start == asked.start { return text + "shorter" }
   text + if shift > 0 { "later" } else { "earlier" }
 }
 

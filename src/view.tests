@@ -801,9 +801,60 @@ test "a desk warns of an interrupted change of date until it can finish it, and 
   expect not desk.press("").contains("interrupted") and saturday_list().contains("The Amps")
 }
 
-const keys_to_try: [Str; 14] = [
+// The row of each offer on the screen, as in "Studio A 12:00-14:00 as asked".
+fn offer_rows(screen: Str) -> List<Text> {
+  screen.lines()
+    .filter(line => line.contains(" hears "))
+    .map(line => line.cut_text("hears").0.replace("│", "").words().list().join(" "))
+}
+
+// The keys that open the selected booking, type over one field and send the form.
+fn change_field(tabs: Int, text: Str) -> Text { "e{"\t".repeat(tabs)}{text}\r" }
+
+fn change_date(date: Str) -> Text { change_field(4, date) }
+
+fn change_start(start: Str) -> Text { change_field(5, start) }
+
+fn change_minutes(minutes: Int) -> Text { change_field(6, "{minutes}") }
+
+fn labels_on(date: time.Date) -> List<Text> {
+  store.read_day("desk", date).bookings
+    .map(booked => "{booked.label()} {booking.labels(booked.gear)}")
+}
+
+const amps_as_booked = "The Amps (Studio A, 11:00-13:00) Drum kit #1"
+
+test "e fills in the form, offers the present room first, and gives the old booking and the new" {
+  var desk = desk_after_the_amps("09:00")
+  form = desk.press("e").words().list().join(" ")
+  for field in ["Change booking", "Group The Amps", "Start 11:00", "Minutes 120", "Drum kit 1"] {
+    expect form.contains(field)
+  }
+
+  offers = desk.press(escape + change_start("12"))
+  expect offer_rows(offers)
+    == ["Studio A", "Studio B", "Studio C", "Live Room", "Recital Room"].map(
+      room => "{room} 12:00-14:00 as asked"
+    )
+  expect offers.count("hears nobody") == 5 and labels_on(friday) == [amps_as_booked]
+
+  answer = desk.press("\r")
+  expect answer.contains(
+    "Changed The Amps (Studio A, 11:00-13:00) to The Amps (Studio A, 12:00-14:00)"
+  )
+  expect not answer.contains("new list")
+  expect labels_on(friday) == ["The Amps (Studio A, 12:00-14:00) Drum kit #1"]
+  expect desk.moves() == [
+    "11:30  Move Drum kit #1 from the store to Studio A by 12:00",
+    "14:00  Move Drum kit #1 from Studio A to the store",
+  ]
+}
+
+const keys_to_try: [Str; 16] = [
   quartet_form,
   "nAl\r\r",
+  "e",
+  "e\t\t\t\t",
   "\r",
   "\t",
   escape,
