@@ -1,11 +1,12 @@
-// Bookings are made and canceled, and moving times are edited, while the day goes by. These tests
-// know only what the staff know, which is the text of the saved setup list, and follow each piece
-// of gear through it.
+// Bookings are made, changed and canceled, and moving times are edited, while the day goes by.
+// These tests know only what the staff know, which is the text of the saved setup list, and follow
+// each piece of gear through it.
 import io
 import random
 import system { FakeDisk }
 import ./booking { Booking, Piece }
 import ./building { Name }
+import ./change { Change, Dated }
 import ./fixtures { band, friday }
 import ./search { Obstacle, Request }
 import ./store
@@ -202,6 +203,78 @@ fn other_moves(moves: [Line], kind: Kind, piece: Piece, canceled: Booking) -> Li
     .map(line => "{line.minute} {line.from} {line.to}")
 }
 
+// The pieces that the change has to keep, or none if it has to be refused.
+fn pieces_to_keep(
+  kinds: [Kind],
+  others: [Booking],
+  wanted: Change,
+  room: Name,
+  now: Int,
+) -> List<Piece>? {
+  (original, span) = (wanted.original.booking, wanted.request.span)
+  if now > Int(original.span.end) { return none }
+  if others.any(other => other.room == room and other.span.overlaps(span)) { return none }
+  is_under_way = now > Int(original.span.start) + 15
+  if is_under_way and (Int(span.end) < now or room != original.room) { return none }
+
+  (moves, booked) = (listed_moves(), Booking { ..original, room, span })
+  var kept = List<Piece>()
+  for kind in kinds {
+    count = wanted.request.gear.get(kind.name) else 0
+    can_serve = kind.pieces().filter(piece => can_lend(moves, others, kind, piece, booked, now))
+    own = can_serve.filter(piece => original.gear.has(piece))
+    if (if is_under_way { own.size } else { can_serve.size }) < count { return none }
+    kept.extend(own.first_items(count))
+  }
+
+  kept
+}
+
+fn check_change(kinds: [Kind], wanted: Change, room: Name, now: Int) {
+  before = listed_moves()
+  others = store.read_day("desk", friday).bookings.filter(other => other != wanted.original.booking)
+  kept = pieces_to_keep(kinds, others, wanted, room, now)
+  changed = store.change_booking("desk", wanted, room, fixtures.on_friday(now)) catch _ {
+    expect kept is none and listed_moves() == before
+    return
+  }
+
+  expect kept is some(pieces) and pieces.all(piece => changed.booking.gear.has(piece))
+  expect store.read_day("desk", friday).bookings.filter(other => other != changed.booking) == others
+  after = listed_moves()
+  expect begun(after, now) == begun(before, now)
+
+  has_new_moves = kinds.any(kind => kind.pieces().any(piece => {
+    (place, arrival) = follow(begun(before, now), kind, piece)
+    (place != "the store" or arrival > now) and moves_of(after, piece) != moves_of(before, piece)
+  }))
+
+  expect changed.rerouted.has(friday) == has_new_moves
+}
+
+fn moves_of(moves: [Line], piece: Piece) -> List<Text> {
+  moves
+    .filter(line => line.carries(piece))
+    .map(line => "{line.minute} {line.text.cut_text(" from ").1 else ""}")
+}
+
+// Many are long, so that they're still under way when their first 15 minutes are up.
+fn Site.draw_change(self, edit rng: random.Rng, booking: Booking, now: Int) -> Change {
+  var request = @draw_request(edit rng, now)
+  if now > Int(booking.span.start) + 15 or rng.below(2) == 0 {
+    request.span = booking.span
+    request.gear.clear()
+    for piece in booking.gear { request.gear.get_or_insert(piece.kind, 0) += 1 }
+  }
+
+  // One that would be over already is left to search.tests, unless it's refused for that alone.
+  start = Int(request.span.start)
+  earliest = if now > start + 15 { now - 1 } else { max(now, start + 1) }
+  end = min(earliest + rng.below([@length, 30][rng.below(2)]), 24 * 60)
+  request.span = Span.between(start, end) else panic("that's within the day")
+  Change { original: Dated { date: friday, booking }, date: friday, request }
+}
+
 // The owner changes one kind's time. `kinds` has the times that the day goes by.
 fn Site.check_edit(edit self, edit kinds: List<Kind>, at: Int, minutes: Int, now: Int) {
   (before, bookings) = (listed_moves(), store.read_day("desk", friday).bookings)
@@ -273,7 +346,15 @@ fn Site.check_day(self, edit rng: random.Rng) {
       check_booking(kinds, @draw_request(edit rng, now), @rooms[rng.below(@rooms.size)], now)
     }
 
-    check_gear_is_on_time(kinds, listed_moves(), store.read_day("desk", friday).bookings)
+    saved = store.read_day("desk", friday).bookings
+    check_gear_is_on_time(kinds, listed_moves(), saved)
+
+    current = saved.filter(booked => Int(booked.span.end) >= now - 1)
+    if rng.below(3) == 0 and rng.choice(current) is some(original) {
+      room = if rng.below(3) == 0 { @rooms[rng.below(@rooms.size)] } else { original.room }
+      check_change(kinds, @draw_change(edit rng, original, now), room, now)
+      check_gear_is_on_time(kinds, listed_moves(), store.read_day("desk", friday).bookings)
+    }
   }
 }
 

@@ -638,3 +638,41 @@ test "wherever the power fails, even after a disk error, a change of date is who
   Fs.failing_changes = []
   check_change_was_whole("Sat 12:00-14:00", each(0, 7, 8, 9))
 }
+
+type Minute = Int where 11 * 60 <= it <= 16 * 60
+
+test "a change has the offers and refusals that a new request would have after canceling" (
+  callers: [fixtures.Caller; 8],
+  minute: Minute,
+  is_another_day: Bool,
+) {
+  _ = prepare("desk")
+  date = if is_another_day { saturday } else { friday }
+  for number, caller in callers[1..] {
+    (booked_date, request) =
+      (if number < 4 { friday } else { date }, caller.request("Group {number}"))
+    offers = search.find_rooms(read_day("desk", booked_date).schedule().at(0), request, 0).offers
+    offer = offers.get(caller.choice % max(offers.size, 1)) else continue
+    _ = book("desk", booked_date, Request { ..request, span: offer.span }, offer.room, 0)
+  }
+
+  now = fixtures.on_friday(minute)
+  booking = read_day("desk", friday).bookings
+      .first_where(booked => Int(booked.span.start) + 15 >= minute)
+    else return
+  wanted = Change {
+    original: Dated { date: friday, booking },
+    date,
+    request: callers[0].request("New"),
+  }
+
+  found = find_changes("desk", wanted, now)
+
+  _ = cancel("desk", friday, booking, minute)
+  then = times.minutes_into(date, now)
+  fresh = search.find_rooms(read_day("desk", date).schedule().at(then), wanted.request, then)
+  expect found.refused == fresh.refused
+  expect found.offers == fresh.offers.sorted_by(
+    offer => offer.room != booking.room or offer.span != wanted.request.span
+  )
+}
