@@ -4,8 +4,12 @@ import time { Date }
 import zone { LocalTime }
 import ./booking { Booking, Group, Piece }
 import ./building { Name }
+import ./change_rules
+import ./move_rules
+import ./rules
 import ./schedule { Schedule }
 import ./search { Findings, Obstacle, Refused, Request }
+import ./search_rules
 import ./times { Span }
 
 pub data Dated { date: Date, booking: Booking }
@@ -35,6 +39,13 @@ pub TooLate is Shown {
 
 // As with a new booking, the pieces are chosen again when an offer is taken.
 pub fn Change.find_offers(self, day: Schedule, now: LocalTime) -> Findings {
+  require times.minutes_into(@date, now) <= day.progress.minute
+  claim if succeeds {
+    every offer in result.offers {
+      rules.all_hold(day.building, day.bookings + [offer], day.progress)
+    }
+  }
+
   minute = times.minutes_into(@date, now)
   if @is_stay(now) { return @find_stay(day, minute) }
 
@@ -49,6 +60,18 @@ pub fn Change.find_offers(self, day: Schedule, now: LocalTime) -> Findings {
 
 // The booking that would replace the original. Fails with TooLate or an Obstacle.
 pub fn Change.plan(self, day: Schedule, room: Name, now: LocalTime) -> Booking {
+  require times.minutes_into(@date, now) <= day.progress.minute
+  claim if succeeds { search_rules.is_as_asked(@request, room, result) }
+  claim if succeeds {
+    change_rules.is_allowed(self, result, times.minutes_into(@original.date, now))
+  }
+
+  claim if succeeds {
+    every piece in result.gear {
+      move_rules.is_within_reach(day.building, day.progress, piece, room, result.span)
+    }
+  }
+
   minute = times.minutes_into(@date, now)
   if @is_stay(now) {
     if room != @original.booking.room { fail TooLate.under_way }
@@ -70,6 +93,10 @@ fn Change.is_stay(self, now: LocalTime) -> Bool {
 }
 
 fn Change.is_only_name_or_length(self) -> Bool {
+  claim if result {
+    search_rules.is_gear_asked_for(@request, @original.booking.gear)
+  }
+
   present = @original.booking
   @date == @original.date
     and @request.span.start == present.span.start
@@ -79,6 +106,19 @@ fn Change.is_only_name_or_length(self) -> Bool {
 }
 
 fn Change.find_stay(self, day: Schedule, now: Int) -> Findings {
+  proved require now <= day.progress.minute
+  claim result.refused.is_empty() == change_rules.can_stay(day, self, @request.span, now)
+  claim if result.refused.is_empty() {
+    result.offers == [change_rules.staying_for(self, @request.span)]
+  } else if result.offers.first() is some(offer) {
+    result.offers == [change_rules.staying_for(self, offer.span)]
+      and change_rules.is_fallback(self, offer.span)
+      and change_rules.can_stay(day, self, offer.span, now)
+      and change_rules.cannot_stay_past(day, self, Int(offer.span.end), now)
+  } else {
+    change_rules.cannot_stay_past(day, self, 0, now)
+  }
+
   stay = @plan_stay(day, @request.span, now) catch obstacle {
     var findings = Findings {
       offers: [],
@@ -94,7 +134,23 @@ fn Change.find_stay(self, day: Schedule, now: Int) -> Findings {
 
 // It ends before the end that was asked for, and after the present one.
 fn Change.longest_stay(self, day: Schedule, now: Int) -> Booking? {
+  proved require now <= day.progress.minute
+  claim if result is some(offer) {
+    offer == change_rules.staying_for(self, offer.span)
+      and change_rules.is_fallback(self, offer.span)
+      and change_rules.can_stay(day, self, offer.span, now)
+  }
+
+  claim change_rules.cannot_stay_past(
+    day,
+    self,
+    if result is some(offer) { Int(offer.span.end) } else { 0 },
+    now,
+  )
+
   for steps in 1..times.minutes_per_day / search.step_minutes {
+    invariant change_rules.cannot_stay_past(day, self, Int(@request.span.end) - steps * 15, now)
+
     end = Int(@request.span.end) - steps * search.step_minutes
     if end <= Int(@original.booking.span.end) { break }
     span = try Span.between(Int(@request.span.start), end)
@@ -105,6 +161,23 @@ fn Change.longest_stay(self, day: Schedule, now: Int) -> Booking? {
 }
 
 fn Change.plan_stay(self, day: Schedule, span: Span, now: Int) -> Booking {
+  proved require now <= day.progress.minute
+  claim succeeds == change_rules.can_stay(day, self, span, now)
+  claim if succeeds { result == change_rules.staying_for(self, span) }
+  claim if fails obstacle {
+    match obstacle {
+      :refused(reason) => rules.is_cause(
+        day.building,
+        day.bookings,
+        day.progress,
+        change_rules.staying_for(self, span),
+        reason,
+      )
+      :end_passed(_, _) => Int(span.end) < day.progress.minute
+      else => false
+    }
+  }
+
   stay = Booking { ..@original.booking, group: @request.group, span }
 
   // Gear goes by the day's minute, which is later if the clock has been put back.

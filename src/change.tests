@@ -78,7 +78,7 @@ test "a group that's under way can change nothing but its name and its minutes" 
 
   expect wanted.find_offers(day, now) fails TooLate.under_way
   expect wanted.plan(day, "Studio A", now) fails TooLate.under_way
-  expect wanted.plan(day, "Studio A", at("13:01")) fails TooLate.over(_)
+  expect wanted.plan(rest_of_day([], "13:01"), "Studio A", at("13:01")) fails TooLate.over(_)
 }
 
 test "a stay that's refused names the cause, and the latest end that works is offered" {

@@ -23,7 +23,7 @@ pub proof fn gear_is_on_time(
   the_rest_is_on_time(building, bookings, progress, piece)
 }
 
-// Rules 7 and 8, for a booking or a cancellation at any minute.
+// Rules 7 and 8, for a booking, a change or a cancellation at any minute.
 pub proof fn gear_stays_on_time(
   building: Building,
   before: SavedDay,
@@ -99,8 +99,8 @@ pub spec fn serves(listed: [Trip], minutes: Minutes, user: Booking) -> Bool {
   }
 }
 
-// What a booking or a cancellation owes a day that passed the check: it saves the trips that have
-// begun, and only lends pieces that can come from where those leave them.
+// What a booking, change or cancellation owes a day that passed the check: it saves the trips that
+// have begun, and only lends pieces that can come from where those leave them.
 pub spec fn goes_on_from(building: Building, before: SavedDay, after: SavedDay, now: Int) -> Bool {
   if not rules.all_hold(building, before.bookings, before.progress) { return true }
   after.progress.minute == max(now, before.progress.minute)
@@ -110,6 +110,20 @@ pub spec fn goes_on_from(building: Building, before: SavedDay, after: SavedDay, 
         is_within_reach(building, after.progress, piece, user.room, user.span)
       }
     }
+}
+
+// Each piece's begun trips start from the store, and then each from where the last one ended. The
+// exception is in NOTES.md.
+pub spec fn begun_moves_lead_on(saved: SavedDay) -> Bool {
+  opaque
+  every piece, listed in saved.progress.begun {
+    every at in 0..listed.size {
+      listed[at].from == place_after(listed[..at])
+        or (at > 0
+          and max(listed[at - 1].due, listed[at].start)
+            < listed[at - 1].start + (saved.move_minutes.get(piece.kind) else 0))
+    }
+  }
 }
 
 // The later progress has exactly the trips that were listed before its minute.

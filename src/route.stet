@@ -48,6 +48,7 @@ pub fn Progress.at(self, now: Int, building: Building, bookings: [Booking]) -> P
     // On a day that fails the check, a trip can be listed for a minute before the one it follows.
     trips = trips_of(building, bookings, self, piece)
     count = trips.find_where(trip => not trip.has_begun(minute)) else trips.size
+    proof move_rules.first_to_come_splits(building, bookings, self, piece, minute, count)
     if count > 0 { begun[piece] = trips[..count] }
   }
 

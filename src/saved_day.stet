@@ -11,7 +11,7 @@ import ./times { Minutes, Span }
 
 pub data SavedDay {
   bookings: List<Booking>,
-  progress: Progress = Progress {},  // as of the last booking or cancellation
+  progress: Progress = Progress {},  // as of the last booking, change or cancellation
   move_minutes: Map<Name, Minutes> = Map(),
   last_edit: Edit? = none,  // the last that `move_minutes` allows for
   // Only an upgrade sets this, since it can't work out the progress without the building.
@@ -61,6 +61,8 @@ fn SavedDay.apply_edit(edit self, recorded: Edit, seen: Int) {
 
 // Finds a begun move that doesn't start where the one before it left the piece.
 pub fn SavedDay.stray_move(self) -> Move? {
+  claim (result is none) == move_rules.begun_moves_lead_on(self)
+
   for piece, trips in @progress.begun {
     move_minutes = @move_minutes.get(piece.kind) else 0
     for at, trip in trips {
@@ -86,6 +88,7 @@ fn leads_on(previous: read Trip?, trip: Trip, move_minutes: Minutes) -> Bool {
 pub fn SavedDay.without(self, position: Int, now: Int, building: Building) -> SavedDay {
   require 0 <= position < @bookings.size
   claim result.bookings == @bookings.without(position)
+  claim identical(result.move_minutes, @move_minutes) and identical(result.last_edit, @last_edit)
   claim move_rules.goes_on_from(building, self, result, now)
   claim if rules.all_hold(building, @bookings, @progress) {
     rules.all_hold(building, result.bookings, result.progress)

@@ -10,6 +10,7 @@ import zone { LocalTime }
 import ./booking { Booking, Move }
 import ./building { Building, Name }
 import ./change { Change, Dated }
+import ./change_rules
 import ./day { Day }
 import ./move_rules
 import ./moving_times { History }
@@ -103,6 +104,8 @@ fn read_current(folder: Path, date: Date, described: Building) -> SavedDay {
       and result.bookings == found.bookings
       and (found.kept_moves is not none or identical(result.progress, found.progress))
   }
+
+  claim if succeeds { move_rules.begun_moves_lead_on(result) }
 
   // The history is read second, so that it has every edit that the day was saved with.
   var saved = read_bookings(folder, date)
@@ -209,7 +212,10 @@ pub fn book(folder: Path, date: Date, request: Request, room: Name, now: Int) ->
 
   claim if succeeds { search_rules.is_as_asked(request, room, result) }
 
-  claim before read_bookings(_, _) { io.lock returned _ }
+  claim before read_bookings(_, _) {
+    io.lock returned _ and refuse_if_in_transfer(folder, date) returned _
+  }
+
   claim never uses files except [files.read, io.lock, save_day]
 
   _lock = io.lock("{folder}/", lock_wait)
@@ -248,7 +254,10 @@ pub fn cancel(folder: Path, date: Date, canceled: Booking, now: Int) -> Bool {
   }
 
   claim if succeeds { save_day returned _ }
-  claim before read_bookings(_, _) { io.lock returned _ }
+  claim before read_bookings(_, _) {
+    io.lock returned _ and refuse_if_in_transfer(folder, date) returned _
+  }
+
   claim never uses files except [files.read, io.lock, save_day]
 
   _lock = io.lock("{folder}/", lock_wait)
@@ -269,6 +278,30 @@ data Vacated {
   rest: SavedDay,       // the source, as canceling the booking would leave it
   target: SavedDay,     // the wanted date
   scheduled: Schedule,  // the target, as of now
+}
+
+// `after` is what the day had, less any booking that left it and with any that joined it. It keeps
+// the day's moving times and begun moves, and passes the check.
+spec fn is_changed_day(
+  described: Building,
+  before: SavedDay,
+  after: SavedDay,
+  leaving: Booking?,
+  joining: [Booking],
+  now: Int,
+) -> Bool {
+  opaque
+  (if leaving is some(booked) {
+    any at in 0..before.bookings.size {
+      before.bookings[at] == booked and after.bookings == before.bookings.without(at) + joining
+    }
+  } else {
+    after.bookings == before.bookings + joining
+  })
+    and identical(after.move_minutes, before.move_minutes)
+    and identical(after.last_edit, before.last_edit)
+    and move_rules.goes_on_from(described.with_moving_times(after.move_minutes), before, after, now)
+    and passes_check(described, after)
 }
 
 // Fails with a Conflict unless both days pass the check without the booking.
@@ -298,6 +331,53 @@ pub fn find_changes(folder: Path, wanted: Change, now: LocalTime) -> Findings {
 pub data Changed { booking: Booking, rerouted: List<Date> }
 
 pub fn change_booking(folder: Path, wanted: Change, room: Name, now: LocalTime) -> Changed {
+  // Each day is saved as it was read, but for the old booking and the new.
+  claim before save_day(into, date, described, saved) {
+    into == folder
+      and (date == wanted.original.date or date == wanted.date)
+      and last read_building(folder) returned current
+      and identical(described, current)
+      and last Change.plan returned planned
+      and last read_current(folder, date, _) returned had
+      and is_changed_day(
+        described,
+        had,
+        saved,
+        if date == wanted.original.date { some(wanted.original.booking) } else { none },
+        if date == wanted.date { [planned] } else { [] },
+        times.minutes_into(date, now),
+      )
+  }
+
+  claim if succeeds {
+    last Change.plan returned planned and planned == result.booking
+  }
+
+  claim if succeeds {
+    search_rules.is_as_asked(wanted.request, room, result.booking)
+  }
+
+  claim if succeeds {
+    change_rules.is_allowed(wanted, result.booking, times.minutes_into(wanted.original.date, now))
+  }
+
+  claim if succeeds {
+    (any save_day(_, date, _, _) returned _ { date == wanted.original.date })
+      and any save_day(_, date, _, _) returned _ { date == wanted.date }
+  }
+
+  claim before read_bookings(_, _) {
+    io.lock returned _ and last read_transfer(folder) returned none
+  }
+
+  claim before make_transfer(_, transfer, _, _, joined) {
+    transfer.from == wanted.original
+      and transfer.to.date == wanted.date
+      and joined.bookings.has(transfer.to.booking)
+  }
+
+  claim never uses files except [files.read, io.lock, save_day, save_transfer, remove_transfer]
+
   _lock = io.lock("{folder}/", lock_wait)
   if read_transfer(folder) is not none { fail Trouble.in_transfer }
   Vacated { described, source, rest, target, scheduled } = read_vacated(folder, wanted, now)

@@ -14,6 +14,17 @@ fn make_transfer(
   left: SavedDay,
   joined: SavedDay,
 ) {
+  // Rule 9. Each step waits until the one before it is on the disk.
+  claim before save_despite_list(_, date, _, _) {
+    save_transfer(folder, transfer) returned _
+      and (date == transfer.to.date
+        or any save_despite_list(_, saved_date, _, _) returned _ { saved_date == transfer.to.date })
+  }
+
+  claim before remove_transfer(_) {
+    any save_despite_list(_, date, _, _) returned _ { date == transfer.from.date }
+  }
+
   save_transfer(folder, transfer)
   new_list_problem = save_despite_list(folder, transfer.to.date, building, joined)
   old_list_problem = save_despite_list(
@@ -30,6 +41,41 @@ fn make_transfer(
 
 // Returns whether there was a change to finish. One that never reached its new day is dropped.
 pub fn finish_transfer(folder: Path, now: LocalTime) -> Bool {
+  // Rule 9. The old booking only goes once the new one is on the disk, and nothing else changes.
+  claim before save_despite_list(into, date, described, saved) {
+    into == folder
+      and last read_transfer(folder) returned some(transfer)
+      and last read_current(folder, date, _) returned had
+      and (identical(saved, had)
+        or (date == transfer.from.date
+          and is_canceled(
+            described,
+            had,
+            saved,
+            transfer.from.booking,
+            times.minutes_into(date, now),
+          )
+          and any save_despite_list(_, joined_date, _, joined) returned _ {
+            joined_date == transfer.to.date and joined.bookings.has(transfer.to.booking)
+          }))
+  }
+
+  // The record stays until the old booking has gone, unless the new one was never saved.
+  claim before remove_transfer(_) {
+    last read_transfer(folder) returned some(transfer)
+      and ((last read_current(folder, transfer.to.date, _) returned joined
+          and not joined.bookings.has(transfer.to.booking))
+        or (last read_current(folder, transfer.from.date, _) returned had
+          and any save_despite_list(_, date, _, left) returned _ {
+            date == transfer.from.date
+              and left.bookings.size
+                == had.bookings.size - Int(had.bookings.has(transfer.from.booking))
+          }))
+  }
+
+  claim before read_bookings(_, _) { io.lock returned _ }
+  claim never uses files except [files.read, io.lock, save_despite_list, remove_transfer]
+
   if read_transfer(folder) is none { return false }
 
   _lock = io.lock("{folder}/", lock_wait)
@@ -57,6 +103,20 @@ pub fn finish_transfer(folder: Path, now: LocalTime) -> Bool {
   is_made
 }
 
+spec fn is_canceled(
+  described: Building,
+  before: SavedDay,
+  after: SavedDay,
+  canceled: Booking,
+  now: Int,
+) -> Bool {
+  (any at in 0..before.bookings.size {
+    before.bookings[at] == canceled and after.bookings == before.bookings.without(at)
+  })
+    and move_rules.goes_on_from(described.with_moving_times(after.move_minutes), before, after, now)
+    and (passes_check(described, after) or not passes_check(described, before))
+}
+
 fn refuse_if_in_transfer(folder: Path, date: Date) {
   transfer = read_transfer(folder) else return
   if date == transfer.from.date or date == transfer.to.date { fail Trouble.in_transfer }
@@ -64,6 +124,19 @@ fn refuse_if_in_transfer(folder: Path, date: Date) {
 
 // Returns why the setup list isn't saved, if it isn't. That mustn't leave a group on two days.
 fn save_despite_list(folder: Path, date: Date, building: Building, saved: SavedDay) -> Text? {
+  claim before save_day(into, day_saved, described, contents) {
+    into == folder
+      and day_saved == date
+      and identical(described, building)
+      and identical(contents, saved)
+  }
+
+  claim if succeeds {
+    any io.save(path, contents, is_durable) returned _ {
+      path == bookings_path(folder, date) and is_durable and contents == bookings_text(saved).bytes
+    }
+  }
+
   save_day(folder, date, building, saved) catch Trouble.setup_not_saved(reason) { return reason }
   none
 }

@@ -38,6 +38,29 @@ proof fn begun_trips_come_first(
   split_has_begun(whole, whole.find_where(trip => trip.start >= now) else whole.size, now)
 }
 
+// On a day that passes the check, no trip has begun after the first that hasn't.
+pub proof fn first_to_come_splits(
+  building: Building,
+  bookings: [Booking],
+  progress: Progress,
+  piece: Piece,
+  now: Int,
+  count: Int,
+) {
+  spec whole = trips(building, bookings, progress, piece)
+  claim if rules.all_hold(building, bookings, progress)
+      and progress.minute <= now
+      and 0 <= count <= whole.size
+      and (every at in 0..count { whole[at].start < now })
+      and (count == whole.size or now <= whole[count].start) {
+    begun_by(whole, now) == whole[..count]
+  }
+
+  if rules.all_hold(building, bookings, progress) and progress.minute <= now {
+    begun_trips_come_first(building, bookings, progress, piece, now)
+  }
+}
+
 // The trips that are still to come would get it there, so it's within reach.
 proof fn piece_is_never_late(
   building: Building,
