@@ -114,3 +114,28 @@ test "it reads a day with begun moves and its own times, and the edits since, an
   expect list.contains("11:00  Move Drum kit #1 from Studio A to the store")
   expect list.contains("14:40  Move Drum kit #1, Drum kit #2 from the store to Studio C by 15:00")
 }
+
+// And for this one.
+test "it finishes a change of date that was interrupted, and changes that booking again" {
+  run_as_written()
+  amps = `
+    {"group": {"name": "The Amps", "people": 4, "loudness": 90, "noise_limit": 60},
+     "room": "Studio A", "span": "11:00-13:00", "gear": [{"kind": "Drum kit", "number": 1}]}
+    `
+  record = """
+    \{"from": \{"date": "2027-03-01", "booking": {amps}},
+     "to": \{"date": "2027-03-02", "booking": {amps}}}
+    """
+  Fs.write_file("desk/building.json", building.sample_json)
+  Fs.write_file("desk/bookings/unfinished-change", record)
+  for day in ["01", "02"] {
+    Fs.write_file("desk/bookings/2027-03-{day}.json", "\{\"bookings\": [{amps}]}")
+  }
+
+  Stdin.after(1s, "\x1b[Ce\t\t\t\t2027-03-03\r\r")
+  Stdin.after(2s, "\x03")
+  expect main() == 130
+  expect ["01", "02", "03"].filter(
+    day => io.read_text("desk/setup/2027-03-{day}.txt").contains("Amps")
+  ) == ["03"]
+}

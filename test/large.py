@@ -1,5 +1,5 @@
 #!/usr/bin/env python3
-"""Books a room through the built program, in a building far larger and busier than a real one.
+"""Books a room through the built program and changes it, in a building far busier than a real one.
 
 Every room hears every other. Half are booked all day, and the rest are too noisy until the last
 half hour, so the search has to try every time in each of them.
@@ -8,6 +8,7 @@ import fcntl, json, os, pathlib, pty, select, struct, subprocess, tempfile, term
 
 ROOMS = [f"Room{number}" for number in range(60)]
 DATE = "2999-01-01"
+NEXT_DATE = "2999-01-02"
 
 
 def clock(minute):
@@ -34,7 +35,8 @@ def write_folder(folder):
     ]
     (folder / "bookings").mkdir()
     (folder / "building.json").write_text(json.dumps(building))
-    (folder / "bookings" / f"{DATE}.json").write_text(json.dumps({"bookings": bookings}))
+    for date in DATE, NEXT_DATE:
+        (folder / "bookings" / f"{date}.json").write_text(json.dumps({"bookings": bookings}))
     return len(bookings)
 
 
@@ -65,6 +67,9 @@ with tempfile.TemporaryDirectory() as name:
         press(terminal, f"nQuartet\t4\t80\t35\t{DATE}\t9\t30\t2", "Stand")
         press(terminal, "\r", "Offers")
         press(terminal, "\r", "saved.")
+        for fields in "\t\t\t\t\t9", f"\t\t\t\t{NEXT_DATE}\t9", f"\t\t\t\t{DATE}\t9":
+            press(terminal, f"e{fields}\r", "Offers")
+            press(terminal, "\r", "Changed")
         press(terminal, "s", "Move")
     finally:
         program.kill()
@@ -74,3 +79,5 @@ with tempfile.TemporaryDirectory() as name:
     saved = json.loads((folder / "bookings" / f"{DATE}.json").read_text())["bookings"]
     assert len(saved) == count + 1 and saved[-1]["span"] == "22:30-23:00", saved[-1]
     assert "22:30  Have Room0 ready for Quartet" in (folder / "setup" / f"{DATE}.txt").read_text()
+    assert "Quartet" not in (folder / "bookings" / f"{NEXT_DATE}.json").read_text()
+    assert "Quartet" not in (folder / "setup" / f"{NEXT_DATE}.txt").read_text()
