@@ -1,6 +1,6 @@
 # Rehearsal Room Booking Form
 
-A full-screen form for the front desk. Enter a group's size, loudness, noise limit, gear and preferred time. It offers the rooms that suit them, at that time or the nearest one that works, and says which room, gear or neighbor rules out the others. Then it saves the booking, and a setup list for the staff.
+A full-screen form for the front desk. Enter a group's size, loudness, noise limit, gear and preferred time. It offers the rooms that suit them, at that time or the nearest one that works, and says which room, gear or neighbor rules out the others. Then it saves the booking, and a setup list for the staff. A booking can be changed without giving it up.
 
     stet build
     tmp/main data
@@ -12,17 +12,20 @@ A full-screen form for the front desk. Enter a group's size, loudness, noise lim
 | building.json | The hours, rooms, wall losses and gear. Edit it to match your building |
 | moving_times.json | The desks' record of each edit to a moving time, and when it was first seen. Leave it as it is, and back it up with the bookings |
 | bookings/DATE.json | One day's bookings and moving times, and the moves that had begun by its last change |
+| bookings/unfinished-change | Only there while a booking is being moved to another date. Leave it for the desks to finish |
 | setup/DATE.txt | That day's setup list, ready to print |
 
 **A day that has a setup list but no bookings file** counts as one whose file can't be read. The desk names the missing file, takes no booking for that day and leaves its list alone. If that day is today, the program doesn't start. Restore the file, or delete the list to make the day empty.
+
+**A file whose begun moves don't lead on** from the store, one to the next, can't be read either. The desk names the move, and leaves the file and its list alone.
 
 ## Keys
 
 | Screen | Keys |
 |-|-|
-| Bookings | `n` starts a booking, `x` cancels the selected one, `s` shows the setup list and `q` quits. Left and Right change the day, and `t` goes to today |
+| Bookings | `n` starts a booking, `e` changes the selected one and `x` cancels it. `s` shows the setup list and `q` quits. Left and Right change the day, and `t` goes to today |
 | Form | Tab, Up and Down choose a field. Type over it, or step it with Left and Right. Enter finds rooms, and Esc discards the form |
-| Offers | Up and Down choose, Enter books, and Esc goes back to the form. Tab moves to the refusals, to scroll them |
+| Offers | Up and Down choose, Enter takes the offer, and Esc goes back to the form. Tab moves to the refusals, to scroll them |
 
 If the chart has more rooms than fit, Page Up and Page Down scroll it.
 
@@ -41,6 +44,20 @@ A wall's loss is in decibels, and applies both ways. **A pair of rooms that isn'
 
 Neighbors that play at the same time add up by their power, so two at 42 dB are just over a limit of 45.
 
+## Changing a booking
+
+`e` opens the form with the selected booking in it. Nothing changes until an offer is taken.
+
+| When | What can change | What's offered |
+|-|-|-|
+| Until 15 minutes after its start | Anything, including the date | What a new request would get if it were canceled, with its present room first if that's free as asked. On the same day it keeps the pieces that can serve |
+| After that, through the minute of its end | The name and the minutes | Its own room, start and pieces. If a longer stay is refused, the latest end that works, in steps of 15 minutes |
+| Once it's over | Nothing | |
+
+On a day with a booking that no longer fits, one can be changed if the rest fit without it. If a change gives new moves to gear that's out, the desk says to give the staff the new list.
+
+If a crash or a failing disk interrupts a change of date, the group may be listed on both days for a while. The desks warn of that, and the first that can save finishes the change. An earlier version of the program wouldn't, so upgrade every desk together.
+
 ## Changes during the day
 
 **Canceling** leaves the moves that have begun on the list, and takes the group's gear on from where it really is. If that changes the moves of gear that's out, the desk says to give the staff the new list.
@@ -58,11 +75,12 @@ Neighbors that play at the same time add up by their power, so two at 42 dB are 
 - Desks that share a folder are on one computer. On a network drive, the folder's lock may not keep two computers apart, and a booking could be lost.
 - Staff are taken to make a day's moves even while its list only says to ask the front desk, since they may have printed it earlier. Those moves count as begun when their minutes pass, and are listed again once the day is mended, so check where the gear is if the staff never had the list. If a new moving time broke the day, putting it back no longer mends the day once a move of that kind is due.
 - Don't lengthen the hours on a day that keeps a longer moving time. The night is checked against the times in building.json, so that day's last move could run into the next day's first.
+- Only the places in a file's begun moves are checked, so one whose minute is edited by hand is still listed.
 - Times go by the wall clock. If the building is open when the clocks go forward, gear can be promised with no real time to move it.
 
 ## What's proved
 
-**The check.** Every offer and new booking goes through one check, and so does a saved day each time that it's read. It's proved to accept a booking exactly when all of these would still hold for that day:
+**The check.** Every offer and every new or changed booking goes through one check, and so does a saved day each time that it's read. It's proved to accept a booking exactly when all of these would still hold for that day:
 
 - Every group, old or new, is within its noise limit in every minute of its booking. Each neighbor's power is rounded up to a millionth of the limit, so a total that's a few millionths under it can be refused.
 - No room has two groups at once.
@@ -70,9 +88,9 @@ Neighbors that play at the same time add up by their power, so two at 42 dB are 
 - Each group's room exists, is open and holds it, and each of its pieces exists.
 - The moves that had begun by the day's last change leave time for each piece to reach the groups that hadn't finished.
 
-Making a booking only ever saves a day on which those hold, and taking a booking out can't break them.
+Making or changing a booking only ever saves days on which those hold, and taking a booking out can't break them.
 
-**Offers and refusals.**
+**Offers and refusals** for a new booking.
 
 - An offer or a booking is for the group and the length that were asked for, with exactly the kinds and counts of gear.
 - Every room is either offered at the preferred time or refused, and never both.
@@ -82,30 +100,40 @@ Making a booking only ever saves a day on which those hold, and taking a booking
 - A refused room is offered at the nearest time that works, if there's one still to come that day in steps of 15 minutes. The later wins a tie.
 - The nearest offers come first, and of those, the smallest room.
 
+**Changing a booking.**
+
+- The new booking is for the group, room, time and gear that were asked for. The old one isn't over, and after its first 15 minutes only the name and the end differ, and the end hasn't passed.
+- A group that's under way is offered the end that it asks for exactly when that passes the check and hasn't passed. Otherwise the cause is real, and it's offered the latest end that works, in steps of 15 minutes back, if there's one after its present end.
+- Each day is saved with the bookings that were read, but for the old one and the new. A change succeeds only once each day and its setup list are saved.
+- A change of date is recorded first, and the old day is saved only once the new one is on the disk. The record is removed only after that, or if the new day doesn't have the booking. A desk that finishes one takes out nothing but the old booking. That this leaves exactly one booking after any crash is only tested.
+
 **The setup list** of a day that passes the check, as far as its moves and jobs, before they're put into words.
 
 - It has a job for every booking, and is in order of time.
 - At the start of the day, staff can make each piece's moves one after another, from the store and back to it. If each starts at its listed minute and takes the moving time, every group has its pieces from its start to its end.
-- Every booking and cancellation keeps that true, at whatever minute it's made. It leaves the moves before that minute as they were, and adds none.
+- Every booking, change and cancellation keeps that true, at whatever minute it's made. It leaves the moves before that minute as they were, and adds none.
+- A day is only read if each piece's begun moves lead on from the store, place by place, apart from one kind of gap that the previous version saved (see NOTES.md).
 - Whatever begun moves a day's file has, the rest go on from where those leave each piece, serve every group that hadn't finished, and end in the store.
 
 **A new moving time.** Given a day and the minute that an edit was seen, the day takes it exactly when none of its moves of that kind has begun under either time. Its begun moves are the same afterwards. Recording the edits, and giving each day the right ones, is only tested.
 
-**Saving.** Booking saves every booking that it read for that day, and the new one. Canceling saves all but the one. Either succeeds only once the bookings and then their setup list are saved, and nothing else saves a day. A day is only taken for empty if its file says so, or it has neither a bookings file nor a setup list. Both go by what building.json says, apart from the day's own moving times, and the sample is only written to a folder that has no bookings or lists.
+**Saving.** Booking saves every booking that it read for that day, and the new one. Canceling saves all but the one. Either succeeds only once the bookings and then their setup list are saved, and nothing else saves a day but a change. A day is only taken for empty if its file says so, or it has neither a bookings file nor a setup list. Both go by what building.json says, apart from the day's own moving times, and the sample is only written to a folder that has no bookings or lists.
 
 **The screen.** The timer that reads the files again never changes the form, the offers or the answer to the last booking.
 
 ## What's only tested
 
 - Turning decibels into power, which the noise proof relies on. It's compared with floating point for every level and limit.
-- Which of the pieces that can come are chosen.
+- Which of the pieces that can come are chosen, including those that a change keeps.
+- That a change before a group is under way has a new request's offers and refusals, with its present room first.
 - The wording of refusals, with the levels that they give.
-- The text of the setup list. Tests follow it piece by piece through generated days and buildings, with bookings made and canceled, and moving times edited, as the day goes by.
-- The moves that are kept when a booking is canceled on a day that doesn't pass the check.
+- The text of the setup list. Tests follow it piece by piece through generated days and buildings, with bookings made, changed and canceled, and moving times edited, as the day goes by.
+- The moves that are kept when a booking is changed or canceled on a day that doesn't pass the check, and that such a day still opens afterwards.
 - That the days saved by earlier versions open with their moves.
 - The count of days with a booking that no longer fits, and when the desk says to give out a new list.
-- That a saved file reads back the same, that the lock keeps desks apart, and that a list that's out of date is repaired. Tests book and cancel at several desks at once, with crashes and a failing disk, on a sample of the possible faults.
-- That the desk's answer matches the file, wherever the disk fails in a booking or a cancellation.
+- That a saved file reads back the same, that the lock keeps desks apart, and that a list that's out of date is repaired. Tests book, change and cancel at several desks at once, with crashes and a failing disk, on a sample of the possible faults.
+- That the desk's answer matches the file, wherever the disk fails in a booking, a change or a cancellation.
+- That a change of date ends with one booking, and lists that agree. Tests kill the desk, fail the disk and cut the power at each step.
 - That one day's moves of gear end before the next day's begin. This is checked whenever building.json is read.
 - The form and the screens, and that they pass on the right request, date and minute.
 
