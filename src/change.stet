@@ -46,6 +46,11 @@ pub fn Change.find_offers(self, day: Schedule, now: LocalTime) -> Findings {
     }
   }
 
+  claim if succeeds
+      and times.minutes_into(@original.date, now) > Int(@original.booking.span.start) + 15 {
+    change_rules.is_best_stay(day, self, times.minutes_into(@date, now), result)
+  }
+
   minute = times.minutes_into(@date, now)
   if @is_stay(now) { return @find_stay(day, minute) }
 
@@ -107,17 +112,7 @@ fn Change.is_only_name_or_length(self) -> Bool {
 
 fn Change.find_stay(self, day: Schedule, now: Int) -> Findings {
   proved require now <= day.progress.minute
-  claim result.refused.is_empty() == change_rules.can_stay(day, self, @request.span, now)
-  claim if result.refused.is_empty() {
-    result.offers == [change_rules.staying_for(self, @request.span)]
-  } else if result.offers.first() is some(offer) {
-    result.offers == [change_rules.staying_for(self, offer.span)]
-      and change_rules.is_fallback(self, offer.span)
-      and change_rules.can_stay(day, self, offer.span, now)
-      and change_rules.cannot_stay_past(day, self, Int(offer.span.end), now)
-  } else {
-    change_rules.cannot_stay_past(day, self, 0, now)
-  }
+  claim change_rules.is_best_stay(day, self, now, result)
 
   stay = @plan_stay(day, @request.span, now) catch obstacle {
     var findings = Findings {
@@ -164,19 +159,7 @@ fn Change.plan_stay(self, day: Schedule, span: Span, now: Int) -> Booking {
   proved require now <= day.progress.minute
   claim succeeds == change_rules.can_stay(day, self, span, now)
   claim if succeeds { result == change_rules.staying_for(self, span) }
-  claim if fails obstacle {
-    match obstacle {
-      :refused(reason) => rules.is_cause(
-        day.building,
-        day.bookings,
-        day.progress,
-        change_rules.staying_for(self, span),
-        reason,
-      )
-      :end_passed(_, _) => Int(span.end) < day.progress.minute
-      else => false
-    }
-  }
+  claim if fails obstacle { change_rules.is_cause(day, self, span, obstacle) }
 
   stay = Booking { ..@original.booking, group: @request.group, span }
 

@@ -3,6 +3,7 @@ import ./booking { Booking, Group }
 import ./change { Change }
 import ./rules
 import ./schedule { Schedule }
+import ./search { Findings, Obstacle }
 import ./times { Span }
 
 // The old booking isn't over, and once it's under way only its name and its end are different.
@@ -42,4 +43,34 @@ pub spec fn cannot_stay_past(day: Schedule, wanted: Change, minute: Int, now: In
   every span: Span {
     if is_fallback(wanted, span) and Int(span.end) > minute { not can_stay(day, wanted, span, now) }
   }
+}
+
+pub spec fn is_cause(day: Schedule, wanted: Change, span: Span, obstacle: Obstacle) -> Bool {
+  opaque
+  match obstacle {
+    :refused(reason) =>
+      rules.is_cause(day.building, day.bookings, day.progress, staying_for(wanted, span), reason)
+    :end_passed(_, _) => Int(span.end) < day.progress.minute
+    else => false
+  }
+}
+
+// The stay that was asked for is offered if it works. Otherwise it's refused for a real cause, and
+// the latest fallback that works is offered.
+pub spec fn is_best_stay(day: Schedule, wanted: Change, now: Int, found: Findings) -> Bool {
+  asked = wanted.request.span
+  if can_stay(day, wanted, asked, now) {
+    return found.refused.is_empty() and found.offers == [staying_for(wanted, asked)]
+  }
+
+  found.refused.size == 1
+    and is_cause(day, wanted, asked, found.refused[0].obstacle)
+    and if found.offers.first() is some(offer) {
+      found.offers == [staying_for(wanted, offer.span)]
+        and is_fallback(wanted, offer.span)
+        and can_stay(day, wanted, offer.span, now)
+        and cannot_stay_past(day, wanted, Int(offer.span.end), now)
+    } else {
+      cannot_stay_past(day, wanted, 0, now)
+    }
 }
