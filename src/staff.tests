@@ -134,6 +134,13 @@ fn can_lend(
   start - kind.move_minutes >= now and start - kind.move_minutes >= arrival
 }
 
+// The piece would wait in the room for its next group. A booking that's already over needs that.
+fn would_stay(bookings: [Booking], kind: Kind, piece: Piece, wanted: Booking) -> Bool {
+  next = bookings.first_where(user => user.gear.has(piece) and user.span.start >= wanted.span.end)
+    else return false
+  next.room == wanted.room and Int(next.span.start) - Int(wanted.span.end) <= 2 * kind.move_minutes
+}
+
 fn check_booking(kinds: [Kind], request: Request, room: Name, now: Int) {
   (moves, bookings) = (listed_moves(), store.read_day("desk", friday).bookings)
   wanted = Booking { group: request.group, room, span: request.span, gear: [] }
@@ -145,7 +152,19 @@ fn check_booking(kinds: [Kind], request: Request, room: Name, now: Int) {
   })
 
   _ = store.book("desk", friday, request, room, now) catch Obstacle(obstacle) {
-    expect lacking.any(kind => "{obstacle}".contains(kind.name))
+    if lacking.is_empty() and obstacle is :time_passed(_, _) {
+      expect Int(request.span.end) < now
+      expect kinds.any(
+        kind => (request.gear.get(kind.name) else 0) > 0
+          and kind.pieces().any(
+            piece => can_lend(moves, bookings, kind, piece, wanted, now)
+              and not would_stay(bookings, kind, piece, wanted)
+          )
+      )
+    } else {
+      expect lacking.any(kind => "{obstacle}".contains(kind.name))
+    }
+
     return
   }
 
