@@ -1,26 +1,28 @@
 # Notes
 
 ## Open questions about the spec
-- **Should a begun move's minute be checked, as well as its rooms?** We assume not. While a day has a booking that no longer fits, the desk itself can save a move that starts before the last one has arrived, and that file has to open. So a move whose minute is edited by hand is still listed.
-- **Can a booking of under 15 minutes be changed once it's over, but within 15 minutes of its start?** We assume not.
+- **Should `u` put back a group whose gear has since left, or can no longer arrive by their start?** We assume not, since that would break rule 7 or 8, and other pieces or a later start wouldn't be the booking that was canceled. Canceling a group that's playing usually sends its gear away in that minute, so they can only be put back within that minute. After it the desk names the piece.
+- **Should `u` work on a day that has a booking that no longer fits?** We assume not, as for a new booking. So a row that's canceled by mistake there can't be put back until the day is mended.
 
 ## Rules that must always hold
-1. A new or changed booking never pushes another group past its noise limit, and its group is within its own.
+1. A booking that's made, changed or put back never pushes another group past its noise limit, and its group is within its own.
 2. No room is promised to two groups at once.
 3. No piece of equipment is promised twice at once, including the time to move it.
 4. A group only gets a room that holds it, and gear that the building owns.
 5. Every refusal names the room, gear or neighbor that caused it.
 6. A booking that the desk has confirmed is never lost, and it's on the staff's setup list.
-7. Staff who do what the list says at each minute have every piece in its room on time, and back in the store at the end, whatever is booked, changed or canceled meanwhile.
-8. No booking, change, cancellation or new moving time rewrites a begun move, or adds one at a minute that has passed.
+7. Staff who do what the list says at each minute have every piece in its room on time, and back in the store at the end, whatever is booked, changed, canceled or put back meanwhile.
+8. No booking, change, cancellation, undo or new moving time rewrites a begun move, or adds one at a minute that has passed.
 9. A change happens whole or not at all. Even after a crash or a failing disk, the group has its old booking or its new one, never neither, and not both once a desk can save again.
+10. A booking that's put back is exactly the one that was canceled.
+11. Undoing leaves every other booking as it is.
 
 ## Other rules
 - A sound that's exactly at a group's limit is allowed. Levels on the screen are rounded up to a whole decibel.
 - One group can follow another in a room with no gap, and gear that stays in the room needs no moving time.
 - A booking keeps its room and its numbered pieces until it's changed. They aren't swapped around to fit in a later request.
 - A booking can start up to 15 minutes ago, for a group that has walked in. One that's already over is refused if its gear would have had to leave at its end.
-- A move has begun once the clock is past its listed minute. A booking, a change or a cancellation is made in the minute that it's confirmed, by that desk's clock. If the clock is put back, a day's gear still goes by the minute of its last change.
+- A move has begun once the clock is past its listed minute. A booking, a change, a cancellation or an undo is made in the minute that it's confirmed, by that desk's clock. If the clock is put back, a day's gear still goes by the minute of its last change.
 - A piece finishes a begun move, which takes its moving time, before it starts another. It's lent only if it can then be in the room by the start, or is there already. If too few can, the room is refused for that time.
 - A begun move keeps its "by" time on the list, even if a new booking uses the piece in that room sooner.
 - A refused room shows only its first reason. The room is checked first, then the gear, and then the noise.
@@ -35,7 +37,7 @@
 - While a day has such a booking, its setup list only says to ask the front desk.
 - While any day from today on has such a booking, the bookings screen gives the earliest date and the number of those days, whichever day it shows. That never replaces the answer to a booking or a cancellation, and other days still take bookings.
 - A file that can't be read is reported and never overwritten. The program doesn't start if that's building.json, moving_times.json or today's bookings, or if a folder with bookings or setup lists has no building.json.
-- A day's file can't be read unless each piece's begun moves lead on from the store, each starting where the last one ended. The one exception is a gap that the previous version could save: after a move that had too little time, and before that move had arrived.
+- A day's file can't be read unless each piece's begun moves lead on from the store, each starting where the last one ended. Their minutes aren't checked. The one exception is a gap that the previous version could save: after a move that had too little time, and before that move had arrived.
 - On a day with a booking that no longer fits, a piece's move doesn't count as begun until the one before it has.
 - A day that has a setup list but no bookings file counts as one whose file can't be read, and its list is left alone.
 - "Not confirmed" means that nothing was booked or changed. If the disk fails and a change may have been saved even so, the desk says that instead.
@@ -47,7 +49,12 @@
 - A booking that's changed within its day keeps each of its pieces that can serve, the lowest numbers first if it wants fewer. Any others are chosen as for a new booking.
 - After those 15 minutes, up to and including the minute of its end, only its name and minutes can change, and the form puts any other field back. It keeps its room, start and pieces, has to pass the same check as any booking, and can't end before the present minute.
 - If a longer stay is refused, the desk offers the latest end that works, in steps of 15 minutes back from the one asked for, if that's later than the present end.
-- A booking that's over can't be changed. What can change is decided again when the offer is taken.
+- A booking that's over can't be changed, even within 15 minutes of its start. What can change is decided again when the offer is taken.
 - A change leaves other groups' bookings as they are, and gear that's no longer wanted goes on as after canceling. If the moves of any piece that's out have changed, the desk says to give the staff the new list, and for which day.
 - If an offer for a change has lapsed, the old booking stays and the search is made again. If another desk has changed or canceled the booking, nothing is saved.
-- A change of date counts once the new day is saved. If it's interrupted after that, the next desk that can save takes the old booking off, as if it were canceled in that minute, and says so. Until then the desks warn, those two days take no booking or cancellation, and no other booking can be changed. If the record of that change can't be read, that goes for every day.
+- A change of date counts once the new day is saved. If it's interrupted after that, the next desk that can save takes the old booking off, as if it were canceled in that minute, and says so. Until then the desks warn, those two days take no booking, cancellation or undo, and no other booking can be changed. If the record of that change can't be read, that goes for every day.
+- A desk remembers its last cancellation until it's put back, that desk cancels another, or that desk quits. One that fails and leaves the booking listed doesn't count. One that the disk may have saved does.
+- `u` puts a booking back up to and including the minute of its end, if it passes the same check as any booking, with its own pieces and over its whole time. If the clock has been put back, one with gear is also over once the day's last change is past its end.
+- If `u` is refused, the screen stays on its day, and the desk gives the reason and still remembers the booking. If the disk fails but the booking is listed again, it counts as put back.
+- If putting a booking back changes any move of a piece that's out, the desk says to give the staff the new list.
+- A booking that's put back is listed after any others that start in the same minute.
