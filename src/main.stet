@@ -17,6 +17,7 @@ import ./view
 claim never uses store.save_day except [
   store.book,
   store.cancel,
+  store.put_back,
   store.change_booking,
   store.finish_transfer,
 ]

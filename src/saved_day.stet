@@ -11,7 +11,7 @@ import ./times { Minutes, Span }
 
 pub data SavedDay {
   bookings: List<Booking>,
-  progress: Progress = Progress {},  // as of the last booking, change or cancellation
+  progress: Progress = Progress {},  // as of the last time that the day was saved
   move_minutes: Map<Name, Minutes> = Map(),
   last_edit: Edit? = none,  // the last that `move_minutes` allows for
   // Only an upgrade sets this, since it can't work out the progress without the building.

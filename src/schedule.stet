@@ -100,7 +100,8 @@ pub fn Schedule.hold_on(self, piece: Piece, gear: building.Gear, wanted: Booking
   none
 }
 
-// The search allows for the moves that have begun, so this only refuses after an edit to the files.
+// The search allows for the moves that have begun, so this only refuses a booking that's put back,
+// or after an edit to the files.
 fn Schedule.move_refusal(self, booking: Booking) -> Refusal? {
   claim if result is some(reason) {
     rules.is_cause(@building, @bookings, @progress, booking, reason)

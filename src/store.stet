@@ -31,6 +31,7 @@ pub type Trouble =
   | setup_not_saved(reason: Text)
   | already_canceled
   | no_longer_booked
+  | booking_over
   | in_transfer
   | transfer_unfinished(reason: Text)
 
@@ -44,6 +45,7 @@ pub Trouble is Shown {
       :setup_not_saved(reason) => "The bookings are saved, but the setup list isn't: {reason}"
       :already_canceled => "That booking has already been canceled or changed."
       :no_longer_booked => "Another desk has changed or canceled that booking, so nothing is saved."
+      :booking_over => "Their booking is over."
       :in_transfer => "A booking's change of date has to be finished first."
       :transfer_unfinished(reason) =>
         "The old booking may be listed too, until a desk can save again: {reason}"
@@ -269,6 +271,26 @@ pub fn cancel(folder: Path, date: Date, canceled: Booking, now: Int) -> Bool {
   changed = earlier.without(position, now, as_timed)
   save_day(folder, date, owned, changed)
   changed.has_rerouted(canceled.gear, earlier, owned)
+}
+
+// Saves a canceled booking again, as it was. Returns whether that changed the moves of gear that's
+// out.
+pub fn put_back(folder: Path, date: Date, canceled: Booking, now: Int) -> Bool {
+  end = Int(canceled.span.end)
+  if end < now { fail Trouble.booking_over }
+
+  _lock = io.lock("{folder}/", lock_wait)
+  refuse_if_in_transfer(folder, date)
+  owned = read_building(folder)
+  earlier = read_current(folder, date, owned)
+  var scheduled = Day.new(date, owned, earlier).schedule().at(now)
+
+  // Gear goes by the day's minute, which is later if the clock has been put back.
+  if end < scheduled.progress.minute and not canceled.gear.is_empty() { fail Trouble.booking_over }
+  scheduled.add(canceled)
+  restored = SavedDay { ..earlier, bookings: scheduled.bookings, progress: scheduled.progress }
+  save_day(folder, date, owned, restored)
+  restored.has_rerouted(canceled.gear, earlier, owned)
 }
 
 // What a change starts from. Within one day, `target` is the same as `rest`.
