@@ -11,6 +11,7 @@ import ./times
 import ./upkeep { Upkeep }
 
 const gear_may_be_out = "If their gear is out, the staff will need the new setup list."
+const gear_is_out = "Their gear is out, so give the staff the new list."
 
 pub type Loaded = ready(Day) | unreadable(Text)
 
@@ -27,7 +28,8 @@ pub data App {
   loaded: Loaded,
   screen: Screen = :bookings,
   selected_booking: Size = 0,
-  notice: Notice? = none,  // the answer to what the receptionist last did
+  notice: Notice? = none,        // the answer to what the receptionist last did
+  last_canceled: Dated? = none,  // what `undo` puts back
   lists: Upkeep = Upkeep.new(),
 }
 
@@ -238,8 +240,37 @@ pub fn App.cancel(edit self, now: LocalTime) {
     return @finish(now, :problem(message))
   }
 
-  advice = if has_rerouted { " Their gear is out, so give the staff the new list." } else { "" }
-  @finish(now, :done("Canceled {canceled.label()}.{advice}"))
+  @last_canceled = Dated { date: @date, booking: canceled }
+  advice = if has_rerouted { " {gear_is_out}" } else { "" }
+  @finish(now, :done("Canceled {canceled.label()}.{advice} Press u to undo."))
+}
+
+pub fn App.undo(edit self, now: LocalTime) {
+  canceled = @last_canceled else {
+    @notice = :problem("Nothing to undo.")
+    return
+  }
+
+  (date, booked) = (canceled.date, canceled.booking)
+  @lists.catch_up(@folder, now)
+  has_rerouted = store.put_back(@folder, date, booked, times.minutes_into(date, now)) catch e {
+    return @refuse_undo(canceled, now, "{e}")
+  }
+
+  advice = if has_rerouted { " {gear_is_out}" } else { "" }
+  @last_canceled = none
+  @finish_at(canceled, now, :done("Put back {booked.label()}. The setup list is saved.{advice}"))
+}
+
+fn App.refuse_undo(edit self, canceled: Dated, now: LocalTime, reason: Str) {
+  other_day = if canceled.date == @date { "" } else { " on {times.date_text(canceled.date)}" }
+  @finish(now, :problem("Can't put back {canceled.booking.label()}{other_day}. {reason}"))
+}
+
+fn App.finish_at(edit self, shown: Dated, now: LocalTime, take notice: Notice) {
+  (@date, @selected_booking) = (shown.date, 0)
+  @finish(now, notice)
+  @select(shown.booking)
 }
 
 fn App.finish(edit self, now: LocalTime, take notice: Notice) {

@@ -20,6 +20,8 @@ pub fn show(edit app: App, now: LocalTime) {
   if ui.is_pressed(:char('n'), help: "new") { app.open_form(now) }
   if ui.is_pressed(:char('e'), help: "change") { app.open_change(now) }
   if ui.is_pressed(:char('x'), help: "cancel") { app.ask_to_cancel() }
+  undo_help = if app.last_canceled is none { "" } else { "undo" }
+  if ui.is_pressed(:char('u'), help: undo_help) { app.undo(now) }
   if ui.is_pressed(:char('s'), help: "setup list") { app.show(:setup) }
   shared_keys(edit app, now)
 }
