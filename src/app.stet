@@ -12,6 +12,7 @@ import ./upkeep { Upkeep }
 
 const gear_may_be_out = "If their gear is out, the staff will need the new setup list."
 const gear_is_out = "Their gear is out, so give the staff the new list."
+const undo_hint = "Press u to undo."
 
 pub type Loaded = ready(Day) | unreadable(Text)
 
@@ -229,20 +230,24 @@ pub fn App.ask_to_cancel(edit self) {
 }
 
 pub fn App.cancel(edit self, now: LocalTime) {
-  :canceling(canceled) = @screen else return
+  :canceling(booked) = @screen else return
+  canceled = Dated { date: @date, booking: booked }
   @lists.catch_up(@folder, now)
-  has_rerouted = store.cancel(@folder, @date, canceled, times.minutes_into(@date, now)) catch e {
-    var message = "{e}"
-    if e is store.Trouble(:maybe_saved(_) | :setup_not_saved(_)) and not canceled.gear.is_empty() {
-      message.add(". {gear_may_be_out}")
+  has_rerouted = store.cancel(@folder, @date, booked, times.minutes_into(@date, now)) catch e {
+    store.Trouble(:maybe_saved(_) | :setup_not_saved(_)) =
+      e else return @finish(now, :problem("{e}"))
+    var message = with_gear_warning("{e}.", booked)
+    if e is store.Trouble(:setup_not_saved(_)) or @is_listed(canceled) != true {
+      @last_canceled = canceled
+      message.add(" {undo_hint}")
     }
 
     return @finish(now, :problem(message))
   }
 
-  @last_canceled = Dated { date: @date, booking: canceled }
+  @last_canceled = canceled
   advice = if has_rerouted { " {gear_is_out}" } else { "" }
-  @finish(now, :done("Canceled {canceled.label()}.{advice} Press u to undo."))
+  @finish(now, :done("Canceled {booked.label()}.{advice} {undo_hint}"))
 }
 
 pub fn App.undo(edit self, now: LocalTime) {
@@ -254,7 +259,21 @@ pub fn App.undo(edit self, now: LocalTime) {
   (date, booked) = (canceled.date, canceled.booking)
   @lists.catch_up(@folder, now)
   has_rerouted = store.put_back(@folder, date, booked, times.minutes_into(date, now)) catch e {
-    return @refuse_undo(canceled, now, "{e}")
+    message = match e {
+      store.Trouble(:setup_not_saved(_)) => {
+        @last_canceled = none
+        "Put back {booked.label()}. {e}."
+      }
+      store.Trouble(:maybe_saved(reason)) => {
+        is_back = @is_listed(canceled)
+        if is_back == false { return @refuse_undo(canceled, now, reason) }
+        if is_back == true { @last_canceled = none }
+        "{booked.label()} may be back. {e}."
+      }
+      else => return @refuse_undo(canceled, now, "{e}")
+    }
+
+    return @finish_at(canceled, now, :problem(with_gear_warning(message, booked)))
   }
 
   advice = if has_rerouted { " {gear_is_out}" } else { "" }
@@ -265,6 +284,16 @@ pub fn App.undo(edit self, now: LocalTime) {
 fn App.refuse_undo(edit self, canceled: Dated, now: LocalTime, reason: Str) {
   other_day = if canceled.date == @date { "" } else { " on {times.date_text(canceled.date)}" }
   @finish(now, :problem("Can't put back {canceled.booking.label()}{other_day}. {reason}"))
+}
+
+// Returns none if its day can't be read.
+fn App.is_listed(self, wanted: Dated) -> Bool? {
+  saved = store.read_day(@folder, wanted.date) catch _ { return none }
+  saved.bookings.has(wanted.booking)
+}
+
+fn with_gear_warning(message: Str, booked: Booking) -> Text {
+  if booked.gear.is_empty() { message } else { "{message} {gear_may_be_out}" }
 }
 
 fn App.finish_at(edit self, shown: Dated, now: LocalTime, take notice: Notice) {

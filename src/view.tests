@@ -1267,6 +1267,54 @@ test "u doesn't undo a change, and is a letter in the form" {
   expect prose(desk.press("nuku")).contains("Group uku") and Fs.files == before
 }
 
+test "wherever the disk fails in a cancellation, u then puts back the last one that was made" {
+  var desk = desk_after_second("Studio C", "09:00")
+  _ = desk.cancel("Second")
+  _ = desk.press("x")
+  _ = desk.press_as_disk_fails("y")
+  is_offered = desk.answer("").ends_with("Press u to undo.")
+  is_canceled = labels_on(friday).is_empty()
+  expect is_offered or not is_canceled
+
+  // If the desk couldn't tell, it mustn't put back an earlier one in place of the one it offered.
+  answer = desk.answer("u")
+  expect answer.contains(if is_offered { "The Amps" } else { "Put back Second" })
+  expect labels_on(friday)[0] == amps_as_booked and labels_on(friday).size == 2 - Int(is_offered)
+}
+
+test "wherever the disk fails, the desk is told the truth about an undo, and can try again" {
+  var desk = desk_after_the_amps("12:00")
+  _ = desk.cancel("The Amps")
+  _ = desk.press_as_disk_fails("u")
+  answer = desk.answer("")
+  if labels_on(friday).is_empty() {
+    expect answer.starts_with("Can't put back") or answer.contains("may be back")
+    expect desk.answer("u").starts_with(amps_put_back)
+  } else {
+    expect answer.starts_with("Put back The Amps") or answer.contains("may be back")
+    expect answer.contains("the staff")
+    again = desk.answer("u")
+    expect again == "Nothing to undo."
+      or (answer.contains("may be") and again.contains("booked by"))
+  }
+
+  _ = desk.wait(5s)
+  expect labels_on(friday) == [amps_as_booked] and friday_list() == amps_list
+}
+
+test "a save that fails once is read back, to tell what the desk should remember" {
+  var desk = desk_after_second("Studio C", "09:00")
+  _ = desk.cancel("Second")
+  Fs.free_bytes = 0
+  expect not desk.answer("xy").contains("undo")
+  expect desk.answer("u").starts_with("Can't put back Second")
+
+  Fs.free_bytes = 1_000_000
+  Fs.syncs_before_failure = 1  // The new file is in place, but its folder can't be synced.
+  expect desk.answer("u").starts_with("Second (Studio C, 13:30-14:30) may be back.")
+  expect desk.selected_row().contains("Second") and desk.answer("u") == "Nothing to undo."
+}
+
 const keys_to_try: [Str; 18] = [
   quartet_form,
   "nAl\r\r",
