@@ -1,6 +1,6 @@
-// Bookings are made, changed and canceled, and moving times are edited, while the day goes by.
-// These tests know only what the staff know, which is the text of the saved setup list, and follow
-// each piece of gear through it.
+// Bookings are made, changed, canceled and put back, and moving times are edited, while the day
+// goes by. These tests know only what the staff know, which is the text of the saved setup list,
+// and follow each piece of gear through it.
 import io
 import random
 import system { FakeDisk }
@@ -263,12 +263,45 @@ fn check_change(kinds: [Kind], wanted: Change, room: Name, now: Int) {
   after = listed_moves()
   expect begun(after, now) == begun(before, now)
 
-  has_new_moves = kinds.any(kind => kind.pieces().any(piece => {
+  expect changed.rerouted.has(friday) == needs_new_list(kinds, before, after, now)
+}
+
+// A piece that's out has new moves.
+fn needs_new_list(kinds: [Kind], before: [Line], after: [Line], now: Int) -> Bool {
+  kinds.any(kind => kind.pieces().any(piece => {
     (place, arrival) = follow(begun(before, now), kind, piece)
     (place != "the store" or arrival > now) and moves_of(after, piece) != moves_of(before, piece)
   }))
+}
 
-  expect changed.rerouted.has(friday) == has_new_moves
+// Returns whether it's back, which it has to be unless it's over or can't have its room or a piece.
+fn check_undo(kinds: [Kind], canceled: Booking, now: Int) -> Bool {
+  (before, others) = (listed_moves(), store.read_day("desk", friday).bookings)
+  var reasons = List<Text>()
+  if now > Int(canceled.span.end) { reasons.push("is over") }
+  if others.any(other => other.room == canceled.room and other.span.overlaps(canceled.span)) {
+    reasons.push("{canceled.room} is booked")
+  }
+
+  for kind in kinds {
+    for piece in kind.pieces().filter(owned => canceled.gear.has(owned)) {
+      if not can_lend(before, others, kind, piece, canceled, now) { reasons.push(piece.label()) }
+    }
+  }
+
+  has_rerouted = store.put_back("desk", friday, canceled, now) catch e {
+    expect reasons.any(reason => "{e}".contains(reason))
+    expect listed_moves() == before and store.read_day("desk", friday).bookings == others
+    return false
+  }
+
+  (after, saved) = (listed_moves(), store.read_day("desk", friday).bookings)
+  expect reasons.is_empty()
+  expect saved == (others + [canceled]).sorted_by(booked => booked.span.start)
+  expect begun(after, now) == begun(before, now)
+  expect has_rerouted == needs_new_list(kinds, before, after, now)
+  check_gear_is_on_time(kinds, after, saved)
+  true
 }
 
 fn moves_of(moves: [Line], piece: Piece) -> List<Text> {
@@ -347,6 +380,7 @@ fn Site.check_day(self, edit rng: random.Rng) {
   _ = store.prepare("desk")
   @describe(@first_visit)
   var now = @first_visit, edited = copy self, kinds = copy @kinds
+  var last_canceled: Booking? = none
   for visit in 0..60 {
     now = min(now + rng.below(@pause + 1), 24 * 60)
 
@@ -359,8 +393,10 @@ fn Site.check_day(self, edit rng: random.Rng) {
     unfinished = bookings.filter(booked => Int(booked.span.end) >= now)
     if rng.below(10) == 0 and rng.choice(bookings.last_items(4)) is some(canceled) {
       check_canceling(kinds, canceled, now)
+      last_canceled = canceled
     } else if rng.below(8) == 0 and rng.choice(unfinished.first_items(2)) is some(imminent) {
       check_canceling(kinds, imminent, now)
+      last_canceled = imminent
     } else {
       check_booking(kinds, @draw_request(edit rng, now), @rooms[rng.below(@rooms.size)], now)
     }
@@ -373,6 +409,10 @@ fn Site.check_day(self, edit rng: random.Rng) {
       room = if rng.below(3) == 0 { @rooms[rng.below(@rooms.size)] } else { original.room }
       check_change(kinds, @draw_change(edit rng, original, now), room, now)
       check_gear_is_on_time(kinds, listed_moves(), store.read_day("desk", friday).bookings)
+    }
+
+    if rng.below(4) == 0 and last_canceled is some(gone) and check_undo(kinds, gone, now) {
+      last_canceled = none
     }
   }
 }

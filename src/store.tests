@@ -779,3 +779,30 @@ test "whatever fails, a booking is put back once or not at all, and no other is 
   expect saved == [other, amps] or (saved == [other] and not was_told("restored"))
   expect contents(setup_file).contains("The Amps") or not was_told("restored")
 }
+
+test "a booking that isn't over can always be put back in the minute that it's canceled" (
+  callers: [fixtures.Caller; 8],
+  minute: Minute,
+) {
+  _ = prepare("desk")
+  for number, caller in callers {
+    request = caller.request("Group {number}")
+    offers = search.find_rooms(read_day("desk", friday).schedule().at(0), request, 0).offers
+    offer = offers.get(caller.choice % max(offers.size, 1)) else continue
+    _ = book("desk", friday, Request { ..request, span: offer.span }, offer.room, 0)
+  }
+
+  before = read_day("desk", friday)
+  for booked in before.bookings.filter(other => Int(other.span.end) >= minute) {
+    was_told_of_list = cancel("desk", friday, booked, minute)
+    expect put_back("desk", friday, booked, minute) == was_told_of_list
+
+    after = read_day("desk", friday)
+    expect after.bookings.sorted_by(other => other.group.name[..])
+      == before.bookings.sorted_by(other => other.group.name[..])
+    for piece in booked.gear {
+      expect route.trips_of(after.building, after.bookings, after.progress, piece)
+        == route.trips_of(before.building, before.bookings, before.progress, piece)
+    }
+  }
+}
