@@ -50,7 +50,7 @@ pub fn App.open(take folder: Path, now: LocalTime) -> App {
 pub fn App.refresh(edit self, now: LocalTime) {
   // A timer calls this, so it leaves alone what the receptionist is doing and what they were told.
   claim identical(@screen, old @screen) and @date == old @date
-  claim @notice == old @notice
+  claim @notice == old @notice and @last_canceled == old @last_canceled
 
   @lists.catch_up(@folder, now)
   @loaded = Loaded.ready(store.read_day(@folder, @date)) catch e { :unreadable("{e}") }
@@ -230,6 +230,11 @@ pub fn App.ask_to_cancel(edit self) {
 }
 
 pub fn App.cancel(edit self, now: LocalTime) {
+  // The desk remembers just what it canceled.
+  claim every store.cancel(_, date, booking, _) returned _ {
+    @last_canceled == Dated { date, booking }
+  }
+
   :canceling(booked) = @screen else return
   canceled = Dated { date: @date, booking: booked }
   @lists.catch_up(@folder, now)
@@ -251,6 +256,13 @@ pub fn App.cancel(edit self, now: LocalTime) {
 }
 
 pub fn App.undo(edit self, now: LocalTime) {
+  // Rule 10. Only what's remembered is put back, and then it's forgotten.
+  claim before store.put_back(_, date, booking, minute) {
+    old @last_canceled == Dated { date, booking } and minute == times.minutes_into(date, now)
+  }
+
+  claim if store.put_back returned _ { @last_canceled is none }
+
   canceled = @last_canceled else {
     @notice = :problem("Nothing to undo.")
     return

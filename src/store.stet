@@ -276,6 +276,36 @@ pub fn cancel(folder: Path, date: Date, canceled: Booking, now: Int) -> Bool {
 // Saves a canceled booking again, as it was. Returns whether that changed the moves of gear that's
 // out.
 pub fn put_back(folder: Path, date: Date, canceled: Booking, now: Int) -> Bool {
+  // Rules 10 and 11. It saves all that the day had and that booking, and leaves the begun moves
+  // alone.
+  claim before save_day(into, day_saved, described, saved) {
+    into == folder
+      and day_saved == date
+      and last read_building(folder) returned current
+      and identical(described, current)
+      and last read_current(folder, date, _) returned had
+      and is_changed_day(described, had, saved, none, [canceled], now)
+  }
+
+  // Nobody is booked twice by it, or once they're over.
+  claim before save_day(_, _, _, saved) {
+    saved.bookings.count_of(canceled) == 1 and now <= Int(canceled.span.end)
+  }
+
+  claim if succeeds { save_day returned _ }
+  claim if fails Trouble.booking_over {
+    Int(canceled.span.end) < now
+      or (not canceled.gear.is_empty()
+        and last read_current(folder, date, _) returned had
+        and Int(canceled.span.end) < had.progress.minute)
+  }
+
+  claim before read_bookings(_, _) {
+    io.lock returned _ and refuse_if_in_transfer(folder, date) returned _
+  }
+
+  claim never uses files except [files.read, io.lock, save_day]
+
   end = Int(canceled.span.end)
   if end < now { fail Trouble.booking_over }
 
