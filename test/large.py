@@ -1,5 +1,5 @@
 #!/usr/bin/env python3
-"""Books a room through the built program and changes it, in a building far busier than a real one.
+"""Books, changes, cancels and undoes in the built program, in a building far busier than a real one.
 
 Every room hears every other. Half are booked all day, and the rest are too noisy until the last
 half hour, so the search has to try every time in each of them.
@@ -70,6 +70,8 @@ with tempfile.TemporaryDirectory() as name:
         for fields in "\t\t\t\t\t9", f"\t\t\t\t{NEXT_DATE}\t9", f"\t\t\t\t{DATE}\t9":
             press(terminal, f"e{fields}\r", "Offers")
             press(terminal, "\r", "Changed")
+        press(terminal, "xy", "undo.")
+        press(terminal, "u", "saved.")
         press(terminal, "s", "Move")
     finally:
         program.kill()
