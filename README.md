@@ -1,6 +1,6 @@
 # Rehearsal Room Booking Form
 
-A full-screen form for the front desk. Enter a group's size, loudness, noise limit, gear and preferred time. It offers the rooms that suit them, at that time or the nearest one that works, and says which room, gear or neighbor rules out the others. Then it saves the booking, and a setup list for the staff. A booking can be changed without giving it up.
+A full-screen form for the front desk. Enter a group's size, loudness, noise limit, gear and preferred time. It offers the rooms that suit them, at that time or the nearest one that works, and says which room, gear or neighbor rules out the others. Then it saves the booking, and a setup list for the staff. A booking can be changed without giving it up, and a cancellation can be undone.
 
     stet build
     tmp/main data
@@ -23,7 +23,7 @@ A full-screen form for the front desk. Enter a group's size, loudness, noise lim
 
 | Screen | Keys |
 |-|-|
-| Bookings | `n` starts a booking, `e` changes the selected one and `x` cancels it. `s` shows the setup list and `q` quits. Left and Right change the day, and `t` goes to today |
+| Bookings | `n` starts a booking, `e` changes the selected one and `x` cancels it. `u` undoes the last cancellation. `s` shows the setup list and `q` quits. Left and Right change the day, and `t` goes to today |
 | Form | Tab, Up and Down choose a field. Type over it, or step it with Left and Right. Enter finds rooms, and Esc discards the form |
 | Offers | Up and Down choose, Enter takes the offer, and Esc goes back to the form. Tab moves to the refusals, to scroll them |
 
@@ -58,6 +58,14 @@ On a day with a booking that no longer fits, one can be changed if the rest fit 
 
 If a crash or a failing disk interrupts a change of date, the group may be listed on both days for a while. The desks warn of that, and the first that can save finishes the change. An earlier version of the program wouldn't, so upgrade every desk together.
 
+## Undoing a cancellation
+
+`u` puts back the booking that this desk canceled last, with the same date, room, times, group and numbered pieces. It works from any day's bookings, through the minute of the booking's end. A desk remembers one cancellation until it's put back, that desk cancels another, or it quits.
+
+The booking has to pass the same check as any other. If its room or gear has been taken, a neighbor is now in the way, or its day has a booking that no longer fits, the desk says so, and you can press `u` again once that's resolved.
+
+**Undo at once if the group's gear is out.** Canceling usually sends the gear away in that minute, or as soon as it arrives, and a move that has begun is never taken back. After that the desk names the piece, and the group needs a new booking. The same goes for gear that's still in the store once it should have set off.
+
 ## Changes during the day
 
 **Canceling** leaves the moves that have begun on the list, and takes the group's gear on from where it really is. If that changes the moves of gear that's out, the desk says to give the staff the new list.
@@ -80,7 +88,7 @@ If a crash or a failing disk interrupts a change of date, the group may be liste
 
 ## What's proved
 
-**The check.** Every offer and every new or changed booking goes through one check, and so does a saved day each time that it's read. It's proved to accept a booking exactly when all of these would still hold for that day:
+**The check.** Every offer and every booking that's made, changed or put back goes through one check, and so does a saved day each time that it's read. It's proved to accept a booking exactly when all of these would still hold for that day:
 
 - Every group, old or new, is within its noise limit in every minute of its booking. Each neighbor's power is rounded up to a millionth of the limit, so a total that's a few millionths under it can be refused.
 - No room has two groups at once.
@@ -88,7 +96,7 @@ If a crash or a failing disk interrupts a change of date, the group may be liste
 - Each group's room exists, is open and holds it, and each of its pieces exists.
 - The moves that had begun by the day's last change leave time for each piece to reach the groups that hadn't finished.
 
-Making or changing a booking only ever saves days on which those hold, and taking a booking out can't break them.
+Making, changing or putting back a booking only ever saves days on which those hold, and taking a booking out can't break them.
 
 **Offers and refusals** for a new booking.
 
@@ -107,32 +115,39 @@ Making or changing a booking only ever saves days on which those hold, and takin
 - Each day is saved with the bookings that were read, but for the old one and the new. A change succeeds only once each day and its setup list are saved.
 - A change of date is recorded first, and the old day is saved only once the new one is on the disk. The record is removed only after that, or if the new day doesn't have the booking. A desk that finishes one takes out nothing but the old booking. That this leaves exactly one booking after any crash is only tested.
 
+**Undoing a cancellation.**
+
+- After a cancellation that succeeds, the desk remembers that booking and its date. `u` puts back nothing but what's remembered, and forgets it once that succeeds.
+- The day is saved with every booking that was read, unchanged, and that one exactly once. An undo succeeds only once the day and its setup list are saved.
+- No booking is put back after the minute of its end. None is called over before then, unless it has gear and the day was last saved after its end, by a clock that's since been put back.
+
 **The setup list** of a day that passes the check, as far as its moves and jobs, before they're put into words.
 
 - It has a job for every booking, and is in order of time.
 - At the start of the day, staff can make each piece's moves one after another, from the store and back to it. If each starts at its listed minute and takes the moving time, every group has its pieces from its start to its end.
-- Every booking, change and cancellation keeps that true, at whatever minute it's made. It leaves the moves before that minute as they were, and adds none.
+- Every booking, change, cancellation and undo keeps that true, at whatever minute it's made. It leaves the moves before that minute as they were, and adds none.
 - A day is only read if each piece's begun moves lead on from the store, place by place, apart from one kind of gap that the previous version saved (see NOTES.md).
 - Whatever begun moves a day's file has, the rest go on from where those leave each piece, serve every group that hadn't finished, and end in the store.
 
 **A new moving time.** Given a day and the minute that an edit was seen, the day takes it exactly when none of its moves of that kind has begun under either time. Its begun moves are the same afterwards. Recording the edits, and giving each day the right ones, is only tested.
 
-**Saving.** Booking saves every booking that it read for that day, and the new one. Canceling saves all but the one. Either succeeds only once the bookings and then their setup list are saved, and nothing else saves a day but a change. A day is only taken for empty if its file says so, or it has neither a bookings file nor a setup list. Both go by what building.json says, apart from the day's own moving times, and the sample is only written to a folder that has no bookings or lists.
+**Saving.** Booking saves every booking that it read for that day, and the new one. Canceling saves all but the one. Either succeeds only once the bookings and then their setup list are saved, and nothing else saves a day but a change or an undo. A day is only taken for empty if its file says so, or it has neither a bookings file nor a setup list. Both go by what building.json says, apart from the day's own moving times, and the sample is only written to a folder that has no bookings or lists.
 
-**The screen.** The timer that reads the files again never changes the form, the offers or the answer to the last booking.
+**The screen.** The timer that reads the files again never changes the form, the offers, the answer to the last booking or the cancellation that's remembered.
 
 ## What's only tested
 
 - Turning decibels into power, which the noise proof relies on. It's compared with floating point for every level and limit.
 - Which of the pieces that can come are chosen, including those that a change keeps.
 - That a change before a group is under way has a new request's offers and refusals, with its present room first.
+- That an undo isn't refused without cause, and that the desk still remembers the booking after a refusal, or after other bookings and changes.
 - The wording of refusals, with the levels that they give.
-- The text of the setup list. Tests follow it piece by piece through generated days and buildings, with bookings made, changed and canceled, and moving times edited, as the day goes by.
+- The text of the setup list. Tests follow it piece by piece through generated days and buildings, with bookings made, changed, canceled and put back, and moving times edited, as the day goes by.
 - The moves that are kept when a booking is changed or canceled on a day that doesn't pass the check, and that such a day still opens afterwards.
 - That the days saved by earlier versions open with their moves.
 - The count of days with a booking that no longer fits, and when the desk says to give out a new list.
-- That a saved file reads back the same, that the lock keeps desks apart, and that a list that's out of date is repaired. Tests book, change and cancel at several desks at once, with crashes and a failing disk, on a sample of the possible faults.
-- That the desk's answer matches the file, wherever the disk fails in a booking, a change or a cancellation.
+- That a saved file reads back the same, that the lock keeps desks apart, and that a list that's out of date is repaired. Tests book, change, cancel and undo at several desks at once, with crashes and a failing disk, on a sample of the possible faults.
+- That the desk's answer matches the file, wherever the disk fails in a booking, a change, a cancellation or an undo.
 - That a change of date ends with one booking, and lists that agree. Tests kill the desk, fail the disk and cut the power at each step.
 - That one day's moves of gear end before the next day's begin. This is checked whenever building.json is read.
 - The form and the screens, and that they pass on the right request, date and minute.

@@ -23,7 +23,7 @@ pub proof fn gear_is_on_time(
   the_rest_is_on_time(building, bookings, progress, piece)
 }
 
-// Rules 7 and 8, for a booking, a change or a cancellation at any minute.
+// Rules 7 and 8, for a booking, a change, a cancellation or an undo at any minute.
 pub proof fn gear_stays_on_time(
   building: Building,
   before: SavedDay,
@@ -99,8 +99,8 @@ pub spec fn serves(listed: [Trip], minutes: Minutes, user: Booking) -> Bool {
   }
 }
 
-// What a booking, change or cancellation owes a day that passed the check: it saves the trips that
-// have begun, and only lends pieces that can come from where those leave them.
+// What a booking, change, cancellation or undo owes a day that passed the check: it saves the trips
+// that have begun, and only lends pieces that can come from where those leave them.
 pub spec fn goes_on_from(building: Building, before: SavedDay, after: SavedDay, now: Int) -> Bool {
   if not rules.all_hold(building, before.bookings, before.progress) { return true }
   after.progress.minute == max(now, before.progress.minute)
