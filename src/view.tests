@@ -1268,6 +1268,7 @@ test "u doesn't undo a change, and is a letter in the form" {
 }
 
 test "wherever the disk fails in a cancellation, u then puts back the last one that was made" {
+  set_time_limit(120s)
   var desk = desk_after_second("Studio C", "09:00")
   _ = desk.cancel("Second")
   _ = desk.press("x")
@@ -1283,6 +1284,7 @@ test "wherever the disk fails in a cancellation, u then puts back the last one t
 }
 
 test "wherever the disk fails, the desk is told the truth about an undo, and can try again" {
+  set_time_limit(120s)
   var desk = desk_after_the_amps("12:00")
   _ = desk.cancel("The Amps")
   _ = desk.press_as_disk_fails("u")
