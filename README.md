@@ -94,32 +94,33 @@ The booking has to pass the same check as any other. If its room or gear has bee
 - No room has two groups at once.
 - No piece of gear has two groups at once, and a piece that changes rooms has its moving time in between.
 - Each group's room exists, is open and holds it, and each of its pieces exists.
-- The moves that had begun by the day's last change leave time for each piece to reach the groups that hadn't finished.
+- Each piece can finish any move that has begun, and still reach its groups by their start. That leaves out groups that had finished when the day was last saved.
 
 Making, changing or putting back a booking only ever saves days on which those hold, and taking a booking out can't break them.
 
-**Offers and refusals** for a new booking.
+**Offers and refusals** for a new booking. Here and for a change, the proofs are about the search, given a day's bookings and the time. That the desk gives it the right ones isn't proved.
 
 - An offer or a booking is for the group and the length that were asked for, with exactly the kinds and counts of gear.
 - Every room is either offered at the preferred time or refused, and never both.
-- A refusal has a real cause. The room, piece or group that it names is too small, closed, missing, listed twice, taken, late or over its limit, or the time has passed, or too few pieces of that kind are owned, are free or can arrive.
+- A refusal has a real cause: the room is too small, closed, missing or taken, the group that it names would be over its noise limit, too few pieces are owned, are free or can arrive, or the time has passed.
 - A refusal for noise names every group that's heard at that time, and no other.
-- No booking starts more than 15 minutes before it's made.
+- A start more than 15 minutes ago is refused. That this still holds if the time runs out while the offer is on the screen is neither proved nor tested.
 - A refused room is offered at the nearest time that works, if there's one still to come that day in steps of 15 minutes. The later wins a tie.
 - The nearest offers come first, and of those, the smallest room.
 
 **Changing a booking.**
 
 - The new booking is for the group, room, time and gear that were asked for. The old one isn't over, and after its first 15 minutes only the name and the end differ, and the end hasn't passed.
-- A group that's under way is offered the end that it asks for exactly when that passes the check and hasn't passed. Otherwise the cause is real, and it's offered the latest end that works, in steps of 15 minutes back, if there's one after its present end.
+- A group that's under way is offered the end that it asks for exactly when that passes the check and isn't in the past. Otherwise it's given a real cause, and offered the latest end that works, in steps of 15 minutes back, if that's after its present end. That the desk lets such a group ask at all is only tested.
 - Each day is saved with the bookings that were read, but for the old one and the new. A change succeeds only once each day and its setup list are saved.
-- A change of date is recorded first, and the old day is saved only once the new one is on the disk. The record is removed only after that, or if the new day doesn't have the booking. A desk that finishes one takes out nothing but the old booking. That this leaves exactly one booking after any crash is only tested.
+- The steps for a change of date are in a safe order: record the change, save the new day, save the old day, remove the record. That every change of date takes those steps isn't proved, and nor is it that a crash leaves exactly one booking.
+- A desk that finishes an interrupted change takes out nothing but the old booking, and only once the new one is on the disk. It keeps the record until then, unless the new day doesn't have the booking.
 
 **Undoing a cancellation.**
 
 - After a cancellation that succeeds, the desk remembers that booking and its date. `u` puts back nothing but what's remembered, and forgets it once that succeeds.
 - The day is saved with every booking that was read, unchanged, and that one exactly once. An undo succeeds only once the day and its setup list are saved.
-- No booking is put back after the minute of its end. None is called over before then, unless it has gear and the day was last saved after its end, by a clock that's since been put back.
+- No booking is put back after the minute of its end, or called over before then. There's one exception, if the clock has been put back: a booking with gear is called over if its day was last saved after its end.
 
 **The setup list** of a day that passes the check, as far as its moves and jobs, before they're put into words.
 
@@ -127,11 +128,11 @@ Making, changing or putting back a booking only ever saves days on which those h
 - At the start of the day, staff can make each piece's moves one after another, from the store and back to it. If each starts at its listed minute and takes the moving time, every group has its pieces from its start to its end.
 - Every booking, change, cancellation and undo keeps that true, at whatever minute it's made. It leaves the moves before that minute as they were, and adds none.
 - A day is only read if each piece's begun moves lead on from the store, place by place, apart from one kind of gap that the previous version saved (see NOTES.md).
-- Whatever begun moves a day's file has, the rest go on from where those leave each piece, serve every group that hadn't finished, and end in the store.
+- The moves still to come start from where the begun ones leave each piece, serve every group that hadn't finished, and end in the store.
 
 **A new moving time.** Given a day and the minute that an edit was seen, the day takes it exactly when none of its moves of that kind has begun under either time. Its begun moves are the same afterwards. Recording the edits, and giving each day the right ones, is only tested.
 
-**Saving.** Booking saves every booking that it read for that day, and the new one. Canceling saves all but the one. Either succeeds only once the bookings and then their setup list are saved, and nothing else saves a day but a change or an undo. A day is only taken for empty if its file says so, or it has neither a bookings file nor a setup list. Both go by what building.json says, apart from the day's own moving times, and the sample is only written to a folder that has no bookings or lists.
+**Saving.** Booking saves every booking that it read for that day, and the new one. Canceling saves all but the one. Either succeeds only once the bookings and then their setup list are saved, and nothing else saves a day but a change or an undo. A day is only taken for empty if its file says so, or it has neither a bookings file nor a setup list. Booking and canceling go by building.json, apart from the day's own moving times. The sample building is only written to a folder that has no bookings or lists.
 
 **The screen.** The timer that reads the files again never changes the form, the offers, the answer to the last booking or the cancellation that's remembered.
 
@@ -148,7 +149,7 @@ Making, changing or putting back a booking only ever saves days on which those h
 - The count of days with a booking that no longer fits, and when the desk says to give out a new list.
 - That a saved file reads back the same, that the lock keeps desks apart, and that a list that's out of date is repaired. Tests book, change, cancel and undo at several desks at once, with crashes and a failing disk, on a sample of the possible faults.
 - That the desk's answer matches the file, wherever the disk fails in a booking, a change, a cancellation or an undo.
-- That a change of date ends with one booking, and lists that agree. Tests kill the desk, fail the disk and cut the power at each step.
+- That a change to a later date ends with one booking, and lists that agree. Tests kill the desk, fail the disk and cut the power at each step. A change to an earlier date takes the same steps, but no test would notice if it didn't.
 - That one day's moves of gear end before the next day's begin. This is checked whenever building.json is read.
 - The form and the screens, and that they pass on the right request, date and minute.
 
