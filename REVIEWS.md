@@ -39,3 +39,33 @@ I planted four slips in a copy, and all the claims still proved. The committed p
 | Taking an offer for a new booking ignores the 15 minutes' limit on a start that has passed | Pass |
 | A group that's under way is refused every change | Fail |
 | A change's offers are worked out with the old booking still in the day | Fail |
+
+## 2027-01-08, a second look
+
+One small bug, in the form. I found nothing that breaks a rule about noise, rooms or gear. The code hasn't changed since the review above, so its bug stands. Cases start as they do there.
+
+### What I tried
+All of it was in the built program, on a terminal.
+- **The form and the offers:** going back and typing again, times between the quarter hours, pasted text, names in other scripts, keys typed ahead, the mouse, and refusals taller than the screen.
+- **Upgrades:** 60 days of random bookings and cancellations, made by the programs at 070198d and 1b587c0 as the hours passed. This version opened every one, with the same setup list.
+- **Files:** unknown keys, a newer version, a byte order mark, a day copied to another date, folders removed while in use, a limit on file size, and a lock that's never released. Each was read correctly or reported, apart from the copied day below.
+- **Time:** a desk left on past midnight, finished bookings, and past days after an edit to the building.
+- **Size:** one group borrowing 300 chairs on a busy day got its offers in 0.5 s, and one borrowing 1,000 in 8 s.
+
+### Bug
+**1. After going back from the offers, typing adds to the field and doesn't replace it.**
+- Input: press `e` on The Amps, Tab to Start, type `14` and press Enter. To try another time, press Esc, type `15`, and press Enter twice.
+- Right answer: they're changed to 15:00-17:00. README.md says to "type over" a field, and that's what happens if you leave the field and come back to it first.
+- What it did: the field became `1415`, which is a valid time, and the answer was "Changed The Amps (Studio A, 11:00-13:00) to The Amps (Studio A, 14:15-16:15)." The screen shows the wrong figure, but nothing warns of it. A new booking does the same, in whichever field was typed in last: People `1` and then `2` booked the Live Room for 12, and Drum kit `2` and then `1` asked for 21.
+
+### For the owner to decide
+I saw each of these. They look deliberate, or follow from README.md or NOTES.md, but could hurt a user.
+
+1. **"No room suits them that day." can be untrue.** The Recital Room is free only 14:00-16:00, and 15 people ask for two hours from 13:40. They get that answer, though asking for 14:00 is offered the room. So does a request for 14:00 when it's free 13:50-15:55. README.md gives the steps of 15 minutes, but the screen doesn't, so a group could be turned away.
+2. **A new booking can change a move of gear that's out, with no advice to give the staff the new list.** At 12:55, book Studio A from 13:00 with a kit. That drops the 13:00 move to the store, and the answer ends at "The setup list is saved." Staff with the earlier list would carry the kit away. Canceling, changing and undoing all give that advice, so its absence suggests that the old list will do.
+3. **Canceling a finished booking says "Press u to undo.", though `u` can't work.** Canceled at 13:05, The Amps were refused at once as over, and their figures were gone. The ticket asks for both answers, and nothing warns before `y`.
+4. **Two bookings that no longer fit stop each other from being changed.** Book Studio A twice tomorrow, and rename it in building.json. Changing either is refused because of the other. Canceling one lets the other move, but `u` is then refused, so the canceled group has to be retyped.
+5. **Looking at a past day can overwrite its setup list.** After Studio A was renamed, pressing Left replaced yesterday's list with "Ask the front desk ...". The desk advised canceling yesterday's booking, which couldn't be undone.
+6. **A desk left on overnight stays on yesterday,** with its setup list. Only "(today)" goes from the title. A new booking is for yesterday too, and is told "It's too late to book Studio A from 09:00."
+7. **A neighbor that nobody could hear can rule out a room.** With 100 dB in Studio A and 70 dB in the Drum Booth, a limit of 50 was refused Studio B for "51 dB", from 50 dB and -5 dB. The true level is 50.00001 dB. The form steps levels by 5, so being exactly at a limit is common.
+8. **Copying a day's file to repeat it next week spoils that day's gear.** A copy of a day that was last saved at 18:00 offered no kit before 18:30, a week ahead, because it "can't get there in time". README.md doesn't invite copying, but the desk accepts the file without a word.
