@@ -1317,6 +1317,25 @@ test "a save that fails once is read back, to tell what the desk should remember
   expect desk.selected_row().contains("Second") and desk.answer("u") == "Nothing to undo."
 }
 
+test "a start that's retyped after the offers replaces the first" {
+  var desk = desk_after_the_amps("09:00")
+  expect desk.answer(change_start("14") + escape + "15\r\r")
+    .starts_with("Changed The Amps (Studio A, 11:00-13:00) to The Amps (Studio A, 15:00-17:00).")
+}
+
+test "after the offers, a figure is typed over and a name is added to" {
+  var desk = Desk.at("09:00")
+  (first, second, summary) = each(
+    ("\t1", "2", "Solo: 2 people at"),
+    ("\t\t\t\t\t\t\t2", "1", ", 1 × Drum kit"),
+    ("", " Act", "Solo Act: 4 people at"),
+  )
+
+  offers = desk.press("nSolo{first}\r{escape}{second}\r")
+  expect offers.contains(summary)
+  expect offer_rows(offers)[0].starts_with(if second == "2" { "Drum Booth" } else { "Studio B" })
+}
+
 const keys_to_try: [Str; 18] = [
   quartet_form,
   "nAl\r\r",
