@@ -1336,6 +1336,35 @@ test "after the offers, a figure is typed over and a name is added to" {
   expect offer_rows(offers)[0].starts_with(if second == "2" { "Drum Booth" } else { "Studio B" })
 }
 
+type Return = from_offers | from_lapsed_offer | from_refusal
+
+test "however the form comes back, keys do what they would on moving to that field" (
+  way: Return,
+  tabs: u8,
+  choices: [u8; 3],
+) {
+  var desk = desk_after_the_amps("09:00")
+  _ = desk.press(each("nAl", "e") + "\t".repeat(tabs % 9))
+
+  // This edits the field, and leaves it valid.
+  :form(reached) = copy desk.app.screen else panic("there's no form")
+  _ = desk.press("\x7f{reached.entries[reached.at].text.last_bytes(1)}")
+
+  if way is not :from_refusal { expect desk.press("\r").contains("Offers") }
+  if way is not :from_offers { io.save("desk/bookings/2027-01-08.json", "[") }
+  _ = desk.press(if way is :from_offers { escape } else { "\r" })
+
+  var moved = Desk { app: desk.app, session: ui.Session.new((100, 24)), now: desk.now }
+  _ = moved.press(down + up)
+  for choice in choices {
+    key: Str = ["1", "5", "\x7f", right][choice % 4]
+    _ = (desk.press(key), moved.press(key))
+    expect desk.app.screen is :form(returned)
+      and moved.app.screen is :form(expected)
+      and returned.entries == expected.entries
+  }
+}
+
 const keys_to_try: [Str; 18] = [
   quartet_form,
   "nAl\r\r",
