@@ -42,6 +42,7 @@
 - A day that has a setup list but no bookings file counts as one whose file can't be read, and its list is left alone.
 - "Not confirmed" means that nothing was booked or changed. If the disk fails and a change may have been saved even so, the desk says that instead.
 - The day on the screen is read again every 5 seconds, and its setup list is rewritten if it's out of date. The lists from today on are checked when a desk starts, and when building.json or that day's file changes. One that can't be repaired is reported until it is, or its day has passed.
+- Once the form has been sent, however it comes back, typing replaces the current figure, time or date, as on moving to that field. A name is added to.
 - The offers show the names of rooms and gear in full. The chart, the form and the table of bookings shorten those that don't fit.
 - A canceled group's "Have ... ready" line goes, and their room and noise stop counting at once. A piece that's in their room for them, or on its way, is free from that minute, or when its move finishes if that's later. It goes on as if a booking had ended there then.
 - When canceling changes any move of a piece that's out, the desk says to give the staff the new list. A piece is out from when it leaves the store until it's back there.

@@ -159,10 +159,11 @@ pub Invalid is Shown {
   }
 }
 
-// If a field is wrong, this moves to it and fails with Invalid.
+// If a field is wrong, this moves to it and fails with Invalid. Either way, typing starts afresh.
 pub fn Form.send(edit self) -> (Date, Request) {
+  @is_editing = false
   @read() catch invalid {
-    (@at, @is_editing) = (@position_of(invalid.field), false)
+    @at = @position_of(invalid.field)
     fail invalid
   }
 }
