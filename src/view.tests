@@ -1365,6 +1365,25 @@ test "however the form comes back, keys do what they would on moving to that fie
   }
 }
 
+const next_booked = "Booked Next (Studio A, 13:00-14:00). The setup list is saved."
+
+test "a new booking that keeps gear in the room says to give the staff the new list" {
+  var desk = desk_after_the_amps("12:55")
+  _ = desk.ask("Next", "13:00", 1)
+  desk.accept("Studio A")
+  expect desk.app.notice
+    == :done("{next_booked}\nTheir gear is out, so give the staff the new list for Fri 2027-01-08.")
+  expect desk.moves() == [amps_fetch, late_put_away]
+}
+
+test "a new booking doesn't say so if its gear is in the store, or it has none" {
+  (clock, drum_kits) = each(("09:00", 1), ("12:55", 0))
+  var desk = desk_after_the_amps(clock)
+  _ = desk.ask("Next", "13:00", drum_kits)
+  desk.accept("Studio A")
+  expect desk.answer("") == next_booked
+}
+
 const keys_to_try: [Str; 18] = [
   quartet_form,
   "nAl\r\r",
