@@ -14,7 +14,7 @@ import ./times { Span, Time }
 
 with Fs, Disk, FileInfo, FileControl = FakeDisk.new()
 
-data Kind { name: Name, count: Int, move_minutes: Int }
+pub data Kind { name: Name, count: Int, move_minutes: Int }
 
 // A building, and how its day goes.
 data Site {
@@ -68,7 +68,7 @@ fn Kind.pieces(self) -> List<Piece> {
 }
 
 // A line such as "13:00  Move Kit #1, Amp #2 from A to B by 13:04".
-data Line { text: Text, minute: Int, pieces: Text, from: Text, to: Text }
+pub data Line { text: Text, minute: Int, pieces: Text, from: Text, to: Text }
 
 fn Line.parse(text: Str) -> Line? {
   (when, some(rest)) = text.cut_text(" Move ") else return none
@@ -82,7 +82,7 @@ fn Line.parse(text: Str) -> Line? {
 
 fn Line.carries(self, piece: Piece) -> Bool { "{@pieces},".contains("{piece.label()},") }
 
-fn listed_moves() -> List<Line> {
+pub fn listed_moves() -> List<Line> {
   sheet = io.read_text("desk/setup/2027-01-08.txt") catch io.Error { reason: :missing, .. } { "" }
   moves = sheet.lines().filter_map(text => Line.parse(text))
   expect moves.size == sheet.count("Move")
@@ -267,7 +267,7 @@ fn check_change(kinds: [Kind], wanted: Change, room: Name, now: Int) {
 }
 
 // A piece that's out has new moves.
-fn needs_new_list(kinds: [Kind], before: [Line], after: [Line], now: Int) -> Bool {
+pub fn needs_new_list(kinds: [Kind], before: [Line], after: [Line], now: Int) -> Bool {
   kinds.any(kind => kind.pieces().any(piece => {
     (place, arrival) = follow(begun(before, now), kind, piece)
     (place != "the store" or arrival > now) and moves_of(after, piece) != moves_of(before, piece)

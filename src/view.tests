@@ -6,6 +6,7 @@ import ./booking { Group }
 import ./building { Name }
 import ./fixtures { band, drummer, friday, span_of }
 import ./search { Request }
+import ./staff
 import ./store
 
 with Fs, Disk, FileInfo, FileControl = FakeDisk.new(), Log = FakeLog.new()
@@ -1382,6 +1383,44 @@ test "a new booking doesn't say so if its gear is in the store, or it has none" 
   _ = desk.ask("Next", "13:00", drum_kits)
   desk.accept("Studio A")
   expect desk.answer("") == next_booked
+}
+
+type Errand = book | change_start | change_minutes | cancel | undo
+
+test "whatever the desk saves, it says to give out the new list exactly if gear that's out has new moves" (
+  steps: [(Errand, u8, u8); 8],
+) {
+  kinds = [staff.Kind { name: "Drum kit", count: 2, move_minutes: 30 }]
+  var desk = desk_after_the_amps("10:20")
+  for (errand, number, pause) in steps {
+    _ = desk.wait(1m * (pause % 40))
+    now = times.minutes_into(friday, desk.now)
+    (start, choice) = (times.clock_text(now + Int(number) / 2), down.repeat(number % 3))
+    before = staff.listed_moves()
+    screen = prose(desk.press(match errand {
+      :book => "nAl\t\t\t\t\t{start}\t45\t{pause % 3}\r{choice}\r"
+      :change_start => "{choice}{change_start(start)}\r"
+      :change_minutes => "{choice}{change_minutes(Int(number) + 1)}\r"
+      :cancel => "{choice}xy"
+      :undo => "u"
+    }))
+
+    expect screen.contains("give the staff the new list")
+      == staff.needs_new_list(kinds, before, staff.listed_moves(), now)
+    _ = desk.press("{escape}{escape}t")
+  }
+}
+
+test "wherever the disk fails in a booking, the staff are mentioned only if they may need a new list" {
+  set_time_limit(120s)
+  (clock, is_out) = each(("12:55", true), ("09:00", false))
+  book_at_another_desk(band, "Studio A", "11-13", [("Drum kit", 1)])
+  var desk = Desk.at(clock)
+  expect offer_rows(desk.ask("Next", "13:00", 1))[Int(not is_out)].starts_with("Studio A 13:00")
+  _ = desk.press(down.repeat(Int(not is_out)))
+  screen = prose(desk.press_as_disk_fails("\r"))
+  may_be_booked = labels_on(friday).size == 2 or screen.contains("may be booked")
+  expect screen.contains("the staff") == (is_out and may_be_booked)
 }
 
 const keys_to_try: [Str; 18] = [
