@@ -16,6 +16,7 @@
 9. A change happens whole or not at all. Even after a crash or a failing disk, the group has its old booking or its new one, never neither, and not both once a desk can save again.
 10. A booking that's put back is exactly the one that was canceled.
 11. Undoing leaves every other booking as it is.
+12. Whenever a booking, change, cancellation or undo changes a move of gear that's out, the desk says to give the staff the new list.
 
 ## Other rules
 - A sound that's exactly at a group's limit is allowed. Levels on the screen are rounded up to a whole decibel.
@@ -45,17 +46,16 @@
 - Once the form has been sent, however it comes back, typing replaces the current figure, time or date, as on moving to that field. A name is added to.
 - The offers show the names of rooms and gear in full. The chart, the form and the table of bookings shorten those that don't fit.
 - A canceled group's "Have ... ready" line goes, and their room and noise stop counting at once. A piece that's in their room for them, or on its way, is free from that minute, or when its move finishes if that's later. It goes on as if a booking had ended there then.
-- When canceling changes any move of a piece that's out, the desk says to give the staff the new list. A piece is out from when it leaves the store until it's back there.
+- A piece is out from when it leaves the store until it's back there. After a new booking or a change, the advice to give the staff the new list says for which day. If the disk fails and the day may be saved even so, it says that they'll need the list if the gear is out.
 - Until 15 minutes after a booking's start, any field can change. The offers and refusals are those that a new request would get if it were canceled in that minute, except that its present room comes first if it's offered as asked.
 - A booking that's changed within its day keeps each of its pieces that can serve, the lowest numbers first if it wants fewer. Any others are chosen as for a new booking.
 - After those 15 minutes, up to and including the minute of its end, only its name and minutes can change, and the form puts any other field back. It keeps its room, start and pieces, has to pass the same check as any booking, and can't end before the present minute.
 - If a longer stay is refused, the desk offers the latest end that works, in steps of 15 minutes back from the one asked for, if that's later than the present end.
 - A booking that's over can't be changed, even within 15 minutes of its start. What can change is decided again when the offer is taken.
-- A change leaves other groups' bookings as they are, and gear that's no longer wanted goes on as after canceling. If the moves of any piece that's out have changed, the desk says to give the staff the new list, and for which day.
+- A change leaves other groups' bookings as they are, and gear that's no longer wanted goes on as after canceling.
 - If an offer for a change has lapsed, the old booking stays and the search is made again. If another desk has changed or canceled the booking, nothing is saved.
 - A change of date counts once the new day is saved. If it's interrupted after that, the next desk that can save takes the old booking off, as if it were canceled in that minute, and says so. Until then the desks warn, those two days take no booking, cancellation or undo, and no other booking can be changed. If the record of that change can't be read, that goes for every day.
 - A desk remembers its last cancellation until it's put back, that desk cancels another, or that desk quits. One that fails and leaves the booking listed doesn't count. One that the disk may have saved does.
 - `u` puts a booking back up to and including the minute of its end, if it passes the same check as any booking, with its own pieces and over its whole time. If the clock has been put back, one with gear is also over once the day's last change is past its end.
 - If `u` is refused, the screen stays on its day, and the desk gives the reason and still remembers the booking. If the disk fails but the booking is listed again, it counts as put back.
-- If putting a booking back changes any move of a piece that's out, the desk says to give the staff the new list.
 - A booking that's put back is listed after any others that start in the same minute.

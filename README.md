@@ -68,6 +68,8 @@ The booking has to pass the same check as any other. If its room or gear has bee
 
 ## Changes during the day
 
+**A new booking** can change the moves of gear that's out, as when it keeps a kit in the room. The desk then says to give the staff the new list.
+
 **Canceling** leaves the moves that have begun on the list, and takes the group's gear on from where it really is. If that changes the moves of gear that's out, the desk says to give the staff the new list.
 
 **A new moving time** counts from when any desk first sees it. A day takes it only if none of its moves of that kind has begun by then, under either the old time or the new. Otherwise the day keeps its old time, and its screen says so.

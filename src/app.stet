@@ -152,17 +152,25 @@ pub fn App.take_offer(edit self, now: LocalTime) {
 
 fn App.book(edit self, request: Request, offer: Booking, now: LocalTime) {
   booked = store.book(@folder, @date, request, offer.room, times.minutes_into(@date, now)) catch e {
-    if e is store.Trouble(:setup_not_saved(_)) { return @finish(now, :problem("{e}")) }
-    store.Trouble(:maybe_saved(reason)) = e else return @offer_again(now, "{e}")
-    if @is_surely_unbooked(offer) { return @offer_again(now, reason) }
-    return @finish(
-      now,
-      :problem("{offer.label()} may be booked. If it's listed, cancel it, and book it again. {e}"),
-    )
+    store.Unsaved(unsaved) = e else return @offer_again(now, "{e}")
+    var message = "{unsaved.trouble}"
+    if unsaved.trouble is :maybe_saved(reason) {
+      if @is_surely_unbooked(offer) { return @offer_again(now, reason) }
+      message =
+        "{offer.label()} may be booked. If it's listed, cancel it, and book it again. {message}"
+    }
+
+    if unsaved.booked.has_rerouted { message.add(". {gear_may_be_out}") }
+    return @finish(now, :problem(message))
   }
 
-  @finish(now, :done("Booked {booked.label()}. The setup list is saved."))
-  @select(booked)
+  advice = if booked.has_rerouted { new_list_advice(@date) } else { "" }
+  @finish(now, :done("Booked {booked.booking.label()}. The setup list is saved.{advice}"))
+  @select(booked.booking)
+}
+
+fn new_list_advice(date: Date) -> Text {
+  "\nTheir gear is out, so give the staff the new list for {times.date_text(date)}."
 }
 
 fn App.change_booking(edit self, wanted: Change, offer: Booking, now: LocalTime) {
@@ -186,10 +194,7 @@ fn App.change_booking(edit self, wanted: Change, offer: Booking, now: LocalTime)
 
   lists = if wanted.date == wanted.original.date { "The setup list is" } else { "Both lists are" }
   var message = "Changed {both}. {lists} saved."
-  for date in changed.rerouted {
-    message.add("\nTheir gear is out, so give the staff the new list for {times.date_text(date)}.")
-  }
-
+  for date in changed.rerouted { message.add(new_list_advice(date)) }
   @finish(now, :done(message))
   @select(changed.booking)
 }

@@ -151,7 +151,7 @@ fn check_booking(kinds: [Kind], request: Request, room: Name, now: Int) {
     request.gear.get(kind.name) is some(count) and can_come < count
   })
 
-  _ = store.book("desk", friday, request, room, now) catch Obstacle(obstacle) {
+  added = store.book("desk", friday, request, room, now) catch Obstacle(obstacle) {
     if lacking.is_empty() and obstacle is :time_passed(_, _) {
       expect Int(request.span.end) < now
       expect kinds.any(
@@ -171,6 +171,7 @@ fn check_booking(kinds: [Kind], request: Request, room: Name, now: Int) {
   expect begun(listed_moves(), now).map(line => line.text)
     == begun(moves, now).map(line => line.text)
   expect lacking.is_empty()
+  expect added.has_rerouted == needs_new_list(kinds, moves, listed_moves(), now)
 }
 
 // Only the moves to and from the canceled booking change, and only if they haven't begun. None is

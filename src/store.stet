@@ -190,7 +190,13 @@ spec fn passes_check(described: Building, saved: SavedDay) -> Bool {
   rules.all_hold(described.with_moving_times(saved.move_minutes), saved.bookings, saved.progress)
 }
 
-pub fn book(folder: Path, date: Date, request: Request, room: Name, now: Int) -> Booking {
+// `has_rerouted` is whether the booking changes the moves of gear that's out.
+pub data Booked { booking: Booking, has_rerouted: Bool }
+
+// The disk failed in saving a new booking, which the day may have even so.
+pub data Unsaved { booked: Booked, trouble: Trouble }
+
+pub fn book(folder: Path, date: Date, request: Request, room: Name, now: Int) -> Booked {
   claim before save_day(_, _, described, saved) { passes_check(described, saved) }
 
   // It saves all that the day had, and a new booking that leaves the begun moves alone.
@@ -209,10 +215,10 @@ pub fn book(folder: Path, date: Date, request: Request, room: Name, now: Int) ->
   }
 
   claim if succeeds {
-    any save_day(_, _, _, saved) returned _ { saved.bookings.last() == result }
+    any save_day(_, _, _, saved) returned _ { saved.bookings.last() == result.booking }
   }
 
-  claim if succeeds { search_rules.is_as_asked(request, room, result) }
+  claim if succeeds { search_rules.is_as_asked(request, room, result.booking) }
 
   claim before read_bookings(_, _) {
     io.lock returned _ and refuse_if_in_transfer(folder, date) returned _
@@ -227,13 +233,14 @@ pub fn book(folder: Path, date: Date, request: Request, room: Name, now: Int) ->
   var scheduled = Day.new(date, owned, earlier).schedule().at(now)
   planned = search.plan(scheduled, request, room, now)
   scheduled.add(planned)
-  save_day(folder, date, owned, SavedDay {
-    ..earlier,
-    bookings: scheduled.bookings,
-    progress: scheduled.progress,
-  })
+  joined = SavedDay { ..earlier, bookings: scheduled.bookings, progress: scheduled.progress }
+  booked = Booked {
+    booking: planned,
+    has_rerouted: joined.has_rerouted(planned.gear, earlier, owned),
+  }
 
-  planned
+  save_day(folder, date, owned, joined) catch trouble { fail Unsaved { booked, trouble } }
+  booked
 }
 
 // Returns whether that changed the moves of gear that's out.

@@ -13,7 +13,7 @@ const bookings_file = "desk/bookings/2027-01-08.json"
 const setup_file = "desk/setup/2027-01-08.txt"
 
 fn book_noon(group: Group, room: Name) -> Booking {
-  book("desk", friday, Request { group, span: span_of("12-13") }, room, 0)
+  book("desk", friday, Request { group, span: span_of("12-13") }, room, 0).booking
 }
 
 fn names() -> List<Text> {
@@ -86,7 +86,7 @@ test "a move that version 1 kept is still listed, unless the group that it left 
 
 fn book_kit(room: Name, span: Str, now: Int) -> Booking {
   request = Request { group: band, span: span_of(span), gear: Map.of_pairs([("Drum kit", 1)]) }
-  book("desk", friday, request, room, now)
+  book("desk", friday, request, room, now).booking
 }
 
 test "gear comes back from a booking that's canceled because it no longer fits" {
@@ -371,7 +371,8 @@ test "canceling leaves the group's other bookings, and the same one on another d
   _ = prepare("desk")
   noon = book_noon(trio, "Studio A")
   next_door = book_noon(trio, "Studio C")
-  later = book("desk", friday, Request { group: trio, span: span_of("13-14") }, "Studio A", 0)
+  later =
+    book("desk", friday, Request { group: trio, span: span_of("13-14") }, "Studio A", 0).booking
   _ = book("desk", saturday, Request { group: trio, span: noon.span }, "Studio A", 0)
 
   _ = cancel("desk", friday, noon, 0)
