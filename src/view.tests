@@ -1423,6 +1423,40 @@ test "wherever the disk fails in a booking, the staff are mentioned only if they
   expect screen.contains("the staff") == (is_out and may_be_booked)
 }
 
+// One, Two and Three have Studio A for an hour each, and Two is selected.
+fn desk_with_two_selected() -> Desk {
+  for (name, span) in [("One", "11-12"), ("Two", "13-14"), ("Three", "15-16")] {
+    book_at_another_desk(Group { ..band, name }, "Studio A", span)
+  }
+
+  var desk = Desk.at("09:00")
+  _ = desk.press(down)
+  desk
+}
+
+const two_is_gone = "Another desk has changed or canceled Two (Studio A, 13:00-14:00)."
+
+test "the selection stays on its booking until another desk cancels that, and then nothing has it" {
+  var desk = desk_with_two_selected(), second = Desk.at("09:00")
+  _ = second.cancel("One")
+  expect not desk.wait(5s).contains("One")
+  expect desk.press("x").contains("Two (Studio A") and desk.press(escape).contains("Two (4)")
+
+  _ = second.ask("Early", "10:00", 0)
+  second.accept("Studio A")
+  expect desk.wait(5s).contains("Early") and prose(desk.press("e")).contains("Group Two")
+  _ = desk.press(escape)
+
+  _ = second.cancel("Two")
+  screen = desk.wait(5s)
+  expect screen.contains(two_is_gone) and not desk.selected_row().contains("Studio A")
+  expect desk.press(each("x", "e")) == screen
+
+  (key, chosen) = each((up, "Early"), (down, "Three"))
+  expect not desk.press(key).contains("Another desk")
+  expect desk.press("x").contains("{chosen} (Studio A")
+}
+
 const keys_to_try: [Str; 18] = [
   quartet_form,
   "nAl\r\r",
