@@ -1457,6 +1457,61 @@ test "the selection stays on its booking until another desk cancels that, and th
   expect desk.press("x").contains("{chosen} (Studio A")
 }
 
+type Meddling = book | cancel | change | undo
+
+// The name in the table's highlighted row.
+fn Desk.selected_name(edit self) -> Text? {
+  row = try @selected_row().lines().first_where(line => line.contains(" dB"))
+  "{try row.cut_text(" (").0.words().last()}"
+}
+
+test "whatever another desk does, and whatever is on the screen, the selection is the same group or none" (
+  steps: [(Meddling, u8, u8, Bool); 6],
+) {
+  var desk = desk_with_two_selected(), other = Desk.at("09:00")
+  var expected: Text? = "Two"
+  for at, (meddling, number, detour, is_seen) in steps {
+    (away, back) = [
+      ("", ""),
+      ("s", escape),
+      ("x", escape),
+      ("e", escape),
+      ("e\r", escape + escape),
+      ("nAl", "\r" + escape + escape),
+    ][detour % 6]
+
+    _ = desk.press(if expected is none and detour % 6 < 5 { "" } else { away })
+    is_away = desk.app.screen is not :bookings
+    row = labels_on(friday).first_where(label => label.cut(' ').0 == expected)
+    _ = other.press(match meddling {
+      :book => "nNew{at}\t\t\t\t\t{9 + number % 10}\r\r"
+      :cancel => "{up.repeat(9)}{down.repeat(number % 4)}xy"
+      :change => "{up.repeat(9)}{down.repeat(number % 4)}{change_start("{9 + number % 11}")}\r"
+      :undo => "u"
+    })
+
+    if is_seen { _ = desk.wait(5s) }
+    _ = desk.press(if is_away { back } else { "" })
+    screen = desk.wait(5s)
+    if row is some(label) and not labels_on(friday).has(label) { expected = none }
+    expect desk.selected_name() == expected
+    expect screen.contains("Another desk has changed or canceled") == (expected is none)
+    if expected is some(name) {
+      expect desk.press("x").contains("{name} (")
+        and desk.app.screen is :canceling(asked)
+        and asked.group.name == name
+      _ = desk.press(escape)
+    } else {
+      expect desk.press("xe") == screen
+      if number % 2 == 0 {
+        _ = desk.press(if is_seen { up } else { down })
+        expected = desk.selected_name()
+        expect (expected is none) == labels_on(friday).is_empty()
+      }
+    }
+  }
+}
+
 const keys_to_try: [Str; 18] = [
   quartet_form,
   "nAl\r\r",
