@@ -17,6 +17,7 @@
 10. A booking that's put back is exactly the one that was canceled.
 11. Undoing leaves every other booking as it is.
 12. Whenever a booking, change, cancellation or undo changes a move of gear that's out, the desk says to give the staff the new list.
+13. Nothing that another desk does moves the selection to a different group.
 
 ## Other rules
 - A sound that's exactly at a group's limit is allowed. Levels on the screen are rounded up to a whole decibel.
@@ -44,6 +45,8 @@
 - "Not confirmed" means that nothing was booked or changed. If the disk fails and a change may have been saved even so, the desk says that instead.
 - The day on the screen is read again every 5 seconds, and its setup list is rewritten if it's out of date. The lists from today on are checked when a desk starts, and when building.json or that day's file changes. One that can't be repaired is reported until it is, or its day has passed.
 - Once the form has been sent, however it comes back, typing replaces the current figure, time or date, as on moving to that field. A name is added to.
+- Going to a day selects its first booking, as does a booking that appears on an empty day. Canceling selects the next booking, or else the one before. A form that's discarded leaves the selection as it was, unless it was for a new booking and showed another day.
+- If the selected booking goes or changes, and this desk didn't do it, the desk names it and selects no row, even if it's then put back. That lasts until Up or Down chooses the row above or below its place, the day on the screen changes, or this desk books or puts back a group.
 - The offers show the names of rooms and gear in full. The chart, the form and the table of bookings shorten those that don't fit.
 - A canceled group's "Have ... ready" line goes, and their room and noise stop counting at once. A piece that's in their room for them, or on its way, is free from that minute, or when its move finishes if that's later. It goes on as if a booking had ended there then.
 - A piece is out from when it leaves the store until it's back there. After a new booking or a change, the advice to give the staff the new list says for which day. If the disk fails and the day may be saved even so, it says that they'll need the list if the gear is out.

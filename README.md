@@ -27,6 +27,8 @@ A full-screen form for the front desk. Enter a group's size, loudness, noise lim
 | Form | Tab, Up and Down choose a field. Type over it, or step it with Left and Right. Enter finds rooms, and Esc discards the form |
 | Offers | Up and Down choose, Enter takes the offer, and Esc goes back to the form. Tab moves to the refusals, to scroll them |
 
+The selection stays on its booking, whatever other desks do to the rest. If another desk cancels or changes that one, the desk says so, and `e` and `x` do nothing until you choose a booking with Up or Down.
+
 If the chart has more rooms than fit, Page Up and Page Down scroll it.
 
 ## The building

@@ -6,6 +6,7 @@ import ./change { Change, Dated, TooLate }
 import ./day { Day }
 import ./form { Form }
 import ./search { Findings, Request }
+import ./selection { Selection }
 import ./store
 import ./times
 import ./upkeep { Upkeep }
@@ -28,7 +29,7 @@ pub data App {
   date: Date,
   loaded: Loaded,
   screen: Screen = :bookings,
-  selected_booking: Size = 0,
+  selection: Selection = :first,
   notice: Notice? = none,        // the answer to what the receptionist last did
   last_canceled: Dated? = none,  // what `undo` puts back
   lists: Upkeep = Upkeep.new(),
@@ -52,13 +53,22 @@ pub fn App.refresh(edit self, now: LocalTime) {
   claim identical(@screen, old @screen) and @date == old @date
   claim @notice == old @notice and @last_canceled == old @last_canceled
 
+  // Rule 13. It never selects another booking, or any once the selected one is lost.
+  claim if old @selection is not :first {
+    @selection is :lost(_, _)
+      or (@selection is :on(chosen, _) and chosen == (old @selection).booking())
+  }
+
   @lists.catch_up(@folder, now)
   @loaded = Loaded.ready(store.read_day(@folder, @date)) catch e { :unreadable("{e}") }
-  if @loaded is :ready(current) { @lists.repair(@folder, current) }
+  :ready(current) = @loaded else return
+  @selection = @selection.among(current.bookings)
+  @lists.repair(@folder, current)
 }
 
 pub fn App.go_to(edit self, date: Date, now: LocalTime) {
-  (@date, @selected_booking, @notice) = (date, 0, none)
+  if date != @date or @selection is not :lost(_, _) { @selection = :first }
+  (@date, @notice) = (date, none)
   @refresh(now)
 }
 
@@ -79,7 +89,7 @@ pub fn App.open_form(edit self, now: LocalTime) {
 
 pub fn App.open_change(edit self, now: LocalTime) {
   :ready(current) = @loaded else return
-  original = Dated { date: @date, booking: current.bookings.get(@selected_booking) else return }
+  original = Dated { date: @date, booking: @selection.booking() else return }
   if original.stage(now) is :over {
     @notice = :problem("{TooLate.over(original.booking)}")
   } else {
@@ -91,8 +101,8 @@ pub fn App.open_change(edit self, now: LocalTime) {
 pub fn App.discard_form(edit self, now: LocalTime) {
   :form(filled) = @screen else return
   if copy filled.original is some(original) {
-    @go_to(original.date, now)
-    @select(original.booking)
+    @select(original)
+    @refresh(now)
   }
 
   @show(:bookings)
@@ -118,7 +128,8 @@ fn App.find_rooms(edit self, now: LocalTime) {
   :form(editing) = edit @screen else return
   (date, request) = editing.send()
   filled = copy editing
-  @go_to(date, now)
+  (@date, @notice) = (date, none)
+  @refresh(now)
   :ready(current) = @loaded else return
   minute = times.minutes_into(date, now)
   findings = match filled.original {
@@ -165,8 +176,8 @@ fn App.book(edit self, request: Request, offer: Booking, now: LocalTime) {
   }
 
   advice = if booked.has_rerouted { new_list_advice(@date) } else { "" }
+  @select(Dated { date: @date, booking: booked.booking })
   @finish(now, :done("Booked {booked.booking.label()}. The setup list is saved.{advice}"))
-  @select(booked.booking)
 }
 
 fn new_list_advice(date: Date) -> Text {
@@ -177,7 +188,10 @@ fn App.change_booking(edit self, wanted: Change, offer: Booking, now: LocalTime)
   both = old_and_new(wanted, offer)
   changed = store.change_booking(@folder, wanted, offer.room, now) catch e {
     var message = match e {
-      store.Trouble(:no_longer_booked) => return @finish(now, :problem("{e}"))
+      store.Trouble(:no_longer_booked) => {
+        @select(wanted.original)
+        return @finish(now, :problem("{e}"))
+      }
       store.Trouble(:setup_not_saved(_) | :transfer_unfinished(_)) => "Changed {both}. {e}."
       store.Trouble(:maybe_saved(reason)) if @is_surely_unbooked(offer) =>
         return @offer_again(now, reason)
@@ -189,14 +203,14 @@ fn App.change_booking(edit self, wanted: Change, offer: Booking, now: LocalTime)
       message.add(" {gear_may_be_out}")
     }
 
-    return @finish(now, :problem(message))
+    return @finish_unsure(Dated { date: wanted.date, booking: offer }, now, message)
   }
 
   lists = if wanted.date == wanted.original.date { "The setup list is" } else { "Both lists are" }
   var message = "Changed {both}. {lists} saved."
   for date in changed.rerouted { message.add(new_list_advice(date)) }
+  @select(Dated { date: wanted.date, booking: changed.booking })
   @finish(now, :done(message))
-  @select(changed.booking)
 }
 
 fn old_and_new(wanted: Change, offer: Booking) -> Text {
@@ -206,10 +220,10 @@ fn old_and_new(wanted: Change, offer: Booking) -> Text {
     + "to {offer.label()} on {times.date_text(wanted.date)}"
 }
 
-fn App.select(edit self, booked: Booking) {
-  if @loaded is :ready(current) and current.bookings.find(booked) is some(at) {
-    @selected_booking = at
-  }
+// The next refresh reads its day, and finds its row.
+fn App.select(edit self, wanted: Dated) {
+  row = if @selection is :on(_, listed_at) | :lost(_, listed_at) { listed_at } else { 0 }
+  (@date, @selection) = (wanted.date, :on(wanted.booking, row))
 }
 
 fn App.offer_again(edit self, now: LocalTime, reason: Str) {
@@ -218,20 +232,22 @@ fn App.offer_again(edit self, now: LocalTime, reason: Str) {
   @notice = :problem("Not confirmed. {reason}")
 }
 
-// The gear isn't compared, since it's chosen again when an offer is booked.
 fn App.is_surely_unbooked(self, offer: Booking) -> Bool {
   saved = store.read_day(@folder, @date) catch _ { return false }
-  not saved.bookings.any(
+  row_of(offer, saved) is none
+}
+
+// The gear isn't compared, since it's chosen again when an offer is booked.
+fn row_of(offer: Booking, saved: Day) -> Size? {
+  saved.bookings.find_where(
     booked => booked.group == offer.group
       and booked.room == offer.room
       and booked.span == offer.span
   )
 }
 
-// The screen holds the booking and not its row, since another desk may change the list meanwhile.
 pub fn App.ask_to_cancel(edit self) {
-  :ready(current) = @loaded else return
-  @show(:canceling(current.bookings.get(@selected_booking) else return))
+  if @loaded is :ready(_) { @show(:canceling(@selection.booking() else return)) }
 }
 
 pub fn App.cancel(edit self, now: LocalTime) {
@@ -240,7 +256,7 @@ pub fn App.cancel(edit self, now: LocalTime) {
     @last_canceled == Dated { date, booking }
   }
 
-  :canceling(booked) = @screen else return
+  :canceling(booked) = copy @screen else return
   canceled = Dated { date: @date, booking: booked }
   @lists.catch_up(@folder, now)
   has_rerouted = store.cancel(@folder, @date, booked, times.minutes_into(@date, now)) catch e {
@@ -248,16 +264,21 @@ pub fn App.cancel(edit self, now: LocalTime) {
       e else return @finish(now, :problem("{e}"))
     var message = with_gear_warning("{e}.", booked)
     if e is store.Trouble(:setup_not_saved(_)) or @is_listed(canceled) != true {
-      @last_canceled = canceled
+      @note_canceled(canceled)
       message.add(" {undo_hint}")
     }
 
     return @finish(now, :problem(message))
   }
 
-  @last_canceled = canceled
+  @note_canceled(canceled)
   advice = if has_rerouted { " {gear_is_out}" } else { "" }
   @finish(now, :done("Canceled {booked.label()}.{advice} {undo_hint}"))
+}
+
+fn App.note_canceled(edit self, canceled: Dated) {
+  @last_canceled = canceled
+  @selection = if @loaded is :ready(shown) { @selection.passed_on(shown.bookings) } else { :first }
 }
 
 pub fn App.undo(edit self, now: LocalTime) {
@@ -290,12 +311,13 @@ pub fn App.undo(edit self, now: LocalTime) {
       else => return @refuse_undo(canceled, now, "{e}")
     }
 
-    return @finish_at(canceled, now, :problem(with_gear_warning(message, booked)))
+    return @finish_unsure(canceled, now, with_gear_warning(message, booked))
   }
 
   advice = if has_rerouted { " {gear_is_out}" } else { "" }
   @last_canceled = none
-  @finish_at(canceled, now, :done("Put back {booked.label()}. The setup list is saved.{advice}"))
+  @select(canceled)
+  @finish(now, :done("Put back {booked.label()}. The setup list is saved.{advice}"))
 }
 
 fn App.refuse_undo(edit self, canceled: Dated, now: LocalTime, reason: Str) {
@@ -313,10 +335,13 @@ fn with_gear_warning(message: Str, booked: Booking) -> Text {
   if booked.gear.is_empty() { message } else { "{message} {gear_may_be_out}" }
 }
 
-fn App.finish_at(edit self, shown: Dated, now: LocalTime, take notice: Notice) {
-  (@date, @selected_booking) = (shown.date, 0)
-  @finish(now, notice)
-  @select(shown.booking)
+// The disk failed in saving this booking. If it isn't listed, that's no other desk's doing.
+fn App.finish_unsure(edit self, wanted: Dated, now: LocalTime, take problem: Text) {
+  (@date, @selection) = (wanted.date, :first)
+  @finish(now, :problem(problem))
+  if @loaded is :ready(current) and row_of(wanted.booking, current) is some(row) {
+    @selection = Selection.of_row(current.bookings, row)
+  }
 }
 
 fn App.finish(edit self, now: LocalTime, take notice: Notice) {

@@ -1,9 +1,11 @@
 // The screens about one day: its bookings, canceling one, and its setup list.
 import zone { LocalTime }
 import extra/term_ui as ui
+import extra/tui { Style }
 import ./app { App }
 import ./booking { Booking }
 import ./chart
+import ./selection { Selection }
 import ./setup
 import ./times
 
@@ -70,22 +72,46 @@ fn chart_and_table(edit app: App) {
     :ready(day) = app.loaded else return
     chart.show(day, columns, rows / 2)
     ui.panel("Bookings", height: :fill, padding: (1, 0), () => {
-      app.selected_booking = booking_table(day.bookings, app.selected_booking)
+      booking_table(day.bookings, edit app.selection)
     })
   })
 }
 
-// Returns the row that's selected.
-fn booking_table(bookings: [Booking], selected: Size) -> Size {
+fn booking_table(bookings: [Booking], edit selection: Selection) {
   if bookings.is_empty() {
-    ui.text("Nothing is booked.", style: ui.theme().muted)
-    return 0
+    return ui.text("Nothing is booked.", style: ui.theme().muted)
   }
 
+  :on(_, selected) = copy selection else return unselected_table(bookings, edit selection)
+
   columns = Column.all.map(column => ui.TableColumn { title: column.title, width: column.width })
-  ui.table_list("bookings", columns, bookings.size, selected, (row, column) => {
+  chosen = ui.table_list("bookings", columns, bookings.size, selected, (row, column) => {
     ui.label(cell_text(bookings[row], Column.all[column]))
   })
+
+  if chosen != selected { selection = Selection.of_row(bookings, chosen) }
+}
+
+// A `table_list` always highlights a row, so this draws the same columns without one.
+fn unselected_table(bookings: [Booking], edit selection: Selection) {
+  widths = Column.all.map(column => {
+    :at_most(most) = column.width else return column.width
+    cells = bookings.map(booked => cell_text(booked, column)) + ["{column.title}"]
+    ui.Length.fixed(min(cells.map(cell => tui.display_width(cell)).max() else 0, most))
+  })
+
+  ui.row(gap: 1, style: Style { bold: true }, () => {
+    for at, column in Column.all { ui.label(column.title, width: widths[at]) }
+  })
+
+  ui.scroll_list("unselected", bookings.size, takes_focus: false, row => ui.row(gap: 1, () => {
+    for at, column in Column.all {
+      ui.label(cell_text(bookings[row], column), width: widths[at])
+    }
+  }))
+
+  if ui.is_pressed(:up) { selection = selection.regained(bookings, is_up: true) }
+  if ui.is_pressed(:down) { selection = selection.regained(bookings, is_up: false) }
 }
 
 fn cell_text(booked: Booking, column: Column) -> Text {

@@ -52,6 +52,13 @@ pub fn show(edit app: App, now: LocalTime) {
     :offers(_) => offers_view.show(edit app, now)
   }
 
+  if app.screen is :bookings | :canceling(_) and app.selection is :lost(gone, _) {
+    ui.text(
+      "Another desk has changed or canceled {gone.label()}. Choose a booking with Up or Down.",
+      style: Style { color: :yellow },
+    )
+  }
+
   match app.notice {
     some(:done(message)) => ui.text(message, style: Style { color: :green })
     some(:problem(message)) => ui.text(message, style: problem_style)

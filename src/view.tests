@@ -237,6 +237,7 @@ fn Desk.press_as_disk_fails(edit self, key: Str, most_disk_calls: Size = 80) -> 
   screen = @press(key)
   if good_calls == most_disk_calls { expect @app.notice is some(:done(_)) }
   Fs.failing_calls = []
+  expect not screen.contains("Another desk")
   screen
 }
 
@@ -1452,7 +1453,7 @@ test "the selection stays on its booking until another desk cancels that, and th
   expect screen.contains(two_is_gone) and not desk.selected_row().contains("Studio A")
   expect desk.press(each("x", "e")) == screen
 
-  (key, chosen) = each((up, "Early"), (down, "Three"))
+  (key, chosen) = each<(Text, Str)>((up, "Early"), (down, "Three"), (up + down, "Three"))
   expect not desk.press(key).contains("Another desk")
   expect desk.press("x").contains("{chosen} (Studio A")
 }
@@ -1510,6 +1511,50 @@ test "whatever another desk does, and whatever is on the screen, the selection i
       }
     }
   }
+}
+
+test "a selection that's lost stays so, even if its booking comes back or the day is read again" {
+  var desk = desk_with_two_selected(), second = Desk.at("09:00")
+  _ = second.cancel("Two")
+  _ = desk.wait(5s)
+  _ = second.press("u")
+  _ = desk.wait(5s)
+  expect desk.press(each("t", "nAl\r{escape}{escape}")).contains(two_is_gone)
+  expect desk.selected_name() is none
+  expect not desk.press(right + left).contains(two_is_gone) and desk.selected_name() == "One"
+}
+
+test "a change whose booking has gone leaves nothing selected, whichever day it was for" {
+  var desk = desk_with_two_selected(), second = Desk.at("09:00")
+  _ = desk.press(each(change_start("17"), change_date("2027-01-09")))
+  _ = second.cancel("Two")
+  screen = desk.press(each<Text>("\r", escape + escape))
+  expect screen.contains("(today)")
+    and screen.contains(two_is_gone)
+    and desk.selected_name() is none
+}
+
+test "canceling selects the next booking, or else the one before, whatever another desk has done" {
+  var desk = desk_with_two_selected()
+  _ = desk.press("x")
+  book_at_another_desk(drummer, "Studio A", "9-10")
+  expect not desk.press("y").contains("Another desk") and desk.selected_name() == "Three"
+  expect not desk.press("xy").contains("Another desk") and desk.selected_name() == "One"
+}
+
+test "the selection outlasts a file that can't be read, and can move past a booking that's doubled" {
+  var desk = desk_with_two_selected()
+  file: Path = "desk/bookings/2027-01-08.json"
+  saved = io.read_text(file)
+  io.save(file, "[")
+  _ = desk.wait(5s)
+  io.save(file, saved.replace("One", "Two").replace("11:00-12:00", "13:00-14:00"))
+  _ = desk.wait(5s)
+  _ = desk.press(up + down)
+  _ = desk.wait(5s)
+  expect desk.selected_name() == "Two"
+  _ = desk.press(down)
+  expect desk.selected_name() == "Three"
 }
 
 const keys_to_try: [Str; 18] = [
