@@ -1557,6 +1557,35 @@ test "the selection outlasts a file that can't be read, and can move past a book
   expect desk.selected_name() == "Three"
 }
 
+const amps_will_be_lost = "The Amps (Studio A, 11:00-13:00) will be lost"
+
+test "an undo that's refused for a booking that no longer fits advises changing it, which works" {
+  var desk = desk_after_the_amps("09:00")
+  _ = desk.press("nChoir\t18\t90\t60\t\t15\t60\r\r")
+  Fs.write_file("desk/building.json", building.sample_json.replace(`"holds": 20`, `"holds": 15`))
+  _ = desk.cancel("The Amps")
+  expect desk.answer("u")
+    == "Can't put back The Amps (Studio A, 11:00-13:00). "
+      + "Choir (Recital Room, 15:00-16:00) no longer fits. Recital Room only holds 15. "
+      + "Change that booking or correct building.json."
+
+  expect desk.press("x").contains(amps_will_be_lost)
+  expect desk.answer(escape + change_field(1, "15") + "\r").starts_with("Changed Choir")
+  expect desk.answer("u") == amps_put_back
+}
+
+test "once u has been refused, the question warns that canceling will lose that booking" {
+  var desk = desk_after_the_amps("09:00")
+  _ = desk.cancel("The Amps")
+  _ = desk.ask("Other", "11:00", 0)
+  desk.accept("Studio A")
+  question = desk.press("x")
+  expect question.contains("Cancel this booking?") and not question.contains("The Amps")
+  expect desk.answer(escape + "u").contains("Studio A is booked by Other")
+  expect desk.press("x").contains(amps_will_be_lost)
+  expect desk.answer("yu").starts_with("Put back Other")
+}
+
 const keys_to_try: [Str; 18] = [
   quartet_form,
   "nAl\r\r",
