@@ -1586,6 +1586,54 @@ test "once u has been refused, the question warns that canceling will lose that 
   expect desk.answer("yu").starts_with("Put back Other")
 }
 
+type Setback = cancel | undo | take_room | resize_room | fill_disk | wait | turn_day
+
+test "a refused undo never advises canceling, and no cancellation then loses it without a warning" (
+  steps: [(Setback, u8); 8],
+) {
+  var desk = desk_after_second("Studio C", "09:00")
+  desk.book_for_saturday("Night Owls", "11:00", 60)
+  _ = desk.cancel("The Amps")
+  var wanted_back: Text? = none
+  opening: [(Setback, u8)] = [(each(Setback.take_room, Setback.resize_room), 0), (:undo, 0)]
+  for at, (setback, number) in opening + steps {
+    match setback {
+      :cancel => _ = desk.press("xy")
+      :undo => _ = desk.press("u")
+      :take_room => _ = desk.press("nNew{at}\t6\t\t\t\t{11 + number % 3}\r\r{escape}{escape}")
+      :resize_room => set_size_of_studio_a(3 + number % 2 * 3)
+      :fill_disk => Fs.free_bytes = if number % 2 == 0 { 0 } else { 1_000_000 }
+      :wait => _ = desk.wait(1m * number)
+      :turn_day => _ = desk.press(if number % 2 == 0 { right } else { "t" })
+    }
+
+    match desk.app.notice {
+      some(:problem(answer)) if answer.strip_prefix("Can't put back ") is some(refusal) => {
+        expect not refusal.lower_ascii().contains("cancel")
+        wanted_back = refusal.cut_text(" (").0
+      }
+      some(:done(answer)) if answer.starts_with("Canceled") or answer.starts_with("Put back") =>
+        wanted_back = none
+      else => {}
+    }
+
+    screen = desk.press("x")
+    if desk.app.screen is :canceling(_) {
+      question = prose(screen.lines().filter_map(line => dialog_part(line)).join(" "))
+      expect question.contains("will be lost") == (wanted_back is not none)
+      if wanted_back is some(name) { expect question.cut_text(") ").1?.starts_with(name) == true }
+      _ = desk.press(escape)
+    }
+  }
+}
+
+// What a line has between the borders of the question, on a screen of 100 columns.
+fn dialog_part(line: Str) -> Text? {
+  chars = line.char_list()
+  if chars.get(25) != '│' { return none }
+  chars[26..74].map(char => "{char}").join("")
+}
+
 const keys_to_try: [Str; 18] = [
   quartet_form,
   "nAl\r\r",
