@@ -1,8 +1,7 @@
 # Notes
 
 ## Open questions about the spec
-- **Should `u` put back a group whose gear has since left, or can no longer arrive by their start?** We assume not, since that would break rule 7 or 8, and other pieces or a later start wouldn't be the booking that was canceled. Canceling a group that's playing usually sends its gear away in that minute, so they can only be put back within that minute. After it the desk names the piece.
-- **Should `u` work on a day that has a booking that no longer fits?** We assume not, as for a new booking. So a row that's canceled by mistake there can't be put back until the day is mended.
+- **Should a broken day's own line stop advising a cancellation once `u` has been refused?** We assume not, since only the refusal was named. So "Cancel a booking or correct building.json." stays at the top of that day, above a refusal that advises a change. The question from `x` warns before anything is lost.
 
 ## Rules that must always hold
 1. A booking that's made, changed or put back never pushes another group past its noise limit, and its group is within its own.
@@ -60,5 +59,7 @@
 - A change of date counts once the new day is saved. If it's interrupted after that, the next desk that can save takes the old booking off, as if it were canceled in that minute, and says so. Until then the desks warn, those two days take no booking, cancellation or undo, and no other booking can be changed. If the record of that change can't be read, that goes for every day.
 - A desk remembers its last cancellation until it's put back, that desk cancels another, or that desk quits. One that fails and leaves the booking listed doesn't count. One that the disk may have saved does.
 - `u` puts a booking back up to and including the minute of its end, if it passes the same check as any booking, with its own pieces and over its whole time. If the clock has been put back, one with gear is also over once the day's last change is past its end.
+- `u` is refused once the booking's gear has left or can't arrive by its start, and on a day that has a booking that no longer fits.
+- A refused `u` never advises canceling. After a refusal for any reason, and for as long as that booking is remembered, the question before a cancellation on any day warns by name that it will be lost.
 - If `u` is refused, the screen stays on its day, and the desk gives the reason and still remembers the booking. If the disk fails but the booking is listed again, it counts as put back.
 - A booking that's put back is listed after any others that start in the same minute.

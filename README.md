@@ -64,7 +64,7 @@ If a crash or a failing disk interrupts a change of date, the group may be liste
 
 `u` puts back the booking that this desk canceled last, with the same date, room, times, group and numbered pieces. It works from any day's bookings, through the minute of the booking's end. A desk remembers one cancellation until it's put back, that desk cancels another, or it quits.
 
-The booking has to pass the same check as any other. If its room or gear has been taken, a neighbor is now in the way, or its day has a booking that no longer fits, the desk says so, and you can press `u` again once that's resolved.
+The booking has to pass the same check as any other. If its room or gear has been taken, a neighbor is now in the way, or its day has a booking that no longer fits, the desk says so, and you can press `u` again once that's resolved. Resolve it by changing the other booking or correcting the building. Canceling another booking at this desk would lose the one that you want back, so the question warns of that once `u` has been refused.
 
 **Undo at once if the group's gear is out.** Canceling usually sends the gear away in that minute, or as soon as it arrives, and a move that has begun is never taken back. After that the desk names the piece, and the group needs a new booking. The same goes for gear that's still in the store once it should have set off.
 

@@ -3,7 +3,7 @@ import time { Date }
 import zone { LocalTime }
 import ./booking { Booking }
 import ./change { Change, Dated, TooLate }
-import ./day { Day }
+import ./day { Conflict, Day }
 import ./form { Form }
 import ./search { Findings, Request }
 import ./selection { Selection }
@@ -24,14 +24,17 @@ pub type Screen = bookings | form(Form) | offers(Offers) | canceling(Booking) | 
 // The form is kept for going back to.
 pub data Offers { form: Form, request: Request, findings: Findings, selected: Size = 0 }
 
+// `is_refused` is whether the receptionist has tried to put it back, and couldn't.
+pub data Canceled { dated: Dated, is_refused: Bool = false }
+
 pub data App {
   folder: Path,
   date: Date,
   loaded: Loaded,
   screen: Screen = :bookings,
   selection: Selection = :first,
-  notice: Notice? = none,        // the answer to what the receptionist last did
-  last_canceled: Dated? = none,  // what `undo` puts back
+  notice: Notice? = none,           // the answer to what the receptionist last did
+  last_canceled: Canceled? = none,  // what `undo` puts back
   lists: Upkeep = Upkeep.new(),
 }
 
@@ -253,7 +256,7 @@ pub fn App.ask_to_cancel(edit self) {
 pub fn App.cancel(edit self, now: LocalTime) {
   // The desk remembers just what it canceled.
   claim every store.cancel(_, date, booking, _) returned _ {
-    @last_canceled == Dated { date, booking }
+    @last_canceled == Canceled { dated: Dated { date, booking } }
   }
 
   :canceling(booked) = copy @screen else return
@@ -277,19 +280,20 @@ pub fn App.cancel(edit self, now: LocalTime) {
 }
 
 fn App.note_canceled(edit self, canceled: Dated) {
-  @last_canceled = canceled
+  @last_canceled = Canceled { dated: canceled }
   @selection = if @loaded is :ready(shown) { @selection.passed_on(shown.bookings) } else { :first }
 }
 
 pub fn App.undo(edit self, now: LocalTime) {
   // Rule 10. Only what's remembered is put back, and then it's forgotten.
   claim before store.put_back(_, date, booking, minute) {
-    old @last_canceled == Dated { date, booking } and minute == times.minutes_into(date, now)
+    (old @last_canceled)?.dated == Dated { date, booking }
+      and minute == times.minutes_into(date, now)
   }
 
   claim if store.put_back returned _ { @last_canceled is none }
 
-  canceled = @last_canceled else {
+  canceled = @last_canceled?.dated else {
     @notice = :problem("Nothing to undo.")
     return
   }
@@ -308,6 +312,12 @@ pub fn App.undo(edit self, now: LocalTime) {
         if is_back == true { @last_canceled = none }
         "{booked.label()} may be back. {e}."
       }
+      // The day's own advice is to cancel, which would make the desk forget this booking.
+      Conflict(conflict) => return @refuse_undo(
+        canceled,
+        now,
+        "{conflict.cause()} Change that booking or correct building.json.",
+      )
       else => return @refuse_undo(canceled, now, "{e}")
     }
 
@@ -321,8 +331,21 @@ pub fn App.undo(edit self, now: LocalTime) {
 }
 
 fn App.refuse_undo(edit self, canceled: Dated, now: LocalTime, reason: Str) {
-  other_day = if canceled.date == @date { "" } else { " on {times.date_text(canceled.date)}" }
-  @finish(now, :problem("Can't put back {canceled.booking.label()}{other_day}. {reason}"))
+  @last_canceled = Canceled { dated: canceled, is_refused: true }
+  @finish(now, :problem("Can't put back {@label_of(canceled)}. {reason}"))
+}
+
+// What the receptionist has to know before canceling another booking.
+pub fn App.loss_warning(self) -> Text? {
+  remembered = try @last_canceled
+  if not remembered.is_refused { return none }
+  "{@label_of(remembered.dated)} will be lost, since u only puts back the last cancellation."
+}
+
+// It gives the date unless that's on the screen.
+fn App.label_of(self, dated: Dated) -> Text {
+  other_day = if dated.date == @date { "" } else { " on {times.date_text(dated.date)}" }
+  "{dated.booking.label()}{other_day}"
 }
 
 // Returns none if its day can't be read.

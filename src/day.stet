@@ -15,10 +15,10 @@ import ./times
 pub data Conflict { booking: Booking, reason: Refusal }
 
 pub Conflict is Shown {
-  fn text(self) -> Text {
-    "{@booking.label()} no longer fits. {@reason} Cancel a booking or correct building.json."
-  }
+  fn text(self) -> Text { "{@cause()} Cancel a booking or correct building.json." }
 }
+
+pub fn Conflict.cause(self) -> Text { "{@booking.label()} no longer fits. {@reason}" }
 
 pub type Checked = valid(Schedule) | broken(Conflict)
 

@@ -32,6 +32,7 @@ pub fn show_canceling(edit app: App, canceled: Booking, now: LocalTime) {
   chart_and_table(edit app)
   ui.dialog("cancel", "Cancel this booking?", gap: 1, () => {
     ui.text(canceled.label())
+    if app.loss_warning() is some(warning) { ui.text(warning, style: Style { color: :yellow }) }
     if ui.is_pressed(:char('y'), help: "cancel it") { app.cancel(now) }
     if ui.is_pressed(:escape, help: "keep it") or ui.is_pressed(:char('n')) { app.show(:bookings) }
     ui.key_help()
