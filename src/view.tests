@@ -1634,6 +1634,52 @@ fn dialog_part(line: Str) -> Text? {
   chars[26..74].map(char => "{char}").join("")
 }
 
+fn desk_with_recital_room_free(from: Str, until: Str) -> Desk {
+  for span in ["9-{from}", "{until}-23"] {
+    book_at_another_desk(fixtures.trio, "Recital Room", span)
+  }
+
+  Desk.at("09:00")
+}
+
+fn Desk.ask_for_choir(edit self, people: Int, start: Str, minutes: Int = 120) -> Text {
+  @press("nChoir\t{people}\t90\t60\t\t{start}\t{minutes}\r")
+}
+
+test "a room that's only free between the steps of 15 minutes is offered, and can be booked" {
+  var desk = desk_with_recital_room_free("14", "16")
+  offer: Text = "Recital Room 14:00-16:00 20 min later"
+  expect offer_rows(desk.ask_for_choir(4, "13:40"))
+    == ["Studio B", "Studio A", "Studio C", "Live Room"].map(room => "{room} 13:40-15:40 as asked")
+      + [offer]
+
+  _ = desk.press(escape + escape)
+  expect offer_rows(desk.ask_for_choir(15, "13:40")) == [offer]
+  expect desk.answer("\r").starts_with("Booked Choir (Recital Room, 14:00-16:00).")
+  expect offer_rows(desk.press(change_start("13:40"))) == [offer]
+}
+
+test "a step of 15 minutes comes before a nearer minute, and a room that's never free isn't offered" {
+  var desk = desk_with_recital_room_free("13:50", "15:55")
+  (start, minutes, offers) = each<(Str, Int, List<Text>)>(
+    ("14:00", 120, ["Recital Room 13:55-15:55 5 min earlier"]),
+    ("13:35", 120, ["Recital Room 13:50-15:50 15 min later"]),
+    ("14:10", 120, ["Recital Room 13:55-15:55 15 min earlier"]),
+    ("14:07", 120, ["Recital Room 13:52-15:52 15 min earlier"]),
+    ("14:00", 126, []),
+  )
+
+  screen = desk.ask_for_choir(15, start, minutes)
+  expect offer_rows(screen) == offers
+  expect screen.contains("No room suits them that day.") == offers.is_empty()
+}
+
+test "a longer stay that was refused doesn't turn into no room at all once the booking is over" {
+  var desk = desk_after_second("Studio C", "12:50")
+  expect desk.press(change_minutes(180)).contains("Their booking stays as it is.")
+  expect desk.wait(11m).contains("Their booking stays as it is.")
+}
+
 const keys_to_try: [Str; 18] = [
   quartet_form,
   "nAl\r\r",
