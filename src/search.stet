@@ -345,7 +345,8 @@ fn at_nearest_time(day: Schedule, request: Request, room: Name, now: Int) -> Boo
   for steps in 1..times.minutes_per_day / step_minutes {
     // Every nearer time has been ruled out.
     invariant every span: Span {
-      if search_rules.is_tried(request.span, span, now)
+      if search_rules.is_open(request.span, span, now)
+          and search_rules.is_on_step(request.span, span)
           and search_rules.distance(request.span, span) < steps * step_minutes {
         search_rules.is_ruled_out(day, request, room, span, now)
       }

@@ -165,12 +165,16 @@ fn model_allows(day: Schedule, request: Request, room: Name) -> Bool {
   )
 }
 
-// Goes through every minute of the day, and keeps the nearest start that works.
 fn model_start(day: Schedule, request: Request, room: Name, now: Int) -> Int? {
+  model_nearest(day, request, room, now, 15) else model_nearest(day, request, room, now, 1)
+}
+
+// Goes through every minute of the day, and keeps the nearest start in these steps that works.
+fn model_nearest(day: Schedule, request: Request, room: Name, now: Int, step: Int) -> Int? {
   (preferred, length) = (Int(request.span.start), Int(request.span.end) - Int(request.span.start))
   var best: Int? = none
   for start in 0..=24 * 60 - length {
-    if (start - preferred) % 15 != 0 { continue }
+    if (start - preferred) % step != 0 { continue }
     if start < if start == preferred { now - 15 } else { now } { continue }
     if best is some(earlier) and (earlier - preferred).abs() < (start - preferred).abs() {
       continue

@@ -145,13 +145,13 @@ pub spec fn is_under_way(day: Schedule, move: Move) -> Bool {
       < move.trip.start + move_rules.moving_time(day.building, move.piece)
 }
 
-// The offer is what was asked for, at a time that's tried, and every nearer such time is ruled out.
+// The offer is what was asked for, at a time that's open, and every better such time is ruled out.
 pub spec fn is_nearest(day: Schedule, request: Request, now: Int, offer: Booking) -> Bool {
   opaque
   is_as_asked(Request { ..request, span: offer.span }, offer.room, offer)
-    and is_tried(request.span, offer.span, now)
+    and is_open(request.span, offer.span, now)
     and every span: Span {
-      if is_tried(request.span, span, now) and is_nearer(request.span, span, offer.span) {
+      if is_open(request.span, span, now) and is_better(request.span, span, offer.span) {
         is_ruled_out(day, request, offer.room, span, now)
       }
     }
@@ -160,7 +160,7 @@ pub spec fn is_nearest(day: Schedule, request: Request, now: Int, offer: Booking
 pub spec fn is_ruled_out_all_day(day: Schedule, request: Request, room: Name, now: Int) -> Bool {
   opaque
   every span: Span {
-    if is_tried(request.span, span, now) { is_ruled_out(day, request, room, span, now) }
+    if is_open(request.span, span, now) { is_ruled_out(day, request, room, span, now) }
   }
 }
 
@@ -177,13 +177,19 @@ pub spec fn is_ruled_out(
   }
 }
 
-// The preferred time, or one that's as long, a multiple of 15 minutes away, and hasn't passed.
-pub spec fn is_tried(preferred: Span, span: Span, now: Int) -> Bool {
+// The preferred time, or any that's as long and hasn't passed.
+pub spec fn is_open(preferred: Span, span: Span, now: Int) -> Bool {
   shift = Int(span.start) - Int(preferred.start)
-  Int(span.end) - Int(preferred.end) == shift
-    and shift % 15 == 0
-    and (shift == 0 or now <= Int(span.start))
+  Int(span.end) - Int(preferred.end) == shift and (shift == 0 or now <= Int(span.start))
 }
+
+// A time that's a multiple of 15 minutes from the preferred one beats any that isn't.
+spec fn is_better(preferred: Span, a: Span, b: Span) -> Bool {
+  if is_on_step(preferred, a) == is_on_step(preferred, b) { return is_nearer(preferred, a, b) }
+  is_on_step(preferred, a)
+}
+
+pub spec fn is_on_step(preferred: Span, span: Span) -> Bool { distance(preferred, span) % 15 == 0 }
 
 // The later one wins a tie.
 spec fn is_nearer(preferred: Span, a: Span, b: Span) -> Bool {
