@@ -17,6 +17,7 @@
 11. Undoing leaves every other booking as it is.
 12. Whenever a booking, change, cancellation or undo changes a move of gear that's out, the desk says to give the staff the new list.
 13. Nothing that another desk does moves the selection to a different group.
+14. The desk says that no room suits a group only if no room works at any start that's still to come that day.
 
 ## Other rules
 - A sound that's exactly at a group's limit is allowed. Levels on the screen are rounded up to a whole decibel.
@@ -27,6 +28,7 @@
 - A piece finishes a begun move, which takes its moving time, before it starts another. It's lent only if it can then be in the room by the start, or is there already. If too few can, the room is refused for that time.
 - A begun move keeps its "by" time on the list, even if a new booking uses the piece in that room sooner.
 - A refused room shows only its first reason. The room is checked first, then the gear, and then the noise.
+- A refused room is offered at the nearest start that works in steps of 15 minutes from the one asked for. Only if none does, it's offered at the nearest minute that works. Either has to be the present minute or later, and the later wins a tie. So a step can be offered though another minute is nearer.
 - Of two equally near offers in rooms of one size, the room that's first in building.json is first.
 - Gear starts and ends the day in the store. It goes back there between two bookings only if the gap is more than twice its moving time, or it had set off before the second was booked.
 - The building has to be closed each night for at least twice the longest moving time.

@@ -109,7 +109,8 @@ Making, changing or putting back a booking only ever saves days on which those h
 - A refusal has a real cause: the room is too small, closed, missing or taken, the group that it names would be over its noise limit, too few pieces are owned, are free or can arrive, or the time has passed.
 - A refusal for noise names every group that's heard at that time, and no other.
 - A start more than 15 minutes ago is refused. That this still holds if the time runs out while the offer is on the screen is neither proved nor tested.
-- A refused room is offered at the nearest time that works, if there's one still to come that day in steps of 15 minutes. The later wins a tie.
+- A refused room is offered at the nearest time that works in steps of 15 minutes, or if there's none, at the nearest minute that works. The later wins a tie.
+- A room is only left out of the offers if it works at no minute that's still to come that day.
 - The nearest offers come first, and of those, the smallest room.
 
 **Changing a booking.**

@@ -3,7 +3,7 @@ import ./booking { Booking }
 import ./building { Building }
 import ./rules
 import ./sound { Heard }
-import ./times { Time }
+import ./times { Span, Time }
 
 // A neighbor, and how loud it is in the listener's room.
 pub data Leak { source: Booking, level: Heard }
@@ -54,14 +54,29 @@ fn is_over_limit(building: Building, bookings: [Booking], listener: Booking, tim
 }
 
 // Finds a time at which the listener hears more than its limit. The noise only rises when a group
-// starts, so those are the only times to try.
-pub fn time_over_limit(building: Building, bookings: [Booking], listener: Booking) -> Time? {
+// starts, so those are the only times to try, and only during a booking that's new.
+pub fn time_over_limit(
+  building: Building,
+  bookings: [Booking],
+  listener: Booking,
+  during: Span,
+) -> Time? {
+  proved require every minute in Int(listener.span.start)..Int(listener.span.end) {
+    Int(during.start) <= minute < Int(during.end)
+      or rules.noise_at(building, bookings, listener, minute) <= sound.allowance
+  }
+
   claim (result is none) == rules.is_quiet_enough(building, bookings, listener)
 
-  if is_over_limit(building, bookings, listener, listener.span.start) { return listener.span.start }
+  first = listener.span.start
+  if during.covers(Int(first)) and is_over_limit(building, bookings, listener, first) {
+    return first
+  }
+
   for source in bookings {
     start = source.span.start
-    if listener.span.start < start < listener.span.end
+    if first < start < listener.span.end
+        and during.covers(Int(start))
         and is_over_limit(building, bookings, listener, start) {
       return start
     }

@@ -26,7 +26,10 @@ pub fn show(edit app: App, now: LocalTime) {
     height = if name_width < widest { rows / 2 } else { min(max(offers.size, 1) + 2, rows / 2) }
     ui.panel("Offers", height: :fixed(height), padding: (1, 0), () => {
       if offers.is_empty() {
-        if offered.form.is_under_way(now) { return ui.text("Their booking stays as it is.") }
+        if offered.form.original is some(original) and original.stage(now) is not :open {
+          return ui.text("Their booking stays as it is.")
+        }
+
         return ui.text("No room suits them that day.")
       }
 

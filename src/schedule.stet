@@ -139,11 +139,11 @@ fn Schedule.noise_refusal(self, booking: Booking) -> Refusal? {
   everyone = @bookings + [booking]
   for neighbor in @bookings {
     if not neighbor.span.overlaps(booking.span) { continue }
-    if noise.time_over_limit(@building, everyone, neighbor) is some(time) {
+    if noise.time_over_limit(@building, everyone, neighbor, booking.span) is some(time) {
       return :would_disturb(Noise.at(@building, everyone, neighbor, time))
     }
   }
 
-  time = try noise.time_over_limit(@building, everyone, booking)
+  time = try noise.time_over_limit(@building, everyone, booking, booking.span)
   :too_noisy(Noise.at(@building, everyone, booking, time))
 }

@@ -1,5 +1,6 @@
 // Turns what a group asks for into bookings that it could have. The search only proposes them, and
 // the schedule decides.
+import ./barrier { Barrier }
 import ./booking { Booking, Group, Move, Piece }
 import ./building { Gear, Name }
 import ./move_rules
@@ -10,7 +11,7 @@ import ./search_rules
 import ./setup
 import ./times { Minutes, Span }
 
-// Other times are tried in steps of this many minutes from the preferred one.
+// Other times are tried first in steps of this many minutes from the preferred one.
 pub const step_minutes = 15
 
 // A group that has just walked in can be booked from this many minutes ago.
@@ -327,7 +328,7 @@ pub fn find_rooms(day: Schedule, request: Request, now: Int) -> Findings {
   Findings { offers, refused }
 }
 
-// Of two times that are equally near, it takes the later.
+// The steps of 15 minutes are tried first, and the minutes between them only if none works.
 fn at_nearest_time(day: Schedule, request: Request, room: Name, now: Int) -> Booking? {
   proved require search_rules.is_ruled_out(day, request, room, request.span, now)
   claim if result is some(offer) {
@@ -342,25 +343,75 @@ fn at_nearest_time(day: Schedule, request: Request, room: Name, now: Int) -> Boo
     search_rules.is_ruled_out_all_day(day, request, room, now)
   }
 
-  for steps in 1..times.minutes_per_day / step_minutes {
+  var barriers = List<Barrier>()
+  nearest_among(day, request, room, now, edit barriers, is_on_step: true)
+    else nearest_among(day, request, room, now, edit barriers, is_on_step: false)
+}
+
+// Of two times that are equally near, it takes the later.
+fn nearest_among(
+  day: Schedule,
+  request: Request,
+  room: Name,
+  now: Int,
+  edit barriers: List<Barrier>,
+  is_on_step: Bool,
+) -> Booking? {
+  proved require search_rules.is_ruled_out(day, request, room, request.span, now)
+  proved require search_rules.are_real(day, request, room, barriers)
+  claim search_rules.are_real(day, request, room, barriers)
+  claim if result is some(offer) {
+    offer.span != request.span
+      and search_rules.is_open(request.span, offer.span, now)
+      and search_rules.is_on_step(request.span, offer.span) == is_on_step
+      and search_rules.is_as_asked(Request { ..request, span: offer.span }, room, offer)
+      and rules.all_hold(day.building, day.bookings + [offer], day.progress)
+  }
+
+  claim every span: Span {
+    if search_rules.is_open(request.span, span, now)
+        and search_rules.is_on_step(request.span, span) == is_on_step
+        and (if result is some(offer) {
+          search_rules.is_nearer(request.span, span, offer.span)
+        } else {
+          true
+        }) {
+      search_rules.is_ruled_out(day, request, room, span, now)
+    }
+  }
+
+  for distance in 1..times.minutes_per_day {
+    invariant search_rules.are_real(day, request, room, barriers)
+
     // Every nearer time has been ruled out.
     invariant every span: Span {
       if search_rules.is_open(request.span, span, now)
-          and search_rules.is_on_step(request.span, span)
-          and search_rules.distance(request.span, span) < steps * step_minutes {
+          and search_rules.is_on_step(request.span, span) == is_on_step
+          and search_rules.distance(request.span, span) < distance {
         search_rules.is_ruled_out(day, request, room, span, now)
       }
     }
 
-    distance = steps * step_minutes
-    if plan_shifted(day, request, room, distance, now) is some(later) { return later }
-    if plan_shifted(day, request, room, -distance, now) is some(earlier) { return earlier }
+    if (distance % step_minutes == 0) != is_on_step { continue }
+    offer = plan_shifted(day, request, room, distance, now, edit barriers)
+      else plan_shifted(day, request, room, -distance, now, edit barriers)
+    if offer is not none { return offer }
   }
 
   none
 }
 
-fn plan_shifted(day: Schedule, request: Request, room: Name, shift: Int, now: Int) -> Booking? {
+// `barriers` has what's been learned about this room from the times that were refused.
+fn plan_shifted(
+  day: Schedule,
+  request: Request,
+  room: Name,
+  shift: Int,
+  now: Int,
+  edit barriers: List<Barrier>,
+) -> Booking? {
+  proved require search_rules.are_real(day, request, room, barriers)
+  claim search_rules.are_real(day, request, room, barriers)
   claim if result is some(offer) {
     request.span.shifted(shift) == offer.span
       and now <= Int(offer.span.start)
@@ -373,6 +424,11 @@ fn plan_shifted(day: Schedule, request: Request, room: Name, shift: Int, now: In
   }
 
   span = try request.span.shifted(shift)
-  if Int(span.start) < now { return none }
-  plan(day, Request { ..request, span }, room, now) catch _ { return none }
+  if Int(span.start) < now or barriers.any(known => known.stops(span)) { return none }
+  plan(day, Request { ..request, span }, room, now) catch obstacle {
+    learned = try barrier.behind(day, obstacle)
+    proof search_rules.obstacle_lasts(day, request, span, room, now, obstacle, learned)
+    barriers.push(learned)
+    return none
+  }
 }

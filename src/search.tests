@@ -41,6 +41,49 @@ test "a time that has passed isn't offered" {
   expect find_at(day, asking(band, "13-14"), 22 * 60 + 1).offers.is_empty()
 }
 
+test "between the steps, the nearest minute is offered, and the later of two" {
+  day = schedule_of([
+    booked(trio, "Recital Room", "9-13:20"),
+    booked(trio, "Recital Room", "13:32-14:40"),
+    booked(trio, "Recital Room", "14:52-23"),
+  ])
+
+  (span, now, start) = each(
+    ("14:00-14:10", 0, "13:22"),
+    ("14:01-14:11", 0, "14:40"),
+    ("14:00-14:10", 13 * 60 + 22, "13:22"),
+    ("14:00-14:10", 13 * 60 + 23, "14:40"),
+  )
+
+  expect offered(find_at(day, asking(Group { ..trio, people: 15 }, span), now))
+    == ["Recital Room {start}"]
+}
+
+test "the one minute that works is found, whether noise or gear rules out the rest" {
+  (group, kept_busy, gear, start) = each<(Group, [Piece], List<(Name, Size)>, Str)>(
+    (quartet, [], [], "14:07"),
+    (Group { ..band, loudness: 120 }, [], [], "14:07"),
+    (band, [keyboard], [("Keyboard", 1)], "14:22"),
+  )
+
+  until = if gear.is_empty() { "15:07" } else { "15:37" }
+  day = schedule_of([
+    booked(drummer, "Studio A", "9-14:07", kept_busy),
+    booked(drummer, "Studio A", "{until}-23", kept_busy),
+  ])
+
+  request = asking(group, each("10-11", "20-21"), gear)
+  expect offered(find_at(day, request, 0)).has("Studio B {start}")
+}
+
+test "gear that can only just arrive before closing is offered" {
+  request = asking(trio, "21:45-22:45", [("Guitar amp", 1)])
+  expect offered(find_at(schedule_of([]), request, 21 * 60 + 50))[0] == "Studio B 22:00"
+  later = asking(trio, "21:50-22:50", [("Guitar amp", 1)])
+  expect offered(find_at(schedule_of([]), later, 21 * 60 + 48))[0] == "Studio B 21:58"
+  expect find_at(schedule_of([]), later, 21 * 60 + 51).offers.is_empty()
+}
+
 test "a shortage names the gear and who has it" {
   day = schedule_of([booked(band, "Studio A", "12-14", [keyboard])])
   expect outcome(day, asking(trio, "18-19", [("Keyboard", 2)]), "Studio C")

@@ -1,13 +1,16 @@
 // What the search owes a group, stated for the prover. None of it calls the search's code.
-part proofs/choosing
+part proofs/choosing, proofs/barriers
 
+import ./barrier { Barrier }
 import ./booking { Booking, Move, Piece }
 import ./building { Building, Name }
 import ./move_rules
-import ./refusal { Hold }
+import ./noise { Noise }
+import ./refusal { Hold, Refusal }
 import ./rules
 import ./schedule { Schedule }
 import ./search { Obstacle, Request }
+import ./sound
 import ./times { Span }
 
 pub spec fn is_as_asked(request: Request, room: Name, offer: Booking) -> Bool {
@@ -135,6 +138,12 @@ pub spec fn reachable_among(day: Schedule, among: [Piece], room: Name, span: Spa
 
 pub spec fn is_held(day: Schedule, hold: Hold, room: Name, span: Span) -> Bool {
   day.bookings.has(hold.holder)
+    and hold.move_minutes
+      == (if hold.holder.room == room {
+        0
+      } else {
+        move_rules.moving_time(day.building, hold.piece)
+      })
     and move_rules.holds(day.building, hold.holder, hold.piece, room, span)
 }
 
@@ -172,9 +181,20 @@ pub spec fn is_ruled_out(
   now: Int,
 ) -> Bool {
   opaque
-  any obstacle: Obstacle {
+  is_blocked(day, request, room, span) or any obstacle: Obstacle {
     is_cause(day, Request { ..request, span }, room, now, obstacle)
   }
+}
+
+// The booking would break a rule even with no gear, or too few pieces of some kind are free.
+pub spec fn is_blocked(day: Schedule, request: Request, room: Name, span: Span) -> Bool {
+  opaque
+  without_gear = Booking { group: request.group, room, span, gear: [] }
+  not rules.all_hold(day.building, day.bookings + [without_gear], day.progress)
+    or any kind, wanted in request.gear {
+      owned = pieces(kind, day.building.gear.get(kind)?.count else 0)
+      free_among(day, owned, room, span).size < wanted
+    }
 }
 
 // The preferred time, or any that's as long and hasn't passed.
@@ -192,7 +212,7 @@ spec fn is_better(preferred: Span, a: Span, b: Span) -> Bool {
 pub spec fn is_on_step(preferred: Span, span: Span) -> Bool { distance(preferred, span) % 15 == 0 }
 
 // The later one wins a tie.
-spec fn is_nearer(preferred: Span, a: Span, b: Span) -> Bool {
+pub spec fn is_nearer(preferred: Span, a: Span, b: Span) -> Bool {
   distance(preferred, a) < distance(preferred, b)
     or (distance(preferred, a) == distance(preferred, b) and a.start > b.start)
 }
