@@ -138,7 +138,12 @@ fn Schedule.noise_refusal(self, booking: Booking) -> Refusal? {
 
   everyone = @bookings + [booking]
   for neighbor in @bookings {
-    if not neighbor.span.overlaps(booking.span) { continue }
+    if not neighbor.span.overlaps(booking.span) {
+      // They hear just what they did before.
+      prove rules.is_quiet_enough(@building, everyone, neighbor)
+      continue
+    }
+
     if noise.time_over_limit(@building, everyone, neighbor, booking.span) is some(time) {
       return :would_disturb(Noise.at(@building, everyone, neighbor, time))
     }

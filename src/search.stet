@@ -381,8 +381,6 @@ fn nearest_among(
   }
 
   for distance in 1..times.minutes_per_day {
-    invariant search_rules.are_real(day, request, room, barriers)
-
     // Every nearer time has been ruled out.
     invariant every span: Span {
       if search_rules.is_open(request.span, span, now)

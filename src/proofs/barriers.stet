@@ -48,8 +48,6 @@ pub proof fn obstacle_lasts(
     :too_few_free(_, _, _, _) => shortage_lasts(day, asked, room, now, obstacle, barrier)
     else => {}
   }
-
-  prove blocks_all(day, asked, room, barrier)
 }
 
 pub spec fn are_held_throughout(holds: [Hold], barrier: Barrier) -> Bool {
