@@ -2,13 +2,15 @@
 """Books, changes, cancels and undoes in the built program, in a building far busier than a real one.
 
 Every room hears every other. Half are booked all day, and the rest are too noisy until the last
-half hour, so the search has to try every time in each of them.
+half hour, so the search has to try every time in each of them. For a longer booking, or one that's
+off the quarter hours, it has to rule out every minute.
 """
 import fcntl, json, os, pathlib, pty, select, struct, subprocess, tempfile, termios, time
 
 ROOMS = [f"Room{number}" for number in range(60)]
 DATE = "2999-01-01"
 NEXT_DATE = "2999-01-02"
+UP = "\x1b[A"
 
 
 def clock(minute):
@@ -40,11 +42,11 @@ def write_folder(folder):
     return len(bookings)
 
 
-def press(terminal, keys, expected):
+def press(terminal, keys, expected, seconds=50):
     began, output = time.monotonic(), b""
     os.write(terminal, keys.encode())
     while expected.encode() not in output:
-        assert time.monotonic() - began < 50, output
+        assert time.monotonic() - began < seconds, output
         if select.select([terminal], [], [], 1)[0]:
             output += os.read(terminal, 65536)
     print(f"{expected}: {time.monotonic() - began:.2f} s")
@@ -65,7 +67,9 @@ with tempfile.TemporaryDirectory() as name:
     try:
         press(terminal, "", "Bookings")
         press(terminal, f"nQuartet\t4\t80\t35\t{DATE}\t9\t30\t2", "Stand")
-        press(terminal, "\r", "Offers")
+        press(terminal, f"{UP}240\r", "No room suits", seconds=5)
+        press(terminal, "\x1b", "New booking")
+        press(terminal, f"30{UP}9:07\r", "22:30-23:00", seconds=5)
         press(terminal, "\r", "saved.")
         for fields in "\t\t\t\t\t9", f"\t\t\t\t{NEXT_DATE}\t9", f"\t\t\t\t{DATE}\t9":
             press(terminal, f"e{fields}\r", "Offers")
