@@ -139,7 +139,7 @@ Making, changing or putting back a booking only ever saves days on which those h
 
 **Saving.** Booking saves every booking that it read for that day, and the new one. Canceling saves all but the one. Either succeeds only once the bookings and then their setup list are saved, and nothing else saves a day but a change or an undo. A day is only taken for empty if its file says so, or it has neither a bookings file nor a setup list. Booking and canceling go by building.json, apart from the day's own moving times. The sample building is only written to a folder that has no bookings or lists.
 
-**The screen.** The timer that reads the files again never changes the form, the offers, the answer to the last booking or the cancellation that's remembered.
+**The screen.** The timer that reads the files again never changes the form, the offers, the answer to the last booking or the cancellation that's remembered. Nor does it move the selection to another booking, or select one once the selected booking has gone.
 
 ## What's only tested
 
@@ -147,6 +147,8 @@ Making, changing or putting back a booking only ever saves days on which those h
 - Which of the pieces that can come are chosen, including those that a change keeps.
 - That a change before a group is under way has a new request's offers and refusals, with its present room first.
 - That an undo isn't refused without cause, and that the desk still remembers the booking after a refusal, or after other bookings and changes.
+- The advice after a refused undo, and the warning before another cancellation.
+- That the selection stays on its booking through the form and the other screens, and that `e` and `x` act on that booking or on none. Tests draw what a second desk does meanwhile.
 - The wording of refusals, with the levels that they give.
 - The text of the setup list. Tests follow it piece by piece through generated days and buildings, with bookings made, changed, canceled and put back, and moving times edited, as the day goes by.
 - The moves that are kept when a booking is changed or canceled on a day that doesn't pass the check, and that such a day still opens afterwards.
@@ -156,6 +158,6 @@ Making, changing or putting back a booking only ever saves days on which those h
 - That the desk's answer matches the file, wherever the disk fails in a booking, a change, a cancellation or an undo.
 - That a change to a later date ends with one booking, and lists that agree. Tests kill the desk, fail the disk and cut the power at each step. A change to an earlier date takes the same steps, but no test would notice if it didn't.
 - That one day's moves of gear end before the next day's begin. This is checked whenever building.json is read.
-- The form and the screens, and that they pass on the right request, date and minute.
+- The form and the screens, and that they pass on the right request, date and minute. That includes when they say that no room suits a group.
 
 The offers, their times and their order are also compared with a minute-by-minute model, in generated buildings.
