@@ -67,6 +67,10 @@ pub fn time_over_limit(
   }
 
   claim (result is none) == rules.is_quiet_enough(building, bookings, listener)
+  claim if result is some(time) {
+    listener.span.start <= time < listener.span.end
+      and rules.noise_at(building, bookings, listener, Int(time)) > sound.allowance
+  }
 
   first = listener.span.start
   if during.covers(Int(first)) and is_over_limit(building, bookings, listener, first) {
