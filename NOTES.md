@@ -1,8 +1,5 @@
 # Notes
 
-## Open questions about the spec
-- **Should a broken day's own line stop advising a cancellation once `u` has been refused?** We assume not, since only the refusal was named. So "Cancel a booking or correct building.json." stays at the top of that day, above a refusal that advises a change. The question from `x` warns before anything is lost.
-
 ## Rules that must always hold
 1. A booking that's made, changed or put back never pushes another group past its noise limit, and its group is within its own.
 2. No room is promised to two groups at once.
@@ -20,48 +17,43 @@
 14. The desk says that no room suits a group only if no room works at any start that's still to come that day.
 
 ## Other rules
+These add to SPEC.md and README.md.
+
+### Offers
 - A sound that's exactly at a group's limit is allowed. Levels on the screen are rounded up to a whole decibel.
 - One group can follow another in a room with no gap, and gear that stays in the room needs no moving time.
-- A booking keeps its room and its numbered pieces until it's changed. They aren't swapped around to fit in a later request.
-- A booking can start up to 15 minutes ago, for a group that has walked in. One that's already over is refused if its gear would have had to leave at its end.
-- A move has begun once the clock is past its listed minute. A booking, a change, a cancellation or an undo is made in the minute that it's confirmed, by that desk's clock. If the clock is put back, a day's gear still goes by the minute of its last change.
-- A piece finishes a begun move, which takes its moving time, before it starts another. It's lent only if it can then be in the room by the start, or is there already. If too few can, the room is refused for that time.
-- A begun move keeps its "by" time on the list, even if a new booking uses the piece in that room sooner.
+- Bookings' rooms and numbered pieces aren't swapped around to fit in a later request.
+- A walk-in's booking that would already be over is refused if its gear would have had to leave at its end.
 - A refused room shows only its first reason. The room is checked first, then the gear, and then the noise.
-- A refused room is offered at the nearest start that works in steps of 15 minutes from the one asked for. Only if none does, it's offered at the nearest minute that works. Either has to be the present minute or later, and the later wins a tie. So a step can be offered though another minute is nearer.
-- Of two equally near offers in rooms of one size, the room that's first in building.json is first.
-- Gear starts and ends the day in the store. It goes back there between two bookings only if the gap is more than twice its moving time, or it had set off before the second was booked.
-- The building has to be closed each night for at least twice the longest moving time.
-- A move that has to start before midnight is on its booking's list, marked "The night before". It isn't on the previous day's.
-- An edit to a moving time counts from when any desk first sees it. If the desk can't record it, it warns, and the edit counts from when it can.
-- A day takes a kind's new time only if none of its moves of that kind has begun by then, under either the old time or the new. Otherwise it keeps its old time for its list, checks, offers and new bookings, even if those moves are later canceled, and its screen says so. Other edits apply at once.
-- A day that an earlier version saved has the moving times that building.json had when this version first ran.
-- If an edit to the files makes a saved booking break a rule, that day names it and takes no new bookings until it's resolved. Canceling still works. One of its bookings can be changed, even to another day, only if the rest fit without it, and otherwise the desk names one that's in the way. Nothing moves onto another day that's broken or can't be read.
-- While a day has such a booking, its setup list only says to ask the front desk.
-- While any day from today on has such a booking, the bookings screen gives the earliest date and the number of those days, whichever day it shows. That never replaces the answer to a booking or a cancellation, and other days still take bookings.
-- A file that can't be read is reported and never overwritten. The program doesn't start if that's building.json, moving_times.json or today's bookings, or if a folder with bookings or setup lists has no building.json.
-- A day's file can't be read unless each piece's begun moves lead on from the store, each starting where the last one ended. Their minutes aren't checked. The one exception is a gap that the previous version could save: after a move that had too little time, and before that move had arrived.
-- On a day with a booking that no longer fits, a piece's move doesn't count as begun until the one before it has.
-- A day that has a setup list but no bookings file counts as one whose file can't be read, and its list is left alone.
-- "Not confirmed" means that nothing was booked or changed. If the disk fails and a change may have been saved even so, the desk says that instead.
+- A start other than the one asked for has to be the present minute or later. Of two that are equally near, the later is offered, and of two equally near offers in rooms of one size, the room that's first in building.json is first.
+
+### Moving gear
+- A move has begun once the clock is past its listed minute. A booking, a change, a cancellation or an undo is made in the minute that it's confirmed, by that desk's clock. If the clock is put back, a day's gear still goes by the minute that the day was last saved, so a booking with gear that had ended by then can't be put back.
+- A piece finishes a begun move, which takes its moving time, before it starts another. It's lent only if it can then be in the room by the start, or is there already. The begun move keeps its "by" time on the list, even if a new booking uses the piece there sooner.
+- A piece goes back to the store between two bookings only if the gap is more than twice its moving time, or it had set off before the second was booked.
+- A canceled group's "Have ... ready" line goes, and their room and noise stop counting at once. A piece that's in their room for them, or on its way, is free from that minute, or when its move finishes if that's later. It goes on as if a booking had ended there then, as does a piece that a change gives up.
+- A piece is out from when it leaves the store until it's back there. After a new booking or a change, the advice to give the staff the new list says for which day.
+- The building has to be closed each night for at least twice the longest moving time. A move that has to start before midnight is marked "The night before".
+
+### Changing and undoing
+- A booking that's over can't be changed, even within 15 minutes of its start. One that's under way can't be made to end before the present minute, and the form puts back any field that it can't change. A shorter stay is only offered if it ends after the present end.
+- A change that wants fewer pieces keeps the lowest numbers that can serve. Any further pieces are chosen as for a new booking.
+- What can change is decided again when an offer is taken. If the offer has lapsed, the old booking stays and the search is made again. If another desk has changed or canceled the booking, nothing is saved.
+- A change of date counts once the new day is saved. The desk that finishes an interrupted one takes the old booking off, as if it were canceled in that minute, and says so. Until then those two days take no booking, cancellation or undo, and no other booking can be changed. If the record of that change can't be read, that goes for every day.
+- A booking that's put back is checked over its whole time, and is listed after any others that start in the same minute.
+- A refused `u` leaves the screen on its day, and never advises canceling, though a broken day's own line does. The warning in the question before a cancellation then names that booking, on any day, for as long as it's remembered.
+
+### Edits and damaged files
+- If a desk can't record a new moving time, it warns, and the edit counts from when it can. A day that keeps its old time uses it for its list, checks, offers and new bookings, even if its begun moves were for a booking that's later canceled.
+- A day is broken if an edit to the files makes one of its bookings break a rule. It names that booking and takes no new ones, though canceling still works and other days take bookings. A piece's move there doesn't count as begun until the one before it has. The count of broken days never replaces the answer to a booking or a cancellation.
+- If the rest of a broken day doesn't fit without a booking, a change to it is refused, even to another day, and the desk names one that's in the way. Nothing moves onto another day that's broken or can't be read.
+- A file that can't be read is reported and never overwritten, and that day's list is left alone. The program doesn't start if that's building.json, moving_times.json or today's bookings, or if a folder with bookings or setup lists has no building.json.
+- Two kinds of old file still open. A version 1 file has the moving times that building.json had when a desk first recorded them. An early version 2 file may have a gap in a piece's begun moves, after a move that had too little time and before that move had arrived.
+- "Not confirmed" means that nothing was booked or changed. If the disk fails and the day may be saved even so, the desk says that instead, and that the staff will need the list if the gear is out. It then remembers a cancellation unless the booking is still listed, and counts an undo as done if the booking is listed again.
 - The day on the screen is read again every 5 seconds, and its setup list is rewritten if it's out of date. The lists from today on are checked when a desk starts, and when building.json or that day's file changes. One that can't be repaired is reported until it is, or its day has passed.
+
+### The screens
 - Once the form has been sent, however it comes back, typing replaces the current figure, time or date, as on moving to that field. A name is added to.
-- Going to a day selects its first booking, as does a booking that appears on an empty day. Canceling selects the next booking, or else the one before. A form that's discarded leaves the selection as it was, unless it was for a new booking and showed another day.
-- If the selected booking goes or changes, and this desk didn't do it, the desk names it and selects no row, even if it's then put back. That lasts until Up or Down chooses the row above or below its place, the day on the screen changes, or this desk books or puts back a group.
+- Going to a day selects its first booking, as does a booking that appears on an empty day. Canceling selects the next booking, or else the one before. Discarding a form keeps the selection, unless the form was for a new booking and showed another day.
+- A selection that another desk has changed or canceled stays lost, even if that booking is put back. That lasts until Up or Down chooses the row above or below its place, the day on the screen changes, or this desk books or puts back a group.
 - The offers show the names of rooms and gear in full. The chart, the form and the table of bookings shorten those that don't fit.
-- A canceled group's "Have ... ready" line goes, and their room and noise stop counting at once. A piece that's in their room for them, or on its way, is free from that minute, or when its move finishes if that's later. It goes on as if a booking had ended there then.
-- A piece is out from when it leaves the store until it's back there. After a new booking or a change, the advice to give the staff the new list says for which day. If the disk fails and the day may be saved even so, it says that they'll need the list if the gear is out.
-- Until 15 minutes after a booking's start, any field can change. The offers and refusals are those that a new request would get if it were canceled in that minute, except that its present room comes first if it's offered as asked.
-- A booking that's changed within its day keeps each of its pieces that can serve, the lowest numbers first if it wants fewer. Any others are chosen as for a new booking.
-- After those 15 minutes, up to and including the minute of its end, only its name and minutes can change, and the form puts any other field back. It keeps its room, start and pieces, has to pass the same check as any booking, and can't end before the present minute.
-- If a longer stay is refused, the desk offers the latest end that works, in steps of 15 minutes back from the one asked for, if that's later than the present end.
-- A booking that's over can't be changed, even within 15 minutes of its start. What can change is decided again when the offer is taken.
-- A change leaves other groups' bookings as they are, and gear that's no longer wanted goes on as after canceling.
-- If an offer for a change has lapsed, the old booking stays and the search is made again. If another desk has changed or canceled the booking, nothing is saved.
-- A change of date counts once the new day is saved. If it's interrupted after that, the next desk that can save takes the old booking off, as if it were canceled in that minute, and says so. Until then the desks warn, those two days take no booking, cancellation or undo, and no other booking can be changed. If the record of that change can't be read, that goes for every day.
-- A desk remembers its last cancellation until it's put back, that desk cancels another, or that desk quits. One that fails and leaves the booking listed doesn't count. One that the disk may have saved does.
-- `u` puts a booking back up to and including the minute of its end, if it passes the same check as any booking, with its own pieces and over its whole time. If the clock has been put back, one with gear is also over once the day's last change is past its end.
-- `u` is refused once the booking's gear has left or can't arrive by its start, and on a day that has a booking that no longer fits.
-- A refused `u` never advises canceling. After a refusal for any reason, and for as long as that booking is remembered, the question before a cancellation on any day warns by name that it will be lost.
-- If `u` is refused, the screen stays on its day, and the desk gives the reason and still remembers the booking. If the disk fails but the booking is listed again, it counts as put back.
-- A booking that's put back is listed after any others that start in the same minute.
