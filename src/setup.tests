@@ -28,7 +28,7 @@ test "gear is fetched, left in place, carried on or put away" {
 }
 
 test "a move that has to start before midnight says so" {
-  var day = Schedule.new(Building.parse(building.sample_json.replace("09:00-23:00", "00:00-23:00")))
+  var day = Schedule.new(Building { ..fixtures.sample_building(), hours: fixtures.span_of("0-23") })
   day.add(fixtures.booked(band, "Studio A", "00:10-01:00", [keyboard]))
   first = jobs(day)[0]
   expect "{clock_text(first.minute)} {first.text}"

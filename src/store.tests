@@ -4,6 +4,7 @@ import system { FakeDisk, FakeLog }
 import tasks
 import ./booking { Group }
 import ./fixtures { band, drummer, friday, quartet, span_of, trio }
+import ./owner
 import ./refusal { Refusal }
 import ./route
 
@@ -92,8 +93,12 @@ fn book_kit(room: Name, span: Str, now: Int) -> Booking {
 test "gear comes back from a booking that's canceled because it no longer fits" {
   _ = prepare("desk")
   amps = book_kit("Studio A", "11-13", 0)
-  (from, to) = each((`"holds": 6`, `"holds": 3`), (`"count": 2`, `"count": 0`))
-  io.save("desk/building.json", building.sample_json.replace(from, to))
+  if each(true, false) {
+    owner.set_room_size("Studio A", 3)
+  } else {
+    owner.set_gear_count("Drum kit", 0)
+  }
+
   _ = cancel("desk", friday, amps, 11 * 60 + 20)
   expect contents(setup_file).ends_with(
     "10:30  Move Drum kit #1 from the store to Studio A by 11:00\n"
@@ -164,7 +169,7 @@ test "if an edit to the building breaks a rule, the day takes no bookings until 
   _ = prepare("desk")
   drums = book_noon(drummer, "Studio A")
   _ = book_noon(quartet, "Studio C")
-  io.save("desk/building.json", building.sample_json.replace(`"Studio C": 70`, `"Studio C": 60`))
+  owner.set_wall_loss("Studio A", "Studio C", 60)
   expect book_noon(trio, "Recital Room") fails day.Conflict { .. }
 
   repair_setup_list("desk", read_day("desk", friday))
@@ -175,8 +180,9 @@ test "if an edit to the building breaks a rule, the day takes no bookings until 
   expect names() == ["Elm Quartet", "Blue Trio"]
 }
 
-fn set_kit_moving_time(minutes: Int, now: Int) {
-  io.save("desk/building.json", building.sample_json.replace(": 30 }", ": {minutes} }"))
+// The owner edits it, and a desk sees that in this minute of Friday.
+fn record_moving_time(kind: Name, minutes: times.Minutes, now: Int) {
+  owner.set_moving_time(kind, minutes)
   record_edit("desk", fixtures.on_friday(now))
 }
 
@@ -238,14 +244,14 @@ test "a day that an earlier version saved with a gap after an overdue move still
 test "however a day is broken, it opens again after each cancellation" (seed: u64) {
   var rng = random.new(seed), start = 11 * 60
   _ = prepare("desk")
-  set_kit_moving_time(1, 0)
+  record_moving_time("Drum kit", 1, 0)
   for _ in 0..8 {
     span = times.Span.between(start, start + 1 + rng.below(9)) else panic("that's within the day")
     _ = book_kit(["Studio A", "Studio C", "Live Room"][rng.below(3)], "{span}", 0)
     start = Int(span.end) + 1 + rng.below(9)
   }
 
-  set_kit_moving_time(rng.below(40), 0)
+  record_moving_time("Drum kit", rng.below(40), 0)
   if each(false, true) {
     var saved = read_bookings("desk", friday)
     saved.bookings[rng.below(8)].span = span_of("11:20-12")
@@ -262,41 +268,40 @@ test "however a day is broken, it opens again after each cancellation" (seed: u6
 test "a day from version 1 has the moving times of the first run, even if nobody looked at it then" {
   _ = prepare("desk")
   io.save(bookings_file, amps_in_version_1)
-  set_kit_moving_time(20, 16 * 60)
-  set_kit_moving_time(60, 17 * 60)
+  record_moving_time("Drum kit", 20, 16 * 60)
+  record_moving_time("Drum kit", 60, 17 * 60)
   expect moving_time("Drum kit") == 20
 }
 
 test "a day keeps its old time through a cancellation and an edit to another kind" {
   _ = prepare("desk")
   amps = book_kit("Studio A", "11-13", 0)
-  set_kit_moving_time(60, 10 * 60 + 15)
+  record_moving_time("Drum kit", 60, 10 * 60 + 15)
   _ = cancel("desk", friday, amps, 10 * 60 + 15)
-  io.save("desk/building.json", contents("desk/building.json").replace(": 20 }", ": 25 }"))
-  record_edit("desk", fixtures.on_friday(10 * 60 + 16))
+  record_moving_time("PA system", 25, 10 * 60 + 16)
   expect moving_time("Drum kit") == 30 and moving_time("PA system") == 25
 
-  set_kit_moving_time(40, 10 * 60 + 17)
+  record_moving_time("Drum kit", 40, 10 * 60 + 17)
   expect moving_time("Drum kit") == 40
 }
 
 test "a damaged record of edits is left as it is, and edits still count once it's deleted" {
   _ = prepare("desk")
-  for minutes in [10, 20, 30] { set_kit_moving_time(minutes, 0) }
+  for minutes in [10, 20, 30] { record_moving_time("Drum kit", minutes, 0) }
   _ = book_kit("Studio A", "11-13", 0)
   io.save("desk/moving_times.json", "[")
-  expect set_kit_moving_time(40, 0) fails Trouble.bad_file("moving_times.json", _)
+  expect record_moving_time("Drum kit", 40, 0) fails Trouble.bad_file("moving_times.json", _)
   expect contents("desk/moving_times.json") == "["
 
   io.remove("desk/moving_times.json")
-  set_kit_moving_time(40, 0)
+  record_moving_time("Drum kit", 40, 0)
   expect moving_time("Drum kit") == 40
 }
 
 test "whatever fails, desks that see an edit together record it once" {
   _ = prepare("desk")
-  set_kit_moving_time(20, 0)
-  io.save("desk/building.json", building.sample_json)
+  record_moving_time("Drum kit", 20, 0)
+  owner.set_moving_time("Drum kit", 30)
   simulate(() => sim.with_crashes(() => {
     _ = tasks.map_index(2, desk => record_edit("desk", fixtures.on_friday(desk)) catch _ {})
   }))
@@ -544,7 +549,7 @@ test "a booking on a broken day can be changed only if the rest fit without it" 
   drums = book_noon(drummer, "Studio A")
   _ = book_noon(quartet, "Studio C")
   bystander = book_noon(trio, "Live Room")
-  io.save("desk/building.json", building.sample_json.replace(`"Studio C": 70`, `"Studio C": 60`))
+  owner.set_wall_loss("Studio A", "Studio C", 60)
   date = each(friday, saturday)
   expect change_booking(
     "desk",
@@ -560,7 +565,7 @@ test "nothing moves onto a day that's broken or can't be read" {
   amps = book_kit("Studio A", "11-13", 0)
   _ = book("desk", saturday, Request { group: trio, span: span_of("18-19") }, "Live Room", 0)
   match each(0..3) {
-    0 => io.save("desk/building.json", building.sample_json.replace(": 12 }", ": 2 }"))
+    0 => owner.set_room_size("Live Room", 2)
     1 => io.save("desk/bookings/2027-01-09.json", "[")
     else => io.remove("desk/bookings/2027-01-09.json")
   }
@@ -725,14 +730,14 @@ test "nothing is put back on a day that's broken or can't be read, or if it no l
   amps = book_kit("Studio A", "11-13", 0)
   _ = book_noon(trio, "Recital Room")
   _ = cancel("desk", friday, amps, 0)
-  (path, edited, reason) = each<(Str, List<u8>, Str)>(
-    ("desk/building.json", building.sample_json.replace("Recital", "Choir"), "no longer fits"),
-    ("desk/building.json", building.sample_json.replace(": 6 }", ": 3 }"), "only holds 3"),
-    ("desk/building.json", building.sample_json.replace("Drum kit", "Gong"), "no Drum kit #1"),
-    (bookings_file, copy "[".bytes, "has a mistake"),
-  )
+  reason = each("no longer fits", "only holds 3", "no Drum kit #1", "has a mistake")
+  match reason {
+    "no longer fits" => owner.rename("Recital Room", "Choir Room")
+    "only holds 3" => owner.set_room_size("Studio A", 3)
+    "no Drum kit #1" => owner.rename("Drum kit", "Gong")
+    else => Fs.write_file(bookings_file, "[")
+  }
 
-  Fs.write_file(path, edited)
   before = copy Fs.files
   answer = "{put_back("desk", friday, amps, 0)}" catch e { "{e}" }
   expect answer.contains(reason) and Fs.files == before

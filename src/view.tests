@@ -5,6 +5,7 @@ import time
 import ./booking { Group }
 import ./building { Name }
 import ./fixtures { band, drummer, friday, span_of }
+import ./owner
 import ./search { Request }
 import ./staff
 import ./store
@@ -87,7 +88,7 @@ test "a day that can't be read isn't shown as free" {
 
 test "a booking that an edit to the building has broken is named" {
   book_at_another_desk(band, "Studio A", "13-15")
-  io.save("desk/building.json", building.sample_json.replace("Studio A", "Studio Z"))
+  owner.rename("Studio A", "Studio Z")
   var desk = Desk.new()
   expect desk.press("").contains("The Amps (Studio A, 13:00-15:00) no longer fits.")
 }
@@ -115,14 +116,8 @@ test "the form offers rooms, explains the rest, and books the one that's chosen"
   ]
 }
 
-fn describe_rooms(names: [Text]) {
-  rooms = names.map(name => "\"{name}\": \{\"holds\": 4}").join(", ")
-  described = `{"hours": "09:00-23:00", "wall_losses": {}, "gear": {}, "rooms": {` + rooms + "}}"
-  Fs.write_file("desk/building.json", described)
-}
-
 test "rooms whose names differ only at the end can be told apart" {
-  describe_rooms(["Rehearsal Studio North", "Rehearsal Studio South"])
+  owner.describe_rooms(["Rehearsal Studio North", "Rehearsal Studio South"])
   var desk = Desk.new()
   screen = desk.press(each("", "nAl\r"))
   expect screen.contains("North") and screen.contains("South")
@@ -136,7 +131,7 @@ test "the selected offer shows its whole room and time, on a screen of any width
   columns: Columns,
 ) {
   names: List<Text> = List.filled_by(3, at => "{"Wing ".repeat(lengths[at])}Hall{at}")
-  describe_rooms(names)
+  owner.describe_rooms(names)
   var desk = Desk.new((columns, 24))
   for name in names {
     expect name.size >= columns / 2 or desk.press("").contains(name)
@@ -152,7 +147,7 @@ test "the selected offer shows its whole room and time, on a screen of any width
 }
 
 test "the chart scrolls on a day that has bookings" {
-  describe_rooms(List.filled_by(10, at => "Room {at}"))
+  owner.describe_rooms(List.filled_by(10, at => "Room {at}"))
   book_at_another_desk(band, "Room 0", "13-15")
   var desk = Desk.new()
   expect desk.press(page_down).contains("Room 9")
@@ -164,7 +159,7 @@ type Rows = Int where 16 <= it <= 50
 
 test "paging either way shows every room, on each screen with a chart" (count: Rooms, rows: Rows) {
   names: List<Text> = List.filled_by(count, at => "Room {at.zero_pad(2)}")
-  describe_rooms(names)
+  owner.describe_rooms(names)
   if each(false, true) { book_at_another_desk(band, "Room 00", "13-15") }
   var desk = Desk.new((80, rows))
   _ = desk.press(each("", "n"))
@@ -289,15 +284,11 @@ test "trouble with the setup list doesn't make a booking that failed look saved"
   expect not desk.wait(5s).contains("out of date")
 }
 
-fn set_kit_moving_time(minutes: Int) {
-  Fs.write_file("desk/building.json", building.sample_json.replace(": 30 }", ": {minutes} }"))
-}
-
 test "an edit to a moving time reaches the list of a day that isn't on the screen" {
   book_at_another_desk(band, "Studio A", "18-19", [("Drum kit", 1)])
   var desk = Desk.new()
   _ = desk.press(right)
-  set_kit_moving_time(60)
+  owner.set_moving_time("Drum kit", 60)
   _ = desk.wait(5s)
   expect io.read_text("desk/setup/2027-01-08.txt").contains("17:00  Move Drum kit #1")
 }
@@ -310,7 +301,7 @@ test "a damaged day is reported, and doesn't hold up the lists after it or chang
   }
 
   io.save("desk/bookings/2027-01-09.json", "[")
-  set_kit_moving_time(60)
+  owner.set_moving_time("Drum kit", 60)
   var desk = Desk.new()
   expect desk.wait(5s).contains("The setup list for 2027-01-09 may be out of date")
   expect io.read_text("desk/setup/2027-01-07.txt").contains("17:30  Move")
@@ -331,7 +322,7 @@ test "whatever happens, every list from today on is right, or the desk is warned
   for (upset, number, is_disk_full) in steps {
     Fs.free_bytes = if is_disk_full { 0 } else { 1_000_000 }
     match upset {
-      :edit_building => set_kit_moving_time(number)
+      :edit_building => owner.set_moving_time("Drum kit", number)
       :crash_before_list => {
         Fs.write_file("desk/setup/{dates[number % dates.size]}.txt", "Nothing is booked.")
         desk = Desk { ..desk, app: App.open("desk", desk.now) }
@@ -635,7 +626,7 @@ test "today takes a new moving time only if none of its moves has begun under ei
 
   var desk = desk_after_the_amps(clock)
   desk.book_for_saturday("The Amps", "11:00", 120)
-  set_kit_moving_time(minutes)
+  owner.set_moving_time("Drum kit", minutes)
   screen = desk.wait(5s)  // It sees the edit in the next minute.
   expect desk.moves()[0].starts_with(today) and saturday_list().contains("{tomorrow}  Move")
   expect screen.contains("Drum kit keeps its old moving time") == (today != tomorrow)
@@ -648,7 +639,7 @@ test "today takes a new moving time only if none of its moves has begun under ei
 test "a new moving time doesn't shut a day that's under way, which goes on with its old one" {
   var morning = desk_after_second("Studio C", "09:00")
   before = morning.moves()
-  set_kit_moving_time(35)
+  owner.set_moving_time("Drum kit", 35)
   var desk = Desk.at("16:00")
   expect not desk.press("").contains("no longer fits") and desk.moves() == before
 
@@ -663,7 +654,7 @@ test "looking at a past day doesn't rewrite its list with a new moving time" {
   var desk = desk_after_the_amps("16:00")
   _ = desk.wait(24h)
   _ = desk.press("t")
-  set_kit_moving_time(60)
+  owner.set_moving_time("Drum kit", 60)
   _ = desk.press(left)
   expect desk.moves() == [amps_fetch, amps_put_away]
 }
@@ -671,13 +662,13 @@ test "looking at a past day doesn't rewrite its list with a new moving time" {
 test "an edit just before Enter counts for that booking" {
   var desk = Desk.at("10:15")
   _ = desk.ask("The Amps", "11:00", 1)
-  set_kit_moving_time(60)
+  owner.set_moving_time("Drum kit", 60)
   expect desk.press("\r").contains("Not confirmed. Drum kit takes 60 min")
 }
 
 test "a kind that the owner takes out leaves the form, and comes back in its old time" {
   var desk = desk_after_the_amps("10:40")
-  Fs.write_file("desk/building.json", building.sample_json.replace("Drum kit", "Timpani"))
+  owner.rename("Drum kit", "Timpani")
   _ = desk.cancel("The Amps")
   expect desk.moves() == [amps_fetch, "11:00  Move Drum kit #1 from Studio A to the store"]
   expect not desk.press("n").contains("Drum kit")
@@ -688,15 +679,10 @@ fn book_six_people(date: time.Date) {
   _ = store.book("desk", date, six, "Studio A", 0)
 }
 
-fn set_size_of_studio_a(holds: Int) {
-  edited = building.sample_json.replace(`A": { "holds": 6`, `A": { "holds": ` + "{holds}")
-  Fs.write_file("desk/building.json", edited)
-}
-
 test "the desk hears of the later days that an edit has broken, until they're mended" {
   var desk = Desk.at("09:00")
   for day in [15, 22] { book_six_people(time.Date { ..friday, day }) }
-  set_size_of_studio_a(5)
+  owner.set_room_size("Studio A", 5)
   both = "2 days have a booking that no longer fits, first on Fri 2027-01-15."
   expect desk.wait(5s).contains(both)
 
@@ -707,7 +693,7 @@ test "the desk hears of the later days that an edit has broken, until they're me
   expect desk.cancel("The Amps")
     .contains("1 day has a booking that no longer fits, on Fri 2027-01-22.")
 
-  set_size_of_studio_a(6)
+  owner.set_room_size("Studio A", 6)
   expect not desk.wait(5s).contains("no longer fits")
 }
 
@@ -719,14 +705,14 @@ test "whatever happens, the screen counts the broken days to come, and gives the
   var desk = Desk.new((100, 24))
   dates = friday.through(time.Date { ..friday, day: 12 })
   for date in dates { book_six_people(date) }
-  set_size_of_studio_a(5)
+  owner.set_room_size("Studio A", 5)
 
   for (event, number, is_disk_full) in steps {
     date = dates[number % dates.size]
     file: Path = "desk/bookings/{date}.json"
     Fs.free_bytes = 1_000_000
     match event {
-      :resize_room => set_size_of_studio_a(5 + number % 2)
+      :resize_room => owner.set_room_size("Studio A", 5 + number % 2)
       :edit_group => io.save(file, io.read_text(file).replace(`"people": 6`, `"people": 20`))
       :cancel_elsewhere => {
         booked = store.read_day("desk", date).bookings.first() catch _ { none }
@@ -1060,7 +1046,7 @@ test "wherever the disk fails, the desk is told the truth about a change" {
 
 test "a booking that no longer fits can be changed, which mends its day" {
   var desk = desk_after_the_amps("09:00")
-  set_size_of_studio_a(3)
+  owner.set_room_size("Studio A", 3)
   expect desk.wait(5s).contains("no longer fits")
   offers = desk.press("e\r")
   expect prose(offers).contains("Studio A Studio A only holds 3.")
@@ -1085,7 +1071,7 @@ test "a booking that no longer fits can be changed, which mends its day" {
 
 test "the desk names the booking that's in the way of a change" {
   var desk = desk_after_second("Studio C", "09:00")
-  set_size_of_studio_a(3)
+  owner.set_room_size("Studio A", 3)
   _ = desk.press(down + "e\r")
   expect desk.app.screen is :form(_)
     and desk.app.notice is some(:problem(reason))
@@ -1094,7 +1080,7 @@ test "the desk names the booking that's in the way of a change" {
 
 test "a kind of gear that the owner has taken out is on the form, so that it can be given up" {
   var desk = desk_after_the_amps("09:00")
-  Fs.write_file("desk/building.json", building.sample_json.replace("Drum kit", "Timpani"))
+  owner.rename("Drum kit", "Timpani")
   _ = desk.wait(5s)
   expect desk.press("e\r").contains("Drum kit: 1 wanted, but the building has 0.")
   _ = desk.press(escape + up + "0\r\r")
@@ -1236,7 +1222,7 @@ test "a refused undo names the room, gear or neighbor, and works once that's out
 test "a moving time that's edited just before u counts for it" {
   var desk = desk_after_the_amps("10:15")
   _ = desk.cancel("The Amps")
-  set_kit_moving_time(60)
+  owner.set_moving_time("Drum kit", 60)
   expect desk.answer("u").contains("Drum kit #1 is in the store and takes 60 min to move")
 }
 
@@ -1562,7 +1548,7 @@ const amps_will_be_lost = "The Amps (Studio A, 11:00-13:00) will be lost"
 test "an undo that's refused for a booking that no longer fits advises changing it, which works" {
   var desk = desk_after_the_amps("09:00")
   _ = desk.press("nChoir\t18\t90\t60\t\t15\t60\r\r")
-  Fs.write_file("desk/building.json", building.sample_json.replace(`"holds": 20`, `"holds": 15`))
+  owner.set_room_size("Recital Room", 15)
   _ = desk.cancel("The Amps")
   expect desk.answer("u")
     == "Can't put back The Amps (Studio A, 11:00-13:00). "
@@ -1601,7 +1587,7 @@ test "a refused undo never advises canceling, and no cancellation then loses it 
       :cancel => _ = desk.press("xy")
       :undo => _ = desk.press("u")
       :take_room => _ = desk.press("nNew{at}\t6\t\t\t\t{11 + number % 3}\r\r{escape}{escape}")
-      :resize_room => set_size_of_studio_a(3 + number % 2 * 3)
+      :resize_room => owner.set_room_size("Studio A", 3 + number % 2 * 3)
       :fill_disk => Fs.free_bytes = if number % 2 == 0 { 0 } else { 1_000_000 }
       :wait => _ = desk.wait(1m * number)
       :turn_day => _ = desk.press(if number % 2 == 0 { right } else { "t" })
