@@ -1,9 +1,5 @@
-import ./fixtures { band, booked, friday, keyboard, quartet, schedule_of, span_of, trio }
-
-const saturday = Date { ..friday, day: 9 }
-
-fn at(clock: Str) -> LocalTime {
-  fixtures.on_friday(Int(times.Time.read(clock) else panic("{clock} isn't a time")))
+import ./fixtures {
+  band, booked, friday, friday_at, keyboard, quartet, saturday, schedule_of, span_of, trio,
 }
 
 fn amps() -> Booking { booked(band, "Studio A", "11-13", [keyboard]) }
@@ -15,7 +11,7 @@ fn amps_for(span: Str) -> Change {
 
 // Friday, once The Amps have been taken off it.
 fn rest_of_day(others: [Booking], clock: Str) -> Schedule {
-  whole = schedule_of([amps()] + others).at(times.minutes_into(friday, at(clock)))
+  whole = schedule_of([amps()] + others).at(times.minutes_into(friday, friday_at(clock)))
   var rest = Schedule.new(whole.building, whole.progress)
   for other in others { rest.add(other) }
   rest
@@ -36,16 +32,17 @@ test "anything can change for 15 minutes, and nothing once a booking is over" {
   )
 
   original = Dated { date: friday, booking: booked(band, "Studio A", span) }
-  expect original.stage(at(clock)) == stage
-  expect Dated { ..original, date: saturday }.stage(at(clock)) == :open
+  expect original.stage(friday_at(clock)) == stage
+  expect Dated { ..original, date: saturday }.stage(friday_at(clock)) == :open
 }
 
 test "the present room comes first only if it's offered as asked" {
-  expect offered(amps_for("12-14").find_offers(rest_of_day([], "9"), at("9")))[..3]
+  expect offered(amps_for("12-14").find_offers(rest_of_day([], "9"), friday_at("9")))[..3]
     == ["Studio A 12:00-14:00", "Studio B 12:00-14:00", "Studio C 12:00-14:00"]
 
   day = rest_of_day([booked(trio, "Studio A", "13:45-15")], "9")
-  expect offered(amps_for("12-14").find_offers(day, at("9"))).last() == "Studio A 11:45-13:45"
+  expect offered(amps_for("12-14").find_offers(day, friday_at("9"))).last()
+    == "Studio A 11:45-13:45"
 }
 
 test "a booking keeps its pieces only on the same day" {
@@ -53,12 +50,13 @@ test "a booking keeps its pieces only on the same day" {
   wanted.original.booking.gear = [Piece { kind: "Guitar amp", number: 3 }]
   wanted.request.gear = Map.of_pairs([("Guitar amp", 1)])
   day = schedule_of([]).at(9 * 60)
-  expect wanted.plan(day, "Studio C", at("9")).gear[0].number == 3
-  expect Change { ..wanted, date: saturday }.plan(day, "Studio C", at("9")).gear[0].number == 1
+  expect wanted.plan(day, "Studio C", friday_at("9")).gear[0].number == 3
+  expect Change { ..wanted, date: saturday }.plan(day, "Studio C", friday_at("9")).gear[0].number
+    == 1
 }
 
 test "a group that's under way can change nothing but its name and its minutes" {
-  (day, now) = (rest_of_day([], "11:16"), at("11:16"))
+  (day, now) = (rest_of_day([], "11:16"), friday_at("11:16"))
   var wanted = amps_for("11-14")
   wanted.request.group.name = "Amplifiers"
   expect wanted.find_offers(day, now).offers
@@ -78,7 +76,7 @@ test "a group that's under way can change nothing but its name and its minutes" 
 
   expect wanted.find_offers(day, now) fails TooLate.under_way
   expect wanted.plan(day, "Studio A", now) fails TooLate.under_way
-  expect wanted.plan(rest_of_day([], "13:01"), "Studio A", at("13:01")) fails TooLate.over(_)
+  expect wanted.plan(rest_of_day([], "13:01"), "Studio A", friday_at("13:01")) fails TooLate.over(_)
 }
 
 test "a stay that's refused names the cause, and the latest end that works is offered" {
@@ -91,13 +89,15 @@ test "a stay that's refused names the cause, and the latest end that works is of
     ([], "11-12:49", "too late for Studio A's booking to end at 12:49", []),
   )
 
-  findings = amps_for(span).find_offers(rest_of_day(others, "12:50"), at("12:50"))
+  findings = amps_for(span).find_offers(rest_of_day(others, "12:50"), friday_at("12:50"))
   expect findings.refused.size == 1 and "{findings.refused[0].obstacle}".contains(cause)
   expect offered(findings) == offers
 }
 
 test "a clock that's put back doesn't bring back gear that has left" {
   day = rest_of_day([], "13:40")
-  expect amps_for("11-13:30").plan(day, "Studio A", at("12:50")) fails Obstacle.end_passed(_, _)
-  expect amps_for("11-14").plan(day, "Studio A", at("12:50")) fails Obstacle.refused(_)
+  expect amps_for("11-13:30").plan(day, "Studio A", friday_at("12:50")) fails Obstacle.end_passed(
+    _, _,
+  )
+  expect amps_for("11-14").plan(day, "Studio A", friday_at("12:50")) fails Obstacle.refused(_)
 }

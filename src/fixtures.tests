@@ -8,6 +8,7 @@ import ./search { Request }
 import ./times { Span }
 
 pub const friday = Date { year: 2027, month: 1, day: 8 }
+pub const saturday = Date { ..friday, day: 9 }
 
 // The minute may be on the day before or after.
 pub fn on_friday(minute: Int) -> LocalTime {
@@ -17,6 +18,10 @@ pub fn on_friday(minute: Int) -> LocalTime {
   }
 
   midnight.plus(1m * minute) else panic("that's near Friday")
+}
+
+pub fn friday_at(clock: Str) -> LocalTime {
+  on_friday(Int(times.Time.read(clock) else panic("{clock} isn't a time")))
 }
 
 pub const drummer = Group { name: "Dana", people: 1, loudness: 105, noise_limit: 65 }

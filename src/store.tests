@@ -3,7 +3,7 @@ import sim
 import system { FakeDisk, FakeLog }
 import tasks
 import ./booking { Group }
-import ./fixtures { band, drummer, friday, quartet, span_of, trio }
+import ./fixtures { band, drummer, friday, quartet, saturday, span_of, trio }
 import ./owner
 import ./refusal { Refusal }
 import ./route
@@ -444,7 +444,6 @@ test "whatever fails, canceling doesn't lose a booking that another desk confirm
   }
 }
 
-const saturday = Date { ..friday, day: 9 }
 const transfer_file = "desk/bookings/unfinished-change"
 
 // A desk was moving The Amps to Saturday, and stopped after saving this many of the two days.

@@ -4,7 +4,7 @@ import system { FakeDisk, FakeLog }
 import time
 import ./booking { Group }
 import ./building { Name }
-import ./fixtures { band, drummer, friday, span_of }
+import ./fixtures { band, drummer, friday, saturday, span_of }
 import ./owner
 import ./search { Request }
 import ./staff
@@ -105,7 +105,7 @@ test "the form offers rooms, explains the rest, and books the one that's chosen"
   book_at_another_desk(drummer, "Studio A", "13-15")
   var desk = Desk.new()
   expect desk.press(quartet_form).contains("80 dB, a string quartet")
-  offers = desk.press("\r").words().list().join(" ")
+  offers = prose(desk.press("\r"))
   expect offers.contains("Studio C 13:00-14:00 as asked hears up to 35 dB")
   expect offers.contains("Studio B 15:00-16:00 2 h later hears nobody")
   expect offers.contains("Studio B is too noisy: 55 dB at 13:00")
@@ -359,17 +359,25 @@ test "canceling asks first, and cancels what it asked about even if the list has
   expect store.read_day("desk", friday).bookings.map(booked => booked.group) == [drummer]
 }
 
-// A desk that has just been started, at this time on Friday.
+// A desk that has just been started, in the last second of this minute on Friday. So what it does
+// at once shows that a deadline lasts for its whole minute, and any wait takes it into the next
+// one.
 fn Desk.at(clock: Str) -> Desk {
-  minute = Int(times.Time.read(clock) else panic("{clock} isn't a time"))
-  var now = fixtures.on_friday(minute)
+  var now = fixtures.friday_at(clock)
   now.time.second = 59
   Desk.start((100, 24), now)
 }
 
-// Sends the form for four people, and returns the screen of offers.
-fn Desk.ask(edit self, name: Str, start: Str, drum_kits: Int, minutes: Int = 60) -> Text {
-  @press("n{name}\t4\t90\t60\t\t{start}\t{minutes}\t{drum_kits}\r")
+// Sends the form for a group at 90 dB with a limit of 60, and returns the screen of offers.
+fn Desk.ask(
+  edit self,
+  name: Str,
+  start: Str,
+  drum_kits: Int,
+  minutes: Int = 60,
+  people: Int = 4,
+) -> Text {
+  @press("n{name}\t{people}\t90\t60\t\t{start}\t{minutes}\t{drum_kits}\r")
 }
 
 fn Desk.accept(edit self, room: Str) {
@@ -561,7 +569,7 @@ test "later offers, bookings and cancellations go by where a canceled group's ge
   var desk = desk_after_the_amps("10:40")
   _ = desk.cancel("The Amps")
   _ = desk.wait(10m)
-  offers = desk.ask("Night Owls", "11:00", 1).words().list().join(" ")
+  offers = prose(desk.ask("Night Owls", "11:00", 1))
   expect offers.contains("Studio A 11:00-12:00 as asked")
   expect offers.contains("Studio C 11:30-12:30") and offers.contains("Drum kit takes 30 min")
 
@@ -598,11 +606,7 @@ test "the staff aren't forgotten if the new list can't be saved" {
   var desk = desk_after_the_amps("11:20")
   io.remove("desk/setup/2027-01-08.txt")
   io.make_folders("desk/setup/2027-01-08.txt")
-  expect desk.press("xy")
-    .words()
-    .list()
-    .join(" ")
-    .contains("the staff will need the new setup list")
+  expect prose(desk.press("xy")).contains("the staff will need the new setup list")
 }
 
 fn saturday_list() -> Text { io.read_text("desk/setup/2027-01-09.txt") }
@@ -791,7 +795,7 @@ test "a desk warns of an interrupted change of date until it can finish it, and 
 fn offer_rows(screen: Str) -> List<Text> {
   screen.lines()
     .filter(line => line.contains(" hears "))
-    .map(line => line.cut_text("hears").0.replace("│", "").words().list().join(" "))
+    .map(line => prose(line.cut_text("hears").0))
 }
 
 // The keys that open the selected booking, type over one field and send the form.
@@ -812,7 +816,7 @@ const amps_as_booked = "The Amps (Studio A, 11:00-13:00) Drum kit #1"
 
 test "e fills in the form, offers the present room first, and gives the old booking and the new" {
   var desk = desk_after_the_amps("09:00")
-  form = desk.press("e").words().list().join(" ")
+  form = prose(desk.press("e"))
   for field in ["Change booking", "Group The Amps", "Start 11:00", "Minutes 120", "Drum kit 1"] {
     expect form.contains(field)
   }
@@ -835,8 +839,6 @@ test "e fills in the form, offers the present room first, and gives the old book
     "14:00  Move Drum kit #1 from Studio A to the store",
   ]
 }
-
-const saturday = time.Date { ..friday, day: 9 }
 
 // The screen's words, however they're wrapped.
 fn prose(screen: Str) -> Text { screen.replace("│", "").words().list().join(" ") }
@@ -947,7 +949,7 @@ test "the start can change until 11:15, then only the name and minutes, and noth
 test "what can change is decided again when the form is sent or an offer is taken" {
   var desk = desk_after_the_amps("11:15")
   _ = desk.press("e\t\t\t\t2027-01-09" + each("", "\r"))
-  _ = desk.wait(5s)
+  _ = desk.wait(5s)  // It's now 11:16.
   screen = desk.press("\r")
   expect screen.contains("Only the name") and screen.contains("2027-01-08 Fri")
   expect desk.app.notice is some(:problem(_))
@@ -1054,8 +1056,10 @@ test "a booking that no longer fits can be changed, which mends its day" {
   expect not desk.press("\r").contains("no longer fits")
   expect desk.moves().map(line => line.replace("Studio B", "Studio A"))
     == [amps_fetch, amps_put_away]
+}
 
-  desk = Desk.at("11:40")
+test "a day whose begun moves don't lead on is named with the move, and no key changes it" {
+  var desk = desk_after_the_amps("11:40")
   _ = desk.ask("Second", "15:00", 1)
   desk.accept("Studio C")
   file: Path = "desk/bookings/2027-01-08.json"
@@ -1191,7 +1195,7 @@ test "undoing in the same minute keeps the gear in the room, and the staff get t
 test "a minute later the gear has left, so the desk names it" {
   var desk = desk_after_the_amps("12:00")
   _ = desk.cancel("The Amps")
-  _ = desk.wait(1s)
+  _ = desk.wait(1s)  // It's now 12:01.
   expect desk.answer("u")
     == "Can't put back The Amps (Studio A, 11:00-13:00). "
       + "Drum kit #1 left for the store at 12:00 and takes 30 min to move, so it would be late."
@@ -1547,7 +1551,8 @@ const amps_will_be_lost = "The Amps (Studio A, 11:00-13:00) will be lost"
 
 test "an undo that's refused for a booking that no longer fits advises changing it, which works" {
   var desk = desk_after_the_amps("09:00")
-  _ = desk.press("nChoir\t18\t90\t60\t\t15\t60\r\r")
+  _ = desk.ask("Choir", "15:00", 0, people: 18)
+  desk.accept("Recital Room")
   owner.set_room_size("Recital Room", 15)
   _ = desk.cancel("The Amps")
   expect desk.answer("u")
@@ -1628,19 +1633,15 @@ fn desk_with_recital_room_free(from: Str, until: Str) -> Desk {
   Desk.at("09:00")
 }
 
-fn Desk.ask_for_choir(edit self, people: Int, start: Str, minutes: Int = 120) -> Text {
-  @press("nChoir\t{people}\t90\t60\t\t{start}\t{minutes}\r")
-}
-
 test "a room that's only free between the steps of 15 minutes is offered, and can be booked" {
   var desk = desk_with_recital_room_free("14", "16")
   offer: Text = "Recital Room 14:00-16:00 20 min later"
-  expect offer_rows(desk.ask_for_choir(4, "13:40"))
+  expect offer_rows(desk.ask("Choir", "13:40", 0, minutes: 120))
     == ["Studio B", "Studio A", "Studio C", "Live Room"].map(room => "{room} 13:40-15:40 as asked")
       + [offer]
 
   _ = desk.press(escape + escape)
-  expect offer_rows(desk.ask_for_choir(15, "13:40")) == [offer]
+  expect offer_rows(desk.ask("Choir", "13:40", 0, minutes: 120, people: 15)) == [offer]
   expect desk.answer("\r").starts_with("Booked Choir (Recital Room, 14:00-16:00).")
   expect offer_rows(desk.press(change_start("13:40"))) == [offer]
 }
@@ -1655,7 +1656,7 @@ test "a step of 15 minutes comes before a nearer minute, and a room that's never
     ("14:00", 126, []),
   )
 
-  screen = desk.ask_for_choir(15, start, minutes)
+  screen = desk.ask("Choir", start, 0, minutes, people: 15)
   expect offer_rows(screen) == offers
   expect screen.contains("No room suits them that day.") == offers.is_empty()
 }
