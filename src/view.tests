@@ -1,66 +1,21 @@
-// These tests type at the view, with a fake disk and no terminal. It's 11:50 on a Friday.
+// The screens about a day, and keys at random. The rest of the desk's tests are in desk_tests/.
 import io
 import system { FakeDisk, FakeLog }
 import time
 import ./booking { Group }
-import ./building { Name }
 import ./fixtures { band, drummer, friday, saturday, span_of }
 import ./owner
 import ./search { Request }
 import ./staff
 import ./store
+import ./desk_tests/helpers {
+  Desk, amps_as_booked, amps_fetch, amps_list, amps_put_away, amps_put_back, amps_sent_back,
+  book_at_another_desk, change_date, change_field, change_minutes, change_start, desk_after_second,
+  desk_after_the_amps, down, escape, friday_list, labels_on, late_put_away, left, offer_rows,
+  page_down, page_up, prose, quartet_form, right, saturday_list, up,
+}
 
 with Fs, Disk, FileInfo, FileControl = FakeDisk.new(), Log = FakeLog.new()
-
-const escape = "\x1b"
-const up = "\x1b[A"
-const down = "\x1b[B"
-const left = "\x1b[D"
-const right = "\x1b[C"
-const page_up = "\x1b[5~"
-const page_down = "\x1b[6~"
-
-// Fills in the form for 13:00 to 14:00, with a keyboard.
-const quartet_form = "nElm Quartet\t4\t80\t35\t\t13\t60\t\t\t\t1"
-
-type Desk { app: App, session: ui.Session, now: LocalTime }
-
-fn Desk.new(size: (Int, Int) = (80, 24)) -> Desk {
-  Desk.start(size, fixtures.on_friday(11 * 60 + 50))
-}
-
-fn Desk.start(size: (Int, Int), now: LocalTime) -> Desk {
-  var desk = Desk { app: App.open("desk", now), session: ui.Session.new(size), now }
-  _ = desk.press("")
-  desk
-}
-
-// Types the keys, and returns what the screen then shows.
-fn Desk.press(edit self, keys: Str) -> Text {
-  @session.send_keys(keys, uses_alt: false)
-  @frame().text()
-}
-
-fn Desk.frame(edit self) -> tui.Frame {
-  @session.render((edit provider) => with ui.View = edit provider { show(edit @app, @now) })
-}
-
-fn Desk.wait(edit self, delay: Duration) -> Text {
-  @session.advance(delay)
-  @now = @now.plus(delay) else panic("that's too long")
-  @press("")
-}
-
-fn book_at_another_desk(group: Group, room: Name, span: Str, gear: [(Name, Size)] = []) {
-  _ = store.prepare("desk")
-  _ = store.book(
-    "desk",
-    friday,
-    Request { group, span: span_of(span), gear: Map.of_pairs(gear) },
-    room,
-    0,
-  )
-}
 
 test "each day lists its own bookings" {
   book_at_another_desk(band, "Studio A", "13-15", [("Keyboard", 1)])
@@ -224,18 +179,6 @@ test "a booking that reached the file before the disk failed isn't offered again
   expect store.read_day("desk", friday).bookings.map(booked => booked.room) == ["Studio B"]
 }
 
-// Presses the key while the disk fails at each call in turn, either once or until it's answered.
-fn Desk.press_as_disk_fails(edit self, key: Str, most_disk_calls: Size = 80) -> Text {
-  good_calls = each(0..=most_disk_calls)
-  Fs.failing_calls = List.filled(each(1, most_disk_calls), 0)
-  Fs.failing_calls[0] = good_calls
-  screen = @press(key)
-  if good_calls == most_disk_calls { expect @app.notice is some(:done(_)) }
-  Fs.failing_calls = []
-  expect not screen.contains("Another desk")
-  screen
-}
-
 test "wherever the disk fails, the desk is told the truth about a booking" {
   var desk = Desk.new((200, 24))
   _ = desk.press("nAl\r")
@@ -359,55 +302,6 @@ test "canceling asks first, and cancels what it asked about even if the list has
   expect store.read_day("desk", friday).bookings.map(booked => booked.group) == [drummer]
 }
 
-// A desk that has just been started, in the last second of this minute on Friday. So what it does
-// at once shows that a deadline lasts for its whole minute, and any wait takes it into the next
-// one.
-fn Desk.at(clock: Str) -> Desk {
-  var now = fixtures.friday_at(clock)
-  now.time.second = 59
-  Desk.start((100, 24), now)
-}
-
-// Sends the form for a group at 90 dB with a limit of 60, and returns the screen of offers.
-fn Desk.ask(
-  edit self,
-  name: Str,
-  start: Str,
-  drum_kits: Int,
-  minutes: Int = 60,
-  people: Int = 4,
-) -> Text {
-  @press("n{name}\t{people}\t90\t60\t\t{start}\t{minutes}\t{drum_kits}\r")
-}
-
-fn Desk.accept(edit self, room: Str) {
-  :offers(offered) = @app.screen else panic("there are no offers")
-  at = offered.findings.offers.find_where(offer => offer.room == room) else panic("no {room}")
-  expect @press(down.repeat(at) + "\r").contains("Booked")
-}
-
-// The moves on the saved setup list, which the screen has to show too.
-fn Desk.moves(edit self) -> List<Text> {
-  sheet = io.read_text("desk/setup/2027-01-08.txt")
-  saved: List<Text> = sheet.lines().filter(line => line.contains("Move")).map(line => "{line}")
-  screen = @press("s")
-  expect screen.count("Move") == saved.size and saved.all(line => screen.contains(line))
-  _ = @press(escape)
-  saved
-}
-
-const amps_fetch = "10:30  Move Drum kit #1 from the store to Studio A by 11:00"
-const amps_put_away = "13:00  Move Drum kit #1 from Studio A to the store"
-
-// The Amps have Studio A from 11:00 to 13:00 with Drum kit #1, which they booked that morning.
-fn desk_after_the_amps(clock: Str) -> Desk {
-  var morning = Desk.at("09:00")
-  _ = morning.ask("The Amps", "11:00", 1, minutes: 120)
-  morning.accept("Studio A")
-  expect morning.moves() == [amps_fetch, amps_put_away]
-  Desk.at(clock)
-}
-
 fn book_night_owls(clock: Str, room: Str, start: Str) -> Desk {
   var desk = desk_after_the_amps(clock)
   _ = desk.ask("Night Owls", start, 1)
@@ -511,23 +405,6 @@ test "begun moves outlast a restart, another booking and its cancellation, at ev
   expect desk.moves() == expected and second.moves() == expected
 }
 
-// Returns the screen with the answer.
-fn Desk.cancel(edit self, name: Str) -> Text {
-  :ready(day) = @app.loaded else panic("the day can't be read")
-  at = day.bookings.find_where(booked => booked.group.name == name) else panic("no {name}")
-  screen = @press(up.repeat(day.bookings.size) + down.repeat(at) + "xy")
-  expect screen.contains("Canceled {name}")
-  screen
-}
-
-// Second have Drum kit #1 after The Amps, from 13:30 to 14:30.
-fn desk_after_second(room: Str, clock: Str) -> Desk {
-  var morning = desk_after_the_amps("09:00")
-  _ = morning.ask("Second", "13:30", 1)
-  morning.accept(room)
-  Desk.at(clock)
-}
-
 const second_put_away = "14:30  Move Drum kit #1 from Studio C to the store"
 
 test "a canceled group's gear goes back before it's fetched again, at every desk" {
@@ -607,15 +484,6 @@ test "the staff aren't forgotten if the new list can't be saved" {
   io.remove("desk/setup/2027-01-08.txt")
   io.make_folders("desk/setup/2027-01-08.txt")
   expect prose(desk.press("xy")).contains("the staff will need the new setup list")
-}
-
-fn saturday_list() -> Text { io.read_text("desk/setup/2027-01-09.txt") }
-
-fn Desk.book_for_saturday(edit self, name: Str, start: Str, minutes: Int) {
-  _ = @press(right)
-  _ = @ask(name, start, 1, minutes)
-  @accept("Studio A")
-  _ = @press("t")
 }
 
 test "today takes a new moving time only if none of its moves has begun under either" {
@@ -791,29 +659,6 @@ test "a desk warns of an interrupted change of date until it can finish it, and 
   expect not desk.press("").contains("interrupted") and saturday_list().contains("The Amps")
 }
 
-// The row of each offer on the screen, as in "Studio A 12:00-14:00 as asked".
-fn offer_rows(screen: Str) -> List<Text> {
-  screen.lines()
-    .filter(line => line.contains(" hears "))
-    .map(line => prose(line.cut_text("hears").0))
-}
-
-// The keys that open the selected booking, type over one field and send the form.
-fn change_field(tabs: Int, text: Str) -> Text { "e{"\t".repeat(tabs)}{text}\r" }
-
-fn change_date(date: Str) -> Text { change_field(4, date) }
-
-fn change_start(start: Str) -> Text { change_field(5, start) }
-
-fn change_minutes(minutes: Int) -> Text { change_field(6, "{minutes}") }
-
-fn labels_on(date: time.Date) -> List<Text> {
-  store.read_day("desk", date).bookings
-    .map(booked => "{booked.label()} {booking.labels(booked.gear)}")
-}
-
-const amps_as_booked = "The Amps (Studio A, 11:00-13:00) Drum kit #1"
-
 test "e fills in the form, offers the present room first, and gives the old booking and the new" {
   var desk = desk_after_the_amps("09:00")
   form = prose(desk.press("e"))
@@ -839,9 +684,6 @@ test "e fills in the form, offers the present room first, and gives the old book
     "14:00  Move Drum kit #1 from Studio A to the store",
   ]
 }
-
-// The screen's words, however they're wrapped.
-fn prose(screen: Str) -> Text { screen.replace("│", "").words().list().join(" ") }
 
 fn book_quartet(span: Str) {
   book_at_another_desk(Group { ..fixtures.quartet, name: "The Quartet" }, "Studio B", span)
@@ -870,9 +712,6 @@ test "discarding a change goes back to its day and its booking" {
   expect desk.press(escape + escape).contains("(today)")
   expect ui.highlighted_text(desk.frame()).contains("Second")
 }
-
-const amps_sent_back = "11:00  Move Drum kit #1 from Studio A to the store"
-const late_put_away = "14:00  Move Drum kit #1 from Studio A to the store"
 
 test "a change keeps the move that has begun, and says to give the staff the new list" {
   var desk = desk_after_the_amps("10:40")
@@ -1090,29 +929,6 @@ test "a kind of gear that the owner has taken out is on the form, so that it can
   _ = desk.press(escape + up + "0\r\r")
   expect labels_on(friday) == ["The Amps (Studio A, 11:00-13:00) "]
 }
-
-// The answer to the last key, which the screen has to show.
-fn Desk.answer(edit self, keys: Str) -> Text {
-  screen = @press(keys)
-  some(:done(message) | :problem(message)) = @app.notice else panic("there's no answer")
-  expect prose(screen).contains(message)
-  message
-}
-
-fn Desk.selected_row(edit self) -> Text { ui.highlighted_text(@frame()) }
-
-fn friday_list() -> Text { io.read_text("desk/setup/2027-01-08.txt") }
-
-const amps_put_back = "Put back The Amps (Studio A, 11:00-13:00). The setup list is saved."
-
-const amps_list = """
-  Setup list for Fri 2027-01-08
-
-  10:30  Move Drum kit #1 from the store to Studio A by 11:00
-  11:00  Have Studio A ready for The Amps (4 people, until 13:00) with Drum kit #1
-  13:00  Move Drum kit #1 from Studio A to the store
-
-  """
 
 test "u puts back the booking that was canceled, once, and is only listed until then" {
   var desk = desk_after_the_amps("09:00")
@@ -1449,12 +1265,6 @@ test "the selection stays on its booking until another desk cancels that, and th
 }
 
 type Meddling = book | cancel | change | undo
-
-// The name in the table's highlighted row.
-fn Desk.selected_name(edit self) -> Text? {
-  row = try @selected_row().lines().first_where(line => line.contains(" dB"))
-  "{try row.cut_text(" (").0.words().last()}"
-}
 
 test "whatever another desk does, and whatever is on the screen, the selection is the same group or none" (
   steps: [(Meddling, u8, u8, Bool); 6],
