@@ -1,0 +1,106 @@
+// The offers and refusals for a new booking, and taking one (rules 5 and 14).
+import system { FakeDisk, FakeLog }
+import extra/term_ui as ui
+import ../fixtures { drummer, friday }
+import ../owner
+import ../store
+import ./helpers {
+  Desk, book_at_another_desk, change_start, down, escape, offer_rows, prose, quartet_form,
+}
+
+with Fs, Disk, FileInfo, FileControl = FakeDisk.new(), Log = FakeLog.new()
+
+type Columns = Int where 40 <= it <= 160
+type Words = Int where 0 <= it <= 8
+
+fn desk_with_recital_room_free(from: Str, until: Str) -> Desk {
+  for span in ["9-{from}", "{until}-23"] {
+    book_at_another_desk(fixtures.trio, "Recital Room", span)
+  }
+
+  Desk.at("09:00")
+}
+
+test "the form offers rooms, explains the rest, and books the one that's chosen" {
+  book_at_another_desk(drummer, "Studio A", "13-15")
+  var desk = Desk.new()
+  expect desk.press(quartet_form).contains("80 dB, a string quartet")
+  offers = prose(desk.press("\r"))
+  expect offers.contains("Studio C 13:00-14:00 as asked hears up to 35 dB")
+  expect offers.contains("Studio B 15:00-16:00 2 h later hears nobody")
+  expect offers.contains("Studio B is too noisy: 55 dB at 13:00")
+  expect desk.press(down + down + "\r").contains("Booked Elm Quartet (Studio B, 15:00-16:00).")
+  expect store.read_day("desk", friday).bookings == [
+    fixtures.booked(drummer, "Studio A", "13-15"),
+    fixtures.booked(fixtures.quartet, "Studio B", "15-16", [fixtures.keyboard]),
+  ]
+}
+
+test "a reason that several rooms share is given once" {
+  book_at_another_desk(drummer, "Drum Booth", "13-15", [("Keyboard", 1)])
+  var desk = Desk.new()
+  expect desk.press(quartet_form + "\r").count("Keyboard: 1 wanted, 0 free.") == 1
+}
+
+test "the selected offer shows its whole room and time, on a screen of any width" (
+  lengths: [Words; 3],
+  columns: Columns,
+) {
+  names: List<Text> = List.filled_by(3, at => "{"Wing ".repeat(lengths[at])}Hall{at}")
+  owner.describe_rooms(names)
+  var desk = Desk.new((columns, 24))
+  for name in names {
+    expect name.size >= columns / 2 or desk.press("").contains(name)
+  }
+
+  _ = desk.press("nAl\r")
+  for name in names {
+    selected = ui.highlighted_text(desk.frame())
+    expect selected.contains("12:00-14:00")
+    expect name.words().all(word => selected.count(word) == name.count(word))
+    _ = desk.press(down)
+  }
+}
+
+test "a room that's only free between the steps of 15 minutes is offered, and can be booked" {
+  var desk = desk_with_recital_room_free("14", "16")
+  offer: Text = "Recital Room 14:00-16:00 20 min later"
+  expect offer_rows(desk.ask("Choir", "13:40", 0, minutes: 120))
+    == ["Studio B", "Studio A", "Studio C", "Live Room"].map(room => "{room} 13:40-15:40 as asked")
+      + [offer]
+
+  _ = desk.press(escape + escape)
+  expect offer_rows(desk.ask("Choir", "13:40", 0, minutes: 120, people: 15)) == [offer]
+  expect desk.answer("\r").starts_with("Booked Choir (Recital Room, 14:00-16:00).")
+  expect offer_rows(desk.press(change_start("13:40"))) == [offer]
+}
+
+test "a step of 15 minutes comes before a nearer minute, and a room that's never free isn't offered" {
+  var desk = desk_with_recital_room_free("13:50", "15:55")
+  (start, minutes, offers) = each<(Str, Int, List<Text>)>(
+    ("14:00", 120, ["Recital Room 13:55-15:55 5 min earlier"]),
+    ("13:35", 120, ["Recital Room 13:50-15:50 15 min later"]),
+    ("14:10", 120, ["Recital Room 13:55-15:55 15 min earlier"]),
+    ("14:07", 120, ["Recital Room 13:52-15:52 15 min earlier"]),
+    ("14:00", 126, []),
+  )
+
+  screen = desk.ask("Choir", start, 0, minutes, people: 15)
+  expect offer_rows(screen) == offers
+  expect screen.contains("No room suits them that day.") == offers.is_empty()
+}
+
+test "an offer that another desk has spoiled is refused, and the offers are renewed" {
+  var desk = Desk.new()
+  _ = desk.press(quartet_form + "\r")
+  book_at_another_desk(drummer, "Studio A", "13-15")
+  expect desk.press("\r").contains("Not confirmed. Studio B is too noisy")
+  expect desk.press("\r").contains("Booked Elm Quartet (Studio C, 13:00-14:00).")
+}
+
+test "an offer lapses once its gear can't be moved in time" {
+  var desk = Desk.new()
+  _ = desk.press(quartet_form + "\r")
+  _ = desk.wait(1h)
+  expect desk.press("\r").contains("Not confirmed. Keyboard takes 15 min to move")
+}
