@@ -1,20 +1,50 @@
 // Changing a booking (rule 9).
 import io
 import system { FakeDisk, FakeLog }
+import time { Date }
 import ../booking { Group }
 import ../fixtures { band, friday, saturday }
 import ../owner
-import ../refusal
 import ./helpers {
-  Desk, amps_as_booked, amps_fetch, amps_put_away, amps_sent_back, book_at_another_desk,
+  Desk, amps_as_booked, amps_fetch, amps_list, amps_put_away, amps_sent_back, book_at_another_desk,
   change_date, change_minutes, change_start, desk_after_second, desk_after_the_amps, down, escape,
-  labels_on, late_put_away, offer_rows, prose, right, saturday_list, up,
+  friday_list, labels_on, late_put_away, offer_rows, prose, right, saturday_list, up,
 }
 
 with Fs, Disk, FileInfo, FileControl = FakeDisk.new(), Log = FakeLog.new()
 
 fn book_quartet(span: Str) {
   book_at_another_desk(Group { ..fixtures.quartet, name: "The Quartet" }, "Studio B", span)
+}
+
+// The Amps are booked for Saturday, and the desk has the offers for changing that to Friday.
+fn desk_offered_friday() -> Desk {
+  var desk = Desk.at("09:00", (80, 24))
+  desk.book_for_saturday("The Amps", "11:00", 120)
+  _ = desk.press(right + change_date("2027-01-08"))
+  desk
+}
+
+// Takes the offer, and kills the desk at each change to the disk in turn. The next desk has to have
+// The Amps on just one of Friday and Saturday, and on that day's list alone.
+fn check_kills_during_change(edit desk: Desk, old_date: Date, restart: Str) {
+  changes = each(0..=40)
+  Fs.snapshot_at = changes
+  expect desk.press("\r").contains("Changed")
+  expect changes < 40 or not Fs.has_snapshot()
+  if not Fs.has_snapshot() { return }
+
+  with Fs, Disk, FileInfo, FileControl = Fs.at_snapshot() {
+    Fs.kill_process()
+    var next = Desk.at(restart)
+    expect io.exists("desk/setup/{old_date}.txt")
+    is_today = next.press("").contains("The Amps")
+    expect (friday_list() catch io.Error { reason: :missing, .. } { "" }).contains("The Amps")
+      == is_today
+    expect (saturday_list() catch io.Error { reason: :missing, .. } { "" }).contains("Amps")
+      != is_today
+    expect next.press(right).contains("The Amps") != is_today
+  }
 }
 
 // Before the group is under way.
@@ -208,24 +238,24 @@ test "a change of date saves both days and both lists" {
   expect desk.moves() == [amps_fetch, amps_sent_back]
 }
 
+test "a change to an earlier date saves both days and both lists too" {
+  var desk = desk_offered_friday()
+  expect desk.answer("\r")
+    == "Changed The Amps (Studio A, 11:00-13:00) on Sat 2027-01-09 "
+      + "to The Amps (Studio A, 11:00-13:00) on Fri 2027-01-08. Both lists are saved."
+  expect labels_on(friday) == [amps_as_booked] and labels_on(saturday).is_empty()
+  expect friday_list() == amps_list and saturday_list().ends_with("\nNothing is booked.\n")
+}
+
 test "wherever a desk is killed in a change of date, the next has it on one day, and both lists do" {
   var desk = desk_after_the_amps(each("09:00", "10:40"))
   _ = desk.press(change_date("2027-01-09"))
-  changes = each(0..=40)
-  Fs.snapshot_at = changes
-  expect desk.press("\r").contains("Changed")
-  expect changes < 40 or not Fs.has_snapshot()
-  if not Fs.has_snapshot() { return }
+  check_kills_during_change(edit desk, friday, "10:41")
+}
 
-  with Fs, Disk, FileInfo, FileControl = Fs.at_snapshot() {
-    Fs.kill_process()
-    var next = Desk.at("10:41")
-    is_today = next.press("").contains("The Amps")
-    expect io.read_text("desk/setup/2027-01-08.txt").contains("The Amps") == is_today
-    expect (saturday_list() catch io.Error { reason: :missing, .. } { "" }).contains("Amps")
-      != is_today
-    expect next.press(right).contains("The Amps") != is_today
-  }
+test "the same holds for a change to an earlier date" {
+  var desk = desk_offered_friday()
+  check_kills_during_change(edit desk, saturday, "09:00")
 }
 
 test "a desk warns of an interrupted change of date until it can finish it, and then says so" {

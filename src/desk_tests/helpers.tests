@@ -46,13 +46,12 @@ pub fn Desk.new(size: (Int, Int) = (80, 24)) -> Desk {
   Desk.start(size, fixtures.on_friday(11 * 60 + 50))
 }
 
-// A desk that has just been started, in the last second of this minute on Friday. So what it does
-// at once shows that a deadline lasts for its whole minute, and any wait takes it into the next
-// one.
-pub fn Desk.at(clock: Str) -> Desk {
+// A desk that has just been started on Friday, in the last second of this minute. Keys pressed at
+// once then show that a deadline lasts for its whole minute, and any wait starts the next minute.
+pub fn Desk.at(clock: Str, size: (Int, Int) = (100, 24)) -> Desk {
   var now = fixtures.friday_at(clock)
   now.time.second = 59
-  Desk.start((100, 24), now)
+  Desk.start(size, now)
 }
 
 pub fn Desk.start(size: (Int, Int), now: LocalTime) -> Desk {
@@ -148,8 +147,8 @@ pub fn Desk.answer(edit self, keys: Str) -> Text {
 
 // The moves on the saved setup list, which the screen has to show too.
 pub fn Desk.moves(edit self) -> List<Text> {
-  sheet = io.read_text("desk/setup/2027-01-08.txt")
-  saved: List<Text> = sheet.lines().filter(line => line.contains("Move")).map(line => "{line}")
+  saved: List<Text> =
+    friday_list().lines().filter(line => line.contains("Move")).map(line => "{line}")
   screen = @press("s")
   expect screen.count("Move") == saved.size and saved.all(line => screen.contains(line))
   _ = @press(escape)

@@ -5,7 +5,8 @@ import ../fixtures { drummer, friday }
 import ../owner
 import ../store
 import ./helpers {
-  Desk, book_at_another_desk, change_start, down, escape, offer_rows, prose, quartet_form,
+  Desk, book_at_another_desk, change_start, down, escape, labels_on, offer_rows, prose,
+  quartet_form,
 }
 
 with Fs, Disk, FileInfo, FileControl = FakeDisk.new(), Log = FakeLog.new()
@@ -103,4 +104,20 @@ test "an offer lapses once its gear can't be moved in time" {
   _ = desk.press(quartet_form + "\r")
   _ = desk.wait(1h)
   expect desk.press("\r").contains("Not confirmed. Keyboard takes 15 min to move")
+}
+
+test "a walk-in's offer can be taken until 15 minutes after its start, and then lapses" {
+  var desk = Desk.at("13:10", (80, 24))
+  expect offer_rows(desk.ask("Walk-in", "13:00", 0))[0] == "Studio B 13:00-14:00 as asked"
+  is_in_time = each(true, false)
+  _ = desk.wait(if is_in_time { 5m } else { 6m })
+  answer = desk.answer("\r")
+  if is_in_time {
+    expect answer == "Booked Walk-in (Studio B, 13:00-14:00). The setup list is saved."
+    expect labels_on(friday) == ["Walk-in (Studio B, 13:00-14:00) "]
+  } else {
+    expect answer == "Not confirmed. It's too late to book Studio B from 13:00."
+    expect labels_on(friday).is_empty()
+    expect offer_rows(desk.press(""))[0] == "Studio B 13:30-14:30 30 min later"
+  }
 }

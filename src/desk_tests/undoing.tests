@@ -4,7 +4,6 @@ import system { FakeDisk, FakeLog }
 import ../booking { Group }
 import ../fixtures { drummer, friday, saturday }
 import ../owner
-import ../refusal
 import ./helpers {
   Desk, amps_as_booked, amps_fetch, amps_list, amps_put_back, book_at_another_desk, change_field,
   change_start, desk_after_second, desk_after_the_amps, escape, friday_list, labels_on, left, prose,
