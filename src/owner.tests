@@ -2,7 +2,7 @@
 // those before it, and works even while the fake disk is full or failing.
 import json
 import system { FakeDisk }
-import ./building { Building, Name, People }
+import ./building { Building, Gear, Name, People, Room }
 import ./sound { Decibels }
 import ./times { Minutes }
 
@@ -27,6 +27,14 @@ pub fn set_moving_time(kind: Name, minutes: Minutes) {
   edit_building(described => described.gear[kind].move_minutes = minutes)
 }
 
+pub fn add_room(room: Name, holds: People) {
+  edit_building(described => described.rooms[room] = Room { holds })
+}
+
+pub fn add_gear(kind: Name, count: Size, move_minutes: Minutes) {
+  edit_building(described => described.gear[kind] = Gear { count, move_minutes })
+}
+
 // Renames a room or a kind of gear, wherever the file has it.
 pub fn rename(name: Name, new_name: Name) {
   expect current_json().contains("\"{name}\"")
@@ -37,7 +45,7 @@ pub fn rename(name: Name, new_name: Name) {
 pub fn describe_rooms(names: [Text], holds: People = 4) {
   edit_building(described => {
     described = Building { ..described, rooms: Map(), wall_losses: Map(), gear: Map() }
-    for name in names { described.rooms[name] = building.Room { holds } }
+    for name in names { described.rooms[name] = Room { holds } }
   })
 }
 

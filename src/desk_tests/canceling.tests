@@ -3,8 +3,8 @@ import system { FakeDisk, FakeLog }
 import ../fixtures { band, drummer, friday }
 import ../store
 import ./helpers {
-  Desk, amps_fetch, amps_put_away, book_at_another_desk, desk_after_second, desk_after_the_amps,
-  escape, prose,
+  Desk, amps_as_booked, amps_fetch, amps_put_away, book_at_another_desk, desk_after_second,
+  desk_after_the_amps, escape, labels_on, prose,
 }
 
 with Fs, Disk, FileInfo, FileControl = FakeDisk.new(), Log = FakeLog.new()
@@ -20,6 +20,14 @@ test "canceling asks first, and cancels what it asked about even if the list has
   _ = desk.wait(5s)
   expect desk.press("y").contains("Canceled The Amps")
   expect store.read_day("desk", friday).bookings.map(booked => booked.group) == [drummer]
+}
+
+test "n answers the question by keeping the booking, and doesn't open the form" {
+  var desk = desk_after_the_amps("09:00", (80, 24))
+  expect desk.press("x").contains("Cancel this booking?")
+  screen = desk.press("n")
+  expect not screen.contains("Cancel this booking?") and not screen.contains("New booking")
+  expect desk.app.screen is :bookings and labels_on(friday) == [amps_as_booked]
 }
 
 test "a canceled group's gear goes back before it's fetched again, at every desk" {

@@ -2,7 +2,10 @@
 import io
 import system { FakeDisk, FakeLog }
 import extra/term_ui as ui
-import ./helpers { Desk, change_start, desk_after_the_amps, down, escape, offer_rows, right, up }
+import ../owner
+import ./helpers {
+  Desk, change_start, desk_after_the_amps, down, escape, offer_rows, right, shift_tab, up,
+}
 
 with Fs, Disk, FileInfo, FileControl = FakeDisk.new(), Log = FakeLog.new()
 
@@ -22,6 +25,21 @@ test "a wrong field is named, and going back keeps what was typed" {
   form = desk.press("\r" + escape)
   expect form.contains("New booking") and form.contains("Chœur")
   expect desk.press(escape).contains("Nothing is booked.")
+}
+
+test "gear that doesn't fit on the form's panel is on a second page, and can be asked for" {
+  for kind in ["Cello", "Gong"] { owner.add_gear(kind, count: 1, move_minutes: 10) }
+  var desk = Desk.at("09:00", (80, 24))
+  first = desk.press("nAl")
+  expect first.contains("Gear to borrow, 1/2")
+    and first.contains("Cello")
+    and not first.contains("Gong")
+
+  expect desk.press(shift_tab).contains("Gear to borrow, 2/2")
+  expect desk.app.screen is :form(filled) and filled.entries[filled.at].field == :gear("Gong")
+  offers = desk.press("1\r")
+  expect offers.contains(", 1 × Gong\n")
+  expect offer_rows(offers)[0] == "Studio B 09:15-11:15 15 min later"
 }
 
 test "after the offers, a figure is typed over and a name is added to" {

@@ -18,6 +18,7 @@ with Fs, Disk, FileInfo, FileControl = FakeDisk.new(), Log = FakeLog.new()
 // The keys.
 
 pub const escape = "\x1b"
+pub const shift_tab = "\x1b[Z"
 pub const up = "\x1b[A"
 pub const down = "\x1b[B"
 pub const left = "\x1b[D"
@@ -185,12 +186,12 @@ pub fn saturday_list() -> Text { io.read_text("desk/setup/2027-01-09.txt") }
 // The day that most tests start from.
 
 // The Amps have Studio A from 11:00 to 13:00 with Drum kit #1, which they booked that morning.
-pub fn desk_after_the_amps(clock: Str) -> Desk {
+pub fn desk_after_the_amps(clock: Str, size: (Int, Int) = (100, 24)) -> Desk {
   var morning = Desk.at("09:00")
   _ = morning.ask("The Amps", "11:00", 1, minutes: 120)
   morning.accept("Studio A")
   expect morning.moves() == [amps_fetch, amps_put_away]
-  Desk.at(clock)
+  Desk.at(clock, size)
 }
 
 // Second have Drum kit #1 after The Amps, from 13:30 to 14:30.

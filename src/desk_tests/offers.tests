@@ -43,6 +43,19 @@ test "a reason that several rooms share is given once" {
   expect desk.press(quartet_form + "\r").count("Keyboard: 1 wanted, 0 free.") == 1
 }
 
+test "Tab moves to the refusals to scroll them, and Enter still takes the selected offer" {
+  owner.describe_rooms(List.filled_by(30, at => "Room {(at + 1).zero_pad(2)}"), holds: 2)
+  owner.add_room("Hall", holds: 10)
+  owner.add_room("Barn", holds: 20)
+  var desk = Desk.at("09:00", (80, 24))
+  offers = desk.press("nAl\r")
+  expect offer_rows(offers) == ["Hall 09:00-11:00 as asked", "Barn 09:00-11:00 as asked"]
+  expect offers.contains("Room 01 only holds 2.") and not offers.contains("Room 30")
+
+  expect desk.press("\t" + down.repeat(40)).contains("Room 30 only holds 2.")
+  expect desk.answer("\r") == "Booked Al (Hall, 09:00-11:00). The setup list is saved."
+}
+
 test "the selected offer shows its whole room and time, on a screen of any width" (
   lengths: [Words; 3],
   columns: Columns,

@@ -15,12 +15,12 @@ const two_is_gone = "Another desk has changed or canceled Two (Studio A, 13:00-1
 type Meddling = book | cancel | change | undo
 
 // One, Two and Three have Studio A for an hour each, and Two is selected.
-fn desk_with_two_selected() -> Desk {
+fn desk_with_two_selected(size: (Int, Int) = (100, 24)) -> Desk {
   for (name, span) in [("One", "11-12"), ("Two", "13-14"), ("Three", "15-16")] {
     book_at_another_desk(Group { ..band, name }, "Studio A", span)
   }
 
-  var desk = Desk.at("09:00")
+  var desk = Desk.at("09:00", size)
   _ = desk.press(down)
   desk
 }
@@ -72,6 +72,16 @@ test "discarding a change goes back to its day and its booking" {
   expect desk.press(down + change_date("2027-01-09")).contains("Sat 2027-01-09")
   expect desk.press(escape + escape).contains("(today)")
   expect ui.highlighted_text(desk.frame()).contains("Second")
+}
+
+test "discarding a new booking keeps the selection, unless the form showed another day" {
+  var desk = desk_with_two_selected((80, 24))
+  expect desk.press("nAl{escape}x").contains("Two (Studio A, 13:00-14:00)")
+  _ = desk.press(escape)
+
+  screen = desk.press("n\t\t\t\t{right}{escape}")
+  expect screen.contains("Sat 2027-01-09") and desk.app.screen is :bookings
+  expect desk.press("tx").contains("One (Studio A, 11:00-12:00)")
 }
 
 test "canceling selects the next booking, or else the one before, whatever another desk has done" {
