@@ -1,29 +1,18 @@
+// The folder's files, and what else needs the store's private names. The rest is in store_tests/.
 import random
 import sim
 import system { FakeDisk, FakeLog }
 import tasks
-import ./booking { Group }
 import ./fixtures { band, drummer, friday, quartet, saturday, span_of, trio }
 import ./owner
 import ./refusal { Refusal }
 import ./route
+import ./store_tests/helpers {
+  Minute, book_kit, book_noon, bookings_file, contents, moving_time, names, record_moving_time,
+  setup_file, try_booking, try_canceling, was_told,
+}
 
 with Fs, Disk, FileInfo, FileControl = FakeDisk.new(), Log = FakeLog.new()
-
-const bookings_file = "desk/bookings/2027-01-08.json"
-const setup_file = "desk/setup/2027-01-08.txt"
-
-fn book_noon(group: Group, room: Name) -> Booking {
-  book("desk", friday, Request { group, span: span_of("12-13") }, room, 0).booking
-}
-
-fn names() -> List<Text> {
-  read_day("desk", friday).bookings.map(booked => "{booked.group.name}")
-}
-
-fn contents(path: Str) -> Text {
-  (Fs.files.get(path) else panic("{path} is missing")).utf8_lossy()
-}
 
 test "a booking is saved with its setup list, and canceling takes it off both" {
   expect prepare("desk") and not prepare("desk")
@@ -83,11 +72,6 @@ test "a move that version 1 kept is still listed, unless the group that it left 
       13:30  Move Drum kit #1 from the store to Studio A by 14:00
       15:00  Move Drum kit #1 from Studio A to the store
       """
-}
-
-fn book_kit(room: Name, span: Str, now: Int) -> Booking {
-  request = Request { group: band, span: span_of(span), gear: Map.of_pairs([("Drum kit", 1)]) }
-  book("desk", friday, request, room, now).booking
 }
 
 test "gear comes back from a booking that's canceled because it no longer fits" {
@@ -179,14 +163,6 @@ test "if an edit to the building breaks a rule, the day takes no bookings until 
   _ = book_noon(trio, "Recital Room")
   expect names() == ["Elm Quartet", "Blue Trio"]
 }
-
-// The owner edits it, and a desk sees that in this minute of Friday.
-fn record_moving_time(kind: Name, minutes: times.Minutes, now: Int) {
-  owner.set_moving_time(kind, minutes)
-  record_edit("desk", fixtures.on_friday(now))
-}
-
-fn moving_time(kind: Str) -> Int { read_day("desk", friday).building.gear[kind].move_minutes }
 
 test "if an edit to a booking would make a begun move late, the day says so" {
   _ = prepare("desk")
@@ -322,12 +298,6 @@ test "a booking that's already over adds no move in the past" {
   expect contents(setup_file).contains("13:30  Move Drum kit #1 from Studio C to the store")
 }
 
-fn try_booking(group: Group, room: Name) -> Bool {
-  _ = book_noon(group, room) catch _ { return false }
-  Log.line("confirmed {group.name}")
-  true
-}
-
 test "desks that book at the same time neither clash nor lose a booking" {
   _ = prepare("desk")
   (first, second, third) = tasks.all(
@@ -363,14 +333,6 @@ test "whatever fails, a confirmed booking is saved and on the setup list" {
   repair_setup_list("desk", saved)
   for name in names() { expect contents(setup_file).contains(name) }
 }
-
-fn try_canceling(canceled: Booking) -> Bool {
-  _ = cancel("desk", friday, canceled, 0) catch _ { return false }
-  Log.line("canceled {canceled.group.name}")
-  true
-}
-
-fn was_told(word: Str) -> Bool { Log.lines.any(line => line.contains(word)) }
 
 test "canceling leaves the group's other bookings, and the same one on another day" {
   _ = prepare("desk")
@@ -447,7 +409,7 @@ test "whatever fails, canceling doesn't lose a booking that another desk confirm
 const transfer_file = "desk/bookings/unfinished-change"
 
 // A desk was moving The Amps to Saturday, and stopped after saving this many of the two days.
-fn interrupt_transfer(days_saved: Int) -> Booking {
+pub fn interrupt_transfer(days_saved: Int) -> Booking {
   _ = prepare("desk")
   amps = book_kit("Studio A", "11-13", 0)
   if days_saved > 0 {
@@ -644,8 +606,6 @@ test "wherever the power fails, even after a disk error, a change of date is who
   Fs.failing_changes = []
   check_change_was_whole("Sat 12:00-14:00", each(0, 7, 8, 9))
 }
-
-type Minute = Int where 11 * 60 <= it <= 16 * 60
 
 test "a change has the offers and refusals that a new request would have after canceling" (
   callers: [fixtures.Caller; 8],
