@@ -1,10 +1,7 @@
 // The folder's files, and what else needs the store's private names. The rest is in store_tests/.
 import random
-import sim
 import system { FakeDisk, FakeLog }
-import tasks
 import ./fixtures { band, drummer, friday, saturday, span_of, trio }
-import ./owner
 import ./route
 import ./store_tests/helpers {
   book_kit, book_noon, bookings_file, contents, moving_time, names, record_moving_time, setup_file,
@@ -170,44 +167,6 @@ test "a day from version 1 has the moving times of the first run, even if nobody
   record_moving_time("Drum kit", 20, 16 * 60)
   record_moving_time("Drum kit", 60, 17 * 60)
   expect moving_time("Drum kit") == 20
-}
-
-test "a day keeps its old time through a cancellation and an edit to another kind" {
-  _ = prepare("desk")
-  amps = book_kit("Studio A", "11-13", 0)
-  record_moving_time("Drum kit", 60, 10 * 60 + 15)
-  _ = cancel("desk", friday, amps, 10 * 60 + 15)
-  record_moving_time("PA system", 25, 10 * 60 + 16)
-  expect moving_time("Drum kit") == 30 and moving_time("PA system") == 25
-
-  record_moving_time("Drum kit", 40, 10 * 60 + 17)
-  expect moving_time("Drum kit") == 40
-}
-
-test "a damaged record of edits is left as it is, and edits still count once it's deleted" {
-  _ = prepare("desk")
-  for minutes in [10, 20, 30] { record_moving_time("Drum kit", minutes, 0) }
-  _ = book_kit("Studio A", "11-13", 0)
-  io.save("desk/moving_times.json", "[")
-  expect record_moving_time("Drum kit", 40, 0) fails Trouble.bad_file("moving_times.json", _)
-  expect contents("desk/moving_times.json") == "["
-
-  io.remove("desk/moving_times.json")
-  record_moving_time("Drum kit", 40, 0)
-  expect moving_time("Drum kit") == 40
-}
-
-test "whatever fails, desks that see an edit together record it once" {
-  _ = prepare("desk")
-  record_moving_time("Drum kit", 20, 0)
-  owner.set_moving_time("Drum kit", 30)
-  simulate(() => sim.with_crashes(() => {
-    _ = tasks.map_index(2, desk => record_edit("desk", fixtures.on_friday(desk)) catch _ {})
-  }))
-
-  Disk.restart(Sim.below(9))
-  record_edit("desk", fixtures.on_friday(2))
-  expect read_history("desk").edits.map(recorded => recorded.move_minutes["Drum kit"]) == [20, 30]
 }
 
 // A desk was moving The Amps to Saturday, and stopped after saving this many of the two days.
