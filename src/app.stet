@@ -166,19 +166,19 @@ pub fn App.take_offer(edit self, now: LocalTime) {
 
 fn App.book(edit self, request: Request, offer: Booking, now: LocalTime) {
   booked = store.book(@folder, @date, request, offer.room, times.minutes_into(@date, now)) catch e {
-    store.Unsaved(unsaved) = e else return @offer_again(now, "{e}")
-    var message = "{unsaved.trouble}"
-    if unsaved.trouble is :maybe_saved(reason) {
+    store.FailedSave(failed) = e else return @offer_again(now, "{e}")
+    var message = "{failed.failure}"
+    if failed.failure is :maybe_saved(reason) {
       if @is_surely_unbooked(offer) { return @offer_again(now, reason) }
       message =
         "{offer.label()} may be booked. If it's listed, cancel it, and book it again. {message}"
     }
 
-    if unsaved.booked.has_rerouted { message.add(". {gear_may_be_out}") }
+    if not failed.receipt.rerouted.is_empty() { message.add(". {gear_may_be_out}") }
     return @finish(now, :problem(message))
   }
 
-  advice = if booked.has_rerouted { new_list_advice(@date) } else { "" }
+  advice = booked.rerouted.map(date => new_list_advice(date)).join("")
   @select(Dated { date: @date, booking: booked.booking })
   @finish(now, :done("Booked {booked.booking.label()}. The setup list is saved.{advice}"))
 }
@@ -195,10 +195,12 @@ fn App.change_booking(edit self, wanted: Change, offer: Booking, now: LocalTime)
         @select(wanted.original)
         return @finish(now, :problem("{e}"))
       }
-      store.Trouble(:setup_not_saved(_) | :transfer_unfinished(_)) => "Changed {both}. {e}."
-      store.Trouble(:maybe_saved(reason)) if @is_surely_unbooked(offer) =>
+      store.FailedSave { failure: :setup_not_saved(_) | :transfer_unfinished(_), .. } =>
+        "Changed {both}. {e}."
+      store.FailedSave { failure: :maybe_saved(reason), .. } if @is_surely_unbooked(offer) =>
         return @offer_again(now, reason)
-      store.Trouble(:maybe_saved(_)) => "{e}. Check whether it has changed from {both}."
+      store.FailedSave { failure: :maybe_saved(_), .. } =>
+        "{e}. Check whether it has changed from {both}."
       else => return @offer_again(now, "{e}")
     }
 
@@ -262,11 +264,11 @@ pub fn App.cancel(edit self, now: LocalTime) {
   :canceling(booked) = copy @screen else return
   canceled = Dated { date: @date, booking: booked }
   @lists.catch_up(@folder, now)
-  has_rerouted = store.cancel(@folder, @date, booked, times.minutes_into(@date, now)) catch e {
-    store.Trouble(:maybe_saved(_) | :setup_not_saved(_)) =
+  receipt = store.cancel(@folder, @date, booked, times.minutes_into(@date, now)) catch e {
+    store.FailedSave { failure: :maybe_saved(_) | :setup_not_saved(_), .. } =
       e else return @finish(now, :problem("{e}"))
     var message = with_gear_warning("{e}.", booked)
-    if e is store.Trouble(:setup_not_saved(_)) or @is_listed(canceled) != true {
+    if e is store.FailedSave { failure: :setup_not_saved(_), .. } or @is_listed(canceled) != true {
       @note_canceled(canceled)
       message.add(" {undo_hint}")
     }
@@ -275,7 +277,7 @@ pub fn App.cancel(edit self, now: LocalTime) {
   }
 
   @note_canceled(canceled)
-  advice = if has_rerouted { " {gear_is_out}" } else { "" }
+  advice = if receipt.rerouted.is_empty() { "" } else { " {gear_is_out}" }
   @finish(now, :done("Canceled {booked.label()}.{advice} {undo_hint}"))
 }
 
@@ -300,13 +302,13 @@ pub fn App.undo(edit self, now: LocalTime) {
 
   (date, booked) = (canceled.date, canceled.booking)
   @lists.catch_up(@folder, now)
-  has_rerouted = store.put_back(@folder, date, booked, times.minutes_into(date, now)) catch e {
+  receipt = store.put_back(@folder, date, booked, times.minutes_into(date, now)) catch e {
     message = match e {
-      store.Trouble(:setup_not_saved(_)) => {
+      store.FailedSave { failure: :setup_not_saved(_), .. } => {
         @last_canceled = none
         "Put back {booked.label()}. {e}."
       }
-      store.Trouble(:maybe_saved(reason)) => {
+      store.FailedSave { failure: :maybe_saved(reason), .. } => {
         is_back = @is_listed(canceled)
         if is_back == false { return @refuse_undo(canceled, now, reason) }
         if is_back == true { @last_canceled = none }
@@ -324,7 +326,7 @@ pub fn App.undo(edit self, now: LocalTime) {
     return @finish_unsure(canceled, now, with_gear_warning(message, booked))
   }
 
-  advice = if has_rerouted { " {gear_is_out}" } else { "" }
+  advice = if receipt.rerouted.is_empty() { "" } else { " {gear_is_out}" }
   @last_canceled = none
   @select(canceled)
   @finish(now, :done("Put back {booked.label()}. The setup list is saved.{advice}"))

@@ -171,7 +171,7 @@ fn check_booking(kinds: [Kind], request: Request, room: Name, now: Int) {
   expect begun(listed_moves(), now).map(line => line.text)
     == begun(moves, now).map(line => line.text)
   expect lacking.is_empty()
-  expect added.has_rerouted == needs_new_list(kinds, moves, listed_moves(), now)
+  expect added.rerouted.has(friday) == needs_new_list(kinds, moves, listed_moves(), now)
 }
 
 // Only the moves to and from the canceled booking change, and only if they haven't begun. None is
@@ -290,7 +290,7 @@ fn check_undo(kinds: [Kind], canceled: Booking, now: Int) -> Bool {
     }
   }
 
-  has_rerouted = store.put_back("desk", friday, canceled, now) catch e {
+  restored = store.put_back("desk", friday, canceled, now) catch e {
     expect reasons.any(reason => "{e}".contains(reason))
     expect listed_moves() == before and store.read_day("desk", friday).bookings == others
     return false
@@ -300,7 +300,7 @@ fn check_undo(kinds: [Kind], canceled: Booking, now: Int) -> Bool {
   expect reasons.is_empty()
   expect saved == (others + [canceled]).sorted_by(booked => booked.span.start)
   expect begun(after, now) == begun(before, now)
-  expect has_rerouted == needs_new_list(kinds, before, after, now)
+  expect restored.rerouted.has(friday) == needs_new_list(kinds, before, after, now)
   check_gear_is_on_time(kinds, after, saved)
   true
 }

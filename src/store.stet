@@ -24,16 +24,14 @@ import ./times
 // The screen is frozen while this desk waits for another.
 const lock_wait = 5s
 
+// Why a file can't be read, or the store refuses to save a day.
 pub type Trouble =
   | bad_file(name: Text, reason: Text)
   | bookings_missing(Date)
-  | maybe_saved(reason: Text)  // A save can fail after it has replaced the file.
-  | setup_not_saved(reason: Text)
   | already_canceled
   | no_longer_booked
   | booking_over
   | in_transfer
-  | transfer_unfinished(reason: Text)
 
 pub Trouble is Shown {
   fn text(self) -> Text {
@@ -41,12 +39,25 @@ pub Trouble is Shown {
       :bad_file(name, reason) => "{name} has a mistake: {reason}"
       :bookings_missing(date) =>
         "bookings/{date}.json is missing. Restore it, or delete setup/{date}.txt to empty that day."
-      :maybe_saved(reason) => "The change may not be saved: {reason}"
-      :setup_not_saved(reason) => "The bookings are saved, but the setup list isn't: {reason}"
       :already_canceled => "That booking has already been canceled or changed."
       :no_longer_booked => "Another desk has changed or canceled that booking, so nothing is saved."
       :booking_over => "Their booking is over."
       :in_transfer => "A booking's change of date has to be finished first."
+    }
+  }
+}
+
+// How far a save had got when the disk failed.
+pub type DiskFailure =
+  | maybe_saved(reason: Text)  // A save can fail after it has replaced the file.
+  | setup_not_saved(reason: Text)
+  | transfer_unfinished(reason: Text)
+
+pub DiskFailure is Shown {
+  fn text(self) -> Text {
+    match self {
+      :maybe_saved(reason) => "The change may not be saved: {reason}"
+      :setup_not_saved(reason) => "The bookings are saved, but the setup list isn't: {reason}"
       :transfer_unfinished(reason) =>
         "The old booking may be listed too, until a desk can save again: {reason}"
     }
@@ -190,13 +201,19 @@ spec fn passes_check(described: Building, saved: SavedDay) -> Bool {
   rules.all_hold(described.with_moving_times(saved.move_minutes), saved.bookings, saved.progress)
 }
 
-// `has_rerouted` is whether the booking changes the moves of gear that's out.
-pub data Booked { booking: Booking, has_rerouted: Bool }
+// The booking that was made, changed, canceled or put back. `rerouted` has the dates on which that
+// changed the moves of gear that's out.
+pub data Receipt { booking: Booking, rerouted: List<Date> }
 
-// The disk failed in saving a new booking, which the day may have even so.
-pub data Unsaved { booked: Booked, trouble: Trouble }
+// The disk failed in saving, so the receipt may be true even so. After any other failure, no day
+// has changed.
+pub data FailedSave { receipt: Receipt, failure: DiskFailure }
 
-pub fn book(folder: Path, date: Date, request: Request, room: Name, now: Int) -> Booked {
+pub FailedSave is Shown {
+  fn text(self) -> Text { "{@failure}" }
+}
+
+pub fn book(folder: Path, date: Date, request: Request, room: Name, now: Int) -> Receipt {
   claim before save_day(_, _, described, saved) { passes_check(described, saved) }
 
   // It saves all that the day had, and a new booking that leaves the begun moves alone.
@@ -234,17 +251,13 @@ pub fn book(folder: Path, date: Date, request: Request, room: Name, now: Int) ->
   planned = search.plan(scheduled, request, room, now)
   scheduled.add(planned)
   joined = SavedDay { ..earlier, bookings: scheduled.bookings, progress: scheduled.progress }
-  booked = Booked {
-    booking: planned,
-    has_rerouted: joined.has_rerouted(planned.gear, earlier, owned),
-  }
-
-  save_day(folder, date, owned, joined) catch trouble { fail Unsaved { booked, trouble } }
-  booked
+  var receipt = Receipt { booking: planned, rerouted: [] }
+  if joined.has_rerouted(planned.gear, earlier, owned) { receipt.rerouted.push(date) }
+  save_day(folder, date, owned, joined) catch failure { fail FailedSave { receipt, failure } }
+  receipt
 }
 
-// Returns whether that changed the moves of gear that's out.
-pub fn cancel(folder: Path, date: Date, canceled: Booking, now: Int) -> Bool {
+pub fn cancel(folder: Path, date: Date, canceled: Booking, now: Int) -> Receipt {
   // It saves all that the day had, but for that one booking, and leaves the begun moves alone.
   claim before save_day(into, day_saved, described, saved) {
     into == folder
@@ -276,13 +289,14 @@ pub fn cancel(folder: Path, date: Date, canceled: Booking, now: Int) -> Bool {
   position = earlier.bookings.find(canceled) else fail Trouble.already_canceled
   as_timed = owned.with_moving_times(earlier.move_minutes)
   changed = earlier.without(position, now, as_timed)
-  save_day(folder, date, owned, changed)
-  changed.has_rerouted(canceled.gear, earlier, owned)
+  var receipt = Receipt { booking: canceled, rerouted: [] }
+  if changed.has_rerouted(canceled.gear, earlier, owned) { receipt.rerouted.push(date) }
+  save_day(folder, date, owned, changed) catch failure { fail FailedSave { receipt, failure } }
+  receipt
 }
 
-// Saves a canceled booking again, as it was. Returns whether that changed the moves of gear that's
-// out.
-pub fn put_back(folder: Path, date: Date, canceled: Booking, now: Int) -> Bool {
+// Saves a canceled booking again, as it was.
+pub fn put_back(folder: Path, date: Date, canceled: Booking, now: Int) -> Receipt {
   // Rules 10 and 11. It saves all that the day had and that booking, and leaves the begun moves
   // alone.
   claim before save_day(into, day_saved, described, saved) {
@@ -326,8 +340,10 @@ pub fn put_back(folder: Path, date: Date, canceled: Booking, now: Int) -> Bool {
   if end < scheduled.progress.minute and not canceled.gear.is_empty() { fail Trouble.booking_over }
   scheduled.add(canceled)
   restored = SavedDay { ..earlier, bookings: scheduled.bookings, progress: scheduled.progress }
-  save_day(folder, date, owned, restored)
-  restored.has_rerouted(canceled.gear, earlier, owned)
+  var receipt = Receipt { booking: canceled, rerouted: [] }
+  if restored.has_rerouted(canceled.gear, earlier, owned) { receipt.rerouted.push(date) }
+  save_day(folder, date, owned, restored) catch failure { fail FailedSave { receipt, failure } }
+  receipt
 }
 
 // What a change starts from. Within one day, `target` is the same as `rest`.
@@ -386,10 +402,7 @@ pub fn find_changes(folder: Path, wanted: Change, now: LocalTime) -> Findings {
   wanted.find_offers(read_vacated(folder, wanted, now).scheduled, now)
 }
 
-// `rerouted` has the dates on which the moves of gear that's out have changed.
-pub data Changed { booking: Booking, rerouted: List<Date> }
-
-pub fn change_booking(folder: Path, wanted: Change, room: Name, now: LocalTime) -> Changed {
+pub fn change_booking(folder: Path, wanted: Change, room: Name, now: LocalTime) -> Receipt {
   // Each day is saved as it was read, but for the old booking and the new.
   claim before save_day(into, date, described, saved) {
     into == folder
@@ -446,20 +459,25 @@ pub fn change_booking(folder: Path, wanted: Change, room: Name, now: LocalTime) 
   joined = SavedDay { ..target, bookings: added.bookings, progress: added.progress }
 
   from = wanted.original
-  var rerouted = List<Date>()
+  var receipt = Receipt { booking: planned, rerouted: [] }
   if wanted.date == from.date {
-    save_day(folder, from.date, described, joined)
     if joined.has_rerouted(from.booking.gear + planned.gear, source, described) {
-      rerouted.push(from.date)
+      receipt.rerouted.push(from.date)
+    }
+
+    save_day(folder, from.date, described, joined) catch failure {
+      fail FailedSave { receipt, failure }
     }
   } else {
+    if rest.has_rerouted(from.booking.gear, source, described) { receipt.rerouted.push(from.date) }
+    if joined.has_rerouted(planned.gear, target, described) { receipt.rerouted.push(wanted.date) }
     transfer = Transfer { from, to: Dated { date: wanted.date, booking: planned } }
-    make_transfer(folder, transfer, described, rest, joined)
-    if rest.has_rerouted(from.booking.gear, source, described) { rerouted.push(from.date) }
-    if joined.has_rerouted(planned.gear, target, described) { rerouted.push(wanted.date) }
+    make_transfer(folder, transfer, described, rest, joined) catch DiskFailure(failure) {
+      fail FailedSave { receipt, failure }
+    }
   }
 
-  Changed { booking: planned, rerouted }
+  receipt
 }
 
 // The bookings go first, because the setup list can be made again from them.
@@ -481,11 +499,11 @@ fn save_day(folder: Path, date: Date, building: Building, saved: SavedDay) {
   claim if succeeds { save_setup_list returned _ }
 
   io.save(bookings_path(folder, date), bookings_text(saved)) catch e {
-    fail Trouble.maybe_saved(e.unquoted())
+    fail DiskFailure.maybe_saved(e.unquoted())
   }
 
   save_setup_list(folder, Day.new(date, building, saved)) catch e {
-    fail Trouble.setup_not_saved(e.unquoted())
+    fail DiskFailure.setup_not_saved(e.unquoted())
   }
 }
 

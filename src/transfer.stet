@@ -29,13 +29,13 @@ fn make_transfer(
   new_list_problem = save_despite_list(folder, transfer.to.date, building, joined)
   old_list_problem = save_despite_list(
     folder, transfer.from.date, building, left,
-  ) catch Trouble.maybe_saved(reason) {
-    fail Trouble.transfer_unfinished(reason)
+  ) catch DiskFailure.maybe_saved(reason) {
+    fail DiskFailure.transfer_unfinished(reason)
   }
 
-  remove_transfer(folder) catch e { fail Trouble.transfer_unfinished(e.unquoted()) }
+  remove_transfer(folder) catch e { fail DiskFailure.transfer_unfinished(e.unquoted()) }
   if (new_list_problem else old_list_problem) is some(reason) {
-    fail Trouble.setup_not_saved(reason)
+    fail DiskFailure.setup_not_saved(reason)
   }
 }
 
@@ -137,7 +137,10 @@ fn save_despite_list(folder: Path, date: Date, building: Building, saved: SavedD
     }
   }
 
-  save_day(folder, date, building, saved) catch Trouble.setup_not_saved(reason) { return reason }
+  save_day(folder, date, building, saved) catch DiskFailure.setup_not_saved(reason) {
+    return reason
+  }
+
   none
 }
 

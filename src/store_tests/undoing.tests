@@ -36,7 +36,7 @@ test "a booking is put back with its moves, until its gear has missed one or mad
   expect put_back("desk", friday, amps, last_chance + 1) fails Refusal.piece_late(_, _, _)
   expect Fs.files == before
 
-  expect put_back("desk", friday, amps, last_chance) == is_rerouted
+  expect put_back("desk", friday, amps, last_chance).rerouted.has(friday) == is_rerouted
   expect read_day("desk", friday).bookings == [amps] and contents(setup_file) == list
 }
 
@@ -47,7 +47,7 @@ test "a group whose gear has stayed in its room is put back through the minute o
   list = contents(setup_file)
   _ = cancel("desk", friday, amps, 12 * 60)
   expect put_back("desk", friday, amps, 13 * 60 + 1) fails Trouble.booking_over
-  expect not put_back("desk", friday, amps, each(12 * 60 + 30, 13 * 60))
+  expect put_back("desk", friday, amps, each(12 * 60 + 30, 13 * 60)).rerouted.is_empty()
   expect contents(setup_file) == list
 }
 
@@ -65,8 +65,8 @@ test "a booking that isn't over can always be put back in the minute that it's c
 
   before = read_day("desk", friday)
   for booked in before.bookings.filter(other => Int(other.span.end) >= minute) {
-    was_told_of_list = cancel("desk", friday, booked, minute)
-    expect put_back("desk", friday, booked, minute) == was_told_of_list
+    canceled = cancel("desk", friday, booked, minute)
+    expect put_back("desk", friday, booked, minute).rerouted == canceled.rerouted
 
     after = read_day("desk", friday)
     expect after.bookings.sorted_by(other => other.group.name[..])
