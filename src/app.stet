@@ -1,6 +1,7 @@
 // The state of the interface, and what the receptionist can do with it.
 import time { Date }
 import zone { LocalTime }
+import ./action { Action, row_of }
 import ./booking { Booking }
 import ./change { Change, Dated, TooLate }
 import ./day { Conflict, Day }
@@ -167,9 +168,10 @@ pub fn App.take_offer(edit self, now: LocalTime) {
 fn App.book(edit self, request: Request, offer: Booking, now: LocalTime) {
   booked = store.book(@folder, @date, request, offer.room, times.minutes_into(@date, now)) catch e {
     store.FailedSave(failed) = e else return @offer_again(now, "{e}")
+    outcome = Action.book(Dated { date: @date, booking: offer }).outcome(failed, @folder)
+    if outcome is :not_made(reason) { return @offer_again(now, reason) }
     var message = "{failed.failure}"
-    if failed.failure is :maybe_saved(reason) {
-      if @is_surely_unbooked(offer) { return @offer_again(now, reason) }
+    if failed.failure is :maybe_saved(_) {
       message =
         "{offer.label()} may be booked. If it's listed, cancel it, and book it again. {message}"
     }
@@ -190,18 +192,17 @@ fn new_list_advice(date: Date) -> Text {
 fn App.change_booking(edit self, wanted: Change, offer: Booking, now: LocalTime) {
   both = old_and_new(wanted, offer)
   changed = store.change_booking(@folder, wanted, offer.room, now) catch e {
-    var message = match e {
-      store.Trouble(:no_longer_booked) => {
-        @select(wanted.original)
-        return @finish(now, :problem("{e}"))
-      }
-      store.FailedSave { failure: :setup_not_saved(_) | :transfer_unfinished(_), .. } =>
-        "Changed {both}. {e}."
-      store.FailedSave { failure: :maybe_saved(reason), .. } if @is_surely_unbooked(offer) =>
-        return @offer_again(now, reason)
-      store.FailedSave { failure: :maybe_saved(_), .. } =>
-        "{e}. Check whether it has changed from {both}."
-      else => return @offer_again(now, "{e}")
+    if e is store.Trouble(:no_longer_booked) {
+      @select(wanted.original)
+      return @finish(now, :problem("{e}"))
+    }
+
+    store.FailedSave(failed) = e else return @offer_again(now, "{e}")
+    change = Action.change(wanted.original, Dated { date: wanted.date, booking: offer })
+    if change.outcome(failed, @folder) is :not_made(reason) { return @offer_again(now, reason) }
+    var message = match failed.failure {
+      :setup_not_saved(_) | :transfer_unfinished(_) => "Changed {both}. {failed}."
+      :maybe_saved(_) => "{failed}. Check whether it has changed from {both}."
     }
 
     if not (wanted.original.booking.gear.is_empty() and offer.gear.is_empty()) {
@@ -237,20 +238,6 @@ fn App.offer_again(edit self, now: LocalTime, reason: Str) {
   @notice = :problem("Not confirmed. {reason}")
 }
 
-fn App.is_surely_unbooked(self, offer: Booking) -> Bool {
-  saved = store.read_day(@folder, @date) catch _ { return false }
-  row_of(offer, saved) is none
-}
-
-// The gear isn't compared, since it's chosen again when an offer is booked.
-fn row_of(offer: Booking, saved: Day) -> Size? {
-  saved.bookings.find_where(
-    booked => booked.group == offer.group
-      and booked.room == offer.room
-      and booked.span == offer.span
-  )
-}
-
 pub fn App.ask_to_cancel(edit self) {
   if @loaded is :ready(_) { @show(:canceling(@selection.booking() else return)) }
 }
@@ -265,10 +252,9 @@ pub fn App.cancel(edit self, now: LocalTime) {
   canceled = Dated { date: @date, booking: booked }
   @lists.catch_up(@folder, now)
   receipt = store.cancel(@folder, @date, booked, times.minutes_into(@date, now)) catch e {
-    store.FailedSave { failure: :maybe_saved(_) | :setup_not_saved(_), .. } =
-      e else return @finish(now, :problem("{e}"))
-    var message = with_gear_warning("{e}.", booked)
-    if e is store.FailedSave { failure: :setup_not_saved(_), .. } or @is_listed(canceled) != true {
+    store.FailedSave(failed) = e else return @finish(now, :problem("{e}"))
+    var message = with_gear_warning("{failed}.", booked)
+    if Action.cancel(canceled).outcome(failed, @folder) is not :not_made(_) {
       @note_canceled(canceled)
       message.add(" {undo_hint}")
     }
@@ -303,24 +289,20 @@ pub fn App.undo(edit self, now: LocalTime) {
   (date, booked) = (canceled.date, canceled.booking)
   @lists.catch_up(@folder, now)
   receipt = store.put_back(@folder, date, booked, times.minutes_into(date, now)) catch e {
-    message = match e {
-      store.FailedSave { failure: :setup_not_saved(_), .. } => {
-        @last_canceled = none
-        "Put back {booked.label()}. {e}."
-      }
-      store.FailedSave { failure: :maybe_saved(reason), .. } => {
-        is_back = @is_listed(canceled)
-        if is_back == false { return @refuse_undo(canceled, now, reason) }
-        if is_back == true { @last_canceled = none }
-        "{booked.label()} may be back. {e}."
-      }
-      // The day's own advice is to cancel, which would make the desk forget this booking.
-      Conflict(conflict) => return @refuse_undo(
-        canceled,
-        now,
-        "{conflict.cause()} Change that booking or correct building.json.",
-      )
-      else => return @refuse_undo(canceled, now, "{e}")
+    // The day's own advice is to cancel, which would make the desk forget this booking.
+    if e is Conflict(conflict) {
+      reason = "{conflict.cause()} Change that booking or correct building.json."
+      return @refuse_undo(canceled, now, reason)
+    }
+
+    store.FailedSave(failed) = e else return @refuse_undo(canceled, now, "{e}")
+    outcome = Action.undo(canceled).outcome(failed, @folder)
+    if outcome is :not_made(reason) { return @refuse_undo(canceled, now, reason) }
+    if outcome is :made { @last_canceled = none }
+    message = if failed.failure is :maybe_saved(_) {
+      "{booked.label()} may be back. {failed}."
+    } else {
+      "Put back {booked.label()}. {failed}."
     }
 
     return @finish_unsure(canceled, now, with_gear_warning(message, booked))
@@ -348,12 +330,6 @@ pub fn App.loss_warning(self) -> Text? {
 fn App.label_of(self, dated: Dated) -> Text {
   other_day = if dated.date == @date { "" } else { " on {times.date_text(dated.date)}" }
   "{dated.booking.label()}{other_day}"
-}
-
-// Returns none if its day can't be read.
-fn App.is_listed(self, wanted: Dated) -> Bool? {
-  saved = store.read_day(@folder, wanted.date) catch _ { return none }
-  saved.bookings.has(wanted.booking)
 }
 
 fn with_gear_warning(message: Str, booked: Booking) -> Text {
