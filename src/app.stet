@@ -2,19 +2,16 @@
 import time { Date }
 import zone { LocalTime }
 import ./action { Action, row_of }
+import ./answers
 import ./booking { Booking }
 import ./change { Change, Dated, TooLate }
 import ./day { Conflict, Day }
 import ./form { Form }
 import ./search { Findings, Request }
 import ./selection { Selection }
-import ./store
+import ./store { FailedSave }
 import ./times
 import ./upkeep { Upkeep }
-
-const gear_may_be_out = "If their gear is out, the staff will need the new setup list."
-const gear_is_out = "Their gear is out, so give the staff the new list."
-const undo_hint = "Press u to undo."
 
 pub type Loaded = ready(Day) | unreadable(Text)
 
@@ -153,11 +150,24 @@ pub fn App.selected_offer(self) -> Booking? {
   offered.findings.offers.get(offered.selected)
 }
 
-// An offer may have lapsed since it was shown. In that case the search is made again.
+pub fn App.ask_to_cancel(edit self) {
+  if @loaded is :ready(_) { @show(:canceling(@selection.booking() else return)) }
+}
+
+// What the receptionist has to know before canceling another booking.
+pub fn App.loss_warning(self) -> Text? {
+  remembered = try @last_canceled
+  if remembered.is_refused { some(answers.loss_warning(remembered.dated, @date)) } else { none }
+}
+
+// The four actions below take the same steps. The store saves, refuses, or meets a failing disk, in
+// which case `Action.outcome` says what came of it. `answers` has the words, so all that's decided
+// here is what the desk then shows, selects and remembers.
+
 pub fn App.take_offer(edit self, now: LocalTime) {
   :offers(offered) = @screen else return
-  offer = @selected_offer() else return
-  request = Request { ..offered.request, span: offer.span }
+  offer = Dated { date: @date, booking: @selected_offer() else return }
+  request = Request { ..offered.request, span: offer.booking.span }
   @lists.catch_up(@folder, now)  // A moving time may have been edited since the last look.
   match offered.form.original {
     some(original) => @change_booking(Change { original, date: @date, request }, offer, now)
@@ -165,81 +175,37 @@ pub fn App.take_offer(edit self, now: LocalTime) {
   }
 }
 
-fn App.book(edit self, request: Request, offer: Booking, now: LocalTime) {
-  booked = store.book(@folder, @date, request, offer.room, times.minutes_into(@date, now)) catch e {
-    store.FailedSave(failed) = e else return @offer_again(now, "{e}")
-    outcome = Action.book(Dated { date: @date, booking: offer }).outcome(failed, @folder)
+fn App.book(edit self, request: Request, offer: Dated, now: LocalTime) {
+  tried = Action.book(offer)
+  minute = times.minutes_into(offer.date, now)
+  receipt = store.book(@folder, offer.date, request, offer.booking.room, minute) catch e {
+    FailedSave(failed) = e else return @offer_again(now, "{e}")
+    outcome = tried.outcome(failed, @folder)
     if outcome is :not_made(reason) { return @offer_again(now, reason) }
-    var message = "{failed.failure}"
-    if failed.failure is :maybe_saved(_) {
-      message =
-        "{offer.label()} may be booked. If it's listed, cancel it, and book it again. {message}"
-    }
-
-    if not failed.receipt.rerouted.is_empty() { message.add(". {gear_may_be_out}") }
-    return @finish(now, :problem(message))
+    return @finish(now, :problem(answers.after_failure(tried, failed, outcome)))
   }
 
-  advice = booked.rerouted.map(date => new_list_advice(date)).join("")
-  @select(Dated { date: @date, booking: booked.booking })
-  @finish(now, :done("Booked {booked.booking.label()}. The setup list is saved.{advice}"))
+  @select(Dated { ..offer, booking: receipt.booking })
+  @finish(now, :done(answers.after_saving(tried, receipt)))
 }
 
-fn new_list_advice(date: Date) -> Text {
-  "\nTheir gear is out, so give the staff the new list for {times.date_text(date)}."
-}
-
-fn App.change_booking(edit self, wanted: Change, offer: Booking, now: LocalTime) {
-  both = old_and_new(wanted, offer)
-  changed = store.change_booking(@folder, wanted, offer.room, now) catch e {
+fn App.change_booking(edit self, wanted: Change, offer: Dated, now: LocalTime) {
+  tried = Action.change(wanted.original, offer)
+  receipt = store.change_booking(@folder, wanted, offer.booking.room, now) catch e {
+    // There's nothing to offer again, and its day will show it as lost.
     if e is store.Trouble(:no_longer_booked) {
       @select(wanted.original)
       return @finish(now, :problem("{e}"))
     }
 
-    store.FailedSave(failed) = e else return @offer_again(now, "{e}")
-    change = Action.change(wanted.original, Dated { date: wanted.date, booking: offer })
-    if change.outcome(failed, @folder) is :not_made(reason) { return @offer_again(now, reason) }
-    var message = match failed.failure {
-      :setup_not_saved(_) | :transfer_unfinished(_) => "Changed {both}. {failed}."
-      :maybe_saved(_) => "{failed}. Check whether it has changed from {both}."
-    }
-
-    if not (wanted.original.booking.gear.is_empty() and offer.gear.is_empty()) {
-      message.add(" {gear_may_be_out}")
-    }
-
-    return @finish_unsure(Dated { date: wanted.date, booking: offer }, now, message)
+    FailedSave(failed) = e else return @offer_again(now, "{e}")
+    outcome = tried.outcome(failed, @folder)
+    if outcome is :not_made(reason) { return @offer_again(now, reason) }
+    return @finish_unsure(offer, now, answers.after_failure(tried, failed, outcome))
   }
 
-  lists = if wanted.date == wanted.original.date { "The setup list is" } else { "Both lists are" }
-  var message = "Changed {both}. {lists} saved."
-  for date in changed.rerouted { message.add(new_list_advice(date)) }
-  @select(Dated { date: wanted.date, booking: changed.booking })
-  @finish(now, :done(message))
-}
-
-fn old_and_new(wanted: Change, offer: Booking) -> Text {
-  from = wanted.original
-  if wanted.date == from.date { return "{from.booking.label()} to {offer.label()}" }
-  "{from.booking.label()} on {times.date_text(from.date)} "
-    + "to {offer.label()} on {times.date_text(wanted.date)}"
-}
-
-// The next refresh reads its day, and finds its row.
-fn App.select(edit self, wanted: Dated) {
-  row = if @selection is :on(_, listed_at) | :lost(_, listed_at) { listed_at } else { 0 }
-  (@date, @selection) = (wanted.date, :on(wanted.booking, row))
-}
-
-fn App.offer_again(edit self, now: LocalTime, reason: Str) {
-  @back_to_form()
-  @send_form(now)
-  @notice = :problem("Not confirmed. {reason}")
-}
-
-pub fn App.ask_to_cancel(edit self) {
-  if @loaded is :ready(_) { @show(:canceling(@selection.booking() else return)) }
+  @select(Dated { ..offer, booking: receipt.booking })
+  @finish(now, :done(answers.after_saving(tried, receipt)))
 }
 
 pub fn App.cancel(edit self, now: LocalTime) {
@@ -251,25 +217,17 @@ pub fn App.cancel(edit self, now: LocalTime) {
   :canceling(booked) = copy @screen else return
   canceled = Dated { date: @date, booking: booked }
   @lists.catch_up(@folder, now)
-  receipt = store.cancel(@folder, @date, booked, times.minutes_into(@date, now)) catch e {
-    store.FailedSave(failed) = e else return @finish(now, :problem("{e}"))
-    var message = with_gear_warning("{failed}.", booked)
-    if Action.cancel(canceled).outcome(failed, @folder) is not :not_made(_) {
-      @note_canceled(canceled)
-      message.add(" {undo_hint}")
-    }
-
-    return @finish(now, :problem(message))
+  tried = Action.cancel(canceled)
+  minute = times.minutes_into(canceled.date, now)
+  receipt = store.cancel(@folder, canceled.date, canceled.booking, minute) catch e {
+    FailedSave(failed) = e else return @finish(now, :problem("{e}"))
+    outcome = tried.outcome(failed, @folder)
+    if outcome is not :not_made(_) { @note_canceled(canceled) }  // In doubt, `u` has to work.
+    return @finish(now, :problem(answers.after_failure(tried, failed, outcome)))
   }
 
   @note_canceled(canceled)
-  advice = if receipt.rerouted.is_empty() { "" } else { " {gear_is_out}" }
-  @finish(now, :done("Canceled {booked.label()}.{advice} {undo_hint}"))
-}
-
-fn App.note_canceled(edit self, canceled: Dated) {
-  @last_canceled = Canceled { dated: canceled }
-  @selection = if @loaded is :ready(shown) { @selection.passed_on(shown.bookings) } else { :first }
+  @finish(now, :done(answers.after_saving(tried, receipt)))
 }
 
 pub fn App.undo(edit self, now: LocalTime) {
@@ -286,54 +244,47 @@ pub fn App.undo(edit self, now: LocalTime) {
     return
   }
 
-  (date, booked) = (canceled.date, canceled.booking)
   @lists.catch_up(@folder, now)
-  receipt = store.put_back(@folder, date, booked, times.minutes_into(date, now)) catch e {
-    // The day's own advice is to cancel, which would make the desk forget this booking.
+  tried = Action.undo(canceled)
+  minute = times.minutes_into(canceled.date, now)
+  receipt = store.put_back(@folder, canceled.date, canceled.booking, minute) catch e {
     if e is Conflict(conflict) {
-      reason = "{conflict.cause()} Change that booking or correct building.json."
-      return @refuse_undo(canceled, now, reason)
+      return @refuse_undo(canceled, now, answers.conflict_in_undo(conflict))
     }
 
-    store.FailedSave(failed) = e else return @refuse_undo(canceled, now, "{e}")
-    outcome = Action.undo(canceled).outcome(failed, @folder)
+    FailedSave(failed) = e else return @refuse_undo(canceled, now, "{e}")
+    outcome = tried.outcome(failed, @folder)
     if outcome is :not_made(reason) { return @refuse_undo(canceled, now, reason) }
-    if outcome is :made { @last_canceled = none }
-    message = if failed.failure is :maybe_saved(_) {
-      "{booked.label()} may be back. {failed}."
-    } else {
-      "Put back {booked.label()}. {failed}."
-    }
-
-    return @finish_unsure(canceled, now, with_gear_warning(message, booked))
+    if outcome is :made { @last_canceled = none }  // In doubt, `u` has to work again.
+    return @finish_unsure(canceled, now, answers.after_failure(tried, failed, outcome))
   }
 
-  advice = if receipt.rerouted.is_empty() { "" } else { " {gear_is_out}" }
   @last_canceled = none
   @select(canceled)
-  @finish(now, :done("Put back {booked.label()}. The setup list is saved.{advice}"))
+  @finish(now, :done(answers.after_saving(tried, receipt)))
+}
+
+// An offer may have lapsed since it was shown, so the search is made again.
+fn App.offer_again(edit self, now: LocalTime, reason: Str) {
+  @back_to_form()
+  @send_form(now)
+  @notice = :problem(answers.offer_refused(reason))
 }
 
 fn App.refuse_undo(edit self, canceled: Dated, now: LocalTime, reason: Str) {
   @last_canceled = Canceled { dated: canceled, is_refused: true }
-  @finish(now, :problem("Can't put back {@label_of(canceled)}. {reason}"))
+  @finish(now, :problem(answers.undo_refused(canceled, @date, reason)))
 }
 
-// What the receptionist has to know before canceling another booking.
-pub fn App.loss_warning(self) -> Text? {
-  remembered = try @last_canceled
-  if not remembered.is_refused { return none }
-  "{@label_of(remembered.dated)} will be lost, since u only puts back the last cancellation."
+fn App.note_canceled(edit self, canceled: Dated) {
+  @last_canceled = Canceled { dated: canceled }
+  @selection = if @loaded is :ready(shown) { @selection.passed_on(shown.bookings) } else { :first }
 }
 
-// It gives the date unless that's on the screen.
-fn App.label_of(self, dated: Dated) -> Text {
-  other_day = if dated.date == @date { "" } else { " on {times.date_text(dated.date)}" }
-  "{dated.booking.label()}{other_day}"
-}
-
-fn with_gear_warning(message: Str, booked: Booking) -> Text {
-  if booked.gear.is_empty() { message } else { "{message} {gear_may_be_out}" }
+// The next refresh reads its day, and finds its row.
+fn App.select(edit self, wanted: Dated) {
+  row = if @selection is :on(_, listed_at) | :lost(_, listed_at) { listed_at } else { 0 }
+  (@date, @selection) = (wanted.date, :on(wanted.booking, row))
 }
 
 // The disk failed in saving this booking. If it isn't listed, that's no other desk's doing.
