@@ -1,7 +1,7 @@
 // The desk's folder. It holds building.json, the record of its moving times, and for each date a
-// file in bookings/ and a list in setup/. Several desks may share it, so a change is decided under
-// a lock, from what the files hold then and not from what's on the screen.
-part transfer
+// file in bookings/ and a list in setup/. This file reads the folder and saves a day. Its parts
+// decide what to save: the operations on bookings, a change of date, and the setup lists.
+part store/operations, store/transfer, store/lists
 
 import io
 import json { Json }
@@ -197,289 +197,6 @@ fn read_bookings(folder: Path, date: Date) -> SavedDay {
   }
 }
 
-spec fn passes_check(described: Building, saved: SavedDay) -> Bool {
-  rules.all_hold(described.with_moving_times(saved.move_minutes), saved.bookings, saved.progress)
-}
-
-// The booking that was made, changed, canceled or put back. `rerouted` has the dates on which that
-// changed the moves of gear that's out.
-pub data Receipt { booking: Booking, rerouted: List<Date> }
-
-// The disk failed in saving, so the receipt may be true even so. After any other failure, no day
-// has changed.
-pub data FailedSave { receipt: Receipt, failure: DiskFailure }
-
-pub FailedSave is Shown {
-  fn text(self) -> Text { "{@failure}" }
-}
-
-pub fn book(folder: Path, date: Date, request: Request, room: Name, now: Int) -> Receipt {
-  claim before save_day(_, _, described, saved) { passes_check(described, saved) }
-
-  // It saves all that the day had, and a new booking that leaves the begun moves alone.
-  claim before save_day(into, day_saved, described, saved) {
-    into == folder
-      and day_saved == date
-      and last read_building(folder) returned current
-      and identical(described, current)
-      and last read_bookings(folder, date) returned found
-      and last search.plan returned added
-      and saved.bookings == found.bookings + [added]
-      and last read_current(folder, date, _) returned had
-      and identical(saved.move_minutes, had.move_minutes)
-      and identical(saved.last_edit, had.last_edit)
-      and move_rules.goes_on_from(described.with_moving_times(saved.move_minutes), had, saved, now)
-  }
-
-  claim if succeeds {
-    any save_day(_, _, _, saved) returned _ { saved.bookings.last() == result.booking }
-  }
-
-  claim if succeeds { search_rules.is_as_asked(request, room, result.booking) }
-
-  claim before read_bookings(_, _) {
-    io.lock returned _ and refuse_if_in_transfer(folder, date) returned _
-  }
-
-  claim never uses files except [files.read, io.lock, save_day]
-
-  _lock = io.lock("{folder}/", lock_wait)
-  refuse_if_in_transfer(folder, date)
-  owned = read_building(folder)
-  earlier = read_current(folder, date, owned)
-  var scheduled = Day.new(date, owned, earlier).schedule().at(now)
-  planned = search.plan(scheduled, request, room, now)
-  scheduled.add(planned)
-  joined = SavedDay { ..earlier, bookings: scheduled.bookings, progress: scheduled.progress }
-  var receipt = Receipt { booking: planned, rerouted: [] }
-  if joined.has_rerouted(planned.gear, earlier, owned) { receipt.rerouted.push(date) }
-  save_day(folder, date, owned, joined) catch failure { fail FailedSave { receipt, failure } }
-  receipt
-}
-
-pub fn cancel(folder: Path, date: Date, canceled: Booking, now: Int) -> Receipt {
-  // It saves all that the day had, but for that one booking, and leaves the begun moves alone.
-  claim before save_day(into, day_saved, described, saved) {
-    into == folder
-      and day_saved == date
-      and last read_building(folder) returned current
-      and identical(described, current)
-      and last read_bookings(folder, date) returned found
-      and last read_current(folder, date, _) returned had
-      and identical(saved.move_minutes, had.move_minutes)
-      and identical(saved.last_edit, had.last_edit)
-      and move_rules.goes_on_from(described.with_moving_times(saved.move_minutes), had, saved, now)
-      and (passes_check(described, saved) or not passes_check(described, had))
-      and any at in 0..found.bookings.size {
-        found.bookings[at] == canceled and saved.bookings == found.bookings.without(at)
-      }
-  }
-
-  claim if succeeds { save_day returned _ }
-  claim before read_bookings(_, _) {
-    io.lock returned _ and refuse_if_in_transfer(folder, date) returned _
-  }
-
-  claim never uses files except [files.read, io.lock, save_day]
-
-  _lock = io.lock("{folder}/", lock_wait)
-  refuse_if_in_transfer(folder, date)
-  owned = read_building(folder)
-  earlier = read_current(folder, date, owned)
-  position = earlier.bookings.find(canceled) else fail Trouble.already_canceled
-  as_timed = owned.with_moving_times(earlier.move_minutes)
-  changed = earlier.without(position, now, as_timed)
-  var receipt = Receipt { booking: canceled, rerouted: [] }
-  if changed.has_rerouted(canceled.gear, earlier, owned) { receipt.rerouted.push(date) }
-  save_day(folder, date, owned, changed) catch failure { fail FailedSave { receipt, failure } }
-  receipt
-}
-
-// Saves a canceled booking again, as it was.
-pub fn put_back(folder: Path, date: Date, canceled: Booking, now: Int) -> Receipt {
-  // Rules 10 and 11. It saves all that the day had and that booking, and leaves the begun moves
-  // alone.
-  claim before save_day(into, day_saved, described, saved) {
-    into == folder
-      and day_saved == date
-      and last read_building(folder) returned current
-      and identical(described, current)
-      and last read_current(folder, date, _) returned had
-      and is_changed_day(described, had, saved, none, [canceled], now)
-  }
-
-  // Nobody is booked twice by it, or once they're over.
-  claim before save_day(_, _, _, saved) {
-    saved.bookings.count_of(canceled) == 1 and now <= Int(canceled.span.end)
-  }
-
-  claim if succeeds { save_day returned _ }
-  claim if fails Trouble.booking_over {
-    Int(canceled.span.end) < now
-      or (not canceled.gear.is_empty()
-        and last read_current(folder, date, _) returned had
-        and Int(canceled.span.end) < had.progress.minute)
-  }
-
-  claim before read_bookings(_, _) {
-    io.lock returned _ and refuse_if_in_transfer(folder, date) returned _
-  }
-
-  claim never uses files except [files.read, io.lock, save_day]
-
-  end = Int(canceled.span.end)
-  if end < now { fail Trouble.booking_over }
-
-  _lock = io.lock("{folder}/", lock_wait)
-  refuse_if_in_transfer(folder, date)
-  owned = read_building(folder)
-  earlier = read_current(folder, date, owned)
-  var scheduled = Day.new(date, owned, earlier).schedule().at(now)
-
-  // Gear goes by the day's minute, which is later if the clock has been put back.
-  if end < scheduled.progress.minute and not canceled.gear.is_empty() { fail Trouble.booking_over }
-  scheduled.add(canceled)
-  restored = SavedDay { ..earlier, bookings: scheduled.bookings, progress: scheduled.progress }
-  var receipt = Receipt { booking: canceled, rerouted: [] }
-  if restored.has_rerouted(canceled.gear, earlier, owned) { receipt.rerouted.push(date) }
-  save_day(folder, date, owned, restored) catch failure { fail FailedSave { receipt, failure } }
-  receipt
-}
-
-// What a change starts from. Within one day, `target` is the same as `rest`.
-data Vacated {
-  described: Building,
-  source: SavedDay,
-  rest: SavedDay,       // the source, as canceling the booking would leave it
-  target: SavedDay,     // the wanted date
-  scheduled: Schedule,  // the target, as of now
-}
-
-// `after` is what the day had, less any booking that left it and with any that joined it. It keeps
-// the day's moving times and begun moves, and passes the check.
-spec fn is_changed_day(
-  described: Building,
-  before: SavedDay,
-  after: SavedDay,
-  leaving: Booking?,
-  joining: [Booking],
-  now: Int,
-) -> Bool {
-  opaque
-  (if leaving is some(booked) {
-    any at in 0..before.bookings.size {
-      before.bookings[at] == booked and after.bookings == before.bookings.without(at) + joining
-    }
-  } else {
-    after.bookings == before.bookings + joining
-  })
-    and identical(after.move_minutes, before.move_minutes)
-    and identical(after.last_edit, before.last_edit)
-    and move_rules.goes_on_from(described.with_moving_times(after.move_minutes), before, after, now)
-    and passes_check(described, after)
-}
-
-// Fails with a Conflict unless both days pass the check without the booking.
-fn read_vacated(folder: Path, wanted: Change, now: LocalTime) -> Vacated {
-  from = wanted.original
-  described = read_building(folder)
-  source = read_current(folder, from.date, described)
-  position = source.bookings.find(from.booking) else fail Trouble.no_longer_booked
-  as_timed = described.with_moving_times(source.move_minutes)
-  rest = source.without(position, times.minutes_into(from.date, now), as_timed)
-  rest_scheduled = Day.new(from.date, described, rest).schedule()
-  if wanted.date == from.date {
-    return Vacated { described, source, rest, target: rest, scheduled: rest_scheduled }
-  }
-
-  target = read_current(folder, wanted.date, described)
-  minute = times.minutes_into(wanted.date, now)
-  scheduled = Day.new(wanted.date, described, target).schedule().at(minute)
-  Vacated { described, source, rest, target, scheduled }
-}
-
-pub fn find_changes(folder: Path, wanted: Change, now: LocalTime) -> Findings {
-  wanted.find_offers(read_vacated(folder, wanted, now).scheduled, now)
-}
-
-pub fn change_booking(folder: Path, wanted: Change, room: Name, now: LocalTime) -> Receipt {
-  // Each day is saved as it was read, but for the old booking and the new.
-  claim before save_day(into, date, described, saved) {
-    into == folder
-      and (date == wanted.original.date or date == wanted.date)
-      and last read_building(folder) returned current
-      and identical(described, current)
-      and last Change.plan returned planned
-      and last read_current(folder, date, _) returned had
-      and is_changed_day(
-        described,
-        had,
-        saved,
-        if date == wanted.original.date { some(wanted.original.booking) } else { none },
-        if date == wanted.date { [planned] } else { [] },
-        times.minutes_into(date, now),
-      )
-  }
-
-  claim if succeeds {
-    last Change.plan returned planned and planned == result.booking
-  }
-
-  claim if succeeds {
-    search_rules.is_as_asked(wanted.request, room, result.booking)
-  }
-
-  claim if succeeds {
-    change_rules.is_allowed(wanted, result.booking, times.minutes_into(wanted.original.date, now))
-  }
-
-  claim if succeeds {
-    (any save_day(_, date, _, _) returned _ { date == wanted.original.date })
-      and any save_day(_, date, _, _) returned _ { date == wanted.date }
-  }
-
-  claim before read_bookings(_, _) {
-    io.lock returned _ and last read_transfer(folder) returned none
-  }
-
-  claim before make_transfer(_, transfer, _, _, joined) {
-    transfer.from == wanted.original
-      and transfer.to.date == wanted.date
-      and joined.bookings.has(transfer.to.booking)
-  }
-
-  claim never uses files except [files.read, io.lock, save_day, save_transfer, remove_transfer]
-
-  _lock = io.lock("{folder}/", lock_wait)
-  if read_transfer(folder) is not none { fail Trouble.in_transfer }
-  Vacated { described, source, rest, target, scheduled } = read_vacated(folder, wanted, now)
-  planned = wanted.plan(scheduled, room, now)
-  var added = scheduled
-  added.add(planned)
-  joined = SavedDay { ..target, bookings: added.bookings, progress: added.progress }
-
-  from = wanted.original
-  var receipt = Receipt { booking: planned, rerouted: [] }
-  if wanted.date == from.date {
-    if joined.has_rerouted(from.booking.gear + planned.gear, source, described) {
-      receipt.rerouted.push(from.date)
-    }
-
-    save_day(folder, from.date, described, joined) catch failure {
-      fail FailedSave { receipt, failure }
-    }
-  } else {
-    if rest.has_rerouted(from.booking.gear, source, described) { receipt.rerouted.push(from.date) }
-    if joined.has_rerouted(planned.gear, target, described) { receipt.rerouted.push(wanted.date) }
-    transfer = Transfer { from, to: Dated { date: wanted.date, booking: planned } }
-    make_transfer(folder, transfer, described, rest, joined) catch DiskFailure(failure) {
-      fail FailedSave { receipt, failure }
-    }
-  }
-
-  receipt
-}
-
 // The bookings go first, because the setup list can be made again from them.
 fn save_day(folder: Path, date: Date, building: Building, saved: SavedDay) {
   claim before save_setup_list(_, _) {
@@ -508,35 +225,6 @@ fn save_day(folder: Path, date: Date, building: Building, saved: SavedDay) {
 }
 
 fn bookings_text(saved: SavedDay) -> Text { json.pretty(json.encode(saved)) + "\n" }
-
-// Rewrites a setup list that a crash, a full disk or an edit to the files has left out of date.
-pub fn repair_setup_list(folder: Path, shown: Day) {
-  is_current = (io.read(setup_path(folder, shown.date))
-      == shown.setup_sheet().bytes) catch io.Error { reason: :missing, .. } {
-    shown.is_empty()
-  }
-
-  if is_current { return }
-
-  _lock = io.lock("{folder}/", lock_wait)
-  current = read_day(folder, shown.date)
-
-  // If both files have been removed, a new list would make the bookings look lost.
-  if io.exists(bookings_path(folder, shown.date)) { save_setup_list(folder, current) }
-}
-
-fn save_setup_list(folder: Path, current: Day) {
-  claim before io.save(path, contents, is_durable) {
-    path == setup_path(folder, current.date)
-      and contents == current.setup_sheet().bytes
-      and is_durable
-  }
-
-  claim if succeeds { io.save returned _ }
-  claim never uses files except [io.save]
-
-  io.save(setup_path(folder, current.date), current.setup_sheet())
-}
 
 fn building_path(folder: Path) -> Path { "{folder}/building.json" }
 
