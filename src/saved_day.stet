@@ -7,6 +7,7 @@ import ./move_rules
 import ./moving_times { Edit, History }
 import ./route { Progress }
 import ./rules
+import ./schedule { Schedule }
 import ./times { Minutes, Span }
 
 pub data SavedDay {
@@ -82,6 +83,11 @@ fn leads_on(previous: read Trip?, trip: Trip, move_minutes: Minutes) -> Bool {
   // arrive.
   arrival = last.start + move_minutes
   last.due < arrival and trip.start < arrival
+}
+
+// The day with the bookings and progress of a schedule that was made from it.
+pub fn SavedDay.with_schedule(self, scheduled: Schedule) -> SavedDay {
+  SavedDay { ..self, bookings: scheduled.bookings, progress: scheduled.progress }
 }
 
 // The day once the booking at this position is canceled. It needn't pass the check.

@@ -18,6 +18,33 @@ spec fn passes_check(described: Building, saved: SavedDay) -> Bool {
   rules.all_hold(described.with_moving_times(saved.move_minutes), saved.bookings, saved.progress)
 }
 
+// A day as it was read under the folder's lock, which is held for as long as this is.
+type LockedDay { lock: io.Lock, date: Date, described: Building, found: SavedDay }
+
+fn lock_day(folder: Path, date: Date) -> LockedDay {
+  lock = io.lock("{folder}/", lock_wait)
+  refuse_if_in_transfer(folder, date)
+  described = read_building(folder)
+  found = read_current(folder, date, described)
+  LockedDay { lock, date, described, found }
+}
+
+// Fails with a Conflict if the day is broken.
+fn LockedDay.schedule_at(self, now: Int) -> Schedule {
+  Day.new(@date, @described, @found).schedule().at(now)
+}
+
+// `booked` is the booking that has joined the day or left it.
+fn LockedDay.save(self, folder: Path, changed: SavedDay, booked: Booking) -> Receipt {
+  var receipt = Receipt { booking: booked, rerouted: [] }
+  if changed.has_rerouted(booked.gear, @found, @described) { receipt.rerouted.push(@date) }
+  save_day(folder, @date, @described, changed) catch failure {
+    fail FailedSave { receipt, failure }
+  }
+
+  receipt
+}
+
 pub fn book(folder: Path, date: Date, request: Request, room: Name, now: Int) -> Receipt {
   claim before save_day(_, _, described, saved) { passes_check(described, saved) }
 
@@ -48,18 +75,11 @@ pub fn book(folder: Path, date: Date, request: Request, room: Name, now: Int) ->
 
   claim never uses files except [files.read, io.lock, save_day]
 
-  _lock = io.lock("{folder}/", lock_wait)
-  refuse_if_in_transfer(folder, date)
-  owned = read_building(folder)
-  earlier = read_current(folder, date, owned)
-  var scheduled = Day.new(date, owned, earlier).schedule().at(now)
+  locked = lock_day(folder, date)
+  var scheduled = locked.schedule_at(now)
   planned = search.plan(scheduled, request, room, now)
   scheduled.add(planned)
-  joined = SavedDay { ..earlier, bookings: scheduled.bookings, progress: scheduled.progress }
-  var receipt = Receipt { booking: planned, rerouted: [] }
-  if joined.has_rerouted(planned.gear, earlier, owned) { receipt.rerouted.push(date) }
-  save_day(folder, date, owned, joined) catch failure { fail FailedSave { receipt, failure } }
-  receipt
+  locked.save(folder, locked.found.with_schedule(scheduled), planned)
 }
 
 pub fn cancel(folder: Path, date: Date, canceled: Booking, now: Int) -> Receipt {
@@ -87,17 +107,10 @@ pub fn cancel(folder: Path, date: Date, canceled: Booking, now: Int) -> Receipt 
 
   claim never uses files except [files.read, io.lock, save_day]
 
-  _lock = io.lock("{folder}/", lock_wait)
-  refuse_if_in_transfer(folder, date)
-  owned = read_building(folder)
-  earlier = read_current(folder, date, owned)
-  position = earlier.bookings.find(canceled) else fail Trouble.already_canceled
-  as_timed = owned.with_moving_times(earlier.move_minutes)
-  changed = earlier.without(position, now, as_timed)
-  var receipt = Receipt { booking: canceled, rerouted: [] }
-  if changed.has_rerouted(canceled.gear, earlier, owned) { receipt.rerouted.push(date) }
-  save_day(folder, date, owned, changed) catch failure { fail FailedSave { receipt, failure } }
-  receipt
+  locked = lock_day(folder, date)
+  position = locked.found.bookings.find(canceled) else fail Trouble.already_canceled
+  as_timed = locked.described.with_moving_times(locked.found.move_minutes)
+  locked.save(folder, locked.found.without(position, now, as_timed), canceled)
 }
 
 // Saves a canceled booking again, as it was.
@@ -135,20 +148,13 @@ pub fn put_back(folder: Path, date: Date, canceled: Booking, now: Int) -> Receip
   end = Int(canceled.span.end)
   if end < now { fail Trouble.booking_over }
 
-  _lock = io.lock("{folder}/", lock_wait)
-  refuse_if_in_transfer(folder, date)
-  owned = read_building(folder)
-  earlier = read_current(folder, date, owned)
-  var scheduled = Day.new(date, owned, earlier).schedule().at(now)
+  locked = lock_day(folder, date)
+  var scheduled = locked.schedule_at(now)
 
   // Gear goes by the day's minute, which is later if the clock has been put back.
   if end < scheduled.progress.minute and not canceled.gear.is_empty() { fail Trouble.booking_over }
   scheduled.add(canceled)
-  restored = SavedDay { ..earlier, bookings: scheduled.bookings, progress: scheduled.progress }
-  var receipt = Receipt { booking: canceled, rerouted: [] }
-  if restored.has_rerouted(canceled.gear, earlier, owned) { receipt.rerouted.push(date) }
-  save_day(folder, date, owned, restored) catch failure { fail FailedSave { receipt, failure } }
-  receipt
+  locked.save(folder, locked.found.with_schedule(scheduled), canceled)
 }
 
 // What a change starts from. Within one day, `target` is the same as `rest`.
@@ -261,7 +267,7 @@ pub fn change_booking(folder: Path, wanted: Change, room: Name, now: LocalTime) 
   planned = wanted.plan(scheduled, room, now)
   var added = scheduled
   added.add(planned)
-  joined = SavedDay { ..target, bookings: added.bookings, progress: added.progress }
+  joined = target.with_schedule(added)
 
   from = wanted.original
   var receipt = Receipt { booking: planned, rerouted: [] }
