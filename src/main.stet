@@ -22,6 +22,9 @@ claim never uses store.save_day except [
   store.finish_transfer,
 ]
 
+// Those claims go by what `read_current` returned, and its own say that's what the file has.
+claim never uses store.read_bookings except [store.read_current]
+
 claim never uses files except [
   files.read,
   io.lock,

@@ -14,11 +14,11 @@ import ./change_rules
 import ./day { Day }
 import ./move_rules
 import ./moving_times { History }
-import ./rules
 import ./saved_day { SavedDay }
 import ./schedule { Schedule }
 import ./search { Findings, Request }
 import ./search_rules
+import ./store_rules
 import ./times
 
 // The screen is frozen while this desk waits for another.

@@ -14,10 +14,6 @@ pub FailedSave is Shown {
   fn text(self) -> Text { "{@failure}" }
 }
 
-spec fn passes_check(described: Building, saved: SavedDay) -> Bool {
-  rules.all_hold(described.with_moving_times(saved.move_minutes), saved.bookings, saved.progress)
-}
-
 // A day as it was read under the folder's lock, which is held for as long as this is.
 type LockedDay { lock: io.Lock, date: Date, described: Building, found: SavedDay }
 
@@ -46,21 +42,12 @@ fn LockedDay.save(self, folder: Path, changed: SavedDay, booked: Booking) -> Rec
 }
 
 pub fn book(folder: Path, date: Date, request: Request, room: Name, now: Int) -> Receipt {
-  claim before save_day(_, _, described, saved) { passes_check(described, saved) }
-
-  // It saves all that the day had, and a new booking that leaves the begun moves alone.
+  claim before save_day(_, _, described, saved) { store_rules.passes_check(described, saved) }
   claim before save_day(into, day_saved, described, saved) {
     into == folder
       and day_saved == date
-      and last read_building(folder) returned current
-      and identical(described, current)
-      and last read_bookings(folder, date) returned found
       and last search.plan returned added
-      and saved.bookings == found.bookings + [added]
-      and last read_current(folder, date, _) returned had
-      and identical(saved.move_minutes, had.move_minutes)
-      and identical(saved.last_edit, had.last_edit)
-      and move_rules.goes_on_from(described.with_moving_times(saved.move_minutes), had, saved, now)
+      and store_rules.is_as_read_but_for(none, [added], folder, date, described, saved, now)
   }
 
   claim if succeeds {
@@ -83,21 +70,14 @@ pub fn book(folder: Path, date: Date, request: Request, room: Name, now: Int) ->
 }
 
 pub fn cancel(folder: Path, date: Date, canceled: Booking, now: Int) -> Receipt {
-  // It saves all that the day had, but for that one booking, and leaves the begun moves alone.
+  claim before save_day(_, _, described, saved) {
+    store_rules.passes_check_if_it_did(folder, date, described, saved)
+  }
+
   claim before save_day(into, day_saved, described, saved) {
     into == folder
       and day_saved == date
-      and last read_building(folder) returned current
-      and identical(described, current)
-      and last read_bookings(folder, date) returned found
-      and last read_current(folder, date, _) returned had
-      and identical(saved.move_minutes, had.move_minutes)
-      and identical(saved.last_edit, had.last_edit)
-      and move_rules.goes_on_from(described.with_moving_times(saved.move_minutes), had, saved, now)
-      and (passes_check(described, saved) or not passes_check(described, had))
-      and any at in 0..found.bookings.size {
-        found.bookings[at] == canceled and saved.bookings == found.bookings.without(at)
-      }
+      and store_rules.is_as_read_but_for(canceled, [], folder, date, described, saved, now)
   }
 
   claim if succeeds { save_day returned _ }
@@ -115,15 +95,13 @@ pub fn cancel(folder: Path, date: Date, canceled: Booking, now: Int) -> Receipt 
 
 // Saves a canceled booking again, as it was.
 pub fn put_back(folder: Path, date: Date, canceled: Booking, now: Int) -> Receipt {
-  // Rules 10 and 11. It saves all that the day had and that booking, and leaves the begun moves
-  // alone.
+  claim before save_day(_, _, described, saved) { store_rules.passes_check(described, saved) }
+
+  // Rules 10 and 11.
   claim before save_day(into, day_saved, described, saved) {
     into == folder
       and day_saved == date
-      and last read_building(folder) returned current
-      and identical(described, current)
-      and last read_current(folder, date, _) returned had
-      and is_changed_day(described, had, saved, none, [canceled], now)
+      and store_rules.is_as_read_but_for(none, [canceled], folder, date, described, saved, now)
   }
 
   // Nobody is booked twice by it, or once they're over.
@@ -166,30 +144,6 @@ data Vacated {
   scheduled: Schedule,  // the target, as of now
 }
 
-// `after` is what the day had, less any booking that left it and with any that joined it. It keeps
-// the day's moving times and begun moves, and passes the check.
-spec fn is_changed_day(
-  described: Building,
-  before: SavedDay,
-  after: SavedDay,
-  leaving: Booking?,
-  joining: [Booking],
-  now: Int,
-) -> Bool {
-  opaque
-  (if leaving is some(booked) {
-    any at in 0..before.bookings.size {
-      before.bookings[at] == booked and after.bookings == before.bookings.without(at) + joining
-    }
-  } else {
-    after.bookings == before.bookings + joining
-  })
-    and identical(after.move_minutes, before.move_minutes)
-    and identical(after.last_edit, before.last_edit)
-    and move_rules.goes_on_from(described.with_moving_times(after.move_minutes), before, after, now)
-    and passes_check(described, after)
-}
-
 // Fails with a Conflict unless both days pass the check without the booking.
 fn read_vacated(folder: Path, wanted: Change, now: LocalTime) -> Vacated {
   from = wanted.original
@@ -214,20 +168,20 @@ pub fn find_changes(folder: Path, wanted: Change, now: LocalTime) -> Findings {
 }
 
 pub fn change_booking(folder: Path, wanted: Change, room: Name, now: LocalTime) -> Receipt {
-  // Each day is saved as it was read, but for the old booking and the new.
+  claim before save_day(_, _, described, saved) { store_rules.passes_check(described, saved) }
+
+  // The old booking leaves its day, and the new one joins the date that's wanted.
   claim before save_day(into, date, described, saved) {
     into == folder
       and (date == wanted.original.date or date == wanted.date)
-      and last read_building(folder) returned current
-      and identical(described, current)
       and last Change.plan returned planned
-      and last read_current(folder, date, _) returned had
-      and is_changed_day(
-        described,
-        had,
-        saved,
+      and store_rules.is_as_read_but_for(
         if date == wanted.original.date { some(wanted.original.booking) } else { none },
         if date == wanted.date { [planned] } else { [] },
+        folder,
+        date,
+        described,
+        saved,
         times.minutes_into(date, now),
       )
   }

@@ -48,13 +48,16 @@ pub fn finish_transfer(folder: Path, now: LocalTime) -> Bool {
       and last read_current(folder, date, _) returned had
       and (identical(saved, had)
         or (date == transfer.from.date
-          and is_canceled(
-            described,
-            had,
-            saved,
+          and store_rules.is_as_read_but_for(
             transfer.from.booking,
+            [],
+            folder,
+            date,
+            described,
+            saved,
             times.minutes_into(date, now),
           )
+          and store_rules.passes_check_if_it_did(folder, date, described, saved)
           and any save_despite_list(_, joined_date, _, joined) returned _ {
             joined_date == transfer.to.date and joined.bookings.has(transfer.to.booking)
           }))
@@ -101,20 +104,6 @@ pub fn finish_transfer(folder: Path, now: LocalTime) -> Bool {
 
   remove_transfer(folder)
   is_made
-}
-
-spec fn is_canceled(
-  described: Building,
-  before: SavedDay,
-  after: SavedDay,
-  canceled: Booking,
-  now: Int,
-) -> Bool {
-  (any at in 0..before.bookings.size {
-    before.bookings[at] == canceled and after.bookings == before.bookings.without(at)
-  })
-    and move_rules.goes_on_from(described.with_moving_times(after.move_minutes), before, after, now)
-    and (passes_check(described, after) or not passes_check(described, before))
 }
 
 fn refuse_if_in_transfer(folder: Path, date: Date) {
