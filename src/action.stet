@@ -1,6 +1,5 @@
 // The four things that a desk can save, and how it tells whether one got past a failing disk.
-import ./booking { Booking }
-import ./change { Dated }
+import ./booking { Booking, Dated }
 import ./day { Day }
 import ./store { FailedSave }
 

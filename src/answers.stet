@@ -1,7 +1,7 @@
 // What the desk says about a booking, a change, a cancellation or an undo.
 import time { Date }
 import ./action { Action, Outcome }
-import ./change { Dated }
+import ./booking { Dated }
 import ./day { Conflict }
 import ./store { FailedSave, Receipt }
 import ./times { date_text }

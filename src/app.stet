@@ -3,11 +3,11 @@ import time { Date }
 import zone { LocalTime }
 import ./action { Action, row_of }
 import ./answers
-import ./booking { Booking }
-import ./change { Change, Dated, TooLate }
+import ./booking { Booking, Dated, Request }
+import ./change { Change, TooLate }
 import ./day { Conflict, Day }
 import ./form { Form }
-import ./search { Findings, Request }
+import ./search { Findings }
 import ./selection { Selection }
 import ./store { FailedSave }
 import ./times
@@ -91,7 +91,7 @@ pub fn App.open_form(edit self, now: LocalTime) {
 pub fn App.open_change(edit self, now: LocalTime) {
   :ready(current) = @loaded else return
   original = Dated { date: @date, booking: @selection.booking() else return }
-  if original.stage(now) is :over {
+  if change.stage(original, now) is :over {
     @notice = :problem("{TooLate.over(original.booking)}")
   } else {
     @show(:form(Form.for_change(current.described, original)))

@@ -1,4 +1,5 @@
-// What the desk promises a group.
+// What a group asks for, and what the desk promises it.
+import time { Date }
 import ./building { Name, People }
 import ./sound { Decibels }
 import ./times { Span }
@@ -7,6 +8,9 @@ import ./times { Span }
 pub data Group { name: Name, people: People, loudness: Decibels, noise_limit: Decibels }
 
 pub fn Group.headcount(self) -> Text { @people.with_noun("person", "people") }
+
+// `gear` says how many pieces of each kind the group wants to borrow.
+pub data Request { group: Group, span: Span, gear: Map<Name, Size> = Map() }
 
 // One piece of gear. The pieces of a kind are numbered from 1.
 pub data Piece { kind: Name, number: Int }
@@ -35,3 +39,6 @@ pub data Move { piece: Piece, trip: Trip }
 pub data Booking { group: Group, room: Name, span: Span, gear: List<Piece> }
 
 pub fn Booking.label(self) -> Text { "{@group.name} ({@room}, {@span})" }
+
+// A day's file gives the date for all of its bookings. Anywhere else, one needs its own.
+pub data Dated { date: Date, booking: Booking }

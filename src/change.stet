@@ -2,24 +2,22 @@
 // would be if the booking were canceled in that minute.
 import time { Date }
 import zone { LocalTime }
-import ./booking { Booking, Group, Piece }
+import ./booking { Booking, Dated, Group, Piece, Request }
 import ./building { Name }
 import ./change_rules
 import ./move_rules
 import ./rules
 import ./schedule { Schedule }
-import ./search { Findings, Obstacle, Refused, Request }
+import ./search { Findings, Obstacle, Refused }
 import ./search_rules
 import ./times { Span }
 
-pub data Dated { date: Date, booking: Booking }
-
 pub type Stage = open | under_way | over
 
-pub fn Dated.stage(self, now: LocalTime) -> Stage {
-  minute = times.minutes_into(@date, now)
-  if minute > Int(@booking.span.end) { return :over }
-  if minute > Int(@booking.span.start) + search.grace_minutes { :under_way } else { :open }
+pub fn stage(dated: Dated, now: LocalTime) -> Stage {
+  minute = times.minutes_into(dated.date, now)
+  if minute > Int(dated.booking.span.end) { return :over }
+  if minute > Int(dated.booking.span.start) + search.grace_minutes { :under_way } else { :open }
 }
 
 // `date` and `request` are what the group wants instead.
@@ -89,7 +87,7 @@ pub fn Change.plan(self, day: Schedule, room: Name, now: LocalTime) -> Booking {
 
 // Whether the group has to stay where it is. Fails if it's too late for what it asks.
 fn Change.is_stay(self, now: LocalTime) -> Bool {
-  match @original.stage(now) {
+  match stage(@original, now) {
     :open => false
     :under_way if @is_only_name_or_length() => true
     :under_way => fail TooLate.under_way

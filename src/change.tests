@@ -22,7 +22,7 @@ fn offered(findings: Findings) -> List<Text> {
 }
 
 test "anything can change for 15 minutes, and nothing once a booking is over" {
-  (span, clock, stage) = each<(Str, Str, Stage)>(
+  (span, clock, expected) = each<(Str, Str, Stage)>(
     ("11-13", "11:15", :open),
     ("11-13", "11:16", :under_way),
     ("11-13", "13:00", :under_way),
@@ -32,8 +32,8 @@ test "anything can change for 15 minutes, and nothing once a booking is over" {
   )
 
   original = Dated { date: friday, booking: booked(band, "Studio A", span) }
-  expect original.stage(friday_at(clock)) == stage
-  expect Dated { ..original, date: saturday }.stage(friday_at(clock)) == :open
+  expect stage(original, friday_at(clock)) == expected
+  expect stage(Dated { ..original, date: saturday }, friday_at(clock)) == :open
 }
 
 test "the present room comes first only if it's offered as asked" {

@@ -1,10 +1,9 @@
 // Groups and bookings in the sample building, for the other tests.
 import time { Date }
 import zone { LocalTime }
-import ./booking { Booking, Group, Piece }
+import ./booking { Booking, Group, Piece, Request }
 import ./building { Building, Name }
 import ./schedule { Schedule }
-import ./search { Request }
 import ./times { Span }
 
 pub const friday = Date { year: 2027, month: 1, day: 8 }

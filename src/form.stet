@@ -3,10 +3,10 @@
 import time { Date }
 import unicode
 import zone { LocalTime }
-import ./booking { Group }
+import ./booking { Dated, Group, Request }
 import ./building { Building, Name, People }
-import ./change { Dated }
-import ./search { Request }
+import ./change
+import ./search
 import ./sound { Decibels }
 import ./times { Span, Time }
 
@@ -86,7 +86,7 @@ fn booked_text(field: Field, original: Dated) -> Text {
 }
 
 pub fn Form.is_under_way(self, now: LocalTime) -> Bool {
-  @original is some(original) and original.stage(now) is :under_way
+  @original is some(original) and change.stage(original, now) is :under_way
 }
 
 pub fn Form.restore_fixed_fields(edit self, now: LocalTime) {

@@ -3,12 +3,12 @@ import zone { LocalTime }
 import extra/term_ui as ui
 import extra/tui { Style }
 import ./app { App }
-import ./booking { Booking }
+import ./booking { Booking, Dated, Request }
 import ./building { Building }
+import ./change
 import ./chart
-import ./change { Dated }
 import ./noise
-import ./search { Refused, Request }
+import ./search { Refused }
 import ./times { Span }
 
 pub fn show(edit app: App, now: LocalTime) {
@@ -26,7 +26,7 @@ pub fn show(edit app: App, now: LocalTime) {
     height = if name_width < widest { rows / 2 } else { min(max(offers.size, 1) + 2, rows / 2) }
     ui.panel("Offers", height: :fixed(height), padding: (1, 0), () => {
       if offers.is_empty() {
-        if offered.form.original is some(original) and original.stage(now) is not :open {
+        if offered.form.original is some(original) and change.stage(original, now) is not :open {
           return ui.text("Their booking stays as it is.")
         }
 

@@ -1,7 +1,7 @@
 // Turns what a group asks for into bookings that it could have. The search only proposes them, and
 // the schedule decides.
 import ./barrier { Barrier }
-import ./booking { Booking, Group, Move, Piece }
+import ./booking { Booking, Group, Move, Piece, Request }
 import ./building { Gear, Name }
 import ./move_rules
 import ./refusal { Hold, Refusal }
@@ -16,9 +16,6 @@ pub const step_minutes = 15
 
 // A group that has just walked in can be booked from this many minutes ago.
 pub const grace_minutes = 15
-
-// `gear` says how many pieces of each kind the group wants to borrow.
-pub data Request { group: Group, span: Span, gear: Map<Name, Size> = Map() }
 
 // Why a request can't have a room.
 pub type Obstacle =

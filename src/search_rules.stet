@@ -2,14 +2,14 @@
 part proofs/choosing, proofs/barriers
 
 import ./barrier { Barrier }
-import ./booking { Booking, Move, Piece }
+import ./booking { Booking, Move, Piece, Request }
 import ./building { Building, Name }
 import ./move_rules
 import ./noise { Noise }
 import ./refusal { Hold, Refusal }
 import ./rules
 import ./schedule { Schedule }
-import ./search { Obstacle, Request }
+import ./search { Obstacle }
 import ./sound
 import ./times { Span }
 

@@ -4,11 +4,11 @@
 import io
 import random
 import system { FakeDisk }
-import ./booking { Booking, Piece }
+import ./booking { Booking, Dated, Piece, Request }
 import ./building { Name }
-import ./change { Change, Dated }
+import ./change { Change }
 import ./fixtures { band, friday }
-import ./search { Obstacle, Request }
+import ./search { Obstacle }
 import ./store
 import ./times { Span, Time }
 

@@ -7,16 +7,16 @@ import io
 import json { Json }
 import time { Date }
 import zone { LocalTime }
-import ./booking { Booking, Move }
+import ./booking { Booking, Dated, Move, Request }
 import ./building { Building, Name }
-import ./change { Change, Dated }
+import ./change { Change }
 import ./change_rules
 import ./day { Day }
 import ./move_rules
 import ./moving_times { History }
 import ./saved_day { SavedDay }
 import ./schedule { Schedule }
-import ./search { Findings, Request }
+import ./search { Findings }
 import ./search_rules
 import ./store_rules
 import ./times

@@ -3,10 +3,9 @@ import io
 import system { FakeDisk, FakeLog }
 import time
 import ../app { App }
-import ../booking { Group }
+import ../booking { Group, Request }
 import ../fixtures { band, friday, span_of }
 import ../owner
-import ../search { Request }
 import ../store
 import ./helpers {
   Desk, amps_fetch, amps_put_away, book_at_another_desk, desk_after_second, desk_after_the_amps,

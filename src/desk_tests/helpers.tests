@@ -6,10 +6,9 @@ import zone { LocalTime }
 import extra/term_ui as ui
 import extra/tui
 import ../app { App }
-import ../booking { Group }
+import ../booking { Group, Request }
 import ../building { Name }
 import ../fixtures { friday, span_of }
-import ../search { Request }
 import ../store
 import ../view
 

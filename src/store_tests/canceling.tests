@@ -3,9 +3,9 @@ import io
 import sim
 import system { FakeDisk, FakeLog }
 import tasks
+import ../booking { Request }
 import ../fixtures { band, drummer, friday, quartet, saturday, span_of, trio }
 import ../owner
-import ../search { Request }
 import ../store { book, cancel, prepare, read_day, repair_setup_list }
 import ./helpers {
   book_kit, book_noon, bookings_file, contents, names, setup_file, try_booking, try_canceling,

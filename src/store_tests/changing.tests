@@ -4,12 +4,12 @@ import sim
 import system { FakeDisk, FakeLog }
 import tasks
 import time { Date }
-import ../booking { Booking }
+import ../booking { Booking, Dated, Request }
 import ../building { Name }
-import ../change { Change, Dated }
+import ../change { Change }
 import ../fixtures { drummer, friday, quartet, saturday, span_of, trio }
 import ../owner
-import ../search { Request }
+import ../search
 import ../store {
   Trouble, book, cancel, change_booking, find_changes, finish_transfer, interrupt_transfer, prepare,
   read_day,

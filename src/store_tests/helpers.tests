@@ -1,10 +1,9 @@
 // The tests in this folder call the store, with a fake disk. They share these.
 import system { FakeDisk, FakeLog }
-import ../booking { Booking, Group }
+import ../booking { Booking, Group, Request }
 import ../building { Name }
 import ../fixtures { band, friday, span_of }
 import ../owner
-import ../search { Request }
 import ../store { book, cancel, read_day, record_edit }
 import ../times
 

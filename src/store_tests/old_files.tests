@@ -1,8 +1,8 @@
 // Days that were saved in an old format.
 import io
 import system { FakeDisk, FakeLog }
+import ../booking { Request }
 import ../fixtures { friday, span_of, trio }
-import ../search { Request }
 import ../store { Trouble, book, prepare, read_day }
 import ./helpers { bookings_file, contents, moving_time, record_moving_time, setup_file }
 

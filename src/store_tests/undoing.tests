@@ -2,12 +2,12 @@
 import sim
 import system { FakeDisk, FakeLog }
 import tasks
-import ../booking { Booking }
+import ../booking { Booking, Request }
 import ../fixtures { band, drummer, friday, quartet, saturday, trio }
 import ../owner
 import ../refusal { Refusal }
 import ../route
-import ../search { Request }
+import ../search
 import ../store { Trouble, book, cancel, interrupt_transfer, prepare, put_back, read_day }
 import ./helpers {
   Minute, book_kit, book_noon, bookings_file, contents, names, setup_file, try_booking, was_told,
