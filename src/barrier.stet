@@ -2,9 +2,9 @@
 // the search from checking each minute, which takes far too long in a large building.
 import ./booking { Booking }
 import ./noise { Noise }
+import ./obstacle { Obstacle }
 import ./refusal { Hold }
 import ./schedule { Schedule }
-import ./search { Obstacle }
 import ./search_rules
 import ./times { Span }
 

@@ -6,9 +6,10 @@ import ./booking { Booking, Dated, Group, Piece, Request }
 import ./building { Name }
 import ./change_rules
 import ./move_rules
+import ./obstacle { Obstacle }
 import ./rules
 import ./schedule { Schedule }
-import ./search { Findings, Obstacle, Refused }
+import ./search { Findings, Refused }
 import ./search_rules
 import ./times { Span }
 

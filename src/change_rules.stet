@@ -1,9 +1,10 @@
 // What a change owes a group, stated for the prover. `now` counts minutes into the day concerned.
 import ./booking { Booking, Group }
 import ./change { Change }
+import ./obstacle { Obstacle }
 import ./rules
 import ./schedule { Schedule }
-import ./search { Findings, Obstacle }
+import ./search { Findings }
 import ./times { Span }
 
 // The old booking isn't over, and once it's under way only its name and its end are different.

@@ -4,6 +4,7 @@ import ./barrier { Barrier }
 import ./booking { Booking, Group, Move, Piece, Request }
 import ./building { Gear, Name }
 import ./move_rules
+import ./obstacle { Obstacle }
 import ./refusal { Hold, Refusal }
 import ./rules
 import ./schedule { Schedule }
@@ -16,37 +17,6 @@ pub const step_minutes = 15
 
 // A group that has just walked in can be booked from this many minutes ago.
 pub const grace_minutes = 15
-
-// Why a request can't have a room.
-pub type Obstacle =
-  | refused(Refusal)
-  | time_passed(room: Name, span: Span)
-  | end_passed(room: Name, span: Span)  // only when a booking that's under way is changed
-  | too_few_owned(kind: Name, wanted: Size, owned: Size)
-  | too_few_free(kind: Name, wanted: Size, free: Size, holds: List<Hold>)
-  | too_late_to_move(kind: Name, move_minutes: Minutes, under_way: List<Move>)
-
-pub Obstacle is Shown {
-  fn text(self) -> Text {
-    match self {
-      :refused(reason) => "{reason}"
-      :time_passed(room, span) => "It's too late to book {room} from {span.start}."
-      :end_passed(room, span) => "It's too late for {room}'s booking to end at {span.end}."
-      :too_few_owned(kind, wanted, owned) =>
-        "{kind}: {wanted} wanted, but the building has {owned}."
-      :too_few_free(kind, wanted, free, holds) =>
-        "{kind}: {wanted} wanted, {free} free. " + holds.map(hold => hold.sentence()).join(" ")
-      :too_late_to_move(kind, move_minutes, under_way) =>
-        "{kind} takes {move_minutes} min to move, so it can't get there in time."
-          + under_way.map(move => " {under_way_sentence(move, move_minutes)}").join("")
-    }
-  }
-}
-
-fn under_way_sentence(move: Move, move_minutes: Minutes) -> Text {
-  arrival = times.clock_text(move.trip.start + move_minutes)
-  "{move.piece.label()} is on its way to {move.trip.to.label()} until {arrival}."
-}
 
 // Chooses gear for the request in one room, or fails with an Obstacle. `now` counts minutes from
 // the start of the schedule's day, so it's negative until that day comes. The gear is taken to be

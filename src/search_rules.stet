@@ -6,10 +6,10 @@ import ./booking { Booking, Move, Piece, Request }
 import ./building { Building, Name }
 import ./move_rules
 import ./noise { Noise }
+import ./obstacle { Obstacle }
 import ./refusal { Hold, Refusal }
 import ./rules
 import ./schedule { Schedule }
-import ./search { Obstacle }
 import ./sound
 import ./times { Span }
 

@@ -8,7 +8,7 @@ import ./booking { Booking, Dated, Piece, Request }
 import ./building { Name }
 import ./change { Change }
 import ./fixtures { band, friday }
-import ./search { Obstacle }
+import ./obstacle { Obstacle }
 import ./store
 import ./times { Span, Time }
 

@@ -4,7 +4,7 @@ import system { FakeDisk, FakeLog }
 import tasks
 import ../booking
 import ../fixtures { band, drummer, friday, trio }
-import ../search
+import ../obstacle { Obstacle }
 import ../store { Trouble, cancel, prepare, read_day, repair_setup_list }
 import ./helpers { book_kit, book_noon, contents, names, setup_file, try_booking }
 
@@ -48,7 +48,7 @@ test "a booking that's already over adds no move in the past" {
   _ = cancel("desk", friday, book_kit("Studio C", "13-15", 0), end)
 
   // The kit was in Studio C all along, but has to be put away as the walk-in ends.
-  expect book_kit("Studio C", "13:20-13:29", end) fails search.Obstacle.time_passed(_, _)
+  expect book_kit("Studio C", "13:20-13:29", end) fails Obstacle.time_passed(_, _)
   _ = book_kit("Studio C", "13:20-13:30", end)
   expect contents(setup_file).contains("13:30  Move Drum kit #1 from Studio C to the store")
 }
