@@ -1,6 +1,8 @@
 import random
-import ./building { Building, Room }
+import ./booking { Group }
+import ./building { Building, Gear, Room }
 import ./fixtures { Caller, band, booked, drummer, keyboard, quartet, schedule_of, span_of, trio }
+import ./times { Span }
 
 const the_day_before = -600
 

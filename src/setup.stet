@@ -1,8 +1,8 @@
 // The staff's list for a day: what to carry where, and who to get each room ready for.
-import ./booking { Booking, Move, Piece, Trip }
+import ./booking { Booking, Piece, Trip }
 import ./building { Name }
 import ./move_rules
-import ./route { Stop }
+import ./route
 import ./schedule { Schedule }
 import ./times { clock_text }
 
@@ -76,42 +76,6 @@ fn load(edit carried: Map<Trip, List<Piece>>, piece: Piece, trips: [Trip]) {
   }
 
   for trip in trips { carried.get_or_insert(trip, []).push(copy piece) }
-}
-
-// The move that the staff are making with this piece, if any.
-pub fn move_under_way(day: Schedule, piece: Piece) -> Move? {
-  trip = try day.progress.last_trip(piece)
-  arrival = trip.start + route.moving_time(day.building, piece)
-  if day.progress.minute < arrival { some(Move { piece, trip }) } else { none }
-}
-
-// If a cancellation has left the piece in this room, or on its way there, the minute that it's
-// free.
-pub fn left_behind_from(day: Schedule, piece: Piece, room: Name) -> Int? {
-  stop = day.progress.stop(piece, route.moving_time(day.building, piece))
-  if stop.place != :room(room) { return none }
-  unfinished = route.bookings_of(day.bookings, piece, day.progress.minute)
-  if unfinished.first()?.room == room { none } else { stop.free }
-}
-
-// Whether the booking is already over, and the staff would have had to take its gear away by now.
-pub fn is_overdue(day: Schedule, planned: Booking) -> Bool {
-  claim result
-    == (Int(planned.span.end) < day.progress.minute and any piece in planned.gear {
-      not move_rules.stays_after(day.building, day.bookings, piece, planned)
-    })
-
-  Int(planned.span.end) < day.progress.minute
-    and planned.gear.any(piece => leaves_after(day, piece, planned))
-}
-
-fn leaves_after(day: Schedule, piece: Piece, planned: Booking) -> Bool {
-  claim result == not move_rules.stays_after(day.building, day.bookings, piece, planned)
-
-  end = Int(planned.span.end)
-  later = route.bookings_of(day.bookings, piece, end)
-  proof move_rules.users_have_one_order(day.building, day.bookings, day.progress, piece, end, later)
-  Stop.after(planned).departure(later.first(), route.moving_time(day.building, piece)) is not none
 }
 
 fn move_text(trip: Trip, pieces: [Piece]) -> Text {
