@@ -142,14 +142,14 @@ fn nearest_among(
   claim search_rules.are_real(day, request, room, barriers)
   claim if result is some(offer) {
     offer.span != request.span
-      and search_rules.is_open(request.span, offer.span, now)
+      and search_rules.is_candidate(request.span, offer.span, now)
       and search_rules.is_on_step(request.span, offer.span) == is_on_step
       and search_rules.is_as_asked(Request { ..request, span: offer.span }, room, offer)
       and rules.all_hold(day.building, day.bookings + [offer], day.progress)
   }
 
   claim every span: times.Span {
-    if search_rules.is_open(request.span, span, now)
+    if search_rules.is_candidate(request.span, span, now)
         and search_rules.is_on_step(request.span, span) == is_on_step
         and (if result is some(offer) {
           search_rules.is_nearer(request.span, span, offer.span)
@@ -163,7 +163,7 @@ fn nearest_among(
   for distance in 1..times.minutes_per_day {
     // Every nearer time has been ruled out.
     invariant every span: times.Span {
-      if search_rules.is_open(request.span, span, now)
+      if search_rules.is_candidate(request.span, span, now)
           and search_rules.is_on_step(request.span, span) == is_on_step
           and search_rules.distance(request.span, span) < distance {
         search_rules.is_ruled_out(day, request, room, span, now)

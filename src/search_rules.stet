@@ -154,13 +154,13 @@ pub spec fn is_under_way(day: Schedule, move: Move) -> Bool {
       < move.trip.start + move_rules.moving_time(day.building, move.piece)
 }
 
-// The offer is what was asked for, at a time that's open, and every better such time is ruled out.
+// The offer is what was asked for, at a candidate time, and every better candidate is ruled out.
 pub spec fn is_nearest(day: Schedule, request: Request, now: Int, offer: Booking) -> Bool {
   opaque
   is_as_asked(Request { ..request, span: offer.span }, offer.room, offer)
-    and is_open(request.span, offer.span, now)
+    and is_candidate(request.span, offer.span, now)
     and every span: Span {
-      if is_open(request.span, span, now) and is_better(request.span, span, offer.span) {
+      if is_candidate(request.span, span, now) and is_better(request.span, span, offer.span) {
         is_ruled_out(day, request, offer.room, span, now)
       }
     }
@@ -169,10 +169,13 @@ pub spec fn is_nearest(day: Schedule, request: Request, now: Int, offer: Booking
 pub spec fn is_ruled_out_all_day(day: Schedule, request: Request, room: Name, now: Int) -> Bool {
   opaque
   every span: Span {
-    if is_open(request.span, span, now) { is_ruled_out(day, request, room, span, now) }
+    if is_candidate(request.span, span, now) { is_ruled_out(day, request, room, span, now) }
   }
 }
 
+// The room can't be had at this time, which is known in one of two ways. A time that the search
+// tries gets an obstacle with a real cause. One that it skips because of a barrier has no obstacle
+// of its own, and is proved to be blocked instead.
 pub spec fn is_ruled_out(
   day: Schedule,
   request: Request,
@@ -197,8 +200,9 @@ pub spec fn is_blocked(day: Schedule, request: Request, room: Name, span: Span) 
     }
 }
 
-// The preferred time, or any that's as long and hasn't passed.
-pub spec fn is_open(preferred: Span, span: Span, now: Int) -> Bool {
+// A time that the search has to consider: the preferred one, or any that's as long and hasn't
+// passed.
+pub spec fn is_candidate(preferred: Span, span: Span, now: Int) -> Bool {
   shift = Int(span.start) - Int(preferred.start)
   Int(span.end) - Int(preferred.end) == shift and (shift == 0 or now <= Int(span.start))
 }
