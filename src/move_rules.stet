@@ -113,7 +113,7 @@ pub spec fn goes_on_from(building: Building, before: SavedDay, after: SavedDay, 
 }
 
 // Each piece's begun trips start from the store, and then each from where the last one ended. The
-// exception is in NOTES.md.
+// exception is the gap that an early version 2 file may have, which NOTES.md gives.
 pub spec fn begun_moves_lead_on(saved: SavedDay) -> Bool {
   opaque
   every piece, listed in saved.progress.begun {

@@ -1,4 +1,6 @@
-// What a day's file holds, and how the files of earlier versions are read.
+// What a day's file holds today, which is version 2. The part says how older files are read.
+part old_formats
+
 import json { Json }
 import time { Date }
 import ./booking { Booking, Group, Move, Piece, Trip }
@@ -15,25 +17,8 @@ pub data SavedDay {
   progress: Progress = Progress {},  // as of the last time that the day was saved
   move_minutes: Map<Name, Minutes> = Map(),
   last_edit: Edit? = none,  // the last that `move_minutes` allows for
-  // Only an upgrade sets this, since it can't work out the progress without the building.
+  // Only the upgrade from version 1 sets this, and it's none again before the day is used.
   kept_moves: List<Move>? = none,
-}
-
-pub SavedDay is Json {
-  is_saved = true
-  version = 2
-
-  fn upgrade(take old: SavedDayV1) -> SavedDay {
-    SavedDay {
-      bookings: old.bookings.map(booked => Booking {
-        group: booked.group,
-        room: booked.room,
-        span: booked.span,
-        gear: booked.gear,
-      }),
-      kept_moves: old.bookings.flat_map(booked => booked.begun_moves),
-    }
-  }
 }
 
 // Gives the day its moving times, after the edits that have been seen since it was saved.
@@ -77,12 +62,7 @@ pub fn SavedDay.stray_move(self) -> Move? {
 // Only the places are compared, since a day that fails the check can have moves too close together.
 fn leads_on(previous: read Trip?, trip: Trip, move_minutes: Minutes) -> Bool {
   last = previous else return trip.from is :store
-  if trip.from == last.to { return true }
-
-  // On such a day, an earlier version left out a move that was waiting for an overdue one to
-  // arrive.
-  arrival = last.start + move_minutes
-  last.due < arrival and trip.start < arrival
+  trip.from == last.to or is_early_version_2_gap(last, trip, move_minutes)
 }
 
 // The day with the bookings and progress of a schedule that was made from it.
@@ -114,43 +94,5 @@ pub fn SavedDay.has_rerouted(self, pieces: [Piece], before: SavedDay, described:
     piece => @progress.is_out(piece, route.moving_time(building, piece))
       and route.trips_of(building, @bookings, @progress, piece)
         != route.trips_of(building, before.bookings, before.progress, piece)
-  )
-}
-
-data SavedDayV1 { bookings: List<BookingV1> }
-pub SavedDayV1 is Json
-
-// `begun_moves` had taken its pieces from the groups before, by the time that it was made.
-data BookingV1 {
-  group: Group,
-  room: Name,
-  span: Span,
-  gear: List<Piece>,
-  begun_moves: List<Move> = [],
-}
-
-// If a move had begun, then so had every earlier one.
-fn SavedDay.finish_upgrade(edit self, described: Building) {
-  claim @bookings == old @bookings
-
-  kept = @kept_moves.take() else return
-  building = described.with_moving_times(@move_minutes)
-  for move in kept
-      .filter(each_move => @ends_a_booking(each_move))
-      .sorted_by(each_move => each_move.trip.start) {
-    @progress = @progress.at(move.trip.start + 1, building, @bookings)
-    earlier = (@progress.begun.get(move.piece) else []).filter(trip => trip.start < move.trip.start)
-
-    // allow(slow-guard): it costs less than working out the progress did.
-    @progress.begun[move.piece] = earlier + [move.trip]
-  }
-}
-
-// Version 1 left a move in the file, but off the list, if the group that it left was canceled.
-fn SavedDay.ends_a_booking(self, move: Move) -> Bool {
-  @bookings.any(
-    booked => booked.gear.has(move.piece)
-      and move.trip.from == :room(booked.room)
-      and move.trip.start == Int(booked.span.end)
   )
 }

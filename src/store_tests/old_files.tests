@@ -67,7 +67,7 @@ test "a day from version 1 has the moving times of the first run, even if nobody
 
 // Early version 2.
 
-test "a day that an earlier version saved with a gap after an overdue move still opens" {
+test "a day from early version 2 with a gap after an overdue move still opens" {
   _ = prepare("desk")
   saved = `
     {"stet_version": 2, "bookings": [], "progress": {"minute": 860, "begun": [[
