@@ -41,13 +41,13 @@ These add to SPEC.md and README.md.
 - What can change is decided again when an offer is taken. If the offer has lapsed, the old booking stays and the search is made again. If another desk has changed or canceled the booking, nothing is saved.
 - A change of date counts once the new day is saved. The desk that finishes an interrupted one takes the old booking off, as if it were canceled in that minute, and says so. Until then those two days take no booking, cancellation or undo, and no other booking can be changed. If the record of that change can't be read, that goes for every day.
 - A booking that's put back is checked over its whole time, and is listed after any others that start in the same minute.
-- A refused `u` leaves the screen on its day, and never advises canceling, though a broken day's own line does. The warning in the question before a cancellation then names that booking, on any day, for as long as it's remembered.
+- A refused `u` leaves the screen on its day, and never advises canceling, though a broken day's own line does. After a refusal for any reason, the question before a cancellation on any day warns by name, for as long as that booking is remembered.
 
 ### Edits and damaged files
 - If a desk can't record a new moving time, it warns, and the edit counts from when it can. A day that keeps its old time uses it for its list, checks, offers and new bookings, even if its begun moves were for a booking that's later canceled.
-- A day is broken if an edit to the files makes one of its bookings break a rule. It names that booking and takes no new ones, though canceling still works and other days take bookings. A piece's move there doesn't count as begun until the one before it has. The count of broken days never replaces the answer to a booking or a cancellation.
-- If the rest of a broken day doesn't fit without a booking, a change to it is refused, even to another day, and the desk names one that's in the way. Nothing moves onto another day that's broken or can't be read.
-- A file that can't be read is reported and never overwritten, and that day's list is left alone. The program doesn't start if that's building.json, moving_times.json or today's bookings, or if a folder with bookings or setup lists has no building.json.
+- A day is broken if an edit to the files makes one of its bookings break a rule. It names that booking and takes no new ones, and its setup list only says to ask the front desk, though canceling still works and other days take bookings. A piece's move there doesn't count as begun until the one before it has. The count of broken days never replaces the answer to a booking or a cancellation.
+- A booking on a broken day can be changed, even to another day, only if the rest fit without it. Otherwise the desk names one that's in the way. Nothing moves onto another day that's broken or can't be read.
+- A file that can't be read is reported and never overwritten, and that day takes no booking and keeps its list. That includes a missing bookings file if the day has a setup list, and one in which a piece's begun moves don't lead on from the store, each starting where the last one ended. The program doesn't start if that's building.json, moving_times.json or today's bookings, or if a folder with bookings or setup lists has no building.json.
 - Two kinds of old file still open. A version 1 file has the moving times that building.json had when a desk first recorded them. An early version 2 file may have a gap in a piece's begun moves, after a move that had too little time and before that move had arrived.
 - "Not confirmed" means that nothing was booked or changed. If the disk fails and the day may be saved even so, the desk says that instead, and that the staff will need the list if the gear is out. It then remembers a cancellation unless the booking is still listed, and counts an undo as done if the booking is listed again.
 - The day on the screen is read again every 5 seconds, and its setup list is rewritten if it's out of date. The lists from today on are checked when a desk starts, and when building.json or that day's file changes. One that can't be repaired is reported until it is, or its day has passed.

@@ -1,37 +1,51 @@
 # Rehearsal Room Booking Form
 
-A full-screen form for the front desk. Enter a group's size, loudness, noise limit, gear and preferred time. It offers the rooms that suit them, at that time or the nearest one that works, and says which room, gear or neighbor rules out the others. Then it saves the booking, and a setup list for the staff. A booking can be changed without giving it up, and a cancellation can be undone.
+This is a full-screen terminal program for the front desk of a rehearsal building. You enter a group's size, loudness, noise limit, gear and preferred time. It offers the rooms that suit them, and says which room, gear or neighbor rules out the others. Then it saves the booking, and a setup list that tells the staff what to carry where.
+
+## Make a first booking
+
+Build the program, and start it on a new folder. It puts a sample building there.
 
     stet build
     tmp/main data
 
-`data` is the desk's folder, and a new one starts with a sample building. Several desks on one computer can share a folder.
+1. Press `n` to open the form, and type `The Amps`.
+2. Press Tab four times to reach Date, and type `2040-03-02`.
+3. Press Tab to reach Start, and type `11`.
+4. Press Tab twice to reach Drum kit, and type `1`.
+5. Press Enter to see the offers. The first is Studio B, 11:00-13:00.
+6. Press Enter to take it. The desk says "Booked The Amps (Studio B, 11:00-13:00). The setup list is saved."
+7. Press `q` to quit.
 
-| In the folder | What it has |
-|-|-|
-| building.json | The hours, rooms, wall losses and gear. Edit it to match your building |
-| moving_times.json | The desks' record of each edit to a moving time, and when it was first seen. Leave it as it is, and back it up with the bookings |
-| bookings/DATE.json | One day's bookings and moving times, and the moves that had begun by its last change |
-| bookings/unfinished-change | Only there while a booking is being moved to another date. Leave it for the desks to finish |
-| setup/DATE.txt | That day's setup list, ready to print |
+The staff's list is now in data/setup/2040-03-02.txt, ready to print:
 
-**A day that has a setup list but no bookings file** counts as one whose file can't be read. The desk names the missing file, takes no booking for that day and leaves its list alone. If that day is today, the program doesn't start. Restore the file, or delete the list to make the day empty.
+    Setup list for Fri 2040-03-02
 
-**A file whose begun moves don't lead on** from the store, one to the next, can't be read either. The desk names the move, and leaves the file and its list alone.
+    10:30  Move Drum kit #1 from the store to Studio B by 11:00
+    11:00  Have Studio B ready for The Amps (4 people, until 13:00) with Drum kit #1
+    13:00  Move Drum kit #1 from Studio B to the store
 
-## Keys
+## Use the desk
 
 | Screen | Keys |
 |-|-|
-| Bookings | `n` starts a booking, `e` changes the selected one and `x` cancels it. `u` undoes the last cancellation. `s` shows the setup list and `q` quits. Left and Right change the day, and `t` goes to today |
-| Form | Tab, Up and Down choose a field. Type over it, or step it with Left and Right. Enter finds rooms, and Esc discards the form |
-| Offers | Up and Down choose, Enter takes the offer, and Esc goes back to the form. Tab moves to the refusals, to scroll them |
+| Bookings | `n` starts a booking, `e` changes the selected one and `x` cancels it. `u` undoes the last cancellation. `s` shows the setup list and `q` quits. Left and Right change the day, and `t` goes to today. Page Up and Page Down scroll a long chart of rooms. |
+| Form | Tab, Up and Down choose a field. Type over it, or step it with Left and Right. Enter finds rooms, and Esc discards the form. |
+| Offers | Up and Down choose, Enter takes the offer, and Esc goes back to the form. Tab moves to the refusals, to scroll them. |
 
-The selection stays on its booking, whatever other desks do to the rest. If another desk cancels or changes that one, the desk says so, and `e` and `x` do nothing until you choose a booking with Up or Down.
+**Booking.** A group that walks in can be booked from up to 15 minutes ago. A room that's refused is offered at the nearest time that works in steps of 15 minutes, or if there's none, at the nearest minute. The nearest offers come first, and of those, the smallest room.
 
-If the chart has more rooms than fit, Page Up and Page Down scroll it.
+**Changing.** Nothing changes until you take an offer. Until 15 minutes after its start, anything about a booking can change, including the date. It gets the offers that a new request would if it were canceled, with its own room first if that's free as asked, and on the same day it keeps the pieces of gear that can serve. After that, through the minute of its end, only the name and the minutes can change. If a longer stay is refused, the desk offers the latest end that works, in steps of 15 minutes.
 
-## The building
+**Undoing.** From any day, `u` puts back the booking that this desk canceled last, through the minute of its end. The desk remembers it until it's put back, you cancel another, or you quit. Undo at once if the group has gear, since `u` is refused once a piece has left or can't arrive in time. It's also refused if something else is now in the way, or the day has a booking that no longer fits. Change that booking or correct the building, and press `u` again. Canceling it would lose the one that you want back, and the desk then warns of that.
+
+**The setup list.** A move that has begun is never taken back. If anything that you save changes the moves of gear that's out, the desk says to give the staff the new list.
+
+**Several desks** on one computer can share a folder. If another desk changes or cancels your selected booking, yours says so, and `e` and `x` do nothing until you choose a booking again.
+
+## Describe your building
+
+Edit building.json in the desk's folder. It has this form:
 
     {
       "hours": "09:00-23:00",
@@ -40,43 +54,11 @@ If the chart has more rooms than fit, Page Up and Page Down scroll it.
       "gear": { "Drum kit": { "count": 2, "move_minutes": 30 } }
     }
 
-A wall's loss is in decibels, and applies both ways. **A pair of rooms that isn't listed counts as soundproof,** so list every pair that sound gets between, even if they don't touch. Here a drummer at 105 dB in Studio A is heard at 55 dB in Studio B, and a quartet that asks for that room is told:
+A wall's loss is in decibels, and applies both ways. Here a drummer at 105 dB in Studio A is heard at 55 dB in Studio B, which rules that room out for a quartet with a limit of 35. Neighbors that play together add up by their power, so two at 42 dB are just over a limit of 45. **A pair of rooms that isn't listed counts as soundproof,** so list every pair that sound gets between, even if they don't touch.
 
-    Studio B is too noisy: 55 dB at 13:00 against a limit of 35, from Dana in Studio A (55 dB).
+A new moving time counts from when any desk first sees it. A day takes it only if none of its moves of that kind has begun by then, under either time. Otherwise the day keeps its old time, and its screen says so. Other edits apply at once. While any day from today on has a booking that no longer fits, the bookings screen gives the first such date and how many there are.
 
-Neighbors that play at the same time add up by their power, so two at 42 dB are just over a limit of 45.
-
-## Changing a booking
-
-`e` opens the form with the selected booking in it. Nothing changes until an offer is taken.
-
-| When | What can change | What's offered |
-|-|-|-|
-| Until 15 minutes after its start | Anything, including the date | What a new request would get if it were canceled, with its present room first if that's free as asked. On the same day it keeps the pieces that can serve |
-| After that, through the minute of its end | The name and the minutes | Its own room, start and pieces. If a longer stay is refused, the latest end that works, in steps of 15 minutes |
-| Once it's over | Nothing | |
-
-On a day with a booking that no longer fits, one can be changed if the rest fit without it. If a change gives new moves to gear that's out, the desk says to give the staff the new list.
-
-If a crash or a failing disk interrupts a change of date, the group may be listed on both days for a while. The desks warn of that, and the first that can save finishes the change. An earlier version of the program wouldn't, so upgrade every desk together.
-
-## Undoing a cancellation
-
-`u` puts back the booking that this desk canceled last, with the same date, room, times, group and numbered pieces. It works from any day's bookings, through the minute of the booking's end. A desk remembers one cancellation until it's put back, that desk cancels another, or it quits.
-
-The booking has to pass the same check as any other. If its room or gear has been taken, a neighbor is now in the way, or its day has a booking that no longer fits, the desk says so, and you can press `u` again once that's resolved. Resolve it by changing the other booking or correcting the building. Canceling another booking at this desk would lose the one that you want back, so the question warns of that once `u` has been refused.
-
-**Undo at once if the group's gear is out.** Canceling usually sends the gear away in that minute, or as soon as it arrives, and a move that has begun is never taken back. After that the desk names the piece, and the group needs a new booking. The same goes for gear that's still in the store once it should have set off.
-
-## Changes during the day
-
-**A new booking** can change the moves of gear that's out, as when it keeps a kit in the room. The desk then says to give the staff the new list.
-
-**Canceling** leaves the moves that have begun on the list, and takes the group's gear on from where it really is. If that changes the moves of gear that's out, the desk says to give the staff the new list.
-
-**A new moving time** counts from when any desk first sees it. A day takes it only if none of its moves of that kind has begun by then, under either the old time or the new. Otherwise the day keeps its old time, and its screen says so.
-
-**Other edits** to building.json apply at once. While any day from today on has a booking that no longer fits, the bookings screen gives the first such date and how many there are.
+The desks write the folder's other files, so back them up together and leave them as they are. Each day has a file in bookings/ and a list in setup/, and moving_times.json records the edits to moving times. If a change of date is interrupted, bookings/unfinished-change records it, and the desks warn that the group may be listed twice until one of them can finish it. A desk from before bookings could be changed wouldn't finish it, so upgrade every desk together.
 
 ## Limits
 
@@ -92,72 +74,25 @@ The booking has to pass the same check as any other. If its room or gear has bee
 
 ## What's proved
 
-**The check.** Every offer and every booking that's made, changed or put back goes through one check, and so does a saved day each time that it's read. It's proved to accept a booking exactly when all of these would still hold for that day:
+The compiler proves these for every input. `stet prove` checks them.
 
-- Every group, old or new, is within its noise limit in every minute of its booking. Each neighbor's power is rounded up to a millionth of the limit, so a total that's a few millionths under it can be refused.
-- No room has two groups at once.
-- No piece of gear has two groups at once, and a piece that changes rooms has its moving time in between.
-- Each group's room exists, is open and holds it, and each of its pieces exists.
-- Each piece can finish any move that has begun, and still reach its groups by their start. That leaves out groups that had finished when the day was last saved.
-
-Making, changing or putting back a booking only ever saves days on which those hold, and taking a booking out can't break them.
-
-**Offers and refusals** for a new booking. Here and for a change, the proofs are about the search, given a day's bookings and the time. That the desk gives it the right ones isn't proved.
-
-- An offer or a booking is for the group and the length that were asked for, with exactly the kinds and counts of gear.
-- Every room is either offered at the preferred time or refused, and never both.
-- A refusal has a real cause: the room is too small, closed, missing or taken, the group that it names would be over its noise limit, too few pieces are owned, are free or can arrive, or the time has passed.
-- A refusal for noise names every group that's heard at that time, and no other.
-- A start more than 15 minutes ago is refused. That this still holds if the time runs out while the offer is on the screen is neither proved nor tested.
-- A refused room is offered at the nearest time that works in steps of 15 minutes, or if there's none, at the nearest minute that works. The later wins a tie.
-- A room is only left out of the offers if it works at no minute that's still to come that day.
-- The nearest offers come first, and of those, the smallest room.
-
-**Changing a booking.**
-
-- The new booking is for the group, room, time and gear that were asked for. The old one isn't over, and after its first 15 minutes only the name and the end differ, and the end hasn't passed.
-- A group that's under way is offered the end that it asks for exactly when that passes the check and isn't in the past. Otherwise it's given a real cause, and offered the latest end that works, in steps of 15 minutes back, if that's after its present end. That the desk lets such a group ask at all is only tested.
-- Each day is saved with the bookings that were read, but for the old one and the new. A change succeeds only once each day and its setup list are saved.
-- The steps for a change of date are in a safe order: record the change, save the new day, save the old day, remove the record. That every change of date takes those steps isn't proved, and nor is it that a crash leaves exactly one booking.
-- A desk that finishes an interrupted change takes out nothing but the old booking, and only once the new one is on the disk. It keeps the record until then, unless the new day doesn't have the booking.
-
-**Undoing a cancellation.**
-
-- After a cancellation that succeeds, the desk remembers that booking and its date. `u` puts back nothing but what's remembered, and forgets it once that succeeds.
-- The day is saved with every booking that was read, unchanged, and that one exactly once. An undo succeeds only once the day and its setup list are saved.
-- No booking is put back after the minute of its end, or called over before then. There's one exception, if the clock has been put back: a booking with gear is called over if its day was last saved after its end.
-
-**The setup list** of a day that passes the check, as far as its moves and jobs, before they're put into words.
-
-- It has a job for every booking, and is in order of time.
-- At the start of the day, staff can make each piece's moves one after another, from the store and back to it. If each starts at its listed minute and takes the moving time, every group has its pieces from its start to its end.
-- Every booking, change, cancellation and undo keeps that true, at whatever minute it's made. It leaves the moves before that minute as they were, and adds none.
-- A day is only read if each piece's begun moves lead on from the store, place by place, apart from one kind of gap that the previous version saved (see NOTES.md).
-- The moves still to come start from where the begun ones leave each piece, serve every group that hadn't finished, and end in the store.
-
-**A new moving time.** Given a day and the minute that an edit was seen, the day takes it exactly when none of its moves of that kind has begun under either time. Its begun moves are the same afterwards. Recording the edits, and giving each day the right ones, is only tested.
-
-**Saving.** Booking saves every booking that it read for that day, and the new one. Canceling saves all but the one. Either succeeds only once the bookings and then their setup list are saved, and nothing else saves a day but a change or an undo. A day is only taken for empty if its file says so, or it has neither a bookings file nor a setup list. Booking and canceling go by building.json, apart from the day's own moving times. The sample building is only written to a folder that has no bookings or lists.
-
-**The screen.** The timer that reads the files again never changes the form, the offers, the answer to the last booking or the cancellation that's remembered. Nor does it move the selection to another booking, or select one once the selected booking has gone.
+- **The check.** Every offer passes one check, as does every day that a booking, a change or an undo saves. It accepts a booking exactly when every group stays within its noise limit, no room or piece of gear is promised twice, counting moving time, each room is open and holds its group, and each piece exists and can reach the groups that haven't finished. Sound is rounded up, so a total that's a few millionths under a limit can be refused. Canceling can't break a day that passes.
+- **The search,** given a day and the time. A new booking is for the group, length and gear that were asked for, and starts no more than 15 minutes ago. Each room is offered as asked or refused for a real cause, and a refusal for noise names just the groups that are heard. Other times are chosen and ordered as described above, and a room is only left out if no minute that's still to come works.
+- **Saving.** Each day is saved as it was read, but for the booking concerned, and an operation succeeds only once the bookings and then the setup list are saved. A day is only taken for empty if its file says so, or it has neither file.
+- **Changing.** A booking that's over isn't changed, and one that's under way only gets a new name or end. That end is offered exactly when it works, and otherwise the latest step that does. The steps that move a booking to another date are in a safe order, and a desk that finishes them removes the old booking only once the new one is saved.
+- **Undoing.** `u` puts back only the cancellation that the desk remembers, exactly once, and never after the minute of its end.
+- **The setup list** of a day that passes the check, before it's put into words. It has a job for every booking, in order of time. Staff who follow it have each piece in its room on time, and back in the store at the end. No booking, change, cancellation, undo or new moving time alters the moves that have begun.
+- **The timer** that reads the files again never changes the form, the offers or the last answer, and never moves the selection to another booking.
 
 ## What's only tested
 
-- Turning decibels into power, which the noise proof relies on. It's compared with floating point for every level and limit.
-- Which of the pieces that can come are chosen, including those that a change keeps.
-- That a change before a group is under way has a new request's offers and refusals, with its present room first.
-- That an undo isn't refused without cause, and that the desk still remembers the booking after a refusal, or after other bookings and changes.
-- The advice after a refused undo, and the warning before another cancellation.
-- That the selection stays on its booking through the form and the other screens, and that `e` and `x` act on that booking or on none. Tests draw what a second desk does meanwhile.
-- The wording of refusals, with the levels that they give.
-- The text of the setup list. Tests follow it piece by piece through generated days and buildings, with bookings made, changed, canceled and put back, and moving times edited, as the day goes by.
-- The moves that are kept when a booking is changed or canceled on a day that doesn't pass the check, and that such a day still opens afterwards.
-- That the days saved by earlier versions open with their moves.
-- The count of days with a booking that no longer fits, and when the desk says to give out a new list.
-- That a saved file reads back the same, that the lock keeps desks apart, and that a list that's out of date is repaired. Tests book, change, cancel and undo at several desks at once, with crashes and a failing disk, on a sample of the possible faults.
-- That the desk's answer matches the file, wherever the disk fails in a booking, a change, a cancellation or an undo.
-- That a change to a later date ends with one booking, and lists that agree. Tests kill the desk, fail the disk and cut the power at each step. A change to an earlier date takes the same steps, but no test would notice if it didn't.
-- That one day's moves of gear end before the next day's begin. This is checked whenever building.json is read.
-- The form and the screens, and that they pass on the right request, date and minute. That includes when they say that no room suits a group.
+`stet test --scripts` runs the tests, which include the example above.
 
-The offers, their times and their order are also compared with a minute-by-minute model, in generated buildings.
+- Decibels are turned into power correctly, which the noise proof relies on. That's compared with floating point for every level and limit.
+- The screens and messages say the right thing, and pass the right request, day and minute to the proved code. That includes an offer whose 15 minutes run out while it's on the screen, the selection, the advice about the new list, and the warnings about undoing and about days that no longer fit.
+- The handiest pieces of gear are chosen. A change before a group is under way gets a new request's offers, a group that's under way may ask for a change at all, and an undo isn't refused without cause.
+- The text of the setup list can be followed, piece by piece, through generated days and buildings.
+- A change to an earlier or a later date leaves exactly one booking, and lists that agree, wherever the desk is killed. For a later date, tests also fail the disk and cut the power.
+- The lock keeps desks apart, the desk's answer matches the file when the disk fails, and a list that's out of date is repaired. These tests try a sample of the possible faults.
+- Files read back the same, old ones still open, and a day that fails the check keeps its begun moves. Edits to moving times are recorded, and each day gets the right ones.
+- One day's moves end before the next day's begin, which is checked whenever building.json is read.

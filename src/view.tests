@@ -1,9 +1,11 @@
 // The screens about a day, and keys at random. The rest of the desk's tests are in desk_tests/.
+import io
 import system { FakeDisk, FakeLog }
 import ./fixtures { band }
 import ./owner
 import ./desk_tests/helpers {
-  Desk, book_at_another_desk, down, escape, left, page_down, page_up, quartet_form, right,
+  Desk, book_at_another_desk, down, escape, left, offer_rows, page_down, page_up, quartet_form,
+  right,
 }
 
 with Fs, Disk, FileInfo, FileControl = FakeDisk.new(), Log = FakeLog.new()
@@ -31,6 +33,21 @@ const keys_to_try: [Str; 18] = [
   "s",
   "t",
 ]
+
+test "README.md's first booking goes as shown, at any hour" {
+  var desk = Desk.start((80, 24), fixtures.on_friday(each(0..24) * 60 + 59))
+  offers = desk.press("nThe Amps\t\t\t\t2040-03-02\t11\t\t1\r")
+  expect offer_rows(offers)[0] == "Studio B 11:00-13:00 as asked"
+  expect desk.answer("\r") == "Booked The Amps (Studio B, 11:00-13:00). The setup list is saved."
+  expect io.read_text("desk/setup/2040-03-02.txt") == """
+    Setup list for Fri 2040-03-02
+
+    10:30  Move Drum kit #1 from the store to Studio B by 11:00
+    11:00  Have Studio B ready for The Amps (4 people, until 13:00) with Drum kit #1
+    13:00  Move Drum kit #1 from Studio B to the store
+
+    """
+}
 
 test "each day lists its own bookings" {
   book_at_another_desk(band, "Studio A", "13-15", [("Keyboard", 1)])

@@ -18,7 +18,7 @@ pub FailedSave is Shown {
 type LockedDay { lock: io.Lock, date: Date, described: Building, found: SavedDay }
 
 fn lock_day(folder: Path, date: Date) -> LockedDay {
-  claim not fails Trouble.booking_over  // This spares `put_back` a long proof.
+  claim never fails Trouble.booking_over  // This spares `put_back` a long proof.
 
   lock = io.lock("{folder}/", lock_wait)
   refuse_if_in_transfer(folder, date)
