@@ -44,7 +44,7 @@ These add to SPEC.md and README.md.
 - A refused `u` leaves the screen on its day, and never advises canceling, though a broken day's own line does. After a refusal for any reason, the question before a cancellation on any day warns by name, for as long as that booking is remembered.
 
 ### Edits and damaged files
-- If a desk can't record a new moving time, it warns, and the edit counts from when it can. A day that keeps its old time uses it for its list, checks, offers and new bookings, even if its begun moves were for a booking that's later canceled.
+- If a desk can't record a new moving time, it warns, and the edit counts from when it can. A day that keeps its old time uses it for its list, checks, offers and new bookings, even if the booking that needed those moves is later canceled.
 - A day is broken if an edit to the files makes one of its bookings break a rule. It names that booking and takes no new ones, and its setup list only says to ask the front desk, though canceling still works and other days take bookings. A piece's move there doesn't count as begun until the one before it has. The count of broken days never replaces the answer to a booking or a cancellation.
 - A booking on a broken day can be changed, even to another day, only if the rest fit without it. Otherwise the desk names one that's in the way. Nothing moves onto another day that's broken or can't be read.
 - A file that can't be read is reported and never overwritten, and that day takes no booking and keeps its list. That includes a missing bookings file if the day has a setup list, and one in which a piece's begun moves don't lead on from the store, each starting where the last one ended. The program doesn't start if that's building.json, moving_times.json or today's bookings, or if a folder with bookings or setup lists has no building.json.

@@ -79,9 +79,9 @@ The compiler proves these for every input. `stet prove` checks them.
 - **The check.** Every offer passes one check, as does every day that a booking, a change or an undo saves. It accepts a booking exactly when every group stays within its noise limit, no room or piece of gear is promised twice, counting moving time, each room is open and holds its group, and each piece exists and can reach the groups that haven't finished. Sound is rounded up, so a total that's a few millionths under a limit can be refused. Canceling can't break a day that passes.
 - **The search,** given a day and the time. A new booking is for the group, length and gear that were asked for, and starts no more than 15 minutes ago. Each room is offered as asked or refused for a real cause, and a refusal for noise names just the groups that are heard. Other times are chosen and ordered as described above, and a room is only left out if no minute that's still to come works.
 - **Saving.** Each day is saved as it was read, but for the booking concerned, and an operation succeeds only once the bookings and then the setup list are saved. A day is only taken for empty if its file says so, or it has neither file.
-- **Changing.** A booking that's over isn't changed, and one that's under way only gets a new name or end. That end is offered exactly when it works, and otherwise the latest step that does. The steps that move a booking to another date are in a safe order, and a desk that finishes them removes the old booking only once the new one is saved.
+- **Changing.** A booking that's over isn't changed, and one that's under way only gets a new name or end. That end is offered exactly when it works, and otherwise the latest end that does, in steps of 15 minutes back to the present end. The steps that move a booking to another date are in a safe order, and a desk that finishes them removes the old booking only once the new one is saved. That every change of date takes those steps is only tested.
 - **Undoing.** `u` puts back only the cancellation that the desk remembers, exactly once, and never after the minute of its end.
-- **The setup list** of a day that passes the check, before it's put into words. It has a job for every booking, in order of time. Staff who follow it have each piece in its room on time, and back in the store at the end. No booking, change, cancellation, undo or new moving time alters the moves that have begun.
+- **The setup list** of a day that has always passed the check, before it's put into words. It has a job for every booking, in order of time. Staff who follow it have each piece in its room on time, and back in the store at the end. No booking, change, cancellation, undo or new moving time alters the moves that have begun.
 - **The timer** that reads the files again never changes the form, the offers or the last answer, and never moves the selection to another booking.
 
 ## What's only tested
@@ -90,7 +90,7 @@ The compiler proves these for every input. `stet prove` checks them.
 
 - Decibels are turned into power correctly, which the noise proof relies on. That's compared with floating point for every level and limit.
 - The screens and messages say the right thing, and pass the right request, day and minute to the proved code. That includes an offer whose 15 minutes run out while it's on the screen, the selection, the advice about the new list, and the warnings about undoing and about days that no longer fit.
-- The handiest pieces of gear are chosen. A change before a group is under way gets a new request's offers, a group that's under way may ask for a change at all, and an undo isn't refused without cause.
+- Of the pieces that can come, those that a booking already has or that are used in its room are lent first. A change before a group is under way gets a new request's offers, a group that's under way may ask for a change at all, and an undo isn't refused without cause.
 - The text of the setup list can be followed, piece by piece, through generated days and buildings.
 - A change to an earlier or a later date leaves exactly one booking, and lists that agree, wherever the desk is killed. For a later date, tests also fail the disk and cut the power.
 - The lock keeps desks apart, the desk's answer matches the file when the disk fails, and a list that's out of date is repaired. These tests try a sample of the possible faults.
