@@ -9,7 +9,7 @@ import ./obstacle { Obstacle }
 import ./rules
 import ./schedule { Schedule }
 import ./search_rules
-import ./times
+import ./times { Span }
 
 // Other times are tried first in steps of this many minutes from the preferred one.
 pub const step_minutes = 15
@@ -148,7 +148,7 @@ fn nearest_among(
       and rules.all_hold(day.building, day.bookings + [offer], day.progress)
   }
 
-  claim every span: times.Span {
+  claim every span: Span {
     if search_rules.is_candidate(request.span, span, now)
         and search_rules.is_on_step(request.span, span) == is_on_step
         and (if result is some(offer) {
@@ -162,7 +162,7 @@ fn nearest_among(
 
   for distance in 1..times.minutes_per_day {
     // Every nearer time has been ruled out.
-    invariant every span: times.Span {
+    invariant every span: Span {
       if search_rules.is_candidate(request.span, span, now)
           and search_rules.is_on_step(request.span, span) == is_on_step
           and search_rules.distance(request.span, span) < distance {

@@ -1,6 +1,5 @@
 // The staff's list for a day: what to carry where, and who to get each room ready for.
 import ./booking { Booking, Piece, Trip }
-import ./building { Name }
 import ./move_rules
 import ./route
 import ./schedule { Schedule }
