@@ -3,8 +3,8 @@ import io
 import sim
 import system { FakeDisk, FakeLog }
 import tasks
+import ../building
 import ../fixtures { friday }
-import ../owner
 import ../store { Trouble, cancel, prepare, read_history, record_edit }
 import ./helpers { book_kit, contents, moving_time, record_moving_time }
 
@@ -38,7 +38,10 @@ test "a damaged record of edits is left as it is, and edits still count once it'
 test "whatever fails, desks that see an edit together record it once" {
   _ = prepare("desk")
   record_moving_time("Drum kit", 20, 0)
-  owner.set_moving_time("Drum kit", 30)
+
+  // This puts back the sample's 30. After an edit by `owner`, the simulation tries far fewer
+  // faults.
+  io.save("desk/building.json", building.sample_json)
   simulate(() => sim.with_crashes(() => {
     _ = tasks.map_index(2, desk => record_edit("desk", fixtures.on_friday(desk)) catch _ {})
   }))
